@@ -1,0 +1,38 @@
+# Notes
+
+## Open questions
+The brief leaves these open. Each says what the app does today.
+
+- **How long does a pledge count, before anyone has seen its use-by date?** From its date, for as many days as the coordinator says that the ingredient usually keeps. Once it arrives, the real use-by date takes over.
+- **May staff see givers' names?** Storekeepers and those above them see the name on a pledge that's still awaited, since they have to match it to a delivery. What's in the store carries no name.
+- **Does a gift count on the day that it arrives, and on its use-by date?** Yes, on both. The app goes by whole days, so a gift that comes in the evening can be counted toward that day's lunch.
+- **May someone pledge more than is needed?** Yes, but only after they've been told how much is extra, and have said that they'll bring it anyway.
+
+## Rules that must always hold
+Each role may do all that the one before it may.
+
+| Who | Sees | Does |
+|-|-|-|
+| A visitor | The sign-in form | Joins, as a member |
+| A member | What's needed, the meals, and their own pledges | Makes, changes and cancels their own pledges |
+| A storekeeper | The store, and the awaited pledges with their givers' names | Records what arrives, corrects it and writes it off. Cancels a pledge that won't come |
+| A coordinator | Everyone's accounts | Plans meals, and keeps the ingredients and the kitchen's settings. Invites people, and disables those of a lower role |
+| An admin | | Gives out roles |
+
+1. A gift counts only toward meals from the day that it arrives to its use-by date.
+2. No quantity is counted twice. What one meal is given, no other meal is, even after the first has been served. What has arrived of a pledge no longer counts as pledged.
+3. A pledge stops counting once its date has passed, or it's canceled.
+4. Earlier meals are supplied first, and each takes what will spoil soonest. What's left is carried forward.
+5. A gap is real: a meal is only short if everything that it could use has gone to it or to an earlier meal.
+6. A member never learns another giver's name.
+7. Nobody's giving is ranked or added up. Pledges are listed by date.
+8. Nobody pledges in someone else's name. Only its giver changes a pledge's amount or date.
+9. Only storekeepers and those above them change the store, and only coordinators and admins change meals, ingredients and settings.
+10. A meal whose day has passed can't be deleted or moved, since its food would be counted again. No meal or pledge is put on a day that has passed, and no gift arrives on one that's still to come.
+11. An ingredient that a meal, a pledge or a gift names can't be removed, and its unit can't change.
+
+## Other rules
+- "Today" is the date in the kitchen's time zone, which is UTC until a coordinator sets it.
+- A meal is taken to have used its share once its day is over. If it used more or less, a coordinator corrects its amounts, and the store follows.
+- Meals on the same day are supplied in the order of their serving times.
+- Of two supplies that spoil on the same day, one that's in the store is used before one that's pledged.
