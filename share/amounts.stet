@@ -1,0 +1,29 @@
+// Amounts of food, and how they're written.
+
+// Exact to a hundredth of a unit, so that nothing is gained or lost by rounding.
+pub type Quantity = Decimal(2)
+
+// What someone may enter for one meal, pledge or gift.
+pub type Amount = Quantity where 0 < it <= 100_000, "Enter an amount above 0, up to 100,000."
+
+pub table Unit | singular: Str | plural: Str {
+  kilograms    | "kg"          | "kg"
+  pounds       | "lb"          | "lb"
+  liters       | "L"           | "L"
+  gallons      | "gal"         | "gal"
+  cans         | "can"         | "cans"
+  bunches      | "bunch"       | "bunches"
+  packs        | "pack"        | "packs"
+}
+
+pub fn number_text(quantity: Quantity) -> Text {
+  quantity.text().without_trailing_zeros().with_commas()
+}
+
+pub fn amount_text(quantity: Quantity, unit: Unit) -> Text {
+  "{number_text(quantity)} {if quantity == 1 { unit.singular } else { unit.plural }}"
+}
+
+expect amount_text(1_250.5, :kilograms) == "1,250.5 kg"
+expect amount_text(100, :liters) == "100 L"
+expect amount_text(1, :cans) == "1 can" and amount_text(0, :cans) == "0 cans"

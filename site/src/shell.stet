@@ -1,0 +1,52 @@
+// The frame around the screens that need an account.
+import icons { Icon }
+import router
+import widgets/dialog
+import widgets/menus
+import widgets/toasts
+import ../../src/account { Me }
+import ./layout { Layout }
+
+pub view Shell(children: view()) in Layout {
+  live me = await Server.account.me()
+
+  task live { await Server.follow_changes() }
+
+  <div class="shell">
+    <header>
+      <a class="brand" href="/">
+        <span class="emblem"><Icon name={icons.cooking_pot}/></span>
+        "Langar"
+      </a>
+      <nav>
+        <Destination section="" label="Ingredients" icon={icons.wheat}/>
+      </nav>
+      <AccountMenu me={@me}/>
+    </header>
+    <main class="flow">children()</main>
+  </div>
+  <dialog.ConfirmDialog/>
+  <toasts.ToastList/>
+}
+
+view Destination(section: Str, label: Str, icon: icons.Drawing) {
+  live is_current = (router.segments().first() else "") == section
+
+  <a href="/{section}" aria-current={if @is_current { "page" }}>
+    <Icon name={icon}/>{label}
+  </a>
+}
+
+view AccountMenu(me: Me) {
+  <menus.Menu aria-label="Menu" class="ghost account-menu">
+    view label() {
+      <span class="wide-only">{me.name}</span>
+      <Icon name={icons.menu}/>
+    }
+    if me.duties.has(:plan_meals) {
+      <menus.MenuLink href="/people">"People"</menus.MenuLink>
+    }
+    <menus.MenuLink href="/account">"Your account"</menus.MenuLink>
+    <menus.MenuItem on.click={Server.sign_out("/")}>"Sign out"</menus.MenuItem>
+  </menus.Menu>
+}
