@@ -1,0 +1,137 @@
+// Shares out one ingredient's supplies among the meals that need it. This file knows nothing of the
+// store, the clock or who gave what.
+import time { DayNumber }
+import ../share/amounts { Quantity }
+
+pub type Portion = Quantity where it >= 0
+
+// Something that meals can use from `first_day` to `last_day`, both included.
+pub data Supply {
+  id: Text,
+  is_pledge: Bool,
+  amount: Portion,
+  first_day: DayNumber,
+  last_day: DayNumber,
+}
+
+pub data Demand { meal_id: Text, amount: Portion, day: DayNumber }
+
+// What one meal is given of one supply. Both are named by their positions.
+pub data Share { supply: Size, demand: Size, amount: Portion }
+
+// `spare` has what's left of each supply, and `short` has what each demand still lacks.
+pub data Allocation { shares: List<Share>, spare: List<Portion>, short: List<Portion> }
+
+spec fn can_feed(supply: Supply, demand: Demand) -> Bool {
+  supply.first_day <= demand.day <= supply.last_day
+}
+
+spec fn taken_from(shares: [Share], supply: Int) -> Int {
+  shares.sum(share => if share.supply == supply { share.amount.units } else { 0 })
+}
+
+spec fn given_to(shares: [Share], demand: Int) -> Int {
+  shares.sum(share => if share.demand == demand { share.amount.units } else { 0 })
+}
+
+// Whether all of a supply has gone to this demand and the ones before it.
+spec fn is_spent_by(shares: [Share], spare: [Portion], supply: Int, demand: Int) -> Bool {
+  0 <= supply < spare.size
+    and spare[supply] == 0
+    and every share in shares { share.supply != supply or share.demand <= demand }
+}
+
+// A meal takes from a supply only once all that it could use of those before it is gone.
+spec fn is_in_spoiling_order(
+  supplies: [Supply],
+  demands: [Demand],
+  shares: [Share],
+  spare: [Portion],
+) -> Bool {
+  every share in shares {
+    every s in 0..min(share.supply, supplies.size) {
+      if share.demand < demands.size and can_feed(supplies[s], demands[share.demand]) {
+        is_spent_by(shares, spare, s, share.demand)
+      }
+    }
+  }
+}
+
+// Nobody is asked to buy for a meal while food that it could use is spare, or is being kept for a
+// later meal.
+spec fn has_real_gaps(
+  supplies: [Supply],
+  demands: [Demand],
+  shares: [Share],
+  spare: [Portion],
+  short: [Portion],
+) -> Bool {
+  every d in 0..min(short.size, demands.size) {
+    every s in 0..supplies.size {
+      if short[d] > 0 and can_feed(supplies[s], demands[d]) { is_spent_by(shares, spare, s, d) }
+    }
+  }
+}
+
+// Serves the demands in order, each from the supplies that will spoil soonest.
+pub fn allocate(supplies: [Supply], demands: [Demand]) -> Allocation {
+  proved require every i in 0..supplies.size {
+    every j in 0..i { supplies[j].last_day <= supplies[i].last_day }
+  }
+
+  proved require every i in 0..demands.size {
+    every j in 0..i { demands[j].day <= demands[i].day }
+  }
+
+  claim result.spare.size == supplies.size and result.short.size == demands.size
+
+  // A supply counts only toward meals between its first day and its last.
+  claim every share in result.shares {
+    share.supply < supplies.size
+      and share.demand < demands.size
+      and share.amount > 0
+      and can_feed(supplies[share.supply], demands[share.demand])
+  }
+
+  // Nothing is counted twice or lost, and no meal is given more than it needs.
+  claim every s in 0..supplies.size {
+    taken_from(result.shares, s) + result.spare[s].units == supplies[s].amount.units
+  }
+
+  claim every d in 0..demands.size {
+    given_to(result.shares, d) + result.short[d].units == demands[d].amount.units
+  }
+
+  claim is_in_spoiling_order(supplies, demands, result.shares, result.spare)
+  claim has_real_gaps(supplies, demands, result.shares, result.spare, result.short)
+
+  var shares = List<Share>(), short = List<Portion>()
+  var spare: List<Portion> = supplies.map(supply => supply.amount)
+  for d, demand in demands {
+    invariant every share in shares { share.demand < d and share.supply < supplies.size }
+    invariant is_in_spoiling_order(supplies, demands, shares, spare)
+    invariant has_real_gaps(supplies, demands, shares, spare, short)
+
+    var needed: Portion = demand.amount
+    first_fresh = supplies.partition_point(supply => supply.last_day < demand.day)
+    for s in first_fresh..supplies.size {
+      invariant every share in shares { share.demand <= d and share.supply < supplies.size }
+      invariant is_in_spoiling_order(supplies, demands, shares, spare)
+      invariant has_real_gaps(supplies, demands, shares, spare, short)
+      invariant every sooner in 0..s {
+        if needed > 0 and can_feed(supplies[sooner], demand) { spare[sooner] == 0 }
+      }
+
+      if needed == 0 { break }
+      if spare[s] == 0 or supplies[s].first_day > demand.day { continue }
+      amount = min(needed, spare[s])
+      shares.push(Share { supply: s, demand: d, amount })
+      spare[s] -= amount
+      needed -= amount
+    }
+
+    short.push(needed)
+  }
+
+  Allocation { shares, spare, short }
+}
