@@ -13,6 +13,7 @@ test "each route keeps users apart" with scenarios {
     :shared("/_calls/account/join"),
     :shared("/_calls/reset/*"),
     :shared("/_calls/ingredients/list"),
+    :shared("/_calls/kitchen/about /_calls/kitchen/zones"),
   ])
 }
 
@@ -47,7 +48,11 @@ fn set_up_users(name: Str) -> Customer {
   Customer {
     people: [user],
     staff: [copy admin, copy clerk],  // They may see every user's data.
-    staff_only: ["/_calls/people/*", "/_calls/ingredients/* except /_calls/ingredients/list"],
+    staff_only: [
+      "/_calls/people/*",
+      "/_calls/ingredients/* except /_calls/ingredients/list",
+      "/_calls/kitchen/update",
+    ],
     refused: [(signed_out, "/_calls/account/me"), (clerk, only_for_admins)],
     leavers: [(leaver, admin.new_call(Server.people.set_disabled(leaver_id, true)))],
   }

@@ -1,5 +1,7 @@
 // What the server saves, and the rules that it follows. Rows are held in memory, and each change is
 // synced to a log on disk before the reply is sent.
+import time { Date }
+import tzdata
 import unicode
 import server/members
 import server/private_rows { Private }
@@ -29,12 +31,21 @@ pub IngredientIndexes is store.Indexes<Text, Ingredient> {
   }
 }
 
+// `zone` is a name such as "Asia/Kolkata", or none until a coordinator has chosen one.
+pub data Kitchen { name: Title = "Our gurdwara", drop_off: Note = "", zone: Text? = none }
+
 pub type State {
+  pub kitchen: Kitchen = Kitchen {},
   pub names: store.Table<Text, Private<UserName>> = store.Table(),  // by user id
   pub ingredients: store.Table<Text, Ingredient, store.InMemory, IngredientIndexes> = store.Table(),
 }
 
 pub State is store.Tables
+
+// The date in the kitchen.
+pub fn State.today(self, now: Moment) -> Date {
+  tzdata.load(@kitchen.zone else "UTC")?.to_local(now).date else time.date(now)
+}
 
 pub const database = saved_state.Database<State>.new()
 
@@ -55,15 +66,16 @@ pub State is saved_state.Stored {
   // This runs after every change, whichever mutation, job or sign-up made it. If a rule is broken,
   // nothing is saved. Each `proved require` has `stet prove` show that no mutation can break one.
   fn rules(before: State, after: State, edit tx: saved_state.Tx) {
-    State { names, ingredients } = after
+    State { kitchen, names, ingredients } = after
     is_coordinator = tx.role >= Role.coordinator.rank()
 
     only_own_name = names.all_changes(before.names, (member_id, _, _) => member_id == tx.user_id)
     tx.guard_rule("only a coordinator sets someone else's name", only_own_name or is_coordinator)
 
-    same_ingredients = ingredients.all_changes(before.ingredients, (_, _, _) => false)
-    kept_ingredients =
-      tx.keeps_rule("only a coordinator changes ingredients", same_ingredients or is_coordinator)
-    proved require kept_ingredients
+    same_plans =
+      kitchen == before.kitchen and ingredients.all_changes(before.ingredients, (_, _, _) => false)
+    kept_plans =
+      tx.keeps_rule("only a coordinator changes the kitchen's plans", same_plans or is_coordinator)
+    proved require kept_plans
   }
 }

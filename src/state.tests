@@ -25,8 +25,9 @@ test "only a coordinator sets someone else's name" {
   expect is_allowed("bo", :coordinator, db => db.names.put("ann", name))
 }
 
-test "only a coordinator changes ingredients" {
+test "only a coordinator changes the kitchen's plans" {
   rice = Ingredient { ..atta, name: "Rice" }
   role = each(Role.member, Role.storekeeper, Role.coordinator)
   expect is_allowed("bo", role, db => db.ingredients.put("rice", rice)) == (role is :coordinator)
+  expect is_allowed("bo", role, db => { db.kitchen.name = "Bo's" }) == (role is :coordinator)
 }

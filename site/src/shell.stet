@@ -5,18 +5,29 @@ import widgets/dialog
 import widgets/menus
 import widgets/toasts
 import ../../src/account { Me }
+import ../../src/kitchen
 import ./layout { Layout }
 
 pub view Shell(children: view()) in Layout {
   live me = await Server.account.me()
+  live about = await Server.kitchen.about()
 
   task live { await Server.follow_changes() }
+
+  // Nothing is saved at midnight, so a screen that's left open wouldn't hear that the day has
+  // turned.
+  task follow_the_date {
+    loop {
+      await sleep(10m)
+      Server.refresh()
+    }
+  }
 
   <div class="shell">
     <header>
       <a class="brand" href="/">
         <span class="emblem"><Icon name={icons.cooking_pot}/></span>
-        "Langar"
+        <span>{@about.settings.name}</span>
       </a>
       <nav>
         <Destination section="" label="Ingredients" icon={icons.wheat}/>
@@ -44,9 +55,19 @@ view AccountMenu(me: Me) {
       <Icon name={icons.menu}/>
     }
     if me.duties.has(:plan_meals) {
+      <menus.MenuLink href="/settings">"Kitchen settings"</menus.MenuLink>
       <menus.MenuLink href="/people">"People"</menus.MenuLink>
     }
     <menus.MenuLink href="/account">"Your account"</menus.MenuLink>
     <menus.MenuItem on.click={Server.sign_out("/")}>"Sign out"</menus.MenuItem>
   </menus.Menu>
+}
+
+// Stands in for a form that the server would refuse, when someone comes to it by its address.
+pub view ForCoordinators(me: Me, children: view()) {
+  if me.duties.has(:plan_meals) {
+    children()
+  } else {
+    <p class="empty">"This screen is for kitchen coordinators."</p>
+  }
 }
