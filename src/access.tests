@@ -1,9 +1,14 @@
+import calls { Edit, Seen }
 import server/access_test { Customer }
-import server/scenarios { anonymous }
+import server/scenarios { TestClient, anonymous }
 import server/two_worlds
 import ./account { joined, signed_in }
+import ./helpers { lunch }
+import ./ingredients
 import ./main { play }
 import ./people { invited }
+import ./state { Title }
+import ./meals
 
 // This fails if a user can see or change what's another's, or use what's only for staff. It finds
 // each export by itself. What the app is meant to share is listed here.
@@ -12,7 +17,7 @@ test "each route keeps users apart" with scenarios {
   access_test.run(play, set_up_users, [
     :shared("/_calls/account/join"),
     :shared("/_calls/reset/*"),
-    :shared("/_calls/ingredients/list"),
+    :shared("/_calls/ingredients/list /_calls/meals/one"),
     :shared("/_calls/kitchen/about /_calls/kitchen/zones"),
   ])
 }
@@ -45,6 +50,7 @@ fn set_up_users(name: Str) -> Customer {
   expect signed_out.post("/_calls/sign_out", "").status() == 204
   ((clerk, _), (leaver, leaver_id)) =
     (invited("clerk-{name}", :coordinator), invited("left-{name}", :coordinator))
+  stock_the_kitchen(admin, name)
   Customer {
     people: [user],
     staff: [copy admin, copy clerk],  // They may see every user's data.
@@ -52,8 +58,25 @@ fn set_up_users(name: Str) -> Customer {
       "/_calls/people/*",
       "/_calls/ingredients/* except /_calls/ingredients/list",
       "/_calls/kitchen/update",
+      "/_calls/meals/* except /_calls/meals/one",
     ],
     refused: [(signed_out, "/_calls/account/me"), (clerk, only_for_admins)],
     leavers: [(leaver, admin.new_call(Server.people.set_disabled(leaver_id, true)))],
   }
+}
+
+// The test takes these calls as its examples of what each export accepts.
+fn stock_the_kitchen(admin: TestClient, name: Str) {
+  title = Title.of("Dal for {name}") else panic("the test's names are short")
+  dal = admin.send(Server.ingredients.add(ingredients.Details {
+    name: title,
+    unit: :kilograms,
+    keeps_days: 90,
+  }))
+
+  details = lunch(title, 20, [(dal, 50)])
+  spare_meal = admin.send(Server.meals.add(details, :once, none))
+  admin.send(Server.meals.remove(Seen.of(admin.send(Server.meals.one(spare_meal)))))
+  meal = admin.send(Server.meals.add(details, :once, none))
+  _ = admin.send(Server.meals.update(meal, Edit.of(details, details)))
 }

@@ -18,6 +18,10 @@ fn Details.to_save(self) -> state.Ingredient {
   state.Ingredient { name: @name, unit: @unit, keeps_days: @keeps_days, note: @note }
 }
 
+pub fn find(db: State, id: Str) -> state.Ingredient {
+  db.ingredients.get(id) else fail calls.not_found("That ingredient is no longer on the list.")
+}
+
 // Returns the ingredients in the order of their names.
 pub fn all(db: State) -> List<Ingredient> {
   db.ingredients.all_by(it => it.name).map(row => Ingredient(row.key(), row.value()))

@@ -5,6 +5,7 @@ import ./account
 import ./account_mail
 import ./ingredients
 import ./kitchen
+import ./meals
 import ./people
 import ./reset
 import ./state { database }
@@ -21,6 +22,7 @@ pub fn add(edit router: backend.Router) {
   account.add_routes(edit router)
   ingredients.add_routes(edit router)
   kitchen.add_routes(edit router)
+  meals.add_routes(edit router)
   people.add_routes(edit router)
   reset.add_routes(edit router)
   backend.add_sign_out(edit router, database)

@@ -1,13 +1,13 @@
 // What the server saves, and the rules that it follows. Rows are held in memory, and each change is
 // synced to a log on disk before the reply is sent.
-import time { Date }
+import time { Date, TimeOfDay }
 import tzdata
 import unicode
 import server/members
 import server/private_rows { Private }
 import server/saved_state
 import server/store
-import ../share/amounts { Unit }
+import ../share/amounts { Amount, Unit }
 import ./roles { Role }
 
 // A form shows the message that follows each `where`.
@@ -19,6 +19,7 @@ pub type Title = Text
 
 pub type Note = Text where it.char_count() <= 300, "Keep this to 300 characters."
 pub type ShelfDays = Int where 0 <= it <= 1_825, "Enter a number of days, from 0 to 1,825."
+pub type Guests = Int where 1 <= it <= 1_000_000, "Enter a number of people, or leave this blank."
 
 // `keeps_days` stands in for a pledge's use-by date, which nobody knows until it arrives.
 pub data Ingredient { name: Title, unit: Unit, keeps_days: ShelfDays, note: Note = "" }
@@ -31,6 +32,18 @@ pub IngredientIndexes is store.Indexes<Text, Ingredient> {
   }
 }
 
+pub data Need { ingredient_id: Text, amount: Amount }
+pub data Meal { title: Title, date: Date, served_at: TimeOfDay, guests: Guests?, needs: List<Need> }
+
+pub data MealIndexes { date: store.Index<Date>, ingredient: store.Index<Text> }
+
+pub MealIndexes is store.Indexes<Text, Meal> {
+  fn add_keys(edit self, _id: Text, meal: Meal) {
+    @date.add(meal.date)
+    for need in meal.needs { @ingredient.add(need.ingredient_id) }
+  }
+}
+
 // `zone` is a name such as "Asia/Kolkata", or none until a coordinator has chosen one.
 pub data Kitchen { name: Title = "Our gurdwara", drop_off: Note = "", zone: Text? = none }
 
@@ -38,6 +51,7 @@ pub type State {
   pub kitchen: Kitchen = Kitchen {},
   pub names: store.Table<Text, Private<UserName>> = store.Table(),  // by user id
   pub ingredients: store.Table<Text, Ingredient, store.InMemory, IngredientIndexes> = store.Table(),
+  pub meals: store.Table<Text, Meal, store.InMemory, MealIndexes> = store.Table(),
 }
 
 pub State is store.Tables
@@ -66,16 +80,28 @@ pub State is saved_state.Stored {
   // This runs after every change, whichever mutation, job or sign-up made it. If a rule is broken,
   // nothing is saved. Each `proved require` has `stet prove` show that no mutation can break one.
   fn rules(before: State, after: State, edit tx: saved_state.Tx) {
-    State { kitchen, names, ingredients } = after
+    State { kitchen, names, ingredients, meals } = after
     is_coordinator = tx.role >= Role.coordinator.rank()
 
     only_own_name = names.all_changes(before.names, (member_id, _, _) => member_id == tx.user_id)
     tx.guard_rule("only a coordinator sets someone else's name", only_own_name or is_coordinator)
 
-    same_plans =
-      kitchen == before.kitchen and ingredients.all_changes(before.ingredients, (_, _, _) => false)
+    same_plans = kitchen == before.kitchen
+      and ingredients.all_changes(before.ingredients, (_, _, _) => false)
+      and meals.all_changes(before.meals, (_, _, _) => false)
     kept_plans =
       tx.keeps_rule("only a coordinator changes the kitchen's plans", same_plans or is_coordinator)
     proved require kept_plans
+
+    // Served meals account for what has left the store, so losing one would count its food again.
+    today = before.today(tx.now)
+    past_stays = meals.all_changes(before.meals, (_, old_meal, new_meal) => {
+      old_meal?.date == new_meal?.date
+        or ((old_meal?.date else today) >= today and (new_meal?.date else today) >= today)
+    })
+
+    kept_past =
+      tx.keeps_rule("no meal is put on a day that has passed, or taken off one", past_stays)
+    proved require kept_past
   }
 }

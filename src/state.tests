@@ -1,18 +1,27 @@
 // These tests break each rule in `State.rules` on purpose. The mutations never do, so nothing else
 // would notice if a rule were weakened or removed.
+import ./helpers { hour, march }
 
 const atta = Ingredient { name: "Atta", unit: :kilograms, keeps_days: 90 }
 
+fn meal_on(day: Int) -> Meal {
+  needs: List<Need> = [Need { ingredient_id: "atta", amount: 10 }]
+  Meal { title: "Lunch", date: march(day), served_at: hour(12), guests: none, needs }
+}
+
+// The edits are made on March 10.
 fn sample_state() -> State {
   var sample = State {}
   sample.ingredients.insert("atta", atta)
+  sample.meals.insert("served", meal_on(9))
+  sample.meals.insert("coming", meal_on(10))
   sample
 }
 
 // Returns whether the rules let someone make this edit to the sample state.
 fn is_allowed(user_id: Str, role: Role, make_edit: fn(edit State)) -> Bool {
   before = sample_state()
-  var after = copy before, tx = saved_state.fake_tx(user_id, Moment.epoch(), role.rank())
+  var after = copy before, tx = saved_state.fake_tx(user_id, march(10).at(hour(9)), role.rank())
   make_edit(edit after)
   saved_state.run_rules(before, after, edit tx)
   tx.broken_rule is none
@@ -30,4 +39,13 @@ test "only a coordinator changes the kitchen's plans" {
   role = each(Role.member, Role.storekeeper, Role.coordinator)
   expect is_allowed("bo", role, db => db.ingredients.put("rice", rice)) == (role is :coordinator)
   expect is_allowed("bo", role, db => { db.kitchen.name = "Bo's" }) == (role is :coordinator)
+  expect is_allowed("bo", role, db => db.meals.remove("coming")) == (role is :coordinator)
+}
+
+test "no meal is put on a day that has passed, or taken off one" {
+  expect is_allowed("bo", :admin, db => db.meals.put(each("new", "coming"), meal_on(11)))
+  expect is_allowed("bo", :admin, db => db.meals.put("served", Meal { ..meal_on(9), needs: [] }))
+  expect not is_allowed("bo", :admin, db => db.meals.put(each("new", "coming"), meal_on(9)))
+  expect not is_allowed("bo", :admin, db => db.meals.put("served", meal_on(each(8, 10))))
+  expect not is_allowed("bo", :admin, db => db.meals.remove("served"))
 }

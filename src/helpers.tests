@@ -1,0 +1,42 @@
+// What the scenes share. Each begins on Monday, March 1, 2027.
+import time { Date, TimeOfDay }
+import server/scenarios { TestClient }
+import ../share/amounts { Amount }
+import ./account { signed_in }
+import ./ingredients
+import ./meals
+import ./state { Title }
+
+pub fn march(day: Int) -> Date { Date.of(2027, 3, day) else panic("March has no such day") }
+
+pub fn hour(number: Int) -> TimeOfDay { TimeOfDay.of(number, 0, 0) else panic("no such hour") }
+
+// A kitchen with two ingredients, by their ids: atta keeps for 90 days, and milk for 3.
+pub data TestKitchen { admin: TestClient, atta: Text, milk: Text }
+
+pub fn open_kitchen() -> TestKitchen {
+  admin = signed_in("admin")
+  atta = admin.send(Server.ingredients.add(ingredients.Details {
+    name: "Atta",
+    unit: :kilograms,
+    keeps_days: 90,
+  }))
+
+  milk = admin.send(Server.ingredients.add(ingredients.Details {
+    name: "Milk",
+    unit: :liters,
+    keeps_days: 3,
+  }))
+
+  TestKitchen { admin, atta, milk }
+}
+
+pub fn lunch(title: Title, day: Int, needs: [(Text, Amount)]) -> meals.Details {
+  lines = needs.map(((ingredient_id, amount)) => meals.Line { ingredient_id, amount })
+  meals.Details { title, date: march(day), served_at: hour(12), guests: none, lines }
+}
+
+// Returns the meal's id.
+pub fn TestKitchen.plan(self, title: Title, day: Int, needs: [(Text, Amount)]) -> Text {
+  @admin.send(Server.meals.add(lunch(title, day, needs), :once, none))
+}
