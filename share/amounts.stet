@@ -3,6 +3,8 @@
 // Exact to a hundredth of a unit, so that nothing is gained or lost by rounding.
 pub type Quantity = Decimal(2)
 
+pub type Portion = Quantity where it >= 0, "Enter 0 or more."
+
 // What someone may enter for one meal, pledge or gift.
 pub type Amount = Quantity where 0 < it <= 100_000, "Enter an amount above 0, up to 100,000."
 

@@ -3,12 +3,13 @@ import server/access_test { Customer }
 import server/scenarios { TestClient, anonymous }
 import server/two_worlds
 import ./account { joined, signed_in }
-import ./helpers { lunch }
+import ./helpers { arrival, lunch }
 import ./ingredients
 import ./main { play }
 import ./people { invited }
 import ./state { Title }
 import ./meals
+import ./gifts
 
 // This fails if a user can see or change what's another's, or use what's only for staff. It finds
 // each export by itself. What the app is meant to share is listed here.
@@ -58,6 +59,7 @@ fn set_up_users(name: Str) -> Customer {
       "/_calls/people/*",
       "/_calls/ingredients/* except /_calls/ingredients/list",
       "/_calls/kitchen/update",
+      "/_calls/gifts/*",
       "/_calls/meals/* except /_calls/meals/one",
     ],
     refused: [(signed_out, "/_calls/account/me"), (clerk, only_for_admins)],
@@ -79,4 +81,5 @@ fn stock_the_kitchen(admin: TestClient, name: Str) {
   admin.send(Server.meals.remove(Seen.of(admin.send(Server.meals.one(spare_meal)))))
   meal = admin.send(Server.meals.add(details, :once, none))
   _ = admin.send(Server.meals.update(meal, Edit.of(details, details)))
+  admin.send(Server.gifts.record(dal, arrival(10)))
 }

@@ -1,9 +1,7 @@
 // Shares out one ingredient's supplies among the meals that need it. This file knows nothing of the
 // store, the clock or who gave what.
-import time { DayNumber }
-import ../share/amounts { Quantity }
-
-pub type Portion = Quantity where it >= 0
+import time { DayNumber, TimeOfDay }
+import ../share/amounts { Portion }
 
 // Something that meals can use from `first_day` to `last_day`, both included.
 pub data Supply {
@@ -14,7 +12,7 @@ pub data Supply {
   last_day: DayNumber,
 }
 
-pub data Demand { meal_id: Text, amount: Portion, day: DayNumber }
+pub data Demand { meal_id: Text, amount: Portion, day: DayNumber, served_at: TimeOfDay }
 
 // What one meal is given of one supply. Both are named by their positions.
 pub data Share { supply: Size, demand: Size, amount: Portion }

@@ -1,8 +1,13 @@
+import ../share/amounts { Quantity }
+import ./helpers { hour }
+
 fn gift(amount: Portion, first_day: DayNumber, last_day: DayNumber) -> Supply {
   Supply { id: "", is_pledge: false, amount, first_day, last_day }
 }
 
-fn meal(amount: Portion, day: DayNumber) -> Demand { Demand { meal_id: "", amount, day } }
+fn meal(amount: Portion, day: DayNumber) -> Demand {
+  Demand { meal_id: "", amount, day, served_at: hour(12) }
+}
 
 test "a surplus is carried forward until it runs out" {
   result = allocate([gift(25, 1, 30)], [meal(10, 1), meal(10, 8), meal(10, 15)])

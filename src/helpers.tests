@@ -3,6 +3,7 @@ import time { Date, TimeOfDay }
 import server/scenarios { TestClient }
 import ../share/amounts { Amount }
 import ./account { signed_in }
+import ./gifts { Arrival }
 import ./ingredients
 import ./meals
 import ./state { Title }
@@ -39,4 +40,18 @@ pub fn lunch(title: Title, day: Int, needs: [(Text, Amount)]) -> meals.Details {
 // Returns the meal's id.
 pub fn TestKitchen.plan(self, title: Title, day: Int, needs: [(Text, Amount)]) -> Text {
   @admin.send(Server.meals.add(lunch(title, day, needs), :once, none))
+}
+
+pub fn arrival(amount: Amount, arrived: Int = 1, use_by: Int = 31) -> Arrival {
+  Arrival { amount, arrived: march(arrived), use_by: march(use_by) }
+}
+
+pub fn TestKitchen.give(
+  self,
+  ingredient_id: Str,
+  amount: Amount,
+  arrived: Int = 1,
+  use_by: Int = 31,
+) {
+  @admin.send(Server.gifts.record(ingredient_id, arrival(amount, arrived, use_by)))
 }

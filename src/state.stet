@@ -7,7 +7,7 @@ import server/members
 import server/private_rows { Private }
 import server/saved_state
 import server/store
-import ../share/amounts { Amount, Unit }
+import ../share/amounts { Amount, Portion, Unit }
 import ./roles { Role }
 
 // A form shows the message that follows each `where`.
@@ -44,6 +44,21 @@ pub MealIndexes is store.Indexes<Text, Meal> {
   }
 }
 
+// Something that has arrived. It doesn't say who gave it.
+pub data Gift {
+  ingredient_id: Text,
+  amount: Amount,
+  arrived: Date,
+  use_by: Date,
+  written_off: Portion = 0,
+} where arrived <= use_by and written_off <= amount
+
+pub data GiftIndexes { ingredient: store.Index<Text> }
+
+pub GiftIndexes is store.Indexes<Text, Gift> {
+  fn add_keys(edit self, _id: Text, gift: Gift) { @ingredient.add(gift.ingredient_id) }
+}
+
 // `zone` is a name such as "Asia/Kolkata", or none until a coordinator has chosen one.
 pub data Kitchen { name: Title = "Our gurdwara", drop_off: Note = "", zone: Text? = none }
 
@@ -52,6 +67,7 @@ pub type State {
   pub names: store.Table<Text, Private<UserName>> = store.Table(),  // by user id
   pub ingredients: store.Table<Text, Ingredient, store.InMemory, IngredientIndexes> = store.Table(),
   pub meals: store.Table<Text, Meal, store.InMemory, MealIndexes> = store.Table(),
+  pub gifts: store.Table<Text, Gift, store.InMemory, GiftIndexes> = store.Table(),
 }
 
 pub State is store.Tables
@@ -80,7 +96,7 @@ pub State is saved_state.Stored {
   // This runs after every change, whichever mutation, job or sign-up made it. If a rule is broken,
   // nothing is saved. Each `proved require` has `stet prove` show that no mutation can break one.
   fn rules(before: State, after: State, edit tx: saved_state.Tx) {
-    State { kitchen, names, ingredients, meals } = after
+    State { kitchen, names, ingredients, meals, gifts } = after
     is_coordinator = tx.role >= Role.coordinator.rank()
 
     only_own_name = names.all_changes(before.names, (member_id, _, _) => member_id == tx.user_id)
@@ -103,5 +119,14 @@ pub State is saved_state.Stored {
     kept_past =
       tx.keeps_rule("no meal is put on a day that has passed, or taken off one", past_stays)
     proved require kept_past
+
+    is_storekeeper = tx.role >= Role.storekeeper.rank()
+    same_store = gifts.all_changes(before.gifts, (_, _, _) => false)
+    kept_store = tx.keeps_rule("only a storekeeper changes the store", same_store or is_storekeeper)
+    proved require kept_store
+
+    have_arrived = gifts.all_new_values(before.gifts, gift => gift.arrived, date => date <= today)
+    kept_arrivals = tx.keeps_rule("no gift is recorded before it arrives", have_arrived)
+    proved require kept_arrivals
   }
 }

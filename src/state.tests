@@ -49,3 +49,16 @@ test "no meal is put on a day that has passed, or taken off one" {
   expect not is_allowed("bo", :admin, db => db.meals.put("served", meal_on(each(8, 10))))
   expect not is_allowed("bo", :admin, db => db.meals.remove("served"))
 }
+
+fn gift_on(day: Int) -> Gift {
+  Gift { ingredient_id: "atta", amount: 5, arrived: march(day), use_by: march(31) }
+}
+
+test "only a storekeeper changes the store" {
+  expect is_allowed("sam", :storekeeper, db => db.gifts.put("new", gift_on(10)))
+  expect not is_allowed("ann", :member, db => db.gifts.put("new", gift_on(10)))
+}
+
+test "no gift is recorded before it arrives" {
+  expect not is_allowed("sam", :storekeeper, db => db.gifts.put("new", gift_on(11)))
+}

@@ -1,0 +1,128 @@
+// The store: what has arrived, and what's left of it. All of this is for storekeepers.
+import calls { Edit, Seen }
+import time { Date }
+import server/backend { Now, Tx, User }
+import ../share/amounts { Amount, Portion, Quantity, amount_text }
+import ./access
+import ./ingredients { Ingredient }
+import ./plan { Fate }
+import ./state { Gift, State }
+
+pub data Arrival { amount: Amount, arrived: Date, use_by: Date }
+
+// A gift as it stands today. `left` is what should still be on the shelf.
+pub data Lot { key id: Text, arrival: Arrival, written_off: Quantity, left: Quantity }
+
+// `reserved` is the part of what's left that coming meals will use.
+pub data ListedLot { lot: Lot, ingredient: Ingredient, reserved: Quantity }
+
+// A lot is listed for this long after its use-by date, so that it can be thrown out or corrected.
+const days_remembered = 14
+
+fn Arrival.new(gift: Gift) -> Arrival {
+  Arrival { amount: gift.amount, arrived: gift.arrived, use_by: gift.use_by }
+}
+
+fn Lot.new(id: Str, gift: Gift, fate: Fate) -> Lot {
+  Lot {
+    id,
+    arrival: Arrival(gift),
+    written_off: gift.written_off,
+    left: fate.reserved + fate.spare,
+  }
+}
+
+// Lists the lots that spoil soonest first.
+export query list(user: User, db: State, now: Now, with_finished: Bool) -> List<ListedLot> {
+  access.permit(user.role, :keep_store)
+  today = db.today(now)
+  lots = ingredients.all(db).flat_map(ingredient => lots_of(db, ingredient, today))
+  lots.filter(it => with_finished or it.lot.left > 0).sorted_by(it => it.lot.arrival.use_by)
+}
+
+fn lots_of(db: State, ingredient: Ingredient, today: Date) -> List<ListedLot> {
+  current = plan.for_ingredient(db, ingredient.id)
+  fates = current.fates(today)
+  long_ago = today.day_number() - days_remembered
+  var lots = List<ListedLot>()
+  for at, supply in current.supplies {
+    if supply.is_pledge or supply.last_day < long_ago { continue }
+    lot = Lot(supply.id, find(db, supply.id), fates[at])
+    lots.push(ListedLot { lot, ingredient, reserved: fates[at].reserved })
+  }
+
+  lots
+}
+
+fn find(db: State, id: Str) -> Gift {
+  db.gifts.get(id) else fail calls.not_found("That gift has been deleted.")
+}
+
+fn current_lot(db: State, id: Str, gift: Gift, today: Date) -> Lot {
+  current = plan.for_ingredient(db, gift.ingredient_id)
+  at = current.supplies.find_where(supply => supply.id == id) else panic("a plan has every gift")
+  Lot(id, gift, current.fates(today)[at])
+}
+
+pub fn Arrival.check(self, today: Date) {
+  claim succeeds == (@arrived <= today and @arrived <= @use_by)
+
+  if @arrived > today {
+    fail calls.invalid("Record a gift once it has arrived.", field: "arrived")
+  }
+
+  if @use_by < @arrived {
+    fail calls.invalid("The use-by date can't be before the day it arrived.", field: "use_by")
+  }
+}
+
+// For something that nobody pledged, such as a gift that's left at the door, or a purchase.
+export mutation record(edit db: State, edit tx: Tx, ingredient_id: Text, arrival: Arrival) {
+  access.permit(tx.role, :keep_store)
+  _ = ingredients.find(db, ingredient_id)
+  arrival.check(db.today(tx.now))
+  Arrival { amount, arrived, use_by } = arrival
+  db.gifts.insert(tx.new_id(), Gift { ingredient_id, amount, arrived, use_by })
+}
+
+// `written_off` is here so that a mistaken write-off can be put right too.
+pub data Record { arrival: Arrival, written_off: Portion }
+
+export mutation correct(edit db: State, edit tx: Tx, id: Text, change: Edit<Record>) -> Record {
+  access.permit(tx.role, :keep_store)
+  saved = find(db, id)
+  corrected = change.over(Record { arrival: Arrival(saved), written_off: saved.written_off })
+  corrected.arrival.check(db.today(tx.now))
+  (Arrival { amount, arrived, use_by }, written_off) = (corrected.arrival, corrected.written_off)
+  if written_off > amount {
+    fail calls.invalid("More can't be written off than arrived.")
+  }
+
+  db.gifts.put(id, Gift { ..saved, amount, arrived, use_by, written_off })
+  corrected
+}
+
+// For food that has spoiled early, been spilled or been passed on. Since it's limited to what's
+// left, it never changes what the served meals are taken to have used.
+export mutation write_off(edit db: State, edit tx: Tx, seen: Seen<Lot>, amount: Amount) {
+  access.permit(tx.role, :keep_store)
+  id = seen.value.id
+  saved = find(db, id)
+  lot = current_lot(db, id, saved, db.today(tx.now))
+  seen.check_unchanged(lot)
+  if amount > lot.left {
+    left = amount_text(lot.left, ingredients.find(db, saved.ingredient_id).unit)
+    fail calls.invalid("Only {left} of this is left.", field: "amount")
+  }
+
+  db.gifts.put(id, Gift { ..saved, written_off: saved.written_off + amount })
+}
+
+// For a gift that was recorded by mistake.
+export mutation remove(edit db: State, edit tx: Tx, seen: Seen<Lot>) {
+  access.permit(tx.role, :keep_store)
+  id = seen.value.id
+  saved = db.gifts.get(id) else return
+  seen.check_unchanged(current_lot(db, id, saved, db.today(tx.now)))
+  db.gifts.remove(id)
+}

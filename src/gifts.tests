@@ -1,0 +1,99 @@
+import server/scenarios { TestClient, wait }
+import ./account { joined }
+import ./helpers { open_kitchen }
+import ./main { play }
+import ./people { invited }
+
+with scenarios
+
+fn first_lot(keeper: TestClient) -> Lot { copy keeper.send(Server.gifts.list(true))[0].lot }
+
+// For each lot, what's left and how much of that is reserved.
+fn shelf(keeper: TestClient) -> List<(Quantity, Quantity)> {
+  keeper.send(Server.gifts.list(true)).map(it => (it.lot.left, it.reserved))
+}
+
+test "a meal's share leaves the store when its day is over, and isn't counted again" {
+  play(() => {
+    kitchen = open_kitchen()
+    kitchen.give(kitchen.atta, 20, use_by: 30)
+    kitchen.give(kitchen.atta, 4, use_by: 9)
+    _ = kitchen.plan("Monday", 1, [(kitchen.atta, 10)])
+    _ = kitchen.plan("Friday", 5, [(kitchen.atta, 9)])
+    expect shelf(kitchen.admin) == [(4, 4), (20, 15)]
+    wait(24h)
+    expect shelf(kitchen.admin) == [(0, 0), (14, 9)]
+  })
+}
+
+test "a gift that's recorded late feeds the meal that it came in time for" {
+  play(() => {
+    kitchen = open_kitchen()
+    _ = kitchen.plan("Monday", 1, [(kitchen.atta, 10)])
+    wait(48h)
+    kitchen.give(kitchen.atta, 12, arrived: 1, use_by: 30)
+    kitchen.give(kitchen.atta, 5, arrived: 2, use_by: 20)
+    expect shelf(kitchen.admin) == [(5, 0), (2, 0)]
+  })
+}
+
+test "a spoiled lot is listed for two more weeks" {
+  play(() => {
+    kitchen = open_kitchen()
+    kitchen.give(kitchen.milk, 5, use_by: 2)
+    wait(24h * 15)
+    expect shelf(kitchen.admin) == [(5, 0)]
+    wait(24h)
+    expect kitchen.admin.send(Server.gifts.list(true)).is_empty()
+  })
+}
+
+test "a gift can't arrive in the future, or after its use-by date" {
+  play(() => {
+    kitchen = open_kitchen()
+    expect kitchen.give(kitchen.milk, 5, arrived: 2, use_by: 9) fails e
+      and e.message.contains("once it has arrived")
+    wait(24h)
+    expect kitchen.give(kitchen.milk, 5, arrived: 2, use_by: 1) fails e
+      and e.message.contains("use-by date can't")
+  })
+}
+
+test "only what's left can be written off, and two people can't write off the same spill" {
+  play(() => {
+    kitchen = open_kitchen()
+    (admin, (sam, _)) = (kitchen.admin, invited("sam", :storekeeper))
+    kitchen.give(kitchen.atta, 20, use_by: 30)
+    _ = kitchen.plan("Monday", 1, [(kitchen.atta, 15)])
+    wait(24h)
+    seen = Seen.of(first_lot(sam))
+    expect sam.send(Server.gifts.write_off(seen, 6)) fails e
+      and e.message == "Only 5 kg of this is left."
+    sam.send(Server.gifts.write_off(seen, 2))
+    expect admin.send(Server.gifts.write_off(seen, 2)) fails e and e.code == "changed_elsewhere"
+    expect admin.send(Server.gifts.remove(seen)) fails e and e.code == "changed_elsewhere"
+    expect shelf(sam) == [(3, 0)]
+
+    was = Record { arrival: seen.value.arrival, written_off: 2 }
+    expect sam.send(Server.gifts.correct(seen.value.id, Edit.of(was, Record {
+      ..was,
+      written_off: 21,
+    }))) fails e and e.message == "More can't be written off than arrived."
+  })
+}
+
+test "a member can't see or change the store" {
+  play(() => {
+    (kitchen, ann) = (open_kitchen(), joined("ann"))
+    kitchen.give(kitchen.atta, 20, use_by: 30)
+    lot = first_lot(kitchen.admin)
+    was = Record { arrival: lot.arrival, written_off: 0 }
+    expect ann.send(Server.gifts.list(true)) fails e
+      and e.message == "Only a storekeeper can do that."
+    expect ann.send(Server.gifts.record(kitchen.atta, lot.arrival)) fails e and e.kind is :forbidden
+    expect ann.send(Server.gifts.correct(lot.id, Edit.of(was, was))) fails e
+      and e.kind is :forbidden
+    expect ann.send(Server.gifts.write_off(Seen.of(lot), 1)) fails e and e.kind is :forbidden
+    expect ann.send(Server.gifts.remove(Seen.of(lot))) fails e and e.kind is :forbidden
+  })
+}

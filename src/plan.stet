@@ -1,0 +1,96 @@
+// Works out, from the saved meals and gifts, where one ingredient goes.
+//
+// No plan is saved, and no running balance. Each is worked out afresh from the first meal on, so
+// the meals that have been served take their share before the coming ones do, and a record that's
+// corrected late leaves nothing out of step.
+import time { Date }
+import ../share/amounts { Quantity }
+import ./allocation { Allocation, Demand, Supply }
+import ./state { Gift, State }
+
+pub data Plan { supplies: List<Supply>, demands: List<Demand>, allocation: Allocation }
+
+pub fn for_ingredient(db: State, ingredient_id: Str) -> Plan {
+  Plan(gift_supplies(db, ingredient_id), demands_for(db, ingredient_id))
+}
+
+fn Plan.new(take supplies: List<Supply>, take demands: List<Demand>) -> Plan {
+  supplies.sort_by(supply => (supply.last_day, supply.is_pledge, supply.first_day))
+  demands.sort_by(demand => (demand.day, demand.served_at))
+  Plan { allocation: allocation.allocate(supplies, demands), supplies, demands }
+}
+
+fn gift_supplies(db: State, ingredient_id: Str) -> List<Supply> {
+  db.gifts
+    .all_with_key(it => it.ingredient, ingredient_id)
+    .map(row => gift_supply(row.key(), row.value()))
+}
+
+fn gift_supply(id: Str, gift: Gift) -> Supply {
+  claim result.first_day == gift.arrived.day_number()
+    and result.last_day == gift.use_by.day_number()
+  claim result.amount + gift.written_off == gift.amount
+
+  Supply {
+    id,
+    is_pledge: false,
+    amount: gift.amount - gift.written_off,
+    first_day: gift.arrived.day_number(),
+    last_day: gift.use_by.day_number(),
+  }
+}
+
+fn demands_for(db: State, ingredient_id: Str) -> List<Demand> {
+  db.meals.all_with_key(it => it.ingredient, ingredient_id).map(row => {
+    meal_id = row.key()
+    row.read(meal => Demand {
+      meal_id,
+      amount: meal.needs.first_where(need => need.ingredient_id == ingredient_id)?.amount
+        else panic("the index lists it"),
+      day: meal.date.day_number(),
+      served_at: meal.served_at,
+    })
+  })
+}
+
+// How much of one meal's need is met, and from where. The last three add up to the first.
+pub data Cover { needed: Quantity, in_store: Quantity = 0, pledged: Quantity = 0, short: Quantity }
+
+// Returns a Cover for each demand.
+pub fn Plan.covers(self) -> List<Cover> {
+  var covers = List.filled_by(@demands.size, d => Cover {
+    needed: @demands[d].amount,
+    short: @allocation.short[d],
+  })
+
+  for share in @allocation.shares {
+    edit cover = covers[share.demand]
+    if @supplies[share.supply].is_pledge {
+      cover.pledged += share.amount
+    } else {
+      cover.in_store += share.amount
+    }
+  }
+
+  covers
+}
+
+// What becomes of one supply: served meals have `cooked` some, coming ones have `reserved` some,
+// and the rest is `spare`.
+pub data Fate { cooked: Quantity = 0, reserved: Quantity = 0, spare: Quantity }
+
+// Returns a Fate for each supply.
+pub fn Plan.fates(self, today: Date) -> List<Fate> {
+  var fates = @allocation.spare.map(spare => Fate { spare })
+  first_coming_day = today.day_number()
+  for share in @allocation.shares {
+    edit fate = fates[share.supply]
+    if @demands[share.demand].day < first_coming_day {
+      fate.cooked += share.amount
+    } else {
+      fate.reserved += share.amount
+    }
+  }
+
+  fates
+}
