@@ -18,9 +18,10 @@ pub table Unit | singular: Str | plural: Str {
   packs        | "pack"        | "packs"
 }
 
-pub fn number_text(quantity: Quantity) -> Text {
-  quantity.text().without_trailing_zeros().with_commas()
-}
+// As it would be typed.
+pub fn field_text(quantity: Quantity) -> Text { quantity.text().without_trailing_zeros() }
+
+pub fn number_text(quantity: Quantity) -> Text { field_text(quantity).with_commas() }
 
 pub fn amount_text(quantity: Quantity, unit: Unit) -> Text {
   "{number_text(quantity)} {if quantity == 1 { unit.singular } else { unit.plural }}"

@@ -30,6 +30,14 @@
 .short-form { max-width: 28rem }
 .pair { display: grid; grid-template-columns: 1fr 1fr; gap: 1rem; align-items: start }
 
+.form-dialog { width: 30rem }
+.form-dialog[open] { display: grid; gap: 1rem }
+.form-dialog > * { margin: 0 }
+.form-dialog footer { display: flex; justify-content: end; gap: 0.5rem }
+
+.spoiling { display: block }
+.spoiling ul { margin: 0.25rem 0 0 }
+
 /* Signing in */
 .welcome {
   display: grid;

@@ -11,7 +11,7 @@ import ./state { Gift, State }
 pub data Arrival { amount: Amount, arrived: Date, use_by: Date }
 
 // A gift as it stands today. `left` is what should still be on the shelf.
-pub data Lot { key id: Text, arrival: Arrival, written_off: Quantity, left: Quantity }
+pub data Lot { key id: Text, arrival: Arrival, written_off: Portion, left: Quantity }
 
 // `reserved` is the part of what's left that coming meals will use.
 pub data ListedLot { lot: Lot, ingredient: Ingredient, reserved: Quantity }

@@ -1,6 +1,7 @@
+import test_tabs { css }
 import server/scenarios { TestClient, wait }
 import ./account { joined }
-import ./helpers { open_kitchen }
+import ./helpers { open_kitchen, table_rows }
 import ./main { play }
 import ./people { invited }
 
@@ -95,5 +96,59 @@ test "a member can't see or change the store" {
       and e.kind is :forbidden
     expect ann.send(Server.gifts.write_off(Seen.of(lot), 1)) fails e and e.kind is :forbidden
     expect ann.send(Server.gifts.remove(Seen.of(lot))) fails e and e.kind is :forbidden
+  })
+}
+
+// ## Through the page
+
+test "the store shows what's left, what's reserved and what will spoil unused" with test_tabs {
+  play(() => {
+    kitchen = open_kitchen()
+    kitchen.give(kitchen.atta, 20.5)
+    kitchen.give(kitchen.milk, 9, use_by: 4)
+    kitchen.give(kitchen.milk, 3, use_by: 1)
+    _ = kitchen.plan("Monday", 1, [(kitchen.atta, 6), (kitchen.milk, 1)])
+    _ = kitchen.plan("Thursday", 4, [(kitchen.atta, 10), (kitchen.milk, 5)])
+    wait(24h)
+    tab = invited("sam", :storekeeper).0.open_tab("/store")
+    expect table_rows(tab) == [
+      "Milk | Mon, Mar 1 Past its date | 3 L on Mon, Mar 1 | 2 L | – | –",
+      "Milk | Thu, Mar 4 | 9 L on Mon, Mar 1 | 9 L | 5 L | 4 L",
+      "Atta | Wed, Mar 31 | 20.5 kg on Mon, Mar 1 | 14.5 kg | 10 kg | 4.5 kg",
+    ]
+    expect tab.texts(css(".spoiling li")) == ["Milk: 4 L, use by Thu, Mar 4"]
+  })
+}
+
+test "a storekeeper records a gift, writes it off, corrects that and deletes it" with test_tabs {
+  play(() => {
+    _ = open_kitchen()
+    tab = invited("sam", :storekeeper).0.open_tab("/store")
+    expect tab.is_visible("The store is empty.")
+    tab.click("Record a gift")
+    tab.type(css("dialog select"), "Milk")
+    expect tab.value("Use by") == "2027-03-04"
+    tab.type("Amount", "0")
+    tab.click("Add to the store")
+    expect tab.is_visible("Enter an amount above 0, up to 100,000.")
+    tab.type("Amount", "12")
+    tab.click("Add to the store")
+
+    menu = "Actions for Milk, use by 2027-03-04"
+    tab.click(menu)
+    tab.click("Write off")
+    tab.click("Write it off")
+    expect tab.is_visible("The store is empty.")
+    tab.click("Show finished gifts too")
+    tab.click(menu)
+    tab.click("Correct the record")
+    tab.type("Written off", "2")
+    tab.click("Save")
+    expect table_rows(tab) == ["Milk | Thu, Mar 4 | 12 L on Mon, Mar 1 | 10 L | – | 10 L"]
+
+    tab.click(menu)
+    tab.click("Delete the record")
+    tab.click("Delete")
+    expect tab.is_visible("The store is empty.")
   })
 }

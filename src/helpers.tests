@@ -1,4 +1,5 @@
 // What the scenes share. Each begins on Monday, March 1, 2027.
+import test_tabs { BrowserTab, css }
 import time { Date, TimeOfDay }
 import server/scenarios { TestClient }
 import ../share/amounts { Amount }
@@ -54,4 +55,11 @@ pub fn TestKitchen.give(
   use_by: Int = 31,
 ) {
   @admin.send(Server.gifts.record(ingredient_id, arrival(amount, arrived, use_by)))
+}
+
+// Returns each row of the screen's table, with a bar between the cells that have any text.
+pub fn table_rows(tab: BrowserTab) -> List<Text> {
+  width = tab.count(css("thead th"))
+  cells = tab.texts(css("tbody :is(th, td)"))
+  cells.chunks(width).map(row => row.filter(cell => not cell.is_empty()).join(" | "))
 }

@@ -9,6 +9,7 @@ import ./people_screen
 import ./reset_screens
 import ./settings_screen
 import ./sign_in { Welcome }
+import ./store_screen
 
 const config = site.Config {}
 

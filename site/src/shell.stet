@@ -31,6 +31,9 @@ pub view Shell(children: view()) in Layout {
       </a>
       <nav>
         <Destination section="" label="Ingredients" icon={icons.wheat}/>
+        if @me.duties.has(:keep_store) {
+          <Destination section="store" label="Store" icon={icons.warehouse}/>
+        }
       </nav>
       <AccountMenu me={@me}/>
     </header>

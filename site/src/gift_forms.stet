@@ -1,0 +1,113 @@
+// The dialogs in which a storekeeper records a gift, corrects it or writes it off.
+import calls
+import editing { Draft }
+import time { Date }
+import widgets/toasts
+import ../../share/amounts { amount_text, field_text }
+import ../../src/gifts { Arrival, ListedLot, Record }
+import ../../src/ingredients { Ingredient }
+import ./layout { Field }
+import ./parts { AmountField, Buttons, FormDialog }
+import ./words
+
+pub view RecordGift(all: [Ingredient], today: Date, on.close) {
+  var chosen_id = ""
+
+  <FormDialog title="Record a gift" on.close={on.close()}>
+    <p class="muted">"For what nobody pledged, and for what the kitchen buys."</p>
+    <label>
+      "Ingredient"
+      <select value={edit @chosen_id} autofocus>
+        <option value="">"Choose one"</option>
+        for ingredient in all {
+          <option value={ingredient.id}>{ingredient.details.name}</option>
+        }
+      </select>
+    </label>
+    if all.first_where(it => it.id == @chosen_id) is some(chosen) {
+      <NewGiftForm key={chosen.id} ingredient={chosen} today={today} on.close={on.close()}/>
+    } else {
+      <footer><button on.click={on.close()}>"Cancel"</button></footer>
+    }
+  </FormDialog>
+}
+
+view NewGiftForm(ingredient: Ingredient, today: Date, on.close) {
+  <form
+    on.submit={
+      await Server.gifts.record(ingredient.id, form)
+      toasts.show("{ingredient.details.name} is in the store.", kind: :success)
+      on.close()
+    }
+  >
+    <ArrivalFields ingredient={ingredient} today={today} amount=""/>
+    <Buttons label="Add to the store" on.cancel={on.close()}/>
+  </form>
+}
+
+// The named fields of a new Arrival.
+pub view ArrivalFields(ingredient: Ingredient, today: Date, amount: Str) {
+  live details = ingredient.details
+
+  <AmountField label="Amount" unit={@details.unit} name="amount" value={amount}/>
+  <div class="pair">
+    <Field label="Arrived on" type="date" name="arrived" value="{today}" required/>
+    <Field
+      label="Use by"
+      type="date"
+      name="use_by"
+      value="{words.days_after(today, @details.keeps_days)}"
+      required
+    />
+  </div>
+  <p class="muted">"Check the packet. The date here is only how long this usually keeps."</p>
+}
+
+pub view CorrectGift(listed: ListedLot, on.close) {
+  live unit = listed.ingredient.details.unit
+  var draft = Draft.of(Record { arrival: listed.lot.arrival, written_off: listed.lot.written_off })
+
+  <FormDialog title="Correct the record of {listed.ingredient.details.name}" on.close={on.close()}>
+    <form
+      edits={edit @draft}
+      key={listed.lot.id}
+      on.submit={
+        await Server.gifts.correct(listed.lot.id, form)
+        on.close()
+      }
+    >
+      <div class="pair">
+        <AmountField label="Amount that arrived" unit={@unit} value={edit @draft.arrival.amount}/>
+        <AmountField label="Written off" unit={@unit} value={edit @draft.written_off}/>
+        <Field label="Arrived on" type="date" value={edit @draft.arrival.arrived} required/>
+        <Field label="Use by" type="date" value={edit @draft.arrival.use_by} required/>
+      </div>
+      <Buttons label="Save" on.cancel={on.close()}/>
+    </form>
+  </FormDialog>
+}
+
+pub view WriteOff(listed: ListedLot, on.close) {
+  live details = listed.ingredient.details
+  live decision = calls.deciding_on(listed.lot)
+
+  <FormDialog title="Write off {@details.name}" on.close={on.close()}>
+    <form
+      on.submit={
+        await Server.gifts.write_off(@decision.seen, form)
+        on.close()
+      }
+    >
+      <p class="muted">
+        "For food that has spoiled, been spilled or been passed on. This gift has {amount_text(listed.lot.left, @details.unit)} left."
+      </p>
+      <AmountField
+        label="Amount"
+        unit={@details.unit}
+        name="amount"
+        value={field_text(listed.lot.left)}
+      />
+      <Buttons label="Write it off" on.cancel={on.close()}/>
+    </form>
+  </FormDialog>
+}

@@ -1,0 +1,34 @@
+// Small pieces that several screens draw.
+import widgets/dialog
+import ../../share/amounts { Quantity, Unit, amount_text }
+
+pub view FormDialog(title: Str, on.close, children: view()) {
+  <dialog.Dialog class="form-dialog" aria-label={title} on.close={on.close()}>
+    <h2>{title}</h2>
+    children()
+  </dialog.Dialog>
+}
+
+pub view Buttons(label: Str, on.cancel) {
+  <footer>
+    <button type="button" on.click={on.cancel()}>"Cancel"</button>
+    <button class="primary">{label}</button>
+  </footer>
+}
+
+pub view AmountField(label: Str, unit: Unit, ...input) {
+  <div>
+    <label>
+      {label}
+      <span class="input">
+        <input aria-label={label} inputmode="decimal" autocomplete="off" required .../>
+        <span>{unit.plural}</span>
+      </span>
+    </label>
+  </div>
+}
+
+// An amount in a table, where a dash is easier to scan past than a zero.
+pub view Figure(quantity: Quantity, unit: Unit) {
+  if quantity == 0 { <span class="muted">"–"</span> } else { {amount_text(quantity, unit)} }
+}

@@ -1,0 +1,159 @@
+// What's in the store, soonest to spoil first.
+import calls
+import fields
+import icons { Icon }
+import time { Date }
+import extra/data_table
+import widgets/dialog
+import widgets/menus
+import ../../share/amounts { Quantity, amount_text }
+import ../../src/gifts { ListedLot }
+import ../../src/ingredients
+import ../../src/kitchen
+import ./gift_forms { CorrectGift, RecordGift, WriteOff }
+import ./parts { Figure }
+import ./shell { Shell }
+import ./words
+
+// Spare food is pointed out once it has no longer than this, so that a meal can be planned for it.
+const warning_days = 7
+
+data Row { id: Text, name: Text, arrived: Date, use_by: Date }
+
+Row is fields.Fields
+
+fn Row.new(listed: ListedLot) -> Row {
+  gifts.Arrival { arrived, use_by, .. } = listed.lot.arrival
+  Row { id: listed.lot.id, name: listed.ingredient.details.name, arrived, use_by }
+}
+
+type Opened = recording | correcting(id: Text) | writing_off(id: Text)
+
+view StoreScreen(edit finished: Bool = false) at "/store" in Shell {
+  live about = await Server.kitchen.about()
+  live all = await Server.ingredients.list()
+  live lots = await Server.gifts.list(@finished)
+  live lots_by_id = Map.of(@lots, listed => (listed.lot.id, listed))
+  live columns = [
+    data_table.column("name", "Ingredient", filter: true),
+    data_table.column("use_by", "Use by"),
+    data_table.column("arrived", "Arrived", cell_class: "wide-only"),
+    data_table.column("left", "Left", numeric: true, has_data: false),
+    data_table.column("reserved", "For coming meals", numeric: true, has_data: false),
+    data_table.column("spare", "Spare", numeric: true, has_data: false),
+    data_table.actions_column("Actions"),
+  ]
+  live table =
+    data_table.table(@lots.map(it => Row(it)), row => row.id, @columns, default_sort: "use_by")
+  var opened: Opened? = none
+
+  <title>"Store"</title>
+  <header>
+    <hgroup>
+      <h1>"Store"</h1>
+      <p>"What should be on the shelves, now that the served meals have had their share."</p>
+    </hgroup>
+    <button class="primary" on.click={@opened = :recording}>"Record a gift"</button>
+  </header>
+  <SpoilingSoon lots={@lots} today={@about.today}/>
+  <div class="row">
+    <data_table.Filter table={@table} field="name"/>
+    <label><input type="checkbox" checked={edit @finished}/>"Show finished gifts too"</label>
+  </div>
+  <data_table.Table table={@table} label="Gifts in the store" empty="The store is empty.">
+    view cell(row, field) {
+      listed = @lots_by_id.get(row.id) else return
+      if field == "actions" {
+        <LotMenu listed={listed} on.open={@opened = value}/>
+      } else {
+        <LotCell listed={listed} field={field} today={@about.today}/>
+      }
+    }
+  </data_table.Table>
+  <data_table.Footer table={@table}/>
+  match @opened {
+    some(:recording) => <RecordGift all={@all} today={@about.today} on.close={@opened = none}/>
+    some(:correcting(id)) => if @lots_by_id.get(id) is some(listed) {
+      <CorrectGift listed={listed} on.close={@opened = none}/>
+    }
+    some(:writing_off(id)) => if @lots_by_id.get(id) is some(listed) {
+      <WriteOff listed={listed} on.close={@opened = none}/>
+    }
+    none => {}
+  }
+}
+
+fn spare(listed: ListedLot) -> Quantity { listed.lot.left - listed.reserved }
+
+view SpoilingSoon(lots: [ListedLot], today: Date) {
+  live at_risk = lots.filter(
+    it => spare(it) > 0 and 0 <= time.days_between(today, it.lot.arrival.use_by) <= warning_days
+  )
+
+  if not @at_risk.is_empty() {
+    <div class="alert warning spoiling">
+      <strong>"No planned meal will use these in time"</strong>
+      <ul>
+        for listed in @at_risk key listed.lot.id {
+          details = listed.ingredient.details
+          <li>
+            "{details.name}: {amount_text(spare(listed), details.unit)}, use by {words.day_text(listed.lot.arrival.use_by, today)}"
+          </li>
+        }
+      </ul>
+    </div>
+  }
+}
+
+view LotCell(listed: ListedLot, field: Str, today: Date) {
+  live unit = listed.ingredient.details.unit
+  live arrival = listed.lot.arrival
+  live is_spoiled = @arrival.use_by < today
+
+  match field {
+    "name" => <strong>{listed.ingredient.details.name}</strong>
+    "use_by" => <span>
+      {words.day_text(@arrival.use_by, today)}
+      if @is_spoiled and listed.lot.left > 0 {
+        " " <span class="badge danger">"Past its date"</span>
+      }
+    </span>
+    "arrived" => "{amount_text(@arrival.amount, @unit)} on {words.day_text(@arrival.arrived, today)}"
+    "left" => "{amount_text(listed.lot.left, @unit)}"
+    "reserved" => <Figure quantity={listed.reserved} unit={@unit}/>
+    else => <Figure quantity={if @is_spoiled { 0 } else { spare(listed) }} unit={@unit}/>
+  }
+}
+
+view LotMenu(listed: ListedLot, on.open: Opened) {
+  live name = listed.ingredient.details.name
+  live decision = calls.deciding_on(listed.lot)
+
+  action delete() {
+    skip if running
+
+    detail = "Only do this if it was recorded by mistake. If it has spoiled, write it off instead."
+    if await dialog.confirm(
+      "Delete this gift of {@name}?",
+      detail: detail,
+      accept: "Delete",
+      is_destructive: true,
+    ) {
+      await Server.gifts.remove(@decision.seen)
+    }
+  }
+
+  <menus.Menu
+    class="ghost icon"
+    aria-label="Actions for {@name}, use by {listed.lot.arrival.use_by}"
+  >
+    view label() { <Icon name={icons.ellipsis}/> }
+    if listed.lot.left > 0 {
+      <menus.MenuItem on.click={on.open(:writing_off(listed.lot.id))}>"Write off"</menus.MenuItem>
+    }
+    <menus.MenuItem on.click={on.open(:correcting(listed.lot.id))}>
+      "Correct the record"
+    </menus.MenuItem>
+    <menus.MenuItem on.click={delete()}>"Delete the record"</menus.MenuItem>
+  </menus.Menu>
+}

@@ -1,0 +1,24 @@
+// How the screens write days and times.
+import locale
+import time { Date, TimeOfDay }
+
+// As in "Sun, Mar 7". The year is only given if it's far off, since a use-by date can be.
+pub fn day_text(day: Date, today: Date) -> Text {
+  if time.days_between(today, day).abs() > 180 { return locale.date(day) }
+  "{locale.date(day, :short_weekday)}, {locale.date(day, :month_and_day)}"
+}
+
+// As in "tomorrow" or "in 6 days".
+pub fn how_soon(day: Date, today: Date) -> Text {
+  days = time.days_between(today, day)
+  match days {
+    0 => "today"
+    1 => "tomorrow"
+    -1 => "yesterday"
+    else => if days > 0 { "in {days} days" } else { "{-days} days ago" }
+  }
+}
+
+pub fn days_after(day: Date, count: Int) -> Date {
+  day.plus_days(count) else panic("the server's dates are nowhere near the year 9999")
+}
