@@ -8,6 +8,7 @@
   --font-heading: "Iowan Old Style", "Palatino Linotype", Palatino, Georgia, "Noto Serif", serif;
   --saffron: #f59e0b;
   --saffron-wash: light-dark(#fff6e3, #33270f);
+  --saffron-text: light-dark(#9a4a00, #fbbf54);
   --navy: #172b5c;
 }
 
@@ -34,6 +35,43 @@
 .form-dialog[open] { display: grid; gap: 1rem }
 .form-dialog > * { margin: 0 }
 .form-dialog footer { display: flex; justify-content: end; gap: 0.5rem }
+
+/* Lists of meals, needs and pledges */
+.tiles { display: grid; gap: 0.625rem; margin: 0; padding: 0; list-style: none }
+.tile {
+  position: relative;
+  display: flex;
+  flex-wrap: wrap;
+  align-items: center;
+  gap: 0.5rem 1rem;
+  padding: 0.875rem 1rem;
+  border: 1px solid var(--border);
+  border-radius: var(--radius);
+  background: var(--card);
+  break-inside: avoid;
+}
+.tile > div { flex: 1 1 11rem; min-width: 0; overflow-wrap: anywhere }
+.tile :is(h2, h3) { font-family: var(--font-sans); font-size: 1.05rem; margin: 0 }
+.tile p { margin: 0.125rem 0 0 }
+.meal:hover { border-color: var(--primary) }
+.meal h2 a { color: inherit; text-decoration: none }
+.meal h2 a::after { content: ""; position: absolute; inset: 0 }
+
+.date-tile {
+  display: grid;
+  flex: none;
+  width: 3.5rem;
+  padding: 0.375rem 0;
+  border-radius: 0.5rem;
+  background: var(--saffron-wash);
+  font-size: 0.72rem;
+  line-height: 1.2;
+  text-align: center;
+  text-transform: uppercase;
+}
+.date-tile b { font-size: 1.35rem }
+.lacking { color: var(--saffron-text) }
+.picks { margin: 0; padding: 0; list-style: none; font-size: 0.9em }
 
 .spoiling { display: block }
 .spoiling ul { margin: 0.25rem 0 0 }

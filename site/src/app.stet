@@ -5,6 +5,8 @@ import site
 import ./layout { Layout }
 import ./account_screen
 import ./ingredients_screen
+import ./meal_screen
+import ./meals_screen
 import ./people_screen
 import ./reset_screens
 import ./settings_screen

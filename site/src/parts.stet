@@ -1,4 +1,6 @@
 // Small pieces that several screens draw.
+import locale
+import time { Date }
 import widgets/dialog
 import ../../share/amounts { Quantity, Unit, amount_text }
 
@@ -31,4 +33,13 @@ pub view AmountField(label: Str, unit: Unit, ...input) {
 // An amount in a table, where a dash is easier to scan past than a zero.
 pub view Figure(quantity: Quantity, unit: Unit) {
   if quantity == 0 { <span class="muted">"–"</span> } else { {amount_text(quantity, unit)} }
+}
+
+// A leaf from a calendar.
+pub view DateTile(day: Date) {
+  <time class="date-tile" datetime="{day}">
+    <span>{locale.date(day, :short_weekday)}</span>
+    <b>"{day.day}"</b>
+    <span>{locale.date(day, :short_month)}</span>
+  </time>
 }

@@ -31,6 +31,7 @@ pub view Shell(children: view()) in Layout {
       </a>
       <nav>
         <Destination section="" label="Ingredients" icon={icons.wheat}/>
+        <Destination section="meals" label="Meals" icon={icons.calendar_days}/>
         if @me.duties.has(:keep_store) {
           <Destination section="store" label="Store" icon={icons.warehouse}/>
         }

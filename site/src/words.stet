@@ -1,6 +1,7 @@
 // How the screens write days and times.
 import locale
-import time { Date, TimeOfDay }
+import time { Date }
+import ../../src/meals
 
 // As in "Sun, Mar 7". The year is only given if it's far off, since a use-by date can be.
 pub fn day_text(day: Date, today: Date) -> Text {
@@ -21,4 +22,11 @@ pub fn how_soon(day: Date, today: Date) -> Text {
 
 pub fn days_after(day: Date, count: Int) -> Date {
   day.plus_days(count) else panic("the server's dates are nowhere near the year 9999")
+}
+
+// As in "12:30 PM, for about 400 people".
+pub fn serving_text(details: meals.Details) -> Text {
+  at = locale.time(details.served_at)
+  guests = details.guests else return at
+  "{at}, for about {guests.with_commas()} {if guests == 1 { "person" } else { "people" }}"
 }

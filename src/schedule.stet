@@ -1,0 +1,99 @@
+// The meals as everyone sees them, with how much of each ingredient is covered.
+import calls
+import time { Date }
+import server/backend { Now, User }
+import ../share/amounts { Quantity }
+import ./access
+import ./ingredients { Ingredient }
+import ./meals { Meal }
+import ./plan { Cover }
+import ./state { State }
+
+pub data CoveredLine { ingredient: Ingredient, cover: Cover }
+pub data CoveredMeal { meal: Meal, lines: List<CoveredLine> }
+
+pub data Period {
+  first_day: Date,
+  last_day: Date,
+  meals: List<CoveredMeal>,
+  has_earlier: Bool,
+  has_later: Bool,
+}
+
+const days_in_period = 28
+
+// Period 0 is the four weeks that begin today, 1 is the next four, and -1 is the last four.
+export query period(_user: User, db: State, now: Now, number: i16) -> Period {
+  today = db.today(now)
+  first_day = today.plus_days(Int(number) * days_in_period) else fail calls.not_found()
+  last_day = first_day.plus_days(days_in_period - 1) else fail calls.not_found()
+  var found = db.meals
+    .all_by(it => it.date)
+    .from(first_day)
+    .through(last_day)
+    .map(row => Meal(row.key(), row.value()))
+  found.sort_by(meal => (meal.details.date, meal.details.served_at))
+  Period {
+    first_day,
+    last_day,
+    meals: with_covers(db, found),
+    has_earlier: db.meals.all_by(it => it.date).before(first_day).limit(1).count() > 0,
+    has_later: db.meals.all_by(it => it.date).after(last_day).limit(1).count() > 0,
+  }
+}
+
+// Each ingredient's plan is worked out once, however many of the meals use it.
+fn with_covers(db: State, listed: [Meal]) -> List<CoveredMeal> {
+  var by_id = Map.of(listed, meal => (meal.id, CoveredMeal { meal, lines: [] }))
+  used = Set.of(listed.flat_map(meal => meal.details.lines.map(line => line.ingredient_id)))
+  for ingredient in ingredients.all(db) {
+    if not used.has(ingredient.id) { continue }
+    current = plan.for_ingredient(db, ingredient.id)
+    for d, cover in current.covers() {
+      if edit by_id.get(current.demands[d].meal_id) is some(covered) {
+        covered.lines.push(CoveredLine { ingredient, cover })
+      }
+    }
+  }
+
+  by_id.values()
+}
+
+// Tells the cooks which gift to take from the shelf. It doesn't say whose that was.
+pub data Pick {
+  ingredient_id: Text,
+  amount: Quantity,
+  is_pledge: Bool,
+  arrives: Date,
+  use_by: Date,
+}
+
+// `picks` is empty for a member.
+pub data MealSheet { covered: CoveredMeal, picks: List<Pick> }
+
+export query sheet(user: User, db: State, id: Text) -> MealSheet {
+  meal = Meal(id, meals.find(db, id))
+  picks: List<Pick> = if access.may(user.role, :keep_store) {
+    meal.details.lines.flat_map(line => picks_for(db, id, line.ingredient_id))
+  } else {
+    []
+  }
+
+  MealSheet { covered: with_covers(db, [meal])[0], picks }
+}
+
+fn picks_for(db: State, meal_id: Str, ingredient_id: Str) -> List<Pick> {
+  current = plan.for_ingredient(db, ingredient_id)
+  current.allocation.shares
+    .filter(share => current.demands[share.demand].meal_id == meal_id)
+    .map(share => {
+      supply = current.supplies[share.supply]
+      Pick {
+        ingredient_id,
+        amount: share.amount,
+        is_pledge: supply.is_pledge,
+        arrives: Date.from_day_number(supply.first_day),
+        use_by: Date.from_day_number(supply.last_day),
+      }
+    })
+}
