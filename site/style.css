@@ -73,6 +73,16 @@
 .lacking { color: var(--saffron-text) }
 .picks { margin: 0; padding: 0; list-style: none; font-size: 0.9em }
 
+/* Planning a meal */
+.meal-form { max-width: 44rem }
+.trio { display: grid; grid-template-columns: repeat(auto-fit, minmax(9rem, 1fr)); gap: 1rem }
+.scale { justify-self: start }
+.lines { display: grid; gap: 0.5rem }
+.lines:empty { display: none }
+.line { display: grid; grid-template-columns: minmax(0, 24rem) auto; justify-content: start; gap: 0.25rem }
+.line label { grid-template-columns: 1fr 9rem; align-items: center }
+.choices { --gap: 0.5rem }
+
 .spoiling { display: block }
 .spoiling ul { margin: 0.25rem 0 0 }
 

@@ -1,6 +1,7 @@
+import test_tabs { css }
 import server/scenarios { wait }
 import ./account { joined }
-import ./helpers { lunch, march, open_kitchen }
+import ./helpers { lunch, march, open_kitchen, table_rows }
 import ./main { play }
 import ./people { invited }
 
@@ -72,5 +73,64 @@ test "nobody below a coordinator adds, changes or deletes a meal" {
       expect caller.send(Server.meals.update(meal.id, change)) fails e and e.kind is :forbidden
       expect caller.send(Server.meals.remove(Seen.of(meal))) fails e and e.kind is :forbidden
     }
+  })
+}
+
+// ## Through the page
+
+test "a coordinator plans a weekly meal, and then deletes one week's" with test_tabs {
+  play(() => {
+    tab = open_kitchen().admin.open_tab("/meals")
+    tab.click("Plan a meal")
+    tab.type("Name", "Sunday langar")
+    tab.type("Date", "2027-03-07")
+    tab.click("Add Atta")
+    tab.type("Atta", "12.5")
+    tab.type(css("select"), "Every week")
+    tab.type("Until", "2027-03-22")
+    tab.click("Add to the plan")
+    expect tab.texts(css(".date-tile b")) == ["7", "14", "21"]
+    expect tab.texts(css(".lacking")) == List.filled(3, Text("Needs Atta 12.5 kg"))
+
+    tab.click(css(".meal:nth-child(2) a"))
+    tab.click("Delete")
+    tab.click("Delete the meal")
+    expect tab.texts(css(".date-tile b")) == ["7", "21"]
+  })
+}
+
+test "a served meal is corrected, and then planned again for more people" with test_tabs {
+  play(() => {
+    kitchen = open_kitchen()
+    kitchen.give(kitchen.atta, 20)
+    details = Details { ..lunch("Lunch", 1, [(kitchen.atta, 10), (kitchen.milk, 3)]), guests: 200 }
+    id = kitchen.admin.send(Server.meals.add(details, :once, none))
+    wait(24h * 8)
+    tab = kitchen.admin.open_tab("/meals/{id}")
+    expect not tab.is_visible("Delete")
+    tab.click("Correct the amounts")
+    tab.type("Atta", "9")
+    tab.click("Remove Milk")
+    tab.click("Save")
+
+    tab.click("Plan it again")
+    expect tab.value("Date") == "2027-03-15"
+    tab.type("People expected", "300")
+    tab.click("Scale the amounts from 200 people to 300")
+    tab.click("Add to the plan")
+    expect table_rows(tab)
+      == ["Atta | 13.5 kg | 11 kg | – | 2.5 kg | 11 kg with use-by Wed, Mar 31"]
+  })
+}
+
+test "a meal on a day that has passed is refused in words, and what was typed stays"
+    with test_tabs {
+  play(() => {
+    tab = open_kitchen().admin.open_tab("/new-meal")
+    tab.type("Name", "Gurpurab")
+    tab.type("Date", "2027-02-28")
+    tab.click("Add to the plan")
+    expect tab.is_visible("That day has passed. Choose today or later.")
+    expect tab.value("Name") == "Gurpurab"
   })
 }

@@ -5,6 +5,7 @@ import site
 import ./layout { Layout }
 import ./account_screen
 import ./ingredients_screen
+import ./meal_forms
 import ./meal_screen
 import ./meals_screen
 import ./people_screen

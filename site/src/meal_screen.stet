@@ -1,10 +1,14 @@
 // One meal: what it needs, how much of that is covered, and which gifts the cooks should take.
+import calls
 import fields
+import router
 import time { Date }
 import extra/data_table
+import widgets/dialog
 import ../../share/amounts { Unit, amount_text }
 import ../../src/account
 import ../../src/kitchen
+import ../../src/meals { Meal }
 import ../../src/schedule { CoveredLine, MealSheet, Pick }
 import ./meals_screen { Readiness }
 import ./parts { Figure }
@@ -26,8 +30,41 @@ view MealScreen(id: Text) at "/meals/{id}" in Shell {
         <Readiness covered={@sheet.covered} today={@about.today}/>
       </p>
     </hgroup>
+    if @me.duties.has(:plan_meals) {
+      <MealButtons meal={@sheet.covered.meal} is_served={@details.date < @about.today}/>
+    }
   </header>
   <LineTable sheet={@sheet} today={@about.today} shows_picks={@me.duties.has(:keep_store)}/>
+}
+
+view MealButtons(meal: Meal, is_served: Bool) {
+  live decision = calls.deciding_on(meal)
+
+  action delete() {
+    skip if running
+
+    question = "Delete {meal.details.title}?"
+    detail = "What was set aside for it will go to other meals. If it has been cooked, keep it."
+    if await dialog.confirm(
+      question,
+      detail: detail,
+      accept: "Delete the meal",
+      is_destructive: true,
+    ) {
+      await Server.meals.remove(@decision.seen)
+      router.replace("/meals")
+    }
+  }
+
+  <div class="row">
+    if not is_served {
+      <button class="ghost" on.click={delete()}>"Delete"</button>
+    }
+    <a class="button" href="/meals/{meal.id}/copy">"Plan it again"</a>
+    <a class="button primary" href="/meals/{meal.id}/edit">
+      if is_served { "Correct the amounts" } else { "Change" }
+    </a>
+  </div>
 }
 
 data Row { position: Int, name: Text }
