@@ -9,6 +9,8 @@
   --saffron: #f59e0b;
   --saffron-wash: light-dark(#fff6e3, #33270f);
   --saffron-text: light-dark(#9a4a00, #fbbf54);
+  --in-store: light-dark(#2f7d54, #5cc08a);
+  --pledged: light-dark(#6f8fdc, #7f9ff0);
   --navy: #172b5c;
 }
 

@@ -18,7 +18,7 @@ test "each route keeps users apart" with scenarios {
   access_test.run(play, set_up_users, [
     :shared("/_calls/account/join"),
     :shared("/_calls/reset/*"),
-    :shared("/_calls/ingredients/list /_calls/meals/one /_calls/schedule/*"),
+    :shared("/_calls/ingredients/list /_calls/meals/one /_calls/schedule/* /_calls/needs/board"),
     :shared("/_calls/kitchen/about /_calls/kitchen/zones"),
   ])
 }

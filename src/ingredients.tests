@@ -8,7 +8,7 @@ with scenarios
 
 test "a coordinator adds ingredients, which are listed by name, once each" with test_tabs {
   play(() => {
-    tab = signed_in("admin").open_tab("/")
+    tab = signed_in("admin").open_tab("/ingredients")
     expect tab.is_visible("There are no ingredients yet.")
     for name in ["Rice", "atta", " RICE"] {
       tab.click("Add an ingredient")

@@ -56,6 +56,13 @@ fn demands_for(db: State, ingredient_id: Str) -> List<Demand> {
 // How much of one meal's need is met, and from where. The last three add up to the first.
 pub data Cover { needed: Quantity, in_store: Quantity = 0, pledged: Quantity = 0, short: Quantity }
 
+pub fn Cover.add(edit self, other: Cover) {
+  @needed += other.needed
+  @in_store += other.in_store
+  @pledged += other.pledged
+  @short += other.short
+}
+
 // Returns a Cover for each demand.
 pub fn Plan.covers(self) -> List<Cover> {
   var covers = List.filled_by(@demands.size, d => Cover {

@@ -7,6 +7,7 @@ import ./gifts
 import ./ingredients
 import ./kitchen
 import ./meals
+import ./needs
 import ./people
 import ./reset
 import ./schedule
@@ -26,6 +27,7 @@ pub fn add(edit router: backend.Router) {
   ingredients.add_routes(edit router)
   kitchen.add_routes(edit router)
   meals.add_routes(edit router)
+  needs.add_routes(edit router)
   people.add_routes(edit router)
   reset.add_routes(edit router)
   schedule.add_routes(edit router)

@@ -8,6 +8,7 @@ import ./ingredients_screen
 import ./meal_forms
 import ./meal_screen
 import ./meals_screen
+import ./needs_screen
 import ./people_screen
 import ./reset_screens
 import ./settings_screen

@@ -18,7 +18,7 @@ fn Row.new(ingredient: Ingredient) -> Row {
   Row { id: ingredient.id, name, unit: unit.name, keeps_days, note }
 }
 
-view IngredientsScreen() at "/" in Shell {
+view IngredientsScreen() at "/ingredients" in Shell {
   live me = await Server.account.me()
   live all = await Server.ingredients.list()
   live columns = [

@@ -30,7 +30,7 @@ pub view Shell(children: view()) in Layout {
         <span>{@about.settings.name}</span>
       </a>
       <nav>
-        <Destination section="" label="Ingredients" icon={icons.wheat}/>
+        <Destination section="" label="Needs" icon={icons.wheat}/>
         <Destination section="meals" label="Meals" icon={icons.calendar_days}/>
         if @me.duties.has(:keep_store) {
           <Destination section="store" label="Store" icon={icons.warehouse}/>
@@ -59,6 +59,7 @@ view AccountMenu(me: Me) {
       <Icon name={icons.menu}/>
     }
     if me.duties.has(:plan_meals) {
+      <menus.MenuLink href="/ingredients">"Ingredients"</menus.MenuLink>
       <menus.MenuLink href="/settings">"Kitchen settings"</menus.MenuLink>
       <menus.MenuLink href="/people">"People"</menus.MenuLink>
     }

@@ -1,0 +1,75 @@
+// One ingredient that's short: its first gap, the later ones, and how much is already covered.
+import time { Date }
+import ../../share/amounts { Quantity, Unit, amount_text }
+import ../../src/needs { Need }
+import ../../src/plan { Cover }
+import ./parts { DateTile }
+import ./words
+
+// A gap that's no further off than this is marked as urgent.
+const urgent_days = 2
+
+pub view NeedCard(need: Need, today: Date) {
+  live details = need.ingredient.details
+
+  first = need.gaps.first() else return
+
+  <li class="tile need" class.urgent={time.days_between(today, first.date) <= urgent_days}>
+    <DateTile day={first.date}/>
+    <div>
+      <h2>
+        "{@details.name} " <span class="lacking">{amount_text(first.amount, @details.unit)}</span>
+      </h2>
+      <p class="first-gap">
+        "for "
+        <a href="/meals/{first.meal_id}">{first.title}</a>
+        ", {words.how_soon(first.date, today)}"
+      </p>
+      if not @details.note.is_blank() { <p class="muted">{@details.note}</p> }
+    </div>
+    <footer>
+      <CoverBar cover={need.total} unit={@details.unit}/>
+      if need.gaps.size > 1 { <LaterGaps need={need} today={today}/> }
+    </footer>
+  </li>
+}
+
+view LaterGaps(need: Need, today: Date) {
+  live unit = need.ingredient.details.unit
+  live later = need.gaps[1..]
+
+  <details>
+    <summary>
+      "Then {amount_text(@later.sum(gap => gap.amount), @unit)} for {@later.size.with_noun("later meal", "later meals")}"
+    </summary>
+    <ul>
+      for gap in @later {
+        <li>
+          <span>"{words.day_text(gap.date, today)}: {gap.title} "</span>
+          <b>{amount_text(gap.amount, @unit)}</b>
+        </li>
+      }
+    </ul>
+  </details>
+}
+
+view CoverBar(cover: Cover, unit: Unit) {
+  <div class="cover-bar" aria-hidden="true">
+    <span class="in-store" style.width="{percent(cover.in_store, cover.needed)}%"></span>
+    <span class="pledged" style.width="{percent(cover.pledged, cover.needed)}%"></span>
+  </div>
+  <ul class="legend">
+    if cover.in_store > 0 {
+      <li class="in-store">"{amount_text(cover.in_store, unit)} in the store"</li>
+    }
+    if cover.pledged > 0 {
+      <li class="pledged">"{amount_text(cover.pledged, unit)} pledged"</li>
+    }
+    <li>"{amount_text(cover.short, unit)} short"</li>
+  </ul>
+}
+
+// It's rounded down, so that a bar with a gap is never full.
+fn percent(part: Quantity, whole: Quantity) -> Int {
+  if whole == 0 { 0 } else { part.units * 100 / whole.units }
+}

@@ -1,0 +1,56 @@
+// What the kitchen still needs, earliest first. Everyone sees the same list, and nothing in it says
+// who has given or pledged.
+import time { Date }
+import server/backend { Now, User }
+import ../share/amounts { Quantity }
+import ../share/horizons { Horizon }
+import ./ingredients { Ingredient }
+import ./meals
+import ./plan { Cover }
+import ./state { State }
+
+// An amount of one ingredient, for one meal.
+pub data MealAmount { key meal_id: Text, title: Text, date: Date, amount: Quantity }
+
+// `total` and `gaps` are for the meals up to the horizon. `later_gap` is the day of the first gap
+// after that.
+pub data Need { ingredient: Ingredient, total: Cover, gaps: List<MealAmount>, later_gap: Date? }
+
+// Each ingredient is in one of the two lists.
+pub data Board { short: List<Need>, enough: List<Need>, meal_count: Int }
+
+export query board(_user: User, db: State, now: Now, horizon: Horizon) -> Board {
+  today = db.today(now)
+  last_day = today.plus_days(horizon.days - 1) else panic("that's nowhere near the year 9999")
+  every_need = ingredients.all(db).map(ingredient => need_of(db, ingredient, today, last_day))
+  Board {
+    short: every_need
+      .filter(need => not need.gaps.is_empty())
+      .sorted_by(need => need.gaps.first()?.date else today),
+    enough: every_need.filter(need => need.gaps.is_empty()),
+    meal_count: db.meals.all_by(it => it.date).from(today).through(last_day).count(),
+  }
+}
+
+fn need_of(db: State, ingredient: Ingredient, today: Date, last_day: Date) -> Need {
+  current = plan.for_ingredient(db, ingredient.id)
+  var need = Need { ingredient, total: Cover { needed: 0, short: 0 }, gaps: [], later_gap: none }
+  for d, cover in current.covers() {
+    demand = current.demands[d]
+    date = Date.from_day_number(demand.day)
+    if today <= date <= last_day {
+      need.total.add(cover)
+      if cover.short > 0 { need.gaps.push(MealAmount(db, demand.meal_id, cover.short)) }
+    } else if date > last_day and cover.short > 0 {
+      need.later_gap = date
+      break
+    }
+  }
+
+  need
+}
+
+pub fn MealAmount.new(db: State, meal_id: Str, amount: Quantity) -> MealAmount {
+  meal = meals.find(db, meal_id)
+  MealAmount { meal_id, title: meal.title, date: meal.date, amount }
+}
