@@ -1,9 +1,10 @@
 // Who may see and do what. Every test of who the caller is belongs in this file, and it's the only
 // one that can look inside a private row.
 import calls
-import server/private_rows
+import time { Date }
+import server/private_rows { Private }
 import ./roles { Role }
-import ./state { State }
+import ./state { Pledge, State }
 
 // The work that not every member may do.
 pub table Duty | least_role: Role | refusal: Str {
@@ -25,4 +26,38 @@ pub fn name_of(db: State, viewer_id: Str, rank: Int, person_id: Str) -> Text? {
   if person_id != viewer_id and not may(rank, :keep_store) { return none }
   stored = try db.names.get(person_id)
   copy try stored.read(private_rows.read_as(person_id))
+}
+
+// Returns none if the viewer may not know whose pledge this is.
+pub fn read_pledge(row: Private<Pledge>, viewer_id: Str, rank: Int) -> Pledge? {
+  claim (result is not none) == (row.owner == viewer_id or rank >= Role.storekeeper.rank())
+
+  if row.owner != viewer_id and not may(rank, :keep_store) { return none }
+  copy try row.read(private_rows.read_as(row.owner))
+}
+
+// As a giver, even an admin is just a member.
+const givers_rank = Role.member.rank()
+
+pub fn own_pledge(db: State, user_id: Str, id: Str) -> Pledge {
+  row = db.pledges.get(id) else fail calls.not_found()
+  read_pledge(row, user_id, givers_rank) else fail calls.not_found()
+}
+
+pub fn pledges_by(db: State, user_id: Str) -> List<(Text, Pledge)> {
+  db.pledges
+    .all_with_key(it => it.giver, user_id)
+    .to_list()
+    .filter_map(((id, row)) => some((id, try read_pledge(row, user_id, givers_rank))))
+}
+
+// The plan needs everyone's pledges, but not their givers. These are the ones for an ingredient
+// that are due from `first_day` on, and haven't been canceled.
+pub fn anonymous_pledges(db: State, ingredient_id: Str, first_day: Date) -> List<(Text, Pledge)> {
+  db.pledges
+    .all_by(it => it.open)
+    .under(ingredient_id)
+    .from((ingredient_id, first_day))
+    .to_list()
+    .filter_map(((id, row)) => some((id, copy try row.read(private_rows.read_as(row.owner)))))
 }

@@ -3,13 +3,14 @@ import server/access_test { Customer }
 import server/scenarios { TestClient, anonymous }
 import server/two_worlds
 import ./account { joined, signed_in }
-import ./helpers { arrival, lunch }
+import ./helpers { arrival, lunch, march, pledge }
 import ./ingredients
 import ./main { play }
 import ./people { invited }
 import ./state { Title }
 import ./meals
 import ./gifts
+import ./pledges
 
 // This fails if a user can see or change what's another's, or use what's only for staff. It finds
 // each export by itself. What the app is meant to share is listed here.
@@ -20,6 +21,7 @@ test "each route keeps users apart" with scenarios {
     :shared("/_calls/reset/*"),
     :shared("/_calls/ingredients/list /_calls/meals/one /_calls/schedule/* /_calls/needs/board"),
     :shared("/_calls/kitchen/about /_calls/kitchen/zones"),
+    :shared_input("/_calls/pledges/make /_calls/pledges/preview", "ingredient_id"),
   ])
 }
 
@@ -51,7 +53,7 @@ fn set_up_users(name: Str) -> Customer {
   expect signed_out.post("/_calls/sign_out", "").status() == 204
   ((clerk, _), (leaver, leaver_id)) =
     (invited("clerk-{name}", :coordinator), invited("left-{name}", :coordinator))
-  stock_the_kitchen(admin, name)
+  stock_the_kitchen(admin, user, name)
   Customer {
     people: [user],
     staff: [copy admin, copy clerk],  // They may see every user's data.
@@ -68,8 +70,9 @@ fn set_up_users(name: Str) -> Customer {
 }
 
 // The test takes these calls as its examples of what each export accepts.
-fn stock_the_kitchen(admin: TestClient, name: Str) {
-  title = Title.of("Dal for {name}") else panic("the test's names are short")
+fn stock_the_kitchen(admin: TestClient, user: TestClient, name: Str) {
+  // Ingredients are everyone's, so their names don't have the user's in them.
+  title = Title.of("Dal {name.size}") else panic("the test's names are short")
   dal = admin.send(Server.ingredients.add(ingredients.Details {
     name: title,
     unit: :kilograms,
@@ -82,4 +85,9 @@ fn stock_the_kitchen(admin: TestClient, name: Str) {
   meal = admin.send(Server.meals.add(details, :once, none))
   _ = admin.send(Server.meals.update(meal, Edit.of(details, details)))
   admin.send(Server.gifts.record(dal, arrival(10)))
+  terms = pledges.Terms { amount: 5, due: march(10) }
+  (first, second) = (pledge(user, dal, 5, 10), pledge(user, dal, 5, 10))
+  _ = user.send(Server.pledges.preview(dal, terms, first))
+  _ = user.send(Server.pledges.change(first, 0, Edit.of(terms, terms)))
+  user.send(Server.pledges.withdraw(Seen.of(pledges.OpenPledge { id: second, terms })))
 }

@@ -41,7 +41,7 @@ export query list(user: User, db: State, now: Now, with_finished: Bool) -> List<
 }
 
 fn lots_of(db: State, ingredient: Ingredient, today: Date) -> List<ListedLot> {
-  current = plan.for_ingredient(db, ingredient.id)
+  current = plan.for_ingredient(db, ingredient.id, today)
   fates = current.fates(today)
   long_ago = today.day_number() - days_remembered
   var lots = List<ListedLot>()
@@ -59,7 +59,7 @@ fn find(db: State, id: Str) -> Gift {
 }
 
 fn current_lot(db: State, id: Str, gift: Gift, today: Date) -> Lot {
-  current = plan.for_ingredient(db, gift.ingredient_id)
+  current = plan.for_ingredient(db, gift.ingredient_id, today)
   at = current.supplies.find_where(supply => supply.id == id) else panic("a plan has every gift")
   Lot(id, gift, current.fates(today)[at])
 }

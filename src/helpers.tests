@@ -2,11 +2,13 @@
 import test_tabs { BrowserTab, css }
 import time { Date, TimeOfDay }
 import server/scenarios { TestClient }
-import ../share/amounts { Amount }
+import ../share/amounts { Amount, Quantity, number_text }
 import ./account { signed_in }
 import ./gifts { Arrival }
 import ./ingredients
 import ./meals
+import ./needs
+import ./pledges { Terms }
 import ./state { Title }
 
 pub fn march(day: Int) -> Date { Date.of(2027, 3, day) else panic("March has no such day") }
@@ -55,6 +57,26 @@ pub fn TestKitchen.give(
   use_by: Int = 31,
 ) {
   @admin.send(Server.gifts.record(ingredient_id, arrival(amount, arrived, use_by)))
+}
+
+// Returns the pledge's id.
+pub fn pledge(
+  giver: TestClient,
+  ingredient_id: Str,
+  amount: Amount,
+  day: Int,
+  agreed_extra: Quantity = 0,
+) -> Text {
+  giver.send(Server.pledges.make(ingredient_id, agreed_extra, Terms { amount, due: march(day) }))
+}
+
+// Lists every gap, as in "Atta 10 on 7" for 10 kg on March 7.
+pub fn gaps(member: TestClient) -> List<Text> {
+  member.send(Server.needs.board(:year)).short.flat_map(need => {
+    need.gaps.map(
+      gap => "{need.ingredient.details.name} {number_text(gap.amount)} on {gap.date.day}"
+    )
+  })
 }
 
 // Returns each row of the screen's table, with a bar between the cells that have any text.

@@ -9,7 +9,7 @@ import ./state { Note, ShelfDays, State, Title }
 pub data Details { name: Title, unit: Unit, keeps_days: ShelfDays, note: Note = "" }
 pub data Ingredient { key id: Text, details: Details }
 
-fn Ingredient.new(id: Str, saved: state.Ingredient) -> Ingredient {
+pub fn Ingredient.new(id: Str, saved: state.Ingredient) -> Ingredient {
   state.Ingredient { name, unit, keeps_days, note } = saved
   Ingredient { id, details: Details { name, unit, keeps_days, note } }
 }

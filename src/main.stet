@@ -17,8 +17,14 @@ import ./people
 import ./routes
 import ./state { database }
 
-// Only these can look inside a private row, and each has a claim about whom it reads for.
-claim never uses private_rows.read_as except [access.name_of]
+// Only these can look inside a private row. The first two claim whom they read for, the third
+// leaves out the givers, and the rules return nothing.
+claim never uses private_rows.read_as except [
+  access.name_of,
+  access.read_pledge,
+  access.anonymous_pledges,
+  state.State.rules,
+]
 
 fn main() {
   system.private_file_modes()  // so that this machine's other users can't read what it saves

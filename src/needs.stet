@@ -33,7 +33,7 @@ export query board(_user: User, db: State, now: Now, horizon: Horizon) -> Board 
 }
 
 fn need_of(db: State, ingredient: Ingredient, today: Date, last_day: Date) -> Need {
-  current = plan.for_ingredient(db, ingredient.id)
+  current = plan.for_ingredient(db, ingredient.id, today)
   var need = Need { ingredient, total: Cover { needed: 0, short: 0 }, gaps: [], later_gap: none }
   for d, cover in current.covers() {
     demand = current.demands[d]

@@ -1,20 +1,24 @@
-// Works out, from the saved meals and gifts, where one ingredient goes.
+// Works out, from the saved meals, gifts and pledges, where one ingredient goes.
 //
 // No plan is saved, and no running balance. Each is worked out afresh from the first meal on, so
 // the meals that have been served take their share before the coming ones do, and a record that's
 // corrected late leaves nothing out of step.
 import time { Date }
 import ../share/amounts { Quantity }
+import ./access
 import ./allocation { Allocation, Demand, Supply }
+import ./ingredients
+import ./pledge_rules
 import ./state { Gift, State }
 
 pub data Plan { supplies: List<Supply>, demands: List<Demand>, allocation: Allocation }
 
-pub fn for_ingredient(db: State, ingredient_id: Str) -> Plan {
-  Plan(gift_supplies(db, ingredient_id), demands_for(db, ingredient_id))
+pub fn for_ingredient(db: State, ingredient_id: Str, today: Date) -> Plan {
+  supplies = gift_supplies(db, ingredient_id) + pledge_supplies(db, ingredient_id, today)
+  Plan(supplies, demands_for(db, ingredient_id))
 }
 
-fn Plan.new(take supplies: List<Supply>, take demands: List<Demand>) -> Plan {
+pub fn Plan.new(take supplies: List<Supply>, take demands: List<Demand>) -> Plan {
   supplies.sort_by(supply => (supply.last_day, supply.is_pledge, supply.first_day))
   demands.sort_by(demand => (demand.day, demand.served_at))
   Plan { allocation: allocation.allocate(supplies, demands), supplies, demands }
@@ -38,6 +42,13 @@ fn gift_supply(id: Str, gift: Gift) -> Supply {
     first_day: gift.arrived.day_number(),
     last_day: gift.use_by.day_number(),
   }
+}
+
+fn pledge_supplies(db: State, ingredient_id: Str, today: Date) -> List<Supply> {
+  keeps_days = ingredients.find(db, ingredient_id).keeps_days
+  access.anonymous_pledges(db, ingredient_id, today).filter_map(((id, pledge)) => {
+    pledge_rules.as_supply(id, pledge, pledge_rules.progress_of(db, id), keeps_days, today)
+  })
 }
 
 fn demands_for(db: State, ingredient_id: Str) -> List<Demand> {

@@ -9,6 +9,7 @@ import ./kitchen
 import ./meals
 import ./needs
 import ./people
+import ./pledges
 import ./reset
 import ./schedule
 import ./state { database }
@@ -29,6 +30,7 @@ pub fn add(edit router: backend.Router) {
   meals.add_routes(edit router)
   needs.add_routes(edit router)
   people.add_routes(edit router)
+  pledges.add_routes(edit router)
   reset.add_routes(edit router)
   schedule.add_routes(edit router)
   backend.add_sign_out(edit router, database)

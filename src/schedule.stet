@@ -36,19 +36,19 @@ export query period(_user: User, db: State, now: Now, number: i16) -> Period {
   Period {
     first_day,
     last_day,
-    meals: with_covers(db, found),
+    meals: with_covers(db, found, today),
     has_earlier: db.meals.all_by(it => it.date).before(first_day).limit(1).count() > 0,
     has_later: db.meals.all_by(it => it.date).after(last_day).limit(1).count() > 0,
   }
 }
 
 // Each ingredient's plan is worked out once, however many of the meals use it.
-fn with_covers(db: State, listed: [Meal]) -> List<CoveredMeal> {
+fn with_covers(db: State, listed: [Meal], today: Date) -> List<CoveredMeal> {
   var by_id = Map.of(listed, meal => (meal.id, CoveredMeal { meal, lines: [] }))
   used = Set.of(listed.flat_map(meal => meal.details.lines.map(line => line.ingredient_id)))
   for ingredient in ingredients.all(db) {
     if not used.has(ingredient.id) { continue }
-    current = plan.for_ingredient(db, ingredient.id)
+    current = plan.for_ingredient(db, ingredient.id, today)
     for d, cover in current.covers() {
       if edit by_id.get(current.demands[d].meal_id) is some(covered) {
         covered.lines.push(CoveredLine { ingredient, cover })
@@ -71,19 +71,19 @@ pub data Pick {
 // `picks` is empty for a member.
 pub data MealSheet { covered: CoveredMeal, picks: List<Pick> }
 
-export query sheet(user: User, db: State, id: Text) -> MealSheet {
-  meal = Meal(id, meals.find(db, id))
+export query sheet(user: User, db: State, now: Now, id: Text) -> MealSheet {
+  (meal, today) = (Meal(id, meals.find(db, id)), db.today(now))
   picks: List<Pick> = if access.may(user.role, :keep_store) {
-    meal.details.lines.flat_map(line => picks_for(db, id, line.ingredient_id))
+    meal.details.lines.flat_map(line => picks_for(db, id, line.ingredient_id, today))
   } else {
     []
   }
 
-  MealSheet { covered: with_covers(db, [meal])[0], picks }
+  MealSheet { covered: with_covers(db, [meal], today)[0], picks }
 }
 
-fn picks_for(db: State, meal_id: Str, ingredient_id: Str) -> List<Pick> {
-  current = plan.for_ingredient(db, ingredient_id)
+fn picks_for(db: State, meal_id: Str, ingredient_id: Str, today: Date) -> List<Pick> {
+  current = plan.for_ingredient(db, ingredient_id, today)
   current.allocation.shares
     .filter(share => current.demands[share.demand].meal_id == meal_id)
     .map(share => {

@@ -44,19 +44,48 @@ pub MealIndexes is store.Indexes<Text, Meal> {
   }
 }
 
-// Something that has arrived. It doesn't say who gave it.
+// A pledge is `withdrawn` by its giver, or `dropped` by a storekeeper.
+pub type Standing = open | withdrawn | dropped
+
+// Its giver is the owner of the private row that holds it.
+pub data Pledge { ingredient_id: Text, amount: Amount, due: Date, standing: Standing = :open }
+
+// `open` has the ingredient and the date of each pledge that hasn't been canceled.
+pub data PledgeIndexes {
+  giver: store.Index<Text>,
+  ingredient: store.Index<Text>,
+  open: store.Index<(Text, Date)>,
+}
+
+pub PledgeIndexes is store.Indexes<Text, Private<Pledge>> {
+  fn add_keys(edit self, _id: Text, row: Private<Pledge>) {
+    pledge = row.read_for_index(@open)
+    @giver.add(row.owner)
+    @ingredient.add(pledge.ingredient_id)
+    if pledge.standing is :open { @open.add((pledge.ingredient_id, pledge.due)) }
+  }
+}
+
+// `is_last` says that no more of the pledge is coming, even if this is less than was pledged.
+pub data Delivery { pledge_id: Text, is_last: Bool }
+
+// Something that has arrived. It has a `delivery` if it was pledged.
 pub data Gift {
   ingredient_id: Text,
   amount: Amount,
   arrived: Date,
   use_by: Date,
   written_off: Portion = 0,
+  delivery: Delivery? = none,
 } where arrived <= use_by and written_off <= amount
 
-pub data GiftIndexes { ingredient: store.Index<Text> }
+pub data GiftIndexes { ingredient: store.Index<Text>, pledge: store.Index<Text> }
 
 pub GiftIndexes is store.Indexes<Text, Gift> {
-  fn add_keys(edit self, _id: Text, gift: Gift) { @ingredient.add(gift.ingredient_id) }
+  fn add_keys(edit self, _id: Text, gift: Gift) {
+    @ingredient.add(gift.ingredient_id)
+    if gift.delivery is some(delivery) { @pledge.add(delivery.pledge_id) }
+  }
 }
 
 // `zone` is a name such as "Asia/Kolkata", or none until a coordinator has chosen one.
@@ -67,6 +96,7 @@ pub type State {
   pub names: store.Table<Text, Private<UserName>> = store.Table(),  // by user id
   pub ingredients: store.Table<Text, Ingredient, store.InMemory, IngredientIndexes> = store.Table(),
   pub meals: store.Table<Text, Meal, store.InMemory, MealIndexes> = store.Table(),
+  pub pledges: store.Table<Text, Private<Pledge>, store.InMemory, PledgeIndexes> = store.Table(),
   pub gifts: store.Table<Text, Gift, store.InMemory, GiftIndexes> = store.Table(),
 }
 
@@ -96,7 +126,7 @@ pub State is saved_state.Stored {
   // This runs after every change, whichever mutation, job or sign-up made it. If a rule is broken,
   // nothing is saved. Each `proved require` has `stet prove` show that no mutation can break one.
   fn rules(before: State, after: State, edit tx: saved_state.Tx) {
-    State { kitchen, names, ingredients, meals, gifts } = after
+    State { kitchen, names, ingredients, meals, pledges, gifts } = after
     is_coordinator = tx.role >= Role.coordinator.rank()
 
     only_own_name = names.all_changes(before.names, (member_id, _, _) => member_id == tx.user_id)
@@ -128,5 +158,32 @@ pub State is saved_state.Stored {
     have_arrived = gifts.all_new_values(before.gifts, gift => gift.arrived, date => date <= today)
     kept_arrivals = tx.keeps_rule("no gift is recorded before it arrives", have_arrived)
     proved require kept_arrivals
+
+    own_names = pledges.all_changes(before.pledges, (_, old_row, new_row) => {
+      new_row?.owner == (old_row?.owner else tx.user_id)
+    })
+
+    kept_givers = tx.keeps_rule("a pledge is made in one's own name, and stays in it", own_names)
+    proved require kept_givers
+
+    own_terms = pledges.all_changes(before.pledges, (_, old_row, new_row) => {
+      row = old_row else return true
+      reader = private_rows.read_as(row.owner)
+      was = row.read(reader) else return false
+      row.owner == tx.user_id
+        or (is_storekeeper and new_row?.read(reader) == Pledge { ..was, standing: :dropped })
+    })
+
+    kept_terms =
+      tx.keeps_rule("only its giver changes a pledge, though a storekeeper may drop it", own_terms)
+    proved require kept_terms
+
+    not_backdated = pledges.all_new_values(
+      before.pledges,
+      row => row.read(private_rows.read_as(row.owner))?.due,
+      due => (due else today) >= today,
+    )
+    kept_dates = tx.keeps_rule("no pledge is put on a day that has passed", not_backdated)
+    proved require kept_dates
   }
 }

@@ -9,12 +9,15 @@ fn meal_on(day: Int) -> Meal {
   Meal { title: "Lunch", date: march(day), served_at: hour(12), guests: none, needs }
 }
 
+const anns = Pledge { ingredient_id: "atta", amount: 5, due: march(9) }
+
 // The edits are made on March 10.
 fn sample_state() -> State {
   var sample = State {}
   sample.ingredients.insert("atta", atta)
   sample.meals.insert("served", meal_on(9))
   sample.meals.insert("coming", meal_on(10))
+  sample.pledges.insert("anns", Private("ann", anns))
   sample
 }
 
@@ -61,4 +64,28 @@ test "only a storekeeper changes the store" {
 
 test "no gift is recorded before it arrives" {
   expect not is_allowed("sam", :storekeeper, db => db.gifts.put("new", gift_on(11)))
+}
+
+fn may_save(user_id: Str, role: Role, id: Str, giver_id: Str, pledge: Pledge) -> Bool {
+  is_allowed(user_id, role, db => db.pledges.put(id, Private(giver_id, pledge)))
+}
+
+test "a pledge is made in one's own name, and stays in it" {
+  coming = Pledge { ..anns, due: march(10) }
+  expect may_save("bo", :member, "new", "bo", coming)
+  expect not may_save("bo", :admin, "new", "ann", coming)
+  expect not may_save("ann", :member, "anns", "bo", anns)
+  expect not is_allowed("ann", :admin, db => db.pledges.remove("anns"))
+}
+
+test "only its giver changes a pledge, though a storekeeper may drop it" {
+  (larger, dropped) = (Pledge { ..anns, amount: 50 }, Pledge { ..anns, standing: :dropped })
+  expect may_save("ann", :member, "anns", "ann", larger)
+  expect not may_save("bo", :admin, "anns", "ann", larger)
+  expect may_save("sam", :storekeeper, "anns", "ann", dropped)
+  expect not may_save("bo", :member, "anns", "ann", dropped)
+}
+
+test "no pledge is put on a day that has passed" {
+  expect not may_save("ann", :member, each("new", "anns"), "ann", Pledge { ..anns, due: march(8) })
 }

@@ -33,6 +33,7 @@ pub view RecordGift(all: [Ingredient], today: Date, on.close) {
 }
 
 view NewGiftForm(ingredient: Ingredient, today: Date, on.close) {
+  // allow(unchecked-edit): it adds a gift, and its fields only suggest dates.
   <form
     on.submit={
       await Server.gifts.record(ingredient.id, form)

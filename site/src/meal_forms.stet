@@ -52,7 +52,7 @@ fn same_weekday_ahead(day: Date, today: Date) -> Date {
 }
 
 view NewMealForm(start: Details, all: [Ingredient]) {
-  var draft = Draft.of(start)
+  var draft = Draft<Details>.blank().preset((edit new) => new.set(start))
   var repeat = Repeat.once
 
   <form

@@ -1,0 +1,63 @@
+// Where a pledge stands, and how much of it counts.
+import time { Date, DayNumber }
+import ../share/amounts { Portion }
+import ./allocation { Supply }
+import ./state { Pledge, ShelfDays, State }
+
+// What has come of a pledge. It's worked out from the gifts that name it, so correcting or deleting
+// one of those corrects the pledge too.
+pub data Progress { delivered: Portion = 0, is_finished: Bool = false }
+
+pub fn progress_of(db: State, pledge_id: Str) -> Progress {
+  var progress = Progress {}
+  for gift in db.gifts.all_with_key(it => it.pledge, pledge_id).values() {
+    progress.delivered += gift.amount
+    if gift.delivery?.is_last == true { progress.is_finished = true }
+  }
+
+  progress
+}
+
+pub fn still_to_come(pledge: Pledge, progress: Progress) -> Portion {
+  if pledge.standing is not :open or progress.is_finished or progress.delivered >= pledge.amount {
+    return 0
+  }
+
+  pledge.amount - progress.delivered
+}
+
+// Returns none if the pledge doesn't count.
+pub fn as_supply(
+  id: Str,
+  pledge: Pledge,
+  progress: Progress,
+  keeps_days: ShelfDays,
+  today: Date,
+) -> Supply? {
+  claim (result is not none)
+    == (pledge.due >= today
+      and pledge.standing is :open
+      and not progress.is_finished
+      and progress.delivered < pledge.amount)
+
+  // What has arrived is counted as a gift, so it isn't counted here too.
+  claim if result is some(supply) { supply.amount + progress.delivered == pledge.amount }
+  claim if result is some(supply) {
+    supply.is_pledge
+      and supply.first_day == pledge.due.day_number()
+      and supply.last_day == min(supply.first_day + keeps_days, last_known_day)
+  }
+
+  amount = still_to_come(pledge, progress)
+  if amount == 0 or pledge.due < today { return none }
+  first_day = pledge.due.day_number()
+  Supply {
+    id,
+    is_pledge: true,
+    amount,
+    first_day,
+    last_day: min(first_day + keeps_days, last_known_day),
+  }
+}
+
+const last_known_day: DayNumber = 2_932_896  // December 31, 9999

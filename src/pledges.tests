@@ -1,0 +1,110 @@
+import tasks
+import server/scenarios { TestClient, anonymous, wait }
+import ./account { joined }
+import ./helpers { gaps, march, open_kitchen, pledge }
+import ./main { play }
+
+with scenarios
+
+fn terms(amount: Amount, day: Int) -> Terms { Terms { amount, due: march(day) } }
+
+fn open_pledge(giver: TestClient) -> OpenPledge {
+  :open(first) = giver.send(Server.pledges.mine())[0].status else panic("it's closed")
+  first
+}
+
+test "a pledge counts from its day, for as long as the ingredient keeps" {
+  play(() => {
+    (kitchen, ann) = (open_kitchen(), joined("ann"))
+    for day in [2, 3, 6, 7] { _ = kitchen.plan("Lunch", day, [(kitchen.milk, 5)]) }
+    _ = pledge(ann, kitchen.milk, 20, 3, agreed_extra: 10)
+    expect gaps(ann) == ["Milk 5 on 2", "Milk 5 on 7"]
+  })
+}
+
+test "a pledge counts all through its day, stops at midnight, and counts again with a new date" {
+  play(() => {
+    (kitchen, ann) = (open_kitchen(), joined("ann"))
+    _ = kitchen.plan("Sunday", 7, [(kitchen.atta, 10)])
+    id = pledge(ann, kitchen.atta, 10, 1)
+    wait(14h + 50m)
+    expect gaps(ann).is_empty()
+    wait(10m)
+    expect gaps(ann) == ["Atta 10 on 7"]
+    expect ann.send(Server.pledges.change(id, 0, Edit.of(terms(10, 1), terms(9, 1)))) fails e
+      and e.message.contains("That day has passed")
+    _ = ann.send(Server.pledges.change(id, 0, Edit.of(terms(10, 1), terms(9, 4))))
+    expect gaps(ann) == ["Atta 1 on 7"]
+    ann.send(Server.pledges.withdraw(Seen.of(open_pledge(ann))))
+    expect gaps(ann) == ["Atta 10 on 7"]
+  })
+}
+
+test "a pledge of more than is needed takes the giver's agreement to that much extra" {
+  play(() => {
+    (kitchen, ann) = (open_kitchen(), joined("ann"))
+    _ = kitchen.plan("Sunday", 7, [(kitchen.atta, 7)])
+    expect pledge(ann, kitchen.atta, 10, 6, agreed_extra: 2.99) fails e
+      and e.message.starts_with("Only 7 kg of this is still needed")
+    expect pledge(ann, kitchen.atta, 5, 8) fails e and e.message.starts_with("None of this is")
+    _ = pledge(ann, kitchen.atta, 10, 6, agreed_extra: 3)
+
+    // The extra is carried forward to a meal that's planned later.
+    _ = kitchen.plan("Monday", 8, [(kitchen.atta, 4)])
+    expect gaps(ann) == ["Atta 1 on 8"]
+  })
+}
+
+test "a pledge that frees longer-lasting food is said to help the later meal" {
+  play(() => {
+    (kitchen, ann) = (open_kitchen(), joined("ann"))
+    kitchen.give(kitchen.milk, 5, use_by: 30)
+    _ = kitchen.plan("Soon", 2, [(kitchen.milk, 5)])
+    _ = kitchen.plan("Later", 20, [(kitchen.milk, 4)])
+    effect = ann.send(Server.pledges.preview(kitchen.milk, terms(6, 2), none))
+    expect effect.helps.map(it => (it.title, it.amount)) == [("Later", 4)] and effect.extra == 2
+  })
+}
+
+test "of five people who race to fill a gap of three bags, exactly three succeed" {
+  play(() => {
+    kitchen = open_kitchen()
+    _ = kitchen.plan("Sunday", 7, [(kitchen.atta, 30)])
+    givers = ["ann", "bo", "cy", "di", "ed"].map(name => joined(name))
+    call = Server.pledges.make(kitchen.atta, 0, terms(10, 6))
+    simulate(only: [], () => {
+      replies = tasks.map_index(givers.size, i => givers[i].post_call(call))
+      expect replies.count(reply => reply.status() == 200) == 3
+    })
+  })
+}
+
+test "a pledge is saved once, even if the server crashes or its disk fails" {
+  play(() => {
+    (kitchen, ann) = (open_kitchen(), joined("ann"))
+    _ = kitchen.plan("Sunday", 7, [(kitchen.atta, 30)])
+    (same_call, call) =
+      (ann.with_header("idempotency-key", "k1"), Server.pledges.make(kitchen.atta, 0, terms(10, 6)))
+    _ = simulate(() => same_call.post_call(call))
+    _ = same_call.send(call)
+    expect gaps(ann) == ["Atta 20 on 7"]
+  })
+}
+
+test "nobody else, even an admin, can see a pledge as their own or change it" {
+  play(() => {
+    (kitchen, ann) = (open_kitchen(), joined("ann"))
+    id = pledge(ann, kitchen.atta, 10, 6, agreed_extra: 10)
+    for other in [joined("bo"), copy kitchen.admin] {
+      expect other.send(Server.pledges.mine()).is_empty()
+      expect other.send(Server.pledges.change(id, 9, Edit.of(terms(10, 6), terms(1, 6)))) fails e
+        and e.kind is :not_found
+      expect other.send(Server.pledges.withdraw(Seen.of(open_pledge(ann)))) fails e
+        and e.kind is :not_found
+      expect other.send(Server.pledges.preview(kitchen.atta, terms(1, 6), id)) fails e
+        and e.kind is :not_found
+    }
+
+    expect pledge(anonymous(), kitchen.atta, 1, 6) fails e and e.kind is :signed_out
+  })
+}
