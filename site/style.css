@@ -75,6 +75,11 @@
 .lacking { color: var(--saffron-text) }
 .picks { margin: 0; padding: 0; list-style: none; font-size: 0.9em }
 
+.overdue .date-tile { background: var(--muted); color: var(--muted-foreground) }
+
+.preview { display: grid; gap: 0.4rem; padding: 0.875rem 1rem; border-radius: var(--radius); background: var(--saffron-wash) }
+.preview :is(ul, p) { margin: 0 }
+
 /* Planning a meal */
 .meal-form { max-width: 44rem }
 .trio { display: grid; grid-template-columns: repeat(auto-fit, minmax(9rem, 1fr)); gap: 1rem }

@@ -38,7 +38,7 @@ test "the earliest gap comes first, after surpluses have been carried forward" {
     tab.click("All")
     tab.click("Then 58 kg for 2 later meals")
     expect tab.texts(css("details li"))
-      == ["Mon, Mar 8: Monday 18 kg", "Mon, Mar 15: Gurpurab 40 kg"]
+      == ["Mon, Mar 8: Monday Pledge 18 kg", "Mon, Mar 15: Gurpurab Pledge 40 kg"]
   })
 }
 

@@ -1,5 +1,6 @@
 import tasks
-import server/scenarios { TestClient, anonymous, wait }
+import test_tabs { css }
+import server/scenarios { TestClient, anonymous, becomes_true, wait }
 import ./account { joined }
 import ./helpers { gaps, march, open_kitchen, pledge }
 import ./main { play }
@@ -106,5 +107,84 @@ test "nobody else, even an admin, can see a pledge as their own or change it" {
     }
 
     expect pledge(anonymous(), kitchen.atta, 1, 6) fails e and e.kind is :signed_out
+  })
+}
+
+// ## Through the page
+
+test "a member sees what a pledge would fill, and then finds it among their own" with test_tabs {
+  play(() => {
+    kitchen = open_kitchen()
+    for day in 7..=12 { _ = kitchen.plan("Lunch", day, [(kitchen.atta, 4)]) }
+    tab = joined("ann").open_tab("/")
+    tab.click("Pledge Atta")
+    expect tab.value("I'll bring") == "4" and tab.value("On") == "2027-03-06"
+    tab.type("I'll bring", "21")
+    expect tab.texts(css(".preview li")) == [
+      "4 kg for Lunch, Sun, Mar 7",
+      "4 kg for Lunch, Mon, Mar 8",
+      "4 kg for Lunch, Tue, Mar 9",
+      "4 kg for Lunch, Wed, Mar 10",
+      "5 kg for 2 later meals",
+    ]
+    tab.click("Pledge it")
+    expect tab.texts(css(".legend li")) == ["21 kg pledged", "3 kg short"]
+    tab.click("Meals")
+    expect tab.count(css(".badge", text: "Covered, with pledges")) == 5
+    tab.click("My pledges")
+    expect tab.texts(css(".pledge h2, .pledge p")) == ["Atta, 21 kg", "Due in 5 days."]
+  })
+}
+
+test "the second of two people who saw a gap is told, and may still give" with test_tabs {
+  play(() => {
+    kitchen = open_kitchen()
+    _ = kitchen.plan("Sunday", 7, [(kitchen.atta, 10)])
+    (ann, bo) = (joined("ann"), joined("bo").open_tab("/"))
+    bo.click("Pledge Atta")
+    bo.set_network(:late_request(2s))
+    bo.click("Pledge it")
+    _ = pledge(ann, kitchen.atta, 6, 5)
+    expect becomes_true(10s, () => bo.has_text(css("dialog"), "Only 4 kg of this is still needed"))
+    bo.set_network(:ok)
+    wait(5s)
+    bo.click("Bring the extra 6 kg anyway")
+    bo.click("Pledge it")
+    expect bo.is_visible("Everything is covered for the 1 meal in the next two weeks.")
+  })
+}
+
+test "a pledge is made once, whatever the network does" with test_tabs {
+  play(() => {
+    (kitchen, ann) = (open_kitchen(), joined("ann"))
+    _ = kitchen.plan("Sunday", 7, [(kitchen.atta, 30)])
+    tab = ann.open_tab("/pledges")
+    tab.click("Make a pledge")
+    tab.type(css("dialog select"), "Atta")
+    tab.type("I'll bring", "10")
+    tab.set_network(each(:lost_request(1), :lost_reply(1), :repeat(5s)))
+    tab.click("Pledge it")
+    wait(45s)
+    expect gaps(ann) == ["Atta 20 on 7"] and tab.count(css("dialog")) == 0
+  })
+}
+
+test "a member is told of an overdue pledge, moves it, and then cancels it" with test_tabs {
+  play(() => {
+    (kitchen, ann) = (open_kitchen(), joined("ann"))
+    _ = kitchen.plan("Sunday", 7, [(kitchen.atta, 10)])
+    _ = pledge(ann, kitchen.atta, 10, 1)
+    wait(24h)
+    tab = ann.open_tab("/")
+    tab.click("Choose a new day, or cancel")
+    expect tab.has_text(css(".pledge"), "Overdue, so it no longer counts.")
+    tab.click("Change Atta, 10 kg")
+    tab.type("On", "2027-03-03")
+    tab.click("Save")
+    expect tab.is_visible("Due tomorrow.") and gaps(ann).is_empty()
+    tab.click("Cancel Atta, 10 kg")
+    tab.click("Cancel the pledge")
+    expect tab.texts(css(".closed-pledge :is(div, .badge)"))
+      == ["Atta, 10 kg Pledged for Wed, Mar 3", "Canceled by you"]
   })
 }

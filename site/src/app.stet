@@ -10,6 +10,7 @@ import ./meal_screen
 import ./meals_screen
 import ./needs_screen
 import ./people_screen
+import ./pledges_screen
 import ./reset_screens
 import ./settings_screen
 import ./sign_in { Welcome }

@@ -7,29 +7,15 @@ import ../../share/amounts { amount_text, field_text }
 import ../../src/gifts { Arrival, ListedLot, Record }
 import ../../src/ingredients { Ingredient }
 import ./layout { Field }
-import ./parts { AmountField, Buttons, FormDialog }
+import ./parts { AmountField, Buttons, FormDialog, IngredientDialog }
 import ./words
 
 pub view RecordGift(all: [Ingredient], today: Date, on.close) {
-  var chosen_id = ""
-
-  <FormDialog title="Record a gift" on.close={on.close()}>
-    <p class="muted">"For what nobody pledged, and for what the kitchen buys."</p>
-    <label>
-      "Ingredient"
-      <select value={edit @chosen_id} autofocus>
-        <option value="">"Choose one"</option>
-        for ingredient in all {
-          <option value={ingredient.id}>{ingredient.details.name}</option>
-        }
-      </select>
-    </label>
-    if all.first_where(it => it.id == @chosen_id) is some(chosen) {
+  <IngredientDialog title="Record a gift or a purchase" all={all} on.close={on.close()}>
+    view body(chosen) {
       <NewGiftForm key={chosen.id} ingredient={chosen} today={today} on.close={on.close()}/>
-    } else {
-      <footer><button on.click={on.close()}>"Cancel"</button></footer>
     }
-  </FormDialog>
+  </IngredientDialog>
 }
 
 view NewGiftForm(ingredient: Ingredient, today: Date, on.close) {
@@ -42,6 +28,9 @@ view NewGiftForm(ingredient: Ingredient, today: Date, on.close) {
     }
   >
     <ArrivalFields ingredient={ingredient} today={today} amount=""/>
+    <p class="muted">
+      "If this was pledged, receive it under Deliveries, or it will be counted twice."
+    </p>
     <Buttons label="Add to the store" on.cancel={on.close()}/>
   </form>
 }

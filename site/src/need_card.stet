@@ -1,7 +1,7 @@
 // One ingredient that's short: its first gap, the later ones, and how much is already covered.
 import time { Date }
 import ../../share/amounts { Quantity, Unit, amount_text }
-import ../../src/needs { Need }
+import ../../src/needs { MealAmount, Need }
 import ../../src/plan { Cover }
 import ./parts { DateTile }
 import ./words
@@ -9,7 +9,7 @@ import ./words
 // A gap that's no further off than this is marked as urgent.
 const urgent_days = 2
 
-pub view NeedCard(need: Need, today: Date) {
+pub view NeedCard(need: Need, today: Date, on.pledge: MealAmount) {
   live details = need.ingredient.details
 
   first = need.gaps.first() else return
@@ -27,14 +27,19 @@ pub view NeedCard(need: Need, today: Date) {
       </p>
       if not @details.note.is_blank() { <p class="muted">{@details.note}</p> }
     </div>
+    <button class="primary" aria-label="Pledge {@details.name}" on.click={on.pledge(first)}>
+      "Pledge"
+    </button>
     <footer>
       <CoverBar cover={need.total} unit={@details.unit}/>
-      if need.gaps.size > 1 { <LaterGaps need={need} today={today}/> }
+      if need.gaps.size > 1 {
+        <LaterGaps need={need} today={today} on.pledge={on.pledge(value)}/>
+      }
     </footer>
   </li>
 }
 
-view LaterGaps(need: Need, today: Date) {
+view LaterGaps(need: Need, today: Date, on.pledge: MealAmount) {
   live unit = need.ingredient.details.unit
   live later = need.gaps[1..]
 
@@ -46,7 +51,13 @@ view LaterGaps(need: Need, today: Date) {
       for gap in @later {
         <li>
           <span>"{words.day_text(gap.date, today)}: {gap.title} "</span>
-          <b>{amount_text(gap.amount, @unit)}</b>
+          <button
+            class="link"
+            aria-label="Pledge {need.ingredient.details.name} for {gap.title}, {words.day_text(gap.date, today)}"
+            on.click={on.pledge(gap)}
+          >
+            "Pledge {amount_text(gap.amount, @unit)}"
+          </button>
         </li>
       }
     </ul>

@@ -6,10 +6,15 @@ import widgets/toasts
 import ../../share/amounts { amount_text }
 import ../../share/horizons { Horizon }
 import ../../src/account
+import ../../src/ingredients { Ingredient }
 import ../../src/kitchen { About }
-import ../../src/needs { Board, Need }
+import ../../src/needs { Board, MealAmount, Need }
+import ../../src/pledges
 import ./first_steps { FirstSteps }
 import ./need_card { NeedCard }
+import ./parts { FormDialog }
+import ./pledge_forms { NewPledgeForm }
+import ./pledges_screen { OverdueNotice }
 import ./shell { Shell }
 import ./words
 
@@ -17,7 +22,11 @@ view NeedsScreen(edit ahead: Horizon = :fortnight) at "/" in Shell {
   live me = await Server.account.me()
   live about = await Server.kitchen.about()
   live board = await Server.needs.board(@ahead)
+  live mine = await Server.pledges.mine()
   live today = @about.today
+
+  // The dialog is the screen's and not a card's, so it stays if someone else fills the gap.
+  var pledging: (Ingredient, MealAmount)? = none
 
   <title>"What the Langar Needs"</title>
   <header class="banner">
@@ -30,6 +39,7 @@ view NeedsScreen(edit ahead: Horizon = :fortnight) at "/" in Shell {
     }
   </header>
   if @me.duties.has(:plan_meals) { <FirstSteps about={@about} board={@board}/> }
+  <OverdueNotice mine={@mine} today={@today}/>
   <div class="row toolbar">
     <div class="segmented" role="group" aria-label="How far ahead">
       for horizon in Horizon.all {
@@ -46,11 +56,18 @@ view NeedsScreen(edit ahead: Horizon = :fortnight) at "/" in Shell {
         <p class="empty">"There's nothing to bring just now."</p>
       }
       <ul class="tiles">
-        for need in @board.short key need.ingredient.id { <NeedCard need={need} today={@today}/> }
+        for need in @board.short key need.ingredient.id {
+          <NeedCard need={need} today={@today} on.pledge={@pledging = (need.ingredient, value)}/>
+        }
       </ul>
     </div>
     if not @board.enough.is_empty() { <Enough needs={@board.enough} today={@today}/> }
   </div>
+  if @pledging is some((ingredient, gap)) {
+    <FormDialog title="Pledge {ingredient.details.name}" on.close={@pledging = none}>
+      <NewPledgeForm ingredient={ingredient} gap={gap} about={@about} on.close={@pledging = none}/>
+    </FormDialog>
+  }
 }
 
 fn summary(board: Board, horizon: Horizon, today: Date) -> Text {

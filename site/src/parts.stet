@@ -3,6 +3,7 @@ import locale
 import time { Date }
 import widgets/dialog
 import ../../share/amounts { Quantity, Unit, amount_text }
+import ../../src/ingredients { Ingredient }
 
 pub view FormDialog(title: Str, on.close, children: view()) {
   <dialog.Dialog class="form-dialog" aria-label={title} on.close={on.close()}>
@@ -42,4 +43,26 @@ pub view DateTile(day: Date) {
     <b>"{day.day}"</b>
     <span>{locale.date(day, :short_month)}</span>
   </time>
+}
+
+// Asks for an ingredient, and then draws `body` for it.
+pub view IngredientDialog(title: Str, all: [Ingredient], on.close, body: view(Ingredient)) {
+  var chosen_id = ""
+
+  <FormDialog title={title} on.close={on.close()}>
+    <label>
+      "Ingredient"
+      <select value={edit @chosen_id} autofocus>
+        <option value="">"Choose one"</option>
+        for ingredient in all {
+          <option value={ingredient.id}>{ingredient.details.name}</option>
+        }
+      </select>
+    </label>
+    if all.first_where(it => it.id == @chosen_id) is some(chosen) {
+      body(chosen)
+    } else {
+      <footer><button on.click={on.close()}>"Cancel"</button></footer>
+    }
+  </FormDialog>
 }

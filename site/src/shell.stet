@@ -32,6 +32,7 @@ pub view Shell(children: view()) in Layout {
       <nav>
         <Destination section="" label="Needs" icon={icons.wheat}/>
         <Destination section="meals" label="Meals" icon={icons.calendar_days}/>
+        <Destination section="pledges" label="My pledges" icon={icons.hand_heart}/>
         if @me.duties.has(:keep_store) {
           <Destination section="store" label="Store" icon={icons.warehouse}/>
         }
