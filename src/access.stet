@@ -51,6 +51,13 @@ pub fn pledges_by(db: State, user_id: Str) -> List<(Text, Pledge)> {
     .filter_map(((id, row)) => some((id, try read_pledge(row, user_id, givers_rank))))
 }
 
+// For a storekeeper who is about to receive or drop a pledge. Returns its giver's id too.
+pub fn pledge_to_handle(db: State, user_id: Str, rank: Int, id: Str) -> (Text, Pledge) {
+  permit(rank, :keep_store)
+  row = db.pledges.get(id) else fail calls.not_found()
+  (row.owner, read_pledge(row, user_id, rank) else fail calls.not_found())
+}
+
 // The plan needs everyone's pledges, but not their givers. These are the ones for an ingredient
 // that are due from `first_day` on, and haven't been canceled.
 pub fn anonymous_pledges(db: State, ingredient_id: Str, first_day: Date) -> List<(Text, Pledge)> {

@@ -11,6 +11,7 @@ import ./state { Title }
 import ./meals
 import ./gifts
 import ./pledges
+import ./deliveries
 
 // This fails if a user can see or change what's another's, or use what's only for staff. It finds
 // each export by itself. What the app is meant to share is listed here.
@@ -62,6 +63,7 @@ fn set_up_users(name: Str) -> Customer {
       "/_calls/ingredients/* except /_calls/ingredients/list",
       "/_calls/kitchen/update",
       "/_calls/gifts/*",
+      "/_calls/deliveries/*",
       "/_calls/meals/* except /_calls/meals/one",
     ],
     refused: [(signed_out, "/_calls/account/me"), (clerk, only_for_admins)],
@@ -90,4 +92,6 @@ fn stock_the_kitchen(admin: TestClient, user: TestClient, name: Str) {
   _ = user.send(Server.pledges.preview(dal, terms, first))
   _ = user.send(Server.pledges.change(first, 0, Edit.of(terms, terms)))
   user.send(Server.pledges.withdraw(Seen.of(pledges.OpenPledge { id: second, terms })))
+  third = pledges.OpenPledge { id: pledge(user, dal, 5, 10), terms }
+  admin.send(Server.deliveries.receive(Seen.of(third), arrival(5), false))
 }

@@ -3,6 +3,7 @@ import server/backend
 import server/http
 import ./account
 import ./account_mail
+import ./deliveries
 import ./gifts
 import ./ingredients
 import ./kitchen
@@ -24,6 +25,7 @@ pub fn config() -> http.Config {
 // A file's add_routes serves its queries and mutations.
 pub fn add(edit router: backend.Router) {
   account.add_routes(edit router)
+  deliveries.add_routes(edit router)
   gifts.add_routes(edit router)
   ingredients.add_routes(edit router)
   kitchen.add_routes(edit router)

@@ -8,6 +8,7 @@ import server/private_rows { Private }
 import server/saved_state
 import server/store
 import ../share/amounts { Amount, Portion, Unit }
+import ./pledge_rules { progress_of, still_to_come }
 import ./roles { Role }
 
 // A form shows the message that follows each `where`.
@@ -185,5 +186,18 @@ pub State is saved_state.Stored {
     )
     kept_dates = tx.keeps_rule("no pledge is put on a day that has passed", not_backdated)
     proved require kept_dates
+
+    are_awaited = gifts.all_new_values(
+      before.gifts,
+      gift => (gift.delivery?.pledge_id, gift.ingredient_id),
+      ((pledge_id, ingredient_id)) => {
+        id = pledge_id else return true
+        row = before.pledges.get(id) else return false
+        pledge = row.read(private_rows.read_as(row.owner)) else return false
+        pledge.ingredient_id == ingredient_id and still_to_come(pledge, progress_of(before, id)) > 0
+      },
+    )
+    kept_receipts = tx.keeps_rule("a pledge that has arrived isn't received again", are_awaited)
+    proved require kept_receipts
   }
 }

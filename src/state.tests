@@ -18,6 +18,8 @@ fn sample_state() -> State {
   sample.meals.insert("served", meal_on(9))
   sample.meals.insert("coming", meal_on(10))
   sample.pledges.insert("anns", Private("ann", anns))
+  sample.pledges.insert("arrived", Private("ann", anns))
+  sample.gifts.insert("receipt", delivery_of("arrived"))
   sample
 }
 
@@ -88,4 +90,17 @@ test "only its giver changes a pledge, though a storekeeper may drop it" {
 
 test "no pledge is put on a day that has passed" {
   expect not may_save("ann", :member, each("new", "anns"), "ann", Pledge { ..anns, due: march(8) })
+}
+
+fn delivery_of(pledge_id: Str) -> Gift {
+  Gift { ..gift_on(9), delivery: Delivery { pledge_id, is_last: true } }
+}
+
+test "a pledge that has arrived isn't received again" {
+  expect is_allowed("sam", :storekeeper, db => db.gifts.put("new", delivery_of("anns")))
+  expect not is_allowed(
+    "sam",
+    :storekeeper,
+    db => db.gifts.put("new", delivery_of(each("arrived", "unknown"))),
+  )
 }

@@ -4,6 +4,7 @@ import editing { Draft }
 import time { Date }
 import widgets/toasts
 import ../../share/amounts { amount_text, field_text }
+import ../../src/deliveries
 import ../../src/gifts { Arrival, ListedLot, Record }
 import ../../src/ingredients { Ingredient }
 import ./layout { Field }
@@ -27,19 +28,36 @@ view NewGiftForm(ingredient: Ingredient, today: Date, on.close) {
       on.close()
     }
   >
-    <ArrivalFields ingredient={ingredient} today={today} amount=""/>
-    <p class="muted">
-      "If this was pledged, receive it under Deliveries, or it will be counted twice."
-    </p>
+    <AwaitedWarning ingredient={ingredient}/>
+    <ArrivalFields ingredient={ingredient} today={today} amount="" on.amount={}/>
     <Buttons label="Add to the store" on.cancel={on.close()}/>
   </form>
 }
 
+// The app can't tell that a gift is one that was pledged, and would count both.
+view AwaitedWarning(ingredient: Ingredient) {
+  live awaited = Server.deliveries.awaited()
+  live count = @awaited?.count(it => it.ingredient.id == ingredient.id) else 0
+
+  if @count > 0 {
+    name = ingredient.details.name
+    <p class="alert warning">
+      "{@count.with_noun("pledge of {name} is", "pledges of {name} are")} awaited. If this gift was pledged, receive it from the list of deliveries instead, or it will be counted twice."
+    </p>
+  }
+}
+
 // The named fields of a new Arrival.
-pub view ArrivalFields(ingredient: Ingredient, today: Date, amount: Str) {
+pub view ArrivalFields(ingredient: Ingredient, today: Date, amount: Str, on.amount: Text) {
   live details = ingredient.details
 
-  <AmountField label="Amount" unit={@details.unit} name="amount" value={amount}/>
+  <AmountField
+    label="Amount"
+    unit={@details.unit}
+    name="amount"
+    value={amount}
+    on.input={on.amount(value)}
+  />
   <div class="pair">
     <Field label="Arrived on" type="date" name="arrived" value="{today}" required/>
     <Field

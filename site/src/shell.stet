@@ -34,6 +34,7 @@ pub view Shell(children: view()) in Layout {
         <Destination section="meals" label="Meals" icon={icons.calendar_days}/>
         <Destination section="pledges" label="My pledges" icon={icons.hand_heart}/>
         if @me.duties.has(:keep_store) {
+          <Destination section="deliveries" label="Deliveries" icon={icons.package_open}/>
           <Destination section="store" label="Store" icon={icons.warehouse}/>
         }
       </nav>

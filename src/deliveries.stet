@@ -1,0 +1,62 @@
+// The pledges that storekeepers are waiting for. This is the one place where a name goes with a
+// gift.
+import calls { Seen }
+import server/backend { Tx, User }
+import server/private_rows { Private }
+import ./access
+import ./gifts { Arrival }
+import ./ingredients { Ingredient }
+import ./pledges { OpenPledge }
+import ./state { Delivery, Gift, Pledge, State }
+
+pub data Awaited { pledge: OpenPledge, giver: Text, ingredient: Ingredient }
+
+// Lists them by date, with the overdue ones too.
+export query awaited(user: User, db: State) -> List<Awaited> {
+  access.permit(user.role, :keep_store)
+  var found = List<Awaited>()
+  for row in db.pledges.all() {
+    (id, stored) = (row.key(), row.value())
+    saved = access.read_pledge(stored, user.id, user.role) else continue
+    found.push(Awaited {
+      pledge: pledges.as_open(db, id, saved) else continue,
+      giver: access.name_of(db, user.id, user.role, stored.owner) else "",
+      ingredient: Ingredient(saved.ingredient_id, ingredients.find(db, saved.ingredient_id)),
+    })
+  }
+
+  found.sorted_by(it => it.pledge.terms.due)
+}
+
+// The pledge stops counting in the same change that makes the gift count. If less has come than was
+// pledged, the rest only goes on counting if `more_is_coming`.
+export mutation receive(
+  edit db: State,
+  edit tx: Tx,
+  seen: Seen<OpenPledge>,
+  arrival: Arrival,
+  more_is_coming: Bool,
+) {
+  pledge_id = seen.value.id
+  (_, saved) = access.pledge_to_handle(db, tx.user_id, tx.role, pledge_id)
+  open = pledges.expect_open(db, pledge_id, saved)
+  seen.check_unchanged(open)
+  arrival.check(db.today(tx.now))
+  Arrival { amount, arrived, use_by } = arrival
+  delivery = Delivery { pledge_id, is_last: not more_is_coming or amount >= open.terms.amount }
+  db.gifts.insert(tx.new_id(), Gift {
+    ingredient_id: saved.ingredient_id,
+    amount,
+    arrived,
+    use_by,
+    delivery,
+  })
+}
+
+// For a pledge that isn't going to come.
+export mutation drop(edit db: State, edit tx: Tx, seen: Seen<OpenPledge>) {
+  id = seen.value.id
+  (giver_id, saved) = access.pledge_to_handle(db, tx.user_id, tx.role, id)
+  seen.check_unchanged(pledges.expect_open(db, id, saved))
+  db.pledges.put(id, Private(giver_id, Pledge { ..saved, standing: :dropped }))
+}

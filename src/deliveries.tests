@@ -1,0 +1,168 @@
+import tasks
+import test_tabs { css }
+import server/scenarios { TestClient, kill, start, wait }
+import ../share/amounts { Amount }
+import ./account { joined }
+import ./helpers { TestKitchen, arrival, gaps, march, open_kitchen, pledge }
+import ./main { play }
+import ./people { invited }
+
+with scenarios
+
+// Sunday needs 30 kg of atta, and Ann has pledged 10 kg for March 2. Sam is the storekeeper.
+fn with_a_pledge() -> (TestKitchen, TestClient, TestClient) {
+  (kitchen, ann, (sam, _)) = (open_kitchen(), joined("ann"), invited("sam", :storekeeper))
+  _ = kitchen.plan("Sunday", 7, [(kitchen.atta, 30)])
+  _ = pledge(ann, kitchen.atta, 10, 2)
+  (kitchen, ann, sam)
+}
+
+fn first_awaited(keeper: TestClient) -> Seen<OpenPledge> {
+  Seen.of(keeper.send(Server.deliveries.awaited())[0].pledge)
+}
+
+test "what arrives takes the pledge's place, whether it's less, the same or more" {
+  play(() => {
+    (_, ann, sam) = with_a_pledge()
+    (amount, more_is_coming, gap): (Amount, Bool, Str) =
+      each((10, false, "20"), (10, true, "20"), (14, true, "16"), (4, false, "26"), (4, true, "20"))
+    sam.send(Server.deliveries.receive(first_awaited(sam), arrival(amount), more_is_coming))
+    kill()
+    start([])
+    expect gaps(ann) == ["Atta {gap} on 7"]
+    expect sam.send(Server.deliveries.awaited()).size
+      == if amount == 4 and more_is_coming { 1 } else { 0 }
+  })
+}
+
+test "the rest of a part delivery goes overdue, and its giver can move it" {
+  play(() => {
+    (_, ann, sam) = with_a_pledge()
+    sam.send(Server.deliveries.receive(first_awaited(sam), arrival(4), true))
+    wait(48h)
+    expect gaps(ann) == ["Atta 26 on 7"]
+    rest = first_awaited(sam).value
+    expect rest.terms.amount == 6
+    _ = ann.send(Server.pledges.change(rest.id, 0, calls.Edit.of(rest.terms, pledges.Terms {
+      amount: 5,
+      due: march(5),
+    })))
+
+    expect gaps(ann) == ["Atta 21 on 7"]
+  })
+}
+
+test "an overdue pledge can still be received, and then its real use-by date counts" {
+  play(() => {
+    (kitchen, ann, sam) = with_a_pledge()
+    _ = kitchen.plan("Thursday", 4, [(kitchen.atta, 3)])
+    wait(48h)
+    sam.send(
+      Server.deliveries.receive(first_awaited(sam), arrival(10, arrived: 3, use_by: 6), false)
+    )
+    expect gaps(ann) == ["Atta 30 on 7"]
+  })
+}
+
+test "deleting a mistaken receipt puts the pledge back as it was" {
+  play(() => {
+    (_, ann, sam) = with_a_pledge()
+    seen = first_awaited(sam)
+    sam.send(Server.deliveries.receive(seen, arrival(25), false))
+    sam.send(Server.gifts.remove(Seen.of(sam.send(Server.gifts.list(false))[0].lot)))
+    expect first_awaited(sam).value == seen.value and gaps(ann) == ["Atta 20 on 7"]
+  })
+}
+
+test "if two storekeepers record one delivery at once, it's counted once" {
+  play(() => {
+    (kitchen, ann, sam) = with_a_pledge()
+    call = Server.deliveries.receive(first_awaited(sam), arrival(4), each(true, false))
+    keepers = [copy sam, copy kitchen.admin]
+    simulate(only: [], () => {
+      replies = tasks.map_index(2, i => keepers[i].post_call(call))
+      expect replies.count(reply => reply.status() == 200) == 1
+      expect sam.send(Server.gifts.list(true)).size == 1
+    })
+  })
+}
+
+test "whoever comes second, of a giver who cancels and a storekeeper who receives, is told" {
+  play(() => {
+    (_, ann, sam) = with_a_pledge()
+    seen = first_awaited(sam)
+    (receiving, canceling) =
+      (Server.deliveries.receive(seen, arrival(10), false), Server.pledges.withdraw(seen))
+    if each(true, false) {
+      sam.send(receiving)
+      expect ann.send(canceling) fails e and e.message == "That pledge has already arrived."
+    } else {
+      ann.send(canceling)
+      expect sam.send(receiving) fails e and e.message == "That pledge has been canceled."
+    }
+  })
+}
+
+test "a member can't list deliveries, or receive or drop even their own pledge" {
+  play(() => {
+    (_, ann, sam) = with_a_pledge()
+    seen = first_awaited(sam)
+    expect ann.send(Server.deliveries.awaited()) fails e and e.kind is :forbidden
+    expect ann.send(Server.deliveries.receive(seen, arrival(10), false)) fails e
+      and e.kind is :forbidden
+    expect ann.send(Server.deliveries.drop(seen)) fails e and e.kind is :forbidden
+  })
+}
+
+// ## Through the page
+
+test "pledges are listed by day and not by size, and can be searched" with test_tabs {
+  play(() => {
+    (kitchen, ann, sam) = with_a_pledge()
+    bo = joined("bo")
+    _ = pledge(bo, kitchen.atta, 15, 4)
+    _ = pledge(ann, kitchen.milk, 2, 3, agreed_extra: 2)
+    _ = pledge(bo, kitchen.atta, 5, 1)
+    wait(24h)
+    tab = sam.open_tab("/deliveries")
+    expect tab.texts(css("main h2, .awaited h3, .awaited p")) == [
+      "Due today", "Atta, 10 kg", "ann, due today",
+      "Overdue, and no longer counted", "Atta, 5 kg", "bo, due yesterday",
+      "Coming later", "Milk, 2 L", "ann, due tomorrow", "Atta, 15 kg", "bo, due in 2 days",
+    ]
+    tab.type("Search", "BO")
+    expect tab.texts(css(".awaited h3")) == ["Atta, 5 kg", "Atta, 15 kg"]
+  })
+}
+
+test "a storekeeper receives part of a pledge and drops the rest, and its giver sees that"
+    with test_tabs {
+  play(() => {
+    (_, ann, sam) = with_a_pledge()
+    tab = sam.open_tab("/deliveries")
+    tab.click("Receive Atta, 10 kg from ann")
+    expect tab.value("Amount") == "10" and tab.value("Use by") == "2027-05-30"
+    tab.type("Amount", "7.5")
+    tab.click("The other 2.5 kg is still coming")
+    tab.click("Add to the store")
+    expect ann.open_tab("/").texts(css(".legend li"))
+      == ["7.5 kg in the store", "2.5 kg pledged", "20 kg short"]
+
+    tab.click("Not coming: Atta, 2.5 kg from ann")
+    tab.click("Cancel the pledge")
+    expect tab.is_visible("No pledges are awaited.") and gaps(ann) == ["Atta 22.5 on 7"]
+    expect ann.open_tab("/pledges").texts(css(".badge"))
+      == ["7.5 kg arrived", "Canceled by the kitchen"]
+  })
+}
+
+test "recording an unpledged gift warns of a pledge that it may be" with test_tabs {
+  play(() => {
+    tab = with_a_pledge().2.open_tab("/deliveries")
+    tab.click("Record an unpledged gift")
+    tab.type(css("dialog select"), "Milk")
+    expect tab.count(css("dialog .alert")) == 0
+    tab.type(css("dialog select"), "Atta")
+    expect tab.has_text(css("dialog .alert"), "1 pledge of Atta is awaited")
+  })
+}
