@@ -35,6 +35,7 @@
 
 .form-dialog { width: 30rem }
 .form-dialog[open] { display: grid; gap: 1rem }
+.apart { margin-inline-end: auto }
 .form-dialog > * { margin: 0 }
 .form-dialog footer { display: flex; justify-content: end; gap: 0.5rem }
 

@@ -108,6 +108,12 @@ pub fn State.today(self, now: Moment) -> Date {
   tzdata.load(@kitchen.zone else "UTC")?.to_local(now).date else time.date(now)
 }
 
+pub fn State.is_in_use(self, ingredient_id: Str) -> Bool {
+  @meals.count_by(it => it.ingredient, ingredient_id) > 0
+    or @pledges.count_by(it => it.ingredient, ingredient_id) > 0
+    or @gifts.count_by(it => it.ingredient, ingredient_id) > 0
+}
+
 pub const database = saved_state.Database<State>.new()
 
 // Users sign in with an email address that they've shown is theirs. Their session is in a cookie.
@@ -199,5 +205,13 @@ pub State is saved_state.Stored {
     )
     kept_receipts = tx.keeps_rule("a pledge that has arrived isn't received again", are_awaited)
     proved require kept_receipts
+
+    same_units = ingredients.all_changes(before.ingredients, (id, was, now) => {
+      was is none or was?.unit == now?.unit or not after.is_in_use(id)
+    })
+
+    kept_units =
+      tx.keeps_rule("an ingredient that's in use stays, and so does its unit", same_units)
+    proved require kept_units
   }
 }

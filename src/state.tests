@@ -104,3 +104,17 @@ test "a pledge that has arrived isn't received again" {
     db => db.gifts.put("new", delivery_of(each("arrived", "unknown"))),
   )
 }
+
+test "an ingredient that's in use stays, and so does its unit" {
+  expect is_allowed("bo", :admin, db => db.ingredients.put("atta", Ingredient {
+    ..atta,
+    name: "Flour",
+  }))
+
+  expect not is_allowed("bo", :admin, db => db.ingredients.put("atta", Ingredient {
+    ..atta,
+    unit: :pounds,
+  }))
+
+  expect not is_allowed("bo", :admin, db => db.ingredients.remove("atta"))
+}

@@ -1,12 +1,10 @@
 // The list of ingredients, which coordinators keep.
-import editing { Draft }
 import fields
+import icons { Icon }
 import extra/data_table
-import widgets/dialog
-import ../../share/amounts { Unit }
 import ../../src/account
 import ../../src/ingredients { Details, Ingredient }
-import ./layout { Field }
+import ./ingredient_forms { ChangeIngredient, NewIngredient }
 import ./shell { Shell }
 
 data Row { id: Text, name: Text, unit: Text, keeps_days: Int, note: Text }
@@ -26,9 +24,12 @@ view IngredientsScreen() at "/ingredients" in Shell {
     data_table.column("unit", "Measured in"),
     data_table.column("keeps_days", "Days it keeps"),
     data_table.column("note", "Note for givers", sortable: false, cell_class: "wrap"),
+    data_table.actions_column("Actions"),
   ]
   live table = data_table.table(@all.map(it => Row(it)), row => row.id, @columns, is_paged: false)
+  live may_edit = @me.duties.has(:plan_meals)
   var is_adding = false
+  var editing_id: Text? = none
 
   <title>"Ingredients"</title>
   <header>
@@ -36,53 +37,34 @@ view IngredientsScreen() at "/ingredients" in Shell {
       <h1>"Ingredients"</h1>
       <p>"What the kitchen cooks with, and how long each usually keeps."</p>
     </hgroup>
-    if @me.duties.has(:plan_meals) {
+    if @may_edit {
       <button class="primary" on.click={@is_adding = true}>"Add an ingredient"</button>
     }
   </header>
-  <data_table.Table table={@table} label="Ingredients" empty="There are no ingredients yet."/>
-  if @is_adding { <NewIngredient on.close={@is_adding = false}/> }
-}
-
-view NewIngredient(on.close) {
-  var draft = Draft<Details>.blank().preset((edit new) => new.unit.set(:kilograms))
-
-  <dialog.Dialog aria-label="New ingredient" on.close={on.close()}>
-    <h2>"New ingredient"</h2>
-    <form
-      edits={edit @draft}
-      key={1}
-      on.submit={
-        _ = await Server.ingredients.add(form)
-        on.close()
+  if @all.is_empty() {
+    <div class="empty">
+      <p>"There are no ingredients yet."</p>
+      if @may_edit {
+        <button on.click={await Server.ingredients.add_staples()}>
+          "Start with the usual ones"
+        </button>
       }
-    >
-      <IngredientFields draft={edit @draft}/>
-      <footer>
-        <button type="button" on.click={on.close()}>"Cancel"</button>
-        <button class="primary">"Add"</button>
-      </footer>
-    </form>
-  </dialog.Dialog>
-}
-
-view IngredientFields(edit draft: Draft<Details>) {
-  <Field label="Name" value={edit @draft.name} required autofocus/>
-  <div class="pair">
-    <label>
-      "Measured in"
-      <select value={edit @draft.unit}>
-        for unit in Unit.all { <option value={unit.name}>{unit.name}</option> }
-      </select>
-    </label>
-    <Field label="Days it keeps" inputmode="numeric" value={edit @draft.keeps_days} required/>
-  </div>
-  <p class="muted">
-    "A pledge counts for that many days. Once it arrives, its real use-by date does."
-  </p>
-  <Field
-    label="Note for givers"
-    placeholder="Whole wheat, in sealed bags"
-    value={edit @draft.note}
-  />
+    </div>
+  } else {
+    <data_table.Table table={@table} label="Ingredients">
+      view cell(row, field) {
+        if field != "actions" {
+          "{@table.cell_text(row, field)}"
+        } else if @may_edit {
+          <button class="ghost icon" aria-label="Change {row.name}" on.click={@editing_id = row.id}>
+            <Icon name={icons.pencil}/>
+          </button>
+        }
+      }
+    </data_table.Table>
+  }
+  if @all.first_where(it => some(it.id) == @editing_id) is some(ingredient) {
+    <ChangeIngredient ingredient={ingredient} on.close={@editing_id = none}/>
+  }
+  if @is_adding { <NewIngredient on.close={@is_adding = false}/> }
 }

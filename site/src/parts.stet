@@ -12,8 +12,10 @@ pub view FormDialog(title: Str, on.close, children: view()) {
   </dialog.Dialog>
 }
 
-pub view Buttons(label: Str, on.cancel) {
+// A form's last row. `children` is for any other button.
+pub view Buttons(label: Str, on.cancel, children: view()) {
   <footer>
+    children()
     <button type="button" on.click={on.cancel()}>"Cancel"</button>
     <button class="primary">{label}</button>
   </footer>
