@@ -5,6 +5,8 @@
 
 :root {
   --radius: 0.75rem;
+  --font-size: 1rem;  /* Many givers are elders. */
+  --spacing: 4.5px;
   --font-heading: "Iowan Old Style", "Palatino Linotype", Palatino, Georgia, "Noto Serif", serif;
   --saffron: #f59e0b;
   --saffron-wash: light-dark(#fff6e3, #33270f);
@@ -28,12 +30,15 @@
 .shell > header { border-top: 4px solid var(--saffron) }
 .shell > main { max-width: 68rem }
 .brand { font-family: var(--font-heading); font-size: 1.15rem }
+.brand .emblem { flex: none; font-size: 1rem }
+.brand span:last-child { overflow: hidden; text-overflow: ellipsis; white-space: nowrap }
 .account-menu { margin-inline-start: auto }
 
-.short-form { max-width: 28rem }
+.short-form { width: 100%; max-width: 28rem }
+.alert { max-width: none }
 .pair { display: grid; grid-template-columns: 1fr 1fr; gap: 1rem; align-items: start }
 
-.form-dialog { width: 30rem }
+.form-dialog { width: 33rem }
 .form-dialog[open] { display: grid; gap: 1rem }
 .apart { margin-inline-end: auto }
 .form-dialog > * { margin: 0 }
@@ -55,6 +60,7 @@
 }
 .tile > div { flex: 1 1 11rem; min-width: 0; overflow-wrap: anywhere }
 .tile :is(h2, h3) { font-family: var(--font-sans); font-size: 1.05rem; margin: 0 }
+.tile > .row { margin-inline-start: auto }
 .tile p { margin: 0.125rem 0 0 }
 .meal:hover { border-color: var(--primary) }
 .meal h2 a { color: inherit; text-decoration: none }
@@ -88,7 +94,8 @@
 .lines { display: grid; gap: 0.5rem }
 .lines:empty { display: none }
 .line { display: grid; grid-template-columns: minmax(0, 24rem) auto; justify-content: start; gap: 0.25rem }
-.line label { grid-template-columns: 1fr 9rem; align-items: center }
+.line label { display: flex; align-items: center; justify-content: space-between; gap: 0.75rem }
+.line .input { flex: none; width: 9rem }
 .choices { --gap: 0.5rem }
 
 .spoiling { display: block }
@@ -106,6 +113,7 @@
   background: var(--saffron-wash);
 }
 .welcome h1 { font-size: 2.5rem; line-height: 1.1 }
+.welcome .motto { color: var(--saffron-text); font-weight: 600 }
 .welcome .emblem { font-size: 2rem }
 .sign-in { width: 100%; max-width: 24rem; margin-inline: auto }
 .signed-out { visibility: hidden }

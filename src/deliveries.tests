@@ -146,7 +146,7 @@ test "a storekeeper receives part of a pledge and drops the rest, and its giver 
     tab.click("The other 2.5 kg is still coming")
     tab.click("Add to the store")
     expect ann.open_tab("/").texts(css(".legend li"))
-      == ["7.5 kg in the store", "2.5 kg pledged", "20 kg short"]
+      == ["7.5 kg in the store", "2.5 kg pledged", "20 kg short in all"]
 
     tab.click("Not coming: Atta, 2.5 kg from ann")
     tab.click("Cancel the pledge")

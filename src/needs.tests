@@ -27,9 +27,10 @@ test "the earliest gap comes first, after surpluses have been carried forward" {
       "2 ingredients are short for the 4 meals in the next two weeks. The first gap is in 3 days."
     )
     expect tab.texts(css(".need h2")) == ["Milk 2 L", "Atta 7 kg"]
-    expect tab.texts(css(".first-gap")) == ["for Thursday, in 3 days", "for Sunday, in 6 days"]
+    expect tab.texts(css(".first-gap"))
+      == ["short for Thursday, in 3 days", "short for Sunday, in 6 days"]
     expect tab.texts(css(".legend li"))
-      == ["6 L in the store", "2 L short", "25 kg in the store", "25 kg short"]
+      == ["6 L in the store", "2 L short in all", "25 kg in the store", "25 kg short in all"]
     expect tab.attribute(css(".need:first-child .cover-bar .in-store"), "style") == "width: 75%;"
     expect tab.texts(css("summary")) == ["Then 18 kg for 1 later meal"]
 
@@ -48,7 +49,7 @@ test "as days pass, what served meals used stays used, and their gaps are droppe
     tab = joined("ann").open_tab("/?ahead=week")
     wait(24h * 4)
     expect tab.texts(css(".need h2")) == ["Atta 7 kg"]
-    expect tab.texts(css(".legend li")) == ["5 kg in the store", "25 kg short"]
+    expect tab.texts(css(".legend li")) == ["5 kg in the store", "25 kg short in all"]
     expect tab.texts(css(".enough li")) == ["Milk"]
   })
 }

@@ -128,7 +128,7 @@ test "a member sees what a pledge would fill, and then finds it among their own"
       "5 kg for 2 later meals",
     ]
     tab.click("Pledge it")
-    expect tab.texts(css(".legend li")) == ["21 kg pledged", "3 kg short"]
+    expect tab.texts(css(".legend li")) == ["21 kg pledged", "3 kg short in all"]
     tab.click("Meals")
     expect tab.count(css(".badge", text: "Covered, with pledges")) == 5
     tab.click("My pledges")

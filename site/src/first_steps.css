@@ -1,5 +1,4 @@
 .first-steps {
-  margin-bottom: 0;
   padding: 1rem 1rem 1rem 2.5rem;
   border-radius: var(--radius);
   background: var(--saffron-wash);

@@ -68,7 +68,7 @@ pub view ArrivalFields(ingredient: Ingredient, today: Date, amount: Str, on.amou
       required
     />
   </div>
-  <p class="muted">"Check the packet. The date here is only how long this usually keeps."</p>
+  <p class="muted">"The use-by date starts as a guess, so check it against the packet."</p>
 }
 
 pub view CorrectGift(listed: ListedLot, on.close) {

@@ -77,10 +77,10 @@ view LineTable(sheet: MealSheet, today: Date, shows_picks: Bool) {
   live columns = [
     data_table.column("name", "Ingredient", sortable: false),
     figure_column("needed", if @is_served { "Used" } else { "Needed" }),
-    figure_column("in_store", "From the store"),
+    figure_column("in_store", if @is_served { "From gifts" } else { "In the store" }),
     figure_column("pledged", "Pledged"),
-    figure_column("short", if @is_served { "Not in the records" } else { "Short" }),
-    data_table.column("picks", "Take from", cell_class: "wrap", has_data: false),
+    figure_column("short", if @is_served { "Unrecorded" } else { "Short" }),
+    data_table.column("picks", "Take from", width: 290, cell_class: "wrap", has_data: false),
   ].filter(column => shows_picks or column.field != "picks")
   live rows = List.filled_by(@lines.size, at => Row {
     position: at,
@@ -98,7 +98,7 @@ view LineTable(sheet: MealSheet, today: Date, shows_picks: Bool) {
 }
 
 fn figure_column(field: Str, label: Str) -> data_table.Column {
-  data_table.column(field, label, numeric: true, has_data: false)
+  data_table.column(field, label, width: 130, numeric: true, has_data: false)
 }
 
 view LineCell(line: CoveredLine, field: Str, picks: [Pick], today: Date) {

@@ -1,10 +1,26 @@
 .need h2 { font-size: 1.2rem }
 .need h2 span { margin-inline-start: 0.25rem; white-space: nowrap }
-.need > footer { display: grid; flex-basis: 100%; gap: 0.4rem; margin-top: 0.25rem; font-size: 0.85rem }
+.need > div { flex-basis: 7rem }
+.need > footer {
+  display: flex;
+  flex-basis: 100%;
+  flex-wrap: wrap;
+  justify-content: space-between;
+  gap: 0.4rem 1rem;
+  margin-top: 0.25rem;
+  font-size: 0.85rem;
+}
 .urgent :global(.date-tile) { background: var(--saffron); color: var(--navy) }
 .first-gap a { color: inherit }
 
-.cover-bar { display: flex; height: 0.5rem; overflow: hidden; border-radius: 1rem; background: var(--border) }
+.cover-bar {
+  display: flex;
+  flex-basis: 100%;
+  height: 0.5rem;
+  overflow: hidden;
+  border-radius: 1rem;
+  background: var(--border);
+}
 .in-store { --tone: var(--in-store) }
 .pledged { --tone: var(--pledged) }
 .cover-bar span { background: var(--tone); transition: width 0.4s }
@@ -23,5 +39,10 @@ ul { margin: 0; padding: 0; list-style: none }
 }
 
 details { border: 0; padding: 0 }
-summary { width: fit-content; padding: 0; font-weight: 500 }
-details li { display: flex; justify-content: space-between; gap: 1rem; max-width: 26rem; margin-top: 0.25rem }
+details[open] { flex-basis: 100% }
+summary { width: fit-content; min-height: 0; padding: 0; font-weight: 500 }
+details li { display: flex; justify-content: space-between; gap: 1rem; margin-top: 0.25rem }
+
+@media print {
+  button { display: none }
+}

@@ -21,7 +21,7 @@ pub view NeedCard(need: Need, today: Date, on.pledge: MealAmount) {
         "{@details.name} " <span class="lacking">{amount_text(first.amount, @details.unit)}</span>
       </h2>
       <p class="first-gap">
-        "for "
+        "short for "
         <a href="/meals/{first.meal_id}">{first.title}</a>
         ", {words.how_soon(first.date, today)}"
       </p>
@@ -76,7 +76,7 @@ view CoverBar(cover: Cover, unit: Unit) {
     if cover.pledged > 0 {
       <li class="pledged">"{amount_text(cover.pledged, unit)} pledged"</li>
     }
-    <li>"{amount_text(cover.short, unit)} short"</li>
+    <li>"{amount_text(cover.short, unit)} short in all"</li>
   </ul>
 }
 

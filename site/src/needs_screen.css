@@ -2,13 +2,16 @@
   display: grid;
   justify-content: start;
   gap: 0.75rem;
-  padding: 1.75rem 2rem;
+  margin-bottom: 1rem;
+  padding: 1.75rem 8rem 1.75rem 2rem;
   border-radius: 1rem;
-  background: radial-gradient(circle at 100% 0, #f59e0b 0 5.5rem, #f59e0b33 5.55rem 8.5rem, transparent 8.55rem), var(--navy);
+  background:
+    radial-gradient(circle at 100% 0, var(--saffron) 5rem, #ffffff1a 5.05rem 7.5rem, transparent 7.55rem),
+    var(--navy);
   color: white;
 }
 .banner h1 { font-size: 2.25rem; line-height: 1.15 }
-.banner p { max-width: 46rem; color: #dfe6fa }
+.banner p { max-width: none; color: #dfe6fa }
 .drop-off { display: flex; gap: 0.5rem; font-size: 0.9rem; white-space: pre-line }
 .drop-off :global(svg) { flex: none; margin-top: 0.15em; color: var(--saffron) }
 

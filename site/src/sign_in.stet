@@ -10,7 +10,7 @@ pub view Welcome() {
   <main class="welcome">
     <div class="stack">
       <span class="emblem"><Icon name={icons.cooking_pot}/></span>
-      <p class="gurmukhi" lang="pa">"ਗੁਰੂ ਕਾ ਲੰਗਰ"</p>
+      <p class="motto">"Guru ka Langar"</p>
       <h1>"What the Langar Needs"</h1>
       <p>
         "See what the kitchen is short of, and pledge what you can bring. Whatever is left over goes to the next meal, and other members never see your name."
