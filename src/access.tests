@@ -64,6 +64,7 @@ fn set_up_users(name: Str) -> Customer {
       "/_calls/kitchen/update",
       "/_calls/gifts/*",
       "/_calls/deliveries/*",
+      "/_calls/timeline/*",
       "/_calls/meals/* except /_calls/meals/one",
     ],
     refused: [(signed_out, "/_calls/account/me"), (clerk, only_for_admins)],

@@ -98,6 +98,7 @@ test "every screen fits a phone" {
       "/pledges",
       "/deliveries",
       "/store",
+      "/store/{week.id("Atta")}",
       "/ingredients",
       "/settings",
       "/people",

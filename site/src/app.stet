@@ -16,6 +16,7 @@ import ./reset_screens
 import ./settings_screen
 import ./sign_in { Welcome }
 import ./store_screen
+import ./timeline_screen
 
 const config = site.Config {}
 

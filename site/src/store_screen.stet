@@ -51,7 +51,9 @@ view StoreScreen(edit finished: Bool = false) at "/store" in Shell {
   <header>
     <hgroup>
       <h1>"Store"</h1>
-      <p>"What should be on the shelves, now that the served meals have had their share."</p>
+      <p>
+        "What should be on the shelves, now that the served meals have had their share. Choose an ingredient to see it day by day."
+      </p>
     </hgroup>
     <button class="primary" on.click={@opened = :recording}>"Record a gift"</button>
   </header>
@@ -111,7 +113,7 @@ view LotCell(listed: ListedLot, field: Str, today: Date) {
   live is_spoiled = @arrival.use_by < today
 
   match field {
-    "name" => <strong>{listed.ingredient.details.name}</strong>
+    "name" => <a href="/store/{listed.ingredient.id}">{listed.ingredient.details.name}</a>
     "use_by" => <span>
       {words.day_text(@arrival.use_by, today)}
       if @is_spoiled and listed.lot.left > 0 {

@@ -1,0 +1,80 @@
+// Where one ingredient goes over the next two weeks, gift by gift. It's for storekeepers.
+import time { Date }
+import server/backend { Now, User }
+import ../share/amounts { Quantity }
+import ./access
+import ./ingredients { Ingredient }
+import ./plan { Plan }
+import ./state { State }
+
+const day_count = 14
+
+// An amount for each of the days, and then one for all the days after them.
+pub type Amounts = List<Quantity>
+
+// One gift or pledge. What's `left` of it today is what's `used` and what's `spare`.
+pub data Track {
+  is_pledge: Bool,
+  arrives: Date,
+  use_by: Date,
+  left: Quantity,
+  used: Amounts,
+  spare: Quantity,
+}
+
+// The tracks are in the order that they're used.
+pub data Timeline {
+  ingredient: Ingredient,
+  days: List<Date>,
+  needed: Amounts,
+  tracks: List<Track>,
+  short: Amounts,
+}
+
+export query of_ingredient(user: User, db: State, now: Now, id: Text) -> Timeline {
+  access.permit(user.role, :keep_store)
+  (ingredient, today) = (Ingredient(id, ingredients.find(db, id)), db.today(now))
+  current = plan.for_ingredient(db, id, today)
+  var needed = zeros(), short = zeros()
+  for d, demand in current.demands {
+    column = column_of(demand.day, today) else continue
+    needed[column] += demand.amount
+    short[column] += current.allocation.short[d]
+  }
+
+  last_day = today.plus_days(day_count - 1) else panic("that's nowhere near the year 9999")
+  Timeline {
+    ingredient,
+    days: today.through(last_day),
+    needed,
+    tracks: tracks_of(current, today),
+    short,
+  }
+}
+
+fn tracks_of(current: Plan, today: Date) -> List<Track> {
+  var used = List.filled(current.supplies.size, zeros())
+  for share in current.allocation.shares {
+    column = column_of(current.demands[share.demand].day, today) else continue
+    used[share.supply][column] += share.amount
+  }
+
+  tracks = List.filled_by(current.supplies.size, at => Track {
+    is_pledge: current.supplies[at].is_pledge,
+    arrives: Date.from_day_number(current.supplies[at].first_day),
+    use_by: Date.from_day_number(current.supplies[at].last_day),
+    left: used[at].sum() + current.allocation.spare[at],
+    used: used[at],
+    spare: current.allocation.spare[at],
+  })
+
+  tracks.filter(track => track.left > 0 and track.use_by >= today)
+}
+
+fn zeros() -> Amounts { List.filled(day_count + 1, Quantity(0)) }
+
+// Returns none for a day that has passed.
+fn column_of(day: Int, today: Date) -> Int? {
+  days_ahead = day - today.day_number()
+  if days_ahead < 0 { none } else { min(days_ahead, day_count) }
+}
