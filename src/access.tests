@@ -3,7 +3,7 @@ import server/access_test { Customer }
 import server/scenarios { TestClient, anonymous }
 import server/two_worlds
 import ./account { joined, signed_in }
-import ./helpers { arrival, lunch, march, pledge }
+import ./helpers { arrival, lunch, march, open_kitchen, pledge }
 import ./ingredients
 import ./main { play }
 import ./people { invited }
@@ -34,17 +34,59 @@ test "only staff can tell what a member's email address is" with scenarios {
     (admin, (bo, _)) = (signed_in("admin"), invited("bo"))
     _ = worlds.secretly_either(
       owner: admin,
-      outsiders: [bo, anonymous()],
+      outsiders: [copy bo, anonymous()],
       () => admin.post_call(Server.people.invite("Ann", "ann@example.com", :member)),
       () => admin.post_call(Server.people.invite("Ann", "amy@example.com", :member)),
     )
+
+    try_planning(bo)
   })
+}
+
+test "a member can't tell who made a pledge, before it arrives or after" with scenarios {
+  set_time_limit(5m)
+  has_arrived = each(false, true)
+  two_worlds.run(play, worlds => {
+    (kitchen, ann, bo, cy) = (open_kitchen(), joined("ann"), joined("bo"), joined("cy"))
+    _ = kitchen.plan("Sunday", 7, [(kitchen.atta, 30)])
+    _ = pledge(cy, kitchen.atta, 5, 4)
+    pledging = Server.pledges.make(kitchen.atta, 0, pledges.Terms { amount: 10, due: march(6) })
+    _ = worlds.secretly_either(
+      owner: ann,
+      outsiders: [copy cy, anonymous()],
+      () => ann.post_call(pledging),
+      () => bo.post_call(pledging),
+    )
+
+    seen = Seen.of(kitchen.admin.send(Server.deliveries.awaited())[1].pledge)
+    if has_arrived {
+      kitchen.admin.send(Server.deliveries.receive(seen, arrival(10), false))
+    }
+
+    expect cy.send(Server.pledges.withdraw(seen)) fails e and e.kind is :not_found
+    try_planning(cy)
+  })
+}
+
+// `two_worlds` can't make up a serving time, so the scenes make these calls for it.
+fn try_planning(member: TestClient) {
+  meal = meals.Meal { id: "any", details: lunch("Lunch", 9, []) }
+  for client in [copy member, anonymous()] {
+    expect client.send(Server.meals.add(meal.details, :once, none)) fails _
+    expect client.send(Server.meals.update(meal.id, Edit.of(meal.details, meal.details))) fails _
+    expect client.send(Server.meals.remove(Seen.of(meal))) fails _
+  }
 }
 
 // List what a lower role may use after `except`, so that a route that's added later is refused too.
 const only_for_admins = """
   /_calls/people/* except /_calls/people/list /_calls/people/invite /_calls/people/withdraw
   /_calls/people/set_disabled
+  """
+
+const only_for_coordinators = """
+  /_calls/people/* /_calls/kitchen/update /_calls/ingredients/* /_calls/meals/*
+  except /_calls/ingredients/list /_calls/meals/one
   """
 
 // This is called for each of two users, on one server. If the test can't make an export work, it
@@ -55,9 +97,10 @@ fn set_up_users(name: Str) -> Customer {
   ((clerk, _), (leaver, leaver_id)) =
     (invited("clerk-{name}", :coordinator), invited("left-{name}", :coordinator))
   stock_the_kitchen(admin, user, name)
+  (keeper, _) = invited("keeper-{name}", :storekeeper)
   Customer {
     people: [user],
-    staff: [copy admin, copy clerk],  // They may see every user's data.
+    staff: [copy admin, copy clerk, copy keeper],  // They may see every user's data.
     staff_only: [
       "/_calls/people/*",
       "/_calls/ingredients/* except /_calls/ingredients/list",
@@ -67,7 +110,11 @@ fn set_up_users(name: Str) -> Customer {
       "/_calls/timeline/*",
       "/_calls/meals/* except /_calls/meals/one",
     ],
-    refused: [(signed_out, "/_calls/account/me"), (clerk, only_for_admins)],
+    refused: [
+      (signed_out, "/_calls/account/me"),
+      (clerk, only_for_admins),
+      (keeper, only_for_coordinators),
+    ],
     leavers: [(leaver, admin.new_call(Server.people.set_disabled(leaver_id, true)))],
   }
 }
@@ -83,6 +130,10 @@ fn stock_the_kitchen(admin: TestClient, user: TestClient, name: Str) {
   }))
 
   details = lunch(title, 20, [(dal, 50)])
+  for repeat in [meals.Repeat.daily, meals.Repeat.weekly] {
+    _ = admin.send(Server.meals.add(details, repeat, march(21)))
+  }
+
   spare_meal = admin.send(Server.meals.add(details, :once, none))
   admin.send(Server.meals.remove(Seen.of(admin.send(Server.meals.one(spare_meal)))))
   meal = admin.send(Server.meals.add(details, :once, none))
