@@ -42,6 +42,10 @@ export mutation add(edit db: State, edit tx: Tx, details: Details) -> Text {
 export mutation add_staples(edit db: State, edit tx: Tx) {
   access.permit(tx.role, :plan_meals)
   for staple in staples {
+    invariant every id: Text {
+      if (old db).ingredients.row(id) is some(listed) { db.ingredients.row(id) == some(listed) }
+    }
+
     if db.ingredients.find(it => it.name, unicode.name_key(staple.name)) is none {
       db.ingredients.insert(tx.new_id(), staple)
     }

@@ -8,7 +8,7 @@ import server/private_rows { Private }
 import server/saved_state
 import server/store
 import ../share/amounts { Amount, Portion, Unit }
-import ./pledge_rules { progress_of, still_to_come }
+import ./changes
 import ./roles { Role }
 
 // A form shows the message that follows each `where`.
@@ -133,85 +133,71 @@ pub State is saved_state.Stored {
   // This runs after every change, whichever mutation, job or sign-up made it. If a rule is broken,
   // nothing is saved. Each `proved require` has `stet prove` show that no mutation can break one.
   fn rules(before: State, after: State, edit tx: saved_state.Tx) {
-    State { kitchen, names, ingredients, meals, pledges, gifts } = after
+    // A new table won't compile until it's listed here, as a reminder to give it a rule.
+    State { kitchen: _, names: _, ingredients: _, meals: _, pledges: _, gifts: _ } = after
+    today = before.today(tx.now)
+    is_storekeeper = tx.role >= Role.storekeeper.rank()
     is_coordinator = tx.role >= Role.coordinator.rank()
 
-    only_own_name = names.all_changes(before.names, (member_id, _, _) => member_id == tx.user_id)
-    tx.guard_rule("only a coordinator sets someone else's name", only_own_name or is_coordinator)
+    tx.guard_rule(
+      "only a coordinator sets someone else's name",
+      is_coordinator or changes.only_name_of(before, after, tx.user_id),
+    )
 
-    same_plans = kitchen == before.kitchen
-      and ingredients.all_changes(before.ingredients, (_, _, _) => false)
-      and meals.all_changes(before.meals, (_, _, _) => false)
-    kept_plans =
-      tx.keeps_rule("only a coordinator changes the kitchen's plans", same_plans or is_coordinator)
+    kept_plans = tx.keeps_rule(
+      "only a coordinator changes the kitchen's plans",
+      is_coordinator or changes.leave_plans(before, after),
+    )
     proved require kept_plans
 
-    // Served meals account for what has left the store, so losing one would count its food again.
-    today = before.today(tx.now)
-    past_stays = meals.all_changes(before.meals, (_, old_meal, new_meal) => {
-      old_meal?.date == new_meal?.date
-        or ((old_meal?.date else today) >= today and (new_meal?.date else today) >= today)
-    })
-
-    kept_past =
-      tx.keeps_rule("no meal is put on a day that has passed, or taken off one", past_stays)
+    kept_past = tx.keeps_rule(
+      "no meal is put on a day that has passed, or taken off one",
+      changes.leave_past_meals(before, after, today),
+    )
     proved require kept_past
 
-    is_storekeeper = tx.role >= Role.storekeeper.rank()
-    same_store = gifts.all_changes(before.gifts, (_, _, _) => false)
-    kept_store = tx.keeps_rule("only a storekeeper changes the store", same_store or is_storekeeper)
+    kept_units = tx.keeps_rule(
+      "an ingredient that's in use stays, and so does its unit",
+      changes.leave_used_units(before, after),
+    )
+    proved require kept_units
+
+    kept_store = tx.keeps_rule(
+      "only a storekeeper changes the store",
+      is_storekeeper or changes.leave_store(before, after),
+    )
     proved require kept_store
 
-    have_arrived = gifts.all_new_values(before.gifts, gift => gift.arrived, date => date <= today)
-    kept_arrivals = tx.keeps_rule("no gift is recorded before it arrives", have_arrived)
+    kept_arrivals = tx.keeps_rule(
+      "no gift is recorded before it arrives",
+      changes.record_only_arrived(before, after, today),
+    )
     proved require kept_arrivals
 
-    own_names = pledges.all_changes(before.pledges, (_, old_row, new_row) => {
-      new_row?.owner == (old_row?.owner else tx.user_id)
-    })
-
-    kept_givers = tx.keeps_rule("a pledge is made in one's own name, and stays in it", own_names)
-    proved require kept_givers
-
-    own_terms = pledges.all_changes(before.pledges, (_, old_row, new_row) => {
-      row = old_row else return true
-      reader = private_rows.read_as(row.owner)
-      was = row.read(reader) else return false
-      row.owner == tx.user_id
-        or (is_storekeeper and new_row?.read(reader) == Pledge { ..was, standing: :dropped })
-    })
-
-    kept_terms =
-      tx.keeps_rule("only its giver changes a pledge, though a storekeeper may drop it", own_terms)
-    proved require kept_terms
-
-    not_backdated = pledges.all_new_values(
-      before.pledges,
-      row => row.read(private_rows.read_as(row.owner))?.due,
-      due => (due else today) >= today,
+    kept_receipts = tx.keeps_rule(
+      "a pledge that has arrived isn't received again",
+      changes.receive_only_awaited(before, after),
     )
-    kept_dates = tx.keeps_rule("no pledge is put on a day that has passed", not_backdated)
-    proved require kept_dates
-
-    are_awaited = gifts.all_new_values(
-      before.gifts,
-      gift => (gift.delivery?.pledge_id, gift.ingredient_id),
-      ((pledge_id, ingredient_id)) => {
-        id = pledge_id else return true
-        row = before.pledges.get(id) else return false
-        pledge = row.read(private_rows.read_as(row.owner)) else return false
-        pledge.ingredient_id == ingredient_id and still_to_come(pledge, progress_of(before, id)) > 0
-      },
-    )
-    kept_receipts = tx.keeps_rule("a pledge that has arrived isn't received again", are_awaited)
     proved require kept_receipts
 
-    same_units = ingredients.all_changes(before.ingredients, (id, was, now) => {
-      was is none or was?.unit == now?.unit or not after.is_in_use(id)
-    })
+    kept_givers = tx.keeps_rule(
+      "a pledge is made in one's own name, and stays in it",
+      changes.keep_givers(before, after, tx.user_id),
+    )
+    proved require kept_givers
 
-    kept_units =
-      tx.keeps_rule("an ingredient that's in use stays, and so does its unit", same_units)
-    proved require kept_units
+    kept_terms = tx.keeps_rule(
+      "only its giver changes a pledge, though a storekeeper may drop it",
+      changes.leave_others_terms(before, after, tx.user_id, is_storekeeper),
+    )
+    proved require kept_terms
+
+    kept_dates = tx.keeps_rule(
+      "no pledge is put on a day that has passed",
+      changes.pledge_only_ahead(before, after, today),
+    )
+    proved require kept_dates
+
+    tx.guard_rule("every amount is of a listed ingredient", changes.name_only_listed(before, after))
   }
 }

@@ -118,3 +118,14 @@ test "an ingredient that's in use stays, and so does its unit" {
 
   expect not is_allowed("bo", :admin, db => db.ingredients.remove("atta"))
 }
+
+test "every amount is of a listed ingredient" {
+  needs: List<Need> = [Need { ingredient_id: "saffron", amount: 1 }]
+  expect not is_allowed("bo", :admin, db => db.meals.put("new", Meal { ..meal_on(11), needs }))
+  expect not is_allowed("bo", :admin, db => db.gifts.put("new", Gift {
+    ..gift_on(9),
+    ingredient_id: "saffron",
+  }))
+
+  expect not may_save("ann", :member, "anns", "ann", Pledge { ..anns, ingredient_id: "saffron" })
+}

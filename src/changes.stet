@@ -1,0 +1,103 @@
+// The tests that `State.rules` makes of each change, given the State `before` it and `after`. Each
+// looks only at the rows that changed.
+import time { Date }
+import server/private_rows { Private }
+import ./pledge_rules { progress_of, still_to_come }
+import ./state { Pledge, State }
+
+// The claim in main.stet keeps any query from calling this.
+fn inside(row: Private<Pledge>) -> read Pledge? {
+  from row
+
+  row.read(private_rows.read_as(row.owner))
+}
+
+pub fn only_name_of(before: State, after: State, user_id: Str) -> Bool {
+  after.names.all_changes(before.names, (id, _, _) => id == user_id)
+}
+
+// ## Meals and ingredients
+
+pub fn leave_plans(before: State, after: State) -> Bool {
+  after.kitchen == before.kitchen
+    and after.ingredients.all_changes(before.ingredients, (_, _, _) => false)
+    and after.meals.all_changes(before.meals, (_, _, _) => false)
+}
+
+// Served meals account for what has left the store, so losing one would count its food again.
+pub fn leave_past_meals(before: State, after: State, today: Date) -> Bool {
+  after.meals.all_changes(before.meals, (_, was, now) => {
+    was?.date == now?.date or ((was?.date else today) >= today and (now?.date else today) >= today)
+  })
+}
+
+pub fn leave_used_units(before: State, after: State) -> Bool {
+  after.ingredients.all_changes(before.ingredients, (id, was, now) => {
+    was is none or was?.unit == now?.unit or not after.is_in_use(id)
+  })
+}
+
+pub fn name_only_listed(before: State, after: State) -> Bool {
+  listed = after.ingredients
+  after.meals.all_new_values(
+    before.meals,
+    meal => meal.needs,
+    needs => needs.all(need => listed.has(need.ingredient_id)),
+  )
+    and after.gifts.all_new_values(before.gifts, gift => gift.ingredient_id, id => listed.has(id))
+    and after.pledges.all_new_values(
+      before.pledges,
+      row => copy inside(row),
+      pledge => listed.has(pledge?.ingredient_id else ""),
+    )
+}
+
+// ## Gifts
+
+pub fn leave_store(before: State, after: State) -> Bool {
+  after.gifts.all_changes(before.gifts, (_, _, _) => false)
+}
+
+pub fn record_only_arrived(before: State, after: State, today: Date) -> Bool {
+  after.gifts.all_new_values(before.gifts, gift => gift.arrived, date => date <= today)
+}
+
+pub fn receive_only_awaited(before: State, after: State) -> Bool {
+  after.gifts.all_new_values(
+    before.gifts,
+    gift => (gift.delivery?.pledge_id, gift.ingredient_id),
+    ((pledge_id, ingredient_id)) => {
+      id = pledge_id else return true
+      row = before.pledges.get(id) else return false
+      pledge = inside(row) else return false
+      pledge.ingredient_id == ingredient_id and still_to_come(pledge, progress_of(before, id)) > 0
+    },
+  )
+}
+
+// ## Pledges
+
+// This also stops a pledge from being removed.
+pub fn keep_givers(before: State, after: State, user_id: Text) -> Bool {
+  after.pledges.all_changes(
+    before.pledges,
+    (_, was, now) => now?.owner == (was?.owner else user_id),
+  )
+}
+
+pub fn leave_others_terms(before: State, after: State, user_id: Str, may_drop: Bool) -> Bool {
+  after.pledges.all_changes(before.pledges, (_, was, now) => {
+    old_row = was else return true
+    (some(old_pledge), some(new_row)) = (inside(old_row), now) else return false
+    old_row.owner == user_id
+      or (may_drop and inside(new_row) == Pledge { ..old_pledge, standing: :dropped })
+  })
+}
+
+pub fn pledge_only_ahead(before: State, after: State, today: Date) -> Bool {
+  after.pledges.all_new_values(
+    before.pledges,
+    row => inside(row)?.due,
+    due => (due else today) >= today,
+  )
+}
