@@ -14,6 +14,13 @@ import ./state { Gift, State }
 pub data Plan { supplies: List<Supply>, demands: List<Demand>, allocation: Allocation }
 
 pub fn for_ingredient(db: State, ingredient_id: Str, today: Date) -> Plan {
+  // The kitchen never relies on a pledge that should have come by now.
+  claim if succeeds {
+    every supply in result.supplies {
+      not supply.is_pledge or supply.first_day >= today.day_number()
+    }
+  }
+
   supplies = gift_supplies(db, ingredient_id) + pledge_supplies(db, ingredient_id, today)
   Plan(supplies, demands_for(db, ingredient_id))
 }
@@ -33,7 +40,7 @@ fn gift_supplies(db: State, ingredient_id: Str) -> List<Supply> {
 fn gift_supply(id: Str, gift: Gift) -> Supply {
   claim result.first_day == gift.arrived.day_number()
     and result.last_day == gift.use_by.day_number()
-  claim result.amount + gift.written_off == gift.amount
+  claim result.amount + gift.written_off == gift.amount and not result.is_pledge
 
   Supply {
     id,
@@ -93,20 +100,17 @@ pub fn Plan.covers(self) -> List<Cover> {
   covers
 }
 
-// What becomes of one supply: served meals have `cooked` some, coming ones have `reserved` some,
-// and the rest is `spare`.
-pub data Fate { cooked: Quantity = 0, reserved: Quantity = 0, spare: Quantity }
+// What the served meals have left of one supply. Coming meals have `reserved` some of it, and the
+// rest is `spare`.
+pub data Fate { reserved: Quantity = 0, spare: Quantity }
 
 // Returns a Fate for each supply.
 pub fn Plan.fates(self, today: Date) -> List<Fate> {
   var fates = @allocation.spare.map(spare => Fate { spare })
   first_coming_day = today.day_number()
   for share in @allocation.shares {
-    edit fate = fates[share.supply]
-    if @demands[share.demand].day < first_coming_day {
-      fate.cooked += share.amount
-    } else {
-      fate.reserved += share.amount
+    if @demands[share.demand].day >= first_coming_day {
+      fates[share.supply].reserved += share.amount
     }
   }
 
