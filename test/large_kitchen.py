@@ -1,0 +1,80 @@
+#!/usr/bin/env python3
+"""Fills the built server with as many meals as five years of langar twice a day, and a gift for
+each. Every plan is worked out from all the records, so this checks that the screens' queries stay
+quick, and that the totals are still right."""
+import datetime
+import http.client
+import json
+import os
+import subprocess
+import time
+
+SITTINGS_A_DAY, DAYS, GIFTS = 10, 365, 3650
+SLOWEST_SECONDS = 2
+
+port = int(os.environ["PORT"])
+headers = {"content-type": "application/json", "origin": f"http://127.0.0.1:{port}"}
+connection = http.client.HTTPConnection("127.0.0.1", port, timeout=60)
+
+
+def call(name, **arguments):
+    connection.request("POST", f"/_calls/{name}", json.dumps(arguments), headers)
+    reply = connection.getresponse()
+    body = reply.read()
+    assert reply.status == 200, (name, reply.status, body)
+    if cookie := reply.getheader("set-cookie"):
+        headers["cookie"] = cookie.split(";")[0]
+    return json.loads(body)
+
+
+def sign_in():
+    for _ in range(300):
+        try:
+            return call("account/sign_in", email="admin@example.com", password="a-long-password")
+        except ConnectionError:
+            connection.close()
+            time.sleep(0.1)
+    raise SystemExit("the server didn't start")
+
+
+def fill():
+    call("ingredients/add_staples")
+    ids = [ingredient["id"] for ingredient in call("ingredients/list")]
+
+    # The meals start two days on, so that a run across midnight gets the same totals.
+    today = datetime.date.fromisoformat(call("kitchen/about")["today"])
+    first, last = (str(today + datetime.timedelta(days)) for days in (2, DAYS + 1))
+    lines = [{"ingredient_id": id, "amount": 2} for id in ids]
+    for hour in range(SITTINGS_A_DAY):
+        details = {"title": "Langar", "date": first, "served_at": f"{hour + 8:02}:00", "lines": lines}
+        call("meals/add", details=details, repeat="daily", until=last)
+    for number in range(GIFTS):
+        arrival = {"amount": 3, "arrived": str(today), "use_by": last}
+        call("gifts/record", ingredient_id=ids[number % len(ids)], arrival=arrival)
+    return len(ids)
+
+
+def timed(name, **arguments):
+    start = time.monotonic()
+    result = call(name, **arguments)
+    seconds = time.monotonic() - start
+    print(f"{name} {arguments}: {seconds * 1000:.0f} ms")
+    assert seconds < SLOWEST_SECONDS
+    return result
+
+
+settings = {"ADMIN_EMAIL": "admin@example.com", "ADMIN_PASSWORD": "a-long-password"}
+server = subprocess.Popen(
+    [os.environ["PROGRAM"]], env=os.environ | settings, stderr=subprocess.DEVNULL
+)
+try:
+    sign_in()
+    ingredient_count = fill()
+    timed("needs/board", horizon="fortnight")
+    timed("schedule/period", number=0)
+    assert len(timed("gifts/list", with_finished=False)) == GIFTS
+    short = sum(need["total"]["short"] for need in timed("needs/board", horizon="year")["short"])
+    assert short == ingredient_count * SITTINGS_A_DAY * DAYS * 2 - GIFTS * 3, short
+finally:
+    server.terminate()
+    server.wait()
