@@ -3,7 +3,7 @@ import server/access_test { Customer }
 import server/scenarios { TestClient, anonymous }
 import server/two_worlds
 import ./account { joined, signed_in }
-import ./helpers { arrival, lunch, march, open_kitchen, pledge }
+import ./helpers { alone, arrival, lunch, march, open_kitchen, pledge }
 import ./ingredients
 import ./main { play }
 import ./people { invited }
@@ -74,7 +74,7 @@ fn try_planning(member: TestClient) {
   for client in [copy member, anonymous()] {
     expect client.send(Server.meals.add(meal.details, :once, none)) fails _
     expect client.send(Server.meals.update(meal.id, Edit.of(meal.details, meal.details))) fails _
-    expect client.send(Server.meals.remove(Seen.of(meal))) fails _
+    expect client.send(Server.meals.remove(alone(meal), false)) fails _
   }
 }
 
@@ -135,7 +135,7 @@ fn stock_the_kitchen(admin: TestClient, user: TestClient, name: Str) {
   }
 
   spare_meal = admin.send(Server.meals.add(details, :once, none))
-  admin.send(Server.meals.remove(Seen.of(admin.send(Server.meals.one(spare_meal)))))
+  admin.send(Server.meals.remove(alone(admin.send(Server.meals.one(spare_meal))), true))
   meal = admin.send(Server.meals.add(details, :once, none))
   _ = admin.send(Server.meals.update(meal, Edit.of(details, details)))
   admin.send(Server.gifts.record(dal, arrival(10)))

@@ -1,4 +1,5 @@
 // What the scenes share. Each begins on Monday, March 1, 2027.
+import calls { Seen }
 import test_tabs { BrowserTab, css }
 import time { Date, TimeOfDay }
 import server/scenarios { TestClient }
@@ -38,6 +39,11 @@ pub fn open_kitchen() -> TestKitchen {
 pub fn lunch(title: Title, day: Int, needs: [(Text, Amount)]) -> meals.Details {
   lines = needs.map(((ingredient_id, amount)) => meals.Line { ingredient_id, amount })
   meals.Details { title, date: march(day), served_at: hour(12), guests: none, lines }
+}
+
+// What someone sees of a meal that has no later repeats.
+pub fn alone(meal: meals.Meal) -> Seen<meals.Series> {
+  Seen.of(meals.Series { first: meal, later_count: 0 })
 }
 
 // Returns the meal's id.

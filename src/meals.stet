@@ -27,16 +27,16 @@ pub table Repeat | label: Str       | days_apart: Int {
 }
 
 pub fn Meal.new(id: Str, saved: state.Meal) -> Meal {
-  state.Meal { title, date, served_at, guests, needs } = saved
+  state.Meal { title, date, served_at, guests, needs, .. } = saved
   lines = needs.map(need => Line { ingredient_id: need.ingredient_id, amount: need.amount })
   Meal { id, details: Details { title, date, served_at, guests, lines } }
 }
 
-fn Details.to_save(self, date: Date) -> state.Meal {
+fn Details.to_save(self, date: Date, series: Str) -> state.Meal {
   claim result.date == date
 
   needs = @lines.map(line => Need { ingredient_id: line.ingredient_id, amount: line.amount })
-  state.Meal { title: @title, date, served_at: @served_at, guests: @guests, needs }
+  state.Meal { title: @title, date, served_at: @served_at, guests: @guests, needs, series }
 }
 
 pub fn find(db: State, id: Str) -> state.Meal {
@@ -58,10 +58,10 @@ export mutation add(
   today = db.today(tx.now)
   dates.check_is_coming(details.date, today, "date")
   first_id = tx.new_id()
-  db.meals.insert(first_id, details.to_save(details.date))
+  db.meals.insert(first_id, details.to_save(details.date, first_id))
   for date in later_dates(details.date, repeat, until, today) {
     dates.check_is_coming(date, today, "until")
-    db.meals.insert(tx.new_id(), details.to_save(date))
+    db.meals.insert(tx.new_id(), details.to_save(date, first_id))
   }
 
   first_id
@@ -93,16 +93,37 @@ export mutation update(edit db: State, edit tx: Tx, id: Text, change: Edit<Detai
     dates.check_is_coming(details.date, today, "date")
   }
 
-  db.meals.put(id, details.to_save(details.date))
+  db.meals.put(id, details.to_save(details.date, saved.series))
   details
 }
 
-export mutation remove(edit db: State, edit tx: Tx, seen: Seen<Meal>) {
+// A meal, and how many repeats of it come later.
+pub data Series { first: Meal, later_count: Int }
+
+pub fn series_from(db: State, id: Str, saved: state.Meal) -> Series {
+  Series { first: Meal(id, saved), later_count: later_repeats(db, saved).size }
+}
+
+fn later_repeats(db: State, saved: state.Meal) -> List<Text> {
+  repeats = db.meals.all_with_key(it => it.series, saved.series).to_list()
+  repeats.filter(((_, repeat)) => repeat.date > saved.date).map(((id, _)) => id)
+}
+
+export mutation remove(edit db: State, edit tx: Tx, seen: Seen<Series>, with_later: Bool) {
   access.permit(tx.role, :plan_meals)
-  id = seen.value.id
+  id = seen.value.first.id
   saved = db.meals.get(id) else return
-  seen.check_unchanged(Meal(id, saved))
-  if saved.date < db.today(tx.now) {
+  seen.check_unchanged(series_from(db, id, saved))
+  today = db.today(tx.now)
+  if with_later {
+    for later_id in later_repeats(db, saved) { remove_coming(edit db, later_id, today) }
+  }
+
+  remove_coming(edit db, id, today)
+}
+
+fn remove_coming(edit db: State, id: Str, today: Date) {
+  if find(db, id).date < today {
     fail calls.invalid(
       "This meal's day has passed. If it wasn't cooked, take its ingredients off instead."
     )

@@ -1,7 +1,7 @@
 import test_tabs { css }
 import server/scenarios { wait }
 import ./account { joined }
-import ./helpers { lunch, march, open_kitchen, table_rows }
+import ./helpers { alone, lunch, march, open_kitchen, table_rows }
 import ./main { play }
 import ./people { invited }
 
@@ -38,7 +38,7 @@ test "once its day has passed, a meal can be corrected but not moved or deleted"
     moving =
       Server.meals.update(id, Edit.of(meal.details, Details { ..meal.details, date: march(5) }))
     expect admin.send(moving) fails e and e.message.contains("can't be moved")
-    expect admin.send(Server.meals.remove(Seen.of(meal))) fails e
+    expect admin.send(Server.meals.remove(alone(meal), false)) fails e
       and e.message.contains("has passed")
     expect kitchen.plan("Too late", 1, []) fails e and e.message.contains("That day has passed")
 
@@ -58,7 +58,8 @@ test "a screen that's out of date can't overwrite or delete a meal" {
     _ = gurpreet.send(Server.meals.update(id, Edit.of(seen.details, lunch("Wedding", 3, []))))
     expect admin.send(Server.meals.update(id, Edit.of(seen.details, lunch("Lunch", 4, [])))) fails e
       and e.code == "changed_elsewhere"
-    expect admin.send(Server.meals.remove(Seen.of(seen))) fails e and e.code == "changed_elsewhere"
+    expect admin.send(Server.meals.remove(alone(seen), false)) fails e
+      and e.code == "changed_elsewhere"
   })
 }
 
@@ -71,31 +72,40 @@ test "nobody below a coordinator adds, changes or deletes a meal" {
       expect caller.send(Server.meals.add(meal.details, :once, none)) fails e
         and e.kind is :forbidden
       expect caller.send(Server.meals.update(meal.id, change)) fails e and e.kind is :forbidden
-      expect caller.send(Server.meals.remove(Seen.of(meal))) fails e and e.kind is :forbidden
+      expect caller.send(Server.meals.remove(alone(meal), false)) fails e and e.kind is :forbidden
     }
   })
 }
 
 // ## Through the page
 
-test "a coordinator plans a weekly meal, and then deletes one week's" with test_tabs {
+test "a coordinator plans a weekly meal, and then deletes some weeks'" with test_tabs {
   play(() => {
-    tab = open_kitchen().admin.open_tab("/meals")
+    kitchen = open_kitchen()
+    tab = kitchen.admin.open_tab("/meals")
     tab.click("Plan a meal")
     tab.type("Name", "Sunday langar")
     tab.type("Date", "2027-03-07")
     tab.click("Add Atta")
     tab.type("Atta", "12.5")
     tab.type(css("select"), "Every week")
-    tab.type("Until", "2027-03-22")
+    tab.type("Until", "2027-03-29")
     tab.click("Add to the plan")
-    expect tab.texts(css(".date-tile b")) == ["7", "14", "21"]
-    expect tab.texts(css(".lacking")) == List.filled(3, Text("Needs Atta 12.5 kg"))
+    expect tab.texts(css(".date-tile b")) == ["7", "14", "21", "28"]
+    expect tab.texts(css(".lacking")) == List.filled(4, Text("Needs Atta 12.5 kg"))
 
     tab.click(css(".meal:nth-child(2) a"))
     tab.click("Delete")
-    tab.click("Delete the meal")
-    expect tab.texts(css(".date-tile b")) == ["7", "21"]
+    tab.click("Just this meal")
+    tab.click("Yes, delete")
+    expect tab.texts(css(".date-tile b")) == ["7", "21", "28"]
+
+    _ = kitchen.plan("Sunday langar", 25, [])
+    tab.click(css(".meal:nth-child(2) a"))
+    tab.click("Delete")
+    tab.click("This and its 1 later repeat")
+    tab.click("Yes, delete")
+    expect tab.texts(css(".date-tile b")) == ["7", "25"]
   })
 }
 

@@ -5,7 +5,7 @@ import server/backend { Now, User }
 import ../share/amounts { Quantity }
 import ./access
 import ./ingredients { Ingredient }
-import ./meals { Meal }
+import ./meals { Meal, Series }
 import ./plan { Cover }
 import ./state { State }
 
@@ -69,17 +69,18 @@ pub data Pick {
 }
 
 // `picks` is empty for a member.
-pub data MealSheet { covered: CoveredMeal, picks: List<Pick> }
+pub data MealSheet { covered: CoveredMeal, series: Series, picks: List<Pick> }
 
 export query sheet(user: User, db: State, now: Now, id: Text) -> MealSheet {
-  (meal, today) = (Meal(id, meals.find(db, id)), db.today(now))
+  (series, today) = (meals.series_from(db, id, meals.find(db, id)), db.today(now))
+  meal = series.first
   picks: List<Pick> = if access.may(user.role, :keep_store) {
     meal.details.lines.flat_map(line => picks_for(db, id, line.ingredient_id, today))
   } else {
     []
   }
 
-  MealSheet { covered: with_covers(db, [meal], today)[0], picks }
+  MealSheet { covered: with_covers(db, [meal], today)[0], series, picks }
 }
 
 fn picks_for(db: State, meal_id: Str, ingredient_id: Str, today: Date) -> List<Pick> {

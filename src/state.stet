@@ -34,13 +34,28 @@ pub IngredientIndexes is store.Indexes<Text, Ingredient> {
 }
 
 pub data Need { ingredient_id: Text, amount: Amount }
-pub data Meal { title: Title, date: Date, served_at: TimeOfDay, guests: Guests?, needs: List<Need> }
 
-pub data MealIndexes { date: store.Index<Date>, ingredient: store.Index<Text> }
+// The meals that were planned as repeats of one another share a `series`, which is the first one's
+// id.
+pub data Meal {
+  title: Title,
+  date: Date,
+  served_at: TimeOfDay,
+  guests: Guests?,
+  needs: List<Need>,
+  series: Text,
+}
+
+pub data MealIndexes {
+  date: store.Index<Date>,
+  ingredient: store.Index<Text>,
+  series: store.Index<Text>,
+}
 
 pub MealIndexes is store.Indexes<Text, Meal> {
   fn add_keys(edit self, _id: Text, meal: Meal) {
     @date.add(meal.date)
+    @series.add(meal.series)
     for need in meal.needs { @ingredient.add(need.ingredient_id) }
   }
 }

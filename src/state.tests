@@ -6,7 +6,14 @@ const atta = Ingredient { name: "Atta", unit: :kilograms, keeps_days: 90 }
 
 fn meal_on(day: Int) -> Meal {
   needs: List<Need> = [Need { ingredient_id: "atta", amount: 10 }]
-  Meal { title: "Lunch", date: march(day), served_at: hour(12), guests: none, needs }
+  Meal {
+    title: "Lunch",
+    date: march(day),
+    served_at: hour(12),
+    guests: none,
+    needs,
+    series: "lunches",
+  }
 }
 
 const anns = Pledge { ingredient_id: "atta", amount: 5, due: march(9) }

@@ -5,10 +5,11 @@ import router
 import time { Date }
 import extra/data_table
 import widgets/dialog
+import widgets/menus
 import ../../share/amounts { Unit, amount_text }
 import ../../src/account
 import ../../src/kitchen
-import ../../src/meals { Meal }
+import ../../src/meals { Series }
 import ../../src/schedule { CoveredLine, MealSheet, Pick }
 import ./meals_screen { Readiness }
 import ./parts { Figure }
@@ -31,37 +32,41 @@ view MealScreen(id: Text) at "/meals/{id}" in Shell {
       </p>
     </hgroup>
     if @me.duties.has(:plan_meals) {
-      <MealButtons meal={@sheet.covered.meal} is_served={@details.date < @about.today}/>
+      <MealButtons series={@sheet.series} is_served={@details.date < @about.today}/>
     }
   </header>
   <LineTable sheet={@sheet} today={@about.today} shows_picks={@me.duties.has(:keep_store)}/>
 }
 
-view MealButtons(meal: Meal, is_served: Bool) {
-  live decision = calls.deciding_on(meal)
+view MealButtons(series: Series, is_served: Bool) {
+  live meal = series.first
+  live decision = calls.deciding_on(series)
+  live repeats = series.later_count.with_noun("later repeat", "later repeats")
 
-  action delete() {
+  action delete(with_later: Bool) {
     skip if running
 
-    question = "Delete {meal.details.title}?"
-    detail = "What was set aside for it will go to other meals. If it has been cooked, keep it."
-    if await dialog.confirm(
-      question,
-      detail: detail,
-      accept: "Delete the meal",
-      is_destructive: true,
-    ) {
-      await Server.meals.remove(@decision.seen)
+    title = @meal.details.title
+    question = if with_later { "Delete {title} and its {@repeats}?" } else { "Delete {title}?" }
+    detail = "What was set aside will go to other meals. If this has been cooked, keep it."
+    if await dialog.confirm(question, detail: detail, accept: "Yes, delete", is_destructive: true) {
+      await Server.meals.remove(@decision.seen, with_later)
       router.replace("/meals")
     }
   }
 
   <div class="row">
     if not is_served {
-      <button class="ghost" on.click={delete()}>"Delete"</button>
+      <menus.Menu class="ghost">
+        view label() { "Delete" }
+        <menus.MenuItem on.click={delete(false)}>"Just this meal"</menus.MenuItem>
+        if series.later_count > 0 {
+          <menus.MenuItem on.click={delete(true)}>"This and its {@repeats}"</menus.MenuItem>
+        }
+      </menus.Menu>
     }
-    <a class="button" href="/meals/{meal.id}/copy">"Plan it again"</a>
-    <a class="button primary" href="/meals/{meal.id}/edit">
+    <a class="button" href="/meals/{@meal.id}/copy">"Plan it again"</a>
+    <a class="button primary" href="/meals/{@meal.id}/edit">
       if is_served { "Correct the amounts" } else { "Change" }
     </a>
   </div>
