@@ -64,6 +64,21 @@ test "an overdue pledge can still be received, and then its real use-by date cou
   })
 }
 
+test "correcting a receipt doesn't make its pledge count again" {
+  play(() => {
+    (_, ann, sam) = with_a_pledge()
+    sam.send(Server.deliveries.receive(first_awaited(sam), arrival(10), false))
+    id = copy sam.send(Server.gifts.list(false))[0].lot.id
+    was = gifts.Record { arrival: arrival(10), written_off: 0 }
+    _ = sam.send(Server.gifts.correct(id, calls.Edit.of(was, gifts.Record {
+      ..was,
+      arrival: arrival(9),
+    })))
+
+    expect gaps(ann) == ["Atta 21 on 7"]
+  })
+}
+
 test "deleting a mistaken receipt puts the pledge back as it was" {
   play(() => {
     (_, ann, sam) = with_a_pledge()

@@ -117,6 +117,8 @@ test "the store shows what's left, what's reserved and what will spoil unused" w
       "Atta | Wed, Mar 31 | 20.5 kg on Mon, Mar 1 | 14.5 kg | 10 kg | 4.5 kg",
     ]
     expect tab.texts(css(".spoiling li")) == ["Milk: 4 L, use by Thu, Mar 4"]
+    wait(48h)
+    expect table_rows(tab)[1] == "Milk | Thu, Mar 4 | 9 L on Mon, Mar 1 | 9 L | 5 L | 4 L"
   })
 }
 

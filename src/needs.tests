@@ -33,6 +33,7 @@ test "the earliest gap comes first, after surpluses have been carried forward" {
       == ["6 L in the store", "2 L short in all", "25 kg in the store", "25 kg short in all"]
     expect tab.attribute(css(".need:first-child .cover-bar .in-store"), "style") == "width: 75%;"
     expect tab.texts(css("summary")) == ["Then 18 kg for 1 later meal"]
+    expect tab.count(css(".urgent")) == 0
 
     tab.click("1 week")
     expect tab.texts(css("summary")).is_empty()
@@ -50,7 +51,7 @@ test "as days pass, what served meals used stays used, and their gaps are droppe
     wait(24h * 4)
     expect tab.texts(css(".need h2")) == ["Atta 7 kg"]
     expect tab.texts(css(".legend li")) == ["5 kg in the store", "25 kg short in all"]
-    expect tab.texts(css(".enough li")) == ["Milk"]
+    expect tab.texts(css(".enough li")) == ["Milk"] and tab.count(css(".urgent")) == 1
   })
 }
 

@@ -56,6 +56,18 @@ test "a pledge of more than is needed takes the giver's agreement to that much e
   })
 }
 
+test "a pledge that's being changed doesn't compete with itself" {
+  play(() => {
+    (kitchen, ann) = (open_kitchen(), joined("ann"))
+    _ = kitchen.plan("Sunday", 7, [(kitchen.atta, 10)])
+    id = pledge(ann, kitchen.atta, 8, 6)
+    expect ann.send(Server.pledges.change(id, 0, Edit.of(terms(8, 6), terms(11, 5)))) fails e
+      and e.message.starts_with("Only 10 kg")
+    _ = ann.send(Server.pledges.change(id, 0, Edit.of(terms(8, 6), terms(10, 5))))
+    expect gaps(ann).is_empty()
+  })
+}
+
 test "a pledge that frees longer-lasting food is said to help the later meal" {
   play(() => {
     (kitchen, ann) = (open_kitchen(), joined("ann"))
@@ -129,6 +141,7 @@ test "a member sees what a pledge would fill, and then finds it among their own"
     ]
     tab.click("Pledge it")
     expect tab.texts(css(".legend li")) == ["21 kg pledged", "3 kg short in all"]
+    expect tab.attribute(css(".cover-bar .pledged"), "style") == "width: 87%;"
     tab.click("Meals")
     expect tab.count(css(".badge", text: "Covered, with pledges")) == 5
     tab.click("My pledges")
@@ -174,6 +187,8 @@ test "a member is told of an overdue pledge, moves it, and then cancels it" with
     (kitchen, ann) = (open_kitchen(), joined("ann"))
     _ = kitchen.plan("Sunday", 7, [(kitchen.atta, 10)])
     _ = pledge(ann, kitchen.atta, 10, 1)
+    expect ann.open_tab("/pledges").is_visible("Due today.")
+    expect ann.open_tab("/").count(css(".alert")) == 0
     wait(24h)
     tab = ann.open_tab("/")
     tab.click("Choose a new day, or cancel")

@@ -1,7 +1,7 @@
 import test_tabs { css }
 import server/scenarios { wait }
 import ./account { joined }
-import ./helpers { hour, lunch, open_kitchen, table_rows }
+import ./helpers { hour, lunch, open_kitchen, pledge, table_rows }
 import ./main { play }
 import ./state { Title }
 
@@ -59,5 +59,16 @@ test "a meal's sheet tells staff, and not members, which gifts to take" {
       "Milk | 4 L | 1.5 L | – | 2.5 L | 1.5 L with use-by Sun, Mar 7",
     ]
     expect joined("ann").send(Server.schedule.sheet(id)).picks.is_empty()
+  })
+}
+
+test "of a gift and a pledge that spoil on the same day, the gift is used first" {
+  play(() => {
+    kitchen = open_kitchen()
+    id = kitchen.plan("Thursday", 4, [(kitchen.milk, 10)])
+    _ = pledge(joined("ann"), kitchen.milk, 6, 2)
+    kitchen.give(kitchen.milk, 7, use_by: 5)
+    expect table_rows(kitchen.admin.open_tab("/meals/{id}"))
+      == ["Milk | 10 L | 7 L | 3 L | – | 7 L with use-by Fri, Mar 5 3 L pledged for Tue, Mar 2"]
   })
 }
