@@ -29,12 +29,20 @@
 
 .shell > header { border-top: 4px solid var(--saffron) }
 .shell > main { max-width: 68rem }
-.brand { font-family: var(--font-heading); font-size: 1.15rem }
+.brand { flex: 0 1 auto; min-width: 2rem; font-family: var(--font-heading); font-size: 1.15rem }
 .brand .emblem { flex: none; font-size: 1rem }
 .brand span:last-child { overflow: hidden; text-overflow: ellipsis; white-space: nowrap }
-.account-menu { margin-inline-start: auto }
+.account-menu { flex: none; margin-inline-start: auto }
+.account-menu span { max-width: 10rem; overflow: hidden; text-overflow: ellipsis }
+
+/* On a tablet, a storekeeper's five links need the room, and so do the store's figures. */
+@media (48rem < width < 64rem) {
+  .shell > header nav svg, .account-menu span { display: none }
+  .lots tr > :nth-child(3) { display: none }
+}
 
 .short-form { width: 100%; max-width: 28rem }
+.zone { display: grid; gap: 0.4rem }
 .alert { max-width: none }
 .pair { display: grid; grid-template-columns: 1fr 1fr; gap: 1rem; align-items: start }
 
@@ -84,7 +92,13 @@
 
 .overdue .date-tile { background: var(--muted); color: var(--muted-foreground) }
 
-.preview { display: grid; gap: 0.4rem; padding: 0.875rem 1rem; border-radius: var(--radius); background: var(--saffron-wash) }
+.preview {
+  display: grid;
+  gap: 0.4rem;
+  padding: 0.875rem 1rem;
+  border-radius: var(--radius);
+  background: var(--saffron-wash);
+}
 .preview :is(ul, p) { margin: 0 }
 
 /* Planning a meal */
@@ -93,13 +107,24 @@
 .scale { justify-self: start }
 .lines { display: grid; gap: 0.5rem }
 .lines:empty { display: none }
-.line { display: grid; grid-template-columns: minmax(0, 24rem) auto; justify-content: start; gap: 0.25rem }
+.line {
+  display: grid;
+  grid-template-columns: minmax(0, 24rem) auto;
+  justify-content: start;
+  gap: 0.25rem;
+}
+.line > button { align-self: start }
 .line label { display: flex; align-items: center; justify-content: space-between; gap: 0.75rem }
 .line .input { flex: none; width: 9rem }
 .choices { --gap: 0.5rem }
 
 .spoiling { display: block }
 .spoiling ul { margin: 0.25rem 0 0 }
+
+/* A printed list goes on the notice board, so it has nothing that's one person's. */
+@media print {
+  .screen-only, .account-menu, .tile button.primary { display: none }
+}
 
 /* Signing in */
 .welcome {

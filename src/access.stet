@@ -1,5 +1,5 @@
-// Who may see and do what. Every test of who the caller is belongs in this file, and it's the only
-// one that can look inside a private row.
+// Who may see and do what. Every test of who the caller is belongs in this file, and a query or
+// a mutation can only look inside a private row by way of it.
 import calls
 import time { Date }
 import server/private_rows { Private }

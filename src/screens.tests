@@ -83,13 +83,13 @@ fn Week.take_gifts(self) {
   _ = pledge(other, @id("Urad"), 30, 5)
 }
 
-test "every screen fits a phone" {
+test "every screen fits a phone and a tablet" {
   set_time_limit(2m)
   play(() => {
     week = busy_week()
     meal = week.admin.send(Server.schedule.period(0)).meals[1].meal.id
     tab = week.admin.open_tab("/")
-    tab.resize(360, 740)
+    tab.resize(each(360, 780), 740)
     addresses: List<Text> = [
       "/",
       "/meals",

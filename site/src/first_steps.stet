@@ -7,7 +7,7 @@ pub view FirstSteps(about: About, board: Board) {
   live lacks_ingredients = board.short.is_empty() and board.enough.is_empty()
 
   if @lacks_zone or @lacks_ingredients or board.meal_count == 0 {
-    <ol class="first-steps" aria-label="Still to do">
+    <ol class="first-steps screen-only" aria-label="Still to do">
       if @lacks_zone {
         <li>
           <a href="/settings">"Set the kitchen's time zone"</a>

@@ -163,6 +163,7 @@ view LineFields(edit draft: Draft<Details>, all: [Ingredient]) {
           label={name}
           unit={details?.unit else :kilograms}
           value={edit @draft.lines[i].amount}
+          autofocus={line.amount.text().is_empty()}
         />
         <button
           type="button"

@@ -42,7 +42,3 @@ details { border: 0; padding: 0 }
 details[open] { flex-basis: 100% }
 summary { width: fit-content; min-height: 0; padding: 0; font-weight: 500 }
 details li { display: flex; justify-content: space-between; gap: 1rem; margin-top: 0.25rem }
-
-@media print {
-  button { display: none }
-}

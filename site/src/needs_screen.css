@@ -6,7 +6,7 @@
   padding: 1.75rem 8rem 1.75rem 2rem;
   border-radius: 1rem;
   background:
-    radial-gradient(circle at 100% 0, var(--saffron) 5rem, #ffffff1a 5.05rem 7.5rem, transparent 7.55rem),
+    radial-gradient(circle at 100% 0, var(--saffron) 5rem, #fff2 5.05rem 7.5rem, #0000 7.55rem),
     var(--navy);
   color: white;
 }
@@ -33,5 +33,4 @@
 @media print {
   .banner { padding: 0; background: none }
   .banner, .banner p { color: black }
-  .toolbar { display: none }
 }

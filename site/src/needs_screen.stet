@@ -40,7 +40,7 @@ view NeedsScreen(edit ahead: Horizon = :fortnight) at "/" in Shell {
   </header>
   if @me.duties.has(:plan_meals) { <FirstSteps about={@about} board={@board}/> }
   <OverdueNotice mine={@mine} today={@today}/>
-  <div class="row toolbar">
+  <div class="row screen-only">
     <div class="segmented" role="group" aria-label="How far ahead">
       for horizon in Horizon.all {
         <button aria-pressed={horizon == @ahead} on.click={@ahead = horizon}>

@@ -138,7 +138,7 @@ pub view OverdueNotice(mine: [OwnPledge], today: Date) {
   live count = mine.count(own => own.status is :open(_) and own.due < today)
 
   if @count > 0 {
-    <p class="alert warning">
+    <p class="alert warning screen-only">
       <span>
         "You have {@count.with_noun("overdue pledge", "overdue pledges")}, which the kitchen no longer counts on. "
         <a href="/pledges">"Choose a new day, or cancel"</a>

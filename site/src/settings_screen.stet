@@ -41,7 +41,7 @@ view SettingsForm(about: kitchen.About) {
         placeholder="The kitchen's side door, from 7 am to 8 pm"
       ></textarea>
     </label>
-    <div>
+    <div class="zone">
       <label for="zone">"Time zone"</label>
       <combobox.SelectField
         id="zone"

@@ -62,7 +62,12 @@ view StoreScreen(edit finished: Bool = false) at "/store" in Shell {
     <data_table.Filter table={@table} field="name"/>
     <label><input type="checkbox" checked={edit @finished}/>"Show finished gifts too"</label>
   </div>
-  <data_table.Table table={@table} label="Gifts in the store" empty="The store is empty.">
+  <data_table.Table
+    table={@table}
+    class="lots"
+    label="Gifts in the store"
+    empty="The store is empty."
+  >
     view cell(row, field) {
       listed = @lots_by_id.get(row.id) else return
       if field == "actions" {
