@@ -4,8 +4,9 @@
 The brief leaves these open. Each says what the app does today.
 
 - **How long does a pledge count, before anyone has seen its use-by date?** From its date, for as many days as the coordinator says that the ingredient usually keeps. Once it arrives, the real use-by date takes over.
-- **May staff see givers' names?** Storekeepers and those above them see the name on a pledge that's still awaited, since they have to match it to a delivery. What's in the store carries no name.
+- **May staff see givers' names?** Storekeepers and those above them see the name on a pledge that's still awaited, since they have to match it to a delivery. No name is shown with what's in the store.
 - **Does a gift count on the day that it arrives, and on its use-by date?** Yes, on both. The app goes by whole days, so a gift that comes in the evening can be counted toward that day's lunch.
+- **What if a pledged gift is recorded as an unpledged one?** The app can't tell, and counts both until the pledge is canceled or overdue. So it warns the storekeeper whenever a pledge of that ingredient is awaited.
 - **May someone pledge more than is needed?** Yes, but only after they've been told how much is extra, and have said that they'll bring it anyway.
 
 ## Rules that must always hold
@@ -36,3 +37,11 @@ Each role may do all that the one before it may.
 - A meal is taken to have used its share once its day is over. If it used more or less, a coordinator corrects its amounts, and the store follows.
 - Meals on the same day are supplied in the order of their serving times.
 - Of two supplies that spoil on the same day, one that's in the store is used before one that's pledged.
+- If less arrives than was pledged, the rest stops counting, unless the storekeeper says that it's still coming. Deleting the record of a delivery puts its pledge back.
+- An overdue pledge can still be received, and counts again if its giver chooses a new date.
+- Disabling someone doesn't cancel their pledges. A storekeeper does that under Deliveries.
+- A gift that's recorded late first makes up what the served meals lacked since it arrived.
+- Only what's left of a gift can be written off. A gift stays on the store's list until two weeks after its use-by date.
+- Meals and pledges are at most a year ahead. An amount has up to two decimal places, and is at most 100,000.
+- Each repeat of a meal is changed by itself, but a meal can be deleted together with its later repeats.
+- No two ingredients have the same name, even in different capitals.
