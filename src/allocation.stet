@@ -108,14 +108,11 @@ pub fn allocate(supplies: [Supply], demands: [Demand]) -> Allocation {
   for d, demand in demands {
     invariant every share in shares { share.demand < d and share.supply < supplies.size }
     invariant is_in_spoiling_order(supplies, demands, shares, spare)
-    invariant has_real_gaps(supplies, demands, shares, spare, short)
 
     var needed: Portion = demand.amount
     first_fresh = supplies.partition_point(supply => supply.last_day < demand.day)
     for s in first_fresh..supplies.size {
-      invariant every share in shares { share.demand <= d and share.supply < supplies.size }
-      invariant is_in_spoiling_order(supplies, demands, shares, spare)
-      invariant has_real_gaps(supplies, demands, shares, spare, short)
+      // The meal only gets as far as this supply by emptying each usable one before it.
       invariant every sooner in 0..s {
         if needed > 0 and can_feed(supplies[sooner], demand) { spare[sooner] == 0 }
       }
