@@ -64,6 +64,10 @@ test "a member can't tell who made a pledge, before it arrives or after" with sc
     }
 
     expect cy.send(Server.pledges.withdraw(seen)) fails e and e.kind is :not_found
+    terms = pledges.Terms { amount: 30, due: march(6) }
+    _ = cy.send(Server.pledges.preview(kitchen.atta, terms, none))
+    expect cy.send(Server.pledges.preview(kitchen.atta, terms, seen.value.id)) fails e
+      and e.kind is :not_found
     try_planning(cy)
   })
 }
