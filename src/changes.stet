@@ -2,8 +2,10 @@
 // looks only at the rows that changed.
 import time { Date }
 import server/private_rows { Private }
+import ../share/amounts { Portion }
+import ./plan
 import ./pledge_rules { progress_of, still_to_come }
-import ./state { Pledge, State }
+import ./state { Gift, Pledge, State }
 
 // The claim in main.stet keeps any query from calling this.
 fn inside(row: Private<Pledge>) -> read Pledge? {
@@ -60,6 +62,17 @@ pub fn leave_store(before: State, after: State) -> Bool {
 
 pub fn record_only_arrived(before: State, after: State, today: Date) -> Bool {
   after.gifts.all_new_values(before.gifts, gift => gift.arrived, date => date <= today)
+}
+
+// If the gift's amount or dates change too, what's left goes by the new ones.
+pub fn write_off_only_left(before: State, after: State, today: Date) -> Bool {
+  after.gifts.all_changes(before.gifts, (id, was, now) => {
+    gift = now else return true
+    earlier: Portion = was?.written_off else 0
+    gift.written_off <= earlier
+      or gift.written_off - earlier
+        <= plan.left_of(before, id, Gift { ..gift, written_off: earlier }, today)
+  })
 }
 
 pub fn receive_only_awaited(before: State, after: State) -> Bool {

@@ -98,6 +98,11 @@ export mutation correct(edit db: State, edit tx: Tx, id: Text, change: Edit<Reco
     fail calls.invalid("More can't be written off than arrived.")
   }
 
+  if written_off > saved.written_off {
+    gift = Gift { ..saved, amount, arrived, use_by }
+    check_is_left(db, id, gift, written_off - saved.written_off, db.today(tx.now), "written_off")
+  }
+
   db.gifts.put(id, Gift { ..saved, amount, arrived, use_by, written_off })
   corrected
 }
@@ -108,14 +113,18 @@ export mutation write_off(edit db: State, edit tx: Tx, seen: Seen<Lot>, amount: 
   access.permit(tx.role, :keep_store)
   id = seen.value.id
   saved = find(db, id)
-  lot = current_lot(db, id, saved, db.today(tx.now))
-  seen.check_unchanged(lot)
-  if amount > lot.left {
-    left = amount_text(lot.left, ingredients.find(db, saved.ingredient_id).unit)
-    fail calls.invalid("Only {left} of this is left.", field: "amount")
-  }
-
+  today = db.today(tx.now)
+  seen.check_unchanged(current_lot(db, id, saved, today))
+  check_is_left(db, id, saved, amount, today, "amount")
   db.gifts.put(id, Gift { ..saved, written_off: saved.written_off + amount })
+}
+
+fn check_is_left(db: State, id: Str, gift: Gift, amount: Quantity, today: Date, field: Str) {
+  left = plan.left_of(db, id, gift, today)
+  if amount > left {
+    unit = ingredients.find(db, gift.ingredient_id).unit
+    fail calls.invalid("Only {amount_text(left, unit)} of this is left.", field: field)
+  }
 }
 
 // For a gift that was recorded by mistake.

@@ -1,13 +1,22 @@
 import test_tabs { css }
 import server/scenarios { TestClient, wait }
 import ./account { joined }
-import ./helpers { open_kitchen, table_rows }
+import ./helpers { arrival, open_kitchen, table_rows }
 import ./main { play }
 import ./people { invited }
 
 with scenarios
 
 fn first_lot(keeper: TestClient) -> Lot { copy keeper.send(Server.gifts.list(true))[0].lot }
+
+fn correct_first(keeper: TestClient, corrected: Arrival, written_off: Portion) {
+  lot = first_lot(keeper)
+  was = Record { arrival: lot.arrival, written_off: lot.written_off }
+  _ = keeper.send(Server.gifts.correct(lot.id, Edit.of(was, Record {
+    arrival: corrected,
+    written_off,
+  })))
+}
 
 // For each lot, what's left and how much of that is reserved.
 fn shelf(keeper: TestClient) -> List<(Quantity, Quantity)> {
@@ -83,6 +92,45 @@ test "only what's left can be written off, and two people can't write off the sa
   })
 }
 
+test "a correction can't write off more than is left either" {
+  play(() => {
+    kitchen = open_kitchen()
+    kitchen.give(kitchen.atta, 10)
+    _ = kitchen.plan("Monday", 1, [(kitchen.atta, 10)])
+    wait(24h)
+    admin = kitchen.admin
+    expect admin.send(Server.gifts.write_off(Seen.of(first_lot(admin)), 3)) fails e
+      and e.message == "Only 0 kg of this is left."
+    expect correct_first(admin, arrival(10), 3) fails e
+      and e.message == "Only 0 kg of this is left."
+
+    // What's left goes by the amount and the dates that are saved with the write-off.
+    expect correct_first(admin, arrival(12), 2.01) fails e
+      and e.message == "Only 2 kg of this is left."
+    correct_first(admin, arrival(12), 2)
+    correct_first(admin, arrival(12, arrived: 2), 12)
+
+    // Nothing stops a write-off from being taken back, or a wrong amount from being lowered.
+    correct_first(admin, arrival(12), 1)
+    expect shelf(admin) == [(1, 0)]
+    correct_first(admin, arrival(7), 1)
+    expect shelf(admin) == [(0, 0)]
+  })
+}
+
+test "of two gifts with the same dates, only the one that's still there can be written off" {
+  play(() => {
+    kitchen = open_kitchen()
+    for _ in 0..2 { kitchen.give(kitchen.atta, 10) }
+    _ = kitchen.plan("Monday", 1, [(kitchen.atta, 10)])
+    wait(24h)
+    admin = kitchen.admin
+    expect correct_first(admin, arrival(10), 1) fails e and e.message.starts_with("Only 0 kg")
+    admin.send(Server.gifts.write_off(Seen.of(admin.send(Server.gifts.list(true))[1].lot), 10))
+    expect shelf(admin) == [(0, 0), (0, 0)]
+  })
+}
+
 test "a member can't see or change the store" {
   play(() => {
     (kitchen, ann) = (open_kitchen(), joined("ann"))
@@ -119,6 +167,21 @@ test "the store shows what's left, what's reserved and what will spoil unused" w
     expect tab.texts(css(".spoiling li")) == ["Milk: 4 L, use by Thu, Mar 4"]
     wait(48h)
     expect table_rows(tab)[1] == "Milk | Thu, Mar 4 | 9 L on Mon, Mar 1 | 9 L | 5 L | 4 L"
+  })
+}
+
+test "a correction that writes off too much is refused in words" with test_tabs {
+  play(() => {
+    kitchen = open_kitchen()
+    kitchen.give(kitchen.milk, 10, use_by: 4)
+    _ = kitchen.plan("Monday", 1, [(kitchen.milk, 8)])
+    wait(24h)
+    tab = kitchen.admin.open_tab("/store")
+    tab.click("Actions for Milk, use by 2027-03-04")
+    tab.click("Correct the record")
+    tab.type("Written off", "3")
+    tab.click("Save")
+    expect tab.is_visible("Only 2 L of this is left.") and shelf(kitchen.admin) == [(2, 0)]
   })
 }
 

@@ -116,3 +116,15 @@ pub fn Plan.fates(self, today: Date) -> List<Fate> {
 
   fates
 }
+
+// What the served meals would have left of a gift, if it were saved like this under `id`.
+pub fn left_of(db: State, id: Str, gift: Gift, today: Date) -> Quantity {
+  others = gift_supplies(db, gift.ingredient_id).filter(supply => supply.id != id)
+
+  // Gifts with the same dates are used in the order of their ids. No pledge feeds a served meal.
+  supplies = (others + [gift_supply(id, gift)]).sorted_by(supply => supply.id[..])
+  current = Plan(supplies, demands_for(db, gift.ingredient_id))
+  at = current.supplies.find_where(supply => supply.id == id) else panic("it was just added")
+  fate = current.fates(today)[at]
+  fate.reserved + fate.spare
+}

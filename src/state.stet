@@ -189,6 +189,11 @@ pub State is saved_state.Stored {
     )
     proved require kept_arrivals
 
+    tx.guard_rule(
+      "only what's left of a gift is written off",
+      changes.write_off_only_left(before, after, today),
+    )
+
     kept_receipts = tx.keeps_rule(
       "a pledge that has arrived isn't received again",
       changes.receive_only_awaited(before, after),

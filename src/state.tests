@@ -75,6 +75,28 @@ test "no gift is recorded before it arrives" {
   expect not is_allowed("sam", :storekeeper, db => db.gifts.put("new", gift_on(11)))
 }
 
+// The served meal takes its 10 kg from this gift before any other.
+test "only what's left of a gift is written off" {
+  id = each("receipt", "new")
+  gift = if id == "new" { gift_on(9) } else { delivery_of("arrived") }
+  expect is_allowed("sam", :storekeeper, db => db.gifts.put(id, Gift {
+    ..gift,
+    amount: 12,
+    written_off: 2,
+  }))
+
+  expect not is_allowed("sam", :storekeeper, db => db.gifts.put(id, Gift {
+    ..gift,
+    amount: 12,
+    written_off: 2.01,
+  }))
+
+  expect not is_allowed("sam", :storekeeper, db => db.gifts.put(id, Gift {
+    ..gift,
+    written_off: 1,
+  }))
+}
+
 fn may_save(user_id: Str, role: Role, id: Str, giver_id: Str, pledge: Pledge) -> Bool {
   is_allowed(user_id, role, db => db.pledges.put(id, Private(giver_id, pledge)))
 }
