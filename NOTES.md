@@ -37,7 +37,8 @@ Each role may do all that the one before it may.
 - A meal is taken to have used its share once its day is over. If it used more or less, a coordinator corrects its amounts, and the store follows.
 - Meals on the same day are supplied in the order of their serving times.
 - Of two supplies that spoil on the same day, one that's in the store is used before one that's pledged.
-- If less arrives than was pledged, the rest stops counting, unless the storekeeper says that it's still coming. Deleting the record of a delivery puts its pledge back.
+- If less arrives than was pledged, the rest stops counting, unless the storekeeper says that it's still coming.
+- Deleting the record of a delivery puts that much of its pledge back, less any extra that other deliveries brought. What another delivery's record says isn't coming stays uncounted, and a canceled pledge stays canceled.
 - An overdue pledge can still be received, and counts again if its giver chooses a new date.
 - Disabling someone doesn't cancel their pledges. A storekeeper does that under Deliveries.
 - A gift that's recorded late first makes up what the served meals lacked since it arrived.

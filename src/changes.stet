@@ -88,6 +88,13 @@ pub fn receive_only_awaited(before: State, after: State) -> Bool {
   )
 }
 
+pub fn reopen_on_deleting(before: State, after: State) -> Bool {
+  after.gifts.all_changes(before.gifts, (_, was, now) => {
+    pledge_id = was?.delivery?.pledge_id else return true
+    now is not none or not progress_of(after, pledge_id).is_finished
+  })
+}
+
 // ## Pledges
 
 // This also stops a pledge from being removed.

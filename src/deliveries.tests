@@ -89,6 +89,70 @@ test "deleting a mistaken receipt puts the pledge back as it was" {
   })
 }
 
+fn delete_receipt(keeper: TestClient, amount: Amount) {
+  lots = keeper.send(Server.gifts.list(true)).map(it => it.lot)
+  lot = lots.first_where(it => it.arrival.amount == amount) else panic("there's no such gift")
+  keeper.send(Server.gifts.remove(Seen.of(lot)))
+}
+
+fn awaited_amounts(keeper: TestClient) -> List<Amount> {
+  keeper.send(Server.deliveries.awaited()).map(it => it.pledge.terms.amount)
+}
+
+test "deleting either of two receipts puts that much of the pledge back" {
+  play(() => {
+    (_, ann, sam) = with_a_pledge()
+    sam.send(Server.deliveries.receive(first_awaited(sam), arrival(4), true))
+    sam.send(Server.deliveries.receive(first_awaited(sam), arrival(6), false))
+    (first, second): (Amount, Amount) = each((4, 6), (6, 4))
+    delete_receipt(sam, first)
+    expect awaited_amounts(sam) == [first] and gaps(ann) == ["Atta 20 on 7"]
+    own = ann.send(Server.pledges.mine())[0]
+    expect own.delivered == second and own.status is :open(_)
+    delete_receipt(sam, second)
+    expect awaited_amounts(sam) == [10] and gaps(ann) == ["Atta 20 on 7"]
+  })
+}
+
+test "deleting a receipt doesn't bring back what a later one said wasn't coming" {
+  play(() => {
+    (_, ann, sam) = with_a_pledge()
+    sam.send(Server.deliveries.receive(first_awaited(sam), arrival(4), true))
+    sam.send(Server.deliveries.receive(first_awaited(sam), arrival(1), false))
+    delete_receipt(sam, 4)
+    kill()
+    start([])
+    expect awaited_amounts(sam) == [4] and gaps(ann) == ["Atta 25 on 7"]
+
+    rest = first_awaited(sam).value
+    _ = ann.send(Server.pledges.change(rest.id, 0, calls.Edit.of(rest.terms, pledges.Terms {
+      ..rest.terms,
+      amount: 6,
+    })))
+
+    expect awaited_amounts(sam) == [6]
+
+    // With that receipt goes its word that the other 5 kg isn't coming.
+    delete_receipt(sam, 1)
+    expect awaited_amounts(sam) == [12]
+  })
+}
+
+test "deleting a receipt awaits nothing that has since come, or been canceled" {
+  play(() => {
+    (_, _, sam) = with_a_pledge()
+    sam.send(Server.deliveries.receive(first_awaited(sam), arrival(4), true))
+    if each(true, false) {
+      sam.send(Server.deliveries.receive(first_awaited(sam), arrival(11), false))
+    } else {
+      sam.send(Server.deliveries.drop(first_awaited(sam)))
+    }
+
+    delete_receipt(sam, 4)
+    expect awaited_amounts(sam).is_empty()
+  })
+}
+
 test "if two storekeepers record one delivery at once, it's counted once" {
   play(() => {
     (kitchen, ann, sam) = with_a_pledge()

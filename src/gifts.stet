@@ -6,7 +6,8 @@ import ../share/amounts { Amount, Portion, Quantity, amount_text }
 import ./access
 import ./ingredients { Ingredient }
 import ./plan { Fate }
-import ./state { Gift, State }
+import ./pledge_rules { progress_of, unaccounted }
+import ./state { Delivery, Gift, State }
 
 pub data Arrival { amount: Amount, arrived: Date, use_by: Date }
 
@@ -133,5 +134,18 @@ export mutation remove(edit db: State, edit tx: Tx, seen: Seen<Lot>) {
   id = seen.value.id
   saved = db.gifts.get(id) else return
   seen.check_unchanged(current_lot(db, id, saved, db.today(tx.now)))
+  if saved.delivery is some(delivery) { reopen(edit db, tx, delivery.pledge_id) }
   db.gifts.remove(id)
+}
+
+// A pledge's last delivery closes it. This has it close only what was lacking, so that deleting
+// another of its deliveries makes that much awaited again.
+fn reopen(edit db: State, tx: Tx, pledge_id: Str) {
+  (_, pledge) = access.pledge_to_handle(db, tx.user_id, tx.role, pledge_id)
+  for (id, gift) in db.gifts.all_with_key(it => it.pledge, pledge_id).to_list() {
+    delivery = gift.delivery else continue
+    if not delivery.is_last { continue }
+    not_coming = delivery.not_coming + unaccounted(pledge, progress_of(db, pledge_id))
+    db.gifts.put(id, Gift { ..gift, delivery: Delivery { ..delivery, is_last: false, not_coming } })
+  }
 }

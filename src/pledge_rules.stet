@@ -6,12 +6,13 @@ import ./state { Pledge, ShelfDays, State }
 
 // What has come of a pledge. It's worked out from the gifts that name it, so correcting or deleting
 // one of those corrects the pledge too.
-pub data Progress { delivered: Portion = 0, is_finished: Bool = false }
+pub data Progress { delivered: Portion = 0, not_coming: Portion = 0, is_finished: Bool = false }
 
 pub fn progress_of(db: State, pledge_id: Str) -> Progress {
   var progress = Progress {}
   for gift in db.gifts.all_with_key(it => it.pledge, pledge_id).values() {
     progress.delivered += gift.amount
+    progress.not_coming += gift.delivery?.not_coming else 0
     if gift.delivery?.is_last == true { progress.is_finished = true }
   }
 
@@ -19,11 +20,14 @@ pub fn progress_of(db: State, pledge_id: Str) -> Progress {
 }
 
 pub fn still_to_come(pledge: Pledge, progress: Progress) -> Portion {
-  if pledge.standing is not :open or progress.is_finished or progress.delivered >= pledge.amount {
-    return 0
-  }
+  if pledge.standing is not :open or progress.is_finished { return 0 }
+  unaccounted(pledge, progress)
+}
 
-  pledge.amount - progress.delivered
+// The part of a pledge that has neither arrived nor been set down as not coming.
+pub fn unaccounted(pledge: Pledge, progress: Progress) -> Portion {
+  accounted = progress.delivered + progress.not_coming
+  if accounted < pledge.amount { pledge.amount - accounted } else { 0 }
 }
 
 // Returns none if the pledge doesn't count.
@@ -38,10 +42,10 @@ pub fn as_supply(
     == (pledge.due >= today
       and pledge.standing is :open
       and not progress.is_finished
-      and progress.delivered < pledge.amount)
+      and progress.delivered + progress.not_coming < pledge.amount)
 
   // What has arrived is counted as a gift, so it isn't counted here too.
-  claim if result is some(supply) { supply.amount + progress.delivered == pledge.amount }
+  claim if result is some(supply) { supply.amount + progress.delivered + progress.not_coming == pledge.amount }
   claim if result is some(supply) {
     supply.is_pledge
       and supply.first_day == pledge.due.day_number()

@@ -138,7 +138,8 @@ export mutation change(
   terms = new_terms.over(expect_open(db, id, saved).terms)
   dates.check_is_coming(terms.due, today, "due")
   effect_of(db, saved.ingredient_id, terms, id, today).check_is_wanted(agreed_extra)
-  amount = Amount.of(progress_of(db, id).delivered + terms.amount)
+  Progress { delivered, not_coming, .. } = progress_of(db, id)
+  amount = Amount.of(delivered + not_coming + terms.amount)
     else fail calls.invalid("That's too much for one pledge.", field: "amount")
   row = Private(tx.user_id, Pledge { ..saved, amount, due: terms.due })
   prove row.read(private_rows.read_as(row.owner))?.due == terms.due  // for the rule on dates

@@ -83,7 +83,8 @@ pub PledgeIndexes is store.Indexes<Text, Private<Pledge>> {
 }
 
 // `is_last` says that no more of the pledge is coming, even if this is less than was pledged.
-pub data Delivery { pledge_id: Text, is_last: Bool }
+// If deleting an earlier delivery reopens the pledge, that shortfall is kept as `not_coming`.
+pub data Delivery { pledge_id: Text, is_last: Bool, not_coming: Portion = 0 }
 
 // Something that has arrived. It has a `delivery` if it was pledged.
 pub data Gift {
@@ -199,6 +200,11 @@ pub State is saved_state.Stored {
       changes.receive_only_awaited(before, after),
     )
     proved require kept_receipts
+
+    tx.guard_rule(
+      "deleting the record of a delivery reopens its pledge",
+      changes.reopen_on_deleting(before, after),
+    )
 
     kept_givers = tx.keeps_rule(
       "a pledge is made in one's own name, and stays in it",

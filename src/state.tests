@@ -32,7 +32,10 @@ fn sample_state() -> State {
 
 // Returns whether the rules let someone make this edit to the sample state.
 fn is_allowed(user_id: Str, role: Role, make_edit: fn(edit State)) -> Bool {
-  before = sample_state()
+  is_allowed_from(sample_state(), user_id, role, make_edit)
+}
+
+fn is_allowed_from(before: State, user_id: Str, role: Role, make_edit: fn(edit State)) -> Bool {
   var after = copy before, tx = saved_state.fake_tx(user_id, march(10).at(hour(9)), role.rank())
   make_edit(edit after)
   saved_state.run_rules(before, after, edit tx)
@@ -132,6 +135,17 @@ test "a pledge that has arrived isn't received again" {
     :storekeeper,
     db => db.gifts.put("new", delivery_of(each("arrived", "unknown"))),
   )
+}
+
+test "deleting the record of a delivery reopens its pledge" {
+  is_last = each(true, false)
+  first = Gift { ..gift_on(9), delivery: Delivery { pledge_id: "arrived", is_last: false } }
+  var before = sample_state()
+  before.gifts.insert("first", first)
+  expect is_allowed_from(before, "sam", :storekeeper, db => {
+    db.gifts.remove("first")
+    db.gifts.put("receipt", Gift { ..first, delivery: Delivery { pledge_id: "arrived", is_last } })
+  }) == not is_last
 }
 
 test "an ingredient that's in use stays, and so does its unit" {
