@@ -35,6 +35,14 @@ export mutation update(edit db: State, edit tx: Tx, change: Edit<Settings>) -> S
     fail calls.invalid("Choose a time zone from the list.", field: "zone")
   }
 
-  db.kitchen = state.Kitchen { name, drop_off, zone }
+  // Going back a day would unserve its meals, and count its overdue pledges again.
+  today = db.today(tx.now)
+  held_day: Date? = if db.has_records() and state.date_in(zone, tx.now) < today {
+    today
+  } else {
+    none
+  }
+
+  db.kitchen = state.Kitchen { name, drop_off, zone, held_day }
   settings_of(db)
 }

@@ -1,8 +1,10 @@
 import test_tabs { css }
-import server/scenarios { wait }
+import server/scenarios { TestClient, kill, start, wait }
 import ./account { joined, signed_in }
+import ./helpers { alone, gaps, march, open_kitchen, pledge }
 import ./main { play }
 import ./people { invited }
+import ./meals
 
 with scenarios
 
@@ -23,6 +25,49 @@ test "the day turns at midnight in the zone that a coordinator picks" with test_
     wait(3h)
     expect "{ann.send(Server.kitchen.about()).today}" == "2027-03-02"
     expect tab.has_text(css("main"), "Tuesday, March 2, 2027")
+  })
+}
+
+fn move_to(admin: TestClient, zone: Text?) {
+  was = admin.send(Server.kitchen.about()).settings
+  _ = admin.send(Server.kitchen.update(Edit.of(was, Settings { ..was, zone })))
+}
+
+fn date_for(client: TestClient) -> Date { client.send(Server.kitchen.about()).today }
+
+test "setting the zone back brings back no served meal or overdue pledge" {
+  play(() => {
+    kitchen = open_kitchen()
+    admin = kitchen.admin
+    kitchen.give(kitchen.atta, 10)
+    served = admin.send(Server.meals.one(kitchen.plan("Monday", 1, [(kitchen.atta, 10)])))
+    _ = kitchen.plan("Sunday", 7, [(kitchen.atta, 6)])
+    _ = pledge(admin, kitchen.atta, 6, 1)
+
+    // It's now 01:00 on March 2 in UTC, and 15:00 on March 1 in Honolulu.
+    wait(16h)
+    move_to(admin, each("Pacific/Honolulu", "America/Vancouver", "Pacific/Pago_Pago"))
+    move_to(admin, "Pacific/Honolulu")
+    kill()
+    start([])
+    expect admin.send(Server.meals.remove(alone(served), false)) fails e
+      and e.message.contains("has passed")
+    expect kitchen.plan("Too late", 1, [(kitchen.milk, 5)]) fails e and e.field == "date"
+    expect date_for(admin) == march(2) and gaps(admin) == ["Atta 6 on 7"]
+
+    // From then on, the day turns at midnight in Honolulu.
+    wait(32h)
+    expect date_for(admin) == march(2)
+    wait(2h)
+    expect date_for(admin) == march(3)
+  })
+}
+
+test "a kitchen with no records yet takes its zone's date, even if that's earlier" {
+  play(() => {
+    admin = open_kitchen().admin
+    move_to(admin, "Pacific/Honolulu")
+    expect date_for(admin) == Date.of(2027, 2, 28)
   })
 }
 

@@ -105,8 +105,14 @@ pub GiftIndexes is store.Indexes<Text, Gift> {
   }
 }
 
-// `zone` is a name such as "Asia/Kolkata", or none until a coordinator has chosen one.
-pub data Kitchen { name: Title = "Our gurdwara", drop_off: Note = "", zone: Text? = none }
+// `zone` is a name such as "Asia/Kolkata", or none until a coordinator has chosen one. If that
+// was changed to a zone where the date was earlier, `held_day` is the date that had been reached.
+pub data Kitchen {
+  name: Title = "Our gurdwara",
+  drop_off: Note = "",
+  zone: Text? = none,
+  held_day: Date? = none,
+}
 
 pub type State {
   pub kitchen: Kitchen = Kitchen {},
@@ -121,7 +127,17 @@ pub State is store.Tables
 
 // The date in the kitchen.
 pub fn State.today(self, now: Moment) -> Date {
-  tzdata.load(@kitchen.zone else "UTC")?.to_local(now).date else time.date(now)
+  local = date_in(@kitchen.zone, now)
+  if @kitchen.held_day is some(held) and held > local { held } else { local }
+}
+
+pub fn date_in(zone: Text?, now: Moment) -> Date {
+  tzdata.load(zone else "UTC")?.to_local(now).date else time.date(now)
+}
+
+// Whether anything has been saved that depends on the date.
+pub fn State.has_records(self) -> Bool {
+  @meals.size() > 0 or @pledges.size() > 0 or @gifts.size() > 0
 }
 
 pub fn State.is_in_use(self, ingredient_id: Str) -> Bool {
@@ -165,6 +181,13 @@ pub State is saved_state.Stored {
       is_coordinator or changes.leave_plans(before, after),
     )
     proved require kept_plans
+
+    // Without this, a change of time zone could get round each rule that goes by `today`.
+    kept_today = tx.keeps_rule(
+      "the kitchen's date doesn't go back",
+      changes.leave_days_passed(before, after, tx.now),
+    )
+    proved require kept_today
 
     kept_past = tx.keeps_rule(
       "no meal is put on a day that has passed, or taken off one",

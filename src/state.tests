@@ -30,6 +30,22 @@ fn sample_state() -> State {
   sample
 }
 
+type Kind = meal | pledge | gift
+
+// A state with just one row that names an ingredient.
+fn with_only(kind: Kind) -> State {
+  var sample = State {}
+  sample.ingredients.insert("atta", atta)
+  match kind {
+    :meal => sample.meals.insert("served", meal_on(9))
+    :pledge =>
+      sample.pledges.insert("anns", Private("ann", Pledge { ..anns, standing: :withdrawn }))
+    :gift => sample.gifts.insert("gift", gift_on(9))
+  }
+
+  sample
+}
+
 // Returns whether the rules let someone make this edit to the sample state.
 fn is_allowed(user_id: Str, role: Role, make_edit: fn(edit State)) -> Bool {
   is_allowed_from(sample_state(), user_id, role, make_edit)
@@ -55,6 +71,14 @@ test "only a coordinator changes the kitchen's plans" {
   expect is_allowed("bo", role, db => db.ingredients.put("rice", rice)) == (role is :coordinator)
   expect is_allowed("bo", role, db => { db.kitchen.name = "Bo's" }) == (role is :coordinator)
   expect is_allowed("bo", role, db => db.meals.remove("coming")) == (role is :coordinator)
+}
+
+test "the kitchen's date doesn't go back" {
+  behind = Kitchen { zone: "Pacific/Honolulu" }
+  expect is_allowed("bo", :admin, db => { db.kitchen.zone = "Asia/Kolkata" })
+  expect is_allowed("bo", :admin, db => { db.kitchen = Kitchen { ..behind, held_day: march(10) } })
+  expect is_allowed_from(State {}, "bo", :admin, db => { db.kitchen = behind })
+  expect not is_allowed_from(with_only(each(Kind.all)), "bo", :admin, db => { db.kitchen = behind })
 }
 
 test "no meal is put on a day that has passed, or taken off one" {
