@@ -35,8 +35,8 @@ Each role may do all that the one before it may.
 ## Other rules
 - "Today" is the date in the kitchen's time zone, which is UTC until a coordinator sets it. If the zone is changed to one where it's still an earlier day, the kitchen's date waits for that zone to catch up. Only a kitchen with no meals, pledges or gifts goes back.
 - A meal is taken to have used its share once its day is over. If it used more or less, a coordinator corrects its amounts, and the store follows.
-- Meals on the same day are supplied in the order of their serving times.
-- Of two supplies that spoil on the same day, one that's in the store is used before one that's pledged.
+- Meals on the same day are supplied in the order of their serving times, and then in the order that they were planned.
+- Of two supplies that spoil on the same day, one that's in the store is used before one that's pledged. Otherwise it's the one that arrives first, and then the one that was recorded first.
 - If less arrives than was pledged, the rest stops counting, unless the storekeeper says that it's still coming.
 - Deleting the record of a delivery puts that much of its pledge back, less any extra that other deliveries brought. What another delivery's record says isn't coming stays uncounted, and a canceled pledge stays canceled.
 - An overdue pledge can still be received, and counts again if its giver chooses a new date.

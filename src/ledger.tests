@@ -1,0 +1,172 @@
+// A slow, plain kitchen that follows NOTES.md and shares no code with the server's plan.
+// walks.tests takes the same steps in both. Days are counted from March 1.
+import ../share/amounts { Quantity }
+
+pub type Food = atta | milk
+
+pub data Meal { id: Text, day: Int, hour: Int, needs: List<(Food, Quantity)> }
+
+// `waived` is the part of its pledge that this record says isn't coming.
+pub data Gift {
+  id: Text,
+  food: Food,
+  amount: Quantity,
+  arrived: Int,
+  use_by: Int,
+  written_off: Quantity = 0,
+  pledge_id: Text? = none,
+  waived: Quantity = 0,
+}
+
+// Unlike the server, this keeps a running balance. `owed` is negative if too much has come.
+pub data Pledge {
+  id: Text,
+  giver: Int,
+  food: Food,
+  due: Int,
+  owed: Quantity,
+  closed_by: Text? = none,
+  is_canceled: Bool = false,
+}
+
+pub fn Pledge.awaited(self) -> Quantity {
+  if @is_canceled or @closed_by is not none { 0 } else { max(@owed, 0) }
+}
+
+// Each list is in the order that its rows were made.
+pub data Ledger {
+  today: Int = 0,
+  keeps_days: [Int; 2] = [90, 3],  // by Food
+  meals: List<Meal> = [],
+  gifts: List<Gift> = [],
+  pledges: List<Pledge> = [],
+}
+
+// ## Sharing out
+
+pub data Jug { id: Text, is_pledge: Bool, from: Int, until: Int, amount: Quantity }
+pub data Pour { jug: Jug, amount: Quantity }
+pub data Sitting { meal: Meal, needed: Quantity, pours: List<Pour>, short: Quantity }
+
+pub fn Sitting.poured(self, is_pledge: Bool) -> Quantity {
+  @pours.filter(pour => pour.jug.is_pledge == is_pledge).sum(pour => pour.amount)
+}
+
+pub fn Ledger.jugs(self, food: Food) -> List<Jug> {
+  var jugs = List<Jug>()
+  for Gift { id, food: given, amount, arrived, use_by, written_off, .. } in @gifts {
+    if given != food { continue }
+    jugs.push(Jug {
+      id,
+      is_pledge: false,
+      from: arrived,
+      until: use_by,
+      amount: amount - written_off,
+    })
+  }
+
+  for pledge in @pledges {
+    if pledge.food != food or pledge.due < @today or pledge.awaited() == 0 { continue }
+    until = pledge.due + @keeps_days[Int(food)]
+    jugs.push(Jug {
+      id: pledge.id,
+      is_pledge: true,
+      from: pledge.due,
+      until,
+      amount: pledge.awaited(),
+    })
+  }
+
+  jugs
+}
+
+// Cooks every meal that there has been or will be, in turn.
+pub fn Ledger.sittings(self, food: Food) -> List<Sitting> {
+  var jugs = @jugs(food), sittings = List<Sitting>()
+  for meal in @meals.sorted_by(it => (it.day, it.hour)) {
+    (_, needed) = meal.needs.first_where(need => need.0 == food) else continue
+    var short = needed, pours = List<Pour>()
+    while short > 0 {
+      usable = jugs.filter(jug => jug.amount > 0 and jug.from <= meal.day <= jug.until)
+      jug = usable.min_by(it => (it.until, it.is_pledge, it.from)) else break
+      amount = min(short, jug.amount)
+      for edit other in jugs {
+        if other.id == jug.id { other.amount -= amount }
+      }
+
+      pours.push(Pour { jug, amount })
+      short -= amount
+    }
+
+    sittings.push(Sitting { meal, needed, pours, short })
+  }
+
+  sittings
+}
+
+// How much of a gift or a pledge goes to the served meals, or to the coming ones.
+pub fn Ledger.taken(self, food: Food, id: Str, is_served: Bool) -> Quantity {
+  @sittings(food)
+    .filter(sitting => (sitting.meal.day < @today) == is_served)
+    .sum(sitting => sitting.pours.filter(pour => pour.jug.id == id).sum(pour => pour.amount))
+}
+
+pub fn Ledger.left(self, gift: Gift) -> Quantity {
+  gift.amount - gift.written_off - @taken(gift.food, gift.id, true)
+}
+
+// ## Deliveries
+
+fn Ledger.position_of(self, pledge_id: Text?) -> Int? {
+  @pledges.find_where(pledge => some(pledge.id) == pledge_id)
+}
+
+pub fn Ledger.add_gift(edit self, gift: Gift, more_is_coming: Bool) {
+  @gifts.push(gift)
+  at = @position_of(gift.pledge_id) else return
+  @pledges[at].owed -= gift.amount
+  if not more_is_coming or @pledges[at].owed <= 0 { @pledges[at].closed_by = gift.id }
+}
+
+pub fn Ledger.correct_gift(edit self, position: Int, gift: Gift) {
+  was = replace(edit @gifts[position], gift)
+  at = @position_of(gift.pledge_id) else return
+  @pledges[at].owed += was.amount - gift.amount
+}
+
+pub fn Ledger.delete_gift(edit self, position: Int) {
+  gift = @gifts.remove(position)
+  at = @position_of(gift.pledge_id) else return
+  closer = @pledges[at].closed_by.take()
+  if @gifts.find_where(other => some(other.id) == closer) is some(last) {
+    lacking = max(@pledges[at].owed, 0)
+    @gifts[last].waived += lacking
+    @pledges[at].owed -= lacking
+  }
+
+  @pledges[at].owed += gift.amount + gift.waived
+}
+
+// ## The model's own test
+
+test "the ledger pours what spoils soonest, and carries the rest forward" {
+  ledger = Ledger {
+    today: 2,
+    meals: [
+      Meal { id: "later", day: 4, hour: 7, needs: [(:milk, 9)] },
+      Meal { id: "served", day: 1, hour: 7, needs: [(:milk, 2.5)] },
+    ],
+    gifts: [
+      Gift { id: "long", food: :milk, amount: 6, arrived: 0, use_by: 9, written_off: 1 },
+      Gift { id: "short", food: :milk, amount: 2, arrived: 1, use_by: 3 },
+    ],
+    pledges: [
+      Pledge { id: "overdue", giver: 0, food: :milk, due: 1, owed: 50 },
+      Pledge { id: "coming", giver: 0, food: :milk, due: 2, owed: 3 },
+    ],
+  }
+
+  expect ledger.sittings(:milk).map(it => (it.poured(false), it.poured(true), it.short))
+    == [(2.5, 0, 0), (4.5, 3, 1.5)]
+  expect ledger.gifts.map(gift => ledger.left(gift)) == [4.5, 0]
+}

@@ -1,0 +1,439 @@
+// Takes random steps in both the server and the ledger. They have to agree on which steps are
+// refused, and after each one, on every figure that a screen is sent.
+import calls { CallError, Edit, Seen }
+import time { Date }
+import server/scenarios { TestClient, wait }
+import ../share/amounts { Amount, Portion, Quantity }
+import ./account { joined }
+import ./gifts { Arrival }
+import ./helpers { TestKitchen, alone, hour, march, open_kitchen }
+import ./ingredients
+import ./kitchen { Settings }
+import ./ledger { Food, Gift, Ledger, Meal, Pledge, Sitting }
+import ./main { play }
+import ./meals
+import ./plan { Cover }
+import ./pledges { OpenPledge, Terms }
+import ./state { ShelfDays }
+import ./deliveries
+import ./needs
+import ./schedule
+import ./timeline
+
+// With few amounts and days, steps often meet at the same one.
+table Measure | amount: Amount {
+  drop        | 0.01
+  cup         | 0.75
+  can         | 2.5
+  pot         | 3.25
+  pail        | 4
+  churn       | 10
+}
+
+type Days = Int where 0 <= it <= 4
+type Ahead = Int where -1 <= it <= 4
+type Serving = Int where 11 <= it <= 13
+
+// It counts back from the newest row, and wraps round.
+type Pick = Int where 0 <= it <= 5
+
+// How much extra a giver agrees to, given what the preview says.
+type Consent = nothing | almost | exactly | plenty
+
+data Menu { ahead: Ahead, serving: Serving, atta: Measure?, milk: Measure? }
+data Parcel { measure: Measure, ago: Ahead, keeps: Days }
+data Offer { measure: Measure, ahead: Ahead, consent: Consent }
+
+type Step =
+  | plan(Menu)
+  | change_meal(Pick, Menu, keeps_day: Bool)
+  | delete_meal(Pick)
+  | give(Food, Parcel)
+  | correct(Pick, Parcel?, written_off: Measure?)
+  | write_off(Pick, Measure)
+  | delete_gift(Pick)
+  | promise(is_anns: Bool, Food, Offer)
+  | change_pledge(Pick, Offer)
+  | cancel(Pick, by_giver: Bool)
+  | receive(Pick, Parcel, more_is_coming: Bool)
+  | set_keeps(Food, Days)
+  | set_zone(is_behind: Bool)
+  | next_day
+
+// A scene starts at 09:00 UTC, when it's still the day before in Honolulu.
+data Walk {
+  kitchen: TestKitchen,
+  givers: List<TestClient>,
+  ledger: Ledger = Ledger {},
+  utc_day: Int = 0,
+  is_behind: Bool = false,
+}
+
+const giver_names: List<Text> = ["ann", "bo"]
+
+fn date(day: Int) -> Date { march(1).plus_days(day) else never }
+fn day_of(on: Date) -> Int { time.days_between(march(1), on) }
+fn as_amount(quantity: Quantity) -> Amount { Amount.of(quantity) else never }
+
+fn picked(pick: Pick, size: Int) -> Int? {
+  if size == 0 { none } else { size - 1 - pick % size }
+}
+
+// Any failure but a refusal in words, such as a broken rule of the store, fails the test.
+fn is_accepted(call: fn() fails CallError) -> Bool {
+  call() catch refusal {
+    expect refusal.kind is :invalid
+    return false
+  }
+
+  true
+}
+
+fn Walk.id_of(self, food: Food) -> Text {
+  if food is :atta { @kitchen.atta } else { @kitchen.milk }
+}
+
+fn Walk.step(edit self, step: Step) {
+  (meal_count, gift_count) = (@ledger.meals.size, @ledger.gifts.size)
+  match step {
+    :plan(menu) => @plan(menu)
+    :change_meal(pick, menu, keeps_day) =>
+      @change_meal(picked(pick, meal_count) else return, menu, keeps_day)
+    :delete_meal(pick) => @delete_meal(picked(pick, meal_count) else return)
+    :give(food, parcel) => @give(food, parcel, none, false)
+    :correct(pick, parcel, lost) =>
+      @correct(picked(pick, gift_count) else return, parcel, lost?.amount else 0)
+    :write_off(pick, measure) => @write_off(picked(pick, gift_count) else return, measure.amount)
+    :delete_gift(pick) => @delete_gift(picked(pick, gift_count) else return)
+    :promise(is_anns, food, offer) => @offer(if is_anns { 0 } else { 1 }, food, offer, none)
+    :change_pledge(pick, offer) => {
+      pledge = @awaited(pick) else return
+      @offer(pledge.giver, pledge.food, offer, pledge)
+    }
+    :cancel(pick, by_giver) => @cancel(@awaited(pick) else return, by_giver)
+    :receive(pick, parcel, more_is_coming) => {
+      pledge = @awaited(pick) else return
+      @give(pledge.food, parcel, pledge, more_is_coming)
+    }
+    :set_keeps(food, days) => @set_keeps(food, days)
+    :set_zone(is_behind) => @set_zone(is_behind)
+    :next_day => {
+      wait(24h)
+      @utc_day += 1
+    }
+  }
+
+  @ledger.today = max(@ledger.today, if @is_behind { @utc_day - 1 } else { @utc_day })
+}
+
+// ## A coordinator's steps
+
+fn Walk.meal_for(self, menu: Menu) -> Meal {
+  var needs = List<(Food, Quantity)>()
+  if menu.milk is some(measure) { needs.push((:milk, measure.amount)) }
+  if menu.atta is some(measure) { needs.push((:atta, measure.amount)) }
+  Meal { id: "", day: @ledger.today + menu.ahead, hour: menu.serving, needs }
+}
+
+fn Walk.details(self, meal: Meal) -> meals.Details {
+  lines = meal.needs.map(((food, amount)) => meals.Line {
+    ingredient_id: @id_of(food),
+    amount: as_amount(amount),
+  })
+
+  meals.Details {
+    title: "Langar",
+    date: date(meal.day),
+    served_at: hour(meal.hour),
+    guests: none,
+    lines,
+  }
+}
+
+fn Walk.plan(edit self, menu: Menu) {
+  var meal = @meal_for(menu)
+  call = Server.meals.add(@details(meal), :once, none)
+  is_saved = is_accepted(() => { meal.id = @kitchen.admin.send(call) })
+  expect is_saved == (meal.day >= @ledger.today)
+  if is_saved { @ledger.meals.push(meal) }
+}
+
+fn Walk.change_meal(edit self, at: Int, menu: Menu, keeps_day: Bool) {
+  was = copy @ledger.meals[at]
+  var meal = Meal { ..@meal_for(menu), id: was.id }
+  if keeps_day { meal.day = was.day }
+  call = Server.meals.update(was.id, Edit.of(@details(was), @details(meal)))
+  is_saved = is_accepted(() => { _ = @kitchen.admin.send(call) })
+  expect is_saved == (meal.day == was.day or min(meal.day, was.day) >= @ledger.today)
+  if is_saved { @ledger.meals[at] = meal }
+}
+
+fn Walk.delete_meal(edit self, at: Int) {
+  meal = copy @ledger.meals[at]
+  call = Server.meals.remove(alone(meals.Meal { id: meal.id, details: @details(meal) }), false)
+  is_saved = is_accepted(() => @kitchen.admin.send(call))
+  expect is_saved == (meal.day >= @ledger.today)
+  if is_saved { @ledger.meals.remove(at) }
+}
+
+fn Walk.set_keeps(edit self, food: Food, keeps_days: ShelfDays) {
+  was = copy @kitchen.admin.send(Server.ingredients.list())[Int(food)]
+  change = Edit.of(was.details, ingredients.Details { ..was.details, keeps_days })
+  _ = @kitchen.admin.send(Server.ingredients.update(was.id, change))
+  @ledger.keeps_days[Int(food)] = keeps_days
+}
+
+fn Walk.set_zone(edit self, is_behind: Bool) {
+  was = @kitchen.admin.send(Server.kitchen.about()).settings
+  zone: Text = if is_behind { "Pacific/Honolulu" } else { "UTC" }
+  _ = @kitchen.admin.send(Server.kitchen.update(Edit.of(was, Settings { ..was, zone })))
+  @is_behind = is_behind
+}
+
+// ## A storekeeper's steps
+
+fn arrival_of(gift: Gift) -> Arrival {
+  Arrival { amount: as_amount(gift.amount), arrived: date(gift.arrived), use_by: date(gift.use_by) }
+}
+
+fn record_of(gift: Gift) -> gifts.Record {
+  gifts.Record { arrival: arrival_of(gift), written_off: Portion.of(gift.written_off) else never }
+}
+
+fn Walk.lot_of(self, gift: Gift) -> gifts.Lot {
+  gifts.Record { arrival, written_off } = record_of(gift)
+  gifts.Lot { id: gift.id, arrival, written_off, left: @ledger.left(gift) }
+}
+
+fn Walk.filled(self, gift: Gift, parcel: Parcel) -> Gift {
+  arrived = @ledger.today - parcel.ago
+  Gift { ..gift, amount: parcel.measure.amount, arrived, use_by: arrived + parcel.keeps * 2 }
+}
+
+fn Walk.give(edit self, food: Food, parcel: Parcel, pledge: Pledge?, more_is_coming: Bool) {
+  blank = Gift { id: "", food, amount: 0, arrived: 0, use_by: 0, pledge_id: pledge?.id }
+  (gift, admin) = (@filled(blank, parcel), copy @kitchen.admin)
+  is_saved = is_accepted(() => match pledge {
+    some(awaited) => admin.send(
+      Server.deliveries.receive(Seen.of(as_open(awaited)), arrival_of(gift), more_is_coming)
+    )
+    none => admin.send(Server.gifts.record(@id_of(food), arrival_of(gift)))
+  })
+
+  expect is_saved == (gift.arrived <= @ledger.today)
+  if not is_saved { return }
+  newest = admin.send(Server.gifts.list(true)).map(it => it.lot.id).max() else never
+  @ledger.add_gift(Gift { ..gift, id: newest }, more_is_coming)
+}
+
+fn Walk.correct(edit self, at: Int, parcel: Parcel?, written_off: Quantity) {
+  was = copy @ledger.gifts[at]
+  refilled = if parcel is some(other) { @filled(was, other) } else { was }
+  var trial = copy @ledger
+  trial.correct_gift(at, refilled)
+  is_left = written_off <= was.written_off or written_off - was.written_off <= trial.left(refilled)
+  gift = Gift { ..refilled, written_off }
+  call = Server.gifts.correct(was.id, Edit.of(record_of(was), record_of(gift)))
+  is_saved = is_accepted(() => { _ = @kitchen.admin.send(call) })
+  expect is_saved == (is_left and written_off <= gift.amount and gift.arrived <= @ledger.today)
+  if is_saved { @ledger.correct_gift(at, gift) }
+}
+
+fn Walk.write_off(edit self, at: Int, amount: Amount) {
+  lot = @lot_of(@ledger.gifts[at])
+  is_saved = is_accepted(() => @kitchen.admin.send(Server.gifts.write_off(Seen.of(lot), amount)))
+  expect is_saved == (amount <= lot.left)
+  if is_saved { @ledger.gifts[at].written_off += amount }
+}
+
+fn Walk.delete_gift(edit self, at: Int) {
+  @kitchen.admin.send(Server.gifts.remove(Seen.of(@lot_of(@ledger.gifts[at]))))
+  @ledger.delete_gift(at)
+}
+
+// ## A giver's steps
+
+fn Walk.awaited(self, pick: Pick) -> Pledge? {
+  open = @ledger.pledges.filter(pledge => pledge.awaited() > 0)
+  open[try picked(pick, open.size)]
+}
+
+fn as_open(pledge: Pledge) -> OpenPledge {
+  OpenPledge {
+    id: pledge.id,
+    terms: Terms { amount: as_amount(pledge.awaited()), due: date(pledge.due) },
+  }
+}
+
+// Returns the ledger with this pledge added, or put in its old self's place.
+fn with_pledge(ledger: Ledger, pledge: Pledge) -> Ledger {
+  var changed = copy ledger
+  match changed.pledges.find_where(other => other.id == pledge.id) {
+    some(at) => changed.pledges[at] = pledge
+    none => changed.pledges.push(pledge)
+  }
+
+  changed
+}
+
+fn Walk.offer(edit self, giver: Int, food: Food, offer: Offer, replacing: Pledge?) {
+  due = @ledger.today + offer.ahead
+  var pledge = Pledge { id: replacing?.id else "", giver, food, due, owed: offer.measure.amount }
+  without_it = with_pledge(@ledger, Pledge { ..pledge, is_canceled: true }).sittings(food)
+  var helps = List<(Text, Quantity)>()
+  for at, sitting in with_pledge(@ledger, pledge).sittings(food) {
+    if sitting.short != without_it[at].short {
+      helps.push((sitting.meal.id, without_it[at].short - sitting.short))
+    }
+  }
+
+  (client, terms, extra) =
+    (copy @givers[giver], as_open(pledge).terms, pledge.owed - helps.sum(it => it.1))
+  effect = client.send(Server.pledges.preview(@id_of(food), terms, replacing?.id))
+  expect effect.helps.map(it => (it.meal_id, it.amount)) == helps and effect.extra == extra
+
+  agreed: Quantity = match offer.consent {
+    :nothing => 0
+    :almost => extra - 0.01
+    :exactly => extra
+    :plenty => 99
+  }
+
+  is_saved = is_accepted(() => match replacing {
+    some(was) =>
+      _ = client.send(Server.pledges.change(was.id, agreed, Edit.of(as_open(was).terms, terms)))
+    none => pledge.id = client.send(Server.pledges.make(@id_of(food), agreed, terms))
+  })
+
+  expect is_saved == (due >= @ledger.today and (extra == 0 or agreed >= extra))
+  if is_saved { @ledger = with_pledge(@ledger, pledge) }
+}
+
+fn Walk.cancel(edit self, pledge: Pledge, by_giver: Bool) {
+  seen = Seen.of(as_open(pledge))
+  if by_giver {
+    @givers[pledge.giver].send(Server.pledges.withdraw(seen))
+  } else {
+    @kitchen.admin.send(Server.deliveries.drop(seen))
+  }
+
+  @ledger = with_pledge(@ledger, Pledge { ..pledge, is_canceled: true })
+}
+
+// ## What the screens are sent
+
+fn cover_of(sittings: [Sitting]) -> Cover {
+  Cover {
+    needed: sittings.sum(it => it.needed),
+    in_store: sittings.sum(it => it.poured(false)),
+    pledged: sittings.sum(it => it.poured(true)),
+    short: sittings.sum(it => it.short),
+  }
+}
+
+fn Walk.expect_needs(self) {
+  board = @givers[0].send(Server.needs.board(:year))
+  for food in Food.all {
+    coming = @ledger.sittings(food).filter(it => it.meal.day >= @ledger.today)
+    gaps = coming.filter(it => it.short > 0).map(it => (it.meal.id, it.short))
+    listed = if gaps.is_empty() { board.enough } else { board.short }
+    found = listed.filter(need => need.ingredient.id == @id_of(food))
+    expect found.map(need => (need.total, need.gaps.map(it => (it.meal_id, it.amount))))
+      == [(cover_of(coming), gaps)]
+  }
+
+  first_gaps = board.short.map(need => need.gaps[0].date)
+  expect first_gaps == first_gaps.sorted() and board.short.size + board.enough.size == 2
+}
+
+fn Walk.expect_meals(self) {
+  listed = [i16(-1), 0].flat_map(number => @givers[1].send(Server.schedule.period(number)).meals)
+  expect listed.map(it => it.meal.id)
+    == @ledger.meals.sorted_by(it => (it.day, it.hour)).map(it => it.id)
+  for food in Food.all {
+    lines = listed.flat_map(it => it.lines).filter(line => line.ingredient.id == @id_of(food))
+    expect lines.map(line => line.cover) == @ledger.sittings(food).map(it => cover_of([it]))
+  }
+}
+
+fn Walk.expect_store(self) {
+  listed = @kitchen.admin.send(Server.gifts.list(true)).sorted_by(it => it.lot.id[..])
+  recent = @ledger.gifts.filter(gift => gift.use_by + 14 >= @ledger.today)
+  expect listed.map(it => (it.lot, it.reserved))
+    == recent.map(gift => (@lot_of(gift), @ledger.taken(gift.food, gift.id, false)))
+}
+
+fn Walk.expect_pledges(self) {
+  by_date = @ledger.pledges.sorted_by(pledge => pledge.due)
+  expect @kitchen.admin.send(Server.deliveries.awaited()).map(it => (it.pledge, it.giver))
+    == by_date.filter(it => it.awaited() > 0).map(it => (as_open(it), giver_names[it.giver]))
+  for giver, client in @givers {
+    (own, expected) = (client.send(Server.pledges.mine()), by_date.filter(it => it.giver == giver))
+    expect own.map(it => it.id) == expected.map(it => it.id)
+    for at, pledge in expected {
+      expect own[at].delivered
+        == @ledger.gifts.filter(it => it.pledge_id == pledge.id).sum(it => it.amount)
+      expect match own[at].status {
+        :open(open) => pledge.awaited() > 0 and open == as_open(pledge)
+        :delivered => pledge.awaited() == 0 and not pledge.is_canceled
+        :withdrawn | :dropped => pledge.is_canceled
+      }
+    }
+  }
+}
+
+// The cooks' sheets and the timeline only repeat the plan, so they're read once, at the end.
+fn Walk.expect_picks(self, food: Food) {
+  sittings = @ledger.sittings(food)
+  for sitting in sittings {
+    picks = @kitchen.admin.send(Server.schedule.sheet(sitting.meal.id)).picks
+    expect picks
+        .filter(it => it.ingredient_id == @id_of(food))
+        .map(it => (it.amount, it.is_pledge, day_of(it.use_by)))
+      == sitting.pours.map(it => (it.amount, it.jug.is_pledge, it.jug.until))
+  }
+
+  timeline = @kitchen.admin.send(Server.timeline.of_ingredient(@id_of(food)))
+  for column, day in timeline.days {
+    cover = cover_of(sittings.filter(it => it.meal.day == day_of(day)))
+    expect (timeline.needed[column], timeline.short[column]) == (cover.needed, cover.short)
+    expect timeline.tracks.sum(it => it.used[column]) == cover.in_store + cover.pledged
+  }
+
+  usable = @ledger.jugs(food).filter(jug => jug.until >= @ledger.today)
+  expect timeline.tracks.sum(it => it.left)
+    == usable.sum(jug => jug.amount - @ledger.taken(food, jug.id, true))
+}
+
+// ## The walks
+
+// Random steps seldom get far from an empty kitchen. After these, a meal has been served, one
+// pledge has come in two parts and fallen short, and another has partly come.
+const opening: List<Step> = [
+  :plan(Menu { ahead: 0, serving: 12, atta: :can, milk: :pot }),
+  :plan(Menu { ahead: 2, serving: 12, atta: :churn, milk: :churn }),
+  :plan(Menu { ahead: 4, serving: 12, atta: :pail, milk: :pail }),
+  :promise(true, :milk, Offer { measure: :churn, ahead: 2, consent: :nothing }),
+  :receive(0, Parcel { measure: :pail, ago: 0, keeps: 2 }, true),
+  :receive(0, Parcel { measure: :can, ago: 0, keeps: 2 }, false),
+  :promise(false, :atta, Offer { measure: :churn, ahead: 1, consent: :nothing }),
+  :receive(0, Parcel { measure: :pot, ago: 0, keeps: 4 }, true),
+  :next_day,
+]
+
+test "the server agrees with a plain ledger after every step" (steps: [Step; 30]) with scenarios {
+  set_time_limit(5m)
+  play(() => {
+    var walk = Walk { kitchen: open_kitchen(), givers: giver_names.map(name => joined(name)) }
+    for step in opening { walk.step(step) }
+    for step in steps {
+      walk.step(step)
+      walk.expect_needs()
+      walk.expect_meals()
+      walk.expect_store()
+      walk.expect_pledges()
+    }
+
+    for food in Food.all { walk.expect_picks(food) }
+  })
+}
