@@ -24,11 +24,11 @@ spec fn can_feed(supply: Supply, demand: Demand) -> Bool {
   supply.first_day <= demand.day <= supply.last_day
 }
 
-spec fn taken_from(shares: [Share], supply: Int) -> Int {
+pub spec fn taken_from(shares: [Share], supply: Int) -> Int {
   shares.sum(share => if share.supply == supply { share.amount.units } else { 0 })
 }
 
-spec fn given_to(shares: [Share], demand: Int) -> Int {
+pub spec fn given_to(shares: [Share], demand: Int) -> Int {
   shares.sum(share => if share.demand == demand { share.amount.units } else { 0 })
 }
 
@@ -69,6 +69,25 @@ spec fn has_real_gaps(
       if short[d] > 0 and can_feed(supplies[s], demands[d]) { is_spent_by(shares, spare, s, d) }
     }
   }
+}
+
+// All that `allocate` claims, for a type that keeps its answer.
+pub spec fn Allocation.is_right_for(self, supplies: [Supply], demands: [Demand]) -> Bool {
+  @spare.size == supplies.size
+    and @short.size == demands.size
+    and every share in @shares {
+      share.supply < supplies.size
+        and share.demand < demands.size
+        and can_feed(supplies[share.supply], demands[share.demand])
+    }
+    and every s in 0..supplies.size {
+      taken_from(@shares, s) + @spare[s].units == supplies[s].amount.units
+    }
+    and every d in 0..demands.size {
+      given_to(@shares, d) + @short[d].units == demands[d].amount.units
+    }
+    and is_in_spoiling_order(supplies, demands, @shares, @spare)
+    and has_real_gaps(supplies, demands, @shares, @spare, @short)
 }
 
 // Serves the demands in order, each from the supplies that will spoil soonest.

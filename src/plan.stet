@@ -6,12 +6,31 @@
 import time { Date }
 import ../share/amounts { Quantity }
 import ./access
-import ./allocation { Allocation, Demand, Supply }
+import ./allocation { Allocation, Demand, Share, Supply }
 import ./ingredients
 import ./pledge_rules
 import ./state { Gift, State }
 
-pub data Plan { supplies: List<Supply>, demands: List<Demand>, allocation: Allocation }
+pub type Plan {
+  pub readonly supplies: List<Supply>,
+  pub readonly demands: List<Demand>,
+  pub readonly allocation: Allocation,
+}
+  claim @allocation.is_right_for(@supplies, @demands)
+
+  // What spoils soonest comes first, and on the same day, what's in the store.
+  claim every i in 0..@supplies.size {
+    every j in 0..i {
+      (@supplies[j].last_day, @supplies[j].is_pledge)
+        <= (@supplies[i].last_day, @supplies[i].is_pledge)
+    }
+  }
+
+  claim every i in 0..@demands.size {
+    every j in 0..i {
+      (@demands[j].day, @demands[j].served_at) <= (@demands[i].day, @demands[i].served_at)
+    }
+  }
 
 pub fn for_ingredient(db: State, ingredient_id: Str, today: Date) -> Plan {
   // The kitchen never relies on a pledge that should have come by now.
@@ -26,6 +45,9 @@ pub fn for_ingredient(db: State, ingredient_id: Str, today: Date) -> Plan {
 }
 
 pub fn Plan.new(take supplies: List<Supply>, take demands: List<Demand>) -> Plan {
+  claim is_permutation(result.supplies, old supplies)
+    and is_permutation(result.demands, old demands)
+
   supplies.sort_by(supply => (supply.last_day, supply.is_pledge, supply.first_day))
   demands.sort_by(demand => (demand.day, demand.served_at))
   Plan { allocation: allocation.allocate(supplies, demands), supplies, demands }
@@ -81,8 +103,29 @@ pub fn Cover.add(edit self, other: Cover) {
   @short += other.short
 }
 
+// What one meal is given of the pledges, or of the gifts.
+spec fn given_from(supplies: [Supply], shares: [Share], demand: Int, is_pledge: Bool) -> Int {
+  shares.sum(
+    share => if share.demand == demand and supplies.get(share.supply)?.is_pledge == is_pledge {
+      share.amount.units
+    } else {
+      0
+    }
+  )
+}
+
 // Returns a Cover for each demand.
 pub fn Plan.covers(self) -> List<Cover> {
+  claim result.size == @demands.size
+  claim every d, cover in result {
+    cover.needed == @demands[d].amount
+      and cover.short == @allocation.short[d]
+      and cover.in_store.units == given_from(@supplies, @allocation.shares, d, false)
+      and cover.pledged.units == given_from(@supplies, @allocation.shares, d, true)
+  }
+
+  claim every cover in result { cover.in_store + cover.pledged + cover.short == cover.needed }
+
   var covers = List.filled_by(@demands.size, d => Cover {
     needed: @demands[d].amount,
     short: @allocation.short[d],
@@ -104,11 +147,39 @@ pub fn Plan.covers(self) -> List<Cover> {
 // rest is `spare`.
 pub data Fate { reserved: Quantity = 0, spare: Quantity }
 
+// What the meals before `day` have had of one supply.
+spec fn used_before(demands: [Demand], shares: [Share], supply: Int, day: Int) -> Int {
+  shares.sum(
+    share => if share.supply == supply
+        and demands.get(share.demand) is some(demand)
+        and demand.day < day {
+      share.amount.units
+    } else {
+      0
+    }
+  )
+}
+
 // Returns a Fate for each supply.
 pub fn Plan.fates(self, today: Date) -> List<Fate> {
+  claim result.size == @supplies.size
+  claim every s, fate in result { fate.spare == @allocation.spare[s] and fate.reserved >= 0 }
+
+  // What's left is all of the supply that no served meal has had.
+  claim every s, fate in result {
+    fate.reserved.units + fate.spare.units
+      == @supplies[s].amount.units
+        - used_before(@demands, @allocation.shares, s, today.day_number())
+  }
+
   var fates = @allocation.spare.map(spare => Fate { spare })
   first_coming_day = today.day_number()
-  for share in @allocation.shares {
+  for at, share in @allocation.shares {
+    invariant every s, fate in fates {
+      fate.reserved.units + used_before(@demands, @allocation.shares[..at], s, first_coming_day)
+        == allocation.taken_from(@allocation.shares[..at], s)
+    }
+
     if @demands[share.demand].day >= first_coming_day {
       fates[share.supply].reserved += share.amount
     }

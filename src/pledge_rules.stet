@@ -45,7 +45,10 @@ pub fn as_supply(
       and progress.delivered + progress.not_coming < pledge.amount)
 
   // What has arrived is counted as a gift, so it isn't counted here too.
-  claim if result is some(supply) { supply.amount + progress.delivered + progress.not_coming == pledge.amount }
+  claim if result is some(supply) {
+    supply.amount + progress.delivered + progress.not_coming == pledge.amount
+  }
+
   claim if result is some(supply) {
     supply.is_pledge
       and supply.first_day == pledge.due.day_number()
