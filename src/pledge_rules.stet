@@ -2,6 +2,7 @@
 import time { Date, DayNumber }
 import ../share/amounts { Portion }
 import ./allocation { Supply }
+import ./rows
 import ./state { Pledge, ShelfDays, State }
 
 // What has come of a pledge. It's worked out from the gifts that name it, so correcting or deleting
@@ -9,8 +10,13 @@ import ./state { Pledge, ShelfDays, State }
 pub data Progress { delivered: Portion = 0, not_coming: Portion = 0, is_finished: Bool = false }
 
 pub fn progress_of(db: State, pledge_id: Str) -> Progress {
+  spec deliveries = rows.all_deliveries_of(db, pledge_id)
+  claim result.delivered.units == deliveries.sum(row => row.1.amount.units)
+  claim result.not_coming.units == deliveries.sum(row => row.1.delivery?.not_coming.units else 0)
+  claim result.is_finished == any row in deliveries { row.1.delivery?.is_last == true }
+
   var progress = Progress {}
-  for gift in db.gifts.all_with_key(it => it.pledge, pledge_id).values() {
+  for (_, gift) in rows.deliveries_of(db, pledge_id) {
     progress.delivered += gift.amount
     progress.not_coming += gift.delivery?.not_coming else 0
     if gift.delivery?.is_last == true { progress.is_finished = true }
@@ -20,6 +26,9 @@ pub fn progress_of(db: State, pledge_id: Str) -> Progress {
 }
 
 pub fn still_to_come(pledge: Pledge, progress: Progress) -> Portion {
+  spec rest = pledge.amount.units - progress.delivered.units - progress.not_coming.units
+  claim result.units == if pledge.standing is :open and not progress.is_finished { max(rest, 0) } else { 0 }
+
   if pledge.standing is not :open or progress.is_finished { return 0 }
   unaccounted(pledge, progress)
 }
