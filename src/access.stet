@@ -3,7 +3,9 @@
 import calls
 import time { Date }
 import server/private_rows { Private }
+import ./counting
 import ./roles { Role }
+import ./rows
 import ./state { Pledge, State }
 
 // The work that not every member may do.
@@ -61,10 +63,40 @@ pub fn pledge_to_handle(db: State, user_id: Str, rank: Int, id: Str) -> (Text, P
 // The plan needs everyone's pledges, but not their givers. These are the ones for an ingredient
 // that are due from `first_day` on, and haven't been canceled.
 pub fn anonymous_pledges(db: State, ingredient_id: Str, first_day: Date) -> List<(Text, Pledge)> {
-  db.pledges
-    .all_by(it => it.open)
-    .under(ingredient_id)
-    .from((ingredient_id, first_day))
-    .to_list()
-    .filter_map(((id, row)) => some((id, copy try row.read(private_rows.read_as(row.owner)))))
+  claim every (id, pledge) in result {
+    counting.saved_pledge(db, id) == pledge and pledge.ingredient_id == ingredient_id
+  }
+
+  claim every id: Text {
+    if counting.saved_pledge(db, id) is some(pledge)
+        and pledge.ingredient_id == ingredient_id
+        and pledge.standing is :open
+        and pledge.due >= first_day {
+      any found in result { found.0 == id }
+    }
+  }
+
+  claim every i in 0..result.size {
+    every j in 0..i { result[j].0 < result[i].0 }
+  }
+
+  opened = rows.pledges_of(db, ingredient_id).map(((id, row)) => {
+    (id, copy row.read(private_rows.read_as(row.owner)) else never)
+  })
+
+  prove every i in 0..opened.size {
+    every j in 0..i { opened[j].0 < opened[i].0 }
+  }
+
+  prove every (id, pledge) in opened {
+    counting.saved_pledge(db, id) == pledge and pledge.ingredient_id == ingredient_id
+  }
+
+  prove every id: Text {
+    if counting.saved_pledge(db, id) is some(pledge) and pledge.ingredient_id == ingredient_id {
+      any found in opened { found.0 == id }
+    }
+  }
+
+  opened.filter(((_, pledge)) => pledge.standing is :open and pledge.due >= first_day)
 }

@@ -7,9 +7,11 @@ import time { Date }
 import ../share/amounts { Quantity }
 import ./access
 import ./allocation { Allocation, Demand, Share, Supply }
+import ./counting
 import ./ingredients
 import ./pledge_rules
-import ./state { Gift, State }
+import ./rows
+import ./state { Gift, Meal, State }
 
 pub type Plan {
   pub readonly supplies: List<Supply>,
@@ -40,6 +42,31 @@ pub fn for_ingredient(db: State, ingredient_id: Str, today: Date) -> Plan {
     }
   }
 
+  // Each gift and each awaited pledge of this ingredient is there once, and nothing else is.
+  claim if succeeds {
+    every supply in result.supplies {
+      counting.is_gift(db, ingredient_id, supply)
+        or counting.is_pledge(db, ingredient_id, today, supply)
+    }
+  }
+
+  claim if succeeds { counting.has_every_gift(db, ingredient_id, result.supplies) }
+  claim if succeeds {
+    counting.has_every_pledge(db, ingredient_id, today, result.supplies)
+  }
+
+  claim if succeeds { counting.repeats_no_supply(result.supplies) }
+
+  // So is each meal that needs it, whether or not it has been served.
+  claim if succeeds {
+    every demand in result.demands { counting.is_meal(db, ingredient_id, demand) }
+  }
+
+  claim if succeeds { counting.has_every_meal(db, ingredient_id, result.demands) }
+  claim if succeeds { counting.repeats_no_meal(result.demands) }
+
+  claim succeeds == (db.ingredients.row(ingredient_id) is not none)
+
   supplies = gift_supplies(db, ingredient_id) + pledge_supplies(db, ingredient_id, today)
   Plan(supplies, demands_for(db, ingredient_id))
 }
@@ -54,9 +81,10 @@ pub fn Plan.new(take supplies: List<Supply>, take demands: List<Demand>) -> Plan
 }
 
 fn gift_supplies(db: State, ingredient_id: Str) -> List<Supply> {
-  db.gifts
-    .all_with_key(it => it.ingredient, ingredient_id)
-    .map(row => gift_supply(row.key(), row.value()))
+  claim every supply in result { counting.is_gift(db, ingredient_id, supply) }
+  claim counting.has_every_gift(db, ingredient_id, result) and counting.repeats_no_supply(result)
+
+  rows.gifts_of(db, ingredient_id).map(((id, gift)) => gift_supply(id, gift))
 }
 
 fn gift_supply(id: Str, gift: Gift) -> Supply {
@@ -74,6 +102,14 @@ fn gift_supply(id: Str, gift: Gift) -> Supply {
 }
 
 fn pledge_supplies(db: State, ingredient_id: Str, today: Date) -> List<Supply> {
+  claim if succeeds {
+    every supply in result { counting.is_pledge(db, ingredient_id, today, supply) }
+  }
+
+  claim if succeeds { counting.has_every_pledge(db, ingredient_id, today, result) }
+  claim if succeeds { counting.repeats_no_supply(result) }
+  claim succeeds == (db.ingredients.row(ingredient_id) is not none)
+
   keeps_days = ingredients.find(db, ingredient_id).keeps_days
   access.anonymous_pledges(db, ingredient_id, today).filter_map(((id, pledge)) => {
     pledge_rules.as_supply(id, pledge, pledge_rules.progress_of(db, id), keeps_days, today)
@@ -81,16 +117,19 @@ fn pledge_supplies(db: State, ingredient_id: Str, today: Date) -> List<Supply> {
 }
 
 fn demands_for(db: State, ingredient_id: Str) -> List<Demand> {
-  db.meals.all_with_key(it => it.ingredient, ingredient_id).map(row => {
-    meal_id = row.key()
-    row.read(meal => Demand {
-      meal_id,
-      amount: meal.needs.first_where(need => need.ingredient_id == ingredient_id)?.amount
-        else panic("the index lists it"),
-      day: meal.date.day_number(),
-      served_at: meal.served_at,
-    })
+  claim every demand in result { counting.is_meal(db, ingredient_id, demand) }
+  claim counting.has_every_meal(db, ingredient_id, result) and counting.repeats_no_meal(result)
+
+  rows.meals_with(db, ingredient_id).map(meal_id => {
+    db.meals.read(meal_id, meal => demand_of(meal_id, meal, ingredient_id))
+      else panic("the index lists it")
   })
+}
+
+fn demand_of(meal_id: Str, meal: Meal, ingredient_id: Str) -> Demand {
+  need =
+    meal.needs.first_where(it => it.ingredient_id == ingredient_id) else panic("the index lists it")
+  Demand { meal_id, amount: need.amount, day: meal.date.day_number(), served_at: meal.served_at }
 }
 
 // How much of one meal's need is met, and from where. The last three add up to the first.

@@ -27,7 +27,8 @@ pub fn progress_of(db: State, pledge_id: Str) -> Progress {
 
 pub fn still_to_come(pledge: Pledge, progress: Progress) -> Portion {
   spec rest = pledge.amount.units - progress.delivered.units - progress.not_coming.units
-  claim result.units == if pledge.standing is :open and not progress.is_finished { max(rest, 0) } else { 0 }
+  claim result.units
+    == if pledge.standing is :open and not progress.is_finished { max(rest, 0) } else { 0 }
 
   if pledge.standing is not :open or progress.is_finished { return 0 }
   unaccounted(pledge, progress)
@@ -59,7 +60,8 @@ pub fn as_supply(
   }
 
   claim if result is some(supply) {
-    supply.is_pledge
+    supply.id == id
+      and supply.is_pledge
       and supply.first_day == pledge.due.day_number()
       and supply.last_day == min(supply.first_day + keeps_days, last_known_day)
   }

@@ -54,6 +54,11 @@ pub data MealIndexes {
 
 pub MealIndexes is store.Indexes<Text, Meal> {
   fn add_keys(edit self, _id: Text, meal: Meal) {
+    claim every id: Text {
+      @ingredient.has(id)
+        == ((old @ingredient).has(id) or meal.needs.any(need => need.ingredient_id == id))
+    }
+
     @date.add(meal.date)
     @series.add(meal.series)
     for need in meal.needs { @ingredient.add(need.ingredient_id) }
@@ -66,19 +71,13 @@ pub type Standing = open | withdrawn | dropped
 // Its giver is the owner of the private row that holds it.
 pub data Pledge { ingredient_id: Text, amount: Amount, due: Date, standing: Standing = :open }
 
-// `open` has the ingredient and the date of each pledge that hasn't been canceled.
-pub data PledgeIndexes {
-  giver: store.Index<Text>,
-  ingredient: store.Index<Text>,
-  open: store.Index<(Text, Date)>,
-}
+pub data PledgeIndexes { giver: store.Index<Text>, ingredient: store.Index<Text> }
 
 pub PledgeIndexes is store.Indexes<Text, Private<Pledge>> {
   fn add_keys(edit self, _id: Text, row: Private<Pledge>) {
-    pledge = row.read_for_index(@open)
+    pledge = row.read_for_index(@ingredient)
     @giver.add(row.owner)
     @ingredient.add(pledge.ingredient_id)
-    if pledge.standing is :open { @open.add((pledge.ingredient_id, pledge.due)) }
   }
 }
 

@@ -1,7 +1,7 @@
 #!/usr/bin/env python3
-"""Fills the built server with as many meals as five years of langar twice a day, and a gift for
-each. Every plan is worked out from all the records, so this checks that the screens' queries stay
-quick, and that the totals are still right."""
+"""Fills the built server with as many meals as five years of langar twice a day, a gift for each,
+and some pledges. Every plan is worked out from all the records, so this checks that the screens'
+queries stay quick, and that the totals are still right."""
 import datetime
 import http.client
 import json
@@ -9,7 +9,7 @@ import os
 import subprocess
 import time
 
-SITTINGS_A_DAY, DAYS, GIFTS = 10, 365, 3650
+SITTINGS_A_DAY, DAYS, GIFTS, PLEDGES = 10, 365, 3650, 600
 SLOWEST_SECONDS = 2
 
 port = int(os.environ["PORT"])
@@ -51,6 +51,9 @@ def fill():
     for number in range(GIFTS):
         arrival = {"amount": 3, "arrived": str(today), "use_by": last}
         call("gifts/record", ingredient_id=ids[number % len(ids)], arrival=arrival)
+    for number in range(PLEDGES):
+        terms = {"amount": 1, "due": str(today + datetime.timedelta(2 + number // len(ids)))}
+        call("pledges/make", ingredient_id=ids[number % len(ids)], agreed_extra=0, terms=terms)
     return len(ids)
 
 
@@ -74,7 +77,7 @@ try:
     timed("schedule/period", number=0)
     assert len(timed("gifts/list", with_finished=False)) == GIFTS
     short = sum(need["total"]["short"] for need in timed("needs/board", horizon="year")["short"])
-    assert short == ingredient_count * SITTINGS_A_DAY * DAYS * 2 - GIFTS * 3, short
+    assert short == ingredient_count * SITTINGS_A_DAY * DAYS * 2 - GIFTS * 3 - PLEDGES, short
 finally:
     server.terminate()
     server.wait()

@@ -1,0 +1,108 @@
+// What it means for a plan to count each saved record exactly once. Only claims use this file, and
+// it calls none of the code that it describes.
+import time { Date }
+import server/private_rows
+import ./allocation { Demand, Supply }
+import ./rows
+import ./state { Pledge, State }
+
+// ## Gifts
+
+pub spec fn is_gift(db: State, ingredient_id: Str, supply: Supply) -> Bool {
+  gift = db.gifts.row(supply.id) else return false
+  not supply.is_pledge
+    and gift.ingredient_id == ingredient_id
+    and supply.amount.units == gift.amount.units - gift.written_off.units
+    and supply.first_day == gift.arrived.day_number()
+    and supply.last_day == gift.use_by.day_number()
+}
+
+pub spec fn has_every_gift(db: State, ingredient_id: Str, supplies: [Supply]) -> Bool {
+  every id: Text {
+    if db.gifts.row(id) is some(gift) and gift.ingredient_id == ingredient_id {
+      any supply in supplies { supply.id == id and not supply.is_pledge }
+    }
+  }
+}
+
+// ## Pledges
+
+pub spec fn saved_pledge(db: State, id: Str) -> Pledge? {
+  row = try db.pledges.row(id)
+  row.read(private_rows.read_as(row.owner))
+}
+
+// In hundredths. Each gift that names the pledge is taken off, so nothing counts as both.
+pub spec fn rest_of(db: State, id: Str, pledge: Pledge) -> Int {
+  deliveries = rows.all_deliveries_of(db, id)
+  pledge.amount.units
+    - deliveries.sum(row => row.1.amount.units)
+    - deliveries.sum(row => row.1.delivery?.not_coming.units else 0)
+}
+
+pub spec fn is_awaited(db: State, ingredient_id: Str, today: Date, id: Str) -> Bool {
+  pledge = saved_pledge(db, id) else return false
+  pledge.ingredient_id == ingredient_id
+    and pledge.standing is :open
+    and pledge.due >= today
+    and rest_of(db, id, pledge) > 0
+    and every row in rows.all_deliveries_of(db, id) { row.1.delivery?.is_last != true }
+}
+
+pub spec fn is_pledge(db: State, ingredient_id: Str, today: Date, supply: Supply) -> Bool {
+  pledge = saved_pledge(db, supply.id) else return false
+  ingredient = db.ingredients.row(ingredient_id) else return false
+  supply.is_pledge
+    and is_awaited(db, ingredient_id, today, supply.id)
+    and supply.amount.units == rest_of(db, supply.id, pledge)
+    and supply.first_day == pledge.due.day_number()
+    // the end of 9999
+    and supply.last_day == min(supply.first_day + ingredient.keeps_days, 2_932_896)
+}
+
+pub spec fn has_every_pledge(
+  db: State,
+  ingredient_id: Str,
+  today: Date,
+  supplies: [Supply],
+) -> Bool {
+  every id: Text {
+    if is_awaited(db, ingredient_id, today, id) {
+      any supply in supplies { supply.id == id and supply.is_pledge }
+    }
+  }
+}
+
+pub spec fn repeats_no_supply(supplies: [Supply]) -> Bool {
+  every i in 0..supplies.size {
+    every j in 0..i {
+      supplies[i].id != supplies[j].id or supplies[i].is_pledge != supplies[j].is_pledge
+    }
+  }
+}
+
+// ## Meals
+
+pub spec fn is_meal(db: State, ingredient_id: Str, demand: Demand) -> Bool {
+  meal = db.meals.row(demand.meal_id) else return false
+  demand.day == meal.date.day_number()
+    and demand.served_at == meal.served_at
+    and any need in meal.needs {
+      need.ingredient_id == ingredient_id and need.amount == demand.amount
+    }
+}
+
+pub spec fn has_every_meal(db: State, ingredient_id: Str, demands: [Demand]) -> Bool {
+  every id: Text {
+    if db.meals.row(id) is some(meal)
+        and meal.needs.any(need => need.ingredient_id == ingredient_id) {
+      any demand in demands { demand.meal_id == id }
+    }
+  }
+}
+
+pub spec fn repeats_no_meal(demands: [Demand]) -> Bool {
+  every i in 0..demands.size {
+    every j in 0..i { demands[i].meal_id != demands[j].meal_id }
+  }
+}
