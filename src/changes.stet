@@ -5,7 +5,7 @@ import server/private_rows { Private }
 import ../share/amounts { Portion }
 import ./plan
 import ./pledge_rules { progress_of, still_to_come }
-import ./state { Gift, Pledge, State }
+import ./state { Gift, Need, Pledge, State }
 
 // The claim in main.stet keeps any query from calling this.
 fn inside(row: Private<Pledge>) -> read Pledge? {
@@ -38,6 +38,24 @@ pub fn leave_past_meals(before: State, after: State, today: Date) -> Bool {
   after.meals.all_changes(before.meals, (_, was, now) => {
     was?.date == now?.date or ((was?.date else today) >= today and (now?.date else today) >= today)
   })
+}
+
+// A plan reads one amount of an ingredient from each meal, so a second would never be asked for.
+pub fn list_each_once(before: State, after: State) -> Bool {
+  after.meals.all_new_values(before.meals, meal => meal.needs, needs => are_distinct(needs))
+}
+
+fn are_distinct(needs: [Need]) -> Bool {
+  claim result == every i in 0..needs.size {
+    every j in 0..i { needs[i].ingredient_id != needs[j].ingredient_id }
+  }
+
+  var listed = Set<Text>()
+  for need in needs {
+    if not listed.add(need.ingredient_id) { return false }
+  }
+
+  true
 }
 
 pub fn leave_used_units(before: State, after: State) -> Bool {

@@ -7,6 +7,7 @@ import ./access
 import ./ingredients { Ingredient }
 import ./plan { Fate }
 import ./pledge_rules { progress_of, unaccounted }
+import ./rows
 import ./state { Delivery, Gift, State }
 
 pub data Arrival { amount: Amount, arrived: Date, use_by: Date }
@@ -136,13 +137,31 @@ export mutation remove(edit db: State, edit tx: Tx, seen: Seen<Lot>) {
   seen.check_unchanged(current_lot(db, id, saved, db.today(tx.now)))
   if saved.delivery is some(delivery) { reopen(edit db, tx, delivery.pledge_id) }
   db.gifts.remove(id)
+  prove if saved.delivery is some(delivery) {
+    every row in rows.all_deliveries_of(db, delivery.pledge_id) { row.1.delivery?.is_last != true }
+  }
+
+  prove every other: Text {
+    other == id or (db.gifts.row(other) is none) == ((old db).gifts.row(other) is none)
+  }
 }
 
 // A pledge's last delivery closes it. This has it close only what was lacking, so that deleting
 // another of its deliveries makes that much awaited again.
 fn reopen(edit db: State, tx: Tx, pledge_id: Str) {
   (_, pledge) = access.pledge_to_handle(db, tx.user_id, tx.role, pledge_id)
-  for (id, gift) in db.gifts.all_with_key(it => it.pledge, pledge_id).to_list() {
+  deliveries = rows.deliveries_of(db, pledge_id)
+  for at, (id, gift) in deliveries {
+    invariant every other_id: Text {
+      if db.gifts.row(other_id)?.delivery is some(other)
+          and other.pledge_id == pledge_id
+          and other.is_last {
+        any later in at..deliveries.size {
+          deliveries[later].0 == other_id and deliveries[later].1.delivery?.is_last == true
+        }
+      }
+    }
+
     delivery = gift.delivery else continue
     if not delivery.is_last { continue }
     not_coming = delivery.not_coming + unaccounted(pledge, progress_of(db, pledge_id))

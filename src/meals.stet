@@ -33,7 +33,10 @@ pub fn Meal.new(id: Str, saved: state.Meal) -> Meal {
 }
 
 fn Details.to_save(self, date: Date, series: Str) -> state.Meal {
-  claim result.date == date
+  claim result.date == date and result.needs.size == @lines.size
+  claim every i, need in result.needs {
+    need.ingredient_id == @lines[i].ingredient_id and need.amount == @lines[i].amount
+  }
 
   needs = @lines.map(line => Need { ingredient_id: line.ingredient_id, amount: line.amount })
   state.Meal { title: @title, date, served_at: @served_at, guests: @guests, needs, series }
@@ -60,6 +63,13 @@ export mutation add(
   first_id = tx.new_id()
   db.meals.insert(first_id, details.to_save(details.date, first_id))
   for date in later_dates(details.date, repeat, until, today) {
+    invariant every id: Text {
+      if db.meals.row(id) is some(meal) and (old db).meals.row(id)?.needs != meal.needs {
+        meal.needs.size == details.lines.size
+          and every i, need in meal.needs { need.ingredient_id == details.lines[i].ingredient_id }
+      }
+    }
+
     dates.check_is_coming(date, today, "until")
     db.meals.insert(tx.new_id(), details.to_save(date, first_id))
   }
@@ -133,6 +143,12 @@ fn remove_coming(edit db: State, id: Str, today: Date) {
 }
 
 fn check_lines(db: State, lines: [Line]) {
+  claim if succeeds {
+    every i in 0..lines.size {
+      every j in 0..i { lines[i].ingredient_id != lines[j].ingredient_id }
+    }
+  }
+
   var listed = Set<Text>()
   for line in lines {
     name = ingredients.find(db, line.ingredient_id).name

@@ -84,6 +84,11 @@ fn gift_supplies(db: State, ingredient_id: Str) -> List<Supply> {
   claim every supply in result { counting.is_gift(db, ingredient_id, supply) }
   claim counting.has_every_gift(db, ingredient_id, result) and counting.repeats_no_supply(result)
 
+  claim identical(
+    result,
+    rows.all_gifts_of(db, ingredient_id).map(((id, gift)) => gift_supply(id, gift)),
+  )
+
   rows.gifts_of(db, ingredient_id).map(((id, gift)) => gift_supply(id, gift))
 }
 
@@ -119,6 +124,11 @@ fn pledge_supplies(db: State, ingredient_id: Str, today: Date) -> List<Supply> {
 fn demands_for(db: State, ingredient_id: Str) -> List<Demand> {
   claim every demand in result { counting.is_meal(db, ingredient_id, demand) }
   claim counting.has_every_meal(db, ingredient_id, result) and counting.repeats_no_meal(result)
+
+  claim identical(
+    result,
+    rows.all_meals_with(db, ingredient_id).map(((id, meal)) => demand_of(id, meal, ingredient_id)),
+  )
 
   rows.meals_with(db, ingredient_id).map(meal_id => {
     db.meals.read(meal_id, meal => demand_of(meal_id, meal, ingredient_id))
@@ -229,11 +239,31 @@ pub fn Plan.fates(self, today: Date) -> List<Fate> {
 
 // What the served meals would have left of a gift, if it were saved like this under `id`.
 pub fn left_of(db: State, id: Str, gift: Gift, today: Date) -> Quantity {
-  others = gift_supplies(db, gift.ingredient_id).filter(supply => supply.id != id)
+  // It depends on nothing but the rows, so the store's rule gets the answer that a mutation got.
+  claim result == left_among(
+    rows.all_gifts_of(db, gift.ingredient_id)
+      .map(((other_id, other)) => gift_supply(other_id, other)),
+    rows.all_meals_with(db, gift.ingredient_id)
+      .map(((meal_id, meal)) => demand_of(meal_id, meal, gift.ingredient_id)),
+    gift_supply(id, gift),
+    today,
+  )
+
+  left_among(
+    gift_supplies(db, gift.ingredient_id),
+    demands_for(db, gift.ingredient_id),
+    gift_supply(id, gift),
+    today,
+  )
+}
+
+fn left_among(gifts: [Supply], demands: [Demand], changed: Supply, today: Date) -> Quantity {
+  id = changed.id
+  others = gifts.filter(supply => supply.id != id)
 
   // Gifts with the same dates are used in the order of their ids. No pledge feeds a served meal.
-  supplies = (others + [gift_supply(id, gift)]).sorted_by(supply => supply.id[..])
-  current = Plan(supplies, demands_for(db, gift.ingredient_id))
+  supplies = (others + [changed]).sorted_by(supply => supply.id[..])
+  current = Plan(supplies, demands)
   at = current.supplies.find_where(supply => supply.id == id) else panic("it was just added")
   fate = current.fates(today)[at]
   fate.reserved + fate.spare

@@ -194,6 +194,10 @@ pub State is saved_state.Stored {
     )
     proved require kept_past
 
+    kept_lines =
+      tx.keeps_rule("a meal lists each ingredient once", changes.list_each_once(before, after))
+    proved require kept_lines
+
     kept_units = tx.keeps_rule(
       "an ingredient that's in use stays, and so does its unit",
       changes.leave_used_units(before, after),
@@ -212,10 +216,11 @@ pub State is saved_state.Stored {
     )
     proved require kept_arrivals
 
-    tx.guard_rule(
+    kept_write_offs = tx.keeps_rule(
       "only what's left of a gift is written off",
       changes.write_off_only_left(before, after, today),
     )
+    proved require kept_write_offs
 
     kept_receipts = tx.keeps_rule(
       "a pledge that has arrived isn't received again",
@@ -223,10 +228,11 @@ pub State is saved_state.Stored {
     )
     proved require kept_receipts
 
-    tx.guard_rule(
+    kept_reopening = tx.keeps_rule(
       "deleting the record of a delivery reopens its pledge",
       changes.reopen_on_deleting(before, after),
     )
+    proved require kept_reopening
 
     kept_givers = tx.keeps_rule(
       "a pledge is made in one's own name, and stays in it",

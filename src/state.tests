@@ -186,6 +186,17 @@ test "an ingredient that's in use stays, and so does its unit" {
   expect not is_allowed("bo", :admin, db => db.ingredients.remove("atta"))
 }
 
+test "a meal lists each ingredient once" {
+  var before = sample_state()
+  before.ingredients.insert("rice", Ingredient { ..atta, name: "Rice" })
+  second = each("atta", "rice")
+  needs = meal_on(11).needs + [Need { ingredient_id: second, amount: 1 }]
+  expect is_allowed_from(before, "bo", :admin, db => db.meals.put("new", Meal {
+    ..meal_on(11),
+    needs,
+  })) == (second == "rice")
+}
+
 test "every amount is of a listed ingredient" {
   needs: List<Need> = [Need { ingredient_id: "saffron", amount: 1 }]
   expect not is_allowed("bo", :admin, db => db.meals.put("new", Meal { ..meal_on(11), needs }))
