@@ -6,7 +6,7 @@ import time { Date }
 const max_days_ahead = 366
 
 pub fn check_is_coming(date: Date, today: Date, field: Str) {
-  claim if succeeds { date >= today }
+  claim succeeds == (date >= today and date.day_number() - today.day_number() <= 366)
 
   if date < today {
     fail calls.invalid("That day has passed. Choose today or later.", field: field)

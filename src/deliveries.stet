@@ -13,6 +13,10 @@ pub data Awaited { pledge: OpenPledge, giver: Text, ingredient: Ingredient }
 
 // Lists them by date, with the overdue ones too.
 export query awaited(user: User, db: State) -> List<Awaited> {
+  claim if succeeds {
+    every i in 1..result.size { result[i - 1].pledge.terms.due <= result[i].pledge.terms.due }
+  }
+
   access.permit(user.role, :keep_store)
   var found = List<Awaited>()
   for row in db.pledges.all() {
@@ -37,6 +41,18 @@ export mutation receive(
   arrival: Arrival,
   more_is_coming: Bool,
 ) {
+  claim if succeeds {
+    any id: Text {
+      (old db).gifts.row(id) is none
+        and db.gifts.differs_only_at(old db.gifts, id)
+        and db.gifts.row(id) is some(gift)
+        and gift.amount == arrival.amount
+        and gift.arrived == arrival.arrived
+        and gift.use_by == arrival.use_by
+        and gift.delivery?.pledge_id == seen.value.id
+    }
+  }
+
   pledge_id = seen.value.id
   (_, saved) = access.pledge_to_handle(db, tx.user_id, tx.role, pledge_id)
   open = pledges.expect_open(db, pledge_id, saved)

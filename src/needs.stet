@@ -33,9 +33,30 @@ export query board(_user: User, db: State, now: Now, horizon: Horizon) -> Board 
 }
 
 fn need_of(db: State, ingredient: Ingredient, today: Date, last_day: Date) -> Need {
+  claim if succeeds {
+    result.total.in_store + result.total.pledged + result.total.short == result.total.needed
+  }
+
+  // The gaps that are listed are all that's short, and none is for a meal that has been served.
+  claim if succeeds {
+    result.gaps.sum(gap => gap.amount.units) == result.total.short.units
+  }
+
+  claim if succeeds {
+    every gap in result.gaps { gap.amount > 0 and today <= gap.date <= last_day }
+  }
+
+  claim if succeeds {
+    every i in 1..result.gaps.size { result.gaps[i - 1].date <= result.gaps[i].date }
+  }
+
   current = plan.for_ingredient(db, ingredient.id, today)
   var need = Need { ingredient, total: Cover { needed: 0, short: 0 }, gaps: [], later_gap: none }
   for d, cover in current.covers() {
+    invariant every gap in need.gaps {
+      d > 0 and gap.date.day_number() <= current.demands[d - 1].day
+    }
+
     demand = current.demands[d]
     date = Date.from_day_number(demand.day)
     if today <= date <= last_day {

@@ -45,6 +45,10 @@ fn status_of(db: State, id: Str, pledge: Pledge) -> Status {
 
 // Lists them in the order of their dates.
 export query mine(user: User, db: State) -> List<OwnPledge> {
+  claim if succeeds {
+    every i in 1..result.size { result[i - 1].due <= result[i].due }
+  }
+
   access.pledges_by(db, user.id)
     .sorted_by(((_, pledge)) => pledge.due)
     .map(((id, pledge)) => OwnPledge {
@@ -95,6 +99,8 @@ fn effect_of(db: State, ingredient_id: Str, terms: Terms, replacing: Text?, toda
 
 // This is what stops two people who saw the same gap from both buying for it.
 fn Effect.check_is_wanted(self, agreed_extra: Quantity) {
+  claim succeeds == (@extra <= 0 or @extra <= agreed_extra)
+
   if @extra <= max(agreed_extra, 0) { return }
   wanted = @helps.sum(help => help.amount)
   how_much = if wanted == 0 {

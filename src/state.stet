@@ -9,6 +9,7 @@ import server/saved_state
 import server/store
 import ../share/amounts { Amount, Portion, Unit }
 import ./changes
+import ./counting
 import ./roles { Role }
 
 // A form shows the message that follows each `where`.
@@ -140,6 +141,13 @@ pub fn State.has_records(self) -> Bool {
 }
 
 pub fn State.is_in_use(self, ingredient_id: Str) -> Bool {
+  // The mutations and the rules both ask this, so its claim goes by the rows themselves.
+  claim result or every id: Text {
+    not (@meals.row(id)?.needs.any(need => need.ingredient_id == ingredient_id) else false)
+      and counting.saved_pledge(self, id)?.ingredient_id != ingredient_id
+      and @gifts.row(id)?.ingredient_id != ingredient_id
+  }
+
   @meals.count_by(it => it.ingredient, ingredient_id) > 0
     or @pledges.count_by(it => it.ingredient, ingredient_id) > 0
     or @gifts.count_by(it => it.ingredient, ingredient_id) > 0
