@@ -1,9 +1,10 @@
 import calls { Edit, Seen }
 import server/access_test { Customer }
-import server/scenarios { TestClient, anonymous }
+import server/scenarios { Reply, TestClient, anonymous, wait }
 import server/two_worlds
+import ../share/amounts { Amount }
 import ./account { joined, signed_in }
-import ./helpers { alone, arrival, lunch, march, open_kitchen, pledge }
+import ./helpers { alone, arrival, gaps, lunch, march, open_kitchen, pledge }
 import ./ingredients
 import ./main { play }
 import ./people { invited }
@@ -12,6 +13,7 @@ import ./meals
 import ./gifts
 import ./pledges
 import ./deliveries
+import ./schedule
 
 // This fails if a user can see or change what's another's, or use what's only for staff. It finds
 // each export by itself. What the app is meant to share is listed here.
@@ -70,6 +72,98 @@ test "a member can't tell who made a pledge, before it arrives or after" with sc
       and e.kind is :not_found
     try_planning(cy)
   })
+}
+
+// What becomes of a pledge. Each is for a different amount, by which it's found.
+table Story       | amount: Amount | day: Int {
+  overdue         | 11             | 1
+  changed         | 12             | 3
+  withdrawn       | 13             | 4
+  dropped         | 14             | 4
+  partly_received | 15             | 5
+  received_short  | 16             | 5
+  reopened        | 17             | 6
+}
+
+fn terms_of(story: Story) -> pledges.Terms {
+  pledges.Terms { amount: story.amount, due: march(story.day) }
+}
+
+// Makes a pledge for each story, and takes the steps that are its giver's.
+fn pledge_each_story(giver: TestClient, ingredient_id: Str) -> Reply {
+  for story in Story.all {
+    (id, terms) = (pledge(giver, ingredient_id, story.amount, story.day), terms_of(story))
+    if story is :withdrawn {
+      giver.send(Server.pledges.withdraw(Seen.of(pledges.OpenPledge { id, terms })))
+    } else if story is :changed {
+      _ = giver.send(Server.pledges.change(id, 0, Edit.of(terms, pledges.Terms {
+        amount: 20,
+        due: march(7),
+      })))
+    }
+  }
+
+  giver.post_call(Server.pledges.mine())
+}
+
+// Takes the storekeeper's steps.
+fn handle_each_story(keeper: TestClient) {
+  for it in keeper.send(Server.deliveries.awaited()) {
+    seen = Seen.of(it.pledge)
+    match Story.all.first_where(story => terms_of(story) == it.pledge.terms) else continue {
+      :dropped => keeper.send(Server.deliveries.drop(seen))
+      :partly_received => keeper.send(Server.deliveries.receive(seen, arrival(4), true))
+      :received_short => keeper.send(Server.deliveries.receive(seen, arrival(5), false))
+      :reopened => {
+        keeper.send(Server.deliveries.receive(seen, arrival(6, use_by: 2), false))
+        keeper.send(Server.gifts.remove(Seen.of(keeper.send(Server.gifts.list(true))[0].lot)))
+      }
+      else => {}
+    }
+  }
+}
+
+// Ann has another pledge in both worlds, so there's one giver more in the second. That would also
+// show a count of givers, or a total for each.
+test "a member can't tell whose pledge is overdue, changed, canceled or partly received"
+    with scenarios {
+  set_time_limit(5m)
+  two_worlds.run(play, worlds => {
+    (kitchen, ann, bo, cy) = (open_kitchen(), joined("ann"), joined("bo"), joined("cy"))
+    meal_id = kitchen.plan("Sunday", 7, [(kitchen.atta, 200)])
+    _ = pledge(ann, kitchen.atta, 3, 4)
+    own_id = pledge(cy, kitchen.atta, 5, 4)
+    _ = worlds.secretly_either(
+      owner: ann,
+      outsiders: [copy cy, anonymous()],
+      () => pledge_each_story(ann, kitchen.atta),
+      () => pledge_each_story(bo, kitchen.atta),
+    )
+
+    handle_each_story(kitchen.admin)
+    wait(24h)
+    expect gaps(cy) == ["Atta 135 on 7"]
+    _ = cy.send(Server.schedule.sheet(meal_id))
+    _ = cy.send(Server.pledges.preview(kitchen.atta, terms_of(:reopened), own_id))
+    for it in kitchen.admin.send(Server.deliveries.awaited()) {
+      if it.pledge.id != own_id { try_taking_over(cy, kitchen.atta, it.pledge) }
+    }
+
+    try_planning(cy)
+  })
+}
+
+// These only get past their first check if the id and the terms agree.
+fn try_taking_over(member: TestClient, ingredient_id: Str, open: pledges.OpenPledge) {
+  (id, terms, seen) = (open.id, open.terms, Seen.of(open))
+  expect member.send(Server.pledges.preview(ingredient_id, terms, id)) fails e
+    and e.kind is :not_found
+  expect member.send(Server.pledges.change(id, 0, Edit.of(terms, terms))) fails e
+    and e.kind is :not_found
+  expect member.send(Server.pledges.withdraw(seen)) fails e and e.kind is :not_found
+  expect member.send(Server.deliveries.drop(seen)) fails e and e.kind is :forbidden
+  expect member.send(Server.deliveries.receive(seen, arrival(1), true)) fails e
+    and e.kind is :forbidden
 }
 
 // `two_worlds` can't make up a serving time, so the scenes make these calls for it.
