@@ -47,9 +47,7 @@ pub fn own_pledge(db: State, user_id: Str, id: Str) -> Pledge {
 }
 
 pub fn pledges_by(db: State, user_id: Str) -> List<(Text, Pledge)> {
-  db.pledges
-    .all_with_key(it => it.giver, user_id)
-    .to_list()
+  rows.pledges_by(db, user_id)
     .filter_map(((id, row)) => some((id, try read_pledge(row, user_id, givers_rank))))
 }
 
@@ -63,40 +61,12 @@ pub fn pledge_to_handle(db: State, user_id: Str, rank: Int, id: Str) -> (Text, P
 // The plan needs everyone's pledges, but not their givers. These are the ones for an ingredient
 // that are due from `first_day` on, and haven't been canceled.
 pub fn anonymous_pledges(db: State, ingredient_id: Str, first_day: Date) -> List<(Text, Pledge)> {
-  claim every (id, pledge) in result {
-    counting.saved_pledge(db, id) == pledge and pledge.ingredient_id == ingredient_id
-  }
-
-  claim every id: Text {
-    if counting.saved_pledge(db, id) is some(pledge)
-        and pledge.ingredient_id == ingredient_id
-        and pledge.standing is :open
-        and pledge.due >= first_day {
-      any found in result { found.0 == id }
-    }
-  }
-
-  claim every i in 0..result.size {
-    every j in 0..i { result[j].0 < result[i].0 }
-  }
+  claim identical(result, counting.open_pledges(db, ingredient_id, first_day))
 
   opened = rows.pledges_of(db, ingredient_id).map(((id, row)) => {
     (id, copy row.read(private_rows.read_as(row.owner)) else never)
   })
 
-  prove every i in 0..opened.size {
-    every j in 0..i { opened[j].0 < opened[i].0 }
-  }
-
-  prove every (id, pledge) in opened {
-    counting.saved_pledge(db, id) == pledge and pledge.ingredient_id == ingredient_id
-  }
-
-  prove every id: Text {
-    if counting.saved_pledge(db, id) is some(pledge) and pledge.ingredient_id == ingredient_id {
-      any found in opened { found.0 == id }
-    }
-  }
-
+  proof counting.narrows_to_open(db, ingredient_id, first_day, opened)
   opened.filter(((_, pledge)) => pledge.standing is :open and pledge.due >= first_day)
 }

@@ -32,6 +32,90 @@ pub spec fn saved_pledge(db: State, id: Str) -> Pledge? {
   row.read(private_rows.read_as(row.owner))
 }
 
+// Every pledge, by id. A reply that's made from this can't depend on whose they are.
+pub spec fn without_givers(db: State) -> [(Text, Pledge)] {
+  claim every (id, pledge) in result { saved_pledge(db, id) == pledge }
+  claim every id: Text {
+    if saved_pledge(db, id) is some(pledge) {
+      any row in result { identical(row, (id, pledge)) }
+    }
+  }
+
+  claim every i in 0..result.size {
+    every j in 0..i { result[j].0 < result[i].0 }
+  }
+
+  db.pledges.entries().map(row => (row.0, row.1.read(private_rows.read_as(row.1.owner)) else never))
+}
+
+// The pledges of an ingredient that are due from `first_day` on, and haven't been canceled.
+pub spec fn open_pledges(db: State, ingredient_id: Str, first_day: Date) -> [(Text, Pledge)] {
+  claim every (id, pledge) in result {
+    saved_pledge(db, id) == pledge and pledge.ingredient_id == ingredient_id
+  }
+
+  claim every id: Text {
+    if saved_pledge(db, id) is some(pledge)
+        and pledge.ingredient_id == ingredient_id
+        and pledge.standing is :open
+        and pledge.due >= first_day {
+      any found in result { found.0 == id }
+    }
+  }
+
+  claim every i in 0..result.size {
+    every j in 0..i { result[j].0 < result[i].0 }
+  }
+
+  without_givers(db).filter(
+    row => row.1.ingredient_id == ingredient_id
+      and row.1.standing is :open
+      and row.1.due >= first_day
+  )
+}
+
+pub proof fn narrows_to_open(
+  db: State,
+  ingredient_id: Str,
+  first_day: Date,
+  opened: [(Text, Pledge)],
+) {
+  require every i in 0..opened.size {
+    every j in 0..i { opened[j].0 < opened[i].0 }
+  }
+
+  require every (id, pledge) in opened {
+    saved_pledge(db, id) == pledge and pledge.ingredient_id == ingredient_id
+  }
+
+  require every id: Text {
+    if saved_pledge(db, id) is some(pledge) and pledge.ingredient_id == ingredient_id {
+      any row in opened { row.0 == id }
+    }
+  }
+
+  claim identical(
+    opened.filter(((_, pledge)) => pledge.standing is :open and pledge.due >= first_day),
+    open_pledges(db, ingredient_id, first_day),
+  )
+
+  spec found = opened.filter(((_, pledge)) => pledge.standing is :open and pledge.due >= first_day)
+  spec wanted = open_pledges(db, ingredient_id, first_day)
+  prove every i in 0..found.size {
+    every j in 0..i { found[j].0 < found[i].0 }
+  }
+
+  prove every row in opened {
+    any other in without_givers(db) { identical(row, other) }
+  }
+
+  prove every row in wanted {
+    any other in opened { identical(row, other) }
+  }
+
+  rows.same_rows(found, wanted)
+}
+
 // In hundredths. Each gift that names the pledge is taken off, so nothing counts as both.
 pub spec fn rest_of(db: State, id: Str, pledge: Pledge) -> Int {
   deliveries = rows.all_deliveries_of(db, id)

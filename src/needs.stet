@@ -4,9 +4,10 @@ import time { Date }
 import server/backend { Now, User }
 import ../share/amounts { Quantity }
 import ../share/horizons { Horizon }
+import ./counting
 import ./ingredients { Ingredient }
 import ./meals
-import ./plan { Cover }
+import ./plan { Cover, Plan }
 import ./state { State }
 
 // An amount of one ingredient, for one meal.
@@ -21,8 +22,27 @@ pub data Board { short: List<Need>, enough: List<Need>, meal_count: Int }
 
 export query board(_user: User, db: State, now: Now, horizon: Horizon) -> Board {
   today = db.today(now)
+  listed = ingredients.all(db)
+  board_of(db, listed, plan.for_each(db, listed, today), today, horizon)
+}
+
+fn board_of(
+  db: State,
+  listed: [Ingredient],
+  plans: [Plan],
+  today: Date,
+  horizon: Horizon,
+) -> Board {
+  proved require plans.size == listed.size and every at, current in plans {
+    every demand in current.demands { counting.is_meal(db, listed[at].id, demand) }
+  }
+
   last_day = today.plus_days(horizon.days - 1) else panic("that's nowhere near the year 9999")
-  every_need = ingredients.all(db).map(ingredient => need_of(db, ingredient, today, last_day))
+  var every_need = List<Need>()
+  for at, current in plans {
+    every_need.push(need_of(db, listed[at], current, today, last_day))
+  }
+
   Board {
     short: every_need
       .filter(need => not need.gaps.is_empty())
@@ -32,7 +52,9 @@ export query board(_user: User, db: State, now: Now, horizon: Horizon) -> Board 
   }
 }
 
-fn need_of(db: State, ingredient: Ingredient, today: Date, last_day: Date) -> Need {
+fn need_of(db: State, ingredient: Ingredient, current: Plan, today: Date, last_day: Date) -> Need {
+  proved require every demand in current.demands { counting.is_meal(db, ingredient.id, demand) }
+
   claim if succeeds {
     result.total.in_store + result.total.pledged + result.total.short == result.total.needed
   }
@@ -50,7 +72,6 @@ fn need_of(db: State, ingredient: Ingredient, today: Date, last_day: Date) -> Ne
     every i in 1..result.gaps.size { result.gaps[i - 1].date <= result.gaps[i].date }
   }
 
-  current = plan.for_ingredient(db, ingredient.id, today)
   var need = Need { ingredient, total: Cover { needed: 0, short: 0 }, gaps: [], later_gap: none }
   for d, cover in current.covers() {
     invariant every gap in need.gaps {

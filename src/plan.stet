@@ -8,10 +8,10 @@ import ../share/amounts { Quantity }
 import ./access
 import ./allocation { Allocation, Demand, Share, Supply }
 import ./counting
-import ./ingredients
+import ./ingredients { Ingredient }
 import ./pledge_rules
 import ./rows
-import ./state { Gift, Meal, State }
+import ./state { Gift, Meal, Pledge, ShelfDays, State }
 
 pub type Plan {
   pub readonly supplies: List<Supply>,
@@ -67,8 +67,16 @@ pub fn for_ingredient(db: State, ingredient_id: Str, today: Date) -> Plan {
 
   claim succeeds == (db.ingredients.row(ingredient_id) is not none)
 
-  supplies = gift_supplies(db, ingredient_id) + pledge_supplies(db, ingredient_id, today)
-  Plan(supplies, demands_for(db, ingredient_id))
+  with_pledged(db, ingredient_id, pledge_supplies(db, ingredient_id, today))
+}
+
+// Returns a plan for each ingredient.
+pub fn for_each(db: State, listed: [Ingredient], today: Date) -> List<Plan> {
+  listed.map(it => for_ingredient(db, it.id, today) catch _ { panic("it's listed") })
+}
+
+fn with_pledged(db: State, ingredient_id: Str, pledged: [Supply]) -> Plan {
+  Plan(gift_supplies(db, ingredient_id) + pledged, demands_for(db, ingredient_id))
 }
 
 pub fn Plan.new(take supplies: List<Supply>, take demands: List<Demand>) -> Plan {
@@ -116,7 +124,16 @@ fn pledge_supplies(db: State, ingredient_id: Str, today: Date) -> List<Supply> {
   claim succeeds == (db.ingredients.row(ingredient_id) is not none)
 
   keeps_days = ingredients.find(db, ingredient_id).keeps_days
-  access.anonymous_pledges(db, ingredient_id, today).filter_map(((id, pledge)) => {
+  as_supplies(db, access.anonymous_pledges(db, ingredient_id, today), keeps_days, today)
+}
+
+fn as_supplies(
+  db: State,
+  pledges: [(Text, Pledge)],
+  keeps_days: ShelfDays,
+  today: Date,
+) -> List<Supply> {
+  pledges.filter_map(((id, pledge)) => {
     pledge_rules.as_supply(id, pledge, pledge_rules.progress_of(db, id), keeps_days, today)
   })
 }

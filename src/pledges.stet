@@ -49,16 +49,18 @@ export query mine(user: User, db: State) -> List<OwnPledge> {
     every i in 1..result.size { result[i - 1].due <= result[i].due }
   }
 
-  access.pledges_by(db, user.id)
-    .sorted_by(((_, pledge)) => pledge.due)
-    .map(((id, pledge)) => OwnPledge {
-      id,
-      ingredient: Ingredient(pledge.ingredient_id, ingredients.find(db, pledge.ingredient_id)),
-      amount: pledge.amount,
-      due: pledge.due,
-      delivered: progress_of(db, id).delivered,
-      status: status_of(db, id, pledge),
-    })
+  describe(db, access.pledges_by(db, user.id))
+}
+
+fn describe(db: State, own: [(Text, Pledge)]) -> List<OwnPledge> {
+  own.sorted_by(((_, pledge)) => pledge.due).map(((id, pledge)) => OwnPledge {
+    id,
+    ingredient: Ingredient(pledge.ingredient_id, ingredients.find(db, pledge.ingredient_id)),
+    amount: pledge.amount,
+    due: pledge.due,
+    delivered: progress_of(db, id).delivered,
+    status: status_of(db, id, pledge),
+  })
 }
 
 // How much a pledge would shrink each meal's gap. No planned meal needs the `extra`.
@@ -80,8 +82,19 @@ export query preview(
 // A pledge can also help a meal that it's too old for, by freeing food that keeps longer. So this
 // compares the whole plan with it and without it.
 fn effect_of(db: State, ingredient_id: Str, terms: Terms, replacing: Text?, today: Date) -> Effect {
-  state.Ingredient { keeps_days, unit, .. } = ingredients.find(db, ingredient_id)
   current = plan.for_ingredient(db, ingredient_id, today)
+  effect_on(db, current, ingredient_id, terms, replacing, today)
+}
+
+fn effect_on(
+  db: State,
+  current: plan.Plan,
+  ingredient_id: Str,
+  terms: Terms,
+  replacing: Text?,
+  today: Date,
+) -> Effect {
+  state.Ingredient { keeps_days, unit, .. } = ingredients.find(db, ingredient_id)
   others = current.supplies.filter(supply => some(supply.id) != replacing)
   proposed = Pledge { ingredient_id, amount: terms.amount, due: terms.due }
   var effect = Effect { helps: [], extra: terms.amount, unit }

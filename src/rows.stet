@@ -93,7 +93,37 @@ pub fn pledges_of(db: State, ingredient_id: Str) -> List<(Text, Private<Pledge>)
   found
 }
 
-proof fn same_rows<V: Exact>(a: [(Text, V)], b: [(Text, V)]) {
+pub spec fn all_pledges_by(db: State, giver_id: Str) -> [(Text, Private<Pledge>)] {
+  db.pledges.entries().filter(row => row.1.owner == giver_id)
+}
+
+pub fn pledges_by(db: State, giver_id: Str) -> List<(Text, Private<Pledge>)> {
+  claim identical(result, all_pledges_by(db, giver_id))
+
+  found = db.pledges.all_with_key(it => it.giver, giver_id).to_list()
+  prove every (id, row) in found { db.pledges.row(id) is some(saved) and identical(saved, row) }
+  prove every (_, row) in found { row.owner == giver_id }
+  prove every row in found {
+    any other in db.pledges.entries() { identical(row, other) }
+  }
+
+  prove every (id, row) in all_pledges_by(db, giver_id) {
+    db.pledges.row(id) is some(saved) and identical(saved, row)
+  }
+
+  prove every (id, _) in all_pledges_by(db, giver_id) {
+    db.pledges.rows_with(it => it.giver, giver_id).has(id)
+  }
+
+  prove every (id, _) in all_pledges_by(db, giver_id) {
+    any other in found { other.0 == id }
+  }
+
+  proof same_rows(found, all_pledges_by(db, giver_id))
+  found
+}
+
+pub proof fn same_rows<V: Exact>(a: [(Text, V)], b: [(Text, V)]) {
   require every i in 0..a.size {
     every j in 0..i { a[j].0 < a[i].0 }
   }

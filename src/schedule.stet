@@ -6,7 +6,7 @@ import ../share/amounts { Quantity }
 import ./access
 import ./ingredients { Ingredient }
 import ./meals { Meal, Series }
-import ./plan { Cover }
+import ./plan { Cover, Plan }
 import ./state { State }
 
 pub data CoveredLine { ingredient: Ingredient, cover: Cover }
@@ -25,6 +25,12 @@ const days_in_period = 28
 // Period 0 is the four weeks that begin today, 1 is the next four, and -1 is the last four.
 export query period(_user: User, db: State, now: Now, number: i16) -> Period {
   today = db.today(now)
+  (bare, listed) = period_of(db, today, number)
+  Period { ..bare, meals: with_covers(db, listed, today) }
+}
+
+// Returns the period's meals apart from it, since they have no covers yet.
+fn period_of(db: State, today: Date, number: i16) -> (Period, List<Meal>) {
   first_day = today.plus_days(Int(number) * days_in_period) else fail calls.not_found()
   last_day = first_day.plus_days(days_in_period - 1) else fail calls.not_found()
   var found = db.meals
@@ -33,25 +39,34 @@ export query period(_user: User, db: State, now: Now, number: i16) -> Period {
     .through(last_day)
     .map(row => Meal(row.key(), row.value()))
   found.sort_by(meal => (meal.details.date, meal.details.served_at))
-  Period {
+  bare = Period {
     first_day,
     last_day,
-    meals: with_covers(db, found, today),
+    meals: [],
     has_earlier: db.meals.all_by(it => it.date).before(first_day).limit(1).count() > 0,
     has_later: db.meals.all_by(it => it.date).after(last_day).limit(1).count() > 0,
   }
+
+  (bare, found)
 }
 
 // Each ingredient's plan is worked out once, however many of the meals use it.
 fn with_covers(db: State, listed: [Meal], today: Date) -> List<CoveredMeal> {
-  var by_id = Map.of(listed, meal => (meal.id, CoveredMeal { meal, lines: [] }))
+  used = used_by(db, listed)
+  cover_each(listed, used, plan.for_each(db, used, today))
+}
+
+fn used_by(db: State, listed: [Meal]) -> List<Ingredient> {
   used = Set.of(listed.flat_map(meal => meal.details.lines.map(line => line.ingredient_id)))
-  for ingredient in ingredients.all(db) {
-    if not used.has(ingredient.id) { continue }
-    current = plan.for_ingredient(db, ingredient.id, today)
+  ingredients.all(db).filter(ingredient => used.has(ingredient.id))
+}
+
+fn cover_each(listed: [Meal], used: [Ingredient], plans: [Plan]) -> List<CoveredMeal> {
+  var by_id = Map.of(listed, meal => (meal.id, CoveredMeal { meal, lines: [] }))
+  for at, current in plans {
     for d, cover in current.covers() {
       if edit by_id.get(current.demands[d].meal_id) is some(covered) {
-        covered.lines.push(CoveredLine { ingredient, cover })
+        covered.lines.push(CoveredLine { ingredient: used[at], cover })
       }
     }
   }
@@ -72,15 +87,20 @@ pub data Pick {
 pub data MealSheet { covered: CoveredMeal, series: Series, picks: List<Pick> }
 
 export query sheet(user: User, db: State, now: Now, id: Text) -> MealSheet {
-  (series, today) = (meals.series_from(db, id, meals.find(db, id)), db.today(now))
-  meal = series.first
+  (series, today) = (find_series(db, id), db.today(now))
   picks: List<Pick> = if access.may(user.role, :keep_store) {
-    meal.details.lines.flat_map(line => picks_for(db, id, line.ingredient_id, today))
+    picks_of(db, series.first, today)
   } else {
     []
   }
 
-  MealSheet { covered: with_covers(db, [meal], today)[0], series, picks }
+  MealSheet { covered: with_covers(db, [series.first], today)[0], series, picks }
+}
+
+fn find_series(db: State, id: Str) -> Series { meals.series_from(db, id, meals.find(db, id)) }
+
+fn picks_of(db: State, meal: Meal, today: Date) -> List<Pick> {
+  meal.details.lines.flat_map(line => picks_for(db, meal.id, line.ingredient_id, today))
 }
 
 fn picks_for(db: State, meal_id: Str, ingredient_id: Str, today: Date) -> List<Pick> {
