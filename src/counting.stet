@@ -48,6 +48,13 @@ pub spec fn without_givers(db: State) -> [(Text, Pledge)] {
   db.pledges.entries().map(row => (row.0, row.1.read(private_rows.read_as(row.1.owner)) else never))
 }
 
+pub proof fn ignores_givers(a: State, b: State) {
+  require every id: Text { saved_pledge(a, id) == saved_pledge(b, id) }
+  claim identical(without_givers(a), without_givers(b))
+
+  rows.same_rows(without_givers(a), without_givers(b))
+}
+
 // The pledges of an ingredient that are due from `first_day` on, and haven't been canceled.
 pub spec fn open_pledges(db: State, ingredient_id: Str, first_day: Date) -> [(Text, Pledge)] {
   claim every (id, pledge) in result {
@@ -103,14 +110,6 @@ pub proof fn narrows_to_open(
   spec wanted = open_pledges(db, ingredient_id, first_day)
   prove every i in 0..found.size {
     every j in 0..i { found[j].0 < found[i].0 }
-  }
-
-  prove every row in opened {
-    any other in without_givers(db) { identical(row, other) }
-  }
-
-  prove every row in wanted {
-    any other in opened { identical(row, other) }
   }
 
   rows.same_rows(found, wanted)

@@ -53,10 +53,10 @@ inline fn hides<T: Owned, E: Owned>(
       if row.owner == user.id or giver_id == user.id { return proof_only(true) }
       pledge = copy row.read(private_rows.read_as(row.owner)) else never
       before = outcome(() => ask(db))
-      spec (everyones, own) = (counting.without_givers(db), rows.all_pledges_by(db, user.id))
+      spec earlier = db
       db.pledges.put(pledge_id, Private(giver_id, pledge))
-      prove identical(counting.without_givers(db), everyones)
-      prove identical(rows.all_pledges_by(db, user.id), own)
+      proof counting.ignores_givers(earlier, db)
+      prove identical(rows.all_pledges_by(db, user.id), rows.all_pledges_by(earlier, user.id))
       after = outcome(() => ask(db))
       proof_only(identical(before, after))
     }

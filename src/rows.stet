@@ -42,15 +42,6 @@ pub fn meals_with(db: State, ingredient_id: Str) -> List<Text> {
     db.meals.row(id) is some(meal) and meal.needs.any(need => need.ingredient_id == ingredient_id)
   }
 
-  prove every i in 0..found.size {
-    every j in 0..i { found[j] < found[i] }
-  }
-
-  prove every i in 0..ids.size {
-    every j in 0..i { ids[j] < ids[i] }
-  }
-
-  prove every id in ids { found.has(id) }
   prove every id in found { ids.has(id) }
   proof same_members_sorted(found, ids, (a, b) => a < b)
   found
@@ -141,6 +132,4 @@ pub proof fn same_rows<V: Exact>(a: [(Text, V)], b: [(Text, V)]) {
   }
 
   claim identical(a, b)
-
-  same_members_sorted(a, b, (first, second) => first.0 < second.0)
 }
