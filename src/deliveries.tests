@@ -166,6 +166,25 @@ test "if two storekeepers record one delivery at once, it's counted once" {
   })
 }
 
+test "if one receipt is deleted while the last is recorded, the pledge is counted once" {
+  play(() => {
+    (kitchen, ann, sam) = with_a_pledge()
+    sam.send(Server.deliveries.receive(first_awaited(sam), arrival(4), true))
+    deleting = Server.gifts.remove(Seen.of(sam.send(Server.gifts.list(true))[0].lot))
+    receiving = Server.deliveries.receive(first_awaited(sam), arrival(6), false)
+    simulate(only: [], () => {
+      replies = tasks.map_index(2, i => if i == 0 {
+        kitchen.admin.post_call(deleting)
+      } else {
+        sam.post_call(receiving)
+      })
+
+      expect replies[0].status() == 200 and gaps(ann) == ["Atta 20 on 7"]
+      expect awaited_amounts(sam) == [if replies[1].status() == 200 { 4 } else { 10 }]
+    })
+  })
+}
+
 test "whoever comes second, of a giver who cancels and a storekeeper who receives, is told" {
   play(() => {
     (_, ann, sam) = with_a_pledge()

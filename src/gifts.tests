@@ -1,3 +1,4 @@
+import tasks
 import test_tabs { css }
 import server/scenarios { TestClient, wait }
 import ./account { joined }
@@ -128,6 +129,30 @@ test "of two gifts with the same dates, only the one that's still there can be w
     expect correct_first(admin, arrival(10), 1) fails e and e.message.starts_with("Only 0 kg")
     admin.send(Server.gifts.write_off(Seen.of(admin.send(Server.gifts.list(true))[1].lot), 10))
     expect shelf(admin) == [(0, 0), (0, 0)]
+  })
+}
+
+test "if a write-off and a correction race for what's left, just one is saved" {
+  play(() => {
+    kitchen = open_kitchen()
+    (admin, (sam, _)) = (kitchen.admin, invited("sam", :storekeeper))
+    kitchen.give(kitchen.atta, 10)
+    _ = kitchen.plan("Monday", 1, [(kitchen.atta, 7)])
+    wait(24h)
+    lot = first_lot(sam)
+    was = Record { arrival: lot.arrival, written_off: 0 }
+    correcting = Server.gifts.correct(lot.id, Edit.of(was, Record { ..was, written_off: 2 }))
+    writing_off = Server.gifts.write_off(Seen.of(lot), 3)
+    simulate(only: [], () => {
+      replies = tasks.map_index(2, i => if i == 0 {
+        admin.post_call(correcting)
+      } else {
+        sam.post_call(writing_off)
+      })
+
+      expect replies.count(reply => reply.status() == 200) == 1
+      expect first_lot(sam).written_off == if replies[0].status() == 200 { 2 } else { 3 }
+    })
   })
 }
 

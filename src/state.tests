@@ -184,6 +184,12 @@ test "an ingredient that's in use stays, and so does its unit" {
   }))
 
   expect not is_allowed("bo", :admin, db => db.ingredients.remove("atta"))
+  expect not is_allowed_from(
+    with_only(each(Kind.all)),
+    "bo",
+    :admin,
+    db => db.ingredients.remove("atta"),
+  )
 }
 
 test "a meal lists each ingredient once" {
