@@ -4,7 +4,7 @@ import calls { CallError, Edit, Seen }
 import time { Date }
 import server/scenarios { TestClient, wait }
 import ../share/amounts { Amount, Portion, Quantity }
-import ./account { joined }
+import ./account { joined, signed_in }
 import ./gifts { Arrival }
 import ./helpers { TestKitchen, alone, hour, march, open_kitchen }
 import ./ingredients
@@ -120,10 +120,17 @@ fn Walk.step(edit self, step: Step) {
     :next_day => {
       wait(24h)
       @utc_day += 1
+      if @utc_day % 20 == 0 { @sign_in_again() }
     }
   }
 
   @ledger.today = max(@ledger.today, if @is_behind { @utc_day - 1 } else { @utc_day })
+}
+
+// A session only lasts for 30 days.
+fn Walk.sign_in_again(edit self) {
+  @kitchen.admin = signed_in("admin")
+  @givers = giver_names.map(name => signed_in(name))
 }
 
 // ## A coordinator's steps
@@ -347,7 +354,9 @@ fn Walk.expect_needs(self) {
 }
 
 fn Walk.expect_meals(self) {
-  listed = [i16(-1), 0].flat_map(number => @givers[1].send(Server.schedule.period(number)).meals)
+  // A walk lasts up to 31 days, and a period is 28.
+  listed =
+    [i16(-2), -1, 0].flat_map(number => @givers[1].send(Server.schedule.period(number)).meals)
   expect listed.map(it => it.meal.id)
     == @ledger.meals.sorted_by(it => (it.day, it.hour)).map(it => it.id)
   for food in Food.all {
@@ -421,8 +430,7 @@ const opening: List<Step> = [
   :next_day,
 ]
 
-test "the server agrees with a plain ledger after every step" (steps: [Step; 30]) with scenarios {
-  set_time_limit(5m)
+fn take_walk(steps: [Step]) {
   play(() => {
     var walk = Walk { kitchen: open_kitchen(), givers: giver_names.map(name => joined(name)) }
     for step in opening { walk.step(step) }
@@ -436,4 +444,13 @@ test "the server agrees with a plain ledger after every step" (steps: [Step; 30]
 
     for food in Food.all { walk.expect_picks(food) }
   })
+}
+
+test "the server agrees with a plain ledger after every step" (steps: [Step; 30]) with scenarios {
+  set_time_limit(5m)
+  take_walk(steps)
+}
+
+test "they still agree after a month in which nothing is done" with scenarios {
+  take_walk(List.filled(30, Step.next_day))
 }
