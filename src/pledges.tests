@@ -1,5 +1,5 @@
 import tasks
-import test_tabs { css }
+import test_tabs { BrowserTab, css }
 import server/scenarios { TestClient, anonymous, becomes_true, wait }
 import ./account { joined }
 import ./helpers { gaps, march, open_kitchen, pledge }
@@ -201,5 +201,30 @@ test "a member is told of an overdue pledge, moves it, and then cancels it" with
     tab.click("Cancel the pledge")
     expect tab.texts(css(".closed-pledge :is(div, .badge)"))
       == ["Atta, 10 kg Pledged for Wed, Mar 3", "Canceled by you"]
+  })
+}
+
+// Presses the button, and has the rival's pledge reach the server first.
+fn press_second(tab: BrowserTab, button: Str, rival_pledges: fn() fails calls.CallError) {
+  tab.set_network(:late_request(2s))
+  tab.click(button)
+  rival_pledges()
+  tab.set_network(:ok)
+  wait(10s)
+}
+
+test "agreeing to the extra of one amount isn't agreeing to that of another" with test_tabs {
+  play(() => {
+    kitchen = open_kitchen()
+    _ = kitchen.plan("Sunday", 7, [(kitchen.atta, 10)])
+    (ann, bo) = (joined("ann"), joined("bo"))
+    tab = bo.open_tab("/")
+    tab.click("Pledge Atta")
+    tab.type("I'll bring", "25")
+    tab.click("Bring the extra 15 kg anyway")
+    tab.type("I'll bring", "10")
+    press_second(tab, "Pledge it", () => { _ = pledge(ann, kitchen.atta, 10, 5) })
+    expect bo.send(Server.pledges.mine()).is_empty()
+    expect tab.has_text(css("dialog"), "None of this is still needed")
   })
 }
