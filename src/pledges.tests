@@ -228,3 +228,39 @@ test "agreeing to the extra of one amount isn't agreeing to that of another" wit
     expect tab.has_text(css("dialog"), "None of this is still needed")
   })
 }
+
+// Sunday needs 10 kg, so all of a pledge for a later day is extra.
+table Entry  | field: Str   | text: Str {
+  too_little | "I'll bring" | "6"
+  enough     | "I'll bring" | "10"
+  too_much   | "I'll bring" | "25"
+  blank      | "I'll bring" | ""
+  in_time    | "On"         | "2027-03-05"
+  too_late   | "On"         | "2027-03-09"
+}
+
+test "a pledge has no more extra than its form showed as agreed" with test_tabs {
+  set_time_limit(5m)
+  play(() => {
+    kitchen = open_kitchen()
+    _ = kitchen.plan("Sunday", 7, [(kitchen.atta, 10)])
+    (ann, bo, is_a_change) = (joined("ann"), joined("bo"), each(false, true))
+    if is_a_change { _ = pledge(bo, kitchen.atta, 8, 6) }
+    (before, box) = (bo.send(Server.pledges.mine()), css(".preview input"))
+    tab = bo.open_tab(if is_a_change { "/pledges" } else { "/" })
+    tab.click(if is_a_change { "Change Atta, 8 kg" } else { "Pledge Atta" })
+    for entry in [each(Entry.too_much, Entry.too_late), each(Entry.all)] {
+      tab.type(entry.field, entry.text)
+      if tab.count(box) == 1 and each(true, false) { tab.click(box) }
+    }
+
+    // Once Ann's pledge is saved, all of Bo's is extra.
+    is_agreed =
+      tab.is_visible("Bring the extra {tab.value("I'll bring")} kg anyway") and tab.is_checked(box)
+    press_second(tab, if is_a_change { "Save" } else { "Pledge it" }, () => {
+      _ = pledge(ann, kitchen.atta, 10, 1, agreed_extra: 10)
+    })
+
+    expect (bo.send(Server.pledges.mine()) != before) == is_agreed
+  })
+}
