@@ -8,7 +8,7 @@ The brief leaves these open. Each says what the app does today.
 - **Does a gift count on the day that it arrives, and on its use-by date?** Yes, on both. The app goes by whole days, so a gift that comes in the evening can be counted toward that day's lunch.
 - **What if a pledged gift is recorded as an unpledged one?** The app can't tell, and counts both until the pledge is canceled or overdue. So it warns the storekeeper whenever a pledge of that ingredient is awaited.
 - **What's awaited if one of several deliveries is deleted?** Just what that delivery stood for. If 4 kg and then 1 kg of a 10 kg pledge came, with the rest said not to be coming, deleting the 4 kg record makes 4 kg awaited again, and not 9 kg.
-- **May someone pledge more than is needed?** Yes, but only after they've been told how much is extra, and have said that they'll bring it anyway.
+- **May someone pledge more than is needed?** Yes, but only after they've been told how much is extra, and have said that they'll bring it anyway. They're asked again if they then change the amount or the day.
 
 ## Rules that must always hold
 Each role may do all that the one before it may.

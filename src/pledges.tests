@@ -206,7 +206,7 @@ test "a member is told of an overdue pledge, moves it, and then cancels it" with
 
 // Presses the button, and has the rival's pledge reach the server first.
 fn press_second(tab: BrowserTab, button: Str, rival_pledges: fn() fails calls.CallError) {
-  tab.set_network(:late_request(2s))
+  tab.set_network(:late_request(2s), optional: true)  // A blank form sends nothing.
   tab.click(button)
   rival_pledges()
   tab.set_network(:ok)
@@ -255,8 +255,8 @@ test "a pledge has no more extra than its form showed as agreed" with test_tabs 
     }
 
     // Once Ann's pledge is saved, all of Bo's is extra.
-    is_agreed =
-      tab.is_visible("Bring the extra {tab.value("I'll bring")} kg anyway") and tab.is_checked(box)
+    typed = tab.value("I'll bring").without_trailing_zeros()
+    is_agreed = tab.is_visible("Bring the extra {typed} kg anyway") and tab.is_checked(box)
     press_second(tab, if is_a_change { "Save" } else { "Pledge it" }, () => {
       _ = pledge(ann, kitchen.atta, 10, 1, agreed_extra: 10)
     })

@@ -90,7 +90,8 @@ view TermsFields(
   today: Date,
 ) {
   if not ingredient.details.note.is_blank() { <p>{ingredient.details.note}</p> }
-  <div class="pair">
+  // An agreement is for one amount and day. Otherwise it could be sent after its box had gone.
+  <div class="pair" on.input={@agreed_extra = 0}>
     <AmountField
       label="I'll bring"
       unit={ingredient.details.unit}
