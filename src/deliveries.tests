@@ -254,6 +254,28 @@ test "a storekeeper receives part of a pledge and drops the rest, and its giver 
   })
 }
 
+test "the rest can still be coming, however a part delivery's amount is typed" with test_tabs {
+  play(() => {
+    (_, ann, sam) = with_a_pledge()
+    tab = sam.open_tab("/deliveries")
+    tab.click("Receive Atta, 10 kg from ann")
+    tab.type("Amount", each("੪", "४", "４", "\u{a0}4", "4.00"))
+    tab.click("The other 6 kg is still coming")
+    tab.click("Add to the store")
+    expect awaited_amounts(sam) == [6] and gaps(ann) == ["Atta 20 on 7"]
+  })
+}
+
+test "nothing is said to be still coming until the amount is one that could be saved"
+    with test_tabs {
+  play(() => {
+    tab = with_a_pledge().2.open_tab("/deliveries")
+    tab.click("Receive Atta, 10 kg from ann")
+    tab.type("Amount", each("-3", "0", "", "-92233720368547758"))
+    expect tab.texts(css("dialog label")) == ["Amount kg", "Arrived on", "Use by"]
+  })
+}
+
 test "recording an unpledged gift warns of a pledge that it may be" with test_tabs {
   play(() => {
     tab = with_a_pledge().2.open_tab("/deliveries")
