@@ -1,14 +1,16 @@
 // The storekeeper's screen at the door: the pledges that are awaited, by date.
 import calls
+import editing { Draft }
 import text_search
 import time { Date }
 import widgets/dialog
 import widgets/toasts
 import ../../share/amounts { Quantity, amount_text, field_text }
 import ../../src/deliveries { Awaited }
+import ../../src/gifts { Arrival }
 import ../../src/ingredients
 import ../../src/kitchen
-import ./gift_forms { ArrivalFields, RecordGift }
+import ./gift_forms { ArrivalFields, RecordGift, suggest_dates }
 import ./parts { Buttons, DateTile, FormDialog }
 import ./shell { Shell }
 import ./words
@@ -130,23 +132,24 @@ view Receive(awaited: Awaited, today: Date, on.close) {
   live details = awaited.ingredient.details
   live expected = awaited.pledge.terms.amount
   live decision = calls.deciding_on(awaited.pledge)
-  var typed = ""
-  live rest: Quantity = @expected - (Quantity.read(@typed.trim()) else @expected)
+  var draft = Draft<Arrival>.blank().preset((edit new) => {
+    suggest_dates(edit new, awaited.ingredient, today)
+    editing.enter(edit new.amount, field_text(@expected))
+  })
+
+  live rest: Quantity = @expected - (@draft.amount.value() else @expected)
 
   <FormDialog title="{@details.name} from {awaited.giver}" on.close={on.close()}>
     <form
+      edits={edit @draft}
+      key={awaited.pledge.id}
       on.submit={
         await Server.deliveries.receive(@decision.seen, form)
         toasts.show("{@details.name} is in the store.", kind: :success)
         on.close()
       }
     >
-      <ArrivalFields
-        ingredient={awaited.ingredient}
-        today={today}
-        amount={field_text(@expected)}
-        on.amount={@typed = value}
-      />
+      <ArrivalFields draft={edit @draft} unit={@details.unit}/>
       <label hidden={@rest <= 0}>
         <input type="checkbox" name="more_is_coming"/>
         "The other {amount_text(@rest, @details.unit)} is still coming"

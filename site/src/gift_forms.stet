@@ -3,7 +3,7 @@ import calls
 import editing { Draft }
 import time { Date }
 import widgets/toasts
-import ../../share/amounts { amount_text, field_text }
+import ../../share/amounts { Unit, amount_text, field_text }
 import ../../src/deliveries
 import ../../src/gifts { Arrival, ListedLot, Record }
 import ../../src/ingredients { Ingredient }
@@ -20,8 +20,12 @@ pub view RecordGift(all: [Ingredient], today: Date, on.close) {
 }
 
 view NewGiftForm(ingredient: Ingredient, today: Date, on.close) {
-  // allow(unchecked-edit): it adds a gift, and its fields only suggest dates.
+  var draft =
+    Draft<Arrival>.blank().preset((edit new) => suggest_dates(edit new, ingredient, today))
+
   <form
+    edits={edit @draft}
+    key={ingredient.id}
     on.submit={
       await Server.gifts.record(ingredient.id, form)
       toasts.show("{ingredient.details.name} is in the store.", kind: :success)
@@ -29,7 +33,7 @@ view NewGiftForm(ingredient: Ingredient, today: Date, on.close) {
     }
   >
     <AwaitedWarning ingredient={ingredient}/>
-    <ArrivalFields ingredient={ingredient} today={today} amount="" on.amount={}/>
+    <ArrivalFields draft={edit @draft} unit={ingredient.details.unit}/>
     <Buttons label="Add to the store" on.cancel={on.close()}/>
   </form>
 }
@@ -47,26 +51,16 @@ view AwaitedWarning(ingredient: Ingredient) {
   }
 }
 
-// The named fields of a new Arrival.
-pub view ArrivalFields(ingredient: Ingredient, today: Date, amount: Str, on.amount: Text) {
-  live details = ingredient.details
+pub fn suggest_dates(edit draft: Draft<Arrival>, ingredient: Ingredient, today: Date) {
+  draft.arrived.set(today)
+  draft.use_by.set(words.days_after(today, ingredient.details.keeps_days))
+}
 
-  <AmountField
-    label="Amount"
-    unit={@details.unit}
-    name="amount"
-    value={amount}
-    on.input={on.amount(value)}
-  />
+pub view ArrivalFields(edit draft: Draft<Arrival>, unit: Unit) {
+  <AmountField label="Amount" unit={unit} value={edit @draft.amount}/>
   <div class="pair">
-    <Field label="Arrived on" type="date" name="arrived" value="{today}" required/>
-    <Field
-      label="Use by"
-      type="date"
-      name="use_by"
-      value="{words.days_after(today, @details.keeps_days)}"
-      required
-    />
+    <Field label="Arrived on" type="date" value={edit @draft.arrived} required/>
+    <Field label="Use by" type="date" value={edit @draft.use_by} required/>
   </div>
   <p class="muted">"The use-by date starts as a guess, so check it against the packet."</p>
 }

@@ -90,6 +90,7 @@ view TermsFields(
   today: Date,
 ) {
   if not ingredient.details.note.is_blank() { <p>{ingredient.details.note}</p> }
+
   // An agreement is for one amount and day. Otherwise it could be sent after its box had gone.
   <div class="pair" on.input={@agreed_extra = 0}>
     <AmountField
