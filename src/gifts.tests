@@ -2,7 +2,7 @@ import tasks
 import test_tabs { css }
 import server/scenarios { TestClient, wait }
 import ./account { joined }
-import ./helpers { arrival, open_kitchen, table_rows }
+import ./helpers { arrival, gaps, open_kitchen, table_rows }
 import ./main { play }
 import ./people { invited }
 
@@ -240,5 +240,28 @@ test "a storekeeper records a gift, writes it off, corrects that and deletes it"
     tab.click("Delete the record")
     tab.click("Delete")
     expect tab.is_visible("The store is empty.")
+  })
+}
+
+test "a gift that's recorded with last year's dates can be found and put right" with test_tabs {
+  play(() => {
+    kitchen = open_kitchen()
+    _ = kitchen.plan("Sunday", 7, [(kitchen.atta, 10)])
+    tab = kitchen.admin.open_tab("/store")
+    tab.click("Record a gift")
+    tab.type(css("dialog select"), "Atta")
+    tab.type("Amount", "10")
+    tab.type("Arrived on", "2026-03-01")
+    tab.type("Use by", "2026-05-30")
+    tab.click("Add to the store")
+    expect gaps(kitchen.admin) == ["Atta 10 on 7"]
+
+    tab.click("Show finished gifts too")
+    tab.click("Actions for Atta, use by 2026-05-30")
+    tab.click("Correct the record")
+    tab.type("Arrived on", "2027-03-01")
+    tab.type("Use by", "2027-05-30")
+    tab.click("Save")
+    expect gaps(kitchen.admin).is_empty()
   })
 }
