@@ -36,10 +36,23 @@ fn Lot.new(id: Str, gift: Gift, fate: Fate) -> Lot {
 
 // Lists the lots that spoil soonest first.
 export query list(user: User, db: State, now: Now, with_finished: Bool) -> List<ListedLot> {
+  // A record can only be corrected or deleted from this list, so none is ever out of reach.
+  claim if succeeds and with_finished {
+    every ingredient in ingredients.all(db) { lists_every_gift(db, ingredient.id, result) }
+  }
+
   access.permit(user.role, :keep_store)
   today = db.today(now)
   lots = ingredients.all(db).flat_map(ingredient => lots_of(db, ingredient, today))
   lots.filter(it => with_finished or it.lot.left > 0).sorted_by(it => it.lot.arrival.use_by)
+}
+
+spec fn lists_every_gift(db: State, ingredient_id: Str, lots: [ListedLot]) -> Bool {
+  every id: Text {
+    if db.gifts.row(id) is some(gift) and gift.ingredient_id == ingredient_id {
+      any it in lots { it.lot.id == id }
+    }
+  }
 }
 
 fn lots_of(db: State, ingredient: Ingredient, today: Date) -> List<ListedLot> {
