@@ -44,7 +44,7 @@ Each role may do all that the one before it may.
 - Disabling someone doesn't cancel their pledges. A storekeeper does that under Deliveries.
 - A gift that's recorded late first makes up what the served meals lacked since it arrived.
 - Only what's left of a gift can be written off, and that goes for a correction too. If the amount or the dates are corrected with it, what's left goes by the new ones. A wrong amount or date can always be corrected, even if a served meal is then short.
-- A gift stays on the store's list until two weeks after its use-by date.
+- A gift is finished once nothing is left of it, or two weeks after its use-by date. The store then lists it only with "Show finished gifts too", which shows every gift, latest first.
 - Meals and pledges are at most a year ahead. An amount has up to two decimal places, and is at most 100,000.
 - Each repeat of a meal is changed by itself, but a meal can be deleted together with its later repeats.
 - No two ingredients have the same name, even in different capitals.

@@ -18,7 +18,8 @@ pub data Lot { key id: Text, arrival: Arrival, written_off: Portion, left: Quant
 // `reserved` is the part of what's left that coming meals will use.
 pub data ListedLot { lot: Lot, ingredient: Ingredient, reserved: Quantity }
 
-// A lot is listed for this long after its use-by date, so that it can be thrown out or corrected.
+// A lot is finished once nothing is left of it, or this long after its use-by date, which gives
+// time to throw it out.
 const days_remembered = 14
 
 fn Arrival.new(gift: Gift) -> Arrival {
@@ -34,6 +35,10 @@ fn Lot.new(id: Str, gift: Gift, fate: Fate) -> Lot {
   }
 }
 
+fn Lot.is_finished(self, today: Date) -> Bool {
+  @left == 0 or time.days_between(@arrival.use_by, today) > days_remembered
+}
+
 // Lists the lots that spoil soonest first.
 export query list(user: User, db: State, now: Now, with_finished: Bool) -> List<ListedLot> {
   // A record can only be corrected or deleted from this list, so none is ever out of reach.
@@ -43,8 +48,17 @@ export query list(user: User, db: State, now: Now, with_finished: Bool) -> List<
 
   access.permit(user.role, :keep_store)
   today = db.today(now)
-  lots = ingredients.all(db).flat_map(ingredient => lots_of(db, ingredient, today))
-  lots.filter(it => with_finished or it.lot.left > 0).sorted_by(it => it.lot.arrival.use_by)
+  listed = ingredients.all(db)
+  var lots = List<ListedLot>()
+  for at, ingredient in listed {
+    invariant every done in listed[..at] { lists_every_gift(db, done.id, lots) }
+
+    lots.append(lots_of(db, ingredient, today))
+  }
+
+  lots
+    .filter(it => with_finished or not it.lot.is_finished(today))
+    .sorted_by(it => it.lot.arrival.use_by)
 }
 
 spec fn lists_every_gift(db: State, ingredient_id: Str, lots: [ListedLot]) -> Bool {
@@ -56,12 +70,17 @@ spec fn lists_every_gift(db: State, ingredient_id: Str, lots: [ListedLot]) -> Bo
 }
 
 fn lots_of(db: State, ingredient: Ingredient, today: Date) -> List<ListedLot> {
+  claim if succeeds { lists_every_gift(db, ingredient.id, result) }
+
   current = plan.for_ingredient(db, ingredient.id, today)
   fates = current.fates(today)
-  long_ago = today.day_number() - days_remembered
   var lots = List<ListedLot>()
   for at, supply in current.supplies {
-    if supply.is_pledge or supply.last_day < long_ago { continue }
+    invariant every earlier in current.supplies[..at] {
+      earlier.is_pledge or any it in lots { it.lot.id == earlier.id }
+    }
+
+    if supply.is_pledge { continue }
     lot = Lot(supply.id, find(db, supply.id), fates[at])
     lots.push(ListedLot { lot, ingredient, reserved: fates[at].reserved })
   }

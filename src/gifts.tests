@@ -48,14 +48,15 @@ test "a gift that's recorded late feeds the meal that it came in time for" {
   })
 }
 
-test "a spoiled lot is listed for two more weeks" {
+test "a spoiled lot is listed for two more weeks, and then only with the finished ones" {
   play(() => {
     kitchen = open_kitchen()
     kitchen.give(kitchen.milk, 5, use_by: 2)
     wait(24h * 15)
-    expect shelf(kitchen.admin) == [(5, 0)]
+    expect kitchen.admin.send(Server.gifts.list(false)).map(it => it.lot.left) == [5]
     wait(24h)
-    expect kitchen.admin.send(Server.gifts.list(true)).is_empty()
+    expect kitchen.admin.send(Server.gifts.list(false)).is_empty()
+    expect shelf(kitchen.admin) == [(5, 0)]
   })
 }
 
@@ -192,6 +193,9 @@ test "the store shows what's left, what's reserved and what will spoil unused" w
     expect tab.texts(css(".spoiling li")) == ["Milk: 4 L, use by Thu, Mar 4"]
     wait(48h)
     expect table_rows(tab)[1] == "Milk | Thu, Mar 4 | 9 L on Mon, Mar 1 | 9 L | 5 L | 4 L"
+    kitchen.give(kitchen.atta, 2, arrived: 3, use_by: 20)
+    tab.click("Show finished gifts too")
+    expect table_rows(tab)[0] == "Atta | Sat, Mar 20 | 2 kg on Wed, Mar 3 | 2 kg | 2 kg | –"
   })
 }
 

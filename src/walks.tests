@@ -367,9 +367,13 @@ fn Walk.expect_meals(self) {
 
 fn Walk.expect_store(self) {
   listed = @kitchen.admin.send(Server.gifts.list(true)).sorted_by(it => it.lot.id[..])
-  recent = @ledger.gifts.filter(gift => gift.use_by + 14 >= @ledger.today)
   expect listed.map(it => (it.lot, it.reserved))
-    == recent.map(gift => (@lot_of(gift), @ledger.taken(gift.food, gift.id, false)))
+    == @ledger.gifts.map(gift => (@lot_of(gift), @ledger.taken(gift.food, gift.id, false)))
+
+  unfinished =
+    @ledger.gifts.filter(gift => gift.use_by + 14 >= @ledger.today and @ledger.left(gift) > 0)
+  expect @kitchen.admin.send(Server.gifts.list(false)).map(it => it.lot.id).sorted()
+    == unfinished.map(gift => gift.id)
 }
 
 fn Walk.expect_pledges(self) {

@@ -75,7 +75,8 @@ try:
     ingredient_count = fill()
     timed("needs/board", horizon="fortnight")
     timed("schedule/period", number=0)
-    assert len(timed("gifts/list", with_finished=False)) == GIFTS
+    for with_finished in (False, True):
+        assert len(timed("gifts/list", with_finished=with_finished)) == GIFTS
     short = sum(need["total"]["short"] for need in timed("needs/board", horizon="year")["short"])
     assert short == ingredient_count * SITTINGS_A_DAY * DAYS * 2 - GIFTS * 3 - PLEDGES, short
 finally:

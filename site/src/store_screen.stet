@@ -43,8 +43,11 @@ view StoreScreen(edit finished: Bool = false) at "/store" in Shell {
     data_table.column("spare", "Spare", numeric: true, has_data: false),
     data_table.actions_column("Actions"),
   ]
+
+  // The finished gifts go back to the kitchen's first, so the latest are shown before them.
+  live order: Str = if @finished { "-arrived" } else { "use_by" }
   live table =
-    data_table.table(@lots.map(it => Row(it)), row => row.id, @columns, default_sort: "use_by")
+    data_table.table(@lots.map(it => Row(it)), row => row.id, @columns, default_sort: @order)
   var opened: Opened? = none
 
   <title>"Store"</title>
