@@ -68,13 +68,7 @@ test "correcting a receipt doesn't make its pledge count again" {
   play(() => {
     (_, ann, sam) = with_a_pledge()
     sam.send(Server.deliveries.receive(first_awaited(sam), arrival(10), false))
-    id = copy sam.send(Server.gifts.list(false))[0].lot.id
-    was = gifts.Record { arrival: arrival(10), written_off: 0 }
-    _ = sam.send(Server.gifts.correct(id, calls.Edit.of(was, gifts.Record {
-      ..was,
-      arrival: arrival(9),
-    })))
-
+    correct_receipt(sam, 10, 9)
     expect gaps(ann) == ["Atta 21 on 7"]
   })
 }
@@ -89,10 +83,19 @@ test "deleting a mistaken receipt puts the pledge back as it was" {
   })
 }
 
-fn delete_receipt(keeper: TestClient, amount: Amount) {
+fn receipt_of(keeper: TestClient, amount: Amount) -> gifts.Lot {
   lots = keeper.send(Server.gifts.list(true)).map(it => it.lot)
-  lot = lots.first_where(it => it.arrival.amount == amount) else panic("there's no such gift")
-  keeper.send(Server.gifts.remove(Seen.of(lot)))
+  lots.first_where(it => it.arrival.amount == amount) else panic("there's no such gift")
+}
+
+fn delete_receipt(keeper: TestClient, amount: Amount) {
+  keeper.send(Server.gifts.remove(Seen.of(receipt_of(keeper, amount))))
+}
+
+fn correct_receipt(keeper: TestClient, from: Amount, to: Amount) {
+  was = gifts.Record { arrival: arrival(from), written_off: 0 }
+  change = calls.Edit.of(was, gifts.Record { ..was, arrival: arrival(to) })
+  _ = keeper.send(Server.gifts.correct(receipt_of(keeper, from).id, change))
 }
 
 fn awaited_amounts(keeper: TestClient) -> List<Amount> {
@@ -135,6 +138,17 @@ test "deleting a receipt doesn't bring back what a later one said wasn't coming"
     // With that receipt goes its word that the other 5 kg isn't coming.
     delete_receipt(sam, 1)
     expect awaited_amounts(sam) == [12]
+  })
+}
+
+test "correcting the last receipt doesn't bring back what it said wasn't coming" {
+  play(() => {
+    (_, ann, sam) = with_a_pledge()
+    sam.send(Server.deliveries.receive(first_awaited(sam), arrival(4), true))
+    sam.send(Server.deliveries.receive(first_awaited(sam), arrival(5), false))
+    delete_receipt(sam, 4)
+    correct_receipt(sam, 5, 0.5)
+    expect awaited_amounts(sam) == [4] and gaps(ann) == ["Atta 25.5 on 7"]
   })
 }
 
