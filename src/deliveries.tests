@@ -1,7 +1,7 @@
 import tasks
 import test_tabs { css }
 import server/scenarios { TestClient, kill, start, wait }
-import ../share/amounts { Amount }
+import ../share/amounts { Amount, Quantity }
 import ./account { joined }
 import ./helpers { TestKitchen, arrival, gaps, march, open_kitchen, pledge }
 import ./main { play }
@@ -149,6 +149,33 @@ test "correcting the last receipt doesn't bring back what it said wasn't coming"
     delete_receipt(sam, 4)
     correct_receipt(sam, 5, 0.5)
     expect awaited_amounts(sam) == [4] and gaps(ann) == ["Atta 25.5 on 7"]
+  })
+}
+
+// Less than the 6 kg that's left of the pledge, just that, more, and more than the whole pledge.
+const last_amounts: List<Amount> = [1, 6, 7.5, 11]
+
+test "what's awaited goes by the true records, in whatever order they were put right" {
+  set_time_limit(5m)
+  play(() => {
+    (_, _, sam) = with_a_pledge()
+    var last = each(last_amounts)
+    sam.send(Server.deliveries.receive(first_awaited(sam), arrival(4), true))
+    sam.send(Server.deliveries.receive(first_awaited(sam), arrival(last), false))
+    deleted_at = each(0..=2)
+    for step in 0..=2 {
+      if step == deleted_at {
+        delete_receipt(sam, 4)
+      } else {
+        corrected = each(last_amounts)
+        correct_receipt(sam, last, corrected)
+        last = corrected
+      }
+
+      // The deleted 4 kg is awaited again, as far as the pledge still lacks it.
+      awaited: Quantity = if step < deleted_at { 0 } else { min(4, max(10 - last, 0)) }
+      expect awaited_amounts(sam).sum(it => it.units) == awaited.units
+    }
   })
 }
 
