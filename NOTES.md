@@ -40,6 +40,7 @@ Each role may do all that the one before it may.
 - Of two supplies that spoil on the same day, one that's in the store is used before one that's pledged. Otherwise it's the one that arrives first, and then the one that was recorded first.
 - If less arrives than was pledged, the rest stops counting, unless the storekeeper says that it's still coming.
 - Deleting the record of a delivery puts that much of its pledge back, less any extra that other deliveries brought. What another delivery's record says isn't coming stays uncounted, and a canceled pledge stays canceled.
+- Correcting a delivery's amount doesn't reopen a closed pledge. Nor does lowering the delivery that closed it bring back any more, once it has been reopened. To say that the rest is coming after all, delete that record and receive it again.
 - An overdue pledge can still be received, and counts again if its giver chooses a new date.
 - Disabling someone doesn't cancel their pledges. A storekeeper does that under Deliveries.
 - A gift that's recorded late first makes up what the served meals lacked since it arrived.

@@ -120,7 +120,7 @@ pub spec fn rest_of(db: State, id: Str, pledge: Pledge) -> Int {
   deliveries = rows.all_deliveries_of(db, id)
   pledge.amount.units
     - deliveries.sum(row => row.1.amount.units)
-    - deliveries.sum(row => row.1.delivery?.not_coming.units else 0)
+    - deliveries.sum(row => max((row.1.delivery?.settles.units else 0) - row.1.amount.units, 0))
 }
 
 pub spec fn is_awaited(db: State, ingredient_id: Str, today: Date, id: Str) -> Bool {

@@ -6,7 +6,7 @@ import ../share/amounts { Amount, Portion, Quantity, amount_text }
 import ./access
 import ./ingredients { Ingredient }
 import ./plan { Fate }
-import ./pledge_rules { progress_of, unaccounted }
+import ./pledge_rules { Progress, progress_of, unaccounted }
 import ./rows
 import ./state { Delivery, Gift, State }
 
@@ -178,8 +178,8 @@ export mutation remove(edit db: State, edit tx: Tx, seen: Seen<Lot>) {
   }
 }
 
-// A pledge's last delivery closes it. This has it close only what was lacking, so that deleting
-// another of its deliveries makes that much awaited again.
+// A pledge's last delivery closes it. This has it settle only what the others left, so that
+// deleting one of those makes that much awaited again.
 fn reopen(edit db: State, tx: Tx, pledge_id: Str) {
   (_, pledge) = access.pledge_to_handle(db, tx.user_id, tx.role, pledge_id)
   deliveries = rows.deliveries_of(db, pledge_id)
@@ -196,7 +196,9 @@ fn reopen(edit db: State, tx: Tx, pledge_id: Str) {
 
     delivery = gift.delivery else continue
     if not delivery.is_last { continue }
-    not_coming = delivery.not_coming + unaccounted(pledge, progress_of(db, pledge_id))
-    db.gifts.put(id, Gift { ..gift, delivery: Delivery { ..delivery, is_last: false, not_coming } })
+    progress = progress_of(db, pledge_id)
+    settles =
+      unaccounted(pledge, Progress { ..progress, delivered: progress.delivered - gift.amount })
+    db.gifts.put(id, Gift { ..gift, delivery: Delivery { ..delivery, is_last: false, settles } })
   }
 }

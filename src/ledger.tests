@@ -6,7 +6,7 @@ pub type Food = atta | milk
 
 pub data Meal { id: Text, day: Int, hour: Int, needs: List<(Food, Quantity)> }
 
-// `waived` is the part of its pledge that this record says isn't coming.
+// `floor` is the least that this record takes off its pledge, however little came.
 pub data Gift {
   id: Text,
   food: Food,
@@ -15,8 +15,10 @@ pub data Gift {
   use_by: Int,
   written_off: Quantity = 0,
   pledge_id: Text? = none,
-  waived: Quantity = 0,
+  floor: Quantity = 0,
 }
+
+fn Gift.paid(self) -> Quantity { max(@amount, @floor) }
 
 // Unlike the server, this keeps a running balance. `owed` is negative if too much has come.
 pub data Pledge {
@@ -131,7 +133,7 @@ pub fn Ledger.add_gift(edit self, gift: Gift, more_is_coming: Bool) {
 pub fn Ledger.correct_gift(edit self, position: Int, gift: Gift) {
   was = replace(edit @gifts[position], gift)
   at = @position_of(gift.pledge_id) else return
-  @pledges[at].owed += was.amount - gift.amount
+  @pledges[at].owed += was.paid() - gift.paid()
 }
 
 pub fn Ledger.delete_gift(edit self, position: Int) {
@@ -139,12 +141,11 @@ pub fn Ledger.delete_gift(edit self, position: Int) {
   at = @position_of(gift.pledge_id) else return
   closer = @pledges[at].closed_by.take()
   if @gifts.find_where(other => some(other.id) == closer) is some(last) {
-    lacking = max(@pledges[at].owed, 0)
-    @gifts[last].waived += lacking
-    @pledges[at].owed -= lacking
+    @gifts[last].floor = @gifts[last].amount + @pledges[at].owed
+    @pledges[at].owed = min(@pledges[at].owed, 0)
   }
 
-  @pledges[at].owed += gift.amount + gift.waived
+  @pledges[at].owed += gift.paid()
 }
 
 // ## The model's own test

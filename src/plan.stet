@@ -133,9 +133,27 @@ fn as_supplies(
   keeps_days: ShelfDays,
   today: Date,
 ) -> List<Supply> {
-  pledges.filter_map(((id, pledge)) => {
-    pledge_rules.as_supply(id, pledge, pledge_rules.progress_of(db, id), keeps_days, today)
-  })
+  proved require every i in 0..pledges.size {
+    every j in 0..i { pledges[j].0 < pledges[i].0 }
+  }
+
+  claim counting.repeats_no_supply(result)
+  claim every (id, pledge) in pledges {
+    if counting.saved_pledge(db, id) == pledge
+        and counting.is_awaited(db, pledge.ingredient_id, today, id) {
+      any supply in result { supply.id == id and supply.is_pledge }
+    }
+  }
+
+  var supplies = List<Supply>()
+  for at, (id, pledge) in pledges {
+    invariant every supply in supplies { at > 0 and supply.id <= pledges[at - 1].0 }
+
+    progress = pledge_rules.progress_of(db, id)
+    supplies.push(pledge_rules.as_supply(id, pledge, progress, keeps_days, today) else continue)
+  }
+
+  supplies
 }
 
 fn demands_for(db: State, ingredient_id: Str) -> List<Demand> {

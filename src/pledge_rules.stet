@@ -12,13 +12,13 @@ pub data Progress { delivered: Portion = 0, not_coming: Portion = 0, is_finished
 pub fn progress_of(db: State, pledge_id: Str) -> Progress {
   spec deliveries = rows.all_deliveries_of(db, pledge_id)
   claim result.delivered.units == deliveries.sum(row => row.1.amount.units)
-  claim result.not_coming.units == deliveries.sum(row => row.1.delivery?.not_coming.units else 0)
+  claim result.not_coming.units == deliveries.sum(row => row.1.not_coming().units)
   claim result.is_finished == any row in deliveries { row.1.delivery?.is_last == true }
 
   var progress = Progress {}
   for (_, gift) in rows.deliveries_of(db, pledge_id) {
     progress.delivered += gift.amount
-    progress.not_coming += gift.delivery?.not_coming else 0
+    progress.not_coming += gift.not_coming()
     if gift.delivery?.is_last == true { progress.is_finished = true }
   }
 

@@ -83,8 +83,9 @@ pub PledgeIndexes is store.Indexes<Text, Private<Pledge>> {
 }
 
 // `is_last` says that no more of the pledge is coming, even if this is less than was pledged.
-// If deleting an earlier delivery reopens the pledge, that shortfall is kept as `not_coming`.
-pub data Delivery { pledge_id: Text, is_last: Bool, not_coming: Portion = 0 }
+// If deleting an earlier delivery reopens the pledge, this one still `settles` all that was left of
+// it, whatever its own amount is corrected to.
+pub data Delivery { pledge_id: Text, is_last: Bool, settles: Portion = 0 }
 
 // Something that has arrived. It has a `delivery` if it was pledged.
 pub data Gift {
@@ -95,6 +96,43 @@ pub data Gift {
   written_off: Portion = 0,
   delivery: Delivery? = none,
 } where arrived <= use_by and written_off <= amount
+
+// How much of its pledge this gift's record says isn't coming.
+pub fn Gift.not_coming(self) -> Portion {
+  claim result.units == max((@delivery?.settles.units else 0) - @amount.units, 0)
+
+  settles: Portion = @delivery?.settles else 0
+  if settles > @amount { settles - @amount } else { 0 }
+}
+
+pub Gift is store.Row {
+  version = 2
+
+  fn upgrade(take old: GiftV1) -> Gift {
+    GiftV1 { ingredient_id, amount, arrived, use_by, written_off, delivery } = take old
+    upgraded = delivery.map(it => Delivery {
+      pledge_id: it.pledge_id,
+      is_last: it.is_last,
+      settles: if it.not_coming > 0 { amount + it.not_coming } else { 0 },
+    })
+
+    Gift { ingredient_id, amount, arrived, use_by, written_off, delivery: upgraded }
+  }
+}
+
+// A Gift as earlier releases saved it. `not_coming` was part of a pledge, so it's within an Amount.
+data GiftV1 {
+  ingredient_id: Text,
+  amount: Amount,
+  arrived: Date,
+  use_by: Date,
+  written_off: Portion = 0,
+  delivery: DeliveryV1? = none,
+} where arrived <= use_by and written_off <= amount and (delivery?.not_coming else 0) <= 100_000
+
+pub GiftV1 is store.Row
+
+data DeliveryV1 { pledge_id: Text, is_last: Bool, not_coming: Portion = 0 }
 
 pub data GiftIndexes { ingredient: store.Index<Text>, pledge: store.Index<Text> }
 

@@ -213,3 +213,16 @@ test "every amount is of a listed ingredient" {
 
   expect not may_save("ann", :member, "anns", "ann", Pledge { ..anns, ingredient_id: "saffron" })
 }
+
+test "a delivery that an earlier release saved still says how much isn't coming" {
+  not_coming: Portion = each(0, 5)
+  gift = Gift.upgrade(GiftV1 {
+    ingredient_id: "atta",
+    amount: 1,
+    arrived: march(9),
+    use_by: march(31),
+    delivery: DeliveryV1 { pledge_id: "anns", is_last: false, not_coming },
+  })
+
+  expect gift.not_coming() == not_coming and gift.delivery?.pledge_id == "anns"
+}
