@@ -1,7 +1,8 @@
 #!/usr/bin/env python3
 """Fills the built server with as many meals as five years of langar twice a day, a gift for each,
 and some pledges. Every plan is worked out from all the records, so this checks that the screens'
-queries stay quick, and that the totals are still right."""
+queries stay quick, and that the totals are still right. It then sends the longest text that a
+request can hold."""
 import datetime
 import http.client
 import json
@@ -17,13 +18,18 @@ headers = {"content-type": "application/json", "origin": f"http://127.0.0.1:{por
 connection = http.client.HTTPConnection("127.0.0.1", port, timeout=60)
 
 
-def call(name, **arguments):
-    connection.request("POST", f"/_calls/{name}", json.dumps(arguments), headers)
+def send(name, arguments):
+    request = json.dumps(arguments, ensure_ascii=False).encode()
+    connection.request("POST", f"/_calls/{name}", request, headers)
     reply = connection.getresponse()
-    body = reply.read()
-    assert reply.status == 200, (name, reply.status, body)
     if cookie := reply.getheader("set-cookie"):
         headers["cookie"] = cookie.split(";")[0]
+    return reply.status, reply.read()
+
+
+def call(name, **arguments):
+    status, body = send(name, arguments)
+    assert status == 200, (name, status, body)
     return json.loads(body)
 
 
@@ -66,6 +72,18 @@ def timed(name, **arguments):
     return result
 
 
+def send_long_texts():
+    """Anyone can join, so no member's call may hold a core, or panic, because of a long text."""
+    long = "é" * 950_000  # A request may have 2 MB, and accents are slower to compare.
+    for name, arguments in [
+        ("kitchen/zones", {"search": long}),
+    ]:
+        start = time.monotonic()
+        status, _ = send(name, arguments)
+        seconds = time.monotonic() - start
+        assert status < 500 and seconds < SLOWEST_SECONDS, (name, status, seconds)
+
+
 settings = {"ADMIN_EMAIL": "admin@example.com", "ADMIN_PASSWORD": "a-long-password"}
 server = subprocess.Popen(
     [os.environ["PROGRAM"]], env=os.environ | settings, stderr=subprocess.DEVNULL
@@ -79,6 +97,7 @@ try:
         assert len(timed("gifts/list", with_finished=with_finished)) == GIFTS
     short = sum(need["total"]["short"] for need in timed("needs/board", horizon="year")["short"])
     assert short == ingredient_count * SITTINGS_A_DAY * DAYS * 2 - GIFTS * 3 - PLEDGES, short
+    send_long_texts()
 finally:
     server.terminate()
     server.wait()
