@@ -73,15 +73,40 @@ def timed(name, **arguments):
 
 
 def send_long_texts():
-    """Anyone can join, so no member's call may hold a core, or panic, because of a long text."""
-    long = "é" * 950_000  # A request may have 2 MB, and accents are slower to compare.
-    for name, arguments in [
-        ("kitchen/zones", {"search": long}),
-    ]:
-        start = time.monotonic()
-        status, _ = send(name, arguments)
-        seconds = time.monotonic() - start
-        assert status < 500 and seconds < SLOWEST_SECONDS, (name, status, seconds)
+    """Anyone can join, so no text that a member or a visitor sends may hold a core, or panic."""
+    ingredient_id = call("ingredients/list")[0]["id"]
+    pledge = call("pledges/mine")[-1]["status"]["open"]
+    terms, email, password = pledge["terms"], "ann@example.com", "a-long-password"
+    examples = {
+        "account/join": {"name": "Ann", "email": email, "password": password, "code": "1"},
+        "account/sign_in": {"email": email, "password": password},
+        "account/change_password": {"old_password": "a-wrong-one", "new_password": password},
+        "reset/send_link": {"email": email},
+        "reset/set_password": {"code": "1", "password": password},
+        "kitchen/zones": {"search": "york"},
+        "meals/one": {"id": "1"},
+        "schedule/sheet": {"id": "1"},
+        "pledges/preview": {"ingredient_id": ingredient_id, "terms": terms, "replacing": "1"},
+        "pledges/make": {"ingredient_id": ingredient_id, "agreed_extra": 0, "terms": terms},
+        "pledges/change": {"id": "1", "agreed_extra": 0, "new_terms": {"was": terms, "now": terms}},
+        "pledges/withdraw": {"seen": {**pledge, "id": "1"}},
+    }
+    for name, example in examples.items():
+        for arguments in with_a_long_text(example):
+            start = time.monotonic()
+            status, body = send(name, arguments)
+            seconds = time.monotonic() - start
+            assert status < 500 and seconds < SLOWEST_SECONDS, (name, status, seconds)
+            assert b"unknown_name" not in body, (name, "this example is out of date")
+
+
+def with_a_long_text(value):
+    """Yields a copy of the value for each of its texts, with that one replaced."""
+    if isinstance(value, str):
+        yield "é" * 950_000  # A request may have 2 MB, and accents are slower to compare.
+    elif isinstance(value, dict):
+        for key, part in value.items():
+            yield from (value | {key: changed} for changed in with_a_long_text(part))
 
 
 settings = {"ADMIN_EMAIL": "admin@example.com", "ADMIN_PASSWORD": "a-long-password"}
