@@ -22,8 +22,10 @@ export query about(_user: User, db: State, now: Now) -> About {
 
 // Finds time zones by part of their name, as in "new york".
 export query zones(_user: User, search: Text) -> List<Text> {
-  var found = tzdata.names()
-    .filter(name => text_search.contains(name.replace("_", " "), search.replace("_", " ")))
+  // The search is folded just once, since it can be as long as a request.
+  wanted = text_search.fold(search.replace("_", " "))
+  var found =
+    tzdata.names().filter(name => text_search.fold(name.replace("_", " ")).contains(wanted))
   found.truncate(30)
   found
 }

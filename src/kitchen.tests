@@ -28,6 +28,15 @@ test "the day turns at midnight in the zone that a coordinator picks" with test_
   })
 }
 
+test "a zone is found by part of its name, however that's typed" {
+  play(() => {
+    admin = signed_in("admin")
+    search = each("são paulo", "SAO_PAULO", "ca/Sao P")
+    expect admin.send(Server.kitchen.zones(search)) == ["America/Sao_Paulo"]
+    expect admin.send(Server.kitchen.zones("")).size == 30
+  })
+}
+
 fn move_to(admin: TestClient, zone: Text?) {
   was = admin.send(Server.kitchen.about()).settings
   _ = admin.send(Server.kitchen.update(Edit.of(was, Settings { ..was, zone })))
