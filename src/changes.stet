@@ -113,6 +113,15 @@ pub fn receive_only_awaited(before: State, after: State) -> Bool {
   )
 }
 
+// A gift that stopped naming its pledge would be counted both as arrived and as awaited.
+pub fn keep_gifts_in_place(before: State, after: State) -> Bool {
+  after.gifts.all_changes(before.gifts, (_, was, now) => {
+    (some(old_gift), some(new_gift)) = (was, now) else return true
+    old_gift.ingredient_id == new_gift.ingredient_id
+      and old_gift.delivery?.pledge_id == new_gift.delivery?.pledge_id
+  })
+}
+
 pub fn reopen_on_deleting(before: State, after: State) -> Bool {
   after.gifts.all_changes(before.gifts, (_, was, now) => {
     pledge_id = was?.delivery?.pledge_id else return true
@@ -136,6 +145,16 @@ pub fn leave_others_terms(before: State, after: State, user_id: Str, may_drop: B
     (some(old_pledge), some(new_row)) = (inside(old_row), now) else return false
     old_row.owner == user_id
       or (may_drop and inside(new_row) == Pledge { ..old_pledge, standing: :dropped })
+  })
+}
+
+// Its gap may have been filled since it was canceled, and its deliveries are of one ingredient.
+pub fn keep_pledges_in_place(before: State, after: State) -> Bool {
+  after.pledges.all_changes(before.pledges, (_, was, now) => {
+    (some(old_row), some(new_row)) = (was, now) else return true
+    (some(old_pledge), some(new_pledge)) = (inside(old_row), inside(new_row)) else return false
+    old_pledge.ingredient_id == new_pledge.ingredient_id
+      and (old_pledge.standing is :open or new_pledge.standing == old_pledge.standing)
   })
 }
 

@@ -274,6 +274,12 @@ pub State is saved_state.Stored {
     )
     proved require kept_receipts
 
+    kept_gifts = tx.keeps_rule(
+      "a gift stays with its ingredient and its pledge",
+      changes.keep_gifts_in_place(before, after),
+    )
+    proved require kept_gifts
+
     kept_reopening = tx.keeps_rule(
       "deleting the record of a delivery reopens its pledge",
       changes.reopen_on_deleting(before, after),
@@ -291,6 +297,12 @@ pub State is saved_state.Stored {
       changes.leave_others_terms(before, after, tx.user_id, is_storekeeper),
     )
     proved require kept_terms
+
+    kept_pledges = tx.keeps_rule(
+      "a pledge keeps its ingredient, and a canceled one stays canceled",
+      changes.keep_pledges_in_place(before, after),
+    )
+    proved require kept_pledges
 
     kept_dates = tx.keeps_rule(
       "no pledge is put on a day that has passed",

@@ -161,6 +161,35 @@ test "a pledge that has arrived isn't received again" {
   )
 }
 
+test "a gift stays with its ingredient and its pledge" {
+  var before = sample_state()
+  before.ingredients.insert("rice", Ingredient { ..atta, name: "Rice" })
+  before.gifts.insert("unpledged", gift_on(9))
+  (id, gift): (Str, Gift) = each(
+    ("receipt", gift_on(9)),
+    ("receipt", delivery_of("anns")),
+    ("unpledged", delivery_of("anns")),
+    ("unpledged", Gift { ..gift_on(9), ingredient_id: "rice" }),
+  )
+
+  expect not is_allowed_from(before, "sam", :storekeeper, db => db.gifts.put(id, gift))
+}
+
+test "a pledge keeps its ingredient, and a canceled one stays canceled" {
+  var before = sample_state()
+  before.ingredients.insert("rice", Ingredient { ..atta, name: "Rice" })
+  standing = each(Standing.withdrawn, Standing.dropped)
+  before.pledges.insert("canceled", Private("ann", Pledge { ..anns, standing }))
+  (id, pledge): (Str, Pledge) =
+    each(("canceled", anns), ("anns", Pledge { ..anns, ingredient_id: "rice" }))
+  expect not is_allowed_from(
+    before,
+    "ann",
+    :member,
+    db => db.pledges.put(id, Private("ann", pledge)),
+  )
+}
+
 test "deleting the record of a delivery reopens its pledge" {
   is_last = each(true, false)
   first = Gift { ..gift_on(9), delivery: Delivery { pledge_id: "arrived", is_last: false } }
