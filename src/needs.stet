@@ -72,6 +72,18 @@ fn need_of(db: State, ingredient: Ingredient, current: Plan, today: Date, last_d
     every i in 1..result.gaps.size { result.gaps[i - 1].date <= result.gaps[i].date }
   }
 
+  // No coming meal's gap is left out.
+  claim if succeeds {
+    every d, demand in current.demands {
+      if today.day_number() <= demand.day <= last_day.day_number()
+          and current.allocation.short[d] > 0 {
+        any gap in result.gaps {
+          gap.meal_id == demand.meal_id and gap.amount == current.allocation.short[d]
+        }
+      }
+    }
+  }
+
   var need = Need { ingredient, total: Cover { needed: 0, short: 0 }, gaps: [], later_gap: none }
   for d, cover in current.covers() {
     invariant every gap in need.gaps {
