@@ -32,11 +32,11 @@ Each role may do all that the one before it may.
 7. Nobody's giving is ranked or added up. Pledges are listed by date.
 8. Nobody pledges from someone else's account. Only its giver changes a pledge's amount or date.
 9. Only storekeepers and those above them change the store, and only coordinators and admins change meals, ingredients and settings.
-10. A meal whose day has passed can't be deleted or moved, since its food would be counted again. No meal or pledge is put on a day that has passed, and no gift arrives on one that's still to come. Changing the time zone doesn't bring back a day that has passed.
+10. A meal whose day has passed can't be deleted or moved, since its food would be counted again. No meal or pledge is put on a day that has passed, and no gift arrives on one that's still to come. Neither a change of time zone nor the end of summer time takes the kitchen's clock back.
 11. An ingredient that a meal, a pledge or a gift names can't be removed, and its unit can't change.
 
 ## Other rules
-- "Today" is the date in the kitchen's time zone, which is UTC until a coordinator sets it. If the zone is changed to one where it's still an earlier day, the kitchen's date waits for that zone to catch up. Only a kitchen with no meals, pledges or gifts goes back.
+- The kitchen's time zone is UTC until a coordinator sets it. README.md says what its clock does when local time changes.
 - A meal is taken to have used its share once its day is over. If it used more or less, a coordinator corrects its amounts, and the store follows.
 - Meals on the same day are supplied in the order of their serving times, and then in the order that they were planned.
 - Of two supplies that spoil on the same day, one that's in the store is used before one that's pledged. Otherwise it's the one that arrives first, and then the one that was recorded first.

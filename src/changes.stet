@@ -26,11 +26,11 @@ pub fn leave_plans(before: State, after: State) -> Bool {
     and after.meals.all_changes(before.meals, (_, _, _) => false)
 }
 
-// A new kitchen starts out in UTC, and has nothing to lose by taking its real date.
-pub fn leave_days_passed(before: State, after: State, now: Moment) -> Bool {
+// A new kitchen starts out in UTC, and has nothing to lose by taking its real time.
+pub fn leave_time_passed(before: State, after: State, now: Moment) -> Bool {
   after.kitchen == before.kitchen
     or not before.has_records()
-    or after.today(now) >= before.today(now)
+    or after.clock(now) >= before.clock(now)
 }
 
 // Served meals account for what has left the store, so losing one would count its food again.

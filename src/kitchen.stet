@@ -4,20 +4,22 @@ import text_search
 import time { Date }
 import tzdata
 import server/backend { Now, Tx, User }
+import ../share/clock { Minute }
 import ./access
 import ./state { Note, State, Title }
 
 pub data Settings { name: Title, drop_off: Note, zone: Text? }
 
-// The page goes by this `today` and not by the device's, so that it agrees with the server.
-pub data About { settings: Settings, today: Date }
+// The page goes by this date and time and not by the device's, so that it agrees with the server.
+pub data About { settings: Settings, today: Date, time: Minute }
 
 fn settings_of(db: State) -> Settings {
   Settings { name: db.kitchen.name, drop_off: db.kitchen.drop_off, zone: db.kitchen.zone }
 }
 
 export query about(_user: User, db: State, now: Now) -> About {
-  About { settings: settings_of(db), today: db.today(now) }
+  present = db.clock(now)
+  About { settings: settings_of(db), today: present.date, time: present.minute() }
 }
 
 // Finds time zones by part of their name, as in "new york".
@@ -37,14 +39,13 @@ export mutation update(edit db: State, edit tx: Tx, change: Edit<Settings>) -> S
     fail calls.invalid("Choose a time zone from the list.", field: "zone")
   }
 
-  // Going back a day would unserve its meals, and count its overdue pledges again.
-  today = db.today(tx.now)
-  held_day: Date? = if db.has_records() and state.date_in(zone, tx.now) < today {
-    today
+  // Going back would unserve meals, and count overdue pledges again.
+  reached = db.clock(tx.now)
+  db.kitchen = if db.has_records() and state.time_in(zone, tx.now) < reached {
+    state.Kitchen { name, drop_off, zone, held_day: reached.date, held_time: reached.time }
   } else {
-    none
+    state.Kitchen { name, drop_off, zone }
   }
 
-  db.kitchen = state.Kitchen { name, drop_off, zone, held_day }
   settings_of(db)
 }

@@ -1,7 +1,7 @@
 import test_tabs { css }
 import server/scenarios { TestClient, kill, start, wait }
 import ./account { joined, signed_in }
-import ./helpers { alone, gaps, march, open_kitchen, pledge }
+import ./helpers { alone, gaps, hour, march, open_kitchen, pledge }
 import ./main { play }
 import ./people { invited }
 import ./meals
@@ -69,6 +69,19 @@ test "setting the zone back brings back no served meal or overdue pledge" {
     expect date_for(admin) == march(2)
     wait(2h)
     expect date_for(admin) == march(3)
+  })
+}
+
+test "the clock waits for a zone that's a few hours behind, and then follows it" {
+  play(() => {
+    kitchen = open_kitchen()
+    kitchen.give(kitchen.atta, 10)
+    wait(4h)
+    move_to(kitchen.admin, "America/New_York")
+    for expected in [13, 13, 14] {
+      expect kitchen.admin.send(Server.kitchen.about()).time == hour(expected)
+      wait(3h)
+    }
   })
 }
 

@@ -3,11 +3,13 @@
 import time { Date, TimeOfDay }
 import tzdata
 import unicode
+import zone { Zone }
 import server/members
 import server/private_rows { Private }
 import server/saved_state
 import server/store
 import ../share/amounts { Amount, Portion, Unit }
+import ../share/clock { KitchenTime, midnight }
 import ./changes
 import ./counting
 import ./roles { Role }
@@ -144,12 +146,13 @@ pub GiftIndexes is store.Indexes<Text, Gift> {
 }
 
 // `zone` is a name such as "Asia/Kolkata", or none until a coordinator has chosen one. If that
-// was changed to a zone where the date was earlier, `held_day` is the date that had been reached.
+// was changed to a zone that's behind, `held_day` and `held_time` are what the clock had reached.
 pub data Kitchen {
   name: Title = "Our gurdwara",
   drop_off: Note = "",
   zone: Text? = none,
   held_day: Date? = none,
+  held_time: TimeOfDay = midnight,
 }
 
 pub type State {
@@ -163,14 +166,27 @@ pub type State {
 
 pub State is store.Tables
 
-// The date in the kitchen.
-pub fn State.today(self, now: Moment) -> Date {
-  local = date_in(@kitchen.zone, now)
-  if @kitchen.held_day is some(held) and held > local { held } else { local }
+// The date and time in the kitchen. Where local time goes back, this waits for it to catch up.
+pub fn State.clock(self, now: Moment) -> KitchenTime {
+  local = time_in(@kitchen.zone, now)
+  held = KitchenTime { date: @kitchen.held_day else return local, time: @kitchen.held_time }
+  if held > local { held } else { local }
 }
 
-pub fn date_in(zone: Text?, now: Moment) -> Date {
-  tzdata.load(zone else "UTC")?.to_local(now).date else time.date(now)
+pub fn State.today(self, now: Moment) -> Date { @clock(now).date }
+
+// When summer time ends, this stands still through the hour that's repeated.
+pub fn time_in(zone_name: Text?, now: Moment) -> KitchenTime {
+  local = tzdata.load(zone_name else "UTC") else Zone.new_utc()
+  shown = shown_in(local, now)
+  last_change = local.previous_change(now + 1ms) else return shown
+  reached = shown_in(local, last_change - 1ms)
+  if reached > shown { reached } else { shown }
+}
+
+fn shown_in(local: Zone, moment: Moment) -> KitchenTime {
+  shown = local.to_local(moment)
+  KitchenTime { date: shown.date, time: shown.time }
 }
 
 // Whether anything has been saved that depends on the date.
@@ -227,12 +243,12 @@ pub State is saved_state.Stored {
     )
     proved require kept_plans
 
-    // Without this, a change of time zone could get round each rule that goes by `today`.
-    kept_today = tx.keeps_rule(
-      "the kitchen's date doesn't go back",
-      changes.leave_days_passed(before, after, tx.now),
+    // Without this, a change of time zone could get round each rule that goes by the clock.
+    kept_clock = tx.keeps_rule(
+      "the kitchen's clock doesn't go back",
+      changes.leave_time_passed(before, after, tx.now),
     )
-    proved require kept_today
+    proved require kept_clock
 
     kept_past = tx.keeps_rule(
       "no meal is put on a day that has passed, or taken off one",

@@ -73,10 +73,13 @@ test "only a coordinator changes the kitchen's plans" {
   expect is_allowed("bo", role, db => db.meals.remove("coming")) == (role is :coordinator)
 }
 
-test "the kitchen's date doesn't go back" {
+test "the kitchen's clock doesn't go back" {
   behind = Kitchen { zone: "Pacific/Honolulu" }
   expect is_allowed("bo", :admin, db => { db.kitchen.zone = "Asia/Kolkata" })
-  expect is_allowed("bo", :admin, db => { db.kitchen = Kitchen { ..behind, held_day: march(10) } })
+  held = Kitchen { ..behind, held_day: march(10), held_time: hour(9) }
+  expect is_allowed("bo", :admin, db => { db.kitchen = held })
+  expect not is_allowed("bo", :admin, db => { db.kitchen = Kitchen { ..held, held_time: hour(8) } })
+  expect not is_allowed("bo", :admin, db => { db.kitchen.zone = "Atlantic/Azores" })
   expect is_allowed_from(State {}, "bo", :admin, db => { db.kitchen = behind })
   expect not is_allowed_from(with_only(each(Kind.all)), "bo", :admin, db => { db.kitchen = behind })
 }
@@ -254,4 +257,24 @@ test "a delivery that an earlier release saved still says how much isn't coming"
   })
 
   expect gift.not_coming() == not_coming and gift.delivery?.pledge_id == "anns"
+}
+
+fn in_london(utc: Str) -> Text {
+  shown = time_in("Europe/London", time.parse("2027-{utc}Z") else never)
+  "{shown.time.hour}:{shown.minute().minute.zero_pad(2)}"
+}
+
+test "the clock jumps when summer time starts, and waits when it ends" {
+  expect ["03-28T00:59:59", "03-28T01:00:00"].map(in_london) == ["0:59", "2:00"]
+  expect ["10-31T00:30:00", "10-31T01:00:00", "10-31T01:30:00", "10-31T02:00:00"].map(in_london)
+    == ["1:30", "1:59", "1:59", "2:00"]
+}
+
+test "in no zone does the clock go back by itself" {
+  since = march(1).at(hour(0)) + 24h * each(0, 150)
+  for name in tzdata.names() {
+    change = tzdata.load(name)?.next_change(since) else continue
+    shown = [-1ms, 0ms, 1ms, 30m, 1h, 2h, 3h].map(later => time_in(name, change + later))
+    expect shown == shown.sorted() and shown[0] < shown[6]
+  }
 }
