@@ -2,8 +2,9 @@ import tasks
 import test_tabs { css }
 import server/scenarios { TestClient, wait }
 import ./account { joined }
-import ./helpers { arrival, gaps, open_kitchen, table_rows }
+import ./helpers { alone, arrival, gaps, march, open_kitchen, table_rows }
 import ./main { play }
+import ./meals
 import ./people { invited }
 
 with scenarios
@@ -34,6 +35,25 @@ test "a meal's share leaves the store when its day is over, and isn't counted ag
     expect shelf(kitchen.admin) == [(4, 4), (20, 15)]
     wait(24h)
     expect shelf(kitchen.admin) == [(0, 0), (14, 9)]
+  })
+}
+
+test "a meal's share leaves the store at its serving time, and returns if it was called off" {
+  play(() => {
+    kitchen = open_kitchen()
+    admin = kitchen.admin
+    sunday = march(1).plus_days(-1) else never
+    admin.send(Server.gifts.record(kitchen.atta, Arrival { ..arrival(25), arrived: sunday }))
+    lunch = admin.send(Server.meals.one(kitchen.plan("Monday", 1, [(kitchen.atta, 10)])))
+    kitchen.wait_until(11, 59)
+    expect shelf(admin) == [(25, 10)]
+    kitchen.wait_until(12)
+    expect shelf(admin) == [(15, 0)]
+    expect admin.send(Server.gifts.write_off(Seen.of(first_lot(admin)), 16)) fails e
+      and e.message == "Only 15 kg of this is left."
+    kitchen.wait_until(18)
+    admin.send(Server.meals.remove(alone(lunch), false))
+    expect shelf(admin) == [(25, 0)]
   })
 }
 

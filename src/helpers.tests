@@ -2,11 +2,12 @@
 import calls { Seen }
 import test_tabs { BrowserTab, css }
 import time { Date, TimeOfDay }
-import server/scenarios { TestClient }
+import server/scenarios { TestClient, wait }
 import ../share/amounts { Amount, Quantity, number_text }
 import ./account { signed_in }
 import ./gifts { Arrival }
 import ./ingredients
+import ./kitchen
 import ./meals
 import ./needs
 import ./pledges { Terms }
@@ -34,6 +35,18 @@ pub fn open_kitchen() -> TestKitchen {
   }))
 
   TestKitchen { admin, atta, milk }
+}
+
+// Waits until the kitchen's clock shows this time today.
+pub fn TestKitchen.wait_until(self, hours: Int, minutes: Int = 0) {
+  shown = @admin.send(Server.kitchen.about()).time
+  wait(1h * (hours - shown.hour) + 1m * (minutes - shown.minute))
+}
+
+// Monday's and Tuesday's lunches each need 10 kg of atta. Returns the id of Monday's.
+pub fn TestKitchen.plan_two_lunches(self) -> Text {
+  _ = @plan("Tuesday's lunch", 2, [(@atta, 10)])
+  @plan("Monday's lunch", 1, [(@atta, 10)])
 }
 
 pub fn lunch(title: Title, day: Int, needs: [(Text, Amount)]) -> meals.Details {

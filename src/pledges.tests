@@ -41,6 +41,34 @@ test "a pledge counts all through its day, stops at midnight, and counts again w
   })
 }
 
+test "a pledge for today stops counting toward lunch once that's served" {
+  play(() => {
+    (kitchen, ann) = (open_kitchen(), joined("ann"))
+    _ = kitchen.plan_two_lunches()
+    _ = pledge(ann, kitchen.atta, 10, 1)
+    kitchen.wait_until(11, 59)
+    expect gaps(ann) == ["Atta 10 on 2"]
+    kitchen.wait_until(12)
+    expect gaps(ann).is_empty()
+  })
+}
+
+test "a served meal's gap is neither listed nor filled by a new pledge" {
+  play(() => {
+    (kitchen, ann) = (open_kitchen(), joined("ann"))
+    _ = kitchen.plan_two_lunches()
+    kitchen.wait_until(15)
+    board = ann.send(Server.needs.board(:week))
+    expect gaps(ann) == ["Atta 10 on 2"]
+    expect board.meal_count == 1 and board.short[0].total.needed == 10
+    effect = ann.send(Server.pledges.preview(kitchen.atta, terms(20, 1), none))
+    expect effect.helps.map(it => (it.title, it.amount)) == [("Tuesday's lunch", 10)]
+    expect effect.extra == 10
+    expect pledge(ann, kitchen.atta, 20, 1) fails e and e.message.starts_with("Only 10 kg")
+    _ = pledge(ann, kitchen.atta, 20, 1, agreed_extra: 10)
+  })
+}
+
 test "a pledge of more than is needed takes the giver's agreement to that much extra" {
   play(() => {
     (kitchen, ann) = (open_kitchen(), joined("ann"))
