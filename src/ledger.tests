@@ -38,11 +38,14 @@ pub fn Pledge.awaited(self) -> Quantity {
 // Each list is in the order that its rows were made.
 pub data Ledger {
   today: Int = 0,
+  hour: Int = 9,
   keeps_days: [Int; 2] = [90, 3],  // by Food
   meals: List<Meal> = [],
   gifts: List<Gift> = [],
   pledges: List<Pledge> = [],
 }
+
+pub fn Ledger.has_served(self, meal: Meal) -> Bool { (meal.day, meal.hour) <= (@today, @hour) }
 
 // ## Sharing out
 
@@ -90,7 +93,8 @@ pub fn Ledger.sittings(self, food: Food) -> List<Sitting> {
     var short = needed, pours = List<Pour>()
     while short > 0 {
       usable = jugs.filter(jug => jug.amount > 0 and jug.from <= meal.day <= jug.until)
-      jug = usable.min_by(it => (it.until, it.is_pledge, it.from)) else break
+      at_hand = usable.filter(jug => not (jug.is_pledge and @has_served(meal)))
+      jug = at_hand.min_by(it => (it.until, it.is_pledge, it.from)) else break
       amount = min(short, jug.amount)
       for edit other in jugs {
         if other.id == jug.id { other.amount -= amount }
@@ -109,7 +113,7 @@ pub fn Ledger.sittings(self, food: Food) -> List<Sitting> {
 // How much of a gift or a pledge goes to the served meals, or to the coming ones.
 pub fn Ledger.taken(self, food: Food, id: Str, is_served: Bool) -> Quantity {
   @sittings(food)
-    .filter(sitting => (sitting.meal.day < @today) == is_served)
+    .filter(sitting => @has_served(sitting.meal) == is_served)
     .sum(sitting => sitting.pours.filter(pour => pour.jug.id == id).sum(pour => pour.amount))
 }
 

@@ -58,14 +58,17 @@ type Step =
   | receive(Pick, Parcel, more_is_coming: Bool)
   | set_keeps(Food, Days)
   | set_zone(is_behind: Bool)
+  | wait_for(Serving)
   | next_day
 
-// A scene starts at 09:00 UTC, when it's still the day before in Honolulu.
+// A scene starts at 09:00 UTC, when it's still the day before in Honolulu. Hours are counted
+// from the start of March 1 in UTC.
 data Walk {
   kitchen: TestKitchen,
   givers: List<TestClient>,
   ledger: Ledger = Ledger {},
-  utc_day: Int = 0,
+  utc_hours: Int = 9,
+  signed_in_at: Int = 9,
   is_behind: Bool = false,
 }
 
@@ -117,18 +120,28 @@ fn Walk.step(edit self, step: Step) {
     }
     :set_keeps(food, days) => @set_keeps(food, days)
     :set_zone(is_behind) => @set_zone(is_behind)
-    :next_day => {
-      wait(24h)
-      @utc_day += 1
-      if @utc_day % 20 == 0 { @sign_in_again() }
-    }
+    :wait_for(serving) => @pass((serving - @local_hours()).floor_mod(24))
+    :next_day => @pass(24)
   }
 
-  @ledger.today = max(@ledger.today, if @is_behind { @utc_day - 1 } else { @utc_day })
+  reached = max(@ledger.today * 24 + @ledger.hour, @local_hours())
+  @ledger.today = reached / 24
+  @ledger.hour = reached % 24
+}
+
+fn Walk.local_hours(self) -> Int {
+  if @is_behind { @utc_hours - 10 } else { @utc_hours }
+}
+
+fn Walk.pass(edit self, hours: Int) {
+  wait(1h * hours)
+  @utc_hours += hours
+  if @utc_hours - @signed_in_at >= 20 * 24 { @sign_in_again() }
 }
 
 // A session only lasts for 30 days.
 fn Walk.sign_in_again(edit self) {
+  @signed_in_at = @utc_hours
   @kitchen.admin = signed_in("admin")
   @givers = giver_names.map(name => signed_in(name))
 }
@@ -341,7 +354,7 @@ fn cover_of(sittings: [Sitting]) -> Cover {
 fn Walk.expect_needs(self) {
   board = @givers[0].send(Server.needs.board(:year))
   for food in Food.all {
-    coming = @ledger.sittings(food).filter(it => it.meal.day >= @ledger.today)
+    coming = @ledger.sittings(food).filter(it => not @ledger.has_served(it.meal))
     gaps = coming.filter(it => it.short > 0).map(it => (it.meal.id, it.short))
     listed = if gaps.is_empty() { board.enough } else { board.short }
     found = listed.filter(need => need.ingredient.id == @id_of(food))
@@ -351,6 +364,7 @@ fn Walk.expect_needs(self) {
 
   first_gaps = board.short.map(need => need.gaps[0].date)
   expect first_gaps == first_gaps.sorted() and board.short.size + board.enough.size == 2
+  expect board.meal_count == @ledger.meals.count(meal => not @ledger.has_served(meal))
 }
 
 fn Walk.expect_meals(self) {
@@ -408,7 +422,9 @@ fn Walk.expect_picks(self, food: Food) {
 
   timeline = @kitchen.admin.send(Server.timeline.of_ingredient(@id_of(food)))
   for column, day in timeline.days {
-    cover = cover_of(sittings.filter(it => it.meal.day == day_of(day)))
+    cover = cover_of(
+      sittings.filter(it => it.meal.day == day_of(day) and not @ledger.has_served(it.meal))
+    )
     expect (timeline.needed[column], timeline.short[column]) == (cover.needed, cover.short)
     expect timeline.tracks.sum(it => it.used[column]) == cover.in_store + cover.pledged
   }
@@ -420,10 +436,12 @@ fn Walk.expect_picks(self, food: Food) {
 
 // ## The walks
 
-// Random steps seldom get far from an empty kitchen. After these, a meal has been served, one
-// pledge has come in two parts and fallen short, and another has partly come.
+// Random steps seldom get far from an empty kitchen. After these, a meal has been served and
+// another is an hour off. One pledge has come in two parts and fallen short, and another has partly
+// come.
 const opening: List<Step> = [
   :plan(Menu { ahead: 0, serving: 12, atta: :can, milk: :pot }),
+  :plan(Menu { ahead: 1, serving: 12, atta: :can, milk: :pail }),
   :plan(Menu { ahead: 2, serving: 12, atta: :churn, milk: :churn }),
   :plan(Menu { ahead: 4, serving: 12, atta: :pail, milk: :pail }),
   :promise(true, :milk, Offer { measure: :churn, ahead: 2, consent: :nothing }),
@@ -432,6 +450,7 @@ const opening: List<Step> = [
   :promise(false, :atta, Offer { measure: :churn, ahead: 1, consent: :nothing }),
   :receive(0, Parcel { measure: :pot, ago: 0, keeps: 4 }, true),
   :next_day,
+  :wait_for(11),
 ]
 
 fn take_walk(steps: [Step]) {
