@@ -23,7 +23,7 @@ test "each route keeps users apart" with scenarios {
     :shared("/_calls/account/join"),
     :shared("/_calls/reset/*"),
     :shared("/_calls/ingredients/list /_calls/meals/one /_calls/schedule/* /_calls/needs/board"),
-    :shared("/_calls/kitchen/about /_calls/kitchen/zones"),
+    :shared("/_calls/kitchen/about /_calls/kitchen/present /_calls/kitchen/zones"),
     :shared_input("/_calls/pledges/make /_calls/pledges/preview", "ingredient_id"),
   ])
 }

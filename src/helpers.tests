@@ -39,7 +39,7 @@ pub fn open_kitchen() -> TestKitchen {
 
 // Waits until the kitchen's clock shows this time today.
 pub fn TestKitchen.wait_until(self, hours: Int, minutes: Int = 0) {
-  shown = @admin.send(Server.kitchen.about()).time
+  shown = @admin.send(Server.kitchen.present()).time
   wait(1h * (hours - shown.hour) + 1m * (minutes - shown.minute))
 }
 

@@ -4,23 +4,25 @@ import text_search
 import time { Date }
 import tzdata
 import server/backend { Now, Tx, User }
-import ../share/clock { Minute }
+import ../share/clock { KitchenTime }
 import ./access
 import ./state { Note, State, Title }
 
 pub data Settings { name: Title, drop_off: Note, zone: Text? }
 
-// The page goes by this date and time and not by the device's, so that it agrees with the server.
-pub data About { settings: Settings, today: Date, time: Minute }
+// The page goes by this `today` and not by the device's, so that it agrees with the server.
+pub data About { settings: Settings, today: Date }
 
 fn settings_of(db: State) -> Settings {
   Settings { name: db.kitchen.name, drop_off: db.kitchen.drop_off, zone: db.kitchen.zone }
 }
 
 export query about(_user: User, db: State, now: Now) -> About {
-  present = db.clock(now)
-  About { settings: settings_of(db), today: present.date, time: present.minute() }
+  About { settings: settings_of(db), today: db.today(now) }
 }
+
+// This isn't in `about`, since every open screen follows that, and would be sent it each minute.
+export query present(_user: User, db: State, now: Now) -> KitchenTime { db.clock(now) }
 
 // Finds time zones by part of their name, as in "new york".
 export query zones(_user: User, search: Text) -> List<Text> {

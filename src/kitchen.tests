@@ -79,7 +79,7 @@ test "the clock waits for a zone that's a few hours behind, and then follows it"
     wait(4h)
     move_to(kitchen.admin, "America/New_York")
     for expected in [13, 13, 14] {
-      expect kitchen.admin.send(Server.kitchen.about()).time == hour(expected)
+      expect kitchen.admin.send(Server.kitchen.present()).minute() == hour(expected)
       wait(3h)
     }
   })

@@ -75,6 +75,12 @@ pub fn in_kitchen(edit db: State, user: User, now: Now, secret: Secret) -> Proof
   hides(edit db, user, secret, it => kitchen.about(user, it, now))
 }
 
+pub fn in_present(edit db: State, user: User, now: Now, secret: Secret) -> ProofOnly<Bool> {
+  claim result
+
+  hides(edit db, user, secret, it => kitchen.present(user, it, now))
+}
+
 pub fn in_ingredients(edit db: State, user: User, secret: Secret) -> ProofOnly<Bool> {
   claim result
 
