@@ -25,7 +25,7 @@ Each role may do all that the one before it may.
 
 1. A gift counts only toward meals from the day that it arrives to its use-by date.
 2. No quantity is counted twice. What one meal is given, no other meal is, even after the first has been served. What has arrived of a pledge no longer counts as pledged.
-3. A pledge stops counting once its date has passed, or it's canceled.
+3. A pledge stops counting once its day is over, or it's canceled. No awaited pledge counts toward a served meal, in a preview either.
 4. Earlier meals are supplied first, and each takes what will spoil soonest. What's left is carried forward.
 5. A gap is real: a meal is only short if everything that it could use has gone to it or to an earlier meal.
 6. A member never learns another giver's name.
@@ -37,7 +37,8 @@ Each role may do all that the one before it may.
 
 ## Other rules
 - The kitchen's time zone is UTC until a coordinator sets it. README.md says what its clock does when local time changes.
-- A meal is taken to have used its share once its day is over. If it used more or less, a coordinator corrects its amounts, and the store follows.
+- A meal is served once its serving time comes. Its gaps and totals then leave the list of needs, and its share is no longer left in the store or open to a write-off. Its own page still shows what it lacked. If it used more or less, or was served at another time, a coordinator corrects that, and the store follows.
+- Today's meals can be planned, moved and deleted until midnight, even once they're served, since one may have been called off.
 - Meals on the same day are supplied in the order of their serving times, and then in the order that they were planned.
 - Of two supplies that spoil on the same day, one that's in the store is used before one that's pledged. Otherwise it's the one that arrives first, and then the one that was recorded first.
 - If less arrives than was pledged, the rest stops counting, unless the storekeeper says that it's still coming.

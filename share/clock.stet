@@ -10,3 +10,8 @@ pub type Minute = TimeOfDay where it.second == 0 and it.ms == 0, "Enter a time t
 pub const midnight: Minute = TimeOfDay { hour: 0, minute: 0, second: 0, ms: 0 }
 
 pub fn KitchenTime.minute(self) -> Minute { TimeOfDay { ..@time, second: 0, ms: 0 } }
+
+// Whether a meal at this date and time has been served.
+pub fn KitchenTime.has_reached(self, date: Date, time: TimeOfDay) -> Bool {
+  KitchenTime { date, time } <= self
+}

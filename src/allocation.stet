@@ -12,7 +12,13 @@ pub data Supply {
   last_day: DayNumber,
 }
 
-pub data Demand { meal_id: Text, amount: Portion, day: DayNumber, served_at: TimeOfDay }
+pub data Demand {
+  meal_id: Text,
+  amount: Portion,
+  day: DayNumber,
+  served_at: TimeOfDay,
+  is_served: Bool,
+}
 
 // What one meal is given of one supply. Both are named by their positions.
 pub data Share { supply: Size, demand: Size, amount: Portion }
@@ -21,7 +27,7 @@ pub data Share { supply: Size, demand: Size, amount: Portion }
 pub data Allocation { shares: List<Share>, spare: List<Portion>, short: List<Portion> }
 
 spec fn can_feed(supply: Supply, demand: Demand) -> Bool {
-  supply.first_day <= demand.day <= supply.last_day
+  supply.first_day <= demand.day <= supply.last_day and not (supply.is_pledge and demand.is_served)
 }
 
 pub spec fn taken_from(shares: [Share], supply: Int) -> Int {
@@ -90,6 +96,11 @@ pub spec fn Allocation.is_right_for(self, supplies: [Supply], demands: [Demand])
     and has_real_gaps(supplies, demands, @shares, @spare, @short)
 }
 
+// A pledge is for a day and not a time, so it could still come before any meal that isn't served.
+fn Supply.is_too_late_for(self, demand: Demand) -> Bool {
+  @first_day > demand.day or (@is_pledge and demand.is_served)
+}
+
 // Serves the demands in order, each from the supplies that will spoil soonest.
 pub fn allocate(supplies: [Supply], demands: [Demand]) -> Allocation {
   proved require every i in 0..supplies.size {
@@ -102,7 +113,8 @@ pub fn allocate(supplies: [Supply], demands: [Demand]) -> Allocation {
 
   claim result.spare.size == supplies.size and result.short.size == demands.size
 
-  // A supply counts only toward meals between its first day and its last.
+  // A supply counts only toward meals between its first day and its last, and a pledge only
+  // toward those that are still to be served.
   claim every share in result.shares {
     share.supply < supplies.size
       and share.demand < demands.size
@@ -137,7 +149,7 @@ pub fn allocate(supplies: [Supply], demands: [Demand]) -> Allocation {
       }
 
       if needed == 0 { break }
-      if spare[s] == 0 or supplies[s].first_day > demand.day { continue }
+      if spare[s] == 0 or supplies[s].is_too_late_for(demand) { continue }
       amount = min(needed, spare[s])
       shares.push(Share { supply: s, demand: d, amount })
       spare[s] -= amount

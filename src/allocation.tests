@@ -6,7 +6,7 @@ fn gift(amount: Portion, first_day: DayNumber, last_day: DayNumber) -> Supply {
 }
 
 fn meal(amount: Portion, day: DayNumber) -> Demand {
-  Demand { meal_id: "", amount, day, served_at: hour(12) }
+  Demand { meal_id: "", amount, day, served_at: hour(12), is_served: false }
 }
 
 test "a surplus is carried forward until it runs out" {

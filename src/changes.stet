@@ -3,6 +3,7 @@
 import time { Date }
 import server/private_rows { Private }
 import ../share/amounts { Portion }
+import ../share/clock { KitchenTime }
 import ./plan
 import ./pledge_rules { progress_of, still_to_come }
 import ./state { Gift, Need, Pledge, State }
@@ -90,13 +91,13 @@ pub fn record_only_arrived(before: State, after: State, today: Date) -> Bool {
 }
 
 // If the gift's amount or dates change too, what's left goes by the new ones.
-pub fn write_off_only_left(before: State, after: State, today: Date) -> Bool {
+pub fn write_off_only_left(before: State, after: State, present: KitchenTime) -> Bool {
   after.gifts.all_changes(before.gifts, (id, was, now) => {
     gift = now else return true
     earlier: Portion = was?.written_off else 0
     gift.written_off <= earlier
       or gift.written_off - earlier
-        <= plan.left_of(before, id, Gift { ..gift, written_off: earlier }, today)
+        <= plan.left_of(before, id, Gift { ..gift, written_off: earlier }, present)
   })
 }
 

@@ -2,6 +2,7 @@
 // it calls none of the code that it describes.
 import time { Date }
 import server/private_rows
+import ../share/clock { KitchenTime }
 import ./allocation { Demand, Supply }
 import ./rows
 import ./state { Pledge, State }
@@ -166,10 +167,16 @@ pub spec fn repeats_no_supply(supplies: [Supply]) -> Bool {
 
 // ## Meals
 
-pub spec fn is_meal(db: State, ingredient_id: Str, demand: Demand) -> Bool {
+pub spec fn is_served(db: State, meal_id: Str, present: KitchenTime) -> Bool {
+  meal = db.meals.row(meal_id) else return false
+  meal.date < present.date or (meal.date == present.date and meal.served_at <= present.time)
+}
+
+pub spec fn is_meal(db: State, ingredient_id: Str, present: KitchenTime, demand: Demand) -> Bool {
   meal = db.meals.row(demand.meal_id) else return false
   demand.day == meal.date.day_number()
     and demand.served_at == meal.served_at
+    and demand.is_served == is_served(db, demand.meal_id, present)
     and any need in meal.needs {
       need.ingredient_id == ingredient_id and need.amount == demand.amount
     }

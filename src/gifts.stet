@@ -3,6 +3,7 @@ import calls { Edit, Seen }
 import time { Date }
 import server/backend { Now, Tx, User }
 import ../share/amounts { Amount, Portion, Quantity, amount_text }
+import ../share/clock { KitchenTime }
 import ./access
 import ./ingredients { Ingredient }
 import ./plan { Fate }
@@ -12,7 +13,7 @@ import ./state { Delivery, Gift, State }
 
 pub data Arrival { amount: Amount, arrived: Date, use_by: Date }
 
-// A gift as it stands today. `left` is what should still be on the shelf.
+// A gift as it stands now. `left` is what should still be on the shelf.
 pub data Lot { key id: Text, arrival: Arrival, written_off: Portion, left: Quantity }
 
 // `reserved` is the part of what's left that coming meals will use.
@@ -47,17 +48,17 @@ export query list(user: User, db: State, now: Now, with_finished: Bool) -> List<
   }
 
   access.permit(user.role, :keep_store)
-  today = db.today(now)
+  present = db.clock(now)
   listed = ingredients.all(db)
   var lots = List<ListedLot>()
   for at, ingredient in listed {
     invariant every done in listed[..at] { lists_every_gift(db, done.id, lots) }
 
-    lots.append(lots_of(db, ingredient, today))
+    lots.append(lots_of(db, ingredient, present))
   }
 
   lots
-    .filter(it => with_finished or not it.lot.is_finished(today))
+    .filter(it => with_finished or not it.lot.is_finished(present.date))
     .sorted_by(it => it.lot.arrival.use_by)
 }
 
@@ -69,11 +70,11 @@ spec fn lists_every_gift(db: State, ingredient_id: Str, lots: [ListedLot]) -> Bo
   }
 }
 
-fn lots_of(db: State, ingredient: Ingredient, today: Date) -> List<ListedLot> {
+fn lots_of(db: State, ingredient: Ingredient, present: KitchenTime) -> List<ListedLot> {
   claim if succeeds { lists_every_gift(db, ingredient.id, result) }
 
-  current = plan.for_ingredient(db, ingredient.id, today)
-  fates = current.fates(today)
+  current = plan.for_ingredient(db, ingredient.id, present)
+  fates = current.fates()
   var lots = List<ListedLot>()
   for at, supply in current.supplies {
     invariant every earlier in current.supplies[..at] {
@@ -92,10 +93,10 @@ fn find(db: State, id: Str) -> Gift {
   db.gifts.get(id) else fail calls.not_found("That gift has been deleted.")
 }
 
-fn current_lot(db: State, id: Str, gift: Gift, today: Date) -> Lot {
-  current = plan.for_ingredient(db, gift.ingredient_id, today)
+fn current_lot(db: State, id: Str, gift: Gift, present: KitchenTime) -> Lot {
+  current = plan.for_ingredient(db, gift.ingredient_id, present)
   at = current.supplies.find_where(supply => supply.id == id) else panic("a plan has every gift")
-  Lot(id, gift, current.fates(today)[at])
+  Lot(id, gift, current.fates()[at])
 }
 
 pub fn Arrival.check(self, today: Date) {
@@ -134,7 +135,7 @@ export mutation correct(edit db: State, edit tx: Tx, id: Text, change: Edit<Reco
 
   if written_off > saved.written_off {
     gift = Gift { ..saved, amount, arrived, use_by }
-    check_is_left(db, id, gift, written_off - saved.written_off, db.today(tx.now), "written_off")
+    check_is_left(db, id, gift, written_off - saved.written_off, db.clock(tx.now), "written_off")
   }
 
   db.gifts.put(id, Gift { ..saved, amount, arrived, use_by, written_off })
@@ -147,14 +148,21 @@ export mutation write_off(edit db: State, edit tx: Tx, seen: Seen<Lot>, amount: 
   access.permit(tx.role, :keep_store)
   id = seen.value.id
   saved = find(db, id)
-  today = db.today(tx.now)
-  seen.check_unchanged(current_lot(db, id, saved, today))
-  check_is_left(db, id, saved, amount, today, "amount")
+  present = db.clock(tx.now)
+  seen.check_unchanged(current_lot(db, id, saved, present))
+  check_is_left(db, id, saved, amount, present, "amount")
   db.gifts.put(id, Gift { ..saved, written_off: saved.written_off + amount })
 }
 
-fn check_is_left(db: State, id: Str, gift: Gift, amount: Quantity, today: Date, field: Str) {
-  left = plan.left_of(db, id, gift, today)
+fn check_is_left(
+  db: State,
+  id: Str,
+  gift: Gift,
+  amount: Quantity,
+  present: KitchenTime,
+  field: Str,
+) {
+  left = plan.left_of(db, id, gift, present)
   if amount > left {
     unit = ingredients.find(db, gift.ingredient_id).unit
     fail calls.invalid("Only {amount_text(left, unit)} of this is left.", field: field)
@@ -166,7 +174,7 @@ export mutation remove(edit db: State, edit tx: Tx, seen: Seen<Lot>) {
   access.permit(tx.role, :keep_store)
   id = seen.value.id
   saved = db.gifts.get(id) else return
-  seen.check_unchanged(current_lot(db, id, saved, db.today(tx.now)))
+  seen.check_unchanged(current_lot(db, id, saved, db.clock(tx.now)))
   if saved.delivery is some(delivery) { reopen(edit db, tx, delivery.pledge_id) }
   db.gifts.remove(id)
   prove if saved.delivery is some(delivery) {

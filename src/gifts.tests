@@ -25,7 +25,7 @@ fn shelf(keeper: TestClient) -> List<(Quantity, Quantity)> {
   keeper.send(Server.gifts.list(true)).map(it => (it.lot.left, it.reserved))
 }
 
-test "a meal's share leaves the store when its day is over, and isn't counted again" {
+test "a meal's share has left the store by the next day, and isn't counted again" {
   play(() => {
     kitchen = open_kitchen()
     kitchen.give(kitchen.atta, 20, use_by: 30)

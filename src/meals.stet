@@ -3,6 +3,7 @@ import calls { Edit, Seen }
 import time { Date, TimeOfDay }
 import server/backend { Tx, User }
 import ../share/amounts { Amount }
+import ../share/clock { KitchenTime }
 import ./access
 import ./dates
 import ./ingredients
@@ -44,6 +45,15 @@ fn Details.to_save(self, date: Date, series: Str) -> state.Meal {
 
 pub fn find(db: State, id: Str) -> state.Meal {
   db.meals.get(id) else fail calls.not_found("That meal is no longer planned.")
+}
+
+// The meals of one day that have been served, in order.
+pub fn served_on(db: State, date: Date, present: KitchenTime) -> List<state.Meal> {
+  db.meals
+    .all_with_key(it => it.date, date)
+    .values()
+    .filter(meal => present.has_reached(meal.date, meal.served_at))
+    .sorted_by(meal => meal.served_at)
 }
 
 export query one(_user: User, db: State, id: Text) -> Meal { Meal(id, find(db, id)) }
@@ -97,7 +107,7 @@ export mutation update(edit db: State, edit tx: Tx, id: Text, change: Edit<Detai
   check_lines(db, details.lines)
   if details.date != saved.date {
     if saved.date < today {
-      fail calls.invalid("This meal has been served, so it can't be moved.")
+      fail calls.invalid("This meal's day has passed, so it can't be moved.")
     }
 
     dates.check_is_coming(details.date, today, "date")

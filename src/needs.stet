@@ -3,6 +3,7 @@
 import time { Date }
 import server/backend { Now, User }
 import ../share/amounts { Quantity }
+import ../share/clock { KitchenTime }
 import ../share/horizons { Horizon }
 import ./counting
 import ./ingredients { Ingredient }
@@ -13,47 +14,61 @@ import ./state { State }
 // An amount of one ingredient, for one meal.
 pub data MealAmount { key meal_id: Text, title: Text, date: Date, amount: Quantity }
 
-// `total` and `gaps` are for the meals up to the horizon. `later_gap` is the day of the first gap
-// after that.
+// `total` and `gaps` are for the coming meals up to the horizon. `later_gap` is the day of the
+// first gap after that.
 pub data Need { ingredient: Ingredient, total: Cover, gaps: List<MealAmount>, later_gap: Date? }
 
 // Each ingredient is in one of the two lists.
 pub data Board { short: List<Need>, enough: List<Need>, meal_count: Int }
 
 export query board(_user: User, db: State, now: Now, horizon: Horizon) -> Board {
-  today = db.today(now)
+  present = db.clock(now)
   listed = ingredients.all(db)
-  board_of(db, listed, plan.for_each(db, listed, today), today, horizon)
+  board_of(db, listed, plan.for_each(db, listed, present), present, horizon)
 }
 
 fn board_of(
   db: State,
   listed: [Ingredient],
   plans: [Plan],
-  today: Date,
+  present: KitchenTime,
   horizon: Horizon,
 ) -> Board {
   proved require plans.size == listed.size and every at, current in plans {
-    every demand in current.demands { counting.is_meal(db, listed[at].id, demand) }
+    every demand in current.demands { counting.is_meal(db, listed[at].id, present, demand) }
   }
 
-  last_day = today.plus_days(horizon.days - 1) else panic("that's nowhere near the year 9999")
+  last_day =
+    present.date.plus_days(horizon.days - 1) else panic("that's nowhere near the year 9999")
   var every_need = List<Need>()
   for at, current in plans {
-    every_need.push(need_of(db, listed[at], current, today, last_day))
+    every_need.push(need_of(db, listed[at], current, present, last_day))
   }
 
   Board {
     short: every_need
       .filter(need => not need.gaps.is_empty())
-      .sorted_by(need => need.gaps.first()?.date else today),
+      .sorted_by(need => need.gaps.first()?.date else present.date),
     enough: every_need.filter(need => need.gaps.is_empty()),
-    meal_count: db.meals.all_by(it => it.date).from(today).through(last_day).count(),
+    meal_count: count_coming(db, present, last_day),
   }
 }
 
-fn need_of(db: State, ingredient: Ingredient, current: Plan, today: Date, last_day: Date) -> Need {
-  proved require every demand in current.demands { counting.is_meal(db, ingredient.id, demand) }
+fn count_coming(db: State, present: KitchenTime, last_day: Date) -> Int {
+  db.meals.all_by(it => it.date).from(present.date).through(last_day).count()
+    - meals.served_on(db, present.date, present).size
+}
+
+fn need_of(
+  db: State,
+  ingredient: Ingredient,
+  current: Plan,
+  present: KitchenTime,
+  last_day: Date,
+) -> Need {
+  proved require every demand in current.demands {
+    counting.is_meal(db, ingredient.id, present, demand)
+  }
 
   claim if succeeds {
     result.total.in_store + result.total.pledged + result.total.short == result.total.needed
@@ -65,7 +80,11 @@ fn need_of(db: State, ingredient: Ingredient, current: Plan, today: Date, last_d
   }
 
   claim if succeeds {
-    every gap in result.gaps { gap.amount > 0 and today <= gap.date <= last_day }
+    every gap in result.gaps { gap.amount > 0 and present.date <= gap.date <= last_day }
+  }
+
+  claim if succeeds {
+    every gap in result.gaps { not counting.is_served(db, gap.meal_id, present) }
   }
 
   claim if succeeds {
@@ -75,7 +94,8 @@ fn need_of(db: State, ingredient: Ingredient, current: Plan, today: Date, last_d
   // No coming meal's gap is left out.
   claim if succeeds {
     every d, demand in current.demands {
-      if today.day_number() <= demand.day <= last_day.day_number()
+      if not demand.is_served
+          and demand.day <= last_day.day_number()
           and current.allocation.short[d] > 0 {
         any gap in result.gaps {
           gap.meal_id == demand.meal_id and gap.amount == current.allocation.short[d]
@@ -91,11 +111,12 @@ fn need_of(db: State, ingredient: Ingredient, current: Plan, today: Date, last_d
     }
 
     demand = current.demands[d]
+    if demand.is_served { continue }
     date = Date.from_day_number(demand.day)
-    if today <= date <= last_day {
+    if date <= last_day {
       need.total.add(cover)
       if cover.short > 0 { need.gaps.push(MealAmount(db, demand.meal_id, cover.short)) }
-    } else if date > last_day and cover.short > 0 {
+    } else if cover.short > 0 {
       need.later_gap = date
       break
     }

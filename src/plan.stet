@@ -5,6 +5,7 @@
 // corrected late leaves nothing out of step.
 import time { Date }
 import ../share/amounts { Quantity }
+import ../share/clock { KitchenTime }
 import ./access
 import ./allocation { Allocation, Demand, Share, Supply }
 import ./counting
@@ -34,11 +35,11 @@ pub type Plan {
     }
   }
 
-pub fn for_ingredient(db: State, ingredient_id: Str, today: Date) -> Plan {
+pub fn for_ingredient(db: State, ingredient_id: Str, present: KitchenTime) -> Plan {
   // The kitchen never relies on a pledge that should have come by now.
   claim if succeeds {
     every supply in result.supplies {
-      not supply.is_pledge or supply.first_day >= today.day_number()
+      not supply.is_pledge or supply.first_day >= present.date.day_number()
     }
   }
 
@@ -46,20 +47,20 @@ pub fn for_ingredient(db: State, ingredient_id: Str, today: Date) -> Plan {
   claim if succeeds {
     every supply in result.supplies {
       counting.is_gift(db, ingredient_id, supply)
-        or counting.is_pledge(db, ingredient_id, today, supply)
+        or counting.is_pledge(db, ingredient_id, present.date, supply)
     }
   }
 
   claim if succeeds { counting.has_every_gift(db, ingredient_id, result.supplies) }
   claim if succeeds {
-    counting.has_every_pledge(db, ingredient_id, today, result.supplies)
+    counting.has_every_pledge(db, ingredient_id, present.date, result.supplies)
   }
 
   claim if succeeds { counting.repeats_no_supply(result.supplies) }
 
   // So is each meal that needs it, whether or not it has been served.
   claim if succeeds {
-    every demand in result.demands { counting.is_meal(db, ingredient_id, demand) }
+    every demand in result.demands { counting.is_meal(db, ingredient_id, present, demand) }
   }
 
   claim if succeeds { counting.has_every_meal(db, ingredient_id, result.demands) }
@@ -67,16 +68,16 @@ pub fn for_ingredient(db: State, ingredient_id: Str, today: Date) -> Plan {
 
   claim succeeds == (db.ingredients.row(ingredient_id) is not none)
 
-  with_pledged(db, ingredient_id, pledge_supplies(db, ingredient_id, today))
+  with_pledged(db, ingredient_id, pledge_supplies(db, ingredient_id, present.date), present)
 }
 
 // Returns a plan for each ingredient.
-pub fn for_each(db: State, listed: [Ingredient], today: Date) -> List<Plan> {
-  listed.map(it => for_ingredient(db, it.id, today) catch _ { panic("it's listed") })
+pub fn for_each(db: State, listed: [Ingredient], present: KitchenTime) -> List<Plan> {
+  listed.map(it => for_ingredient(db, it.id, present) catch _ { panic("it's listed") })
 }
 
-fn with_pledged(db: State, ingredient_id: Str, pledged: [Supply]) -> Plan {
-  Plan(gift_supplies(db, ingredient_id) + pledged, demands_for(db, ingredient_id))
+fn with_pledged(db: State, ingredient_id: Str, pledged: [Supply], present: KitchenTime) -> Plan {
+  Plan(gift_supplies(db, ingredient_id) + pledged, demands_for(db, ingredient_id, present))
 }
 
 pub fn Plan.new(take supplies: List<Supply>, take demands: List<Demand>) -> Plan {
@@ -156,25 +157,32 @@ fn as_supplies(
   supplies
 }
 
-fn demands_for(db: State, ingredient_id: Str) -> List<Demand> {
-  claim every demand in result { counting.is_meal(db, ingredient_id, demand) }
+fn demands_for(db: State, ingredient_id: Str, present: KitchenTime) -> List<Demand> {
+  claim every demand in result { counting.is_meal(db, ingredient_id, present, demand) }
   claim counting.has_every_meal(db, ingredient_id, result) and counting.repeats_no_meal(result)
 
   claim identical(
     result,
-    rows.all_meals_with(db, ingredient_id).map(((id, meal)) => demand_of(id, meal, ingredient_id)),
+    rows.all_meals_with(db, ingredient_id)
+      .map(((id, meal)) => demand_of(id, meal, ingredient_id, present)),
   )
 
   rows.meals_with(db, ingredient_id).map(meal_id => {
-    db.meals.read(meal_id, meal => demand_of(meal_id, meal, ingredient_id))
+    db.meals.read(meal_id, meal => demand_of(meal_id, meal, ingredient_id, present))
       else panic("the index lists it")
   })
 }
 
-fn demand_of(meal_id: Str, meal: Meal, ingredient_id: Str) -> Demand {
+fn demand_of(meal_id: Str, meal: Meal, ingredient_id: Str, present: KitchenTime) -> Demand {
   need =
     meal.needs.first_where(it => it.ingredient_id == ingredient_id) else panic("the index lists it")
-  Demand { meal_id, amount: need.amount, day: meal.date.day_number(), served_at: meal.served_at }
+  Demand {
+    meal_id,
+    amount: need.amount,
+    day: meal.date.day_number(),
+    served_at: meal.served_at,
+    is_served: present.has_reached(meal.date, meal.served_at),
+  }
 }
 
 // How much of one meal's need is met, and from where. The last three add up to the first.
@@ -231,68 +239,58 @@ pub fn Plan.covers(self) -> List<Cover> {
 // rest is `spare`.
 pub data Fate { reserved: Quantity = 0, spare: Quantity }
 
-// What the meals before `day` have had of one supply.
-spec fn used_before(demands: [Demand], shares: [Share], supply: Int, day: Int) -> Int {
-  shares.sum(
-    share => if share.supply == supply
-        and demands.get(share.demand) is some(demand)
-        and demand.day < day {
-      share.amount.units
-    } else {
-      0
-    }
-  )
+// What the served meals have had of one supply.
+spec fn eaten_from(demands: [Demand], shares: [Share], supply: Int) -> Int {
+  shares.sum(share => if share.supply == supply and demands.get(share.demand)?.is_served == true {
+    share.amount.units
+  } else {
+    0
+  })
 }
 
 // Returns a Fate for each supply.
-pub fn Plan.fates(self, today: Date) -> List<Fate> {
+pub fn Plan.fates(self) -> List<Fate> {
   claim result.size == @supplies.size
   claim every s, fate in result { fate.spare == @allocation.spare[s] and fate.reserved >= 0 }
 
   // What's left is all of the supply that no served meal has had.
   claim every s, fate in result {
     fate.reserved.units + fate.spare.units
-      == @supplies[s].amount.units
-        - used_before(@demands, @allocation.shares, s, today.day_number())
+      == @supplies[s].amount.units - eaten_from(@demands, @allocation.shares, s)
   }
 
   var fates = @allocation.spare.map(spare => Fate { spare })
-  first_coming_day = today.day_number()
   for at, share in @allocation.shares {
     invariant every s, fate in fates {
-      fate.reserved.units + used_before(@demands, @allocation.shares[..at], s, first_coming_day)
+      fate.reserved.units + eaten_from(@demands, @allocation.shares[..at], s)
         == allocation.taken_from(@allocation.shares[..at], s)
     }
 
-    if @demands[share.demand].day >= first_coming_day {
-      fates[share.supply].reserved += share.amount
-    }
+    if not @demands[share.demand].is_served { fates[share.supply].reserved += share.amount }
   }
 
   fates
 }
 
 // What the served meals would have left of a gift, if it were saved like this under `id`.
-pub fn left_of(db: State, id: Str, gift: Gift, today: Date) -> Quantity {
+pub fn left_of(db: State, id: Str, gift: Gift, present: KitchenTime) -> Quantity {
   // It depends on nothing but the rows, so the store's rule gets the answer that a mutation got.
   claim result == left_among(
     rows.all_gifts_of(db, gift.ingredient_id)
       .map(((other_id, other)) => gift_supply(other_id, other)),
     rows.all_meals_with(db, gift.ingredient_id)
-      .map(((meal_id, meal)) => demand_of(meal_id, meal, gift.ingredient_id)),
+      .map(((meal_id, meal)) => demand_of(meal_id, meal, gift.ingredient_id, present)),
     gift_supply(id, gift),
-    today,
   )
 
   left_among(
     gift_supplies(db, gift.ingredient_id),
-    demands_for(db, gift.ingredient_id),
+    demands_for(db, gift.ingredient_id, present),
     gift_supply(id, gift),
-    today,
   )
 }
 
-fn left_among(gifts: [Supply], demands: [Demand], changed: Supply, today: Date) -> Quantity {
+fn left_among(gifts: [Supply], demands: [Demand], changed: Supply) -> Quantity {
   id = changed.id
   others = gifts.filter(supply => supply.id != id)
 
@@ -300,6 +298,6 @@ fn left_among(gifts: [Supply], demands: [Demand], changed: Supply, today: Date) 
   supplies = (others + [changed]).sorted_by(supply => supply.id[..])
   current = Plan(supplies, demands)
   at = current.supplies.find_where(supply => supply.id == id) else panic("it was just added")
-  fate = current.fates(today)[at]
+  fate = current.fates()[at]
   fate.reserved + fate.spare
 }

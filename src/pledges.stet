@@ -4,6 +4,7 @@ import time { Date }
 import server/backend { Now, Tx, User }
 import server/private_rows { Private }
 import ../share/amounts { Amount, Quantity, Unit, amount_text }
+import ../share/clock { KitchenTime }
 import ./access
 import ./dates
 import ./ingredients { Ingredient }
@@ -76,14 +77,20 @@ export query preview(
   replacing: Text?,
 ) -> Effect {
   if replacing is some(id) { _ = access.own_pledge(db, user.id, id) }
-  effect_of(db, ingredient_id, terms, replacing, db.today(now))
+  effect_of(db, ingredient_id, terms, replacing, db.clock(now))
 }
 
 // A pledge can also help a meal that it's too old for, by freeing food that keeps longer. So this
 // compares the whole plan with it and without it.
-fn effect_of(db: State, ingredient_id: Str, terms: Terms, replacing: Text?, today: Date) -> Effect {
-  current = plan.for_ingredient(db, ingredient_id, today)
-  effect_on(db, current, ingredient_id, terms, replacing, today)
+fn effect_of(
+  db: State,
+  ingredient_id: Str,
+  terms: Terms,
+  replacing: Text?,
+  present: KitchenTime,
+) -> Effect {
+  current = plan.for_ingredient(db, ingredient_id, present)
+  effect_on(db, current, ingredient_id, terms, replacing, present.date)
 }
 
 fn effect_on(
@@ -135,9 +142,9 @@ export mutation make(
   agreed_extra: Quantity,
   terms: Terms,
 ) -> Text {
-  today = db.today(tx.now)
-  dates.check_is_coming(terms.due, today, "due")
-  effect_of(db, ingredient_id, terms, none, today).check_is_wanted(agreed_extra)
+  present = db.clock(tx.now)
+  dates.check_is_coming(terms.due, present.date, "due")
+  effect_of(db, ingredient_id, terms, none, present).check_is_wanted(agreed_extra)
   id = tx.new_id()
   pledge = Pledge { ingredient_id, amount: terms.amount, due: terms.due }
   db.pledges.insert(id, Private(tx.user_id, pledge))
@@ -152,11 +159,11 @@ export mutation change(
   agreed_extra: Quantity,
   new_terms: Edit<Terms>,
 ) -> Terms {
-  today = db.today(tx.now)
+  present = db.clock(tx.now)
   saved = access.own_pledge(db, tx.user_id, id)
   terms = new_terms.over(expect_open(db, id, saved).terms)
-  dates.check_is_coming(terms.due, today, "due")
-  effect_of(db, saved.ingredient_id, terms, id, today).check_is_wanted(agreed_extra)
+  dates.check_is_coming(terms.due, present.date, "due")
+  effect_of(db, saved.ingredient_id, terms, id, present).check_is_wanted(agreed_extra)
   Progress { delivered, not_coming, .. } = progress_of(db, id)
   amount = Amount.of(delivered + not_coming + terms.amount)
     else fail calls.invalid("That's too much for one pledge.", field: "amount")

@@ -3,6 +3,7 @@ import calls
 import time { Date }
 import server/backend { Now, User }
 import ../share/amounts { Quantity }
+import ../share/clock { KitchenTime }
 import ./access
 import ./ingredients { Ingredient }
 import ./meals { Meal, Series }
@@ -24,9 +25,9 @@ const days_in_period = 28
 
 // Period 0 is the four weeks that begin today, 1 is the next four, and -1 is the last four.
 export query period(_user: User, db: State, now: Now, number: i16) -> Period {
-  today = db.today(now)
-  (bare, listed) = period_of(db, today, number)
-  Period { ..bare, meals: with_covers(db, listed, today) }
+  present = db.clock(now)
+  (bare, listed) = period_of(db, present.date, number)
+  Period { ..bare, meals: with_covers(db, listed, present) }
 }
 
 // Returns the period's meals apart from it, since they have no covers yet.
@@ -51,9 +52,9 @@ fn period_of(db: State, today: Date, number: i16) -> (Period, List<Meal>) {
 }
 
 // Each ingredient's plan is worked out once, however many of the meals use it.
-fn with_covers(db: State, listed: [Meal], today: Date) -> List<CoveredMeal> {
+fn with_covers(db: State, listed: [Meal], present: KitchenTime) -> List<CoveredMeal> {
   used = used_by(db, listed)
-  cover_each(listed, used, plan.for_each(db, used, today))
+  cover_each(listed, used, plan.for_each(db, used, present))
 }
 
 fn used_by(db: State, listed: [Meal]) -> List<Ingredient> {
@@ -87,24 +88,24 @@ pub data Pick {
 pub data MealSheet { covered: CoveredMeal, series: Series, picks: List<Pick> }
 
 export query sheet(user: User, db: State, now: Now, id: Text) -> MealSheet {
-  (series, today) = (find_series(db, id), db.today(now))
+  (series, present) = (find_series(db, id), db.clock(now))
   picks: List<Pick> = if access.may(user.role, :keep_store) {
-    picks_of(db, series.first, today)
+    picks_of(db, series.first, present)
   } else {
     []
   }
 
-  MealSheet { covered: with_covers(db, [series.first], today)[0], series, picks }
+  MealSheet { covered: with_covers(db, [series.first], present)[0], series, picks }
 }
 
 fn find_series(db: State, id: Str) -> Series { meals.series_from(db, id, meals.find(db, id)) }
 
-fn picks_of(db: State, meal: Meal, today: Date) -> List<Pick> {
-  meal.details.lines.flat_map(line => picks_for(db, meal.id, line.ingredient_id, today))
+fn picks_of(db: State, meal: Meal, present: KitchenTime) -> List<Pick> {
+  meal.details.lines.flat_map(line => picks_for(db, meal.id, line.ingredient_id, present))
 }
 
-fn picks_for(db: State, meal_id: Str, ingredient_id: Str, today: Date) -> List<Pick> {
-  current = plan.for_ingredient(db, ingredient_id, today)
+fn picks_for(db: State, meal_id: Str, ingredient_id: Str, present: KitchenTime) -> List<Pick> {
+  current = plan.for_ingredient(db, ingredient_id, present)
   current.allocation.shares
     .filter(share => current.demands[share.demand].meal_id == meal_id)
     .map(share => {

@@ -228,7 +228,8 @@ pub State is saved_state.Stored {
   fn rules(before: State, after: State, edit tx: saved_state.Tx) {
     // A new table won't compile until it's listed here, as a reminder to give it a rule.
     State { kitchen: _, names: _, ingredients: _, meals: _, pledges: _, gifts: _ } = after
-    today = before.today(tx.now)
+    present = before.clock(tx.now)
+    today = present.date
     is_storekeeper = tx.role >= Role.storekeeper.rank()
     is_coordinator = tx.role >= Role.coordinator.rank()
 
@@ -280,7 +281,7 @@ pub State is saved_state.Stored {
 
     kept_write_offs = tx.keeps_rule(
       "only what's left of a gift is written off",
-      changes.write_off_only_left(before, after, today),
+      changes.write_off_only_left(before, after, present),
     )
     proved require kept_write_offs
 

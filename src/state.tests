@@ -127,6 +127,15 @@ test "only what's left of a gift is written off" {
   }))
 }
 
+test "a meal's share can't be written off once its serving time has come" {
+  serving = each(9, 10)
+  var before = with_only(:gift)
+  before.meals.insert("today's", Meal { ..meal_on(10), served_at: hour(serving) })
+  spilled = Gift { ..gift_on(9), written_off: 1 }
+  expect is_allowed_from(before, "sam", :storekeeper, db => db.gifts.put("gift", spilled))
+    == (serving == 10)
+}
+
 fn may_save(user_id: Str, role: Role, id: Str, giver_id: Str, pledge: Pledge) -> Bool {
   is_allowed(user_id, role, db => db.pledges.put(id, Private(giver_id, pledge)))
 }

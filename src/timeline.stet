@@ -3,6 +3,7 @@ import time { Date }
 import server/backend { Now, User }
 import ../share/amounts { Quantity }
 import ./access
+import ./allocation { Demand }
 import ./ingredients { Ingredient }
 import ./plan { Plan }
 import ./state { State }
@@ -12,7 +13,7 @@ const day_count = 14
 // An amount for each of the days, and then one for all the days after them.
 pub type Amounts = List<Quantity>
 
-// One gift or pledge. What's `left` of it today is what's `used` and what's `spare`.
+// One gift or pledge. What's `left` of it now is what's `used` and what's `spare`.
 pub data Track {
   is_pledge: Bool,
   arrives: Date,
@@ -33,11 +34,11 @@ pub data Timeline {
 
 export query of_ingredient(user: User, db: State, now: Now, id: Text) -> Timeline {
   access.permit(user.role, :keep_store)
-  (ingredient, today) = (Ingredient(id, ingredients.find(db, id)), db.today(now))
-  current = plan.for_ingredient(db, id, today)
+  (ingredient, present) = (Ingredient(id, ingredients.find(db, id)), db.clock(now))
+  (current, today) = (plan.for_ingredient(db, id, present), present.date)
   var needed = zeros(), short = zeros()
   for d, demand in current.demands {
-    column = column_of(demand.day, today) else continue
+    column = column_of(demand, today) else continue
     needed[column] += demand.amount
     short[column] += current.allocation.short[d]
   }
@@ -55,7 +56,7 @@ export query of_ingredient(user: User, db: State, now: Now, id: Text) -> Timelin
 fn tracks_of(current: Plan, today: Date) -> List<Track> {
   var used = List.filled(current.supplies.size, zeros())
   for share in current.allocation.shares {
-    column = column_of(current.demands[share.demand].day, today) else continue
+    column = column_of(current.demands[share.demand], today) else continue
     used[share.supply][column] += share.amount
   }
 
@@ -73,8 +74,7 @@ fn tracks_of(current: Plan, today: Date) -> List<Track> {
 
 fn zeros() -> Amounts { List.filled(day_count + 1, Quantity(0)) }
 
-// Returns none for a day that has passed.
-fn column_of(day: Int, today: Date) -> Int? {
-  days_ahead = day - today.day_number()
-  if days_ahead < 0 { none } else { min(days_ahead, day_count) }
+// Returns none for a meal that has been served.
+fn column_of(demand: Demand, today: Date) -> Int? {
+  if demand.is_served { none } else { min(demand.day - today.day_number(), day_count) }
 }
