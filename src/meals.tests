@@ -1,7 +1,7 @@
 import test_tabs { css }
 import server/scenarios { wait }
 import ./account { joined }
-import ./helpers { alone, lunch, march, open_kitchen, table_rows }
+import ./helpers { alone, gaps, lunch, march, open_kitchen, table_rows }
 import ./main { play }
 import ./people { invited }
 
@@ -106,6 +106,27 @@ test "a coordinator plans a weekly meal, and then deletes some weeks'" with test
     tab.click("This and its 1 later repeat")
     tab.click("Yes, delete")
     expect tab.texts(css(".date-tile b")) == ["7", "25"]
+  })
+}
+
+test "until midnight, a meal whose time has come can be planned, moved and deleted" with test_tabs {
+  play(() => {
+    kitchen = open_kitchen()
+    kitchen.wait_until(18)
+    (moved, deleted) =
+      (kitchen.plan("Put off", 1, [(kitchen.atta, 10)]), kitchen.plan("Off", 1, []))
+    tab = kitchen.admin.open_tab("/meals/{moved}")
+    expect tab.is_visible("Served") and gaps(kitchen.admin).is_empty()
+    tab.click("Change")
+    tab.type("Date", "2027-03-02")
+    tab.click("Save")
+    expect gaps(kitchen.admin) == ["Atta 10 on 2"]
+
+    tab.visit("/meals/{deleted}")
+    tab.click("Delete")
+    tab.click("Just this meal")
+    tab.click("Yes, delete")
+    expect tab.texts(css(".meal h2")) == ["Put off"]
   })
 }
 

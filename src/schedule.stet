@@ -11,7 +11,7 @@ import ./plan { Cover, Plan }
 import ./state { State }
 
 pub data CoveredLine { ingredient: Ingredient, cover: Cover }
-pub data CoveredMeal { meal: Meal, lines: List<CoveredLine> }
+pub data CoveredMeal { meal: Meal, is_served: Bool, lines: List<CoveredLine> }
 
 pub data Period {
   first_day: Date,
@@ -54,7 +54,7 @@ fn period_of(db: State, today: Date, number: i16) -> (Period, List<Meal>) {
 // Each ingredient's plan is worked out once, however many of the meals use it.
 fn with_covers(db: State, listed: [Meal], present: KitchenTime) -> List<CoveredMeal> {
   used = used_by(db, listed)
-  cover_each(listed, used, plan.for_each(db, used, present))
+  cover_each(listed, used, plan.for_each(db, used, present), present)
 }
 
 fn used_by(db: State, listed: [Meal]) -> List<Ingredient> {
@@ -62,8 +62,17 @@ fn used_by(db: State, listed: [Meal]) -> List<Ingredient> {
   ingredients.all(db).filter(ingredient => used.has(ingredient.id))
 }
 
-fn cover_each(listed: [Meal], used: [Ingredient], plans: [Plan]) -> List<CoveredMeal> {
-  var by_id = Map.of(listed, meal => (meal.id, CoveredMeal { meal, lines: [] }))
+fn cover_each(
+  listed: [Meal],
+  used: [Ingredient],
+  plans: [Plan],
+  present: KitchenTime,
+) -> List<CoveredMeal> {
+  var by_id = Map.of(listed, meal => {
+    is_served = present.has_reached(meal.details.date, meal.details.served_at)
+    (meal.id, CoveredMeal { meal, is_served, lines: [] })
+  })
+
   for at, current in plans {
     for d, cover in current.covers() {
       if edit by_id.get(current.demands[d].meal_id) is some(covered) {

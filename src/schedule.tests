@@ -28,6 +28,27 @@ test "each meal says what it lacks, and the one that's served first is supplied 
   })
 }
 
+test "open screens show a meal as served from its serving time, and what it lacked" {
+  play(() => {
+    kitchen = open_kitchen()
+    id = kitchen.plan_two_lunches()
+    kitchen.give(kitchen.atta, 4)
+    kitchen.wait_until(11, 58)
+    (needs, listed) = (kitchen.admin.open_tab("/"), kitchen.admin.open_tab("/meals"))
+    kitchen.wait_until(11, 59)
+    expect needs.texts(css(".legend li")) == ["4 kg in the store", "16 kg short in all"]
+    expect listed.texts(css(".meal .badge")) == ["1 of 1 short", "1 of 1 short"]
+    wait(70s)
+    expect needs.texts(css(".legend li")) == ["10 kg short in all"]
+    expect listed.texts(css(".meal .badge")) == ["Served", "1 of 1 short"]
+    expect listed.texts(css(".lacking")) == ["Needs Atta 10 kg"]
+
+    sheet = kitchen.admin.open_tab("/meals/{id}")
+    expect sheet.texts(css("thead th"))[1..5] == ["Needed", "From gifts", "Pledged", "Lacked"]
+    expect table_rows(sheet) == ["Atta | 10 kg | 4 kg | – | 6 kg | 4 kg with use-by Wed, Mar 31"]
+  })
+}
+
 test "every meal is in just one period" {
   play(() => {
     kitchen = open_kitchen()

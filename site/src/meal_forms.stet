@@ -64,7 +64,7 @@ view NewMealForm(start: Details, all: [Ingredient]) {
       router.push(if @repeat is :once { "/meals/{id}" } else { "/meals" })
     }
   >
-    <MealFields draft={edit @draft} all={all} is_served={false}/>
+    <MealFields draft={edit @draft} all={all} has_passed={false}/>
     <div class="pair">
       <label>
         "Repeat"
@@ -83,21 +83,21 @@ view EditMealScreen(id: Text) at "/meals/{id}/edit" in Shell {
   live about = await Server.kitchen.about()
   live all = await Server.ingredients.list()
   live meal = await Server.meals.one(id)
-  live is_served = @meal.details.date < @about.today
+  live has_passed = @meal.details.date < @about.today
 
   <title>"Change a meal"</title>
   <hgroup>
     <h1>"Change a meal"</h1>
-    if @is_served {
+    if @has_passed {
       <p>"This has been served. Enter what was really used, and the store will follow."</p>
     }
   </hgroup>
   <ForCoordinators me={@me}>
-    <EditMealForm meal={@meal} all={@all} is_served={@is_served}/>
+    <EditMealForm meal={@meal} all={@all} has_passed={@has_passed}/>
   </ForCoordinators>
 }
 
-view EditMealForm(meal: Meal, all: [Ingredient], is_served: Bool) {
+view EditMealForm(meal: Meal, all: [Ingredient], has_passed: Bool) {
   var draft = Draft.of(meal.details)
 
   <form
@@ -109,15 +109,15 @@ view EditMealForm(meal: Meal, all: [Ingredient], is_served: Bool) {
       router.push("/meals/{meal.id}")
     }
   >
-    <MealFields draft={edit @draft} all={all} is_served={is_served}/>
+    <MealFields draft={edit @draft} all={all} has_passed={has_passed}/>
     <Buttons label="Save" on.cancel={router.push("/meals/{meal.id}")}/>
   </form>
 }
 
-view MealFields(edit draft: Draft<Details>, all: [Ingredient], is_served: Bool) {
+view MealFields(edit draft: Draft<Details>, all: [Ingredient], has_passed: Bool) {
   <Field label="Name" value={edit @draft.title} required/>
   <div class="trio">
-    <Field label="Date" type="date" value={edit @draft.date} required disabled={is_served}/>
+    <Field label="Date" type="date" value={edit @draft.date} required disabled={has_passed}/>
     <Field label="Served at" type="time" value={edit @draft.served_at} required/>
     <Field label="People expected" inputmode="numeric" value={edit @draft.guests}/>
   </div>

@@ -28,17 +28,18 @@ view MealScreen(id: Text) at "/meals/{id}" in Shell {
       <h1>{@details.title}</h1>
       <p>
         "{words.day_text(@details.date, @about.today)} at {words.serving_text(@details)} "
-        <Readiness covered={@sheet.covered} today={@about.today}/>
+        <Readiness covered={@sheet.covered}/>
       </p>
     </hgroup>
     if @me.duties.has(:plan_meals) {
-      <MealButtons series={@sheet.series} is_served={@details.date < @about.today}/>
+      <MealButtons series={@sheet.series} has_passed={@details.date < @about.today}/>
     }
   </header>
   <LineTable sheet={@sheet} today={@about.today} shows_picks={@me.duties.has(:keep_store)}/>
 }
 
-view MealButtons(series: Series, is_served: Bool) {
+// A meal that was called off can be deleted until its day has passed, even after its serving time.
+view MealButtons(series: Series, has_passed: Bool) {
   live meal = series.first
   live decision = calls.deciding_on(series)
   live repeats = series.later_count.with_noun("later repeat", "later repeats")
@@ -56,7 +57,7 @@ view MealButtons(series: Series, is_served: Bool) {
   }
 
   <div class="row">
-    if not is_served {
+    if not has_passed {
       <menus.Menu class="ghost">
         view label() { "Delete" }
         <menus.MenuItem on.click={delete(false)}>"Just this meal"</menus.MenuItem>
@@ -67,7 +68,7 @@ view MealButtons(series: Series, is_served: Bool) {
     }
     <a class="button" href="/meals/{@meal.id}/copy">"Plan it again"</a>
     <a class="button primary" href="/meals/{@meal.id}/edit">
-      if is_served { "Correct the amounts" } else { "Change" }
+      if has_passed { "Correct the amounts" } else { "Change" }
     </a>
   </div>
 }
@@ -78,13 +79,13 @@ Row is fields.Fields
 
 view LineTable(sheet: MealSheet, today: Date, shows_picks: Bool) {
   live lines = sheet.covered.lines
-  live is_served = sheet.covered.meal.details.date < today
+  live is_served = sheet.covered.is_served
   live columns = [
     data_table.column("name", "Ingredient", sortable: false),
-    figure_column("needed", if @is_served { "Used" } else { "Needed" }),
+    figure_column("needed", "Needed"),
     figure_column("in_store", if @is_served { "From gifts" } else { "In the store" }),
     figure_column("pledged", "Pledged"),
-    figure_column("short", if @is_served { "Unrecorded" } else { "Short" }),
+    figure_column("short", if @is_served { "Lacked" } else { "Short" }),
     data_table.column("picks", "Take from", width: 290, cell_class: "wrap", has_data: false),
   ].filter(column => shows_picks or column.field != "picks")
   live rows = List.filled_by(@lines.size, at => Row {

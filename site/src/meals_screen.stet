@@ -1,6 +1,5 @@
 // The meals, four weeks at a time.
 import icons { Icon }
-import time { Date }
 import ../../share/amounts { amount_text }
 import ../../src/account
 import ../../src/kitchen
@@ -31,7 +30,7 @@ view MealsScreen(period: i16 = 0) at "/meals" in Shell {
     <p class="empty">"There are no meals in these four weeks."</p>
   }
   <ul class="tiles">
-    for covered in @shown.meals key covered.meal.id { <MealRow covered={covered} today={@today}/> }
+    for covered in @shown.meals key covered.meal.id { <MealRow covered={covered}/> }
   </ul>
   <nav class="row" aria-label="Other weeks">
     if @shown.has_earlier or period > 0 {
@@ -47,7 +46,7 @@ view MealsScreen(period: i16 = 0) at "/meals" in Shell {
   </nav>
 }
 
-view MealRow(covered: CoveredMeal, today: Date) {
+view MealRow(covered: CoveredMeal) {
   live details = covered.meal.details
   live lacking = covered.lines.filter(line => line.cover.short > 0)
 
@@ -56,20 +55,20 @@ view MealRow(covered: CoveredMeal, today: Date) {
     <div>
       <h2><a href="/meals/{covered.meal.id}">{@details.title}</a></h2>
       <p class="muted">{words.serving_text(@details)}</p>
-      if not @lacking.is_empty() and @details.date >= today {
+      if not @lacking.is_empty() and not covered.is_served {
         <p class="lacking">
           "Needs {@lacking.map(line => "{line.ingredient.details.name} {amount_text(line.cover.short, line.ingredient.details.unit)}").join(" · ")}"
         </p>
       }
     </div>
-    <Readiness covered={covered} today={today}/>
+    <Readiness covered={covered}/>
   </li>
 }
 
-pub view Readiness(covered: CoveredMeal, today: Date) {
+pub view Readiness(covered: CoveredMeal) {
   live short = covered.lines.count(line => line.cover.short > 0)
 
-  if covered.meal.details.date < today {
+  if covered.is_served {
     <span class="badge">"Served"</span>
   } else if covered.lines.is_empty() {
     <span class="badge">"No ingredients yet"</span>
