@@ -1,13 +1,15 @@
 import tasks
-import test_tabs { css }
+import test_tabs { BrowserTab, css }
 import server/scenarios { TestClient, wait }
 import ./account { joined }
-import ./helpers { alone, arrival, gaps, march, open_kitchen, table_rows }
+import ./helpers { alone, arrival, gaps, hour, lunch, march, open_kitchen, table_rows }
 import ./main { play }
 import ./meals
 import ./people { invited }
 
 with scenarios
+
+const sunday = march(1).plus_days(-1) else never
 
 fn first_lot(keeper: TestClient) -> Lot { copy keeper.send(Server.gifts.list(true))[0].lot }
 
@@ -42,9 +44,8 @@ test "a meal's share leaves the store at its serving time, and returns if it was
   play(() => {
     kitchen = open_kitchen()
     admin = kitchen.admin
-    sunday = march(1).plus_days(-1) else never
     admin.send(Server.gifts.record(kitchen.atta, Arrival { ..arrival(25), arrived: sunday }))
-    lunch = admin.send(Server.meals.one(kitchen.plan("Monday", 1, [(kitchen.atta, 10)])))
+    meal = admin.send(Server.meals.one(kitchen.plan("Monday", 1, [(kitchen.atta, 10)])))
     kitchen.wait_until(11, 59)
     expect shelf(admin) == [(25, 10)]
     kitchen.wait_until(12)
@@ -52,7 +53,7 @@ test "a meal's share leaves the store at its serving time, and returns if it was
     expect admin.send(Server.gifts.write_off(Seen.of(first_lot(admin)), 16)) fails e
       and e.message == "Only 15 kg of this is left."
     kitchen.wait_until(18)
-    admin.send(Server.meals.remove(alone(lunch), false))
+    admin.send(Server.meals.remove(alone(meal), false))
     expect shelf(admin) == [(25, 0)]
   })
 }
@@ -194,6 +195,43 @@ test "a member can't see or change the store" {
 }
 
 // ## Through the page
+
+// Fills in the form for an unpledged gift, and leaves its time of arrival as it's offered.
+fn begin_recording(tab: BrowserTab, ingredient: Str, amount: Str) {
+  tab.click("Record a gift")
+  tab.type(css("dialog select"), ingredient)
+  tab.type("Amount", amount)
+}
+
+test "an evening gift goes to tomorrow's lunch, and not to today's" with test_tabs {
+  play(() => {
+    kitchen = open_kitchen()
+    (monday, (sam, _)) = (kitchen.plan_two_lunches(), invited("sam", :storekeeper))
+    kitchen.wait_until(19)
+    tab = sam.open_tab("/store")
+    begin_recording(tab, "Atta", "10")
+    tab.click("Add to the store")
+    expect gaps(sam).is_empty() and shelf(sam) == [(10, 10)]
+    expect table_rows(sam.open_tab("/meals/{monday}")) == ["Atta | 10 kg | – | – | 10 kg"]
+  })
+}
+
+test "evening milk doesn't give back the long-life milk that lunch used" with test_tabs {
+  play(() => {
+    kitchen = open_kitchen()
+    (admin, milk) = (kitchen.admin, kitchen.milk)
+    admin.send(Server.gifts.record(milk, Arrival { ..arrival(10, use_by: 30), arrived: sunday }))
+    for day in [1, 9] { _ = kitchen.plan("Lunch", day, [(milk, 10)]) }
+    dinner = meals.Details { ..lunch("Dinner", 1, [(milk, 4)]), served_at: hour(20) }
+    _ = admin.send(Server.meals.add(dinner, :once, none))
+    kitchen.wait_until(19)
+    tab = admin.open_tab("/store")
+    begin_recording(tab, "Milk", "10")
+    tab.type("Use by", "2027-03-03")
+    tab.click("Add to the store")
+    expect gaps(admin) == ["Milk 10 on 9"] and shelf(admin) == [(10, 4), (0, 0)]
+  })
+}
 
 test "the store shows what's left, what's reserved and what will spoil unused" with test_tabs {
   play(() => {
