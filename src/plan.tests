@@ -1,12 +1,14 @@
 // The server works everything out afresh from its records. This compares it with a pantry that
-// keeps a running balance, and takes each day's meals off the shelf one liter at a time.
+// keeps a running balance, and takes each meal off the shelf as it's served, one liter at a time.
+// So nothing that comes later can feed that meal.
 import calls { Seen }
 import server/scenarios { wait }
 import ../share/amounts { Amount }
 import ./deliveries
 import ./gifts
-import ./helpers { TestKitchen, arrival, gaps, open_kitchen, pledge }
+import ./helpers { TestKitchen, arrival, gaps, hour, lunch, open_kitchen, pledge }
 import ./main { play }
+import ./meals
 import ./pledges
 
 type Liters = Int where 1 <= it <= 6
@@ -15,23 +17,25 @@ type Days = Int where 0 <= it <= 4
 // `receive` and `withdraw` act on the open pledge that's due first, and `spill` on the gift that
 // spoils first.
 type Step =
-  | plan(liters: Liters, ahead: Days)
+  | plan(liters: Liters, ahead: Days, is_dinner: Bool)
   | give(liters: Liters, keeps: Days)
   | promise(liters: Liters, ahead: Days)
   | receive(liters: Liters, keeps: Days, more_is_coming: Bool)
   | withdraw
   | spill
+  | six_hours
   | next_day
 
 // Days are those of March.
 data Jug { liters: Int, from: Int, until: Int }
-data Sitting { liters: Int, day: Int }
+data Sitting { liters: Int, day: Int, hour: Int }
 
 data Pantry {
   today: Int = 1,
+  hour: Int = 9,
   shelf: List<Jug> = [],
   promised: List<Jug> = [],
-  sittings: List<Sitting> = [],
+  sittings: List<Sitting> = [],  // those that are still to be served, in order
 }
 
 // Returns how much couldn't be poured.
@@ -47,9 +51,23 @@ fn pour(edit jugs: List<Jug>, sitting: Sitting) -> Int {
   lacking
 }
 
+// A running balance can't go back, so a meal whose time has come is put off for a day.
+fn Pantry.sitting_for(self, liters: Liters, ahead: Days, is_dinner: Bool) -> Sitting {
+  at = if is_dinner { 20 } else { 12 }
+  Sitting { liters, day: @today + (if at <= @hour { max(ahead, 1) } else { ahead }), hour: at }
+}
+
+fn Pantry.pass(edit self, hours: Int) {
+  @today += (@hour + hours) / 24
+  @hour = (@hour + hours) % 24
+  while copy @sittings.first() is some(next) and (next.day, next.hour) <= (@today, @hour) {
+    _ = pour(edit @shelf, @sittings.remove(0))
+  }
+}
+
 fn Pantry.apply(edit self, step: Step) {
   match step {
-    :plan(liters, ahead) => @sittings.push(Sitting { liters, day: @today + ahead })
+    :plan(liters, ahead, is_dinner) => @sittings.push(@sitting_for(liters, ahead, is_dinner))
     :give(liters, keeps) => @shelf.push(Jug { liters, from: @today, until: @today + keeps })
     :promise(liters, ahead) =>
       @promised.push(Jug { liters, from: @today + ahead, until: @today + ahead + 3 })
@@ -59,20 +77,19 @@ fn Pantry.apply(edit self, step: Step) {
     }
     :withdraw => if not @promised.is_empty() { @promised[0].liters = 0 }
     :spill => if not @shelf.is_empty() { @shelf[0].liters -= 1 }
-    :next_day => {
-      for sitting in @sittings.filter(it => it.day == @today) { _ = pour(edit @shelf, sitting) }
-      @today += 1
-    }
+    :six_hours => @pass(6)
+    :next_day => @pass(24)
   }
 
   today = @today
+  @sittings.sort_by(it => (it.day, it.hour))
   @shelf = @shelf.filter(jug => jug.liters > 0 and jug.until >= today).sorted_by(jug => jug.until)
   @promised = @promised.filter(jug => jug.liters > 0).sorted_by(jug => jug.from)
 }
 
 fn Pantry.gaps(self) -> List<Text> {
   var jugs = @shelf + @promised.filter(jug => jug.from >= @today), found = List<Text>()
-  for sitting in @sittings.filter(it => it.day >= @today).sorted_by(it => it.day) {
+  for sitting in @sittings {
     lacking = pour(edit jugs, sitting)
     if lacking > 0 { found.push("Milk {lacking} on {sitting.day}") }
   }
@@ -87,11 +104,17 @@ fn usable_lots(kitchen: TestKitchen, today: Int) -> List<gifts.Lot> {
   lots.filter(lot => lot.arrival.use_by.day >= today)
 }
 
-fn send(kitchen: TestKitchen, step: Step, today: Int) {
-  (admin, milk) = (kitchen.admin, kitchen.milk)
+fn send(kitchen: TestKitchen, step: Step, pantry: Pantry) {
+  (admin, milk, today) = (kitchen.admin, kitchen.milk, pantry.today)
   awaited = admin.send(Server.deliveries.awaited()).map(it => Seen.of(it.pledge))
   match step {
-    :plan(liters, ahead) => _ = kitchen.plan("Lunch", today + ahead, [(milk, amount(liters))])
+    :plan(liters, ahead, is_dinner) => {
+      sitting = pantry.sitting_for(liters, ahead, is_dinner)
+      details = lunch("Langar", sitting.day, [(milk, amount(liters))])
+      _ = admin.send(
+        Server.meals.add(meals.Details { ..details, served_at: hour(sitting.hour) }, :once, none)
+      )
+    }
     :give(liters, keeps) => kitchen.give(milk, amount(liters), today, today + keeps)
     :promise(liters, ahead) => _ = pledge(admin, milk, amount(liters), today + ahead, 6)
     :receive(liters, keeps, more_is_coming) => if awaited.first() is some(first) {
@@ -102,9 +125,13 @@ fn send(kitchen: TestKitchen, step: Step, today: Int) {
     :spill => if usable_lots(kitchen, today).first() is some(lot) {
       admin.send(Server.gifts.write_off(Seen.of(lot), 1))
     }
+    :six_hours => wait(6h)
     :next_day => wait(24h)
   }
 }
+
+// Random steps seldom get past a meal that lacked something. After these, lunch has gone without.
+const opening: List<Step> = [:plan(3, 0, false), :plan(3, 0, true), :six_hours]
 
 test "the gaps and the store match a pantry that keeps a running balance" (steps: [Step; 24])
     with scenarios {
@@ -112,8 +139,8 @@ test "the gaps and the store match a pantry that keeps a running balance" (steps
   play(() => {
     kitchen = open_kitchen()
     var pantry = Pantry {}
-    for step in steps {
-      send(kitchen, step, pantry.today)
+    for step in opening + steps {
+      send(kitchen, step, pantry)
       pantry.apply(step)
       expect gaps(kitchen.admin) == pantry.gaps()
       expect usable_lots(kitchen, pantry.today).map(lot => (lot.left, Int(lot.arrival.use_by.day)))
