@@ -23,7 +23,7 @@ Each role may do all that the one before it may.
 | A coordinator | Everyone's accounts | Plans meals, and keeps the ingredients and the kitchen's settings. Invites people, and disables those of a lower role |
 | An admin | | Gives out roles |
 
-1. A gift counts only toward meals from the day that it arrives to its use-by date.
+1. A gift counts only toward meals that are served at or after its time of arrival, up to the end of its use-by date.
 2. No quantity is counted twice. What one meal is given, no other meal is, even after the first has been served. What has arrived of a pledge no longer counts as pledged.
 3. A pledge stops counting once its day is over, or it's canceled. No awaited pledge counts toward a served meal, in a preview either.
 4. Earlier meals are supplied first, and each takes what will spoil soonest. What's left is carried forward.
@@ -32,7 +32,7 @@ Each role may do all that the one before it may.
 7. Nobody's giving is ranked or added up. Pledges are listed by date.
 8. Nobody pledges from someone else's account. Only its giver changes a pledge's amount or date.
 9. Only storekeepers and those above them change the store, and only coordinators and admins change meals, ingredients and settings.
-10. A meal whose day has passed can't be deleted or moved, since its food would be counted again. No meal or pledge is put on a day that has passed, and no gift arrives on one that's still to come. Neither a change of time zone nor the end of summer time takes the kitchen's clock back.
+10. A meal whose day has passed can't be deleted or moved, since its food would be counted again. No meal or pledge is put on a day that has passed, and no gift arrives at a time that's still to come. Neither a change of time zone nor the end of summer time takes the kitchen's clock back.
 11. An ingredient that a meal, a pledge or a gift names can't be removed, and its unit can't change.
 
 ## Other rules
@@ -46,8 +46,9 @@ Each role may do all that the one before it may.
 - Correcting a delivery's amount doesn't reopen a closed pledge. Nor does lowering the delivery that closed it bring back any more, once it has been reopened. To say that the rest is coming after all, delete that record and receive it again.
 - An overdue pledge can still be received, and counts again if its giver chooses a new date.
 - Disabling someone doesn't cancel their pledges. A storekeeper does that under Deliveries.
+- A gift's time of arrival is to the minute. Both forms that add one offer the time at which they were opened. Gifts that were saved without a time arrived at 00:00.
 - A gift that's recorded late first makes up what the served meals lacked since it arrived.
-- Only what's left of a gift can be written off, and that goes for a correction too. If the amount or the dates are corrected with it, what's left goes by the new ones. A wrong amount or date can always be corrected, even if a served meal is then short.
+- Only what's left of a gift can be written off, and that goes for a correction too. If the amount, the dates or the time are corrected with it, what's left goes by the new ones. A wrong amount, date or time can always be corrected, even if a served meal is then short.
 - A gift is finished once nothing is left of it, or two weeks after its use-by date. The store then lists it only with "Show finished gifts too", which shows every gift, latest first.
 - Meals and pledges are at most a year ahead. An amount has up to two decimal places, and is at most 100,000.
 - Each repeat of a meal is changed by itself, but a meal can be deleted together with its later repeats.

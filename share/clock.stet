@@ -11,7 +11,7 @@ pub const midnight: Minute = TimeOfDay { hour: 0, minute: 0, second: 0, ms: 0 }
 
 pub fn KitchenTime.minute(self) -> Minute { TimeOfDay { ..@time, second: 0, ms: 0 } }
 
-// Whether a meal at this date and time has been served.
+// Whether that time has come. A meal is served as soon as its own has.
 pub fn KitchenTime.has_reached(self, date: Date, time: TimeOfDay) -> Bool {
   KitchenTime { date, time } <= self
 }

@@ -41,7 +41,7 @@ test "only staff can tell what a member's email address is" with scenarios {
       () => admin.post_call(Server.people.invite("Ann", "amy@example.com", :member)),
     )
 
-    try_planning(bo)
+    try_calls_with_times(bo)
   })
 }
 
@@ -70,7 +70,7 @@ test "a member can't tell who made a pledge, before it arrives or after" with sc
     _ = cy.send(Server.pledges.preview(kitchen.atta, terms, none))
     expect cy.send(Server.pledges.preview(kitchen.atta, terms, seen.value.id)) fails e
       and e.kind is :not_found
-    try_planning(cy)
+    try_calls_with_times(cy)
   })
 }
 
@@ -149,7 +149,7 @@ test "a member can't tell whose pledge is overdue, changed, canceled or partly r
       if it.pledge.id != own_id { try_taking_over(cy, kitchen.atta, it.pledge) }
     }
 
-    try_planning(cy)
+    try_calls_with_times(cy)
   })
 }
 
@@ -166,13 +166,21 @@ fn try_taking_over(member: TestClient, ingredient_id: Str, open: pledges.OpenPle
     and e.kind is :forbidden
 }
 
-// `two_worlds` can't make up a serving time, so the scenes make these calls for it.
-fn try_planning(member: TestClient) {
+// `two_worlds` can't make up a time of day, so the scenes make these calls for it.
+fn try_calls_with_times(member: TestClient) {
   meal = meals.Meal { id: "any", details: lunch("Lunch", 9, []) }
+  record = gifts.Record { arrival: arrival(1), written_off: 0 }
+  lot = gifts.Lot { id: "any", arrival: arrival(1), written_off: 0, left: 1 }
+  open = pledges.OpenPledge { id: "any", terms: terms_of(:overdue) }
   for client in [copy member, anonymous()] {
     expect client.send(Server.meals.add(meal.details, :once, none)) fails _
     expect client.send(Server.meals.update(meal.id, Edit.of(meal.details, meal.details))) fails _
     expect client.send(Server.meals.remove(alone(meal), false)) fails _
+    expect client.send(Server.gifts.record("any", lot.arrival)) fails _
+    expect client.send(Server.gifts.correct(lot.id, Edit.of(record, record))) fails _
+    expect client.send(Server.gifts.write_off(Seen.of(lot), 1)) fails _
+    expect client.send(Server.gifts.remove(Seen.of(lot))) fails _
+    expect client.send(Server.deliveries.receive(Seen.of(open), lot.arrival, false)) fails _
   }
 }
 

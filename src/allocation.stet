@@ -3,12 +3,13 @@
 import time { DayNumber, TimeOfDay }
 import ../share/amounts { Portion }
 
-// Something that meals can use from `first_day` to `last_day`, both included.
+// Something that meals can use from `first_time` on `first_day`, to the end of `last_day`.
 pub data Supply {
   id: Text,
   is_pledge: Bool,
   amount: Portion,
   first_day: DayNumber,
+  first_time: TimeOfDay,
   last_day: DayNumber,
 }
 
@@ -27,7 +28,9 @@ pub data Share { supply: Size, demand: Size, amount: Portion }
 pub data Allocation { shares: List<Share>, spare: List<Portion>, short: List<Portion> }
 
 spec fn can_feed(supply: Supply, demand: Demand) -> Bool {
-  supply.first_day <= demand.day <= supply.last_day and not (supply.is_pledge and demand.is_served)
+  supply.first_day <= demand.day <= supply.last_day
+    and (supply.first_day < demand.day or supply.first_time <= demand.served_at)
+    and not (supply.is_pledge and demand.is_served)
 }
 
 pub spec fn taken_from(shares: [Share], supply: Int) -> Int {
@@ -98,7 +101,7 @@ pub spec fn Allocation.is_right_for(self, supplies: [Supply], demands: [Demand])
 
 // A pledge is for a day and not a time, so it could still come before any meal that isn't served.
 fn Supply.is_too_late_for(self, demand: Demand) -> Bool {
-  @first_day > demand.day or (@is_pledge and demand.is_served)
+  (@first_day, @first_time) > (demand.day, demand.served_at) or (@is_pledge and demand.is_served)
 }
 
 // Serves the demands in order, each from the supplies that will spoil soonest.
@@ -113,8 +116,8 @@ pub fn allocate(supplies: [Supply], demands: [Demand]) -> Allocation {
 
   claim result.spare.size == supplies.size and result.short.size == demands.size
 
-  // A supply counts only toward meals between its first day and its last, and a pledge only
-  // toward those that are still to be served.
+  // A supply counts only toward meals between its arrival and the end of its last day, and a pledge
+  // only toward those that are still to be served.
   claim every share in result.shares {
     share.supply < supplies.size
       and share.demand < demands.size

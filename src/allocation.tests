@@ -2,7 +2,7 @@ import ../share/amounts { Quantity }
 import ./helpers { hour }
 
 fn gift(amount: Portion, first_day: DayNumber, last_day: DayNumber) -> Supply {
-  Supply { id: "", is_pledge: false, amount, first_day, last_day }
+  Supply { id: "", is_pledge: false, amount, first_day, first_time: hour(0), last_day }
 }
 
 fn meal(amount: Portion, day: DayNumber) -> Demand {
@@ -17,6 +17,14 @@ test "a surplus is carried forward until it runs out" {
 test "a gift counts on its first and last days, and on no others" {
   result = allocate([gift(100, 2, 4)], [meal(1, 1), meal(1, 2), meal(1, 4), meal(1, 5)])
   expect result.short == [1, 0, 0, 1] and result.spare == [98]
+}
+
+test "on its first day, a gift counts only from the minute that it arrives" {
+  at_noon = Supply { ..gift(100, 2, 4), first_time: hour(12) }
+  sittings =
+    [hour(11, 59), hour(12), hour(12, 1)].map(served_at => Demand { ..meal(1, 2), served_at })
+  breakfast = Demand { ..meal(1, 3), served_at: hour(7) }
+  expect allocate([at_noon], sittings + [breakfast]).short == [1, 0, 0, 0]
 }
 
 test "what spoils soonest is used first, even if it came later" {

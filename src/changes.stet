@@ -86,8 +86,12 @@ pub fn leave_store(before: State, after: State) -> Bool {
   after.gifts.all_changes(before.gifts, (_, _, _) => false)
 }
 
-pub fn record_only_arrived(before: State, after: State, today: Date) -> Bool {
-  after.gifts.all_new_values(before.gifts, gift => gift.arrived, date => date <= today)
+pub fn record_only_arrived(before: State, after: State, present: KitchenTime) -> Bool {
+  after.gifts.all_new_values(
+    before.gifts,
+    gift => (gift.arrived, gift.arrived_at),
+    arrived => arrived <= (present.date, present.time),
+  )
 }
 
 // If the gift's amount or dates change too, what's left goes by the new ones.

@@ -15,6 +15,7 @@ pub spec fn is_gift(db: State, ingredient_id: Str, supply: Supply) -> Bool {
     and gift.ingredient_id == ingredient_id
     and supply.amount.units == gift.amount.units - gift.written_off.units
     and supply.first_day == gift.arrived.day_number()
+    and supply.first_time == gift.arrived_at
     and supply.last_day == gift.use_by.day_number()
 }
 
@@ -140,6 +141,7 @@ pub spec fn is_pledge(db: State, ingredient_id: Str, today: Date, supply: Supply
     and is_awaited(db, ingredient_id, today, supply.id)
     and supply.amount.units == rest_of(db, supply.id, pledge)
     and supply.first_day == pledge.due.day_number()
+    and supply.first_time.ms_since_midnight() == 0
     // the end of 9999
     and supply.last_day == min(supply.first_day + ingredient.keeps_days, 2_932_896)
 }

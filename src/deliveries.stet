@@ -48,6 +48,7 @@ export mutation receive(
         and db.gifts.row(id) is some(gift)
         and gift.amount == arrival.amount
         and gift.arrived == arrival.arrived
+        and gift.arrived_at == arrival.arrived_at
         and gift.use_by == arrival.use_by
         and gift.delivery?.pledge_id == seen.value.id
     }
@@ -57,13 +58,14 @@ export mutation receive(
   (_, saved) = access.pledge_to_handle(db, tx.user_id, tx.role, pledge_id)
   open = pledges.expect_open(db, pledge_id, saved)
   seen.check_unchanged(open)
-  arrival.check(db.today(tx.now))
-  Arrival { amount, arrived, use_by } = arrival
+  arrival.check(db.clock(tx.now))
+  Arrival { amount, arrived, arrived_at, use_by } = arrival
   delivery = Delivery { pledge_id, is_last: not more_is_coming or amount >= open.terms.amount }
   db.gifts.insert(tx.new_id(), Gift {
     ingredient_id: saved.ingredient_id,
     amount,
     arrived,
+    arrived_at,
     use_by,
     delivery,
   })

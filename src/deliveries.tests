@@ -295,6 +295,28 @@ test "a storekeeper receives part of a pledge and drops the rest, and its giver 
   })
 }
 
+test "a pledge that's received later, as having come before lunch, feeds that lunch"
+    with test_tabs {
+  play(() => {
+    (kitchen, ann) = (open_kitchen(), joined("ann"))
+    _ = kitchen.plan_two_lunches()
+    _ = pledge(ann, kitchen.atta, 10, 1)
+    kitchen.wait_until(14, 57)
+    tab = kitchen.admin.open_tab("/deliveries")
+    tab.click("Receive Atta, 10 kg from ann")
+    tab.click("Cancel")
+    kitchen.wait_until(15)
+    tab.click("Receive Atta, 10 kg from ann")
+    expect tab.value("Arrived at") == "15:00" and gaps(ann).is_empty()
+    tab.type("Arrived at", "15:01")
+    tab.click("Add to the store")
+    expect tab.is_visible("That's still to come. Record a gift once it has arrived.")
+    tab.type("Arrived at", "10:00")
+    tab.click("Add to the store")
+    expect gaps(ann) == ["Atta 10 on 2"]
+  })
+}
+
 test "the rest can still be coming, however a part delivery's amount is typed" with test_tabs {
   play(() => {
     (_, ann, sam) = with_a_pledge()
@@ -313,7 +335,7 @@ test "nothing is said to be still coming until the amount is one that could be s
     tab = with_a_pledge().2.open_tab("/deliveries")
     tab.click("Receive Atta, 10 kg from ann")
     tab.type("Amount", each("-3", "0", "", "-92233720368547758"))
-    expect tab.texts(css("dialog label")) == ["Amount kg", "Arrived on", "Use by"]
+    expect tab.texts(css("dialog label")) == ["Amount kg", "Arrived on", "Arrived at", "Use by"]
   })
 }
 

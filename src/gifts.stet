@@ -3,7 +3,7 @@ import calls { Edit, Seen }
 import time { Date }
 import server/backend { Now, Tx, User }
 import ../share/amounts { Amount, Portion, Quantity, amount_text }
-import ../share/clock { KitchenTime }
+import ../share/clock { KitchenTime, Minute }
 import ./access
 import ./ingredients { Ingredient }
 import ./plan { Fate }
@@ -11,7 +11,7 @@ import ./pledge_rules { Progress, progress_of, unaccounted }
 import ./rows
 import ./state { Delivery, Gift, State }
 
-pub data Arrival { amount: Amount, arrived: Date, use_by: Date }
+pub data Arrival { amount: Amount, arrived: Date, arrived_at: Minute, use_by: Date }
 
 // A gift as it stands now. `left` is what should still be on the shelf.
 pub data Lot { key id: Text, arrival: Arrival, written_off: Portion, left: Quantity }
@@ -24,7 +24,12 @@ pub data ListedLot { lot: Lot, ingredient: Ingredient, reserved: Quantity }
 const days_remembered = 14
 
 fn Arrival.new(gift: Gift) -> Arrival {
-  Arrival { amount: gift.amount, arrived: gift.arrived, use_by: gift.use_by }
+  Arrival {
+    amount: gift.amount,
+    arrived: gift.arrived,
+    arrived_at: gift.arrived_at,
+    use_by: gift.use_by,
+  }
 }
 
 fn Lot.new(id: Str, gift: Gift, fate: Fate) -> Lot {
@@ -99,11 +104,13 @@ fn current_lot(db: State, id: Str, gift: Gift, present: KitchenTime) -> Lot {
   Lot(id, gift, current.fates()[at])
 }
 
-pub fn Arrival.check(self, today: Date) {
-  claim succeeds == (@arrived <= today and @arrived <= @use_by)
+pub fn Arrival.check(self, present: KitchenTime) {
+  claim succeeds
+    == ((@arrived, @arrived_at) <= (present.date, present.time) and @arrived <= @use_by)
 
-  if @arrived > today {
-    fail calls.invalid("Record a gift once it has arrived.", field: "arrived")
+  if not present.has_reached(@arrived, @arrived_at) {
+    field: Str = if @arrived > present.date { "arrived" } else { "arrived_at" }
+    fail calls.invalid("That's still to come. Record a gift once it has arrived.", field: field)
   }
 
   if @use_by < @arrived {
@@ -115,9 +122,9 @@ pub fn Arrival.check(self, today: Date) {
 export mutation record(edit db: State, edit tx: Tx, ingredient_id: Text, arrival: Arrival) {
   access.permit(tx.role, :keep_store)
   _ = ingredients.find(db, ingredient_id)
-  arrival.check(db.today(tx.now))
-  Arrival { amount, arrived, use_by } = arrival
-  db.gifts.insert(tx.new_id(), Gift { ingredient_id, amount, arrived, use_by })
+  arrival.check(db.clock(tx.now))
+  Arrival { amount, arrived, arrived_at, use_by } = arrival
+  db.gifts.insert(tx.new_id(), Gift { ingredient_id, amount, arrived, arrived_at, use_by })
 }
 
 // `written_off` is here so that a mistaken write-off can be put right too.
@@ -127,18 +134,19 @@ export mutation correct(edit db: State, edit tx: Tx, id: Text, change: Edit<Reco
   access.permit(tx.role, :keep_store)
   saved = find(db, id)
   corrected = change.over(Record { arrival: Arrival(saved), written_off: saved.written_off })
-  corrected.arrival.check(db.today(tx.now))
-  (Arrival { amount, arrived, use_by }, written_off) = (corrected.arrival, corrected.written_off)
+  corrected.arrival.check(db.clock(tx.now))
+  (Arrival { amount, arrived, arrived_at, use_by }, written_off) =
+    (corrected.arrival, corrected.written_off)
   if written_off > amount {
     fail calls.invalid("More can't be written off than arrived.")
   }
 
   if written_off > saved.written_off {
-    gift = Gift { ..saved, amount, arrived, use_by }
+    gift = Gift { ..saved, amount, arrived, arrived_at, use_by }
     check_is_left(db, id, gift, written_off - saved.written_off, db.clock(tx.now), "written_off")
   }
 
-  db.gifts.put(id, Gift { ..saved, amount, arrived, use_by, written_off })
+  db.gifts.put(id, Gift { ..saved, amount, arrived, arrived_at, use_by, written_off })
   corrected
 }
 

@@ -81,6 +81,16 @@ test "a spoiled lot is listed for two more weeks, and then only with the finishe
   })
 }
 
+test "of two gifts with the same dates, the one that came earlier in the day is used first" {
+  play(() => {
+    kitchen = open_kitchen()
+    for at in [8, 7] { kitchen.give(kitchen.atta, 10, at: at) }
+    _ = kitchen.plan("Monday", 1, [(kitchen.atta, 4)])
+    lots = kitchen.admin.send(Server.gifts.list(true))
+    expect lots.map(it => (it.lot.arrival.arrived_at, it.reserved)) == [(hour(7), 4), (hour(8), 0)]
+  })
+}
+
 test "a gift can't arrive in the future, or after its use-by date" {
   play(() => {
     kitchen = open_kitchen()
@@ -216,6 +226,55 @@ test "an evening gift goes to tomorrow's lunch, and not to today's" with test_ta
   })
 }
 
+test "a gift's time is shown and can be corrected, but not to one that's still to come"
+    with test_tabs {
+  play(() => {
+    kitchen = open_kitchen()
+    _ = kitchen.plan_two_lunches()
+    kitchen.wait_until(19)
+    kitchen.give(kitchen.atta, 10, at: 19)
+    (admin, tab) = (kitchen.admin, kitchen.admin.open_tab("/store"))
+    expect table_rows(tab)
+      == ["Atta | Wed, Mar 31 | 10 kg on Mon, Mar 1 at 7:00 PM | 10 kg | 10 kg | –"]
+    tab.click("Show finished gifts too")
+    correct_time(tab, "12:00")
+    expect gaps(admin) == ["Atta 10 on 2"] and shelf(admin) == [(0, 0)]
+    correct_time(tab, "12:01")
+    expect gaps(admin).is_empty() and shelf(admin) == [(10, 10)]
+    correct_time(tab, "19:30")
+    expect tab.is_visible("That's still to come. Record a gift once it has arrived.")
+    expect first_lot(admin).arrival.arrived_at == hour(12, 1)
+  })
+}
+
+fn correct_time(tab: BrowserTab, time: Str) {
+  tab.click("Actions for Atta, use by 2027-03-31")
+  tab.click("Correct the record")
+  tab.type("Arrived at", time)
+  tab.click("Save")
+}
+
+test "a gift that was saved with no time covers that day's lunch, even once it's corrected"
+    with test_tabs {
+  play(() => {
+    kitchen = open_kitchen()
+    earlier = Gift { ingredient_id: kitchen.atta, amount: 10, arrived: march(1), use_by: march(31) }
+    kitchen.admin.send(Server.gifts.record(kitchen.atta, Arrival(earlier)))
+    id = kitchen.plan("Monday", 1, [(kitchen.atta, 10)])
+    (sheet, tab) =
+      (kitchen.admin.open_tab("/meals/{id}"), kitchen.admin.open_tab("/store?finished=true"))
+    covered: List<Text> = ["Atta | 10 kg | 10 kg | – | – | 10 kg with use-by Wed, Mar 31"]
+    expect table_rows(sheet) == covered
+    kitchen.wait_until(19)
+    tab.click("Actions for Atta, use by 2027-03-31")
+    tab.click("Correct the record")
+    expect tab.value("Arrived at") == "00:00"
+    tab.type("Amount that arrived", "12")
+    tab.click("Save")
+    expect table_rows(sheet) == covered and shelf(kitchen.admin) == [(2, 0)]
+  })
+}
+
 test "evening milk doesn't give back the long-life milk that lunch used" with test_tabs {
   play(() => {
     kitchen = open_kitchen()
@@ -244,16 +303,18 @@ test "the store shows what's left, what's reserved and what will spoil unused" w
     wait(24h)
     tab = invited("sam", :storekeeper).0.open_tab("/store")
     expect table_rows(tab) == [
-      "Milk | Mon, Mar 1 Past its date | 3 L on Mon, Mar 1 | 2 L | – | –",
-      "Milk | Thu, Mar 4 | 9 L on Mon, Mar 1 | 9 L | 5 L | 4 L",
-      "Atta | Wed, Mar 31 | 20.5 kg on Mon, Mar 1 | 14.5 kg | 10 kg | 4.5 kg",
+      "Milk | Mon, Mar 1 Past its date | 3 L on Mon, Mar 1 at 12:00 AM | 2 L | – | –",
+      "Milk | Thu, Mar 4 | 9 L on Mon, Mar 1 at 12:00 AM | 9 L | 5 L | 4 L",
+      "Atta | Wed, Mar 31 | 20.5 kg on Mon, Mar 1 at 12:00 AM | 14.5 kg | 10 kg | 4.5 kg",
     ]
     expect tab.texts(css(".spoiling li")) == ["Milk: 4 L, use by Thu, Mar 4"]
     wait(48h)
-    expect table_rows(tab)[1] == "Milk | Thu, Mar 4 | 9 L on Mon, Mar 1 | 9 L | 5 L | 4 L"
+    expect table_rows(tab)[1]
+      == "Milk | Thu, Mar 4 | 9 L on Mon, Mar 1 at 12:00 AM | 9 L | 5 L | 4 L"
     kitchen.give(kitchen.atta, 2, arrived: 3, use_by: 20)
     tab.click("Show finished gifts too")
-    expect table_rows(tab)[0] == "Atta | Sat, Mar 20 | 2 kg on Wed, Mar 3 | 2 kg | 2 kg | –"
+    expect table_rows(tab)[0]
+      == "Atta | Sat, Mar 20 | 2 kg on Wed, Mar 3 at 12:00 AM | 2 kg | 2 kg | –"
   })
 }
 
@@ -296,7 +357,8 @@ test "a storekeeper records a gift, writes it off, corrects that and deletes it"
     tab.click("Correct the record")
     tab.type("Written off", "2")
     tab.click("Save")
-    expect table_rows(tab) == ["Milk | Thu, Mar 4 | 12 L on Mon, Mar 1 | 10 L | – | 10 L"]
+    expect table_rows(tab)
+      == ["Milk | Thu, Mar 4 | 12 L on Mon, Mar 1 at 9:00 AM | 10 L | – | 10 L"]
 
     tab.click(menu)
     tab.click("Delete the record")

@@ -4,6 +4,7 @@ import test_tabs { BrowserTab, css }
 import time { Date, TimeOfDay }
 import server/scenarios { TestClient, wait }
 import ../share/amounts { Amount, Quantity, number_text }
+import ../share/clock { Minute }
 import ./account { signed_in }
 import ./gifts { Arrival }
 import ./ingredients
@@ -15,7 +16,9 @@ import ./state { Title }
 
 pub fn march(day: Int) -> Date { Date.of(2027, 3, day) else panic("March has no such day") }
 
-pub fn hour(number: Int) -> TimeOfDay { TimeOfDay.of(number, 0, 0) else panic("no such hour") }
+pub fn hour(number: Int, minutes: Int = 0) -> Minute {
+  TimeOfDay.of(number, minutes, 0) else panic("no such hour")
+}
 
 // A kitchen with two ingredients, by their ids: atta keeps for 90 days, and milk for 3.
 pub data TestKitchen { admin: TestClient, atta: Text, milk: Text }
@@ -64,8 +67,8 @@ pub fn TestKitchen.plan(self, title: Title, day: Int, needs: [(Text, Amount)]) -
   @admin.send(Server.meals.add(lunch(title, day, needs), :once, none))
 }
 
-pub fn arrival(amount: Amount, arrived: Int = 1, use_by: Int = 31) -> Arrival {
-  Arrival { amount, arrived: march(arrived), use_by: march(use_by) }
+pub fn arrival(amount: Amount, arrived: Int = 1, use_by: Int = 31, at: Int = 0) -> Arrival {
+  Arrival { amount, arrived: march(arrived), arrived_at: hour(at), use_by: march(use_by) }
 }
 
 pub fn TestKitchen.give(
@@ -74,8 +77,9 @@ pub fn TestKitchen.give(
   amount: Amount,
   arrived: Int = 1,
   use_by: Int = 31,
+  at: Int = 0,
 ) {
-  @admin.send(Server.gifts.record(ingredient_id, arrival(amount, arrived, use_by)))
+  @admin.send(Server.gifts.record(ingredient_id, arrival(amount, arrived, use_by, at)))
 }
 
 // Returns the pledge's id.

@@ -12,6 +12,7 @@ pub data Gift {
   food: Food,
   amount: Quantity,
   arrived: Int,
+  hour: Int = 0,
   use_by: Int,
   written_off: Quantity = 0,
   pledge_id: Text? = none,
@@ -47,9 +48,11 @@ pub data Ledger {
 
 pub fn Ledger.has_served(self, meal: Meal) -> Bool { (meal.day, meal.hour) <= (@today, @hour) }
 
+pub fn Ledger.has_come(self, gift: Gift) -> Bool { (gift.arrived, gift.hour) <= (@today, @hour) }
+
 // ## Sharing out
 
-pub data Jug { id: Text, is_pledge: Bool, from: Int, until: Int, amount: Quantity }
+pub data Jug { id: Text, is_pledge: Bool, from: (Int, Int), until: Int, amount: Quantity }
 pub data Pour { jug: Jug, amount: Quantity }
 pub data Sitting { meal: Meal, needed: Quantity, pours: List<Pour>, short: Quantity }
 
@@ -59,12 +62,12 @@ pub fn Sitting.poured(self, is_pledge: Bool) -> Quantity {
 
 pub fn Ledger.jugs(self, food: Food) -> List<Jug> {
   var jugs = List<Jug>()
-  for Gift { id, food: given, amount, arrived, use_by, written_off, .. } in @gifts {
+  for Gift { id, food: given, amount, arrived, hour, use_by, written_off, .. } in @gifts {
     if given != food { continue }
     jugs.push(Jug {
       id,
       is_pledge: false,
-      from: arrived,
+      from: (arrived, hour),
       until: use_by,
       amount: amount - written_off,
     })
@@ -76,7 +79,7 @@ pub fn Ledger.jugs(self, food: Food) -> List<Jug> {
     jugs.push(Jug {
       id: pledge.id,
       is_pledge: true,
-      from: pledge.due,
+      from: (pledge.due, 0),
       until,
       amount: pledge.awaited(),
     })
@@ -92,7 +95,9 @@ pub fn Ledger.sittings(self, food: Food) -> List<Sitting> {
     (_, needed) = meal.needs.first_where(need => need.0 == food) else continue
     var short = needed, pours = List<Pour>()
     while short > 0 {
-      usable = jugs.filter(jug => jug.amount > 0 and jug.from <= meal.day <= jug.until)
+      usable = jugs.filter(
+        jug => jug.amount > 0 and jug.from <= (meal.day, meal.hour) and meal.day <= jug.until
+      )
       at_hand = usable.filter(jug => not (jug.is_pledge and @has_served(meal)))
       jug = at_hand.min_by(it => (it.until, it.is_pledge, it.from)) else break
       amount = min(short, jug.amount)

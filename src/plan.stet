@@ -84,7 +84,9 @@ pub fn Plan.new(take supplies: List<Supply>, take demands: List<Demand>) -> Plan
   claim is_permutation(result.supplies, old supplies)
     and is_permutation(result.demands, old demands)
 
-  supplies.sort_by(supply => (supply.last_day, supply.is_pledge, supply.first_day))
+  supplies.sort_by(
+    supply => (supply.last_day, supply.is_pledge, supply.first_day, supply.first_time)
+  )
   demands.sort_by(demand => (demand.day, demand.served_at))
   Plan { allocation: allocation.allocate(supplies, demands), supplies, demands }
 }
@@ -103,6 +105,7 @@ fn gift_supplies(db: State, ingredient_id: Str) -> List<Supply> {
 
 fn gift_supply(id: Str, gift: Gift) -> Supply {
   claim result.first_day == gift.arrived.day_number()
+    and result.first_time == gift.arrived_at
     and result.last_day == gift.use_by.day_number()
   claim result.amount + gift.written_off == gift.amount and not result.is_pledge
 
@@ -111,6 +114,7 @@ fn gift_supply(id: Str, gift: Gift) -> Supply {
     is_pledge: false,
     amount: gift.amount - gift.written_off,
     first_day: gift.arrived.day_number(),
+    first_time: gift.arrived_at,
     last_day: gift.use_by.day_number(),
   }
 }
@@ -294,7 +298,8 @@ fn left_among(gifts: [Supply], demands: [Demand], changed: Supply) -> Quantity {
   id = changed.id
   others = gifts.filter(supply => supply.id != id)
 
-  // Gifts with the same dates are used in the order of their ids. No pledge feeds a served meal.
+  // Gifts with the same dates and time are used in the order of their ids. No pledge feeds a served
+  // meal.
   supplies = (others + [changed]).sorted_by(supply => supply.id[..])
   current = Plan(supplies, demands)
   at = current.supplies.find_where(supply => supply.id == id) else panic("it was just added")

@@ -1,6 +1,7 @@
 // Where a pledge stands, and how much of it counts.
 import time { Date, DayNumber }
 import ../share/amounts { Portion }
+import ../share/clock { midnight }
 import ./allocation { Supply }
 import ./rows
 import ./state { Pledge, ShelfDays, State }
@@ -63,6 +64,7 @@ pub fn as_supply(
     supply.id == id
       and supply.is_pledge
       and supply.first_day == pledge.due.day_number()
+      and supply.first_time == midnight
       and supply.last_day == min(supply.first_day + keeps_days, last_known_day)
   }
 
@@ -74,6 +76,7 @@ pub fn as_supply(
     is_pledge: true,
     amount,
     first_day,
+    first_time: midnight,
     last_day: min(first_day + keeps_days, last_known_day),
   }
 }

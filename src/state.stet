@@ -9,7 +9,7 @@ import server/private_rows { Private }
 import server/saved_state
 import server/store
 import ../share/amounts { Amount, Portion, Unit }
-import ../share/clock { KitchenTime, midnight }
+import ../share/clock { KitchenTime, Minute, midnight }
 import ./changes
 import ./counting
 import ./roles { Role }
@@ -89,11 +89,13 @@ pub PledgeIndexes is store.Indexes<Text, Private<Pledge>> {
 // it, whatever its own amount is corrected to.
 pub data Delivery { pledge_id: Text, is_last: Bool, settles: Portion = 0 }
 
-// Something that has arrived. It has a `delivery` if it was pledged.
+// Something that has arrived. It has a `delivery` if it was pledged. Earlier releases saved no
+// `arrived_at`.
 pub data Gift {
   ingredient_id: Text,
   amount: Amount,
   arrived: Date,
+  arrived_at: Minute = midnight,
   use_by: Date,
   written_off: Portion = 0,
   delivery: Delivery? = none,
@@ -275,7 +277,7 @@ pub State is saved_state.Stored {
 
     kept_arrivals = tx.keeps_rule(
       "no gift is recorded before it arrives",
-      changes.record_only_arrived(before, after, today),
+      changes.record_only_arrived(before, after, present),
     )
     proved require kept_arrivals
 

@@ -103,6 +103,19 @@ test "only a storekeeper changes the store" {
 
 test "no gift is recorded before it arrives" {
   expect not is_allowed("sam", :storekeeper, db => db.gifts.put("new", gift_on(11)))
+  (id, minutes) = (each("new", "receipt"), each(0, 1))
+  gift = Gift {
+    ..delivery_of(if id == "new" { "anns" } else { "arrived" }),
+    arrived: march(10),
+    arrived_at: hour(9, minutes),
+  }
+
+  expect is_allowed("sam", :storekeeper, db => db.gifts.put(id, gift)) == (minutes == 0)
+
+  var before = sample_state()
+  before.gifts.insert("today's", gift_on(10))
+  later = Gift { ..gift_on(10), arrived_at: hour(10) }
+  expect not is_allowed_from(before, "sam", :storekeeper, db => db.gifts.put("today's", later))
 }
 
 // The served meal takes its 10 kg from this gift before any other.

@@ -33,6 +33,7 @@ table Measure | amount: Amount {
 type Days = Int where 0 <= it <= 4
 type Ahead = Int where -1 <= it <= 4
 type Serving = Int where 11 <= it <= 13
+type Arriving = Int where 9 <= it <= 14
 
 // It counts back from the newest row, and wraps round.
 type Pick = Int where 0 <= it <= 5
@@ -41,7 +42,7 @@ type Pick = Int where 0 <= it <= 5
 type Consent = nothing | almost | exactly | plenty
 
 data Menu { ahead: Ahead, serving: Serving, atta: Measure?, milk: Measure? }
-data Parcel { measure: Measure, ago: Ahead, keeps: Days }
+data Parcel { measure: Measure, ago: Ahead, at: Arriving, keeps: Days }
 data Offer { measure: Measure, ahead: Ahead, consent: Consent }
 
 type Step =
@@ -213,7 +214,12 @@ fn Walk.set_zone(edit self, is_behind: Bool) {
 // ## A storekeeper's steps
 
 fn arrival_of(gift: Gift) -> Arrival {
-  Arrival { amount: as_amount(gift.amount), arrived: date(gift.arrived), use_by: date(gift.use_by) }
+  Arrival {
+    amount: as_amount(gift.amount),
+    arrived: date(gift.arrived),
+    arrived_at: hour(gift.hour),
+    use_by: date(gift.use_by),
+  }
 }
 
 fn record_of(gift: Gift) -> gifts.Record {
@@ -227,7 +233,13 @@ fn Walk.lot_of(self, gift: Gift) -> gifts.Lot {
 
 fn Walk.filled(self, gift: Gift, parcel: Parcel) -> Gift {
   arrived = @ledger.today - parcel.ago
-  Gift { ..gift, amount: parcel.measure.amount, arrived, use_by: arrived + parcel.keeps * 2 }
+  Gift {
+    ..gift,
+    amount: parcel.measure.amount,
+    arrived,
+    hour: parcel.at,
+    use_by: arrived + parcel.keeps * 2,
+  }
 }
 
 fn Walk.give(edit self, food: Food, parcel: Parcel, pledge: Pledge?, more_is_coming: Bool) {
@@ -240,7 +252,7 @@ fn Walk.give(edit self, food: Food, parcel: Parcel, pledge: Pledge?, more_is_com
     none => admin.send(Server.gifts.record(@id_of(food), arrival_of(gift)))
   })
 
-  expect is_saved == (gift.arrived <= @ledger.today)
+  expect is_saved == @ledger.has_come(gift)
   if not is_saved { return }
   newest = admin.send(Server.gifts.list(true)).map(it => it.lot.id).max() else never
   @ledger.add_gift(Gift { ..gift, id: newest }, more_is_coming)
@@ -255,7 +267,7 @@ fn Walk.correct(edit self, at: Int, parcel: Parcel?, written_off: Quantity) {
   gift = Gift { ..refilled, written_off }
   call = Server.gifts.correct(was.id, Edit.of(record_of(was), record_of(gift)))
   is_saved = is_accepted(() => { _ = @kitchen.admin.send(call) })
-  expect is_saved == (is_left and written_off <= gift.amount and gift.arrived <= @ledger.today)
+  expect is_saved == (is_left and written_off <= gift.amount and @ledger.has_come(gift))
   if is_saved { @ledger.correct_gift(at, gift) }
 }
 
@@ -445,10 +457,10 @@ const opening: List<Step> = [
   :plan(Menu { ahead: 2, serving: 12, atta: :churn, milk: :churn }),
   :plan(Menu { ahead: 4, serving: 12, atta: :pail, milk: :pail }),
   :promise(true, :milk, Offer { measure: :churn, ahead: 2, consent: :nothing }),
-  :receive(0, Parcel { measure: :pail, ago: 0, keeps: 2 }, true),
-  :receive(0, Parcel { measure: :can, ago: 0, keeps: 2 }, false),
+  :receive(0, Parcel { measure: :pail, ago: 0, at: 9, keeps: 2 }, true),
+  :receive(0, Parcel { measure: :can, ago: 0, at: 9, keeps: 2 }, false),
   :promise(false, :atta, Offer { measure: :churn, ahead: 1, consent: :nothing }),
-  :receive(0, Parcel { measure: :pot, ago: 0, keeps: 4 }, true),
+  :receive(0, Parcel { measure: :pot, ago: 0, at: 9, keeps: 4 }, true),
   :next_day,
   :wait_for(11),
 ]

@@ -55,7 +55,7 @@ def fill():
         details = {"title": "Langar", "date": first, "served_at": f"{hour + 8:02}:00", "lines": lines}
         call("meals/add", details=details, repeat="daily", until=last)
     for number in range(GIFTS):
-        arrival = {"amount": 3, "arrived": str(today), "use_by": last}
+        arrival = {"amount": 3, "arrived": str(today), "arrived_at": "00:00", "use_by": last}
         call("gifts/record", ingredient_id=ids[number % len(ids)], arrival=arrival)
     for number in range(PLEDGES):
         terms = {"amount": 1, "due": str(today + datetime.timedelta(2 + number // len(ids)))}

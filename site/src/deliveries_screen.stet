@@ -6,11 +6,12 @@ import time { Date }
 import widgets/dialog
 import widgets/toasts
 import ../../share/amounts { Quantity, amount_text, field_text }
+import ../../share/clock { KitchenTime }
 import ../../src/deliveries { Awaited }
 import ../../src/gifts { Arrival }
 import ../../src/ingredients
 import ../../src/kitchen
-import ./gift_forms { ArrivalFields, RecordGift, suggest_dates }
+import ./gift_forms { ArrivalFields, AtPresent, RecordGift, suggest_dates }
 import ./parts { Buttons, DateTile, FormDialog }
 import ./shell { Shell }
 import ./words
@@ -64,7 +65,7 @@ view DeliveriesScreen() at "/deliveries" in Shell {
     today={@today}
   />
   if @is_recording {
-    <RecordGift all={@all} today={@today} on.close={@is_recording = false}/>
+    <RecordGift all={@all} on.close={@is_recording = false}/>
   }
 }
 
@@ -123,17 +124,21 @@ view AwaitedRow(awaited: Awaited, today: Date) {
       </button>
     </span>
     if @is_receiving {
-      <Receive awaited={awaited} today={today} on.close={@is_receiving = false}/>
+      <AtPresent>
+        view body(present) {
+          <Receive awaited={awaited} present={present} on.close={@is_receiving = false}/>
+        }
+      </AtPresent>
     }
   </li>
 }
 
-view Receive(awaited: Awaited, today: Date, on.close) {
+view Receive(awaited: Awaited, present: KitchenTime, on.close) {
   live details = awaited.ingredient.details
   live expected = awaited.pledge.terms.amount
   live decision = calls.deciding_on(awaited.pledge)
   var draft = Draft<Arrival>.blank().preset((edit new) => {
-    suggest_dates(edit new, awaited.ingredient, today)
+    suggest_dates(edit new, awaited.ingredient, present)
     editing.enter(edit new.amount, field_text(@expected))
   })
 

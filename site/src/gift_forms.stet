@@ -1,27 +1,41 @@
 // The dialogs in which a storekeeper records a gift, corrects it or writes it off.
 import calls
 import editing { Draft }
-import time { Date }
 import widgets/toasts
 import ../../share/amounts { Unit, amount_text, field_text }
+import ../../share/clock { KitchenTime }
 import ../../src/deliveries
 import ../../src/gifts { Arrival, ListedLot, Record }
 import ../../src/ingredients { Ingredient }
+import ../../src/kitchen
 import ./layout { Field }
 import ./parts { AmountField, Buttons, FormDialog, IngredientDialog }
 import ./words
 
-pub view RecordGift(all: [Ingredient], today: Date, on.close) {
+pub view RecordGift(all: [Ingredient], on.close) {
   <IngredientDialog title="Record a gift or a purchase" all={all} on.close={on.close()}>
     view body(chosen) {
-      <NewGiftForm key={chosen.id} ingredient={chosen} today={today} on.close={on.close()}/>
+      <AtPresent key={chosen.id}>
+        view body(present) {
+          <NewGiftForm ingredient={chosen} present={present} on.close={on.close()}/>
+        }
+      </AtPresent>
     }
   </IngredientDialog>
 }
 
-view NewGiftForm(ingredient: Ingredient, today: Date, on.close) {
+// Asks the server for the time as a form appears, since the screen may have been open for hours.
+pub view AtPresent(body: view(KitchenTime)) {
+  var asked: KitchenTime? = none
+
+  task ask { @asked = await Server.kitchen.present() }
+
+  if @asked is some(present) { body(present) }
+}
+
+view NewGiftForm(ingredient: Ingredient, present: KitchenTime, on.close) {
   var draft =
-    Draft<Arrival>.blank().preset((edit new) => suggest_dates(edit new, ingredient, today))
+    Draft<Arrival>.blank().preset((edit new) => suggest_dates(edit new, ingredient, present))
 
   <form
     edits={edit @draft}
@@ -51,15 +65,17 @@ view AwaitedWarning(ingredient: Ingredient) {
   }
 }
 
-pub fn suggest_dates(edit draft: Draft<Arrival>, ingredient: Ingredient, today: Date) {
-  draft.arrived.set(today)
-  draft.use_by.set(words.days_after(today, ingredient.details.keeps_days))
+pub fn suggest_dates(edit draft: Draft<Arrival>, ingredient: Ingredient, present: KitchenTime) {
+  draft.arrived.set(present.date)
+  draft.arrived_at.set(present.minute())
+  draft.use_by.set(words.days_after(present.date, ingredient.details.keeps_days))
 }
 
 pub view ArrivalFields(edit draft: Draft<Arrival>, unit: Unit) {
   <AmountField label="Amount" unit={unit} value={edit @draft.amount}/>
-  <div class="pair">
+  <div class="trio">
     <Field label="Arrived on" type="date" value={edit @draft.arrived} required/>
+    <Field label="Arrived at" type="time" value={edit @draft.arrived_at} required/>
     <Field label="Use by" type="date" value={edit @draft.use_by} required/>
   </div>
   <p class="muted">"The use-by date starts as a guess, so check it against the packet."</p>
@@ -81,7 +97,10 @@ pub view CorrectGift(listed: ListedLot, on.close) {
       <div class="pair">
         <AmountField label="Amount that arrived" unit={@unit} value={edit @draft.arrival.amount}/>
         <AmountField label="Written off" unit={@unit} value={edit @draft.written_off}/>
+      </div>
+      <div class="trio">
         <Field label="Arrived on" type="date" value={edit @draft.arrival.arrived} required/>
+        <Field label="Arrived at" type="time" value={edit @draft.arrival.arrived_at} required/>
         <Field label="Use by" type="date" value={edit @draft.arrival.use_by} required/>
       </div>
       <Buttons label="Save" on.cancel={on.close()}/>

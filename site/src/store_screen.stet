@@ -2,6 +2,7 @@
 import calls
 import fields
 import icons { Icon }
+import locale
 import time { Date }
 import extra/data_table
 import widgets/dialog
@@ -18,13 +19,19 @@ import ./words
 // Spare food is pointed out once it has no longer than this, so that a meal can be planned for it.
 const warning_days = 7
 
-data Row { id: Text, name: Text, arrived: Date, use_by: Date }
+// `arrived` is only for sorting, so it doesn't matter that it's read as UTC.
+data Row { id: Text, name: Text, arrived: Moment, use_by: Date }
 
 Row is fields.Fields
 
 fn Row.new(listed: ListedLot) -> Row {
-  gifts.Arrival { arrived, use_by, .. } = listed.lot.arrival
-  Row { id: listed.lot.id, name: listed.ingredient.details.name, arrived, use_by }
+  gifts.Arrival { arrived, arrived_at, use_by, .. } = listed.lot.arrival
+  Row {
+    id: listed.lot.id,
+    name: listed.ingredient.details.name,
+    arrived: arrived.at(arrived_at),
+    use_by,
+  }
 }
 
 type Opened = recording | correcting(id: Text) | writing_off(id: Text)
@@ -82,7 +89,7 @@ view StoreScreen(edit finished: Bool = false) at "/store" in Shell {
   </data_table.Table>
   <data_table.Footer table={@table}/>
   match @opened {
-    some(:recording) => <RecordGift all={@all} today={@about.today} on.close={@opened = none}/>
+    some(:recording) => <RecordGift all={@all} on.close={@opened = none}/>
     some(:correcting(id)) => if @lots_by_id.get(id) is some(listed) {
       <CorrectGift listed={listed} on.close={@opened = none}/>
     }
@@ -128,7 +135,7 @@ view LotCell(listed: ListedLot, field: Str, today: Date) {
         " " <span class="badge danger">"Past its date"</span>
       }
     </span>
-    "arrived" => "{amount_text(@arrival.amount, @unit)} on {words.day_text(@arrival.arrived, today)}"
+    "arrived" => "{amount_text(@arrival.amount, @unit)} on {words.day_text(@arrival.arrived, today)} at {locale.time(@arrival.arrived_at)}"
     "left" => "{amount_text(listed.lot.left, @unit)}"
     "reserved" => <Figure quantity={listed.reserved} unit={@unit}/>
     else => <Figure quantity={if @is_spoiled { 0 } else { spare(listed) }} unit={@unit}/>
