@@ -46,7 +46,7 @@ Each role may do all that the one before it may.
 - Correcting a delivery's amount doesn't reopen a closed pledge. Nor does lowering the delivery that closed it bring back any more, once it has been reopened. To say that the rest is coming after all, delete that record and receive it again.
 - An overdue pledge can still be received, and counts again if its giver chooses a new date.
 - Disabling someone doesn't cancel their pledges. A storekeeper does that under Deliveries.
-- A gift's time of arrival is to the minute. Both forms that add one offer the time at which they were opened. Gifts that were saved without a time arrived at 00:00.
+- A gift's time of arrival is to the minute. Both forms that add one offer the time at which they were opened, and name each meal on the day of arrival that needs the ingredient and was served before the time given. Gifts that were saved without a time arrived at 00:00.
 - A gift that's recorded late first makes up what the served meals lacked since it arrived.
 - Only what's left of a gift can be written off, and that goes for a correction too. If the amount, the dates or the time are corrected with it, what's left goes by the new ones. A wrong amount, date or time can always be corrected, even if a served meal is then short.
 - A gift is finished once nothing is left of it, or two weeks after its use-by date. The store then lists it only with "Show finished gifts too", which shows every gift, latest first.

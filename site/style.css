@@ -118,8 +118,8 @@
 .line .input { flex: none; width: 9rem }
 .choices { --gap: 0.5rem }
 
-.spoiling { display: block }
-.spoiling ul { margin: 0.25rem 0 0 }
+.spoiling, .missed { display: block }
+.spoiling ul, .missed ul { margin: 0.25rem 0 0 }
 
 /* A printed list goes on the notice board, so it has nothing that's one person's. */
 @media print {

@@ -3,8 +3,9 @@ import server/access_test { Customer }
 import server/scenarios { Reply, TestClient, anonymous, wait }
 import server/two_worlds
 import ../share/amounts { Amount }
+import ../share/clock { KitchenTime }
 import ./account { joined, signed_in }
-import ./helpers { alone, arrival, gaps, lunch, march, open_kitchen, pledge }
+import ./helpers { alone, arrival, gaps, hour, lunch, march, open_kitchen, pledge }
 import ./ingredients
 import ./main { play }
 import ./people { invited }
@@ -169,6 +170,7 @@ fn try_taking_over(member: TestClient, ingredient_id: Str, open: pledges.OpenPle
 // `two_worlds` can't make up a time of day, so the scenes make these calls for it.
 fn try_calls_with_times(member: TestClient) {
   meal = meals.Meal { id: "any", details: lunch("Lunch", 9, []) }
+  noon = KitchenTime { date: march(1), time: hour(12) }
   record = gifts.Record { arrival: arrival(1), written_off: 0 }
   lot = gifts.Lot { id: "any", arrival: arrival(1), written_off: 0, left: 1 }
   open = pledges.OpenPledge { id: "any", terms: terms_of(:overdue) }
@@ -176,6 +178,7 @@ fn try_calls_with_times(member: TestClient) {
     expect client.send(Server.meals.add(meal.details, :once, none)) fails _
     expect client.send(Server.meals.update(meal.id, Edit.of(meal.details, meal.details))) fails _
     expect client.send(Server.meals.remove(alone(meal), false)) fails _
+    expect client.send(Server.gifts.missed_meals("any", noon)) fails _
     expect client.send(Server.gifts.record("any", lot.arrival)) fails _
     expect client.send(Server.gifts.correct(lot.id, Edit.of(record, record))) fails _
     expect client.send(Server.gifts.write_off(Seen.of(lot), 1)) fails _

@@ -308,10 +308,12 @@ test "a pledge that's received later, as having come before lunch, feeds that lu
     kitchen.wait_until(15)
     tab.click("Receive Atta, 10 kg from ann")
     expect tab.value("Arrived at") == "15:00" and gaps(ann).is_empty()
+    expect tab.texts(css(".missed li")) == ["Monday's lunch, at 12:00 PM"]
     tab.type("Arrived at", "15:01")
     tab.click("Add to the store")
     expect tab.is_visible("That's still to come. Record a gift once it has arrived.")
     tab.type("Arrived at", "10:00")
+    expect tab.count(css(".missed")) == 0
     tab.click("Add to the store")
     expect gaps(ann) == ["Atta 10 on 2"]
   })

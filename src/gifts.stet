@@ -1,11 +1,12 @@
 // The store: what has arrived, and what's left of it. All of this is for storekeepers.
 import calls { Edit, Seen }
-import time { Date }
+import time { Date, TimeOfDay }
 import server/backend { Now, Tx, User }
 import ../share/amounts { Amount, Portion, Quantity, amount_text }
 import ../share/clock { KitchenTime, Minute }
 import ./access
 import ./ingredients { Ingredient }
+import ./meals
 import ./plan { Fate }
 import ./pledge_rules { Progress, progress_of, unaccounted }
 import ./rows
@@ -116,6 +117,26 @@ pub fn Arrival.check(self, present: KitchenTime) {
   if @use_by < @arrived {
     fail calls.invalid("The use-by date can't be before the day it arrived.", field: "use_by")
   }
+}
+
+pub data MissedMeal { title: Text, served_at: TimeOfDay }
+
+// The meals of its day that a gift would be too late for. The morning's gifts are often recorded
+// later, and naming those meals prompts for the real time.
+export query missed_meals(
+  user: User,
+  db: State,
+  now: Now,
+  ingredient_id: Text,
+  arrived: KitchenTime,
+) -> List<MissedMeal> {
+  access.permit(user.role, :keep_store)
+  meals.served_on(db, arrived.date, db.clock(now))
+    .filter(
+      meal => meal.served_at < arrived.time
+        and meal.needs.any(need => need.ingredient_id == ingredient_id)
+    )
+    .map(meal => MissedMeal { title: meal.title, served_at: meal.served_at })
 }
 
 // For something that nobody pledged, such as a gift that's left at the door, or a purchase.

@@ -6,6 +6,7 @@ import ./helpers { alone, arrival, gaps, hour, lunch, march, open_kitchen, table
 import ./main { play }
 import ./meals
 import ./people { invited }
+import ./state { Title }
 
 with scenarios
 
@@ -196,6 +197,8 @@ test "a member can't see or change the store" {
     was = Record { arrival: lot.arrival, written_off: 0 }
     expect ann.send(Server.gifts.list(true)) fails e
       and e.message == "Only a storekeeper can do that."
+    noon = KitchenTime { date: march(1), time: hour(12) }
+    expect ann.send(Server.gifts.missed_meals(kitchen.atta, noon)) fails e and e.kind is :forbidden
     expect ann.send(Server.gifts.record(kitchen.atta, lot.arrival)) fails e and e.kind is :forbidden
     expect ann.send(Server.gifts.correct(lot.id, Edit.of(was, was))) fails e
       and e.kind is :forbidden
@@ -220,6 +223,7 @@ test "an evening gift goes to tomorrow's lunch, and not to today's" with test_ta
     kitchen.wait_until(19)
     tab = sam.open_tab("/store")
     begin_recording(tab, "Atta", "10")
+    expect tab.texts(css(".missed li")) == ["Monday's lunch, at 12:00 PM"]
     tab.click("Add to the store")
     expect gaps(sam).is_empty() and shelf(sam) == [(10, 10)]
     expect table_rows(sam.open_tab("/meals/{monday}")) == ["Atta | 10 kg | – | – | 10 kg"]
@@ -244,6 +248,41 @@ test "a gift's time is shown and can be corrected, but not to one that's still t
     correct_time(tab, "19:30")
     expect tab.is_visible("That's still to come. Record a gift once it has arrived.")
     expect first_lot(admin).arrival.arrived_at == hour(12, 1)
+  })
+}
+
+test "the form names just the meals of that day that needed the gift and came before it"
+    with test_tabs {
+  play(() => {
+    kitchen = open_kitchen()
+    _ = kitchen.plan_two_lunches()
+    for (title, at, food) in [
+      ("Dinner", 20, kitchen.atta),
+      ("Tea", 8, kitchen.milk),
+      ("Breakfast", 7, kitchen.atta),
+    ] {
+      details = meals.Details {
+        ..lunch(Title.of(title) else never, 1, [(food, 1)]),
+        served_at: hour(at),
+      }
+
+      _ = kitchen.admin.send(Server.meals.add(details, :once, none))
+    }
+
+    tab = kitchen.admin.open_tab("/store")
+    kitchen.wait_until(19)
+    begin_recording(tab, "Atta", "10")
+    named: List<Text> = ["Breakfast, at 7:00 AM", "Monday's lunch, at 12:00 PM"]
+    for (time, count) in [("07:00", 0), ("12:00", 1), ("12:01", 2), ("21:00", 2), ("", 0)] {
+      tab.type("Arrived at", time)
+      expect tab.texts(css(".missed li")) == named[..count]
+    }
+
+    wait(24h)
+    tab.type("Arrived at", "21:00")
+    expect tab.texts(css(".missed li")) == named + ["Dinner, at 8:00 PM"]
+    tab.type("Arrived on", "2027-03-02")
+    expect tab.texts(css(".missed li")) == ["Tuesday's lunch, at 12:00 PM"]
   })
 }
 

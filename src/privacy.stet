@@ -5,6 +5,7 @@
 // fetches its plans or pledges first, and hands them to a function that does the rest.
 import server/backend { Now, User }
 import server/private_rows { Private }
+import ../share/clock { KitchenTime }
 import ../share/horizons { Horizon }
 import ./account
 import ./counting
@@ -159,6 +160,12 @@ pub fn in_store(
   claim result
 
   hides(edit db, user, secret, it => gifts.list(user, it, now, with_finished))
+}
+
+pub fn in_missed_meals(edit db: State, user: User, now: Now, id: Text, arrived: KitchenTime, secret: Secret) -> ProofOnly<Bool> {
+  claim result
+
+  hides(edit db, user, secret, it => gifts.missed_meals(user, it, now, id, arrived))
 }
 
 pub fn in_timeline(

@@ -154,7 +154,7 @@ view Receive(awaited: Awaited, present: KitchenTime, on.close) {
         on.close()
       }
     >
-      <ArrivalFields draft={edit @draft} unit={@details.unit}/>
+      <ArrivalFields draft={edit @draft} ingredient={awaited.ingredient}/>
       <label hidden={@rest <= 0}>
         <input type="checkbox" name="more_is_coming"/>
         "The other {amount_text(@rest, @details.unit)} is still coming"

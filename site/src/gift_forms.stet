@@ -1,8 +1,9 @@
 // The dialogs in which a storekeeper records a gift, corrects it or writes it off.
 import calls
 import editing { Draft }
+import locale
 import widgets/toasts
-import ../../share/amounts { Unit, amount_text, field_text }
+import ../../share/amounts { amount_text, field_text }
 import ../../share/clock { KitchenTime }
 import ../../src/deliveries
 import ../../src/gifts { Arrival, ListedLot, Record }
@@ -47,7 +48,7 @@ view NewGiftForm(ingredient: Ingredient, present: KitchenTime, on.close) {
     }
   >
     <AwaitedWarning ingredient={ingredient}/>
-    <ArrivalFields draft={edit @draft} unit={ingredient.details.unit}/>
+    <ArrivalFields draft={edit @draft} ingredient={ingredient}/>
     <Buttons label="Add to the store" on.cancel={on.close()}/>
   </form>
 }
@@ -71,14 +72,31 @@ pub fn suggest_dates(edit draft: Draft<Arrival>, ingredient: Ingredient, present
   draft.use_by.set(words.days_after(present.date, ingredient.details.keeps_days))
 }
 
-pub view ArrivalFields(edit draft: Draft<Arrival>, unit: Unit) {
-  <AmountField label="Amount" unit={unit} value={edit @draft.amount}/>
+pub view ArrivalFields(edit draft: Draft<Arrival>, ingredient: Ingredient) {
+  <AmountField label="Amount" unit={ingredient.details.unit} value={edit @draft.amount}/>
   <div class="trio">
     <Field label="Arrived on" type="date" value={edit @draft.arrived} required/>
     <Field label="Arrived at" type="time" value={edit @draft.arrived_at} required/>
     <Field label="Use by" type="date" value={edit @draft.use_by} required/>
   </div>
   <p class="muted">"The use-by date starts as a guess, so check it against the packet."</p>
+  if @draft.arrived.value() is some(date) and @draft.arrived_at.value() is some(time) {
+    <MissedMeals ingredient_id={ingredient.id} arrived={KitchenTime { date, time }}/>
+  }
+}
+
+view MissedMeals(ingredient_id: Text, arrived: KitchenTime) {
+  live missed = Server.gifts.missed_meals(ingredient_id, arrived)
+
+  if @missed is some(missed) and not missed.is_empty() {
+    <div class="alert warning missed" role="status">
+      <strong>"Served before this arrived"</strong>
+      <ul>
+        for at, meal in missed key at { <li>"{meal.title}, at {locale.time(meal.served_at)}"</li> }
+      </ul>
+      <p>"This won't count toward a meal that was served before it. If it came earlier, change the time."</p>
+    </div>
+  }
 }
 
 pub view CorrectGift(listed: ListedLot, on.close) {
