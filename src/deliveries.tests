@@ -1,6 +1,6 @@
 import tasks
 import test_tabs { css }
-import server/scenarios { TestClient, kill, start, wait }
+import server/scenarios { TestClient, becomes_true, kill, start, wait }
 import ../share/amounts { Amount, Quantity }
 import ./account { joined }
 import ./helpers { TestKitchen, arrival, gaps, march, open_kitchen, pledge }
@@ -316,6 +316,19 @@ test "a pledge that's received later, as having come before lunch, feeds that lu
     expect tab.count(css(".missed")) == 0
     tab.click("Add to the store")
     expect gaps(ann) == ["Atta 10 on 2"]
+  })
+}
+
+test "if the time can't be fetched, a pledge can be received once the network is back"
+    with test_tabs {
+  play(() => {
+    tab = with_a_pledge().2.open_tab("/deliveries")
+    tab.set_network(:offline)
+    tab.click("Receive Atta, 10 kg from ann")
+    expect becomes_true(1m, () => tab.count(css(".toast")) == 1)
+    tab.set_network(:ok)
+    tab.click("Receive Atta, 10 kg from ann")
+    expect tab.value("Arrived at") == "09:00"
   })
 }
 

@@ -124,7 +124,7 @@ view AwaitedRow(awaited: Awaited, today: Date) {
       </button>
     </span>
     if @is_receiving {
-      <AtPresent>
+      <AtPresent on.give_up={@is_receiving = false}>
         view body(present) {
           <Receive awaited={awaited} present={present} on.close={@is_receiving = false}/>
         }

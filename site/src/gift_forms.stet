@@ -16,7 +16,7 @@ import ./words
 pub view RecordGift(all: [Ingredient], on.close) {
   <IngredientDialog title="Record a gift or a purchase" all={all} on.close={on.close()}>
     view body(chosen) {
-      <AtPresent key={chosen.id}>
+      <AtPresent key={chosen.id} on.give_up={on.close()}>
         view body(present) {
           <NewGiftForm ingredient={chosen} present={present} on.close={on.close()}/>
         }
@@ -26,10 +26,16 @@ pub view RecordGift(all: [Ingredient], on.close) {
 }
 
 // Asks the server for the time as a form appears, since the screen may have been open for hours.
-pub view AtPresent(body: view(KitchenTime)) {
+pub view AtPresent(on.give_up, body: view(KitchenTime)) {
   var asked: KitchenTime? = none
 
-  task ask { @asked = await Server.kitchen.present() }
+  task ask {
+    @asked = await Server.kitchen.present() catch refusal {
+      toasts.show(refusal.message, kind: :error)
+      await on.give_up()
+      return
+    }
+  }
 
   if @asked is some(present) { body(present) }
 }
