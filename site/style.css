@@ -38,7 +38,7 @@
 /* On a tablet, a storekeeper's five links need the room, and so do the store's figures. */
 @media (48rem < width < 64rem) {
   .shell > header nav svg, .account-menu span { display: none }
-  .lots tr > :nth-child(3) { display: none }
+  .lots thead * { white-space: normal }
 }
 
 .short-form { width: 100%; max-width: 28rem }

@@ -83,6 +83,14 @@ fn Week.take_gifts(self) {
   _ = pledge(other, @id("Urad"), 30, 5)
 }
 
+test "the store shows when a gift arrived, on a phone and a tablet too" {
+  play(() => {
+    tab = busy_week().storekeeper.open_tab("/store")
+    tab.resize(each(360, 780), 740)
+    expect tab.is_visible("24 L on Mon, Mar 1 at 12:00 AM")
+  })
+}
+
 test "every screen fits a phone and a tablet" {
   set_time_limit(2m)
   play(() => {

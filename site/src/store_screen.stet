@@ -43,8 +43,8 @@ view StoreScreen(edit finished: Bool = false) at "/store" in Shell {
   live lots_by_id = Map.of(@lots, listed => (listed.lot.id, listed))
   live columns = [
     data_table.column("name", "Ingredient", filter: true),
-    data_table.column("use_by", "Use by"),
-    data_table.column("arrived", "Arrived", cell_class: "wide-only"),
+    data_table.column("use_by", "Use by", cell_class: "wrap"),
+    data_table.column("arrived", "Arrived", cell_class: "wrap"),
     data_table.column("left", "Left", numeric: true, has_data: false),
     data_table.column("reserved", "For coming meals", numeric: true, has_data: false),
     data_table.column("spare", "Spare", numeric: true, has_data: false),
