@@ -1,6 +1,10 @@
-import test_tabs { open_tab }
-import server/scenarios { TestClient, anonymous, checkpoint }
-import ./account { mailed_code, signed_in }
+import calls { Seen }
+import test_tabs { css, open_tab }
+import server/scenarios { TestClient, anonymous, checkpoint, wait }
+import ./account { joined, mailed_code, signed_in }
+import ./deliveries
+import ./gifts
+import ./helpers { arrival, gaps, open_kitchen, pledge }
 import ./main { play }
 import ./people
 import ./reset
@@ -14,7 +18,7 @@ pub fn invited(name: Str, role: Role = :member) -> (TestClient, Text) {
   (signed_in(name), id_of(admin, name))
 }
 
-fn id_of(staff: TestClient, name: Str) -> Text {
+pub fn id_of(staff: TestClient, name: Str) -> Text {
   everyone = staff.send(Server.people.list())
   copy (everyone.first_where(it => it.email == "{name}@example.com") else panic("not listed")).id
 }
@@ -59,5 +63,43 @@ test "an admin can disable another, even the first, but not themselves" with sce
     ann.send(Server.people.set_disabled(id_of(ann, "admin"), true))
     expect first.send(Server.people.list()) fails e and e.kind is :signed_out
     expect ann.send(Server.people.set_disabled(ann_id, true)) fails e and e.kind is :forbidden
+  })
+}
+
+// ## A disabled giver's pledges
+
+test "disabling a stranger brings back the gap that their pledge hid" with scenarios {
+  play(() => {
+    (kitchen, (gurpreet, _)) = (open_kitchen(), invited("gurpreet", :coordinator))
+    _ = kitchen.plan("Tuesday", 2, [(kitchen.atta, 10)])
+    _ = pledge(joined("stranger"), kitchen.atta, 100_000, 2, agreed_extra: 100_000)
+    expect gaps(gurpreet).is_empty()
+    gurpreet.send(Server.people.set_disabled(id_of(gurpreet, "stranger"), true))
+    expect gaps(gurpreet) == ["Atta 10 on 2"]
+  })
+}
+
+test "all that's awaited is canceled for good, and what has arrived stays"
+    with scenarios, test_tabs {
+  play(() => {
+    (kitchen, ann, bo) = (open_kitchen(), joined("ann"), joined("bo"))
+    (gurpreet, _) = invited("gurpreet", :coordinator)
+    _ = kitchen.plan("Friday", 5, [(kitchen.atta, 30)])
+    _ = pledge(ann, kitchen.atta, 10, 4)
+    seen = Seen.of(gurpreet.send(Server.deliveries.awaited())[0].pledge)
+    gurpreet.send(Server.deliveries.receive(seen, arrival(4), true))
+    _ = pledge(ann, kitchen.atta, 3, 1)
+    _ = pledge(bo, kitchen.atta, 5, 4)
+    wait(24h)
+    expect gaps(bo) == ["Atta 15 on 5"]
+    for is_disabled in [true, false] {
+      gurpreet.send(Server.people.set_disabled(id_of(gurpreet, "ann"), is_disabled))
+      expect gaps(bo) == ["Atta 21 on 5"]
+      expect gurpreet.send(Server.gifts.list(false)).map(it => it.lot.left) == [4]
+      expect gurpreet.send(Server.deliveries.awaited()).map(it => it.giver) == ["bo"]
+    }
+
+    expect signed_in("ann").open_tab("/pledges").texts(css(".badge"))
+      == ["4 kg arrived", "Canceled by the kitchen", "Canceled by the kitchen"]
   })
 }
