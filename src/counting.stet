@@ -125,13 +125,17 @@ pub spec fn rest_of(db: State, id: Str, pledge: Pledge) -> Int {
     - deliveries.sum(row => max((row.1.delivery?.settles.units else 0) - row.1.amount.units, 0))
 }
 
-pub spec fn is_awaited(db: State, ingredient_id: Str, today: Date, id: Str) -> Bool {
+// Whether some of a pledge is still to come, overdue or not.
+pub spec fn is_outstanding(db: State, id: Str) -> Bool {
   pledge = saved_pledge(db, id) else return false
-  pledge.ingredient_id == ingredient_id
-    and pledge.standing is :open
-    and pledge.due >= today
+  pledge.standing is :open
     and rest_of(db, id, pledge) > 0
     and every row in rows.all_deliveries_of(db, id) { row.1.delivery?.is_last != true }
+}
+
+pub spec fn is_awaited(db: State, ingredient_id: Str, today: Date, id: Str) -> Bool {
+  pledge = saved_pledge(db, id) else return false
+  pledge.ingredient_id == ingredient_id and pledge.due >= today and is_outstanding(db, id)
 }
 
 pub spec fn is_pledge(db: State, ingredient_id: Str, today: Date, supply: Supply) -> Bool {

@@ -41,6 +41,7 @@ pub data Ledger {
   today: Int = 0,
   hour: Int = 9,
   keeps_days: [Int; 2] = [90, 3],  // by Food
+  is_disabled: [Bool; 2] = [false, false],  // by giver
   meals: List<Meal> = [],
   gifts: List<Gift> = [],
   pledges: List<Pledge> = [],
@@ -155,6 +156,14 @@ pub fn Ledger.delete_gift(edit self, position: Int) {
   }
 
   @pledges[at].owed += gift.paid()
+}
+
+// The kitchen waits for nothing from someone who is disabled, however it came to be owed.
+pub fn Ledger.give_up_on_the_disabled(edit self) {
+  is_disabled = @is_disabled
+  for edit pledge in @pledges {
+    if is_disabled[pledge.giver] and pledge.awaited() > 0 { pledge.is_canceled = true }
+  }
 }
 
 // ## The model's own test

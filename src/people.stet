@@ -11,6 +11,7 @@ import server/private_rows { Private }
 import ./access
 import ./account { UserName }
 import ./account_mail
+import ./counting
 import ./roles
 import ./roles { Role }
 import ./state { database, State }
@@ -85,11 +86,17 @@ export mutation set_role(staff: Staff, edit _db: State, edit tx: Tx, id: Text, r
 // For someone who has left. They're signed out and can't sign in, and their rows stay.
 export mutation set_disabled(
   staff: Staff,
-  edit _db: State,
+  edit db: State,
   edit tx: Tx,
   id: Text,
   is_disabled: Bool,
 ) {
+  claim if succeeds and is_disabled and (old tx).members.get(id)?.disabled != true {
+    every pledge_id: Text {
+      db.pledges.row(pledge_id)?.owner != id or not counting.is_outstanding(db, pledge_id)
+    }
+  }
+
   if is_disabled {
     members.disable(edit tx, id, members.as_staff(staff), database)
   } else {

@@ -12,6 +12,7 @@ import ./kitchen { Settings }
 import ./ledger { Food, Gift, Ledger, Meal, Pledge, Sitting }
 import ./main { play }
 import ./meals
+import ./people { id_of }
 import ./plan { Cover }
 import ./pledges { OpenPledge, Terms }
 import ./state { ShelfDays }
@@ -57,6 +58,7 @@ type Step =
   | change_pledge(Pick, Offer)
   | cancel(Pick, by_giver: Bool)
   | receive(Pick, Parcel, more_is_coming: Bool)
+  | disable_or_enable(is_anns: Bool)
   | set_keeps(Food, Days)
   | set_zone(is_behind: Bool)
   | wait_for(Serving)
@@ -67,6 +69,7 @@ type Step =
 data Walk {
   kitchen: TestKitchen,
   givers: List<TestClient>,
+  onlooker: TestClient,  // a member who is never disabled
   ledger: Ledger = Ledger {},
   utc_hours: Int = 9,
   signed_in_at: Int = 9,
@@ -119,12 +122,14 @@ fn Walk.step(edit self, step: Step) {
       pledge = @awaited(pick) else return
       @give(pledge.food, parcel, pledge, more_is_coming)
     }
+    :disable_or_enable(is_anns) => @disable_or_enable(if is_anns { 0 } else { 1 })
     :set_keeps(food, days) => @set_keeps(food, days)
     :set_zone(is_behind) => @set_zone(is_behind)
     :wait_for(serving) => @pass((serving - @local_hours()).floor_mod(24))
     :next_day => @pass(24)
   }
 
+  @ledger.give_up_on_the_disabled()
   reached = max(@ledger.today * 24 + @ledger.hour, @local_hours())
   @ledger.today = reached / 24
   @ledger.hour = reached % 24
@@ -144,7 +149,10 @@ fn Walk.pass(edit self, hours: Int) {
 fn Walk.sign_in_again(edit self) {
   @signed_in_at = @utc_hours
   @kitchen.admin = signed_in("admin")
-  @givers = giver_names.map(name => signed_in(name))
+  @onlooker = signed_in("cy")
+  for giver, name in giver_names {
+    if not @ledger.is_disabled[giver] { @givers[giver] = signed_in(name) }
+  }
 }
 
 // ## A coordinator's steps
@@ -195,6 +203,13 @@ fn Walk.delete_meal(edit self, at: Int) {
   is_saved = is_accepted(() => @kitchen.admin.send(call))
   expect is_saved == (meal.day >= @ledger.today)
   if is_saved { @ledger.meals.remove(at) }
+}
+
+fn Walk.disable_or_enable(edit self, giver: Int) {
+  (name, is_disabled) = (giver_names[giver], not @ledger.is_disabled[giver])
+  @kitchen.admin.send(Server.people.set_disabled(id_of(@kitchen.admin, name), is_disabled))
+  @ledger.is_disabled[giver] = is_disabled
+  if not is_disabled { @givers[giver] = signed_in(name) }
 }
 
 fn Walk.set_keeps(edit self, food: Food, keeps_days: ShelfDays) {
@@ -309,6 +324,7 @@ fn with_pledge(ledger: Ledger, pledge: Pledge) -> Ledger {
 }
 
 fn Walk.offer(edit self, giver: Int, food: Food, offer: Offer, replacing: Pledge?) {
+  if @ledger.is_disabled[giver] { return }
   due = @ledger.today + offer.ahead
   var pledge = Pledge { id: replacing?.id else "", giver, food, due, owed: offer.measure.amount }
   without_it = with_pledge(@ledger, Pledge { ..pledge, is_canceled: true }).sittings(food)
@@ -364,7 +380,7 @@ fn cover_of(sittings: [Sitting]) -> Cover {
 }
 
 fn Walk.expect_needs(self) {
-  board = @givers[0].send(Server.needs.board(:year))
+  board = @onlooker.send(Server.needs.board(:year))
   for food in Food.all {
     coming = @ledger.sittings(food).filter(it => not @ledger.has_served(it.meal))
     gaps = coming.filter(it => it.short > 0).map(it => (it.meal.id, it.short))
@@ -381,8 +397,7 @@ fn Walk.expect_needs(self) {
 
 fn Walk.expect_meals(self) {
   // A walk lasts up to 31 days, and a period is 28.
-  listed =
-    [i16(-2), -1, 0].flat_map(number => @givers[1].send(Server.schedule.period(number)).meals)
+  listed = [i16(-2), -1, 0].flat_map(number => @onlooker.send(Server.schedule.period(number)).meals)
   expect listed.map(it => it.meal.id)
     == @ledger.meals.sorted_by(it => (it.day, it.hour)).map(it => it.id)
   for food in Food.all {
@@ -407,6 +422,7 @@ fn Walk.expect_pledges(self) {
   expect @kitchen.admin.send(Server.deliveries.awaited()).map(it => (it.pledge, it.giver))
     == by_date.filter(it => it.awaited() > 0).map(it => (as_open(it), giver_names[it.giver]))
   for giver, client in @givers {
+    if @ledger.is_disabled[giver] { continue }
     (own, expected) = (client.send(Server.pledges.mine()), by_date.filter(it => it.giver == giver))
     expect own.map(it => it.id) == expected.map(it => it.id)
     for at, pledge in expected {
@@ -467,7 +483,12 @@ const opening: List<Step> = [
 
 fn take_walk(steps: [Step]) {
   play(() => {
-    var walk = Walk { kitchen: open_kitchen(), givers: giver_names.map(name => joined(name)) }
+    var walk = Walk {
+      kitchen: open_kitchen(),
+      givers: giver_names.map(name => joined(name)),
+      onlooker: joined("cy"),
+    }
+
     for step in opening { walk.step(step) }
     for step in steps {
       walk.step(step)
@@ -488,4 +509,17 @@ test "the server agrees with a plain ledger after every step" (steps: [Step; 30]
 
 test "they still agree after a month in which nothing is done" with scenarios {
   take_walk(List.filled(30, Step.next_day))
+}
+
+// The newest gift is all that has come of Bo's pledge, and the one before it closed Ann's.
+test "they still agree if a record is put right before, while or after its giver is disabled"
+    with scenarios {
+  set_time_limit(5m)
+  (is_anns, repaired_at) = (each(true, false), each(0..=2))
+  pick: Pick = if is_anns { 1 } else { 0 }
+  lowering = Step.correct(pick, Parcel { measure: :cup, ago: 1, at: 9, keeps: 4 }, none)
+  var steps = List.filled(2, Step.disable_or_enable(is_anns))
+  steps.insert(repaired_at, each(lowering, Step.delete_gift(pick)))
+  raising = Step.correct(pick, Parcel { measure: :churn, ago: 1, at: 9, keeps: 4 }, none)
+  take_walk([raising] + steps)
 }
