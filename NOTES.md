@@ -34,6 +34,7 @@ Each role may do all that the one before it may.
 9. Only storekeepers and those above them change the store, and only coordinators and admins change meals, ingredients and settings.
 10. A meal whose day has passed can't be deleted or moved, since its food would be counted again. No meal or pledge is put on a day that has passed, and no gift arrives at a time that's still to come. Neither a change of time zone nor the end of summer time takes the kitchen's clock back.
 11. An ingredient that a meal, a pledge or a gift names can't be removed, and its unit can't change.
+12. Once someone is disabled, nothing that was awaited from them counts toward any meal. The exception is someone who was disabled by an earlier release: their pledges stay as they are.
 
 ## Other rules
 - The kitchen's time zone is UTC until a coordinator sets it. README.md says what its clock does when local time changes.
@@ -45,7 +46,8 @@ Each role may do all that the one before it may.
 - Deleting the record of a delivery puts that much of its pledge back, less any extra that other deliveries brought. What another delivery's record says isn't coming stays uncounted, and a canceled pledge stays canceled.
 - Correcting a delivery's amount doesn't reopen a closed pledge. Nor does lowering the delivery that closed it bring back any more, once it has been reopened. To say that the rest is coming after all, delete that record and receive it again.
 - An overdue pledge can still be received, and counts again if its giver chooses a new date.
-- Disabling someone doesn't cancel their pledges. A storekeeper does that under Deliveries.
+- Disabling someone cancels all that's awaited from them, overdue or not, in the same step. What has arrived stays in the store. If the disabling is refused, nothing is canceled, and enabling them brings no pledge back.
+- If deleting or correcting the record of a delivery would reopen a disabled person's pledge, it's canceled instead.
 - A gift's time of arrival is to the minute. Both forms that add one offer the time at which they were opened, and name each meal on the day of arrival that needs the ingredient and was served before the time given. Gifts that were saved without a time arrived at 00:00.
 - A gift that's recorded late first makes up what the served meals lacked since it arrived.
 - Only what's left of a gift can be written off, and that goes for a correction too. If the amount, the dates or the time are corrected with it, what's left goes by the new ones. A wrong amount, date or time can always be corrected, even if a served meal is then short.

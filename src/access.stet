@@ -2,6 +2,7 @@
 // a mutation can only look inside a private row by way of it.
 import calls
 import time { Date }
+import server/backend { Tx }
 import server/private_rows { Private }
 import ./counting
 import ./roles { Role }
@@ -19,6 +20,8 @@ pub fn may(rank: Int, duty: Duty) -> Bool { rank >= duty.least_role.rank() }
 pub fn permit(rank: Int, duty: Duty) {
   if not may(rank, duty) { fail calls.forbidden(duty.refusal) }
 }
+
+pub fn is_disabled(tx: Tx, user_id: Str) -> Bool { tx.members.get(user_id)?.disabled == true }
 
 // Returns none if the viewer may not know this person's name.
 pub fn name_of(db: State, viewer_id: Str, rank: Int, person_id: Str) -> Text? {

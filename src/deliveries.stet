@@ -7,6 +7,7 @@ import ./access
 import ./gifts { Arrival }
 import ./ingredients { Ingredient }
 import ./pledges { OpenPledge }
+import ./rows
 import ./state { Delivery, Gift, Pledge, State }
 
 pub data Awaited { pledge: OpenPledge, giver: Text, ingredient: Ingredient }
@@ -76,5 +77,26 @@ export mutation drop(edit db: State, edit tx: Tx, seen: Seen<OpenPledge>) {
   id = seen.value.id
   (giver_id, saved) = access.pledge_to_handle(db, tx.user_id, tx.role, id)
   seen.check_unchanged(pledges.expect_open(db, id, saved))
+  db.pledges.put(id, Private(giver_id, Pledge { ..saved, standing: :dropped }))
+}
+
+// ## Givers who are disabled
+
+// Cancels all that's awaited from one giver, overdue or not.
+pub fn drop_all_from(edit db: State, tx: Tx, giver_id: Str) {
+  for (id, _) in rows.pledges_by(db, giver_id) { drop_if_awaited(edit db, tx, id) }
+}
+
+// A pledge that has all arrived isn't canceled along with its giver, but deleting or lowering the
+// record of this gift could reopen it. If so, this returns its id, to drop it afterwards.
+pub fn pledge_to_keep_closed(db: State, tx: Tx, gift: Gift) -> Text? {
+  id = try gift.delivery?.pledge_id
+  (giver_id, saved) = access.pledge_to_handle(db, tx.user_id, tx.role, id)
+  if access.is_disabled(tx, giver_id) and pledges.as_open(db, id, saved) is none { id } else { none }
+}
+
+pub fn drop_if_awaited(edit db: State, tx: Tx, id: Str) {
+  (giver_id, saved) = access.pledge_to_handle(db, tx.user_id, tx.role, id)
+  if pledges.as_open(db, id, saved) is none { return }
   db.pledges.put(id, Private(giver_id, Pledge { ..saved, standing: :dropped }))
 }

@@ -5,6 +5,7 @@ import server/backend { Now, Tx, User }
 import ../share/amounts { Amount, Portion, Quantity, amount_text }
 import ../share/clock { KitchenTime, Minute }
 import ./access
+import ./deliveries
 import ./ingredients { Ingredient }
 import ./meals
 import ./plan { Fate }
@@ -167,7 +168,9 @@ export mutation correct(edit db: State, edit tx: Tx, id: Text, change: Edit<Reco
     check_is_left(db, id, gift, written_off - saved.written_off, db.clock(tx.now), "written_off")
   }
 
+  closed = deliveries.pledge_to_keep_closed(db, tx, saved)
   db.gifts.put(id, Gift { ..saved, amount, arrived, arrived_at, use_by, written_off })
+  if closed is some(pledge_id) { deliveries.drop_if_awaited(edit db, tx, pledge_id) }
   corrected
 }
 
@@ -204,8 +207,10 @@ export mutation remove(edit db: State, edit tx: Tx, seen: Seen<Lot>) {
   id = seen.value.id
   saved = db.gifts.get(id) else return
   seen.check_unchanged(current_lot(db, id, saved, db.clock(tx.now)))
+  closed = deliveries.pledge_to_keep_closed(db, tx, saved)
   if saved.delivery is some(delivery) { reopen(edit db, tx, delivery.pledge_id) }
   db.gifts.remove(id)
+  if closed is some(pledge_id) { deliveries.drop_if_awaited(edit db, tx, pledge_id) }
   prove if saved.delivery is some(delivery) {
     every row in rows.all_deliveries_of(db, delivery.pledge_id) { row.1.delivery?.is_last != true }
   }
@@ -219,14 +224,14 @@ export mutation remove(edit db: State, edit tx: Tx, seen: Seen<Lot>) {
 // deleting one of those makes that much awaited again.
 fn reopen(edit db: State, tx: Tx, pledge_id: Str) {
   (_, pledge) = access.pledge_to_handle(db, tx.user_id, tx.role, pledge_id)
-  deliveries = rows.deliveries_of(db, pledge_id)
-  for at, (id, gift) in deliveries {
+  received = rows.deliveries_of(db, pledge_id)
+  for at, (id, gift) in received {
     invariant every other_id: Text {
       if db.gifts.row(other_id)?.delivery is some(other)
           and other.pledge_id == pledge_id
           and other.is_last {
-        any later in at..deliveries.size {
-          deliveries[later].0 == other_id and deliveries[later].1.delivery?.is_last == true
+        any later in at..received.size {
+          received[later].0 == other_id and received[later].1.delivery?.is_last == true
         }
       }
     }

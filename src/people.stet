@@ -12,6 +12,7 @@ import ./access
 import ./account { UserName }
 import ./account_mail
 import ./counting
+import ./deliveries
 import ./roles
 import ./roles { Role }
 import ./state { database, State }
@@ -83,7 +84,8 @@ export mutation set_role(staff: Staff, edit _db: State, edit tx: Tx, id: Text, r
   members.set_role(edit tx, id, role.rank(), members.as_staff(staff), database)
 }
 
-// For someone who has left. They're signed out and can't sign in, and their rows stay.
+// For someone who has left. They're signed out and can't sign in, and what's awaited from them is
+// canceled. Their other rows stay, and so do the pledges of someone who is disabled already.
 export mutation set_disabled(
   staff: Staff,
   edit db: State,
@@ -91,14 +93,16 @@ export mutation set_disabled(
   id: Text,
   is_disabled: Bool,
 ) {
-  claim if succeeds and is_disabled and (old tx).members.get(id)?.disabled != true {
+  claim if succeeds and is_disabled and not access.is_disabled(old tx, id) {
     every pledge_id: Text {
       db.pledges.row(pledge_id)?.owner != id or not counting.is_outstanding(db, pledge_id)
     }
   }
 
   if is_disabled {
+    was_disabled = access.is_disabled(tx, id)
     members.disable(edit tx, id, members.as_staff(staff), database)
+    if not was_disabled { deliveries.drop_all_from(edit db, tx, id) }
   } else {
     members.enable(edit tx, id, members.as_staff(staff), database)
   }

@@ -1,12 +1,14 @@
 import calls { Seen }
+import tasks
 import test_tabs { css, open_tab }
 import server/scenarios { TestClient, anonymous, checkpoint, wait }
 import ./account { joined, mailed_code, signed_in }
 import ./deliveries
 import ./gifts
-import ./helpers { arrival, gaps, open_kitchen, pledge }
+import ./helpers { arrival, gaps, march, open_kitchen, pledge }
 import ./main { play }
 import ./people
+import ./pledges { Terms }
 import ./reset
 import ./roles { Role }
 
@@ -101,5 +103,53 @@ test "all that's awaited is canceled for good, and what has arrived stays"
 
     expect signed_in("ann").open_tab("/pledges").texts(css(".badge"))
       == ["4 kg arrived", "Canceled by the kitchen", "Canceled by the kitchen"]
+  })
+}
+
+test "if the disabling is refused, nothing is canceled" with scenarios {
+  play(() => {
+    (kitchen, (gurpreet, gurpreet_id)) = (open_kitchen(), invited("gurpreet", :coordinator))
+    _ = kitchen.plan("Tuesday", 2, [(kitchen.atta, 10)])
+    _ = pledge(gurpreet, kitchen.atta, 10, 2)
+    for caller in [copy gurpreet, invited("bo", :coordinator).0, invited("sam", :storekeeper).0] {
+      expect caller.send(Server.people.set_disabled(gurpreet_id, true)) fails e
+        and e.kind is :forbidden
+    }
+
+    expect gaps(gurpreet).is_empty()
+  })
+}
+
+test "a pledge that races with its giver's disabling doesn't outlast it" with scenarios {
+  play(() => {
+    (kitchen, ann) = (open_kitchen(), joined("ann"))
+    _ = kitchen.plan("Tuesday", 2, [(kitchen.atta, 10)])
+    disabling = Server.people.set_disabled(id_of(kitchen.admin, "ann"), true)
+    pledging = Server.pledges.make(kitchen.atta, 0, Terms { amount: 2, due: march(2) })
+
+    // A slow request is let in before the disabling, and reaches the store after it.
+    giver = if each(true, false) { ann.with_slow_body(2s) } else { ann }
+    simulate(only: [], () => {
+      replies = tasks.map_index(4, i => if i == 1 {
+        kitchen.admin.post_call(disabling)
+      } else {
+        giver.post_call(pledging)
+      })
+
+      expect replies[1].status() == 200 and gaps(kitchen.admin) == ["Atta 10 on 2"]
+    })
+  })
+}
+
+test "a giver is disabled just if their pledges are canceled, even if the server crashes"
+    with scenarios {
+  play(() => {
+    (kitchen, ann) = (open_kitchen(), joined("ann"))
+    for day in [2, 3] { _ = pledge(ann, kitchen.atta, 5, day, agreed_extra: 5) }
+    (admin, disabling) =
+      (kitchen.admin, Server.people.set_disabled(id_of(kitchen.admin, "ann"), true))
+    _ = simulate(() => admin.post_call(disabling))
+    is_disabled = admin.send(Server.people.list()).any(person => person.is_disabled)
+    expect admin.send(Server.deliveries.awaited()).size == if is_disabled { 0 } else { 2 }
   })
 }
