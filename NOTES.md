@@ -46,7 +46,7 @@ Each role may do all that the one before it may.
 - Deleting the record of a delivery puts that much of its pledge back, less any extra that other deliveries brought. What another delivery's record says isn't coming stays uncounted, and a canceled pledge stays canceled.
 - Correcting a delivery's amount doesn't reopen a closed pledge. Nor does lowering the delivery that closed it bring back any more, once it has been reopened. To say that the rest is coming after all, delete that record and receive it again.
 - An overdue pledge can still be received, and counts again if its giver chooses a new date.
-- Disabling someone cancels all that's awaited from them, overdue or not, in the same step. What has arrived stays in the store. If the disabling is refused, nothing is canceled, and enabling them brings no pledge back.
+- Disabling someone cancels all that's awaited from them, overdue or not, in the same step, and the page says so and asks first. What has arrived stays in the store. If the disabling is refused, nothing is canceled, and enabling them brings no pledge back.
 - If deleting or correcting the record of a delivery would reopen a disabled person's pledge, it's canceled instead.
 - A gift's time of arrival is to the minute. Both forms that add one offer the time at which they were opened, and name each meal on the day of arrival that needs the ingredient and was served before the time given. Gifts that were saved without a time arrived at 00:00.
 - A gift that's recorded late first makes up what the served meals lacked since it arrived.

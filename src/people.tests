@@ -44,6 +44,7 @@ test "an admin invites a coordinator, demotes them, and disables them" with scen
     expect ann.send(Server.people.list()) fails e and e.kind is :forbidden
     office.click("Change ann@example.com")
     office.click("Disable")
+    office.click("Disable them")
     expect ann.send(Server.people.list()) fails e and e.kind is :signed_out
   })
 }
@@ -103,6 +104,27 @@ test "all that's awaited is canceled for good, and what has arrived stays"
 
     expect signed_in("ann").open_tab("/pledges").texts(css(".badge"))
       == ["4 kg arrived", "Canceled by the kitchen", "Canceled by the kitchen"]
+  })
+}
+
+test "the page says that pledges will be canceled, and asks first" with scenarios, test_tabs {
+  play(() => {
+    kitchen = open_kitchen()
+    _ = kitchen.plan("Tuesday", 2, [(kitchen.atta, 10)])
+    _ = pledge(joined("ann"), kitchen.atta, 10, 2)
+    office = kitchen.admin.open_tab("/people")
+    for answer in ["Cancel", "Disable them"] {
+      office.click("Change ann@example.com")
+      office.click("Disable")
+      expect office.has_text(css("dialog"), "still awaited from them will be canceled")
+      expect gaps(kitchen.admin).is_empty()
+      office.click(answer)
+    }
+
+    expect gaps(kitchen.admin) == ["Atta 10 on 2"]
+    office.click("Change ann@example.com")
+    office.click("Enable")
+    expect gaps(signed_in("ann")) == ["Atta 10 on 2"]
   })
 }
 

@@ -3,6 +3,7 @@
 import fields
 import icons { Icon }
 import extra/data_table
+import widgets/dialog
 import widgets/menus
 import widgets/toasts
 import ../../src/account
@@ -76,6 +77,15 @@ view PeopleScreen() at "/people" in Shell {
 }
 
 view PersonMenu(person: Person, is_admin: Bool) {
+  action disable() {
+    skip if running
+
+    detail = "They'll be signed out, and every pledge that's still awaited from them will be canceled, overdue or not. What has arrived stays in the store. Enabling them again brings no pledge back."
+    if await dialog.confirm("Disable {person.name} ({person.email})?", detail: detail, accept: "Disable them", is_destructive: true) {
+      await Server.people.set_disabled(person.id, true)
+    }
+  }
+
   <menus.Menu class="ghost icon" aria-label="Change {person.email}">
     view label() { <Icon name={icons.ellipsis}/> }
     for role in Role.all.filter(it => is_admin and it != person.role) key role {
@@ -83,9 +93,11 @@ view PersonMenu(person: Person, is_admin: Bool) {
         "Make them {with_article(role)}"
       </menus.MenuItem>
     }
-    <menus.MenuItem on.click={await Server.people.set_disabled(person.id, not person.is_disabled)}>
-      if person.is_disabled { "Enable" } else { "Disable" }
-    </menus.MenuItem>
+    if person.is_disabled {
+      <menus.MenuItem on.click={await Server.people.set_disabled(person.id, false)}>"Enable"</menus.MenuItem>
+    } else {
+      <menus.MenuItem on.click={disable()}>"Disable"</menus.MenuItem>
+    }
     if person.is_invited {
       <menus.MenuItem on.click={await Server.people.withdraw(person.id)}>
         "Withdraw the invitation"
