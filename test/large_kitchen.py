@@ -1,8 +1,9 @@
 #!/usr/bin/env python3
 """Fills the built server with as many meals as five years of langar twice a day, a gift for each,
-and some pledges. Every plan is worked out from all the records, so this checks that the screens'
+and 3,000 pledges. Every plan is worked out from all the records, so this checks that the screens'
 queries stay quick, and that the totals are still right. It then sends the longest text that a
-request can hold."""
+request can hold, and disables the pledges' giver."""
+import contextlib
 import datetime
 import http.client
 import json
@@ -10,7 +11,7 @@ import os
 import subprocess
 import time
 
-SITTINGS_A_DAY, DAYS, GIFTS, PLEDGES = 10, 365, 3650, 600
+SITTINGS_A_DAY, DAYS, GIFTS, PLEDGES = 10, 365, 3650, 3000
 SLOWEST_SECONDS = 2
 
 port = int(os.environ["PORT"])
@@ -33,10 +34,10 @@ def call(name, **arguments):
     return json.loads(body)
 
 
-def sign_in():
+def sign_in(email):
     for _ in range(300):
         try:
-            return call("account/sign_in", email="admin@example.com", password="a-long-password")
+            return call("account/sign_in", email=email, password="a-long-password")
         except ConnectionError:
             connection.close()
             time.sleep(0.1)
@@ -100,6 +101,10 @@ def send_long_texts():
             assert b"unknown_name" not in body, (name, "this example is out of date")
 
 
+def total_short():
+    return sum(need["total"]["short"] for need in timed("needs/board", horizon="year")["short"])
+
+
 def with_a_long_text(value):
     """Yields a copy of the value for each of its texts, with that one replaced."""
     if isinstance(value, str):
@@ -109,20 +114,32 @@ def with_a_long_text(value):
             yield from (value | {key: changed} for changed in with_a_long_text(part))
 
 
-settings = {"ADMIN_EMAIL": "admin@example.com", "ADMIN_PASSWORD": "a-long-password"}
-server = subprocess.Popen(
-    [os.environ["PROGRAM"]], env=os.environ | settings, stderr=subprocess.DEVNULL
-)
-try:
-    sign_in()
-    ingredient_count = fill()
+@contextlib.contextmanager
+def serving(admin):
+    """Starts the server, which adds this admin, and signs in as them."""
+    settings = {"ADMIN_EMAIL": admin, "ADMIN_PASSWORD": "a-long-password"}
+    server = subprocess.Popen(
+        [os.environ["PROGRAM"]], env=os.environ | settings, stderr=subprocess.DEVNULL
+    )
+    try:
+        sign_in(admin)
+        yield
+    finally:
+        connection.close()
+        server.terminate()
+        server.wait()
+
+
+with serving("giver@example.com"):
+    not_given = fill() * SITTINGS_A_DAY * DAYS * 2 - GIFTS * 3
     timed("needs/board", horizon="fortnight")
     timed("schedule/period", number=0)
     for with_finished in (False, True):
         assert len(timed("gifts/list", with_finished=with_finished)) == GIFTS
-    short = sum(need["total"]["short"] for need in timed("needs/board", horizon="year")["short"])
-    assert short == ingredient_count * SITTINGS_A_DAY * DAYS * 2 - GIFTS * 3 - PLEDGES, short
+    assert total_short() == not_given - PLEDGES
     send_long_texts()
-finally:
-    server.terminate()
-    server.wait()
+
+with serving("admin@example.com"):
+    giver = next(it for it in call("people/list") if it["email"] == "giver@example.com")
+    timed("people/set_disabled", id=giver["id"], is_disabled=True)
+    assert total_short() == not_given and call("deliveries/awaited") == []
