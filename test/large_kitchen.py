@@ -35,6 +35,7 @@ def call(name, **arguments):
 
 
 def sign_in(email):
+    headers.pop("cookie", None)
     for _ in range(300):
         try:
             return call("account/sign_in", email=email, password="a-long-password")
