@@ -138,6 +138,15 @@ pub spec fn is_awaited(db: State, ingredient_id: Str, today: Date, id: Str) -> B
   pledge.ingredient_id == ingredient_id and pledge.due >= today and is_outstanding(db, id)
 }
 
+// Whether a pledge is just as it was, unless it was open and has been dropped.
+pub spec fn is_kept_or_dropped(before: State, after: State, id: Str) -> Bool {
+  identical(after.pledges.row(id), before.pledges.row(id))
+    or (after.pledges.row(id)?.owner == before.pledges.row(id)?.owner
+      and saved_pledge(before, id) is some(pledge)
+      and pledge.standing is :open
+      and saved_pledge(after, id) == Pledge { ..pledge, standing: :dropped })
+}
+
 pub spec fn is_pledge(db: State, ingredient_id: Str, today: Date, supply: Supply) -> Bool {
   pledge = saved_pledge(db, supply.id) else return false
   ingredient = db.ingredients.row(ingredient_id) else return false
@@ -186,6 +195,13 @@ pub spec fn is_meal(db: State, ingredient_id: Str, present: KitchenTime, demand:
     and any need in meal.needs {
       need.ingredient_id == ingredient_id and need.amount == demand.amount
     }
+}
+
+// Whether a meal could really have had this, going by the saved rows alone.
+pub spec fn is_in_time(db: State, present: KitchenTime, supply: Supply, meal_id: Str) -> Bool {
+  if supply.is_pledge { return not is_served(db, meal_id, present) }
+  (some(gift), some(meal)) = (db.gifts.row(supply.id), db.meals.row(meal_id)) else return false
+  gift.arrived < meal.date or (gift.arrived == meal.date and gift.arrived_at <= meal.served_at)
 }
 
 pub spec fn has_every_meal(db: State, ingredient_id: Str, demands: [Demand]) -> Bool {

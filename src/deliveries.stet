@@ -4,6 +4,7 @@ import calls { Seen }
 import server/backend { Tx, User }
 import server/private_rows { Private }
 import ./access
+import ./counting
 import ./gifts { Arrival }
 import ./ingredients { Ingredient }
 import ./pledges { OpenPledge }
@@ -84,7 +85,25 @@ export mutation drop(edit db: State, edit tx: Tx, seen: Seen<OpenPledge>) {
 
 // Cancels all that's awaited from one giver, overdue or not.
 pub fn drop_all_from(edit db: State, tx: Tx, giver_id: Str) {
-  for (id, _) in rows.pledges_by(db, giver_id) { drop_if_awaited(edit db, tx, id) }
+  claim identical(db, State { ..old db, pledges: db.pledges })
+  claim every id: Text { counting.is_kept_or_dropped(old db, db, id) }
+  claim every id: Text {
+    (old db).pledges.row(id)?.owner == giver_id
+      or identical(db.pledges.row(id), (old db).pledges.row(id))
+  }
+
+  claim if succeeds {
+    every id: Text {
+      db.pledges.row(id)?.owner != giver_id or not counting.is_outstanding(db, id)
+    }
+  }
+
+  own = rows.pledges_by(db, giver_id)
+  for at, (id, _) in own {
+    invariant every done in own[..at] { not counting.is_outstanding(db, done.0) }
+
+    drop_if_awaited(edit db, tx, id)
+  }
 }
 
 // A pledge that has all arrived isn't canceled along with its giver, but deleting or lowering the
@@ -92,10 +111,19 @@ pub fn drop_all_from(edit db: State, tx: Tx, giver_id: Str) {
 pub fn pledge_to_keep_closed(db: State, tx: Tx, gift: Gift) -> Text? {
   id = try gift.delivery?.pledge_id
   (giver_id, saved) = access.pledge_to_handle(db, tx.user_id, tx.role, id)
-  if access.is_disabled(tx, giver_id) and pledges.as_open(db, id, saved) is none { id } else { none }
+  if access.is_disabled(tx, giver_id) and pledges.as_open(db, id, saved) is none {
+    id
+  } else {
+    none
+  }
 }
 
 pub fn drop_if_awaited(edit db: State, tx: Tx, id: Str) {
+  claim identical(db, State { ..old db, pledges: db.pledges })
+  claim db.pledges.differs_only_at(old db.pledges, id)
+  claim counting.is_kept_or_dropped(old db, db, id)
+  claim if succeeds { not counting.is_outstanding(db, id) }
+
   (giver_id, saved) = access.pledge_to_handle(db, tx.user_id, tx.role, id)
   if pledges.as_open(db, id, saved) is none { return }
   db.pledges.put(id, Private(giver_id, Pledge { ..saved, standing: :dropped }))

@@ -40,7 +40,7 @@ pub fn Pledge.awaited(self) -> Quantity {
 pub data Ledger {
   today: Int = 0,
   hour: Int = 9,
-  keeps_days: [Int; 2] = [90, 3],  // by Food
+  keeps_days: [Int; 2] = [90, 3],           // by Food
   is_disabled: [Bool; 2] = [false, false],  // by giver
   meals: List<Meal> = [],
   gifts: List<Gift> = [],

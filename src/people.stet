@@ -99,6 +99,14 @@ export mutation set_disabled(
     }
   }
 
+  // Nothing else is canceled, and what has arrived stays.
+  claim if succeeds {
+    identical(db.gifts, old db.gifts) and every pledge_id: Text {
+      identical(db.pledges.row(pledge_id), (old db).pledges.row(pledge_id))
+        or (is_disabled and (old db).pledges.row(pledge_id)?.owner == id)
+    }
+  }
+
   if is_disabled {
     was_disabled = access.is_disabled(tx, id)
     members.disable(edit tx, id, members.as_staff(staff), database)

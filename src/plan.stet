@@ -43,6 +43,18 @@ pub fn for_ingredient(db: State, ingredient_id: Str, present: KitchenTime) -> Pl
     }
   }
 
+  // No gift goes to a meal that was served before it came, and no pledge to one that's served.
+  claim if succeeds {
+    every share in result.allocation.shares {
+      counting.is_in_time(
+        db,
+        present,
+        result.supplies[share.supply],
+        result.demands[share.demand].meal_id,
+      )
+    }
+  }
+
   // Each gift and each awaited pledge of this ingredient is there once, and nothing else is.
   claim if succeeds {
     every supply in result.supplies {

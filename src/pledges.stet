@@ -6,6 +6,7 @@ import server/private_rows { Private }
 import ../share/amounts { Amount, Quantity, Unit, amount_text }
 import ../share/clock { KitchenTime }
 import ./access
+import ./counting
 import ./dates
 import ./ingredients { Ingredient }
 import ./needs { MealAmount }
@@ -168,8 +169,12 @@ export mutation change(
   amount = Amount.of(delivered + not_coming + terms.amount)
     else fail calls.invalid("That's too much for one pledge.", field: "amount")
   row = Private(tx.user_id, Pledge { ..saved, amount, due: terms.due })
-  prove row.read(private_rows.read_as(row.owner))?.due == terms.due  // for the rule on dates
   db.pledges.put(id, row)
+
+  // This is for the store's rules.
+  prove counting.saved_pledge(old db, id) is some(was)
+    and was.standing is :open
+    and counting.saved_pledge(db, id) == Pledge { ..was, amount, due: terms.due }
   terms
 }
 

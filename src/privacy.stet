@@ -162,7 +162,14 @@ pub fn in_store(
   hides(edit db, user, secret, it => gifts.list(user, it, now, with_finished))
 }
 
-pub fn in_missed_meals(edit db: State, user: User, now: Now, id: Text, arrived: KitchenTime, secret: Secret) -> ProofOnly<Bool> {
+pub fn in_missed_meals(
+  edit db: State,
+  user: User,
+  now: Now,
+  id: Text,
+  arrived: KitchenTime,
+  secret: Secret,
+) -> ProofOnly<Bool> {
   claim result
 
   hides(edit db, user, secret, it => gifts.missed_meals(user, it, now, id, arrived))

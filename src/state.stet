@@ -170,8 +170,20 @@ pub State is store.Tables
 
 // The date and time in the kitchen. Where local time goes back, this waits for it to catch up.
 pub fn State.clock(self, now: Moment) -> KitchenTime {
-  local = time_in(@kitchen.zone, now)
-  held = KitchenTime { date: @kitchen.held_day else return local, time: @kitchen.held_time }
+  claim identical(result, time_at(@kitchen, now))
+
+  @kitchen.clock(now)
+}
+
+// Most proofs only need to know that the time depends on nothing else.
+spec fn time_at(kitchen: Kitchen, now: Moment) -> KitchenTime {
+  opaque
+  kitchen.clock(now)
+}
+
+fn Kitchen.clock(self, now: Moment) -> KitchenTime {
+  local = time_in(@zone, now)
+  held = KitchenTime { date: @held_day else return local, time: @held_time }
   if held > local { held } else { local }
 }
 

@@ -100,7 +100,9 @@ view MissedMeals(ingredient_id: Text, arrived: KitchenTime) {
       <ul>
         for at, meal in missed key at { <li>"{meal.title}, at {locale.time(meal.served_at)}"</li> }
       </ul>
-      <p>"This won't count toward a meal that was served before it. If it came earlier, change the time."</p>
+      <p>
+        "This won't count toward a meal that was served before it. If it came earlier, change the time."
+      </p>
     </div>
   }
 }

@@ -81,7 +81,12 @@ view PersonMenu(person: Person, is_admin: Bool) {
     skip if running
 
     detail = "They'll be signed out, and every pledge that's still awaited from them will be canceled, overdue or not. What has arrived stays in the store. Enabling them again brings no pledge back."
-    if await dialog.confirm("Disable {person.name} ({person.email})?", detail: detail, accept: "Disable them", is_destructive: true) {
+    if await dialog.confirm(
+      "Disable {person.name} ({person.email})?",
+      detail: detail,
+      accept: "Disable them",
+      is_destructive: true,
+    ) {
       await Server.people.set_disabled(person.id, true)
     }
   }
@@ -94,7 +99,9 @@ view PersonMenu(person: Person, is_admin: Bool) {
       </menus.MenuItem>
     }
     if person.is_disabled {
-      <menus.MenuItem on.click={await Server.people.set_disabled(person.id, false)}>"Enable"</menus.MenuItem>
+      <menus.MenuItem on.click={await Server.people.set_disabled(person.id, false)}>
+        "Enable"
+      </menus.MenuItem>
     } else {
       <menus.MenuItem on.click={disable()}>"Disable"</menus.MenuItem>
     }
