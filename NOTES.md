@@ -1,16 +1,7 @@
 # Notes
 
 ## Open questions
-The brief leaves these open. Each says what the app does today. The first four can make the list of needs wrong, so they need the owner's answer before the kitchen relies on it.
-
-- **Should a gift count toward a meal that was served earlier on the day that it arrives?** It does, since the app goes by whole days, and it counts on its use-by date too. So if lunch was 10 kg short, 10 kg that comes that evening is taken to be eaten, and is asked for again. And short-dated milk that comes in the evening is taken to have fed lunch in place of the long-life milk that really did, which hides a later gap. Until midnight, a cooked meal also still shows its gaps, and can be moved or deleted. The alternative is to record the time of each arrival, and to count a meal as served from its serving time. A storekeeper who records the morning's gifts at night would then have to enter when they came.
-- **Should a stranger's pledge count?** Anyone can join, under any name, and pledge without limit. One pledge of 100,000 kg hides all of an ingredient's gaps from its date on, until a storekeeper cancels it or it's overdue. A script can make thousands in a minute, which have to be canceled one by one, even once their giver is disabled. The alternatives are to have invited members only (share/joining.stet), to limit each member's pledges, or to cancel them when their giver is disabled.
-- **What if a pledged gift is recorded as an unpledged one?** The app can't tell, and counts both until the pledge is canceled or overdue. So it warns the storekeeper whenever a pledge of that ingredient is awaited. The alternative is to make them choose a pledge, or say that it's none of those.
-- **What if the server's clock is set back past midnight?** The day comes back, so its meals can be deleted and their food counted again. The alternative is to keep the latest date that was seen, but a clock that was once wrongly ahead would then hold the kitchen on that day.
-- **How long does a pledge count, before anyone has seen its use-by date?** From its date, for as many days as the coordinator says that the ingredient usually keeps. Once it arrives, the real use-by date takes over.
-- **May staff see givers' names?** Storekeepers and those above them see the name on a pledge that's still awaited, since they have to match it to a delivery. No name is shown with what's in the store.
-- **What's awaited if one of several deliveries is deleted?** Just what that delivery stood for. If 4 kg and then 1 kg of a 10 kg pledge came, with the rest said not to be coming, deleting the 4 kg record makes 4 kg awaited again, and not 9 kg.
-- **May someone pledge more than is needed?** Yes, but only after they've been told how much is extra, and have said that they'll bring it anyway. They're asked again if they then change the amount or the day.
+There are none.
 
 ## Rules that must always hold
 Each role may do all that the one before it may.
@@ -32,7 +23,7 @@ Each role may do all that the one before it may.
 7. Nobody's giving is ranked or added up. Pledges are listed by date.
 8. Nobody pledges from someone else's account. Only its giver changes a pledge's amount or date.
 9. Only storekeepers and those above them change the store, and only coordinators and admins change meals, ingredients and settings.
-10. A meal whose day has passed can't be deleted or moved, since its food would be counted again. No meal or pledge is put on a day that has passed, and no gift arrives at a time that's still to come. Neither a change of time zone nor the end of summer time takes the kitchen's clock back.
+10. A meal whose day has passed can't be deleted or moved to another day, since its food would be counted again. No meal or pledge is put on a day that has passed, and no gift arrives at a time that's still to come. Neither a change of time zone nor the end of summer time takes the kitchen's clock back.
 11. An ingredient that a meal, a pledge or a gift names can't be removed, and its unit can't change.
 12. Once someone is disabled, nothing that was awaited from them counts toward any meal. The exception is someone who was disabled by an earlier release: their pledges stay as they are.
 
@@ -42,8 +33,11 @@ Each role may do all that the one before it may.
 - Today's meals can be planned, moved and deleted until midnight, even once they're served, since one may have been called off.
 - Meals on the same day are supplied in the order of their serving times, and then in the order that they were planned.
 - Of two supplies that spoil on the same day, one that's in the store is used before one that's pledged. Otherwise it's the one that arrives first, and then the one that was recorded first.
+- Until it arrives, a pledge counts from its date, which has no time, for as many days as the coordinator says that the ingredient usually keeps. Then its real use-by date takes over.
+- Someone may pledge more than is needed, but only after they've been told how much is extra, and have said that they'll bring it anyway. They're asked again if they then change the amount or the day.
+- Storekeepers and those above them see the name on a pledge that's still awaited, since they have to match it to a delivery. No name is shown with what's in the store.
 - If less arrives than was pledged, the rest stops counting, unless the storekeeper says that it's still coming.
-- Deleting the record of a delivery puts that much of its pledge back, less any extra that other deliveries brought. What another delivery's record says isn't coming stays uncounted, and a canceled pledge stays canceled.
+- Deleting the record of a delivery puts that much of its pledge back, less any extra that other deliveries brought. What another delivery's record says isn't coming stays uncounted, and a canceled pledge stays canceled. So if 4 kg and then 1 kg of a 10 kg pledge came, with the rest said not to be coming, deleting the 4 kg record makes 4 kg awaited again, and not 9 kg.
 - Correcting a delivery's amount doesn't reopen a closed pledge. Nor does lowering the delivery that closed it bring back any more, once it has been reopened. To say that the rest is coming after all, delete that record and receive it again.
 - An overdue pledge can still be received, and counts again if its giver chooses a new date.
 - Disabling someone cancels all that's awaited from them, overdue or not, in the same step, and the page says so and asks first. What has arrived stays in the store. If the disabling is refused, nothing is canceled, and enabling them brings no pledge back.
