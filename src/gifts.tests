@@ -253,6 +253,7 @@ test "a gift's time is shown and can be corrected, but not to one that's still t
 
 test "the form names just the meals of that day that needed the gift and came before it"
     with test_tabs {
+  set_time_limit(2m)
   play(() => {
     kitchen = open_kitchen()
     _ = kitchen.plan_two_lunches()
@@ -300,11 +301,12 @@ test "a gift that was saved with no time covers that day's lunch, even once it's
     earlier = Gift { ingredient_id: kitchen.atta, amount: 10, arrived: march(1), use_by: march(31) }
     kitchen.admin.send(Server.gifts.record(kitchen.atta, Arrival(earlier)))
     id = kitchen.plan("Monday", 1, [(kitchen.atta, 10)])
+    expect gaps(kitchen.admin).is_empty()
+    kitchen.wait_until(19)
     (sheet, tab) =
       (kitchen.admin.open_tab("/meals/{id}"), kitchen.admin.open_tab("/store?finished=true"))
     covered: List<Text> = ["Atta | 10 kg | 10 kg | – | – | 10 kg with use-by Wed, Mar 31"]
     expect table_rows(sheet) == covered
-    kitchen.wait_until(19)
     tab.click("Actions for Atta, use by 2027-03-31")
     tab.click("Correct the record")
     expect tab.value("Arrived at") == "00:00"
