@@ -10,7 +10,7 @@ Each role may do all that the one before it may.
 |-|-|-|
 | A visitor | The sign-in form | Joins, as a member |
 | A member | What's needed, the meals, and their own pledges | Makes, changes and cancels their own pledges |
-| A storekeeper | The store, and the awaited pledges with their givers' names | Records what arrives, corrects it and writes it off. Cancels a pledge that won't come |
+| A storekeeper | The store, its counts, and the awaited pledges with their givers' names | Records what arrives, counts the shelves, corrects both and writes food off. Cancels a pledge that won't come |
 | A coordinator | Everyone's accounts | Plans meals, and keeps the ingredients and the kitchen's settings. Invites people, and disables those of a lower role |
 | An admin | | Gives out roles |
 
@@ -23,16 +23,19 @@ Each role may do all that the one before it may.
 7. Nobody's giving is ranked or added up. Pledges are listed by date.
 8. Nobody pledges from someone else's account. Only its giver changes a pledge's amount or date.
 9. Only storekeepers and those above them change the store, and only coordinators and admins change meals, ingredients and settings.
-10. A meal whose day has passed can't be deleted or moved to another day, since its food would be counted again. No meal or pledge is put on a day that has passed, and no gift arrives at a time that's still to come. Neither a change of time zone nor the end of summer time takes the kitchen's clock back.
-11. An ingredient that a meal, a pledge or a gift names can't be removed, and its unit can't change.
+10. A meal whose day has passed can't be deleted or moved to another day, since its food would be counted again. No meal or pledge is put on a day that has passed, and no gift arrives and no count is made at a time that's still to come. Neither a change of time zone nor the end of summer time takes the kitchen's clock back.
+11. An ingredient that a meal, a pledge, a gift or a count names can't be removed, and its unit can't change.
 12. Once someone is disabled, nothing that was awaited from them counts toward any meal. The exception is someone who was disabled by an earlier release: their pledges stay as they are.
+13. After a count, meals have only what it found, what came later and what's pledged. No change to anything before it alters that.
+14. Counted food never feeds a meal that's served before its count, or after its use-by date.
+15. Only storekeepers and those above them see or change counts. Members see only their effect on meals and needs.
 
 ## Other rules
 - The kitchen's time zone is UTC until a coordinator sets it. README.md says what its clock does when local time changes.
 - A meal is served once its serving time comes. Its gaps and totals then leave the list of needs, and its share is no longer left in the store or open to a write-off. Its own page still shows what it lacked. If it used more or less, or was served at another time, a coordinator corrects that, and the store follows.
 - Today's meals can be planned, moved and deleted until midnight, even once they're served, since one may have been called off.
 - Meals on the same day are supplied in the order of their serving times, and then in the order that they were planned.
-- Of two supplies that spoil on the same day, one that's in the store is used before one that's pledged. Otherwise it's the one that arrives first, and then the one that was recorded first.
+- Of two supplies that spoil on the same day, one that's in the store is used before one that's pledged. Otherwise it's the one that arrives first, and then the one that was recorded first. Counted food arrived at the time of its count, in the order of its lines.
 - Until it arrives, a pledge counts from its date, which has no time, for as many days as the coordinator says that the ingredient usually keeps. Then its real use-by date takes over.
 - Someone may pledge more than is needed, but only after they've been told how much is extra, and have said that they'll bring it anyway. They're asked again if they then change the amount or the day.
 - Storekeepers and those above them see the name on a pledge that's still awaited, since they have to match it to a delivery. No name is shown with what's in the store.
@@ -43,10 +46,24 @@ Each role may do all that the one before it may.
 - Disabling someone cancels all that's awaited from them, overdue or not, in the same step, and the page says so and asks first. What has arrived stays in the store. If the disabling is refused, nothing is canceled, and enabling them brings no pledge back.
 - If deleting or correcting the record of a delivery would reopen a disabled person's pledge, it's canceled instead.
 - A gift's time of arrival is to the minute. Both forms that add one offer the time at which they were opened, and name each meal on the day of arrival that needs the ingredient and was served before the time given. Gifts that were saved without a time arrived at 00:00.
-- A gift that's recorded late first makes up what the served meals lacked since it arrived.
+- A gift that's recorded late first makes up what the served meals lacked since it arrived. If it came at or before a count, it adds nothing after that count, though it still settles its pledge. The forms that add or correct a gift say so before saving.
 - Only what's left of a gift can be written off, and that goes for a correction too. If the amount, the dates or the time are corrected with it, what's left goes by the new ones. A wrong amount, date or time can always be corrected, even if a served meal is then short.
 - A gift is finished once nothing is left of it, or two weeks after its use-by date. The store then lists it only with "Show finished gifts too", which shows every gift, latest first.
 - Meals and pledges are at most a year ahead. An amount has up to two decimal places, and is at most 100,000.
+- Forms show an amount as it would be typed: 45, and not 45.00.
 - Each repeat of a meal is changed by itself, but a meal can be deleted together with its later repeats.
 - A member's name is whatever they gave when they joined, so two can have the same one.
 - No two ingredients have the same name, even in different capitals.
+
+### Counts
+- A sheet counts one ingredient or many at one time, and is saved whole or not at all. Skipped ingredients stay as they are, and a sheet that skips them all is refused.
+- An ingredient's count is "none left", or up to 200 lines, each an amount and a use-by date. A date before the day of the count is refused, since spoiled food isn't counted.
+- A count's time is to the minute, and the sheet offers the time at which it was opened. An ingredient can't have two counts at the same minute.
+- A count replaces all of the ingredient that was in the store at its time, spoiled or not, and changes no pledge. Within a minute, gifts come first, then meals, then the count.
+- The sheet shows what's expected at its time, by use-by date, without spoiled food or pledges. "As expected" fills in those lines, which then stay as they are if the time is changed. More than 100,000 with one date takes several lines.
+- The sheet names that day's later meals that need the ingredient, served by now or not, and says to include what has been taken out for them.
+- Nothing is left of the gifts and counts before a count, so no more can be written off them. They can still be corrected or deleted.
+- The store lists each line of an ingredient's latest count as it does a gift, with the time of the count, and it's written off in the same way. Earlier counts are only under Past counts, so that years of them don't swamp the finished gifts.
+- Past counts lists an ingredient's counts, latest first, with what was expected, what was found and the difference. What was expected goes by the records as they now stand, and what was found is before any write-off.
+- A count's time, lines and write-offs are corrected by the same rules as a new one's, and no line may be less than what's written off it. Removing a line takes its write-off with it.
+- Deleting a count asks first, and leaves everything as if it had never been made, so its write-offs go too.
