@@ -310,6 +310,7 @@ test "a gift that was saved with no time covers that day's lunch, even once it's
     tab.click("Actions for Atta, use by 2027-03-31")
     tab.click("Correct the record")
     expect tab.value("Arrived at") == "00:00"
+    expect (tab.value("Amount that arrived"), tab.value("Written off")) == ("10", "0")
     tab.type("Amount that arrived", "12")
     tab.click("Save")
     expect table_rows(sheet) == covered and shelf(kitchen.admin) == [(2, 0)]

@@ -165,3 +165,40 @@ test "a meal on a day that has passed is refused in words, and what was typed st
     expect tab.value("Name") == "Gurpurab"
   })
 }
+
+test "a meal's forms show amounts as they'd be typed" with test_tabs {
+  play(() => {
+    kitchen = open_kitchen()
+    details = Details {
+      ..lunch("Lunch", 2, [(kitchen.atta, 40), (kitchen.milk, 2.5)]),
+      guests: 200,
+    }
+
+    id = kitchen.admin.send(Server.meals.add(details, :once, none))
+    tab = kitchen.admin.open_tab("/meals/{id}/{each("edit", "copy")}")
+    expect (tab.value("Atta"), tab.value("Milk")) == ("40", "2.5")
+    tab.type("People expected", "400")
+    tab.click("Scale the amounts from 200 people to 400")
+    expect (tab.value("Atta"), tab.value("Milk")) == ("80", "5")
+  })
+}
+
+test "an amount that's only been tidied doesn't undo someone else's change to it" with test_tabs {
+  play(() => {
+    kitchen = open_kitchen()
+    (was, has_begun) = (lunch("Lunch", 2, [(kitchen.atta, 40)]), each(true, false))
+    id = kitchen.admin.send(Server.meals.add(was, :once, none))
+    tab = kitchen.admin.open_tab("/meals/{id}/edit")
+    if has_begun { tab.type("Name", "Langar") }
+    _ = kitchen.admin.send(Server.meals.update(id, Edit.of(was, lunch("Lunch", 2, [
+      (kitchen.atta, 45),
+    ]))))
+    wait(10s)
+    expect tab.value("Atta") == "45"
+    if not has_begun { tab.type("Name", "Langar") }
+    tab.click("Save")
+    if has_begun { tab.click("Save") }  // The first press points the change out.
+    expect kitchen.admin.send(Server.meals.one(id)).details
+      == lunch("Langar", 2, [(kitchen.atta, 45)])
+  })
+}

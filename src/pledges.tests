@@ -277,13 +277,14 @@ test "a pledge has no more extra than its form showed as agreed" with test_tabs 
     (before, box) = (bo.send(Server.pledges.mine()), css(".preview input"))
     tab = bo.open_tab(if is_a_change { "/pledges" } else { "/" })
     tab.click(if is_a_change { "Change Atta, 8 kg" } else { "Pledge Atta" })
+    expect tab.value("I'll bring") == if is_a_change { "8" } else { "10" }
     for entry in [each(Entry.too_much, Entry.too_late), each(Entry.all)] {
       tab.type(entry.field, entry.text)
       if tab.count(box) == 1 and each(true, false) { tab.click(box) }
     }
 
     // Once Ann's pledge is saved, all of Bo's is extra.
-    typed = tab.value("I'll bring").without_trailing_zeros()
+    typed = tab.value("I'll bring")
     is_agreed = tab.is_visible("Bring the extra {typed} kg anyway") and tab.is_checked(box)
     press_second(tab, if is_a_change { "Save" } else { "Pledge it" }, () => {
       _ = pledge(ann, kitchen.atta, 10, 1, agreed_extra: 10)

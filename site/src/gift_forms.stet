@@ -10,7 +10,9 @@ import ../../src/gifts { Arrival, ListedLot, Record }
 import ../../src/ingredients { Ingredient }
 import ../../src/kitchen
 import ./layout { Field }
-import ./parts { AmountField, Buttons, FormDialog, IngredientDialog }
+import ./parts {
+  AmountField, Buttons, FormDialog, IngredientDialog, trim_portion_zeros, trim_zeros,
+}
 import ./words
 
 pub view RecordGift(all: [Ingredient], on.close) {
@@ -110,6 +112,10 @@ view MissedMeals(ingredient_id: Text, arrived: KitchenTime) {
 pub view CorrectGift(listed: ListedLot, on.close) {
   live unit = listed.ingredient.details.unit
   var draft = Draft.of(Record { arrival: listed.lot.arrival, written_off: listed.lot.written_off })
+    .preset((edit new) => {
+      trim_zeros(edit new.arrival.amount)
+      trim_portion_zeros(edit new.written_off)
+    })
 
   <FormDialog title="Correct the record of {listed.ingredient.details.name}" on.close={on.close()}>
     <form

@@ -3,13 +3,13 @@ import editing { Draft }
 import icons { Icon }
 import router
 import time { Date, TimeOfDay }
-import ../../share/amounts { Amount, Quantity }
+import ../../share/amounts { Amount, Quantity, field_text }
 import ../../src/account
 import ../../src/ingredients { Ingredient }
 import ../../src/kitchen
 import ../../src/meals { Details, Meal, Repeat }
 import ./layout { Field }
-import ./parts { AmountField, Buttons }
+import ./parts { AmountField, Buttons, trim_zeros }
 import ./shell { ForCoordinators, Shell }
 import ./words
 
@@ -51,8 +51,16 @@ fn same_weekday_ahead(day: Date, today: Date) -> Date {
   words.days_after(day, max(1, time.days_between(day, today).ceil_div(7)) * 7)
 }
 
+fn trim_amounts(edit draft: Draft<Details>) {
+  for edit line in draft.lines { trim_zeros(edit line.amount) }
+}
+
 view NewMealForm(start: Details, all: [Ingredient]) {
-  var draft = Draft<Details>.blank().preset((edit new) => new.set(start))
+  var draft = Draft<Details>.blank().preset((edit new) => {
+    new.set(start)
+    trim_amounts(edit new)
+  })
+
   var repeat = Repeat.once
 
   <form
@@ -98,7 +106,7 @@ view EditMealScreen(id: Text) at "/meals/{id}/edit" in Shell {
 }
 
 view EditMealForm(meal: Meal, all: [Ingredient], has_passed: Bool) {
-  var draft = Draft.of(meal.details)
+  var draft = Draft.of(meal.details).preset((edit new) => trim_amounts(edit new))
 
   <form
     class="card meal-form"
@@ -134,7 +142,7 @@ view ScaleButton(edit draft: Draft<Details>) {
     for edit line in @draft.lines {
       amount: Quantity = line.amount.value() else continue
       if amount.mul_div(to, from, :up) is some(exact) and Amount.of(exact) is some(scaled) {
-        line.amount.set(scaled)
+        editing.enter(edit line.amount, field_text(scaled))
       } else {
         editing.enter(edit line.amount, "")  // It's too large, so the form will ask for another.
       }

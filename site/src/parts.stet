@@ -1,8 +1,9 @@
 // Small pieces that several screens draw.
+import editing { Draft }
 import locale
 import time { Date }
 import widgets/dialog
-import ../../share/amounts { Quantity, Unit, amount_text }
+import ../../share/amounts { Amount, Portion, Quantity, Unit, amount_text, field_text }
 import ../../src/ingredients { Ingredient }
 
 pub view FormDialog(title: Str, on.close, children: view()) {
@@ -31,6 +32,19 @@ pub view AmountField(label: Str, unit: Unit, ...input) {
       </span>
     </label>
   </div>
+}
+
+// Left to itself, a draft shows 45 as 45.00. Only what's shown is changed, or the form would take
+// it for an edit, which could clash with someone else's.
+pub fn trim_zeros(edit amount: Draft<Amount>) {
+  saved = amount.value() else return
+  editing.enter(edit amount, saved.text(), shown: field_text(saved))
+}
+
+// The same for what's written off, since no function can take a draft of any type.
+pub fn trim_portion_zeros(edit portion: Draft<Portion>) {
+  saved = portion.value() else return
+  editing.enter(edit portion, saved.text(), shown: field_text(saved))
 }
 
 // An amount in a table, where a dash is easier to scan past than a zero.

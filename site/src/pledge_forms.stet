@@ -10,7 +10,7 @@ import ../../src/kitchen { About }
 import ../../src/needs { MealAmount }
 import ../../src/pledges { Effect, OpenPledge, Terms }
 import ./layout { Field }
-import ./parts { AmountField, Buttons, FormDialog }
+import ./parts { AmountField, Buttons, FormDialog, trim_zeros }
 import ./words
 
 // The most meals that a preview lists one by one.
@@ -59,7 +59,7 @@ pub view NewPledgeForm(ingredient: Ingredient, gap: MealAmount?, about: About, o
 
 pub view ChangePledge(pledge: OpenPledge, ingredient: Ingredient, today: Date, on.close) {
   var agreed_extra: Quantity = 0
-  var draft = Draft.of(pledge.terms)
+  var draft = Draft.of(pledge.terms).preset((edit new) => trim_zeros(edit new.amount))
 
   <FormDialog title="Change your pledge of {ingredient.details.name}" on.close={on.close()}>
     <form
