@@ -5,8 +5,11 @@ pub type Quantity = Decimal(2)
 
 pub type Portion = Quantity where it >= 0, "Enter 0 or more."
 
-// What someone may enter for one meal, pledge or gift.
+// What someone may enter for one meal, pledge, gift or line of a count.
 pub type Amount = Quantity where 0 < it <= 100_000, "Enter an amount above 0, up to 100,000."
+
+// The most lines that one ingredient's count may have.
+pub const max_count_lines = 200
 
 pub table Unit | singular: Str | plural: Str {
   kilograms    | "kg"          | "kg"

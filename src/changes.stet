@@ -73,6 +73,7 @@ pub fn name_only_listed(before: State, after: State) -> Bool {
     needs => needs.all(need => listed.has(need.ingredient_id)),
   )
     and after.gifts.all_new_values(before.gifts, gift => gift.ingredient_id, id => listed.has(id))
+    and after.counts.all_new_values(before.counts, count => count.ingredient_id, id => listed.has(id))
     and after.pledges.all_new_values(
       before.pledges,
       row => copy inside(row),
@@ -84,6 +85,7 @@ pub fn name_only_listed(before: State, after: State) -> Bool {
 
 pub fn leave_store(before: State, after: State) -> Bool {
   after.gifts.all_changes(before.gifts, (_, _, _) => false)
+    and after.counts.all_changes(before.counts, (_, _, _) => false)
 }
 
 pub fn record_only_arrived(before: State, after: State, present: KitchenTime) -> Bool {
@@ -131,6 +133,22 @@ pub fn reopen_on_deleting(before: State, after: State) -> Bool {
   after.gifts.all_changes(before.gifts, (_, was, now) => {
     pledge_id = was?.delivery?.pledge_id else return true
     now is not none or not progress_of(after, pledge_id).is_finished
+  })
+}
+
+// ## Counts
+
+pub fn count_only_by_now(before: State, after: State, present: KitchenTime) -> Bool {
+  after.counts.all_new_values(
+    before.counts,
+    count => (count.date, count.time),
+    counted => counted <= (present.date, present.time),
+  )
+}
+
+pub fn keep_counts_in_place(before: State, after: State) -> Bool {
+  after.counts.all_changes(before.counts, (_, was, now) => {
+    was is none or now is none or was?.ingredient_id == now?.ingredient_id
   })
 }
 

@@ -8,7 +8,7 @@ import server/members
 import server/private_rows { Private }
 import server/saved_state
 import server/store
-import ../share/amounts { Amount, Portion, Unit }
+import ../share/amounts { Amount, Portion, Unit, max_count_lines }
 import ../share/clock { KitchenTime, Minute, midnight }
 import ./changes
 import ./counting
@@ -147,6 +147,26 @@ pub GiftIndexes is store.Indexes<Text, Gift> {
   }
 }
 
+// Part of what a count found. Its `id` tells it from the count's other lines through a correction.
+pub data CountLine { id: Int, amount: Amount, use_by: Date, written_off: Portion = 0 }
+  where written_off <= amount
+
+// All that was on the shelves of one ingredient at one time. It has no lines if none was left.
+pub data Count { ingredient_id: Text, date: Date, time: Minute, lines: List<CountLine> }
+  where lines.size <= max_count_lines and lines.all(line => date <= line.use_by)
+
+pub fn Count.at(self) -> KitchenTime { KitchenTime { date: @date, time: @time } }
+
+// `minute` only has to be unique, so it doesn't matter that it's read as UTC.
+pub data CountIndexes { ingredient: store.Index<Text>, minute: store.Index<(Text, Moment)> }
+
+pub CountIndexes is store.Indexes<Text, Count> {
+  fn add_keys(edit self, _id: Text, count: Count) {
+    @ingredient.add(count.ingredient_id)
+    @minute.add_unique((count.ingredient_id, count.date.at(count.time)))
+  }
+}
+
 // `zone` is a name such as "Asia/Kolkata", or none until a coordinator has chosen one. If that
 // was changed to a zone that's behind, `held_day` and `held_time` are what the clock had reached.
 pub data Kitchen {
@@ -164,6 +184,7 @@ pub type State {
   pub meals: store.Table<Text, Meal, store.InMemory, MealIndexes> = store.Table(),
   pub pledges: store.Table<Text, Private<Pledge>, store.InMemory, PledgeIndexes> = store.Table(),
   pub gifts: store.Table<Text, Gift, store.InMemory, GiftIndexes> = store.Table(),
+  pub counts: store.Table<Text, Count, store.InMemory, CountIndexes> = store.Table(),
 }
 
 pub State is store.Tables
@@ -205,7 +226,7 @@ fn shown_in(local: Zone, moment: Moment) -> KitchenTime {
 
 // Whether anything has been saved that depends on the date.
 pub fn State.has_records(self) -> Bool {
-  @meals.size() > 0 or @pledges.size() > 0 or @gifts.size() > 0
+  @meals.size() > 0 or @pledges.size() > 0 or @gifts.size() > 0 or @counts.size() > 0
 }
 
 pub fn State.is_in_use(self, ingredient_id: Str) -> Bool {
@@ -214,11 +235,13 @@ pub fn State.is_in_use(self, ingredient_id: Str) -> Bool {
     not (@meals.row(id)?.needs.any(need => need.ingredient_id == ingredient_id) else false)
       and counting.saved_pledge(self, id)?.ingredient_id != ingredient_id
       and @gifts.row(id)?.ingredient_id != ingredient_id
+      and @counts.row(id)?.ingredient_id != ingredient_id
   }
 
   @meals.count_by(it => it.ingredient, ingredient_id) > 0
     or @pledges.count_by(it => it.ingredient, ingredient_id) > 0
     or @gifts.count_by(it => it.ingredient, ingredient_id) > 0
+    or @counts.count_by(it => it.ingredient, ingredient_id) > 0
 }
 
 pub const database = saved_state.Database<State>.new()
@@ -241,7 +264,8 @@ pub State is saved_state.Stored {
   // nothing is saved. Each `proved require` has `stet prove` show that no mutation can break one.
   fn rules(before: State, after: State, edit tx: saved_state.Tx) {
     // A new table won't compile until it's listed here, as a reminder to give it a rule.
-    State { kitchen: _, names: _, ingredients: _, meals: _, pledges: _, gifts: _ } = after
+    State { kitchen: _, names: _, ingredients: _, meals: _, pledges: _, gifts: _, counts: _ } =
+      after
     present = before.clock(tx.now)
     today = present.date
     is_storekeeper = tx.role >= Role.storekeeper.rank()
@@ -316,6 +340,18 @@ pub State is saved_state.Stored {
       changes.reopen_on_deleting(before, after),
     )
     proved require kept_reopening
+
+    kept_count_times = tx.keeps_rule(
+      "no count is made at a time that's still to come",
+      changes.count_only_by_now(before, after, present),
+    )
+    proved require kept_count_times
+
+    kept_counts = tx.keeps_rule(
+      "a count stays with its ingredient",
+      changes.keep_counts_in_place(before, after),
+    )
+    proved require kept_counts
 
     kept_givers = tx.keeps_rule(
       "a pledge is made in one's own name, and stays in it",

@@ -30,7 +30,7 @@ fn sample_state() -> State {
   sample
 }
 
-type Kind = meal | pledge | gift
+type Kind = meal | pledge | gift | count
 
 // A state with just one row that names an ingredient.
 fn with_only(kind: Kind) -> State {
@@ -41,6 +41,7 @@ fn with_only(kind: Kind) -> State {
     :pledge =>
       sample.pledges.insert("anns", Private("ann", Pledge { ..anns, standing: :withdrawn }))
     :gift => sample.gifts.insert("gift", gift_on(9))
+    :count => sample.counts.insert("count", count_on(9))
   }
 
   sample
@@ -99,6 +100,30 @@ fn gift_on(day: Int) -> Gift {
 test "only a storekeeper changes the store" {
   expect is_allowed("sam", :storekeeper, db => db.gifts.put("new", gift_on(10)))
   expect not is_allowed("ann", :member, db => db.gifts.put("new", gift_on(10)))
+  (role, id) = (each(Role.member, Role.storekeeper), each("new", "count"))
+  expect is_allowed_from(with_only(:count), "sam", role, db => db.counts.put(id, count_on(10)))
+    == (role is :storekeeper)
+  expect is_allowed_from(with_only(:count), "sam", role, db => db.counts.remove("count"))
+    == (role is :storekeeper)
+}
+
+fn count_on(day: Int, at: Minute = hour(9), lines: List<CountLine> = []) -> Count {
+  Count { ingredient_id: "atta", date: march(day), time: at, lines }
+}
+
+test "no count is made at a time that's still to come" {
+  (id, count) =
+    (each("new", "count"), each(count_on(10), count_on(10, hour(9, 1)), count_on(11, hour(0))))
+  expect is_allowed_from(with_only(:count), "sam", :storekeeper, db => db.counts.put(id, count))
+    == (count == count_on(10))
+}
+
+test "a count stays with its ingredient" {
+  var before = with_only(:count)
+  before.ingredients.insert("rice", Ingredient { ..atta, name: "Rice" })
+  (id, rice) = (each("new", "count"), Count { ..count_on(9), ingredient_id: "rice" })
+  expect is_allowed_from(before, "sam", :storekeeper, db => db.counts.put(id, rice))
+    == (id == "new")
 }
 
 test "no gift is recorded before it arrives" {
@@ -266,6 +291,8 @@ test "every amount is of a listed ingredient" {
   }))
 
   expect not may_save("ann", :member, "anns", "ann", Pledge { ..anns, ingredient_id: "saffron" })
+  saffron = Count { ..count_on(9), ingredient_id: "saffron" }
+  expect not is_allowed("bo", :admin, db => db.counts.put("new", saffron))
 }
 
 test "a delivery that an earlier release saved still says how much isn't coming" {

@@ -53,7 +53,7 @@ view SettingsForm(about: kitchen.About) {
       />
     </div>
     <p class="muted">
-      "Meals are served and gifts arrive by the time there, and at midnight, pledges that haven't come stop counting. The kitchen's date is now {locale.date(about.today, :full)}. Once there are meals, pledges or gifts, changing the zone never takes its date or time back."
+      "Meals are served and gifts arrive by the time there, and at midnight, pledges that haven't come stop counting. The kitchen's date is now {locale.date(about.today, :full)}. Once there are meals, pledges, gifts or counts, changing the zone never takes its date or time back."
     </p>
     <button class="primary">"Save"</button>
   </form>
