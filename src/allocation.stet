@@ -4,8 +4,10 @@ import time { DayNumber, TimeOfDay }
 import ../share/amounts { Portion }
 
 // Something that meals can use from `first_time` on `first_day`, to the end of `last_day`.
+// Counted food has its count's `id`, and `line` is its position there.
 pub data Supply {
   id: Text,
+  line: Size? = none,
   is_pledge: Bool,
   amount: Portion,
   first_day: DayNumber,

@@ -73,7 +73,11 @@ pub fn name_only_listed(before: State, after: State) -> Bool {
     needs => needs.all(need => listed.has(need.ingredient_id)),
   )
     and after.gifts.all_new_values(before.gifts, gift => gift.ingredient_id, id => listed.has(id))
-    and after.counts.all_new_values(before.counts, count => count.ingredient_id, id => listed.has(id))
+    and after.counts.all_new_values(
+      before.counts,
+      count => count.ingredient_id,
+      id => listed.has(id),
+    )
     and after.pledges.all_new_values(
       before.pledges,
       row => copy inside(row),

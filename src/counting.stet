@@ -1,17 +1,18 @@
 // What it means for a plan to count each saved record exactly once. Only claims use this file, and
 // it calls none of the code that it describes.
-import time { Date }
+import time { Date, TimeOfDay }
 import server/private_rows
 import ../share/clock { KitchenTime }
 import ./allocation { Demand, Supply }
 import ./rows
-import ./state { Pledge, State }
+import ./state { Count, Pledge, State }
 
 // ## Gifts
 
 pub spec fn is_gift(db: State, ingredient_id: Str, supply: Supply) -> Bool {
   gift = db.gifts.row(supply.id) else return false
   not supply.is_pledge
+    and supply.line is none
     and gift.ingredient_id == ingredient_id
     and supply.amount.units == gift.amount.units - gift.written_off.units
     and supply.first_day == gift.arrived.day_number()
@@ -22,7 +23,9 @@ pub spec fn is_gift(db: State, ingredient_id: Str, supply: Supply) -> Bool {
 pub spec fn has_every_gift(db: State, ingredient_id: Str, supplies: [Supply]) -> Bool {
   every id: Text {
     if db.gifts.row(id) is some(gift) and gift.ingredient_id == ingredient_id {
-      any supply in supplies { supply.id == id and not supply.is_pledge }
+      any supply in supplies {
+        supply.id == id and not supply.is_pledge and supply.line is none
+      }
     }
   }
 }
@@ -151,6 +154,7 @@ pub spec fn is_pledge(db: State, ingredient_id: Str, today: Date, supply: Supply
   pledge = saved_pledge(db, supply.id) else return false
   ingredient = db.ingredients.row(ingredient_id) else return false
   supply.is_pledge
+    and supply.line is none
     and is_awaited(db, ingredient_id, today, supply.id)
     and supply.amount.units == rest_of(db, supply.id, pledge)
     and supply.first_day == pledge.due.day_number()
@@ -175,7 +179,9 @@ pub spec fn has_every_pledge(
 pub spec fn repeats_no_supply(supplies: [Supply]) -> Bool {
   every i in 0..supplies.size {
     every j in 0..i {
-      supplies[i].id != supplies[j].id or supplies[i].is_pledge != supplies[j].is_pledge
+      supplies[i].id != supplies[j].id
+        or supplies[i].is_pledge != supplies[j].is_pledge
+        or supplies[i].line != supplies[j].line
     }
   }
 }
@@ -200,8 +206,19 @@ pub spec fn is_meal(db: State, ingredient_id: Str, present: KitchenTime, demand:
 // Whether a meal could really have had this, going by the saved rows alone.
 pub spec fn is_in_time(db: State, present: KitchenTime, supply: Supply, meal_id: Str) -> Bool {
   if supply.is_pledge { return not is_served(db, meal_id, present) }
-  (some(gift), some(meal)) = (db.gifts.row(supply.id), db.meals.row(meal_id)) else return false
-  gift.arrived < meal.date or (gift.arrived == meal.date and gift.arrived_at <= meal.served_at)
+  meal = db.meals.row(meal_id) else return false
+  served = minute_of(meal.date, meal.served_at)
+  if supply.line is some(at) {
+    count = db.counts.row(supply.id) else return false
+    return counted_at(count) < served
+      and at < count.lines.size
+      and meal.date <= count.lines[at].use_by
+      and is_uncounted(db, count.ingredient_id, counted_at(count) + 1, served)
+  }
+
+  gift = db.gifts.row(supply.id) else return false
+  (gift.arrived < meal.date or (gift.arrived == meal.date and gift.arrived_at <= meal.served_at))
+    and is_uncounted(db, gift.ingredient_id, minute_of(gift.arrived, gift.arrived_at), served)
 }
 
 pub spec fn has_every_meal(db: State, ingredient_id: Str, demands: [Demand]) -> Bool {
@@ -217,4 +234,96 @@ pub spec fn repeats_no_meal(demands: [Demand]) -> Bool {
   every i in 0..demands.size {
     every j in 0..i { demands[i].meal_id != demands[j].meal_id }
   }
+}
+
+// ## Counts
+
+pub spec fn minute_of(date: Date, time: TimeOfDay) -> Int {
+  (date.day_number() * 24 + time.hour) * 60 + time.minute
+}
+
+pub spec fn counted_at(count: Count) -> Int { minute_of(count.date, count.time) }
+
+// Whether an ingredient has no count at the minute `first` or later, and before `end`.
+pub spec fn is_uncounted(db: State, ingredient_id: Str, first: Int, end: Int?) -> Bool {
+  every id: Text {
+    if db.counts.row(id) is some(count) and count.ingredient_id == ingredient_id {
+      counted_at(count) < first or (end is some(last) and last <= counted_at(count))
+    }
+  }
+}
+
+// Whether a gift or a meal at this minute comes after the last count before `end`, and by `end`.
+pub spec fn is_in_stretch(db: State, ingredient_id: Str, end: Int?, minute: Int) -> Bool {
+  minute <= (end else minute) and is_uncounted(db, ingredient_id, minute, end)
+}
+
+// Whether this is the last count of the ingredient before `end`.
+pub spec fn opens_stretch(db: State, ingredient_id: Str, end: Int?, id: Str) -> Bool {
+  count = db.counts.row(id) else return false
+  count.ingredient_id == ingredient_id
+    and is_in_stretch(db, ingredient_id, end, counted_at(count) + 1)
+}
+
+pub spec fn is_line(db: State, supply: Supply) -> Bool {
+  (some(count), some(at)) = (db.counts.row(supply.id), supply.line) else return false
+  not supply.is_pledge
+    and at < count.lines.size
+    and supply.amount.units == count.lines[at].amount.units - count.lines[at].written_off.units
+    and supply.first_day == count.date.day_number()
+    and supply.first_time == count.time
+    and supply.last_day == count.lines[at].use_by.day_number()
+}
+
+// Whether these have each line of the last count before `end`, and nothing of any other count.
+pub spec fn has_the_count(db: State, ingredient_id: Str, end: Int?, supplies: [Supply]) -> Bool {
+  (is_uncounted(db, ingredient_id, Int.min_value(), end)
+      and every supply in supplies { supply.line is none })
+    or any id: Text {
+      opens_stretch(db, ingredient_id, end, id)
+        and every supply in supplies {
+          supply.line is none or (supply.id == id and is_line(db, supply))
+        }
+        and every at in 0..(db.counts.row(id)?.lines.size else 0) {
+          any supply in supplies { supply.line == at }
+        }
+    }
+}
+
+spec fn is_gift_in_stretch(db: State, ingredient_id: Str, end: Int?, id: Str) -> Bool {
+  gift = db.gifts.row(id) else return false
+  gift.ingredient_id == ingredient_id
+    and is_in_stretch(db, ingredient_id, end, minute_of(gift.arrived, gift.arrived_at))
+}
+
+// Whether these have each gift of the stretch, and no other.
+pub spec fn has_the_gifts(db: State, ingredient_id: Str, end: Int?, supplies: [Supply]) -> Bool {
+  every supply in supplies {
+    if not supply.is_pledge and supply.line is none {
+      is_gift(db, ingredient_id, supply) and is_gift_in_stretch(db, ingredient_id, end, supply.id)
+    }
+  }
+    and every id: Text {
+      if is_gift_in_stretch(db, ingredient_id, end, id) {
+        any supply in supplies {
+          supply.id == id and not supply.is_pledge and supply.line is none
+        }
+      }
+    }
+}
+
+spec fn is_meal_in_stretch(db: State, ingredient_id: Str, end: Int?, id: Str) -> Bool {
+  meal = db.meals.row(id) else return false
+  meal.needs.any(need => need.ingredient_id == ingredient_id)
+    and is_in_stretch(db, ingredient_id, end, minute_of(meal.date, meal.served_at))
+}
+
+// Whether these have each meal of the stretch that needs the ingredient, and no other.
+pub spec fn has_the_meals(db: State, ingredient_id: Str, end: Int?, demands: [Demand]) -> Bool {
+  every demand in demands { is_meal_in_stretch(db, ingredient_id, end, demand.meal_id) }
+    and every id: Text {
+      if is_meal_in_stretch(db, ingredient_id, end, id) {
+        any demand in demands { demand.meal_id == id }
+      }
+    }
 }

@@ -74,7 +74,9 @@ export mutation remove(edit db: State, edit tx: Tx, seen: Seen<Ingredient>) {
   saved = db.ingredients.get(id) else return
   seen.check_unchanged(Ingredient(id, saved))
   if db.is_in_use(id) {
-    fail calls.invalid("{saved.name} is in a meal, a pledge, a gift or a count, so it can't be deleted.")
+    fail calls.invalid(
+      "{saved.name} is in a meal, a pledge, a gift or a count, so it can't be deleted."
+    )
   }
 
   db.ingredients.remove(id)

@@ -1,8 +1,8 @@
-// Works out, from the saved meals, gifts and pledges, where one ingredient goes.
+// Works out, from the saved meals, gifts, counts and pledges, where one ingredient goes.
 //
-// No plan is saved, and no running balance. Each is worked out afresh from the first meal on, so
-// the meals that have been served take their share before the coming ones do, and a record that's
-// corrected late leaves nothing out of step.
+// No plan is saved, and no running balance. Each is worked out afresh from a count on, or from the
+// first meal, so the meals that have been served take their share before the coming ones do, and a
+// record that's corrected late leaves nothing out of step.
 import time { Date }
 import ../share/amounts { Quantity }
 import ../share/clock { KitchenTime }
@@ -12,7 +12,8 @@ import ./counting
 import ./ingredients { Ingredient }
 import ./pledge_rules
 import ./rows
-import ./state { Gift, Meal, Pledge, ShelfDays, State }
+import ./state { Count, Gift, Meal, Pledge, ShelfDays, State }
+import ./stretches { Mark, MinuteNumber, Stretch }
 
 pub type Plan {
   pub readonly supplies: List<Supply>,
@@ -35,6 +36,33 @@ pub type Plan {
     }
   }
 
+// Whether a plan has just what it should of the stretch that runs up to `end`, pledges aside.
+spec fn Plan.is_of_stretch(
+  self,
+  db: State,
+  ingredient_id: Str,
+  end: Int?,
+  present: KitchenTime,
+) -> Bool {
+  // Each line of the count that opens it is there once, and each gift that came since.
+  counting.has_the_count(db, ingredient_id, end, @supplies)
+    and counting.has_the_gifts(db, ingredient_id, end, @supplies)
+    and counting.repeats_no_supply(@supplies)
+    // So is each meal since, whether or not it has been served.
+    and counting.has_the_meals(db, ingredient_id, end, @demands)
+    and every demand in @demands { counting.is_meal(db, ingredient_id, present, demand) }
+    and counting.repeats_no_meal(@demands)
+}
+
+// No meal has food that came or was counted after it, or that a count has replaced, and no served
+// meal has a pledge.
+spec fn Plan.feeds_in_time(self, db: State, present: KitchenTime) -> Bool {
+  every share in @allocation.shares {
+    counting.is_in_time(db, present, @supplies[share.supply], @demands[share.demand].meal_id)
+  }
+}
+
+// The plan from the ingredient's latest count on.
 pub fn for_ingredient(db: State, ingredient_id: Str, present: KitchenTime) -> Plan {
   // The kitchen never relies on a pledge that should have come by now.
   claim if succeeds {
@@ -43,40 +71,19 @@ pub fn for_ingredient(db: State, ingredient_id: Str, present: KitchenTime) -> Pl
     }
   }
 
-  // No gift goes to a meal that was served before it came, and no pledge to one that's served.
-  claim if succeeds {
-    every share in result.allocation.shares {
-      counting.is_in_time(
-        db,
-        present,
-        result.supplies[share.supply],
-        result.demands[share.demand].meal_id,
-      )
-    }
-  }
+  claim if succeeds { result.is_of_stretch(db, ingredient_id, none, present) }
+  claim if succeeds { result.feeds_in_time(db, present) }
 
-  // Each gift and each awaited pledge of this ingredient is there once, and nothing else is.
+  // Each awaited pledge of this ingredient is there too, whatever has been counted, and no other.
   claim if succeeds {
     every supply in result.supplies {
-      counting.is_gift(db, ingredient_id, supply)
-        or counting.is_pledge(db, ingredient_id, present.date, supply)
+      not supply.is_pledge or counting.is_pledge(db, ingredient_id, present.date, supply)
     }
   }
 
-  claim if succeeds { counting.has_every_gift(db, ingredient_id, result.supplies) }
   claim if succeeds {
     counting.has_every_pledge(db, ingredient_id, present.date, result.supplies)
   }
-
-  claim if succeeds { counting.repeats_no_supply(result.supplies) }
-
-  // So is each meal that needs it, whether or not it has been served.
-  claim if succeeds {
-    every demand in result.demands { counting.is_meal(db, ingredient_id, present, demand) }
-  }
-
-  claim if succeeds { counting.has_every_meal(db, ingredient_id, result.demands) }
-  claim if succeeds { counting.repeats_no_meal(result.demands) }
 
   claim succeeds == (db.ingredients.row(ingredient_id) is not none)
 
@@ -89,7 +96,50 @@ pub fn for_each(db: State, listed: [Ingredient], present: KitchenTime) -> List<P
 }
 
 fn with_pledged(db: State, ingredient_id: Str, pledged: [Supply], present: KitchenTime) -> Plan {
-  Plan(gift_supplies(db, ingredient_id) + pledged, demands_for(db, ingredient_id, present))
+  Records(db, ingredient_id, present).plan_until(db, none, pledged)
+}
+
+// Returns a plan for the stretch that runs up to each of `ends`. These have no pledges, which never
+// feed a meal that's over.
+pub fn until_each(
+  db: State,
+  ingredient_id: Str,
+  ends: [MinuteNumber],
+  present: KitchenTime,
+) -> List<Plan> {
+  claim result.size == ends.size
+  claim every at, past in result {
+    past.is_of_stretch(db, ingredient_id, ends[at], present)
+      and past.feeds_in_time(db, present)
+      and every supply in past.supplies { not supply.is_pledge }
+  }
+
+  if ends.is_empty() { return [] }
+  records = Records(db, ingredient_id, present)
+  ends.map(end => records.plan_until(db, end, []))
+}
+
+// All of one ingredient's counts, gifts and meals, which are read once for any number of plans.
+data Records { marks: List<Mark>, gifts: List<Supply>, demands: List<Demand> }
+
+fn Records.new(db: State, ingredient_id: Str, present: KitchenTime) -> Records {
+  Records {
+    marks: stretches.marks_of(db, ingredient_id),
+    gifts: gift_supplies(db, ingredient_id),
+    demands: demands_for(db, ingredient_id, present),
+  }
+}
+
+fn Records.plan_until(self, db: State, end: MinuteNumber?, pledged: [Supply]) -> Plan {
+  stretch = Stretch(@marks, end)
+  @plan_of(stretch, opening_supplies(db, stretch) + pledged)
+}
+
+fn Records.plan_of(self, stretch: Stretch, besides_gifts: [Supply]) -> Plan {
+  Plan(
+    @gifts.filter(gift => stretch.holds(gift.first_day, gift.first_time)) + besides_gifts,
+    @demands.filter(demand => stretch.holds(demand.day, demand.served_at)),
+  )
 }
 
 pub fn Plan.new(take supplies: List<Supply>, take demands: List<Demand>) -> Plan {
@@ -129,6 +179,23 @@ fn gift_supply(id: Str, gift: Gift) -> Supply {
     first_time: gift.arrived_at,
     last_day: gift.use_by.day_number(),
   }
+}
+
+fn opening_supplies(db: State, stretch: Stretch) -> List<Supply> {
+  id = stretch.opening?.id else return []
+  line_supplies(id, db.counts.get(id) else panic("the index lists it"))
+}
+
+fn line_supplies(id: Str, count: Count) -> List<Supply> {
+  List.filled_by(count.lines.size, at => Supply {
+    id,
+    line: at,
+    is_pledge: false,
+    amount: count.lines[at].amount - count.lines[at].written_off,
+    first_day: count.date.day_number(),
+    first_time: count.time,
+    last_day: count.lines[at].use_by.day_number(),
+  })
 }
 
 fn pledge_supplies(db: State, ingredient_id: Str, today: Date) -> List<Supply> {
@@ -255,6 +322,8 @@ pub fn Plan.covers(self) -> List<Cover> {
 // rest is `spare`.
 pub data Fate { reserved: Quantity = 0, spare: Quantity }
 
+pub fn Fate.left(self) -> Quantity { @reserved + @spare }
+
 // What the served meals have had of one supply.
 spec fn eaten_from(demands: [Demand], shares: [Share], supply: Int) -> Int {
   shares.sum(share => if share.supply == supply and demands.get(share.demand)?.is_served == true {
@@ -288,33 +357,20 @@ pub fn Plan.fates(self) -> List<Fate> {
   fates
 }
 
-// What the served meals would have left of a gift, if it were saved like this under `id`.
+// What the served meals would have left of a gift, if it were saved like this under `id`. Nothing
+// is left once there has been a count.
 pub fn left_of(db: State, id: Str, gift: Gift, present: KitchenTime) -> Quantity {
-  // It depends on nothing but the rows, so the store's rule gets the answer that a mutation got.
-  claim result == left_among(
-    rows.all_gifts_of(db, gift.ingredient_id)
-      .map(((other_id, other)) => gift_supply(other_id, other)),
-    rows.all_meals_with(db, gift.ingredient_id)
-      .map(((meal_id, meal)) => demand_of(meal_id, meal, gift.ingredient_id, present)),
-    gift_supply(id, gift),
-  )
-
-  left_among(
-    gift_supplies(db, gift.ingredient_id),
-    demands_for(db, gift.ingredient_id, present),
-    gift_supply(id, gift),
-  )
+  left_among(db, Records(db, gift.ingredient_id, present), gift_supply(id, gift))
 }
 
-fn left_among(gifts: [Supply], demands: [Demand], changed: Supply) -> Quantity {
+fn left_among(db: State, records: Records, changed: Supply) -> Quantity {
   id = changed.id
-  others = gifts.filter(supply => supply.id != id)
+  others = records.gifts.filter(supply => supply.id != id)
 
   // Gifts with the same dates and time are used in the order of their ids. No pledge feeds a served
   // meal.
-  supplies = (others + [changed]).sorted_by(supply => supply.id[..])
-  current = Plan(supplies, demands)
-  at = current.supplies.find_where(supply => supply.id == id) else panic("it was just added")
-  fate = current.fates()[at]
-  fate.reserved + fate.spare
+  gifts = (others + [changed]).sorted_by(supply => supply.id[..])
+  current = Records { ..records, gifts }.plan_until(db, none, [])
+  at = current.supplies.find_where(supply => supply.id == id) else return 0
+  current.fates()[at].left()
 }

@@ -6,7 +6,7 @@ import server/scenarios { wait }
 import ../share/amounts { Amount }
 import ./deliveries
 import ./gifts
-import ./helpers { TestKitchen, arrival, gaps, hour, lunch, open_kitchen, pledge }
+import ./helpers { TestKitchen, arrival, gaps, hour, lunch, march, open_kitchen, pledge }
 import ./main { play }
 import ./meals
 import ./pledges
@@ -147,4 +147,46 @@ test "the gaps and the store match a pantry that keeps a running balance" (steps
         == pantry.shelf.map(jug => (Quantity(jug.liters), jug.until))
     }
   })
+}
+
+// ## Stretches
+
+// 30 L came on March 1, and 5 L in the minute of a count, which found 7 L at noon on March 2.
+fn counted_once(second_lunch: time.TimeOfDay) -> State {
+  var db = State {}
+  db.ingredients.insert("milk", state.Ingredient { name: "Milk", unit: :liters, keeps_days: 3 })
+  early = Gift { ingredient_id: "milk", amount: 30, arrived: march(1), use_by: march(9) }
+  db.gifts.insert("early", early)
+  db.gifts.insert("with it", Gift { ..early, amount: 5, arrived: march(2), arrived_at: hour(12) })
+  lines: List<state.CountLine> = [state.CountLine { id: 0, amount: 7, use_by: march(9) }]
+  db.counts.insert("count", Count { ingredient_id: "milk", date: march(2), time: hour(12), lines })
+  needs: List<state.Need> = [state.Need { ingredient_id: "milk", amount: 10 }]
+  for day in 1..=3 {
+    served_at = if day == 2 { second_lunch } else { hour(12) }
+    db.meals.insert("{day}", Meal {
+      title: "Lunch",
+      date: march(day),
+      served_at,
+      guests: none,
+      needs,
+      series: "",
+    })
+  }
+
+  db
+}
+
+test "a count ends one stretch and opens the next, and comes last within its minute" {
+  db = counted_once(each(hour(12), hour(12).plus(59s)))
+  present = KitchenTime { date: march(2), time: hour(15) }
+  current = for_ingredient(db, "milk", present)
+  expect current.supplies.map(it => it.id) == ["count"] and current.allocation.short == [3]
+  ends = stretches.marks_of(db, "milk").map(mark => mark.minute)
+  past = copy until_each(db, "milk", ends, present)[0]
+  expect past.demands.map(it => it.meal_id) == ["1", "2"] and past.allocation.spare == [10, 5]
+}
+
+test "a meal that's a minute after a count has only what it found" {
+  present = KitchenTime { date: march(2), time: hour(15) }
+  expect for_ingredient(counted_once(hour(12, 1)), "milk", present).allocation.short == [3, 10]
 }

@@ -1,7 +1,7 @@
 // Finds rows by an index. Each claim goes by the whole table, so it's false if the index misses a
 // row, repeats one, or has one that doesn't belong.
 import server/private_rows { Private }
-import ./state { Gift, Meal, Pledge, State }
+import ./state { Count, Gift, Meal, Pledge, State }
 
 pub spec fn all_gifts_of(db: State, ingredient_id: Str) -> [(Text, Gift)] {
   db.gifts.entries().filter(row => row.1.ingredient_id == ingredient_id)
@@ -42,6 +42,22 @@ pub fn meals_with(db: State, ingredient_id: Str) -> List<Text> {
     db.meals.row(id) is some(meal) and meal.needs.any(need => need.ingredient_id == ingredient_id)
   }
 
+  prove every id in found { ids.has(id) }
+  proof same_members_sorted(found, ids, (a, b) => a < b)
+  found
+}
+
+pub spec fn all_counts_of(db: State, ingredient_id: Str) -> [(Text, Count)] {
+  db.counts.entries().filter(row => row.1.ingredient_id == ingredient_id)
+}
+
+// Only the ids are returned, since a plan needs the lines of just one.
+pub fn counts_of(db: State, ingredient_id: Str) -> List<Text> {
+  claim identical(result, all_counts_of(db, ingredient_id).map(row => row.0))
+
+  found = db.counts.all_with_key(it => it.ingredient, ingredient_id).keys()
+  spec ids = all_counts_of(db, ingredient_id).map(row => row.0)
+  prove every id in found { db.counts.row(id)?.ingredient_id == ingredient_id }
   prove every id in found { ids.has(id) }
   proof same_members_sorted(found, ids, (a, b) => a < b)
   found

@@ -9,6 +9,7 @@ import ./ingredients { Ingredient }
 import ./meals { Meal, Series }
 import ./plan { Cover, Plan }
 import ./state { State }
+import ./stretches
 
 pub data CoveredLine { ingredient: Ingredient, cover: Cover }
 pub data CoveredMeal { meal: Meal, is_served: Bool, lines: List<CoveredLine> }
@@ -54,7 +55,7 @@ fn period_of(db: State, today: Date, number: i16) -> (Period, List<Meal>) {
 // Each ingredient's plan is worked out once, however many of the meals use it.
 fn with_covers(db: State, listed: [Meal], present: KitchenTime) -> List<CoveredMeal> {
   used = used_by(db, listed)
-  cover_each(listed, used, plan.for_each(db, used, present), present)
+  cover_each(db, listed, used, plan.for_each(db, used, present), present)
 }
 
 fn used_by(db: State, listed: [Meal]) -> List<Ingredient> {
@@ -63,6 +64,7 @@ fn used_by(db: State, listed: [Meal]) -> List<Ingredient> {
 }
 
 fn cover_each(
+  db: State,
   listed: [Meal],
   used: [Ingredient],
   plans: [Plan],
@@ -74,14 +76,33 @@ fn cover_each(
   })
 
   for at, current in plans {
-    for d, cover in current.covers() {
-      if edit by_id.get(current.demands[d].meal_id) is some(covered) {
-        covered.lines.push(CoveredLine { ingredient: used[at], cover })
-      }
+    add_covers(edit by_id, used[at], current)
+    for past in past_plans(db, listed, used[at].id, present) {
+      add_covers(edit by_id, used[at], past)
     }
   }
 
   by_id.values()
+}
+
+fn add_covers(edit by_id: Map<Text, CoveredMeal>, ingredient: Ingredient, shared: Plan) {
+  for d, cover in shared.covers() {
+    if edit by_id.get(shared.demands[d].meal_id) is some(covered) {
+      covered.lines.push(CoveredLine { ingredient, cover })
+    }
+  }
+}
+
+// The plans for those of the meals that were served before a count of this ingredient.
+fn past_plans(db: State, listed: [Meal], ingredient_id: Str, present: KitchenTime) -> List<Plan> {
+  marks = stretches.marks_of(db, ingredient_id)
+  var ends = List<stretches.MinuteNumber>()
+  for meal in listed {
+    count = stretches.next_count(marks, meal.details.date, meal.details.served_at) else continue
+    if not ends.has(count.minute) { ends.push(count.minute) }
+  }
+
+  plan.until_each(db, ingredient_id, ends, present)
 }
 
 // Tells the cooks which gift to take from the shelf. It doesn't say whose that was.
@@ -110,13 +131,14 @@ export query sheet(user: User, db: State, now: Now, id: Text) -> MealSheet {
 fn find_series(db: State, id: Str) -> Series { meals.series_from(db, id, meals.find(db, id)) }
 
 fn picks_of(db: State, meal: Meal, present: KitchenTime) -> List<Pick> {
-  meal.details.lines.flat_map(line => picks_for(db, meal.id, line.ingredient_id, present))
+  meal.details.lines.flat_map(line => picks_for(db, meal, line.ingredient_id, present))
 }
 
-fn picks_for(db: State, meal_id: Str, ingredient_id: Str, present: KitchenTime) -> List<Pick> {
-  current = plan.for_ingredient(db, ingredient_id, present)
+fn picks_for(db: State, meal: Meal, ingredient_id: Str, present: KitchenTime) -> List<Pick> {
+  var past = past_plans(db, [meal], ingredient_id, present)
+  current = past.pop() else plan.for_ingredient(db, ingredient_id, present)
   current.allocation.shares
-    .filter(share => current.demands[share.demand].meal_id == meal_id)
+    .filter(share => current.demands[share.demand].meal_id == meal.id)
     .map(share => {
       supply = current.supplies[share.supply]
       Pick {
