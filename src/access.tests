@@ -5,12 +5,13 @@ import server/two_worlds
 import ../share/amounts { Amount }
 import ../share/clock { KitchenTime }
 import ./account { joined, signed_in }
-import ./helpers { alone, arrival, gaps, hour, lunch, march, open_kitchen, pledge }
+import ./helpers { alone, arrival, found, gaps, hour, lunch, march, open_kitchen, pledge, sheet }
 import ./ingredients
 import ./main { play }
 import ./people { invited }
 import ./state { Title }
 import ./meals
+import ./counts
 import ./gifts
 import ./pledges
 import ./deliveries
@@ -184,6 +185,7 @@ fn try_calls_with_times(member: TestClient) {
     expect client.send(Server.gifts.write_off(Seen.of(lot), 1)) fails _
     expect client.send(Server.gifts.remove(Seen.of(lot))) fails _
     expect client.send(Server.deliveries.receive(Seen.of(open), lot.arrival, false)) fails _
+    expect client.send(Server.counts.save(sheet(1, hour(9), [found("any", [])]))) fails _
   }
 }
 
@@ -215,6 +217,7 @@ fn set_up_users(name: Str) -> Customer {
       "/_calls/ingredients/* except /_calls/ingredients/list",
       "/_calls/kitchen/update",
       "/_calls/gifts/*",
+      "/_calls/counts/*",
       "/_calls/deliveries/*",
       "/_calls/timeline/*",
       "/_calls/meals/* except /_calls/meals/one",
@@ -248,6 +251,7 @@ fn stock_the_kitchen(admin: TestClient, user: TestClient, name: Str) {
   meal = admin.send(Server.meals.add(details, :once, none))
   _ = admin.send(Server.meals.update(meal, Edit.of(details, details)))
   admin.send(Server.gifts.record(dal, arrival(10)))
+  admin.send(Server.counts.save(sheet(1, hour(8), [found(dal, [(10, march(31))])])))
   terms = pledges.Terms { amount: 5, due: march(10) }
   (first, second) = (pledge(user, dal, 5, 10), pledge(user, dal, 5, 10))
   _ = user.send(Server.pledges.preview(dal, terms, first))

@@ -1,4 +1,5 @@
-// The store: what has arrived, and what's left of it. All of this is for storekeepers.
+// The store: what has arrived or been counted, and what's left of it. All of this is for
+// storekeepers.
 import calls { Edit, Seen }
 import time { Date, TimeOfDay }
 import server/backend { Now, Tx, User }
@@ -8,15 +9,26 @@ import ./access
 import ./deliveries
 import ./ingredients { Ingredient }
 import ./meals
-import ./plan { Fate }
+import ./plan
 import ./pledge_rules { Progress, progress_of, unaccounted }
 import ./rows
-import ./state { Delivery, Gift, State }
+import ./state { Count, CountLine, Delivery, Gift, State }
+import ./stretches { Stretch }
 
 pub data Arrival { amount: Amount, arrived: Date, arrived_at: Minute, use_by: Date }
 
-// A gift as it stands now. `left` is what should still be on the shelf.
-pub data Lot { key id: Text, arrival: Arrival, written_off: Portion, left: Quantity }
+// Names one line of a count.
+pub data Counted { count_id: Text, line_id: Int }
+
+// A gift as it stands now, or else `counted` food, which arrived at the time of its count. `left`
+// is what should still be on the shelf.
+pub data Lot {
+  key id: Text,
+  arrival: Arrival,
+  written_off: Portion,
+  left: Quantity,
+  counted: Counted? = none,
+}
 
 // `reserved` is the part of what's left that coming meals will use.
 pub data ListedLot { lot: Lot, ingredient: Ingredient, reserved: Quantity }
@@ -34,12 +46,18 @@ fn Arrival.new(gift: Gift) -> Arrival {
   }
 }
 
-fn Lot.new(id: Str, gift: Gift, fate: Fate) -> Lot {
+fn Lot.new(id: Str, gift: Gift, left: Quantity) -> Lot {
+  Lot { id, arrival: Arrival(gift), written_off: gift.written_off, left }
+}
+
+pub fn Lot.of_line(count_id: Str, count: Count, at: Size, left: Quantity) -> Lot {
+  CountLine { id, amount, use_by, written_off } = count.lines[at]
   Lot {
-    id,
-    arrival: Arrival(gift),
-    written_off: gift.written_off,
-    left: fate.reserved + fate.spare,
+    id: "{count_id}-{id}",
+    arrival: Arrival { amount, arrived: count.date, arrived_at: count.time, use_by },
+    written_off,
+    left,
+    counted: Counted { count_id, line_id: id },
   }
 }
 
@@ -47,7 +65,7 @@ fn Lot.is_finished(self, today: Date) -> Bool {
   @left == 0 or time.days_between(@arrival.use_by, today) > days_remembered
 }
 
-// Lists the lots that spoil soonest first.
+// Lists the lots that spoil soonest first. Of an ingredient's counts, it has only the latest.
 export query list(user: User, db: State, now: Now, with_finished: Bool) -> List<ListedLot> {
   // A record can only be corrected or deleted from this list, so none is ever out of reach.
   claim if succeeds and with_finished {
@@ -85,15 +103,30 @@ fn lots_of(db: State, ingredient: Ingredient, present: KitchenTime) -> List<List
   var lots = List<ListedLot>()
   for at, supply in current.supplies {
     invariant every earlier in current.supplies[..at] {
-      earlier.is_pledge or any it in lots { it.lot.id == earlier.id }
+      earlier.is_pledge or earlier.line is not none or any it in lots { it.lot.id == earlier.id }
     }
 
     if supply.is_pledge { continue }
-    lot = Lot(supply.id, find(db, supply.id), fates[at])
+    (id, left) = (supply.id, fates[at].left())
+    lot = match supply.line {
+      some(line) => db.counts.read(id, count => Lot.of_line(id, count, line, left))
+        else panic("it's in the plan")
+      none => Lot(id, find(db, id), left)
+    }
+
     lots.push(ListedLot { lot, ingredient, reserved: fates[at].reserved })
   }
 
-  lots
+  lots + replaced_gifts(db, ingredient)
+}
+
+// The gifts that came by the time of the latest count, of which nothing is left.
+fn replaced_gifts(db: State, ingredient: Ingredient) -> List<ListedLot> {
+  latest = Stretch(stretches.marks_of(db, ingredient.id), none)
+  if latest.opening is none { return [] }
+  rows.gifts_of(db, ingredient.id)
+    .filter(((_, gift)) => not latest.holds(gift.arrived.day_number(), gift.arrived_at))
+    .map(((id, gift)) => ListedLot { lot: Lot(id, gift, 0), ingredient, reserved: 0 })
 }
 
 fn find(db: State, id: Str) -> Gift {
@@ -101,9 +134,7 @@ fn find(db: State, id: Str) -> Gift {
 }
 
 fn current_lot(db: State, id: Str, gift: Gift, present: KitchenTime) -> Lot {
-  current = plan.for_ingredient(db, gift.ingredient_id, present)
-  at = current.supplies.find_where(supply => supply.id == id) else panic("a plan has every gift")
-  Lot(id, gift, current.fates()[at])
+  Lot(id, gift, plan.left_of(db, id, gift, present))
 }
 
 pub fn Arrival.check(self, present: KitchenTime) {

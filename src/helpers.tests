@@ -6,6 +6,7 @@ import server/scenarios { TestClient, wait }
 import ../share/amounts { Amount, Quantity, number_text }
 import ../share/clock { Minute }
 import ./account { signed_in }
+import ./counts { Entry, Line, Sheet }
 import ./gifts { Arrival }
 import ./ingredients
 import ./kitchen
@@ -80,6 +81,18 @@ pub fn TestKitchen.give(
   at: Int = 0,
 ) {
   @admin.send(Server.gifts.record(ingredient_id, arrival(amount, arrived, use_by, at)))
+}
+
+// What was found of an ingredient, as amounts and their use-by dates.
+pub fn found(ingredient_id: Str, lines: [(Amount, Date)]) -> Entry {
+  Entry {
+    ingredient_id,
+    lines: List.filled_by(lines.size, id => Line { id, amount: lines[id].0, use_by: lines[id].1 }),
+  }
+}
+
+pub fn sheet(day: Int, at: Minute, entries: List<Entry>) -> Sheet {
+  Sheet { date: march(day), time: at, entries }
 }
 
 // Returns the pledge's id.

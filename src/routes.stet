@@ -3,6 +3,7 @@ import server/backend
 import server/http
 import ./account
 import ./account_mail
+import ./counts
 import ./deliveries
 import ./gifts
 import ./ingredients
@@ -26,6 +27,7 @@ pub fn config() -> http.Config {
 // A file's add_routes serves its queries and mutations.
 pub fn add(edit router: backend.Router) {
   account.add_routes(edit router)
+  counts.add_routes(edit router)
   deliveries.add_routes(edit router)
   gifts.add_routes(edit router)
   ingredients.add_routes(edit router)

@@ -1,0 +1,206 @@
+import calls { Edit, Seen }
+import tasks
+import server/scenarios { TestClient }
+import ../share/amounts { Quantity }
+import ./account { joined }
+import ./deliveries
+import ./gifts { Arrival }
+import ./helpers { TestKitchen, found, gaps, hour, march, open_kitchen, pledge, sheet }
+import ./kitchen { Settings }
+import ./main { play }
+import ./people { invited }
+import ./schedule
+
+with scenarios
+
+const sunday = march(1).plus_days(-1) else never
+const end_of_may = Date.of(2027, 5, 31) else never
+
+fn came(
+  amount: Amount,
+  arrived: Date,
+  at: Minute = hour(10),
+  use_by: Date = end_of_may,
+) -> Arrival {
+  Arrival { amount, arrived, arrived_at: at, use_by }
+}
+
+// Records a gift of atta on Sunday, and plans a lunch that needs 10 kg on each of the days. Returns
+// the lunches' ids.
+fn stock_atta(kitchen: TestKitchen, amount: Amount, days: [Int]) -> List<Text> {
+  kitchen.admin.send(Server.gifts.record(kitchen.atta, came(amount, sunday)))
+  days.map(day => kitchen.plan("Lunch", day, [(kitchen.atta, 10)]))
+}
+
+fn count(kitchen: TestKitchen, day: Int, at: Minute, entry: Entry) {
+  kitchen.admin.send(Server.counts.save(sheet(day, at, [entry])))
+}
+
+fn count_atta(kitchen: TestKitchen, day: Int, at: Int, amount: Amount) {
+  count(kitchen, day, hour(at), found(kitchen.atta, [(amount, end_of_may)]))
+}
+
+// For each lot that isn't finished, what's left and how much of that is reserved.
+fn shelf(keeper: TestClient) -> List<(Quantity, Quantity)> {
+  keeper.send(Server.gifts.list(false)).map(it => (it.lot.left, it.reserved))
+}
+
+// The lot of the gift that was recorded last.
+fn last_gift(keeper: TestClient) -> gifts.Lot {
+  lots = keeper.send(Server.gifts.list(true)).map(it => it.lot)
+  lots.filter(lot => lot.counted is none).max_by(lot => lot.id[..]) else never
+}
+
+fn lacked(member: TestClient, meal_id: Str) -> Quantity {
+  member.send(Server.schedule.sheet(meal_id)).covered.lines[0].cover.short
+}
+
+// ## Making a count
+
+test "a count that finds less replaces the store" {
+  play(() => {
+    kitchen = open_kitchen()
+    (admin, lunches) = (kitchen.admin, stock_atta(kitchen, 30, [1, 2, 3]))
+    kitchen.wait_until(15)
+    count_atta(kitchen, 1, 15, 14)
+    expect gaps(admin) == ["Atta 6 on 3"] and shelf(admin) == [(14, 14)]
+    expect lacked(admin, lunches[0]) == 0
+    gift = last_gift(admin)
+    expect admin.send(Server.gifts.write_off(Seen.of(gift), 0.01)) fails e
+      and e.message == "Only 0 kg of this is left."
+    was = gifts.Record { arrival: gift.arrival, written_off: 0 }
+    expect admin.send(Server.gifts.correct(gift.id, Edit.of(was, gifts.Record {
+      ..was,
+      written_off: 1,
+    }))) fails e and e.message == "Only 0 kg of this is left."
+
+    admin.send(Server.gifts.remove(Seen.of(gift)))
+    expect gaps(admin) == ["Atta 6 on 3"] and lacked(admin, lunches[0]) == 10
+  })
+}
+
+test "a count that finds more feeds no earlier meal, and includes gifts up to its minute" {
+  play(() => {
+    kitchen = open_kitchen()
+    (admin, monday) = (kitchen.admin, copy stock_atta(kitchen, 4, [1, 4])[0])
+    kitchen.wait_until(15)
+    count_atta(kitchen, 1, 15, 8)
+    expect gaps(admin) == ["Atta 2 on 4"] and lacked(admin, monday) == 6
+
+    kitchen.wait_until(16)
+    admin.send(Server.gifts.record(kitchen.atta, came(5, march(1), hour(15))))
+    expect gaps(admin) == ["Atta 2 on 4"]
+    move_last_gift(admin, hour(15, 1))
+    expect gaps(admin).is_empty() and shelf(admin) == [(8, 8), (5, 2)]
+    move_last_gift(admin, hour(11))
+    expect gaps(admin) == ["Atta 2 on 4"] and lacked(admin, monday) == 1
+  })
+}
+
+fn move_last_gift(keeper: TestClient, arrived_at: Minute) {
+  lot = last_gift(keeper)
+  was = gifts.Record { arrival: lot.arrival, written_off: lot.written_off }
+  moved = gifts.Record { ..was, arrival: Arrival { ..lot.arrival, arrived_at } }
+  _ = keeper.send(Server.gifts.correct(lot.id, Edit.of(was, moved)))
+}
+
+test "a count changes no pledge, and a delivery that it included still settles one" {
+  play(() => {
+    (kitchen, ann) = (open_kitchen(), joined("ann"))
+    admin = kitchen.admin
+    _ = kitchen.plan("Thursday", 4, [(kitchen.atta, 30)])
+    for (amount, day) in [(Amount(10), 1), (5, 3)] { _ = pledge(ann, kitchen.atta, amount, day) }
+    kitchen.wait_until(10)
+    count_atta(kitchen, 1, 10, 12)
+    expect gaps(ann) == ["Atta 3 on 4"]
+
+    kitchen.wait_until(11)
+    seen = Seen.of(admin.send(Server.deliveries.awaited())[0].pledge)
+    admin.send(Server.deliveries.receive(seen, came(10, march(1), hour(9)), false))
+    expect gaps(ann) == ["Atta 13 on 4"] and shelf(admin) == [(12, 12)]
+    expect admin.send(Server.deliveries.awaited()).map(it => it.pledge.terms.amount) == [5]
+  })
+}
+
+test "a sheet is saved whole or not at all, and not for a time that's to come or taken" {
+  play(() => {
+    (kitchen, ann, (sam, _)) = (open_kitchen(), joined("ann"), invited("sam", :storekeeper))
+    sam.send(Server.gifts.record(kitchen.milk, came(10, sunday, use_by: march(3))))
+    _ = kitchen.plan("Lunch", 1, [(kitchen.atta, 10)])
+    kitchen.wait_until(10)
+    (atta, spoiled) = (found(kitchen.atta, [(5, end_of_may)]), found(kitchen.milk, [(2, sunday)]))
+    expect sam.send(Server.counts.save(sheet(1, hour(10), [atta, spoiled]))) fails e
+      and e.field == "entries[1].lines[0].use_by"
+    expect sam.send(Server.counts.save(sheet(1, hour(10, 1), [atta]))) fails e and e.field == "time"
+    expect sam.send(Server.counts.save(sheet(2, hour(9), [atta]))) fails e and e.field == "date"
+    for entries in [List<Entry>(), [atta, atta], [atta, found("saffron", [])]] {
+      expect sam.send(Server.counts.save(sheet(1, hour(10), entries))) fails e
+        and e.kind is :invalid | :not_found
+    }
+
+    expect ann.send(Server.counts.save(sheet(1, hour(10), [atta]))) fails e and e.kind is :forbidden
+    expect gaps(ann) == ["Atta 10 on 1"] and shelf(sam) == [(10, 0)]
+
+    sam.send(Server.counts.save(sheet(1, hour(10), [atta])))
+    expect gaps(ann) == ["Atta 5 on 1"] and shelf(sam) == [(10, 0), (5, 5)]
+    expect sam.send(Server.counts.save(sheet(1, hour(10), [found(kitchen.milk, []), atta]))) fails e
+      and e.message.starts_with("Atta already has a count at that minute.")
+    expect shelf(sam) == [(10, 0), (5, 5)]
+  })
+}
+
+test "a count has up to 200 lines, which can be told apart" {
+  play(() => {
+    kitchen = open_kitchen()
+    full = found(kitchen.milk, List.filled(200, (Amount(100_000), march(1))))
+    extra = Line { id: 200, amount: 1, use_by: march(1) }
+    expect count(kitchen, 1, hour(9), Entry { ..full, lines: full.lines + [extra] }) fails e
+      and e.message == "A count of Milk can have up to 200 lines."
+    expect count(kitchen, 1, hour(9), Entry { ..full, lines: [extra, extra] }) fails e
+      and e.message == "A line of Milk is listed twice."
+    count(kitchen, 1, hour(9), full)
+    expect shelf(kitchen.admin).size == 200
+  })
+}
+
+test "if two people count an ingredient at the same minute, just one sheet is saved" {
+  play(() => {
+    kitchen = open_kitchen()
+    (admin, (sam, _)) = (kitchen.admin, invited("sam", :storekeeper))
+    both = sheet(1, hour(9), [
+      found(kitchen.milk, [(1, march(3))]),
+      found(kitchen.atta, [(2, end_of_may)]),
+    ])
+    just_atta = sheet(1, hour(9), [found(kitchen.atta, [(3, end_of_may)])])
+    simulate(only: [], () => {
+      replies = tasks.map_index(2, i => if i == 0 {
+        admin.post_call(Server.counts.save(both))
+      } else {
+        sam.post_call(Server.counts.save(just_atta))
+      })
+
+      expect replies.count(reply => reply.status() == 200) == 1
+      expect shelf(sam) == if replies[0].status() == 200 { [(1, 0), (2, 0)] } else { [(3, 0)] }
+    })
+  })
+}
+
+test "even a count of none keeps its ingredient and its unit, and the clock from going back" {
+  play(() => {
+    kitchen = open_kitchen()
+    admin = kitchen.admin
+    count(kitchen, 1, hour(9), found(kitchen.atta, []))
+    atta = copy admin.send(Server.ingredients.list())[0]
+    expect admin.send(Server.ingredients.remove(Seen.of(atta))) fails e
+      and e.message.contains("or a count")
+    in_pounds = Edit.of(atta.details, ingredients.Details { ..atta.details, unit: :pounds })
+    expect admin.send(Server.ingredients.update(atta.id, in_pounds)) fails e and e.field == "unit"
+    was = admin.send(Server.kitchen.about()).settings
+    _ = admin.send(Server.kitchen.update(Edit.of(was, Settings {
+      ..was,
+      zone: "Pacific/Honolulu",
+    })))
+
+    expect admin.send(Server.kitchen.about()).today == march(1)
+  })
+}
