@@ -175,6 +175,14 @@ fn try_calls_with_times(member: TestClient) {
   record = gifts.Record { arrival: arrival(1), written_off: 0 }
   lot = gifts.Lot { id: "any", arrival: arrival(1), written_off: 0, left: 1 }
   open = pledges.OpenPledge { id: "any", terms: terms_of(:overdue) }
+  counted = counts.Record { date: march(1), time: hour(9), lines: [] }
+  details = ingredients.Details { name: "Any", unit: :cans, keeps_days: 1 }
+  count = counts.SavedCount {
+    id: "any",
+    ingredient: ingredients.Ingredient { id: "any", details },
+    record: counted,
+  }
+
   for client in [copy member, anonymous()] {
     expect client.send(Server.meals.add(meal.details, :once, none)) fails _
     expect client.send(Server.meals.update(meal.id, Edit.of(meal.details, meal.details))) fails _
@@ -186,6 +194,9 @@ fn try_calls_with_times(member: TestClient) {
     expect client.send(Server.gifts.remove(Seen.of(lot))) fails _
     expect client.send(Server.deliveries.receive(Seen.of(open), lot.arrival, false)) fails _
     expect client.send(Server.counts.save(sheet(1, hour(9), [found("any", [])]))) fails _
+    expect client.send(Server.counts.correct(count.id, Edit.of(counted, counted))) fails _
+    expect client.send(Server.counts.write_off(Seen.of(lot), 1)) fails _
+    expect client.send(Server.counts.remove(Seen.of(count))) fails _
   }
 }
 
@@ -207,8 +218,8 @@ fn set_up_users(name: Str) -> Customer {
   expect signed_out.post("/_calls/sign_out", "").status() == 204
   ((clerk, _), (leaver, leaver_id)) =
     (invited("clerk-{name}", :coordinator), invited("left-{name}", :coordinator))
-  stock_the_kitchen(admin, user, name)
   (keeper, _) = invited("keeper-{name}", :storekeeper)
+  stock_the_kitchen(admin, user, name)
   Customer {
     people: [user],
     staff: [copy admin, copy clerk, copy keeper],  // They may see every user's data.
@@ -250,8 +261,8 @@ fn stock_the_kitchen(admin: TestClient, user: TestClient, name: Str) {
   admin.send(Server.meals.remove(alone(admin.send(Server.meals.one(spare_meal))), true))
   meal = admin.send(Server.meals.add(details, :once, none))
   _ = admin.send(Server.meals.update(meal, Edit.of(details, details)))
-  admin.send(Server.gifts.record(dal, arrival(10)))
   admin.send(Server.counts.save(sheet(1, hour(8), [found(dal, [(10, march(31))])])))
+  admin.send(Server.gifts.record(dal, arrival(10, use_by: 30, at: 9)))
   terms = pledges.Terms { amount: 5, due: march(10) }
   (first, second) = (pledge(user, dal, 5, 10), pledge(user, dal, 5, 10))
   _ = user.send(Server.pledges.preview(dal, terms, first))
@@ -259,4 +270,9 @@ fn stock_the_kitchen(admin: TestClient, user: TestClient, name: Str) {
   user.send(Server.pledges.withdraw(Seen.of(pledges.OpenPledge { id: second, terms })))
   third = pledges.OpenPledge { id: pledge(user, dal, 5, 10), terms }
   admin.send(Server.deliveries.receive(Seen.of(third), arrival(5), false))
+  [gift, counted] =
+    admin.send(Server.gifts.list(false)).filter(it => it.ingredient.id == dal) else never
+  _ = admin.send(Server.counts.one(counted.lot.counted?.count_id else never))
+  admin.send(Server.counts.write_off(Seen.of(counted.lot), 1))
+  admin.send(Server.gifts.write_off(Seen.of(gift.lot), 1))
 }

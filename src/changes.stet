@@ -150,6 +150,12 @@ pub fn count_only_by_now(before: State, after: State, present: KitchenTime) -> B
   )
 }
 
+pub fn write_off_only_left_of_lines(before: State, after: State, present: KitchenTime) -> Bool {
+  after.counts.all_changes(before.counts, (id, _, now) => {
+    plan.overdraft_of(before, id, now else return true, present) is none
+  })
+}
+
 pub fn keep_counts_in_place(before: State, after: State) -> Bool {
   after.counts.all_changes(before.counts, (_, was, now) => {
     was is none or now is none or was?.ingredient_id == now?.ingredient_id

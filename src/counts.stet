@@ -1,21 +1,25 @@
 // Counts of the shelves, each of which says what was really there. All of this is for storekeepers.
-import calls
+import calls { Edit, Seen }
 import time { Date }
-import server/backend { Tx }
-import ../share/amounts { Amount, max_count_lines }
+import server/backend { Tx, User }
+import ../share/amounts { Amount, Portion, max_count_lines }
 import ../share/clock { KitchenTime, Minute }
 import ./access
-import ./ingredients
+import ./gifts { Counted, Lot }
+import ./ingredients { Ingredient }
+import ./plan
 import ./state { Count, CountLine, State }
 
 // The page gives each new line an `id` that no other line of its count has had.
-pub data Line { key id: Int, amount: Amount, use_by: Date }
+pub data Line { key id: Int, amount: Amount, use_by: Date, written_off: Portion = 0 }
 
 // One ingredient on a sheet. It has no lines if none is left.
 pub data Entry { key ingredient_id: Text, lines: List<Line> }
 
 // An ingredient that was skipped has no entry.
 pub data Sheet { date: Date, time: Minute, entries: List<Entry> }
+
+// ## Making a count
 
 export mutation save(edit db: State, edit tx: Tx, sheet: Sheet) {
   access.permit(tx.role, :keep_store)
@@ -26,6 +30,10 @@ export mutation save(edit db: State, edit tx: Tx, sheet: Sheet) {
     id = tx.new_id()
     check_minute_is_free(db, id, ingredient_id, date, time)
     checked = checked_lines(ingredients.find(db, ingredient_id).name, date, lines, "entries[{at}].")
+    if checked.any(line => line.written_off > 0) {
+      fail calls.invalid("Count only what's there. Nothing is written off a new count.")
+    }
+
     db.counts.insert(id, Count { ingredient_id, date, time, lines: checked })
   }
 }
@@ -57,7 +65,7 @@ fn checked_lines(name: Str, date: Date, lines: [Line], place: Str) -> List<Count
   }
 
   var checked = List<CountLine>(), ids = Set<Int>()
-  for at, Line { id, amount, use_by } in lines {
+  for at, Line { id, amount, use_by, written_off } in lines {
     if not ids.add(id) { fail calls.invalid("A line of {name} is listed twice.") }
     if use_by < date {
       fail calls.invalid(
@@ -66,8 +74,90 @@ fn checked_lines(name: Str, date: Date, lines: [Line], place: Str) -> List<Count
       )
     }
 
-    checked.push(CountLine { id, amount, use_by })
+    if amount < written_off {
+      fail calls.invalid(
+        "A line can't be less than what's written off it.",
+        field: "{place}lines[{at}].amount",
+      )
+    }
+
+    checked.push(CountLine { id, amount, use_by, written_off })
   }
 
   checked
+}
+
+// ## Putting one right
+
+pub data Record { date: Date, time: Minute, lines: List<Line> }
+pub data SavedCount { key id: Text, ingredient: Ingredient, record: Record }
+
+fn Record.new(count: Count) -> Record {
+  lines = count.lines.map(it => Line {
+    id: it.id,
+    amount: it.amount,
+    use_by: it.use_by,
+    written_off: it.written_off,
+  })
+
+  Record { date: count.date, time: count.time, lines }
+}
+
+fn SavedCount.new(db: State, id: Str, count: Count) -> SavedCount {
+  ingredient = Ingredient(count.ingredient_id, ingredients.find(db, count.ingredient_id))
+  SavedCount { id, ingredient, record: Record(count) }
+}
+
+fn find(db: State, id: Str) -> Count {
+  db.counts.get(id) else fail calls.not_found("That count has been deleted.")
+}
+
+export query one(user: User, db: State, id: Text) -> SavedCount {
+  access.permit(user.role, :keep_store)
+  SavedCount(db, id, find(db, id))
+}
+
+export mutation correct(edit db: State, edit tx: Tx, id: Text, change: Edit<Record>) -> Record {
+  access.permit(tx.role, :keep_store)
+  (saved, present) = (find(db, id), db.clock(tx.now))
+  corrected = change.over(Record(saved))
+  Record { date, time, lines } = corrected
+  check_has_come(date, time, present)
+  check_minute_is_free(db, id, saved.ingredient_id, date, time)
+  checked = checked_lines(ingredients.find(db, saved.ingredient_id).name, date, lines, "")
+  put(edit db, id, Count { ..saved, date, time, lines: checked }, present)
+  corrected
+}
+
+export mutation write_off(edit db: State, edit tx: Tx, seen: Seen<Lot>, amount: Amount) {
+  access.permit(tx.role, :keep_store)
+  Counted { count_id, line_id } = seen.value.counted else fail calls.not_found()
+  var count = find(db, count_id)
+  at = count.lines.find_where(line => line.id == line_id)
+    else fail calls.not_found("That line has been taken off its count.")
+  present = db.clock(tx.now)
+  left = plan.left_of_lines(db, count_id, count, present)[at]
+  seen.check_unchanged(Lot.of_line(count_id, count, at, left))
+  if amount > left {
+    fail gifts.too_little_left(db, count.ingredient_id, left, "amount")
+  }
+
+  count.lines[at].written_off += amount
+  put(edit db, count_id, count, present)
+}
+
+fn put(edit db: State, id: Str, count: Count, present: KitchenTime) {
+  if plan.overdraft_of(db, id, count, present) is some(over) {
+    fail gifts.too_little_left(db, count.ingredient_id, over.left, "lines[{over.line}].written_off")
+  }
+
+  db.counts.put(id, count)
+}
+
+export mutation remove(edit db: State, edit tx: Tx, seen: Seen<SavedCount>) {
+  access.permit(tx.role, :keep_store)
+  id = seen.value.id
+  saved = db.counts.get(id) else return
+  seen.check_unchanged(SavedCount(db, id, saved))
+  db.counts.remove(id)
 }

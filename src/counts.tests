@@ -1,6 +1,6 @@
 import calls { Edit, Seen }
 import tasks
-import server/scenarios { TestClient }
+import server/scenarios { TestClient, wait }
 import ../share/amounts { Quantity }
 import ./account { joined }
 import ./deliveries
@@ -133,7 +133,8 @@ test "a sheet is saved whole or not at all, and not for a time that's to come or
       and e.field == "entries[1].lines[0].use_by"
     expect sam.send(Server.counts.save(sheet(1, hour(10, 1), [atta]))) fails e and e.field == "time"
     expect sam.send(Server.counts.save(sheet(2, hour(9), [atta]))) fails e and e.field == "date"
-    for entries in [List<Entry>(), [atta, atta], [atta, found("saffron", [])]] {
+    with_write_off = Entry { ..atta, lines: [Line { ..atta.lines[0], written_off: 1 }] }
+    for entries in [List<Entry>(), [atta, atta], [with_write_off], [atta, found("saffron", [])]] {
       expect sam.send(Server.counts.save(sheet(1, hour(10), entries))) fails e
         and e.kind is :invalid | :not_found
     }
@@ -202,5 +203,121 @@ test "even a count of none keeps its ingredient and its unit, and the clock from
     })))
 
     expect admin.send(Server.kitchen.about()).today == march(1)
+  })
+}
+
+// ## Putting one right
+
+// The lots of the latest count, in the order of their use-by dates.
+fn counted_lots(keeper: TestClient) -> List<Lot> {
+  keeper.send(Server.gifts.list(true)).map(it => it.lot).filter(lot => lot.counted is not none)
+}
+
+fn latest_count(keeper: TestClient) -> SavedCount {
+  keeper.send(Server.counts.one(counted_lots(keeper)[0].counted?.count_id else never))
+}
+
+fn amend(keeper: TestClient, id: Str, change: fn(edit Record)) {
+  was = keeper.send(Server.counts.one(id)).record
+  var now = copy was
+  change(edit now)
+  _ = keeper.send(Server.counts.correct(id, Edit.of(was, now)))
+}
+
+// 20 L came on Sunday. At 09:00 on Monday there's 6 L for March 3, and 7 L for March 30.
+fn count_two_lines_of_milk(kitchen: TestKitchen) {
+  kitchen.admin.send(Server.gifts.record(kitchen.milk, came(20, sunday, use_by: march(30))))
+  _ = kitchen.plan("Tuesday", 2, [(kitchen.milk, 4)])
+  _ = kitchen.plan("Friday", 5, [(kitchen.milk, 10)])
+  count(kitchen, 1, hour(9), found(kitchen.milk, [(6, march(3)), (7, march(30))]))
+}
+
+test "counted food is used soonest to spoil first, and only what's left is written off" {
+  play(() => {
+    kitchen = open_kitchen()
+    admin = kitchen.admin
+    count_two_lines_of_milk(kitchen)
+    expect gaps(admin) == ["Milk 3 on 5"] and shelf(admin) == [(6, 4), (7, 7)]
+    first = Seen.of(counted_lots(admin)[0])
+    admin.send(Server.counts.write_off(first, 3))
+    expect admin.send(Server.counts.write_off(first, 3)) fails e and e.code == "changed_elsewhere"
+    expect admin.send(Server.counts.write_off(Seen.of(counted_lots(admin)[1]), 8)) fails e
+      and e.message == "Only 7 L of this is left."
+    expect amend(admin, latest_count(admin).id, it => { it.lines[0].amount = 2 }) fails e
+      and e.message == "A line can't be less than what's written off it."
+    expect gaps(admin) == ["Milk 4 on 5"]
+  })
+}
+
+test "a write-off can be moved to another line, but not onto what a served meal has had" {
+  play(() => {
+    kitchen = open_kitchen()
+    admin = kitchen.admin
+    count_two_lines_of_milk(kitchen)
+    admin.send(Server.counts.write_off(Seen.of(counted_lots(admin)[0]), 6))
+    wait(48h)
+    id = latest_count(admin).id
+    expect shelf(admin) == [(3, 3)]
+    expect amend(admin, id, it => { it.lines[1].written_off = 4 }) fails e
+      and (e.message, e.field) == ("Only 3 L of this is left.", "lines[1].written_off")
+    amend(admin, id, it => {
+      it.lines[0].written_off = 0
+      it.lines[1].written_off = 7
+    })
+
+    expect shelf(admin) == [(2, 0)] and gaps(admin) == ["Milk 10 on 5"]
+
+    // Once there's a later count, a write-off can only be taken back.
+    count(kitchen, 3, hour(9), found(kitchen.milk, []))
+    expect amend(admin, id, it => { it.lines[0].written_off = 1 }) fails e
+      and e.message.starts_with("Only 0 L")
+    amend(admin, id, it => { it.lines[1].written_off = 0 })
+    expect shelf(admin).is_empty()
+  })
+}
+
+test "a correction follows a new count's rules, and a stale screen deletes nothing" {
+  play(() => {
+    kitchen = open_kitchen()
+    admin = kitchen.admin
+    count(kitchen, 1, hour(8), found(kitchen.milk, []))
+    count_two_lines_of_milk(kitchen)
+    wait(72h)
+    seen = Seen.of(latest_count(admin))
+    id = seen.value.id
+    expect amend(admin, id, it => { it.time = hour(8) }) fails e
+      and e.message.contains("already has a count")
+    expect amend(admin, id, it => { it.date = march(4) }) fails e and e.field == "lines[0].use_by"
+    expect amend(admin, id, it => { it.date = march(5) }) fails e and e.field == "date"
+    amend(admin, id, it => { it.time = hour(7) })
+    expect shelf(admin).is_empty()
+    expect admin.send(Server.counts.remove(seen)) fails e and e.code == "changed_elsewhere"
+  })
+}
+
+test "a write-off stays with its gift when a count is dated before it" {
+  play(() => {
+    kitchen = open_kitchen()
+    admin = kitchen.admin
+    _ = stock_atta(kitchen, 30, [])
+    admin.send(Server.gifts.write_off(Seen.of(last_gift(admin)), 5))
+    count_atta(kitchen, 1, 8, 30)
+    expect shelf(admin) == [(30, 0)] and last_gift(admin).written_off == 5
+    admin.send(Server.counts.write_off(Seen.of(counted_lots(admin)[0]), 1))
+    admin.send(Server.counts.remove(Seen.of(latest_count(admin))))
+    expect shelf(admin) == [(25, 0)]
+  })
+}
+
+test "a member can't read, correct, write off or delete a count" {
+  play(() => {
+    (kitchen, ann) = (open_kitchen(), joined("ann"))
+    count_two_lines_of_milk(kitchen)
+    (saved, lot) = (latest_count(kitchen.admin), copy counted_lots(kitchen.admin)[0])
+    expect ann.send(Server.counts.one(saved.id)) fails e and e.kind is :forbidden
+    expect ann.send(Server.counts.correct(saved.id, Edit.of(saved.record, saved.record))) fails e
+      and e.kind is :forbidden
+    expect ann.send(Server.counts.write_off(Seen.of(lot), 1)) fails e and e.kind is :forbidden
+    expect ann.send(Server.counts.remove(Seen.of(saved))) fails e and e.kind is :forbidden
   })
 }

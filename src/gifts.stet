@@ -226,10 +226,17 @@ fn check_is_left(
   field: Str,
 ) {
   left = plan.left_of(db, id, gift, present)
-  if amount > left {
-    unit = ingredients.find(db, gift.ingredient_id).unit
-    fail calls.invalid("Only {amount_text(left, unit)} of this is left.", field: field)
-  }
+  if amount > left { fail too_little_left(db, gift.ingredient_id, left, field) }
+}
+
+pub fn too_little_left(
+  db: State,
+  ingredient_id: Str,
+  left: Quantity,
+  field: Str,
+) -> calls.CallError {
+  unit = ingredients.find(db, ingredient_id).unit
+  calls.invalid("Only {amount_text(left, unit)} of this is left.", field: field)
 }
 
 // For a gift that was recorded by mistake.

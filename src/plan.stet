@@ -4,7 +4,7 @@
 // first meal, so the meals that have been served take their share before the coming ones do, and a
 // record that's corrected late leaves nothing out of step.
 import time { Date }
-import ../share/amounts { Quantity }
+import ../share/amounts { Portion, Quantity }
 import ../share/clock { KitchenTime }
 import ./access
 import ./allocation { Allocation, Demand, Share, Supply }
@@ -12,7 +12,7 @@ import ./counting
 import ./ingredients { Ingredient }
 import ./pledge_rules
 import ./rows
-import ./state { Count, Gift, Meal, Pledge, ShelfDays, State }
+import ./state { Count, CountLine, Gift, Meal, Pledge, ShelfDays, State }
 import ./stretches { Mark, MinuteNumber, Stretch }
 
 pub type Plan {
@@ -373,4 +373,47 @@ fn left_among(db: State, records: Records, changed: Supply) -> Quantity {
   current = Records { ..records, gifts }.plan_until(db, none, [])
   at = current.supplies.find_where(supply => supply.id == id) else return 0
   current.fates()[at].left()
+}
+
+// What the served meals would have left of each line of a count, if it were saved like this under
+// `id`. Nothing is left once there has been a later count.
+pub fn left_of_lines(db: State, id: Str, count: Count, present: KitchenTime) -> List<Quantity> {
+  claim result.size == count.lines.size
+
+  left_of_each(Records(db, count.ingredient_id, present), id, count)
+}
+
+fn left_of_each(records: Records, id: Str, count: Count) -> List<Quantity> {
+  var left = List.filled(count.lines.size, Quantity(0))
+  opening = Mark(id, count)
+  if records.marks.any(other => other.id != id and other.minute > opening.minute) { return left }
+  current = records.plan_of(Stretch { opening, end: none }, line_supplies(id, count))
+  for s, fate in current.fates() {
+    if current.supplies[s].line is some(at) { left[at] = fate.left() }
+  }
+
+  left
+}
+
+// A line that has less `left` than is being written off it.
+pub data Overdraft { line: Size, left: Quantity }
+
+// Finds the first such line, if the count under `id` were changed to this one. What's left goes by
+// the new time and lines, and takes in any write-off that's being taken back.
+pub fn overdraft_of(db: State, id: Str, count: Count, present: KitchenTime) -> Overdraft? {
+  if count.lines.all(line => line.written_off == 0) { return none }
+  saved = db.counts.get(id)?.lines else []
+  lines = count.lines.map(line => {
+    earlier: Portion = saved.first_where(it => it.id == line.id)?.written_off else 0
+    CountLine { ..line, written_off: min(earlier, line.written_off) }
+  })
+
+  left = left_of_lines(db, id, Count { ..count, lines }, present)
+  for at, line in count.lines {
+    if line.written_off - lines[at].written_off > left[at] {
+      return Overdraft { line: at, left: left[at] }
+    }
+  }
+
+  none
 }

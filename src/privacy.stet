@@ -9,6 +9,7 @@ import ../share/clock { KitchenTime }
 import ../share/horizons { Horizon }
 import ./account
 import ./counting
+import ./counts
 import ./deliveries
 import ./gifts
 import ./ingredients
@@ -185,4 +186,10 @@ pub fn in_timeline(
   claim result
 
   hides(edit db, user, secret, it => timeline.of_ingredient(user, it, now, id))
+}
+
+pub fn in_count(edit db: State, user: User, id: Text, secret: Secret) -> ProofOnly<Bool> {
+  claim result
+
+  hides(edit db, user, secret, it => counts.one(user, it, id))
 }

@@ -347,6 +347,12 @@ pub State is saved_state.Stored {
     )
     proved require kept_count_times
 
+    kept_line_write_offs = tx.keeps_rule(
+      "only what's left of counted food is written off",
+      changes.write_off_only_left_of_lines(before, after, present),
+    )
+    proved require kept_line_write_offs
+
     kept_counts = tx.keeps_rule(
       "a count stays with its ingredient",
       changes.keep_counts_in_place(before, after),

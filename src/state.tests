@@ -118,6 +118,18 @@ test "no count is made at a time that's still to come" {
     == (count == count_on(10))
 }
 
+// The served meal takes its 10 kg from the count, which came before it.
+test "only what's left of counted food is written off" {
+  line = CountLine { id: 7, amount: 12, use_by: march(31) }
+  var before = with_only(:meal)
+  before.counts.insert("count", count_on(9, lines: [line]))
+  if each(false, true) { before.counts.insert("later", count_on(10)) }
+  written_off: Portion = each(0, 2, 2.01)
+  spilled = count_on(9, lines: [CountLine { ..line, written_off }])
+  expect is_allowed_from(before, "sam", :storekeeper, db => db.counts.put("count", spilled))
+    == (written_off <= if before.counts.has("later") { 0 } else { 2 })
+}
+
 test "a count stays with its ingredient" {
   var before = with_only(:count)
   before.ingredients.insert("rice", Ingredient { ..atta, name: "Rice" })
