@@ -12,6 +12,7 @@ import ./people { invited }
 import ./state { Title }
 import ./meals
 import ./counts
+import ./expected
 import ./gifts
 import ./pledges
 import ./deliveries
@@ -194,6 +195,7 @@ fn try_calls_with_times(member: TestClient) {
     expect client.send(Server.gifts.remove(Seen.of(lot))) fails _
     expect client.send(Server.deliveries.receive(Seen.of(open), lot.arrival, false)) fails _
     expect client.send(Server.counts.save(sheet(1, hour(9), [found("any", [])]))) fails _
+    expect client.send(Server.expected.shelves(noon)) fails _
     expect client.send(Server.counts.correct(count.id, Edit.of(counted, counted))) fails _
     expect client.send(Server.counts.write_off(Seen.of(lot), 1)) fails _
     expect client.send(Server.counts.remove(Seen.of(count))) fails _
@@ -229,6 +231,7 @@ fn set_up_users(name: Str) -> Customer {
       "/_calls/kitchen/update",
       "/_calls/gifts/*",
       "/_calls/counts/*",
+      "/_calls/expected/*",
       "/_calls/deliveries/*",
       "/_calls/timeline/*",
       "/_calls/meals/* except /_calls/meals/one",
@@ -270,6 +273,7 @@ fn stock_the_kitchen(admin: TestClient, user: TestClient, name: Str) {
   user.send(Server.pledges.withdraw(Seen.of(pledges.OpenPledge { id: second, terms })))
   third = pledges.OpenPledge { id: pledge(user, dal, 5, 10), terms }
   admin.send(Server.deliveries.receive(Seen.of(third), arrival(5), false))
+  _ = admin.send(Server.expected.shelves(KitchenTime { date: march(1), time: hour(9) }))
   [gift, counted] =
     admin.send(Server.gifts.list(false)).filter(it => it.ingredient.id == dal) else never
   _ = admin.send(Server.counts.one(counted.lot.counted?.count_id else never))

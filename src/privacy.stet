@@ -11,6 +11,7 @@ import ./account
 import ./counting
 import ./counts
 import ./deliveries
+import ./expected
 import ./gifts
 import ./ingredients
 import ./kitchen
@@ -192,4 +193,28 @@ pub fn in_count(edit db: State, user: User, id: Text, secret: Secret) -> ProofOn
   claim result
 
   hides(edit db, user, secret, it => counts.one(user, it, id))
+}
+
+pub fn in_shelves(
+  edit db: State,
+  user: User,
+  now: Now,
+  at: KitchenTime,
+  secret: Secret,
+) -> ProofOnly<Bool> {
+  claim result
+
+  hides(edit db, user, secret, it => expected.shelves(user, it, now, at))
+}
+
+pub fn in_past_counts(
+  edit db: State,
+  user: User,
+  now: Now,
+  id: Text,
+  secret: Secret,
+) -> ProofOnly<Bool> {
+  claim result
+
+  hides(edit db, user, secret, it => expected.past_counts(user, it, now, id))
 }

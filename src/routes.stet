@@ -5,6 +5,7 @@ import ./account
 import ./account_mail
 import ./counts
 import ./deliveries
+import ./expected
 import ./gifts
 import ./ingredients
 import ./kitchen
@@ -29,6 +30,7 @@ pub fn add(edit router: backend.Router) {
   account.add_routes(edit router)
   counts.add_routes(edit router)
   deliveries.add_routes(edit router)
+  expected.add_routes(edit router)
   gifts.add_routes(edit router)
   ingredients.add_routes(edit router)
   kitchen.add_routes(edit router)
