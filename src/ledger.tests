@@ -36,6 +36,9 @@ pub fn Pledge.awaited(self) -> Quantity {
   if @is_canceled or @closed_by is not none { 0 } else { max(@owed, 0) }
 }
 
+pub data Line { id: Int, amount: Quantity, use_by: Int, written_off: Quantity = 0 }
+pub data Count { id: Text, food: Food, at: (Int, Int), lines: List<Line> }
+
 // Each list is in the order that its rows were made.
 pub data Ledger {
   today: Int = 0,
@@ -45,6 +48,7 @@ pub data Ledger {
   meals: List<Meal> = [],
   gifts: List<Gift> = [],
   pledges: List<Pledge> = [],
+  counts: List<Count> = [],
 }
 
 pub fn Ledger.has_served(self, meal: Meal) -> Bool { (meal.day, meal.hour) <= (@today, @hour) }
@@ -53,7 +57,15 @@ pub fn Ledger.has_come(self, gift: Gift) -> Bool { (gift.arrived, gift.hour) <= 
 
 // ## Sharing out
 
-pub data Jug { id: Text, is_pledge: Bool, from: (Int, Int), until: Int, amount: Quantity }
+pub data Jug {
+  id: Text,
+  is_pledge: Bool,
+  from: (Int, Int),
+  until: Int,
+  amount: Quantity,
+  is_counted: Bool = false,
+}
+
 pub data Pour { jug: Jug, amount: Quantity }
 pub data Sitting { meal: Meal, needed: Quantity, pours: List<Pour>, short: Quantity }
 
@@ -74,6 +86,10 @@ pub fn Ledger.jugs(self, food: Food) -> List<Jug> {
     })
   }
 
+  for count in @counts {
+    if count.food == food { jugs.append(count.lines.map(line => count.jug(line))) }
+  }
+
   for pledge in @pledges {
     if pledge.food != food or pledge.due < @today or pledge.awaited() == 0 { continue }
     until = pledge.due + @keeps_days[Int(food)]
@@ -89,6 +105,47 @@ pub fn Ledger.jugs(self, food: Food) -> List<Jug> {
   jugs
 }
 
+pub fn Count.jug(self, line: Line) -> Jug {
+  Jug {
+    id: "{@id}-{line.id}",
+    is_pledge: false,
+    from: @at,
+    until: line.use_by,
+    amount: line.amount - line.written_off,
+    is_counted: true,
+  }
+}
+
+// Within an hour, gifts come first, then meals, then a count.
+fn Jug.turn(self) -> ((Int, Int), Int) {
+  (@from, if @is_counted { 2 } else { 0 })
+}
+
+// Whether a jug has come by the time of a meal, and no count has taken its place.
+fn Ledger.is_on_shelf(self, food: Food, jug: Jug, at: (Int, Int)) -> Bool {
+  jug.turn() < (at, 1)
+    and (jug.is_pledge
+      or not @counts.any(it => it.food == food and jug.turn() < (it.at, 2) and it.at < at))
+}
+
+// The jugs that no count has replaced.
+pub fn Ledger.current_jugs(self, food: Food) -> List<Jug> {
+  @jugs(food).filter(jug => @is_on_shelf(food, jug, (9_999, 0)))
+}
+
+// What a count at this time should find, as use-by days and amounts.
+pub fn Ledger.expected(self, food: Food, at: (Int, Int)) -> List<(Int, Quantity)> {
+  pours = @sittings(food).filter(it => (it.meal.day, it.meal.hour) <= at).flat_map(it => it.pours)
+  var by_day = Map<Int, Quantity>()
+  for jug in @jugs(food) {
+    if jug.is_pledge or jug.until < at.0 or not @is_on_shelf(food, jug, at) { continue }
+    by_day.get_or_insert(jug.until, 0) += jug.amount
+      - pours.filter(it => it.jug.id == jug.id).sum(it => it.amount)
+  }
+
+  by_day.map((day, amount) => (day, amount)).filter(it => it.1 > 0).sorted_by(it => it.0)
+}
+
 // Cooks every meal that there has been or will be, in turn.
 pub fn Ledger.sittings(self, food: Food) -> List<Sitting> {
   var jugs = @jugs(food), sittings = List<Sitting>()
@@ -97,7 +154,9 @@ pub fn Ledger.sittings(self, food: Food) -> List<Sitting> {
     var short = needed, pours = List<Pour>()
     while short > 0 {
       usable = jugs.filter(
-        jug => jug.amount > 0 and jug.from <= (meal.day, meal.hour) and meal.day <= jug.until
+        jug => jug.amount > 0
+          and @is_on_shelf(food, jug, (meal.day, meal.hour))
+          and meal.day <= jug.until
       )
       at_hand = usable.filter(jug => not (jug.is_pledge and @has_served(meal)))
       jug = at_hand.min_by(it => (it.until, it.is_pledge, it.from)) else break
@@ -123,8 +182,11 @@ pub fn Ledger.taken(self, food: Food, id: Str, is_served: Bool) -> Quantity {
     .sum(sitting => sitting.pours.filter(pour => pour.jug.id == id).sum(pour => pour.amount))
 }
 
-pub fn Ledger.left(self, gift: Gift) -> Quantity {
-  gift.amount - gift.written_off - @taken(gift.food, gift.id, true)
+pub fn Ledger.left(self, gift: Gift) -> Quantity { @left_in(gift.food, gift.id) }
+
+pub fn Ledger.left_in(self, food: Food, id: Str) -> Quantity {
+  jug = @current_jugs(food).first_where(it => it.id == id) else return 0
+  jug.amount - @taken(food, id, true)
 }
 
 // ## Deliveries

@@ -4,9 +4,12 @@
 import calls { Seen }
 import server/scenarios { wait }
 import ../share/amounts { Amount }
+import ./counts
 import ./deliveries
 import ./gifts
-import ./helpers { TestKitchen, arrival, gaps, hour, lunch, march, open_kitchen, pledge }
+import ./helpers {
+  TestKitchen, arrival, found, gaps, hour, lunch, march, open_kitchen, pledge, sheet,
+}
 import ./main { play }
 import ./meals
 import ./pledges
@@ -23,6 +26,7 @@ type Step =
   | receive(liters: Liters, keeps: Days, more_is_coming: Bool)
   | withdraw
   | spill
+  | count(liters: Liters?, keeps: Days)
   | six_hours
   | next_day
 
@@ -33,6 +37,7 @@ data Sitting { liters: Int, day: Int, hour: Int }
 data Pantry {
   today: Int = 1,
   hour: Int = 9,
+  is_counted: Bool = false,  // whether a count has been made in this hour
   shelf: List<Jug> = [],
   promised: List<Jug> = [],
   sittings: List<Sitting> = [],  // those that are still to be served, in order
@@ -58,6 +63,7 @@ fn Pantry.sitting_for(self, liters: Liters, ahead: Days, is_dinner: Bool) -> Sit
 }
 
 fn Pantry.pass(edit self, hours: Int) {
+  @is_counted = false
   @today += (@hour + hours) / 24
   @hour = (@hour + hours) % 24
   while copy @sittings.first() is some(next) and (next.day, next.hour) <= (@today, @hour) {
@@ -65,18 +71,30 @@ fn Pantry.pass(edit self, hours: Int) {
   }
 }
 
+// A count already includes a gift that comes at the same time.
+fn Pantry.take_in(edit self, liters: Int, keeps: Days) {
+  if not @is_counted {
+    @shelf.push(Jug { liters, from: @today, until: @today + keeps })
+  }
+}
+
 fn Pantry.apply(edit self, step: Step) {
   match step {
     :plan(liters, ahead, is_dinner) => @sittings.push(@sitting_for(liters, ahead, is_dinner))
-    :give(liters, keeps) => @shelf.push(Jug { liters, from: @today, until: @today + keeps })
+    :give(liters, keeps) => @take_in(liters, keeps)
     :promise(liters, ahead) =>
       @promised.push(Jug { liters, from: @today + ahead, until: @today + ahead + 3 })
     :receive(liters, keeps, more_is_coming) => if not @promised.is_empty() {
-      @shelf.push(Jug { liters, from: @today, until: @today + keeps })
+      @take_in(liters, keeps)
       @promised[0].liters = if more_is_coming { @promised[0].liters - liters } else { 0 }
     }
     :withdraw => if not @promised.is_empty() { @promised[0].liters = 0 }
     :spill => if not @shelf.is_empty() { @shelf[0].liters -= 1 }
+    :count(liters, keeps) => if not @is_counted {
+      @shelf.clear()
+      @take_in(liters else 0, keeps)
+      @is_counted = true
+    }
     :six_hours => @pass(6)
     :next_day => @pass(24)
   }
@@ -88,13 +106,13 @@ fn Pantry.apply(edit self, step: Step) {
 }
 
 fn Pantry.gaps(self) -> List<Text> {
-  var jugs = @shelf + @promised.filter(jug => jug.from >= @today), found = List<Text>()
+  var jugs = @shelf + @promised.filter(jug => jug.from >= @today), lacks = List<Text>()
   for sitting in @sittings {
     lacking = pour(edit jugs, sitting)
-    if lacking > 0 { found.push("Milk {lacking} on {sitting.day}") }
+    if lacking > 0 { lacks.push("Milk {lacking} on {sitting.day}") }
   }
 
-  found
+  lacks
 }
 
 fn amount(liters: Liters) -> Amount { Amount.of(Quantity(liters)) else never }
@@ -123,7 +141,20 @@ fn send(kitchen: TestKitchen, step: Step, pantry: Pantry) {
     }
     :withdraw => if awaited.first() is some(first) { admin.send(Server.pledges.withdraw(first)) }
     :spill => if usable_lots(kitchen, today).first() is some(lot) {
-      admin.send(Server.gifts.write_off(Seen.of(lot), 1))
+      if lot.counted is none {
+        admin.send(Server.gifts.write_off(Seen.of(lot), 1))
+      } else {
+        admin.send(Server.counts.write_off(Seen.of(lot), 1))
+      }
+    }
+    :count(liters, keeps) => if not pantry.is_counted {
+      entry = if liters is some(there) {
+        found(milk, [(amount(there), march(today + keeps))])
+      } else {
+        found(milk, [])
+      }
+
+      admin.send(Server.counts.save(sheet(today, hour(pantry.hour), [entry])))
     }
     :six_hours => wait(6h)
     :next_day => wait(24h)

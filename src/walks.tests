@@ -4,12 +4,15 @@ import calls { CallError, Edit, Seen }
 import time { Date }
 import server/scenarios { TestClient, wait }
 import ../share/amounts { Amount, Portion, Quantity }
+import ../share/clock { KitchenTime }
 import ./account { joined, signed_in }
+import ./counts
+import ./expected
 import ./gifts { Arrival }
 import ./helpers { TestKitchen, alone, hour, march, open_kitchen }
 import ./ingredients
 import ./kitchen { Settings }
-import ./ledger { Food, Gift, Ledger, Meal, Pledge, Sitting }
+import ./ledger { Count, Food, Gift, Ledger, Line, Meal, Pledge, Sitting }
 import ./main { play }
 import ./meals
 import ./people { id_of }
@@ -45,6 +48,8 @@ type Consent = nothing | almost | exactly | plenty
 data Menu { ahead: Ahead, serving: Serving, atta: Measure?, milk: Measure? }
 data Parcel { measure: Measure, ago: Ahead, at: Arriving, keeps: Days }
 data Offer { measure: Measure, ahead: Ahead, consent: Consent }
+data Find { measure: Measure, keeps: Ahead }
+data Tally { ago: Ahead, at: Arriving, finds: [Find?; 2] }
 
 type Step =
   | plan(Menu)
@@ -54,6 +59,10 @@ type Step =
   | correct(Pick, Parcel?, written_off: Measure?)
   | write_off(Pick, Measure)
   | delete_gift(Pick)
+  | count(Food, Tally)
+  | recount(Pick, Tally?, written_off: [Measure?; 2])
+  | write_off_line(Pick, Measure)
+  | delete_count(Pick)
   | promise(is_anns: Bool, Food, Offer)
   | change_pledge(Pick, Offer)
   | cancel(Pick, by_giver: Bool)
@@ -112,6 +121,12 @@ fn Walk.step(edit self, step: Step) {
       @correct(picked(pick, gift_count) else return, parcel, lost?.amount else 0)
     :write_off(pick, measure) => @write_off(picked(pick, gift_count) else return, measure.amount)
     :delete_gift(pick) => @delete_gift(picked(pick, gift_count) else return)
+    :count(food, tally) => @count(food, tally)
+    :recount(pick, tally, lost) =>
+      @recount(picked(pick, @ledger.counts.size) else return, tally, lost)
+    :write_off_line(pick, measure) =>
+      @write_off_line(picked(pick, @ledger.counts.size) else return, measure.amount)
+    :delete_count(pick) => @delete_count(picked(pick, @ledger.counts.size) else return)
     :promise(is_anns, food, offer) => @offer(if is_anns { 0 } else { 1 }, food, offer, none)
     :change_pledge(pick, offer) => {
       pledge = @awaited(pick) else return
@@ -269,7 +284,11 @@ fn Walk.give(edit self, food: Food, parcel: Parcel, pledge: Pledge?, more_is_com
 
   expect is_saved == @ledger.has_come(gift)
   if not is_saved { return }
-  newest = admin.send(Server.gifts.list(true)).map(it => it.lot.id).max() else never
+  newest = admin.send(Server.gifts.list(true))
+      .filter(it => it.lot.counted is none)
+      .map(it => it.lot.id)
+      .max()
+    else never
   @ledger.add_gift(Gift { ..gift, id: newest }, more_is_coming)
 }
 
@@ -296,6 +315,107 @@ fn Walk.write_off(edit self, at: Int, amount: Amount) {
 fn Walk.delete_gift(edit self, at: Int) {
   @kitchen.admin.send(Server.gifts.remove(Seen.of(@lot_of(@ledger.gifts[at]))))
   @ledger.delete_gift(at)
+}
+
+// ## A storekeeper's counts
+
+fn count_record(count: Count) -> counts.Record {
+  lines = count.lines.map(line => counts.Line {
+    id: line.id,
+    amount: as_amount(line.amount),
+    use_by: date(line.use_by),
+    written_off: Portion.of(line.written_off) else never,
+  })
+
+  counts.Record { date: date(count.at.0), time: hour(count.at.1), lines }
+}
+
+fn Walk.line_lot(self, count: Count, at: Int) -> gifts.Lot {
+  (record, id) = (count_record(count), count.jug(count.lines[at]).id)
+  counts.Line { id: line_id, amount, use_by, written_off } = record.lines[at]
+  gifts.Lot {
+    id,
+    arrival: Arrival { amount, arrived: record.date, arrived_at: record.time, use_by },
+    written_off,
+    left: @ledger.left_in(count.food, id),
+    counted: gifts.Counted { count_id: count.id, line_id },
+  }
+}
+
+// Nothing is written off these lines yet.
+fn Walk.tallied(self, id: Str, food: Food, tally: Tally) -> Count {
+  day = @ledger.today - tally.ago
+  var lines = List<Line>()
+  for line_id, find in tally.finds {
+    Find { measure, keeps } = find else continue
+    lines.push(Line { id: line_id, amount: measure.amount, use_by: day + keeps * 2 })
+  }
+
+  Count { id, food, at: (day, tally.at), lines }
+}
+
+fn Walk.may_save(self, count: Count) -> Bool {
+  count.at <= (@ledger.today, @ledger.hour)
+    and count.lines.all(line => line.use_by >= count.at.0 and line.written_off <= line.amount)
+    and not @ledger.counts.any(
+      it => it.id != count.id and (it.food, it.at) == (count.food, count.at)
+    )
+}
+
+fn Walk.count(edit self, food: Food, tally: Tally) {
+  (count, admin) = (@tallied("", food, tally), copy @kitchen.admin)
+  counts.Record { date: day, time, lines } = count_record(count)
+  sheet = counts.Sheet {
+    date: day,
+    time,
+    entries: [counts.Entry { ingredient_id: @id_of(food), lines }],
+  }
+
+  is_saved = is_accepted(() => admin.send(Server.counts.save(sheet)))
+  expect is_saved == @may_save(count)
+  if not is_saved { return }
+  newest = admin.send(Server.expected.past_counts(@id_of(food))).map(it => it.id).max() else never
+  @ledger.counts.push(Count { ..count, id: newest })
+}
+
+fn Walk.recount(edit self, at: Int, tally: Tally?, lost: [Measure?]) {
+  was = copy @ledger.counts[at]
+  var count = if tally is some(other) { @tallied(was.id, was.food, other) } else { copy was }
+  for edit line in count.lines { line.written_off = lost[line.id]?.amount else 0 }
+
+  // In the trial, each line has only the part of its write-off that it had before.
+  var trial = copy @ledger
+  trial.counts[at] = count
+  for edit line in trial.counts[at].lines {
+    line.written_off =
+      min(line.written_off, was.lines.first_where(it => it.id == line.id)?.written_off else 0)
+  }
+
+  var is_left = true
+  for position, line in count.lines {
+    more = line.written_off - trial.counts[at].lines[position].written_off
+    if more > trial.left_in(count.food, count.jug(line).id) { is_left = false }
+  }
+
+  call = Server.counts.correct(was.id, Edit.of(count_record(was), count_record(count)))
+  is_saved = is_accepted(() => { _ = @kitchen.admin.send(call) })
+  expect is_saved == (is_left and @may_save(count))
+  if is_saved { @ledger.counts[at] = count }
+}
+
+fn Walk.write_off_line(edit self, at: Int, amount: Amount) {
+  last = picked(0, @ledger.counts[at].lines.size) else return
+  lot = @line_lot(@ledger.counts[at], last)
+  is_saved = is_accepted(() => @kitchen.admin.send(Server.counts.write_off(Seen.of(lot), amount)))
+  expect is_saved == (amount <= lot.left)
+  if is_saved { @ledger.counts[at].lines[last].written_off += amount }
+}
+
+fn Walk.delete_count(edit self, at: Int) {
+  count = @ledger.counts.remove(at)
+  saved = @kitchen.admin.send(Server.counts.one(count.id))
+  expect saved.record == count_record(count)
+  @kitchen.admin.send(Server.counts.remove(Seen.of(saved)))
 }
 
 // ## A giver's steps
@@ -407,14 +527,41 @@ fn Walk.expect_meals(self) {
 }
 
 fn Walk.expect_store(self) {
+  var lots = @ledger.gifts.map(gift => (@lot_of(gift), gift.food))
+  for food in Food.all {
+    latest = @ledger.counts.filter(it => it.food == food).max_by(it => it.at) else continue
+    for at in 0..latest.lines.size { lots.push((@line_lot(latest, at), food)) }
+  }
+
+  lots.sort_by(it => it.0.id[..])
   listed = @kitchen.admin.send(Server.gifts.list(true)).sorted_by(it => it.lot.id[..])
   expect listed.map(it => (it.lot, it.reserved))
-    == @ledger.gifts.map(gift => (@lot_of(gift), @ledger.taken(gift.food, gift.id, false)))
+    == lots.map(((lot, food)) => (lot, @ledger.taken(food, lot.id, false)))
 
   unfinished =
-    @ledger.gifts.filter(gift => gift.use_by + 14 >= @ledger.today and @ledger.left(gift) > 0)
+    lots.filter(((lot, _)) => day_of(lot.arrival.use_by) + 14 >= @ledger.today and lot.left > 0)
   expect @kitchen.admin.send(Server.gifts.list(false)).map(it => it.lot.id).sorted()
-    == unfinished.map(gift => gift.id)
+    == unfinished.map(it => it.0.id)
+}
+
+fn Walk.expect_counts(self) {
+  (today, now) = (@ledger.today, @ledger.hour)
+  shelves =
+    @kitchen.admin.send(Server.expected.shelves(KitchenTime { date: date(today), time: hour(now) }))
+  for food in Food.all {
+    expect shelves[Int(food)].stock.map(it => (day_of(it.use_by), it.amount))
+      == @ledger.expected(food, (today, now))
+    made = @ledger.counts.filter(it => it.food == food).sorted_by(it => it.at).reversed()
+    expect @kitchen.admin.send(Server.expected.past_counts(@id_of(food)))
+        .map(it => (it.id, it.expected, it.found))
+      == made.map(
+        it => (
+          it.id,
+          @ledger.expected(food, it.at).sum(stock => stock.1),
+          it.lines.sum(line => line.amount),
+        )
+      )
+  }
 }
 
 fn Walk.expect_pledges(self) {
@@ -457,7 +604,7 @@ fn Walk.expect_picks(self, food: Food) {
     expect timeline.tracks.sum(it => it.used[column]) == cover.in_store + cover.pledged
   }
 
-  usable = @ledger.jugs(food).filter(jug => jug.until >= @ledger.today)
+  usable = @ledger.current_jugs(food).filter(jug => jug.until >= @ledger.today)
   expect timeline.tracks.sum(it => it.left)
     == usable.sum(jug => jug.amount - @ledger.taken(food, jug.id, true))
 }
@@ -495,6 +642,7 @@ fn take_walk(steps: [Step]) {
       walk.expect_needs()
       walk.expect_meals()
       walk.expect_store()
+      walk.expect_counts()
       walk.expect_pledges()
     }
 
@@ -505,6 +653,27 @@ fn take_walk(steps: [Step]) {
 test "the server agrees with a plain ledger after every step" (steps: [Step; 30]) with scenarios {
   set_time_limit(5m)
   take_walk(steps)
+}
+
+// Random steps seldom save a count and then come back to it. One of these is at a meal's time.
+const two_counts: List<Step> = [
+  :count(:milk, Tally {
+    ago: 1,
+    at: 12,
+    finds: [Find { measure: :can, keeps: 1 }, Find { measure: :pail, keeps: 3 }],
+  }),
+  :count(:milk, Tally {
+    ago: 0,
+    at: 10,
+    finds: [Find { measure: :churn, keeps: 2 }, Find { measure: :pot, keeps: 0 }],
+  }),
+  :write_off_line(0, :cup),
+  :wait_for(13),
+]
+
+test "they agree in a kitchen that counts its shelves" (steps: [Step; 16]) with scenarios {
+  set_time_limit(5m)
+  take_walk(two_counts + steps)
 }
 
 test "they still agree after a month in which nothing is done" with scenarios {
