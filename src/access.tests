@@ -189,6 +189,7 @@ fn try_calls_with_times(member: TestClient) {
     expect client.send(Server.meals.update(meal.id, Edit.of(meal.details, meal.details))) fails _
     expect client.send(Server.meals.remove(alone(meal), false)) fails _
     expect client.send(Server.gifts.missed_meals("any", noon)) fails _
+    expect client.send(Server.gifts.including_count("any", noon)) fails _
     expect client.send(Server.gifts.record("any", lot.arrival)) fails _
     expect client.send(Server.gifts.correct(lot.id, Edit.of(record, record))) fails _
     expect client.send(Server.gifts.write_off(Seen.of(lot), 1)) fails _

@@ -1,5 +1,6 @@
 import calls { Edit, Seen }
 import tasks
+import test_tabs { BrowserTab, css }
 import server/scenarios { TestClient, kill, start, wait }
 import ../share/amounts { Quantity }
 import ./account { joined }
@@ -7,7 +8,7 @@ import ./deliveries
 import ./expected
 import ./gifts { Arrival }
 import ./helpers {
-  TestKitchen, alone, found, gaps, hour, lunch, march, open_kitchen, pledge, sheet,
+  TestKitchen, alone, found, gaps, hour, lunch, march, open_kitchen, pledge, sheet, table_rows,
 }
 import ./kitchen { Settings }
 import ./main { play }
@@ -321,6 +322,9 @@ test "a member can't read, correct, write off or delete a count" {
     expect ann.send(Server.counts.one(saved.id)) fails e and e.kind is :forbidden
     expect ann.send(Server.expected.past_counts(kitchen.milk)) fails e and e.kind is :forbidden
     expect shelves_at(ann, 1, hour(9)) fails e and e.kind is :forbidden
+    early = KitchenTime { date: sunday, time: hour(9) }
+    expect ann.send(Server.gifts.including_count(kitchen.milk, early)) fails e
+      and e.kind is :forbidden
     expect ann.send(Server.counts.correct(saved.id, Edit.of(saved.record, saved.record))) fails e
       and e.kind is :forbidden
     expect ann.send(Server.counts.write_off(Seen.of(lot), 1)) fails e and e.kind is :forbidden
@@ -404,5 +408,68 @@ test "what's expected is added up by use-by date, without spoiled food or pledge
     for (day, time) in [(1, hour(9)), (2, hour(12))] {
       expect shelves_at(admin, day, time)[1].later_meals.is_empty()
     }
+  })
+}
+
+// ## Through the page
+
+test "counted food shows wherever a gift does, and is written off in the same way" with test_tabs {
+  play(() => {
+    kitchen = open_kitchen()
+    count_two_lines_of_milk(kitchen)
+    tab = invited("sam", :storekeeper).0.open_tab("/store")
+    expect table_rows(tab) == [
+      "Milk | Wed, Mar 3 | 6 L counted on Mon, Mar 1 at 9:00 AM | 6 L | 4 L | 2 L",
+      "Milk | Tue, Mar 30 | 7 L counted on Mon, Mar 1 at 9:00 AM | 7 L | 7 L | –",
+    ]
+    expect tab.texts(css(".spoiling li")) == ["Milk: 2 L, use by Wed, Mar 3"]
+    tab.click("Actions for Milk, use by 2027-03-03")
+    tab.click("Write off")
+    tab.type("Amount", "3")
+    tab.click("Write it off")
+    expect gaps(kitchen.admin) == ["Milk 4 on 5"]
+
+    tab.visit("/store/{kitchen.milk}")
+    expect tab.texts(css("tbody tr[aria-rowindex] > :first-child"))[1]
+      == "3 L in the store use by Wed, Mar 3 counted Mon, Mar 1 at 9:00 AM"
+    tab.visit("/meals/{kitchen.admin.send(Server.schedule.period(0)).meals[1].meal.id}")
+    expect table_rows(tab) == ["Milk | 10 L | 6 L | – | 4 L | 6 L with use-by Tue, Mar 30"]
+  })
+}
+
+fn says_it_is_counted(tab: BrowserTab, time: Str) -> Bool {
+  tab.has_text(css("dialog"), "The count on Mon, Mar 1 at {time} already includes this")
+}
+
+test "each form for a gift says if a count already includes it" with test_tabs {
+  set_time_limit(2m)
+  play(() => {
+    kitchen = open_kitchen()
+    _ = kitchen.plan("Thursday", 4, [(kitchen.atta, 30)])
+    _ = pledge(kitchen.admin, kitchen.atta, 10, 1)
+    kitchen.wait_until(16)
+    for at in [10, 15] { count_atta(kitchen, 1, at, 8) }
+    tab = kitchen.admin.open_tab("/store?finished=true")
+    tab.click("Record a gift")
+    tab.type(css("dialog select"), "Atta")
+    tab.type("Amount", "5")
+    expect tab.count(css(".already-counted")) == 0
+    tab.type("Arrived at", "15:00")
+    expect says_it_is_counted(tab, "3:00 PM")
+    tab.click("Add to the store")
+
+    tab.click("Actions for Atta, use by 2027-05-30")
+    tab.click("Correct the record")
+    expect says_it_is_counted(tab, "3:00 PM")
+    tab.type("Arrived at", "15:01")
+    expect tab.count(css(".already-counted")) == 0
+    tab.click("Save")
+
+    tab.visit("/deliveries")
+    tab.click("Receive Atta, 10 kg from Admin")
+    tab.type("Arrived at", "09:00")
+    expect says_it_is_counted(tab, "10:00 AM")
+    tab.click("Add to the store")
+    expect gaps(kitchen.admin) == ["Atta 17 on 4"]
   })
 }

@@ -171,6 +171,18 @@ export query missed_meals(
     .map(meal => MissedMeal { title: meal.title, served_at: meal.served_at })
 }
 
+// The time of the count that already includes a gift which arrived at this time, if there is one.
+export query including_count(
+  user: User,
+  db: State,
+  ingredient_id: Text,
+  arrived: KitchenTime,
+) -> KitchenTime? {
+  access.permit(user.role, :keep_store)
+  mark = try stretches.next_count(stretches.marks_of(db, ingredient_id), arrived.date, arrived.time)
+  db.counts.read(mark.id, count => count.at())
+}
+
 // For something that nobody pledged, such as a gift that's left at the door, or a purchase.
 export mutation record(edit db: State, edit tx: Tx, ingredient_id: Text, arrival: Arrival) {
   access.permit(tx.role, :keep_store)

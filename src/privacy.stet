@@ -177,6 +177,18 @@ pub fn in_missed_meals(
   hides(edit db, user, secret, it => gifts.missed_meals(user, it, now, id, arrived))
 }
 
+pub fn in_including_count(
+  edit db: State,
+  user: User,
+  id: Text,
+  arrived: KitchenTime,
+  secret: Secret,
+) -> ProofOnly<Bool> {
+  claim result
+
+  hides(edit db, user, secret, it => gifts.including_count(user, it, id, arrived))
+}
+
 pub fn in_timeline(
   edit db: State,
   user: User,

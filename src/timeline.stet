@@ -1,5 +1,5 @@
 // Where one ingredient goes over the next two weeks, gift by gift. It's for storekeepers.
-import time { Date }
+import time { Date, TimeOfDay }
 import server/backend { Now, User }
 import ../share/amounts { Quantity }
 import ./access
@@ -13,10 +13,12 @@ const day_count = 14
 // An amount for each of the days, and then one for all the days after them.
 pub type Amounts = List<Quantity>
 
-// One gift or pledge. What's `left` of it now is what's `used` and what's `spare`.
+// One gift, pledge or line of a count. What's `left` of it now is what's `used` and what's `spare`.
+// Only counted food has `counted_at`, which is on the day that it `arrives`.
 pub data Track {
   is_pledge: Bool,
   arrives: Date,
+  counted_at: TimeOfDay?,
   use_by: Date,
   left: Quantity,
   used: Amounts,
@@ -63,6 +65,7 @@ fn tracks_of(current: Plan, today: Date) -> List<Track> {
   tracks = List.filled_by(current.supplies.size, at => Track {
     is_pledge: current.supplies[at].is_pledge,
     arrives: Date.from_day_number(current.supplies[at].first_day),
+    counted_at: current.supplies[at].line.map(_ => current.supplies[at].first_time),
     use_by: Date.from_day_number(current.supplies[at].last_day),
     left: used[at].sum() + current.allocation.spare[at],
     used: used[at],

@@ -5,6 +5,7 @@ import locale
 import widgets/toasts
 import ../../share/amounts { amount_text, field_text }
 import ../../share/clock { KitchenTime }
+import ../../src/counts
 import ../../src/deliveries
 import ../../src/gifts { Arrival, ListedLot, Record }
 import ../../src/ingredients { Ingredient }
@@ -90,6 +91,17 @@ pub view ArrivalFields(edit draft: Draft<Arrival>, ingredient: Ingredient) {
   <p class="muted">"The use-by date starts as a guess, so check it against the packet."</p>
   if @draft.arrived.value() is some(date) and @draft.arrived_at.value() is some(time) {
     <MissedMeals ingredient_id={ingredient.id} arrived={KitchenTime { date, time }}/>
+    <AlreadyCounted ingredient_id={ingredient.id} arrived={KitchenTime { date, time }}/>
+  }
+}
+
+view AlreadyCounted(ingredient_id: Text, arrived: KitchenTime) {
+  live including = Server.gifts.including_count(ingredient_id, arrived)
+
+  if @including is some(some(count)) {
+    <p class="alert warning already-counted" role="status">
+      "The count on {words.time_text(count.date, count.time, arrived.date)} already includes this, so it adds nothing to the store after that. If it came later, change the time."
+    </p>
   }
 }
 
@@ -135,6 +147,10 @@ pub view CorrectGift(listed: ListedLot, on.close) {
         <Field label="Arrived at" type="time" value={edit @draft.arrival.arrived_at} required/>
         <Field label="Use by" type="date" value={edit @draft.arrival.use_by} required/>
       </div>
+      if @draft.arrival.arrived.value() is some(date)
+          and @draft.arrival.arrived_at.value() is some(time) {
+        <AlreadyCounted ingredient_id={listed.ingredient.id} arrived={KitchenTime { date, time }}/>
+      }
       <Buttons label="Save" on.cancel={on.close()}/>
     </form>
   </FormDialog>
@@ -142,17 +158,23 @@ pub view CorrectGift(listed: ListedLot, on.close) {
 
 pub view WriteOff(listed: ListedLot, on.close) {
   live details = listed.ingredient.details
+  live kind: Str = if listed.lot.counted is none { "gift" } else { "line of the count" }
   live decision = calls.deciding_on(listed.lot)
 
   <FormDialog title="Write off {@details.name}" on.close={on.close()}>
     <form
       on.submit={
-        await Server.gifts.write_off(@decision.seen, form)
+        if listed.lot.counted is none {
+          await Server.gifts.write_off(@decision.seen, form)
+        } else {
+          await Server.counts.write_off(@decision.seen, form)
+        }
+
         on.close()
       }
     >
       <p class="muted">
-        "For food that has spoiled, been spilled or been passed on. This gift has {amount_text(listed.lot.left, @details.unit)} left."
+        "For food that has spoiled, been spilled or been passed on. This {@kind} has {amount_text(listed.lot.left, @details.unit)} left."
       </p>
       <AmountField
         label="Amount"

@@ -2,7 +2,6 @@
 import calls
 import fields
 import icons { Icon }
-import locale
 import time { Date }
 import extra/data_table
 import widgets/dialog
@@ -125,6 +124,7 @@ view SpoilingSoon(lots: [ListedLot], today: Date) {
 view LotCell(listed: ListedLot, field: Str, today: Date) {
   live unit = listed.ingredient.details.unit
   live arrival = listed.lot.arrival
+  live how: Str = if listed.lot.counted is none { "on" } else { "counted on" }
   live is_spoiled = @arrival.use_by < today
 
   match field {
@@ -135,7 +135,7 @@ view LotCell(listed: ListedLot, field: Str, today: Date) {
         " " <span class="badge danger">"Past its date"</span>
       }
     </span>
-    "arrived" => "{amount_text(@arrival.amount, @unit)} on {words.day_text(@arrival.arrived, today)} at {locale.time(@arrival.arrived_at)}"
+    "arrived" => "{amount_text(@arrival.amount, @unit)} {@how} {words.time_text(@arrival.arrived, @arrival.arrived_at, today)}"
     "left" => "{amount_text(listed.lot.left, @unit)}"
     "reserved" => <Figure quantity={listed.reserved} unit={@unit}/>
     else => <Figure quantity={if @is_spoiled { 0 } else { spare(listed) }} unit={@unit}/>
@@ -168,9 +168,11 @@ view LotMenu(listed: ListedLot, on.open: Opened) {
     if listed.lot.left > 0 {
       <menus.MenuItem on.click={on.open(:writing_off(listed.lot.id))}>"Write off"</menus.MenuItem>
     }
-    <menus.MenuItem on.click={on.open(:correcting(listed.lot.id))}>
-      "Correct the record"
-    </menus.MenuItem>
-    <menus.MenuItem on.click={delete()}>"Delete the record"</menus.MenuItem>
+    if listed.lot.counted is none {
+      <menus.MenuItem on.click={on.open(:correcting(listed.lot.id))}>
+        "Correct the record"
+      </menus.MenuItem>
+      <menus.MenuItem on.click={delete()}>"Delete the record"</menus.MenuItem>
+    }
   </menus.Menu>
 }

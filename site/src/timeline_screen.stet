@@ -77,6 +77,9 @@ view LineLabel(line: Line, shown: Timeline, today: Date) {
         "pledged " <small>"for {words.day_text(track.arrives, today)}"</small>
       } else {
         "in the store " <small>"use by {words.day_text(track.use_by, today)}"</small>
+        if track.counted_at is some(time) {
+          " " <small>"counted {words.time_text(track.arrives, time, today)}"</small>
+        }
       }
     </div>
   }

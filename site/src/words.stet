@@ -1,12 +1,17 @@
 // How the screens write days and times.
 import locale
-import time { Date }
+import time { Date, TimeOfDay }
 import ../../src/meals
 
 // As in "Sun, Mar 7". The year is only given if it's far off, since a use-by date can be.
 pub fn day_text(day: Date, today: Date) -> Text {
   if time.days_between(today, day).abs() > 180 { return locale.date(day) }
   "{locale.date(day, :short_weekday)}, {locale.date(day, :month_and_day)}"
+}
+
+// As in "Sun, Mar 7 at 3:00 PM".
+pub fn time_text(day: Date, at: TimeOfDay, today: Date) -> Text {
+  "{day_text(day, today)} at {locale.time(at)}"
 }
 
 // As in "tomorrow" or "in 6 days".
