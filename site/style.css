@@ -118,6 +118,14 @@
 .line .input { flex: none; width: 9rem }
 .choices { --gap: 0.5rem }
 
+/* Counting the shelves */
+.count-sheet { max-width: 44rem }
+.shelf.counted { border-color: var(--primary) }
+.shelf > .count-lines { flex-basis: 100% }
+.count-lines { display: grid; gap: 0.75rem }
+.count-line { display: grid; grid-template-columns: minmax(0, 1fr) auto auto; gap: 0.5rem; align-items: start }
+.count-line > button { margin-top: 1.75rem }
+
 .spoiling, .missed { display: block }
 .spoiling ul, .missed ul { margin: 0.25rem 0 0 }
 

@@ -473,3 +473,99 @@ test "each form for a gift says if a count already includes it" with test_tabs {
     expect gaps(kitchen.admin) == ["Atta 17 on 4"]
   })
 }
+
+// A field of one line on the sheet, or in a correction.
+fn line_field(name: Str, line: Int, label: Str) -> Text {
+  input = if label == "Use by" { "[type=date]" } else { "[aria-label='{label}']" }
+  css("[aria-label='{name}, line {line}'] input{input}")
+}
+
+test "the sheet shows what's expected at its time, and a storekeeper counts less" with test_tabs {
+  play(() => {
+    kitchen = open_kitchen()
+    _ = stock_atta(kitchen, 30, [1, 2, 3])
+    tab = invited("sam", :storekeeper).0.open_tab("/store")
+    kitchen.wait_until(15)
+    tab.click("Count the shelves")
+    expect (tab.value("Counted on"), tab.value("Counted at")) == ("2027-03-01", "15:00")
+    expect tab.texts(css(".expected"))
+      == ["20 kg expected, use by Mon, May 31", "Nothing is expected."]
+    expect tab.count(css(".later-meals")) == 0
+    tab.type("Counted at", "11:59")
+    expect tab.texts(css(".expected"))[0] == "30 kg expected, use by Mon, May 31"
+    tab.type("Counted at", "15:00")
+    tab.click("Count Atta")
+    expect tab.value(line_field("Atta", 1, "Use by")) == "2027-05-31"
+    tab.type(line_field("Atta", 1, "Amount"), "14")
+    tab.click("Save the count")
+    expect table_rows(tab)
+      == ["Atta | Mon, May 31 | 14 kg counted on Mon, Mar 1 at 3:00 PM | 14 kg | 14 kg | –"]
+    tab.click("Count the shelves")
+    expect tab.is_visible("This already has a count at that minute.")
+      and not tab.is_visible("Skip Atta")
+  })
+}
+
+test "the sheet names the day's later meals, and says why it's refused" with test_tabs {
+  play(() => {
+    kitchen = open_kitchen()
+    admin = kitchen.admin
+    admin.send(Server.gifts.record(kitchen.milk, came(10, sunday, use_by: march(3))))
+    _ = kitchen.plan("Monday's lunch", 1, [(kitchen.atta, 10)])
+    kitchen.wait_until(10)
+    tab = admin.open_tab("/store/count")
+    expect tab.texts(css("[aria-label=Atta] .later-meals, [aria-label=Milk] .later-meals"))
+      == ["Include whatever has been taken out for Monday's lunch at 12:00 PM."]
+    tab.click("Save the count")
+    expect tab.is_visible("Count at least one ingredient.")
+    for (name, amount) in [("Milk", "2"), ("Atta", "5")] {
+      tab.click("Count {name}")
+      tab.type(line_field(name, 1, "Amount"), amount)
+    }
+
+    tab.type(line_field("Milk", 1, "Use by"), "2027-02-28")
+    tab.click("Save the count")
+    expect tab.texts(css("[aria-label=Milk] .field-error"))
+      == ["That's before the day of the count. Leave out Milk that has spoiled."]
+    tab.click(each("Skip Milk", "Remove line 1 of Milk"))
+    tab.type("Counted at", "10:01")
+    tab.click("Save the count")
+    expect tab.has_text(css("form"), "That's still to come.") and gaps(admin) == ["Atta 10 on 1"]
+    tab.type("Counted at", "10:00")
+    tab.click("Save the count")
+    expect gaps(admin) == ["Atta 5 on 1"] and shelf(admin) == [(10, 0), (5, 5)]
+    expect joined("ann").open_tab("/store/count").is_visible("This screen is for storekeepers.")
+  })
+}
+
+test "one press agrees with what's expected, however much that is" with test_tabs {
+  play(() => {
+    kitchen = open_kitchen()
+    for amount in [Amount(100_000), 45] { kitchen.give(kitchen.atta, amount) }
+    kitchen.give(kitchen.atta, 2.5, use_by: 9)
+    kitchen.give(kitchen.milk, 4, use_by: 2)
+    tab = kitchen.admin.open_tab("/store/count")
+    tab.click("As expected: Atta")
+    expect [1, 2, 3].map(line => tab.value(line_field("Atta", line, "Amount")))
+      == ["2.5", "100000", "45"]
+    tab.click("None left: Milk")
+    tab.click("Save the count")
+    expect past(kitchen) == [(100_047.5, 100_047.5)]
+    expect shelf(kitchen.admin) == [(2.5, 0), (100_000, 0), (45, 0)]
+  })
+}
+
+test "a sheet that's half done outlasts a reload, with its time" with test_tabs {
+  play(() => {
+    kitchen = open_kitchen()
+    tab = kitchen.admin.open_tab("/store/count")
+    tab.click("Count Atta")
+    tab.type(line_field("Atta", 1, "Amount"), "14")
+    wait(10m)
+    tab.reload()
+    tab.click("Continue here")
+    expect tab.value("Counted at") == "09:00"
+    tab.click("Save the count")
+    expect past(kitchen) == [(0, 14)]
+  })
+}

@@ -106,6 +106,7 @@ test "every screen fits a phone and a tablet" {
       "/pledges",
       "/deliveries",
       "/store",
+      "/store/count",
       "/store/{week.id("Atta")}",
       "/ingredients",
       "/settings",

@@ -4,6 +4,7 @@ import calls { CallError }
 import site
 import ./layout { Layout }
 import ./account_screen
+import ./count_screen
 import ./deliveries_screen
 import ./ingredients_screen
 import ./meal_forms

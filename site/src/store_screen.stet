@@ -64,7 +64,10 @@ view StoreScreen(edit finished: Bool = false) at "/store" in Shell {
         "What should be on the shelves, now that the served meals have had their share. Choose an ingredient to see it day by day."
       </p>
     </hgroup>
-    <button class="primary" on.click={@opened = :recording}>"Record a gift"</button>
+    <div class="row">
+      <a class="button" href="/store/count">"Count the shelves"</a>
+      <button class="primary" on.click={@opened = :recording}>"Record a gift"</button>
+    </div>
   </header>
   <SpoilingSoon lots={@lots} today={@about.today}/>
   <div class="row">
