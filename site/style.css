@@ -123,8 +123,9 @@
 .shelf.counted { border-color: var(--primary) }
 .shelf > .count-lines { flex-basis: 100% }
 .count-lines { display: grid; gap: 0.75rem }
-.count-line { display: grid; grid-template-columns: minmax(0, 1fr) auto auto; gap: 0.5rem; align-items: start }
-.count-line > button { margin-top: 1.75rem }
+.count-line { display: grid; grid-template-columns: minmax(0, 1fr) minmax(8.75rem, 1fr) auto; gap: 0.5rem; align-items: start }
+.count-line > button { grid-area: 1 / 3; margin-top: 1.75rem }
+.count-line + .count-line { padding-top: 0.75rem; border-top: 1px solid var(--border) }
 
 .spoiling, .missed { display: block }
 .spoiling ul, .missed ul { margin: 0.25rem 0 0 }

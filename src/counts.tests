@@ -555,6 +555,20 @@ test "one press agrees with what's expected, however much that is" with test_tab
   })
 }
 
+test "an ingredient that's deleted while it's on a sheet is skipped" with test_tabs {
+  play(() => {
+    kitchen = open_kitchen()
+    tab = kitchen.admin.open_tab("/store/count")
+    for name in ["Milk", "Atta"] { tab.click("None left: {name}") }
+    kitchen.admin.send(
+      Server.ingredients.remove(Seen.of(kitchen.admin.send(Server.ingredients.list())[1]))
+    )
+    wait(10s)
+    tab.click("Save the count")
+    expect past(kitchen) == [(0, 0)]
+  })
+}
+
 test "a sheet that's half done outlasts a reload, with its time" with test_tabs {
   play(() => {
     kitchen = open_kitchen()
@@ -567,5 +581,58 @@ test "a sheet that's half done outlasts a reload, with its time" with test_tabs 
     expect tab.value("Counted at") == "09:00"
     tab.click("Save the count")
     expect past(kitchen) == [(0, 14)]
+  })
+}
+
+test "past counts are listed latest first, and one is corrected and then deleted" with test_tabs {
+  set_time_limit(2m)
+  play(() => {
+    kitchen = open_kitchen()
+    _ = stock_atta(kitchen, 30, [1, 2, 3])
+    kitchen.wait_until(15)
+    for (at, amount) in [(15, Amount(14)), (8, 30)] { count_atta(kitchen, 1, at, amount) }
+    tab = invited("sam", :storekeeper).0.open_tab("/store")
+    tab.click("Past counts")
+    tab.type(css("label.short-form select"), "Milk")
+    expect tab.is_visible("This hasn't been counted yet.")
+    tab.type(css("label.short-form select"), "Atta")
+    morning = "Mon, Mar 1 at 8:00 AM | 30 kg | 30 kg | No difference"
+    expect table_rows(tab) == ["Mon, Mar 1 at 3:00 PM | 20 kg | 14 kg | 6 kg less", morning]
+
+    tab.click("Mon, Mar 1 at 3:00 PM")
+    tab.click("Add a line of Atta")
+    expect ["Amount", "Written off"].map(it => tab.value(line_field("Atta", 1, it))) == ["14", "0"]
+    expect tab.value(line_field("Atta", 2, "Written off")) == "0"
+    tab.type(line_field("Atta", 2, "Amount"), "8.5")
+    tab.type(line_field("Atta", 1, "Written off"), "15")
+    tab.click("Save")
+    expect tab.texts(css(".count-line .field-error"))
+      == ["A line can't be less than what's written off it."]
+    tab.type(line_field("Atta", 1, "Written off"), "4")
+    tab.type("Counted at", "14:00")
+    tab.click("Save")
+    expect table_rows(tab) == ["Mon, Mar 1 at 2:00 PM | 20 kg | 22.5 kg | 2.5 kg more", morning]
+    expect gaps(kitchen.admin) == ["Atta 1.5 on 3"]
+
+    tab.visit("/store")
+    tab.click("Actions for Atta, use by 2027-05-31")
+    tab.click("Correct or delete the count")
+    tab.click("Delete")
+    expect past(kitchen).size == 2
+    tab.click("Yes, delete")
+    expect table_rows(tab) == [morning] and gaps(kitchen.admin).is_empty()
+    expect joined("ann").open_tab("/store/counts").is_visible("Only a storekeeper can do that.")
+  })
+}
+
+test "a count is corrected to none left" with test_tabs {
+  play(() => {
+    kitchen = open_kitchen()
+    count_atta(kitchen, 1, 9, 5)
+    tab = kitchen.admin.open_tab("/store/counts/{latest_count(kitchen.admin).id}")
+    tab.click("Remove line 1 of Atta")
+    expect tab.is_visible("None left")
+    tab.click("Save")
+    expect past(kitchen) == [(0, 0)]
   })
 }

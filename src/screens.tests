@@ -4,7 +4,9 @@ import test_tabs { css }
 import server/scenarios { TestClient, wait }
 import ../share/amounts { Amount }
 import ./account { signed_in }
-import ./helpers { TestKitchen, hour, lunch, march, pledge }
+import ./counts
+import ./expected
+import ./helpers { TestKitchen, found, hour, lunch, march, pledge, sheet }
 import ./ingredients
 import ./kitchen { Settings }
 import ./main { play }
@@ -43,6 +45,8 @@ fn busy_week() -> Week {
   week.plan_meals()
   week.take_gifts()
   wait(48h)
+  onions = found(week.id("Onions"), [(4.5, march(6)), (28, march(20))])
+  admin.send(Server.counts.save(sheet(3, hour(8), [onions])))
   week
 }
 
@@ -96,6 +100,7 @@ test "every screen fits a phone and a tablet" {
   play(() => {
     week = busy_week()
     meal = week.admin.send(Server.schedule.period(0)).meals[1].meal.id
+    count = week.admin.send(Server.expected.past_counts(week.id("Onions")))[0].id
     tab = week.admin.open_tab("/")
     tab.resize(each(360, 780), 740)
     addresses: List<Text> = [
@@ -107,6 +112,8 @@ test "every screen fits a phone and a tablet" {
       "/deliveries",
       "/store",
       "/store/count",
+      "/store/counts?of={week.id("Onions")}",
+      "/store/counts/{count}",
       "/store/{week.id("Atta")}",
       "/ingredients",
       "/settings",

@@ -11,6 +11,7 @@ import ./meal_forms
 import ./meal_screen
 import ./meals_screen
 import ./needs_screen
+import ./past_counts_screen
 import ./people_screen
 import ./pledges_screen
 import ./reset_screens

@@ -6,13 +6,14 @@ import ../../share/amounts { Quantity, field_text, max_count_lines }
 import ../../src/counts { Line }
 import ../../src/ingredients { Ingredient }
 import ./layout { Field }
-import ./parts { AmountField }
+import ./parts { AmountField, trim_portion_zeros }
 
 // With no `amount`, that's left for the person to enter.
 pub fn add_line(edit lines: Draft<List<Line>>, use_by: Date, amount: Quantity? = none) {
   edit line = lines.add()
   line.id.set(Random.below(1 << 50))
   line.use_by.set(use_by)
+  trim_portion_zeros(edit line.written_off)
   if amount is some(found) { editing.enter(edit line.amount, field_text(found)) }
 }
 
@@ -21,6 +22,7 @@ pub view CountLines(
   edit lines: Draft<List<Line>>,
   ingredient: Ingredient,
   next_use_by: Date,
+  shows_write_offs: Bool = false,
   on.emptied,
   children: view(),
 ) {
@@ -37,6 +39,9 @@ pub view CountLines(
           autofocus={line.amount.text().is_empty()}
         />
         <Field label="Use by" type="date" value={edit @lines[i].use_by} required/>
+        if shows_write_offs {
+          <AmountField label="Written off" unit={@details.unit} value={edit @lines[i].written_off}/>
+        }
         <button
           type="button"
           class="ghost icon"

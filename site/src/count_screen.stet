@@ -53,6 +53,14 @@ view SheetForm(present: KitchenTime) {
   live latest = Server.expected.shelves(@at)
   live shelves = calls.keep_previous(@latest)
 
+  // An ingredient that's deleted meanwhile loses its Skip button, and would have the sheet refused.
+  task skip_deleted {
+    restart on @latest
+
+    listed = copy @latest else return
+    @draft.entries.retain(entry => listed.any(it => it.ingredient.id == entry.ingredient_id.text()))
+  }
+
   <form
     class="count-sheet"
     edits={edit @draft}

@@ -65,6 +65,7 @@ view StoreScreen(edit finished: Bool = false) at "/store" in Shell {
       </p>
     </hgroup>
     <div class="row">
+      <a class="button ghost" href="/store/counts">"Past counts"</a>
       <a class="button" href="/store/count">"Count the shelves"</a>
       <button class="primary" on.click={@opened = :recording}>"Record a gift"</button>
     </div>
@@ -171,7 +172,11 @@ view LotMenu(listed: ListedLot, on.open: Opened) {
     if listed.lot.left > 0 {
       <menus.MenuItem on.click={on.open(:writing_off(listed.lot.id))}>"Write off"</menus.MenuItem>
     }
-    if listed.lot.counted is none {
+    if listed.lot.counted is some(line) {
+      <menus.MenuLink href="/store/counts/{line.count_id}">
+        "Correct or delete the count"
+      </menus.MenuLink>
+    } else {
       <menus.MenuItem on.click={on.open(:correcting(listed.lot.id))}>
         "Correct the record"
       </menus.MenuItem>

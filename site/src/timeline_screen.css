@@ -4,7 +4,7 @@
   white-space: normal;
   word-spacing: 100vw;
 }
-small { display: block; color: var(--muted-foreground) }
+small { display: block; color: var(--muted-foreground); white-space: normal }
 
 .band {
   --tone: var(--in-store);

@@ -49,6 +49,7 @@ view TimelineScreen(id: Text) at "/store/{id}" in Shell {
         "Each band runs from a gift's arrival to its use-by date. Its figures are the {@details.unit.name} that go to each day's meals."
       </p>
     </hgroup>
+    <a class="button" href="/store/counts?of={id}">"Past counts"</a>
   </header>
   <data_table.Table
     table={@table}
