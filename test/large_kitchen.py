@@ -2,7 +2,7 @@
 """Fills the built server with as many meals as five years of langar twice a day, a gift for each,
 and 3,000 pledges. Every plan is worked out from all the records, so this checks that the screens'
 queries stay quick, and that the totals are still right. It then sends the longest text that a
-request can hold, and disables the pledges' giver."""
+request can hold, disables the pledges' giver, and adds five years of the largest weekly counts."""
 import contextlib
 import datetime
 import http.client
@@ -12,6 +12,7 @@ import subprocess
 import time
 
 SITTINGS_A_DAY, DAYS, GIFTS, PLEDGES = 10, 365, 3650, 3000
+WEEKS_COUNTED, COUNT_LINES = 260, 200
 SLOWEST_SECONDS = 2
 
 port = int(os.environ["PORT"])
@@ -69,9 +70,47 @@ def timed(name, **arguments):
     start = time.monotonic()
     result = call(name, **arguments)
     seconds = time.monotonic() - start
-    print(f"{name} {arguments}: {seconds * 1000:.0f} ms")
+    print(f"{name} {str(arguments)[:60]}: {seconds * 1000:.0f} ms")
     assert seconds < SLOWEST_SECONDS
     return result
+
+
+def count_every_week(today):
+    """Counts every ingredient, latest last. Nothing that's counted spoils before the last meal."""
+    ids = [ingredient["id"] for ingredient in call("ingredients/list")]
+    lines = [
+        {"id": line, "amount": 1, "use_by": str(today + datetime.timedelta(DAYS + 2 + line))}
+        for line in range(COUNT_LINES)
+    ]
+    entries = [{"ingredient_id": id, "lines": lines} for id in ids]
+    for weeks_ago in reversed(range(WEEKS_COUNTED)):
+        date = str(today - datetime.timedelta(weeks=weeks_ago))
+        (call if weeks_ago else timed)(
+            "counts/save", sheet={"date": date, "time": "00:00", "entries": entries}
+        )
+    return ids
+
+
+def check_counts(ids, today):
+    """The latest count has replaced the gifts, which came in the same minute or before."""
+    assert total_short() == len(ids) * (SITTINGS_A_DAY * DAYS * 2 - COUNT_LINES)
+    meals = timed("schedule/period", number=0)["meals"]
+    timed("schedule/sheet", id=meals[0]["meal"]["id"])
+    timed("timeline/of_ingredient", id=ids[0])
+    assert len(timed("gifts/list", with_finished=True)) == len(ids) * COUNT_LINES + GIFTS
+    lots = timed("gifts/list", with_finished=False)
+    assert len(lots) == len(ids) * COUNT_LINES
+    timed("counts/write_off", seen=lots[-1]["lot"], amount=1)
+    shelves = timed("expected/shelves", at={"date": str(today), "time": "00:01"})
+    assert sum(len(shelf["stock"]) for shelf in shelves) == len(lots) - 1
+
+    past = timed("expected/past_counts", ingredient_id=ids[0])
+    assert [it["expected"] for it in past[1:]] == [COUNT_LINES] * (WEEKS_COUNTED - 2) + [0]
+    count = timed("counts/one", id=past[0]["id"])
+    was = count["record"]
+    now = was | {"lines": [line | {"written_off": 1} for line in was["lines"]]}
+    saved = timed("counts/correct", id=count["id"], change={"was": was, "now": now})
+    timed("counts/remove", seen=count | {"record": saved})
 
 
 def send_long_texts():
@@ -144,3 +183,5 @@ with serving("admin@example.com"):
     giver = next(it for it in call("people/list") if it["email"] == "giver@example.com")
     timed("people/set_disabled", id=giver["id"], is_disabled=True)
     assert total_short() == not_given and call("deliveries/awaited") == []
+    today = datetime.date.fromisoformat(call("kitchen/about")["today"])
+    check_counts(count_every_week(today), today)
