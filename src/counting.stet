@@ -258,6 +258,15 @@ pub spec fn is_in_stretch(db: State, ingredient_id: Str, end: Int?, minute: Int)
   minute <= (end else minute) and is_uncounted(db, ingredient_id, minute, end)
 }
 
+// Nothing is in both the stretch that a count ends and a later one, so no two plans share any food.
+pub proof fn stretches_are_apart(db: State, id: Str, later_end: Int?, minute: Int) {
+  claim if db.counts.row(id) is some(count)
+      and (later_end is not some(last) or counted_at(count) < last) {
+    not is_in_stretch(db, count.ingredient_id, counted_at(count), minute)
+      or not is_in_stretch(db, count.ingredient_id, later_end, minute)
+  }
+}
+
 // Whether this is the last count of the ingredient before `end`.
 pub spec fn opens_stretch(db: State, ingredient_id: Str, end: Int?, id: Str) -> Bool {
   count = db.counts.row(id) else return false
@@ -275,22 +284,32 @@ pub spec fn is_line(db: State, supply: Supply) -> Bool {
     and supply.last_day == count.lines[at].use_by.day_number()
 }
 
-// Whether these have each line of the last count before `end`, and nothing of any other count.
+// Whether these have each line of the last count before `end`, and nothing of any other count. The
+// store refuses a second count at the same minute, but a proof has to allow for one.
 pub spec fn has_the_count(db: State, ingredient_id: Str, end: Int?, supplies: [Supply]) -> Bool {
-  (is_uncounted(db, ingredient_id, Int.min_value(), end)
-      and every supply in supplies { supply.line is none })
-    or any id: Text {
-      opens_stretch(db, ingredient_id, end, id)
-        and every supply in supplies {
-          supply.line is none or (supply.id == id and is_line(db, supply))
+  every supply in supplies {
+    if supply.line is not none {
+      is_line(db, supply)
+        and opens_stretch(db, ingredient_id, end, supply.id)
+        and every other in supplies { other.line is none or other.id == supply.id }
+    }
+  }
+    and every id: Text {
+      if db.counts.row(id) is some(count) and alone_opens_stretch(db, ingredient_id, end, id) {
+        every at in 0..count.lines.size {
+          any supply in supplies { supply.id == id and supply.line == at }
         }
-        and every at in 0..(db.counts.row(id)?.lines.size else 0) {
-          any supply in supplies { supply.line == at }
-        }
+      }
     }
 }
 
-spec fn is_gift_in_stretch(db: State, ingredient_id: Str, end: Int?, id: Str) -> Bool {
+spec fn alone_opens_stretch(db: State, ingredient_id: Str, end: Int?, id: Str) -> Bool {
+  every other: Text {
+    opens_stretch(db, ingredient_id, end, other) == (other == id)
+  }
+}
+
+pub spec fn is_gift_in_stretch(db: State, ingredient_id: Str, end: Int?, id: Str) -> Bool {
   gift = db.gifts.row(id) else return false
   gift.ingredient_id == ingredient_id
     and is_in_stretch(db, ingredient_id, end, minute_of(gift.arrived, gift.arrived_at))

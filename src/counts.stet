@@ -8,6 +8,7 @@ import ./access
 import ./gifts { Counted, Lot }
 import ./ingredients { Ingredient }
 import ./plan
+import ./roles { Role }
 import ./state { Count, CountLine, State }
 
 // The page gives each new line an `id` that no other line of its count has had.
@@ -22,11 +23,17 @@ pub data Sheet { date: Date, time: Minute, entries: List<Entry> }
 // ## Making a count
 
 export mutation save(edit db: State, edit tx: Tx, sheet: Sheet) {
+  claim identical(db, State { ..old db, counts: db.counts })
+
   access.permit(tx.role, :keep_store)
   Sheet { date, time, entries } = sheet
   if entries.is_empty() { fail calls.invalid("Count at least one ingredient.") }
   check_has_come(date, time, db.clock(tx.now))
   for at, Entry { ingredient_id, lines } in entries {
+    invariant every id: Text {
+      if (old db).counts.row(id) is some(count) { db.counts.row(id) == some(count) }
+    }
+
     id = tx.new_id()
     check_minute_is_free(db, id, ingredient_id, date, time)
     checked = checked_lines(ingredients.find(db, ingredient_id).name, date, lines, "entries[{at}].")
@@ -113,11 +120,15 @@ fn find(db: State, id: Str) -> Count {
 }
 
 export query one(user: User, db: State, id: Text) -> SavedCount {
+  claim if succeeds { user.role >= Role.storekeeper.rank() }
+
   access.permit(user.role, :keep_store)
   SavedCount(db, id, find(db, id))
 }
 
 export mutation correct(edit db: State, edit tx: Tx, id: Text, change: Edit<Record>) -> Record {
+  claim identical(db, State { ..old db, counts: db.counts })
+
   access.permit(tx.role, :keep_store)
   (saved, present) = (find(db, id), db.clock(tx.now))
   corrected = change.over(Record(saved))
@@ -155,6 +166,10 @@ fn put(edit db: State, id: Str, count: Count, present: KitchenTime) {
 }
 
 export mutation remove(edit db: State, edit tx: Tx, seen: Seen<SavedCount>) {
+  claim identical(db, State { ..old db, counts: db.counts })
+  claim db.counts.differs_only_at(old db.counts, seen.value.id)
+  claim if succeeds { db.counts.row(seen.value.id) is none }
+
   access.permit(tx.role, :keep_store)
   id = seen.value.id
   saved = db.counts.get(id) else return

@@ -7,6 +7,7 @@ import ../share/clock { KitchenTime }
 import ./access
 import ./ingredients { Ingredient }
 import ./plan { Plan }
+import ./roles { Role }
 import ./state { State }
 import ./stretches { minute_number }
 
@@ -43,6 +44,8 @@ pub data Shelf {
 
 // What the sheet shows beside each ingredient.
 export query shelves(user: User, db: State, now: Now, at: KitchenTime) -> List<Shelf> {
+  claim if succeeds { user.role >= Role.storekeeper.rank() }
+
   access.permit(user.role, :keep_store)
   (present, minute) = (db.clock(now), minute_number(at.date.day_number(), at.time))
   later = db.meals
@@ -65,6 +68,8 @@ pub data PastCount { key id: Text, at: KitchenTime, expected: Quantity, found: Q
 
 // Lists an ingredient's counts, latest first.
 export query past_counts(user: User, db: State, now: Now, ingredient_id: Text) -> List<PastCount> {
+  claim if succeeds { user.role >= Role.storekeeper.rank() }
+
   access.permit(user.role, :keep_store)
   marks = stretches.marks_of(db, ingredient_id).sorted_by(mark => -mark.minute)
   plans = plan.until_each(db, ingredient_id, marks.map(mark => mark.minute), db.clock(now))

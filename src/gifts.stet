@@ -6,11 +6,13 @@ import server/backend { Now, Tx, User }
 import ../share/amounts { Amount, Portion, Quantity, amount_text }
 import ../share/clock { KitchenTime, Minute }
 import ./access
+import ./counting
 import ./deliveries
 import ./ingredients { Ingredient }
 import ./meals
 import ./plan
 import ./pledge_rules { Progress, progress_of, unaccounted }
+import ./roles { Role }
 import ./rows
 import ./state { Count, CountLine, Delivery, Gift, State }
 import ./stretches { Stretch }
@@ -72,6 +74,8 @@ export query list(user: User, db: State, now: Now, with_finished: Bool) -> List<
     every ingredient in ingredients.all(db) { lists_every_gift(db, ingredient.id, result) }
   }
 
+  claim if succeeds { user.role >= Role.storekeeper.rank() }
+
   access.permit(user.role, :keep_store)
   present = db.clock(now)
   listed = ingredients.all(db)
@@ -122,11 +126,29 @@ fn lots_of(db: State, ingredient: Ingredient, present: KitchenTime) -> List<List
 
 // The gifts that came by the time of the latest count, of which nothing is left.
 fn replaced_gifts(db: State, ingredient: Ingredient) -> List<ListedLot> {
-  latest = Stretch(stretches.marks_of(db, ingredient.id), none)
+  claim every id: Text {
+    if db.gifts.row(id) is some(gift)
+        and gift.ingredient_id == ingredient.id
+        and not counting.is_gift_in_stretch(db, ingredient.id, none, id) {
+      any it in result { it.lot.id == id }
+    }
+  }
+
+  marks = stretches.marks_of(db, ingredient.id)
+  latest = Stretch(marks, none)
+  proof stretches.is_as_counted(db, ingredient.id, marks, latest)
   if latest.opening is none { return [] }
-  rows.gifts_of(db, ingredient.id)
+  replaced = rows.gifts_of(db, ingredient.id)
     .filter(((_, gift)) => not latest.holds(gift.arrived.day_number(), gift.arrived_at))
-    .map(((id, gift)) => ListedLot { lot: Lot(id, gift, 0), ingredient, reserved: 0 })
+  prove every id: Text {
+    if db.gifts.row(id) is some(gift)
+        and gift.ingredient_id == ingredient.id
+        and not latest.holds(gift.arrived.day_number(), gift.arrived_at) {
+      any row in replaced { row.0 == id }
+    }
+  }
+
+  replaced.map(((id, gift)) => ListedLot { lot: Lot(id, gift, 0), ingredient, reserved: 0 })
 }
 
 fn find(db: State, id: Str) -> Gift {
@@ -178,6 +200,8 @@ export query including_count(
   ingredient_id: Text,
   arrived: KitchenTime,
 ) -> KitchenTime? {
+  claim if succeeds { user.role >= Role.storekeeper.rank() }
+
   access.permit(user.role, :keep_store)
   mark = try stretches.next_count(stretches.marks_of(db, ingredient_id), arrived.date, arrived.time)
   db.counts.read(mark.id, count => count.at())

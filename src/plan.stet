@@ -87,16 +87,13 @@ pub fn for_ingredient(db: State, ingredient_id: Str, present: KitchenTime) -> Pl
 
   claim succeeds == (db.ingredients.row(ingredient_id) is not none)
 
-  with_pledged(db, ingredient_id, pledge_supplies(db, ingredient_id, present.date), present)
+  pledged = pledge_supplies(db, ingredient_id, present.date)
+  Records(db, ingredient_id, present).plan_until(db, none, pledged)
 }
 
 // Returns a plan for each ingredient.
 pub fn for_each(db: State, listed: [Ingredient], present: KitchenTime) -> List<Plan> {
   listed.map(it => for_ingredient(db, it.id, present) catch _ { panic("it's listed") })
-}
-
-fn with_pledged(db: State, ingredient_id: Str, pledged: [Supply], present: KitchenTime) -> Plan {
-  Records(db, ingredient_id, present).plan_until(db, none, pledged)
 }
 
 // Returns a plan for the stretch that runs up to each of `ends`. These have no pledges, which never
@@ -120,10 +117,33 @@ pub fn until_each(
 }
 
 // All of one ingredient's counts, gifts and meals, which are read once for any number of plans.
-data Records { marks: List<Mark>, gifts: List<Supply>, demands: List<Demand> }
+data Records {
+  ingredient_id: Text,
+  present: KitchenTime,
+  marks: List<Mark>,
+  gifts: List<Supply>,
+  demands: List<Demand>,
+}
+
+spec fn Records.are_all_of(self, db: State) -> Bool {
+  (ingredient_id, present) = (@ingredient_id, @present)
+  stretches.are_marks_of(db, ingredient_id, @marks)
+    and every gift in @gifts { counting.is_gift(db, ingredient_id, gift) }
+    and counting.has_every_gift(db, ingredient_id, @gifts)
+    and counting.repeats_no_supply(@gifts)
+    and every demand in @demands { counting.is_meal(db, ingredient_id, present, demand) }
+    and counting.has_every_meal(db, ingredient_id, @demands)
+    and counting.repeats_no_meal(@demands)
+}
 
 fn Records.new(db: State, ingredient_id: Str, present: KitchenTime) -> Records {
+  claim result.are_all_of(db)
+    and result.ingredient_id == ingredient_id
+    and result.present == present
+
   Records {
+    ingredient_id,
+    present,
     marks: stretches.marks_of(db, ingredient_id),
     gifts: gift_supplies(db, ingredient_id),
     demands: demands_for(db, ingredient_id, present),
@@ -131,14 +151,55 @@ fn Records.new(db: State, ingredient_id: Str, present: KitchenTime) -> Records {
 }
 
 fn Records.plan_until(self, db: State, end: MinuteNumber?, pledged: [Supply]) -> Plan {
+  proved require @are_all_of(db)
+  proved require counting.repeats_no_supply(pledged)
+    and every supply in pledged { supply.is_pledge and supply.line is none }
+  claim result.is_of_stretch(db, @ingredient_id, end, @present)
+  claim every supply in result.supplies { not supply.is_pledge or pledged.has(supply) }
+  claim every supply in pledged { result.supplies.has(supply) }
+
   stretch = Stretch(@marks, end)
-  @plan_of(stretch, opening_supplies(db, stretch) + pledged)
+  proof stretches.is_as_counted(db, @ingredient_id, @marks, stretch)
+  counted = opening_supplies(db, stretch)
+  prove counting.has_the_count(db, @ingredient_id, end, counted)
+  shared = plan_of(stretch, @gifts, @demands, counted + pledged)
+  prove counting.has_the_count(db, @ingredient_id, end, shared.supplies)
+  prove counting.has_the_gifts(db, @ingredient_id, end, shared.supplies)
+  prove counting.has_the_meals(db, @ingredient_id, end, shared.demands)
+  prove counting.repeats_no_supply(shared.supplies)
+  prove counting.repeats_no_meal(shared.demands)
+  shared
 }
 
-fn Records.plan_of(self, stretch: Stretch, besides_gifts: [Supply]) -> Plan {
+// Takes just the stretch's part of the gifts and the demands.
+fn plan_of(stretch: Stretch, gifts: [Supply], demands: [Demand], besides_gifts: [Supply]) -> Plan {
+  claim every supply in result.supplies {
+    besides_gifts.has(supply)
+      or (gifts.has(supply) and stretch.holds(supply.first_day, supply.first_time))
+  }
+
+  claim every supply in besides_gifts { result.supplies.has(supply) }
+  claim every gift in gifts {
+    result.supplies.has(gift) or not stretch.holds(gift.first_day, gift.first_time)
+  }
+
+  claim every demand in result.demands {
+    demands.has(demand) and stretch.holds(demand.day, demand.served_at)
+  }
+
+  claim every demand in demands {
+    result.demands.has(demand) or not stretch.holds(demand.day, demand.served_at)
+  }
+
+  claim if counting.repeats_no_supply(gifts + besides_gifts) {
+    counting.repeats_no_supply(result.supplies)
+  }
+
+  claim if counting.repeats_no_meal(demands) { counting.repeats_no_meal(result.demands) }
+
   Plan(
-    @gifts.filter(gift => stretch.holds(gift.first_day, gift.first_time)) + besides_gifts,
-    @demands.filter(demand => stretch.holds(demand.day, demand.served_at)),
+    gifts.filter(gift => stretch.holds(gift.first_day, gift.first_time)) + besides_gifts,
+    demands.filter(demand => stretch.holds(demand.day, demand.served_at)),
   )
 }
 
@@ -360,17 +421,41 @@ pub fn Plan.fates(self) -> List<Fate> {
 // What the served meals would have left of a gift, if it were saved like this under `id`. Nothing
 // is left once there has been a count.
 pub fn left_of(db: State, id: Str, gift: Gift, present: KitchenTime) -> Quantity {
-  left_among(db, Records(db, gift.ingredient_id, present), gift_supply(id, gift))
+  // It depends on nothing but the rows, so the store's rule gets the answer that a mutation got.
+  claim result == left_among(
+    db,
+    rows.all_counts_of(db, gift.ingredient_id).map(((count_id, count)) => Mark(count_id, count)),
+    rows.all_gifts_of(db, gift.ingredient_id)
+      .map(((other_id, other)) => gift_supply(other_id, other)),
+    rows.all_meals_with(db, gift.ingredient_id)
+      .map(((meal_id, meal)) => demand_of(meal_id, meal, gift.ingredient_id, present)),
+    gift_supply(id, gift),
+  )
+
+  left_among(
+    db,
+    stretches.marks_of(db, gift.ingredient_id),
+    gift_supplies(db, gift.ingredient_id),
+    demands_for(db, gift.ingredient_id, present),
+    gift_supply(id, gift),
+  )
 }
 
-fn left_among(db: State, records: Records, changed: Supply) -> Quantity {
+fn left_among(
+  db: State,
+  marks: [Mark],
+  gifts: [Supply],
+  demands: [Demand],
+  changed: Supply,
+) -> Quantity {
   id = changed.id
-  others = records.gifts.filter(supply => supply.id != id)
+  others = gifts.filter(supply => supply.id != id)
 
   // Gifts with the same dates and time are used in the order of their ids. No pledge feeds a served
   // meal.
-  gifts = (others + [changed]).sorted_by(supply => supply.id[..])
-  current = Records { ..records, gifts }.plan_until(db, none, [])
+  supplies = (others + [changed]).sorted_by(supply => supply.id[..])
+  latest = Stretch(marks, none)
+  current = plan_of(latest, supplies, demands, opening_supplies(db, latest))
   at = current.supplies.find_where(supply => supply.id == id) else return 0
   current.fates()[at].left()
 }
@@ -387,7 +472,12 @@ fn left_of_each(records: Records, id: Str, count: Count) -> List<Quantity> {
   var left = List.filled(count.lines.size, Quantity(0))
   opening = Mark(id, count)
   if records.marks.any(other => other.id != id and other.minute > opening.minute) { return left }
-  current = records.plan_of(Stretch { opening, end: none }, line_supplies(id, count))
+  current = plan_of(
+    Stretch { opening, end: none },
+    records.gifts,
+    records.demands,
+    line_supplies(id, count),
+  )
   for s, fate in current.fates() {
     if current.supplies[s].line is some(at) { left[at] = fate.left() }
   }

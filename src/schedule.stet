@@ -8,6 +8,7 @@ import ./access
 import ./ingredients { Ingredient }
 import ./meals { Meal, Series }
 import ./plan { Cover, Plan }
+import ./roles { Role }
 import ./state { State }
 import ./stretches
 
@@ -118,6 +119,10 @@ pub data Pick {
 pub data MealSheet { covered: CoveredMeal, series: Series, picks: List<Pick> }
 
 export query sheet(user: User, db: State, now: Now, id: Text) -> MealSheet {
+  claim if succeeds {
+    result.picks.is_empty() or user.role >= Role.storekeeper.rank()
+  }
+
   (series, present) = (find_series(db, id), db.clock(now))
   picks: List<Pick> = if access.may(user.role, :keep_store) {
     picks_of(db, series.first, present)

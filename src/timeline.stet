@@ -6,6 +6,7 @@ import ./access
 import ./allocation { Demand }
 import ./ingredients { Ingredient }
 import ./plan { Plan }
+import ./roles { Role }
 import ./state { State }
 
 const day_count = 14
@@ -35,6 +36,8 @@ pub data Timeline {
 }
 
 export query of_ingredient(user: User, db: State, now: Now, id: Text) -> Timeline {
+  claim if succeeds { user.role >= Role.storekeeper.rank() }
+
   access.permit(user.role, :keep_store)
   (ingredient, present) = (Ingredient(id, ingredients.find(db, id)), db.clock(now))
   (current, today) = (plan.for_ingredient(db, id, present), present.date)
