@@ -64,6 +64,7 @@ Each role may do all that the one before it may.
 - The sheet names that day's later meals that need the ingredient, served by now or not, and says to include what has been taken out for them.
 - Nothing is left of the gifts and counts before a count, so no more can be written off them. They can still be corrected or deleted.
 - The store lists each line of an ingredient's latest count as it does a gift, with the time of the count, and it's written off in the same way. Earlier counts are only under Past counts, so that years of them don't swamp the finished gifts.
+- A sheet that's begun is kept on the device until it's saved or canceled. Removing an ingredient's last line there skips it, while in a correction that means none left.
 - Past counts lists an ingredient's counts, latest first, with what was expected, what was found and the difference. What was expected goes by the records as they now stand, and what was found is before any write-off.
 - A count's time, lines and write-offs are corrected by the same rules as a new one's, and no line may be less than what's written off it. Removing a line takes its write-off with it.
 - Deleting a count asks first, and leaves everything as if it had never been made, so its write-offs go too.
