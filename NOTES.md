@@ -1,7 +1,7 @@
 # Notes
 
 ## Open questions
-There are none.
+- May food be frozen once it's past its use-by date? The ticket only asks for a later date, and a freezing may be entered late, so it's allowed, with a warning in the form.
 
 ## Rules that must always hold
 Each role may do all that the one before it may.
@@ -10,7 +10,7 @@ Each role may do all that the one before it may.
 |-|-|-|
 | A visitor | The sign-in form | Joins, as a member |
 | A member | What's needed, the meals, and their own pledges | Makes, changes and cancels their own pledges |
-| A storekeeper | The store, its counts, and the awaited pledges with their givers' names | Records what arrives, counts the shelves, corrects both and writes food off. Cancels a pledge that won't come |
+| A storekeeper | The store, its counts, what's frozen, and the awaited pledges with their givers' names | Records what arrives, counts the shelves, corrects both and writes food off. Freezes food, and undoes that. Cancels a pledge that won't come |
 | A coordinator | Everyone's accounts | Plans meals, and keeps the ingredients and the kitchen's settings. Invites people, and disables those of a lower role |
 | An admin | | Gives out roles |
 
@@ -29,6 +29,8 @@ Each role may do all that the one before it may.
 13. After a count, meals have only what it found, what came later and what's pledged. No change to anything before it alters that.
 14. Counted food never feeds a meal that's served before its count, or after its use-by date.
 15. Only storekeepers and those above them see or change counts. Members see only their effect on meals and needs.
+16. Frozen food feeds no meal after its new date, which is its use-by date in rules 1 and 14. It's still part of its gift or its line of a count, so rules 2 and 13 cover it too.
+17. Only storekeepers and those above them freeze food, undo it, or see what's frozen.
 
 ## Other rules
 - The kitchen's time zone is UTC until a coordinator sets it. README.md says what its clock does when local time changes.
@@ -47,7 +49,7 @@ Each role may do all that the one before it may.
 - If deleting or correcting the record of a delivery would reopen a disabled person's pledge, it's canceled instead.
 - A gift's time of arrival is to the minute. Both forms that add one offer the time at which they were opened, and name each meal on the day of arrival that needs the ingredient and was served before the time given. Gifts that were saved without a time arrived at 00:00.
 - A gift that's recorded late first makes up what the served meals lacked since it arrived. If it came at or before a count, it adds nothing after that count, though it still settles its pledge. The forms that add or correct a gift say so before saving.
-- Only what's left of a gift can be written off, and that goes for a correction too. If the amount, the dates or the time are corrected with it, what's left goes by the new ones. A wrong amount, date or time can always be corrected, even if a served meal is then short.
+- Only what's left of a gift can be written off, and that goes for a correction too. If the amount, the dates or the time are corrected with it, what's left goes by the new ones. A wrong amount, date or time can be corrected even if a served meal is then short.
 - A gift is finished once nothing is left of it, or two weeks after its use-by date. The store then lists it only with "Show finished gifts too", which shows every gift, latest first.
 - Meals and pledges are at most a year ahead. An amount has up to two decimal places, and is at most 100,000.
 - Forms show an amount as it would be typed: 45, and not 45.00.
@@ -68,3 +70,13 @@ Each role may do all that the one before it may.
 - Past counts lists an ingredient's counts, latest first, with what was expected, what was found and the difference. What was expected goes by the records as they now stand, and what was found is before any write-off.
 - A count's time, lines and write-offs are corrected by the same rules as a new one's, and no line may be less than what's written off it. Removing a line takes its write-off with it.
 - Deleting a count asks first, and leaves everything as if it had never been made, so its write-offs go too.
+
+### Freezing
+- Part or all of what's left of a gift or a line can be frozen, until a date that's later than its own. The form offers what's spare, or all that's left if nothing is.
+- Each freezing has a row of its own in the store, marked "Frozen". It can be written off or undone, but not frozen again. The rest keeps its date, and more of that can be frozen.
+- Meals take frozen food as they do any other, and it arrived when its gift or its line did. Of two freezings of the same food with the same date, the earlier is used first.
+- Freezing changes no pledge, and nothing that a served meal had. So frozen food never feeds a meal that was served after its old date, and by the time that the freezing was entered.
+- Undoing a freezing asks first, and leaves everything as if the food had never been frozen, even if a served meal is then short. What was written off it stays written off, now from its gift or its line, where a mistaken write-off can be corrected.
+- Correcting a gift or a line leaves its freezings' amounts and dates as they are. Its amount can't go below what's frozen and written off, so the freezing has to be undone first. Deleting a gift or a count, or removing a line, takes its freezings with it.
+- A count replaces frozen food along with the gift or the line that it's part of, even if it's dated before the freezing. The sheet expects that food under its new date, and what's counted has no mark.
+- Once they're replaced, a gift's freezings are listed with the finished gifts. An earlier count's aren't listed, so to be rid of one, remove its line and add it again.
