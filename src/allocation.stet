@@ -4,16 +4,23 @@ import time { DayNumber, TimeOfDay }
 import ../share/amounts { Portion }
 
 // Something that meals can use from `first_time` on `first_day`, to the end of `last_day`.
-// Counted food has its count's `id`, and `line` is its position there.
+// Counted food has its count's `id`, and `line` is its position there. Frozen food is named like
+// the gift or the line that it's part of, and `freezing` is its position in that.
 pub data Supply {
   id: Text,
   line: Size? = none,
+  freezing: Size? = none,
   is_pledge: Bool,
   amount: Portion,
   first_day: DayNumber,
   first_time: TimeOfDay,
   last_day: DayNumber,
+  lapse: Lapse? = none,
 }
+
+// Food may be frozen when it's already past its date. The meals in between went without it, so it's
+// no use after `after_day`, up to and including `until_time` on `until_day`.
+pub data Lapse { after_day: DayNumber, until_day: DayNumber, until_time: TimeOfDay }
 
 pub data Demand {
   meal_id: Text,
@@ -33,6 +40,10 @@ spec fn can_feed(supply: Supply, demand: Demand) -> Bool {
   supply.first_day <= demand.day <= supply.last_day
     and (supply.first_day < demand.day or supply.first_time <= demand.served_at)
     and not (supply.is_pledge and demand.is_served)
+    and (supply.lapse is not some(lapse)
+      or demand.day <= lapse.after_day
+      or lapse.until_day < demand.day
+      or (lapse.until_day == demand.day and lapse.until_time < demand.served_at))
 }
 
 pub spec fn taken_from(shares: [Share], supply: Int) -> Int {
@@ -106,6 +117,12 @@ fn Supply.is_too_late_for(self, demand: Demand) -> Bool {
   (@first_day, @first_time) > (demand.day, demand.served_at) or (@is_pledge and demand.is_served)
 }
 
+fn Supply.has_lapsed_for(self, demand: Demand) -> Bool {
+  @lapse is some(lapse)
+    and lapse.after_day < demand.day
+    and (demand.day, demand.served_at) <= (lapse.until_day, lapse.until_time)
+}
+
 // Serves the demands in order, each from the supplies that will spoil soonest.
 pub fn allocate(supplies: [Supply], demands: [Demand]) -> Allocation {
   proved require every i in 0..supplies.size {
@@ -155,6 +172,7 @@ pub fn allocate(supplies: [Supply], demands: [Demand]) -> Allocation {
 
       if needed == 0 { break }
       if spare[s] == 0 or supplies[s].is_too_late_for(demand) { continue }
+      if supplies[s].has_lapsed_for(demand) { continue }
       amount = min(needed, spare[s])
       shares.push(Share { supply: s, demand: d, amount })
       spare[s] -= amount

@@ -53,7 +53,7 @@ fn Lot.new(id: Str, gift: Gift, left: Quantity) -> Lot {
 }
 
 pub fn Lot.of_line(count_id: Str, count: Count, at: Size, left: Quantity) -> Lot {
-  CountLine { id, amount, use_by, written_off } = count.lines[at]
+  CountLine { id, amount, use_by, written_off, freezings: _ } = count.lines[at]
   Lot {
     id: "{count_id}-{id}",
     arrival: Arrival { amount, arrived: count.date, arrived_at: count.time, use_by },

@@ -7,12 +7,12 @@ import time { Date }
 import ../share/amounts { Portion, Quantity }
 import ../share/clock { KitchenTime }
 import ./access
-import ./allocation { Allocation, Demand, Share, Supply }
+import ./allocation { Allocation, Demand, Lapse, Share, Supply }
 import ./counting
 import ./ingredients { Ingredient }
 import ./pledge_rules
 import ./rows
-import ./state { Count, CountLine, Gift, Meal, Pledge, ShelfDays, State }
+import ./state { Count, CountLine, Freezing, Gift, Meal, Pledge, ShelfDays, State, frozen_amount }
 import ./stretches { Mark, MinuteNumber, Stretch }
 
 pub type Plan {
@@ -220,10 +220,34 @@ fn gift_supplies(db: State, ingredient_id: Str) -> List<Supply> {
 
   claim identical(
     result,
-    rows.all_gifts_of(db, ingredient_id).map(((id, gift)) => gift_supply(id, gift)),
+    rows.all_gifts_of(db, ingredient_id).flat_map(((id, gift)) => gift_parts(id, gift)),
   )
 
-  rows.gifts_of(db, ingredient_id).map(((id, gift)) => gift_supply(id, gift))
+  rows.gifts_of(db, ingredient_id).flat_map(((id, gift)) => gift_parts(id, gift))
+}
+
+fn gift_parts(id: Str, gift: Gift) -> List<Supply> {
+  parts_of(gift_supply(id, gift), gift.freezings)
+}
+
+// Splits a gift or a line into what isn't frozen, and then each of its freezings.
+fn parts_of(whole: Supply, freezings: [Freezing]) -> List<Supply> {
+  var parts: List<Supply> = [Supply { ..whole, amount: whole.amount - frozen_amount(freezings) }]
+  for at, Freezing { amount, use_by, entered, written_off, .. } in freezings {
+    parts.push(Supply {
+      ..whole,
+      freezing: at,
+      amount: amount - written_off,
+      last_day: use_by.day_number(),
+      lapse: Lapse {
+        after_day: whole.last_day,
+        until_day: entered.date.day_number(),
+        until_time: entered.time,
+      },
+    })
+  }
+
+  parts
 }
 
 fn gift_supply(id: Str, gift: Gift) -> Supply {
@@ -248,7 +272,16 @@ fn opening_supplies(db: State, stretch: Stretch) -> List<Supply> {
 }
 
 fn line_supplies(id: Str, count: Count) -> List<Supply> {
-  List.filled_by(count.lines.size, at => Supply {
+  var supplies = List<Supply>()
+  for at, line in count.lines {
+    supplies.append(parts_of(line_supply(id, count, at), line.freezings))
+  }
+
+  supplies
+}
+
+fn line_supply(id: Str, count: Count, at: Size) -> Supply {
+  Supply {
     id,
     line: at,
     is_pledge: false,
@@ -256,7 +289,7 @@ fn line_supplies(id: Str, count: Count) -> List<Supply> {
     first_day: count.date.day_number(),
     first_time: count.time,
     last_day: count.lines[at].use_by.day_number(),
-  })
+  }
 }
 
 fn pledge_supplies(db: State, ingredient_id: Str, today: Date) -> List<Supply> {
@@ -418,18 +451,19 @@ pub fn Plan.fates(self) -> List<Fate> {
   fates
 }
 
-// What the served meals would have left of a gift, if it were saved like this under `id`. Nothing
-// is left once there has been a count.
+// What the served meals would have left of a gift's unfrozen part, if it were saved like this under
+// `id`. Nothing is left once there has been a count.
 pub fn left_of(db: State, id: Str, gift: Gift, present: KitchenTime) -> Quantity {
   // It depends on nothing but the rows, so the store's rule gets the answer that a mutation got.
   claim result == left_among(
     db,
     rows.all_counts_of(db, gift.ingredient_id).map(((count_id, count)) => Mark(count_id, count)),
     rows.all_gifts_of(db, gift.ingredient_id)
-      .map(((other_id, other)) => gift_supply(other_id, other)),
+      .flat_map(((other_id, other)) => gift_parts(other_id, other)),
     rows.all_meals_with(db, gift.ingredient_id)
       .map(((meal_id, meal)) => demand_of(meal_id, meal, gift.ingredient_id, present)),
-    gift_supply(id, gift),
+    id,
+    gift,
   )
 
   left_among(
@@ -437,7 +471,8 @@ pub fn left_of(db: State, id: Str, gift: Gift, present: KitchenTime) -> Quantity
     stretches.marks_of(db, gift.ingredient_id),
     gift_supplies(db, gift.ingredient_id),
     demands_for(db, gift.ingredient_id, present),
-    gift_supply(id, gift),
+    id,
+    gift,
   )
 }
 
@@ -446,22 +481,23 @@ fn left_among(
   marks: [Mark],
   gifts: [Supply],
   demands: [Demand],
-  changed: Supply,
+  id: Str,
+  changed: Gift,
 ) -> Quantity {
-  id = changed.id
   others = gifts.filter(supply => supply.id != id)
 
   // Gifts with the same dates and time are used in the order of their ids. No pledge feeds a served
   // meal.
-  supplies = (others + [changed]).sorted_by(supply => supply.id[..])
+  supplies = (others + gift_parts(id, changed)).sorted_by(supply => supply.id[..])
   latest = Stretch(marks, none)
   current = plan_of(latest, supplies, demands, opening_supplies(db, latest))
-  at = current.supplies.find_where(supply => supply.id == id) else return 0
+  at = current.supplies.find_where(supply => supply.id == id and supply.freezing is none)
+    else return 0
   current.fates()[at].left()
 }
 
-// What the served meals would have left of each line of a count, if it were saved like this under
-// `id`. Nothing is left once there has been a later count.
+// What the served meals would have left of each line's unfrozen part, if the count were saved like
+// this under `id`. Nothing is left once there has been a later count.
 pub fn left_of_lines(db: State, id: Str, count: Count, present: KitchenTime) -> List<Quantity> {
   claim result.size == count.lines.size
 
@@ -479,7 +515,8 @@ fn left_of_each(records: Records, id: Str, count: Count) -> List<Quantity> {
     line_supplies(id, count),
   )
   for s, fate in current.fates() {
-    if current.supplies[s].line is some(at) { left[at] = fate.left() }
+    supply = current.supplies[s]
+    if supply.line is some(at) and supply.freezing is none { left[at] = fate.left() }
   }
 
   left

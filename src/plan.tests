@@ -221,3 +221,33 @@ test "a meal that's a minute after a count has only what it found" {
   present = KitchenTime { date: march(2), time: hour(15) }
   expect for_ingredient(counted_once(hour(12, 1)), "milk", present).allocation.short == [3, 10]
 }
+
+// ## Frozen food
+
+fn freezing(amount: Amount, use_by: Int, entered: KitchenTime) -> Freezing {
+  Freezing { id: "", amount, use_by: march(use_by), entered }
+}
+
+test "a freezing is a supply of its own, in the stretch of the food that it's part of" {
+  var db = counted_once(hour(12))
+  present = KitchenTime { date: march(2), time: hour(15) }
+  spilled = Freezing { ..freezing(3, 20, present), written_off: 1 }
+  _ = db.gifts.update("early", gift => gift.freezings.push(freezing(8, 31, present)))
+  _ = db.counts.update("count", count => count.lines[0].freezings.push(spilled))
+  expect for_ingredient(db, "milk", present).supplies.map(it => (it.amount, it.last_day))
+    == [(4, march(9).day_number()), (2, march(20).day_number())]
+  ends = stretches.marks_of(db, "milk").map(mark => mark.minute)
+  expect until_each(db, "milk", ends, present)[0].allocation.spare == [2, 5, 8]
+}
+
+test "food that's frozen after its date feeds no meal in between" {
+  (use_by, entered_at) = (each(2, 3), each(hour(11, 59), hour(12)))
+  freezings: List<Freezing> = [freezing(7, 20, KitchenTime { date: march(3), time: entered_at })]
+  var db = counted_once(hour(12))
+  _ = db.counts.update("count", count => {
+    count.lines = [CountLine { id: 0, amount: 7, use_by: march(use_by), freezings }]
+  })
+
+  current = for_ingredient(db, "milk", KitchenTime { date: march(4), time: hour(9) })
+  expect current.allocation.short[0] == if use_by == 2 and entered_at == hour(12) { 10 } else { 3 }
+}

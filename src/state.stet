@@ -8,7 +8,7 @@ import server/members
 import server/private_rows { Private }
 import server/saved_state
 import server/store
-import ../share/amounts { Amount, Portion, Unit, max_count_lines }
+import ../share/amounts { Amount, Portion, Quantity, Unit, max_count_lines }
 import ../share/clock { KitchenTime, Minute, midnight }
 import ./changes
 import ./counting
@@ -89,8 +89,20 @@ pub PledgeIndexes is store.Indexes<Text, Private<Pledge>> {
 // it, whatever its own amount is corrected to.
 pub data Delivery { pledge_id: Text, is_last: Bool, settles: Portion = 0 }
 
+// Part of a gift, or of a count's line, that has been frozen. It's saved inside that, so a count
+// replaces them together, and a pledge still has just one gift for each delivery.
+pub data Freezing {
+  id: Text,
+  amount: Amount,
+  use_by: Date,
+  entered: KitchenTime,
+  written_off: Portion = 0,
+} where written_off <= amount
+
+pub fn frozen_amount(freezings: [Freezing]) -> Quantity { freezings.sum(it => Quantity(it.amount)) }
+
 // Something that has arrived. It has a `delivery` if it was pledged. Earlier releases saved no
-// `arrived_at`.
+// `arrived_at`. `use_by` and `written_off` are those of the part that isn't frozen.
 pub data Gift {
   ingredient_id: Text,
   amount: Amount,
@@ -99,7 +111,8 @@ pub data Gift {
   use_by: Date,
   written_off: Portion = 0,
   delivery: Delivery? = none,
-} where arrived <= use_by and written_off <= amount
+  freezings: List<Freezing> = [],
+} where arrived <= use_by and written_off + frozen_amount(freezings) <= amount
 
 // How much of its pledge this gift's record says isn't coming.
 pub fn Gift.not_coming(self) -> Portion {
@@ -148,8 +161,13 @@ pub GiftIndexes is store.Indexes<Text, Gift> {
 }
 
 // Part of what a count found. Its `id` tells it from the count's other lines through a correction.
-pub data CountLine { id: Int, amount: Amount, use_by: Date, written_off: Portion = 0 }
-  where written_off <= amount
+pub data CountLine {
+  id: Int,
+  amount: Amount,
+  use_by: Date,
+  written_off: Portion = 0,
+  freezings: List<Freezing> = [],
+} where written_off + frozen_amount(freezings) <= amount
 
 // All that was on the shelves of one ingredient at one time. It has no lines if none was left.
 pub data Count { ingredient_id: Text, date: Date, time: Minute, lines: List<CountLine> }
