@@ -13,6 +13,7 @@ import ./state { Title }
 import ./meals
 import ./counts
 import ./expected
+import ./freezer
 import ./gifts
 import ./pledges
 import ./deliveries
@@ -200,6 +201,7 @@ fn try_calls_with_times(member: TestClient) {
     expect client.send(Server.counts.correct(count.id, Edit.of(counted, counted))) fails _
     expect client.send(Server.counts.write_off(Seen.of(lot), 1)) fails _
     expect client.send(Server.counts.remove(Seen.of(count))) fails _
+    expect client.send(Server.freezer.freeze(Seen.of(lot), 1, march(31))) fails _
   }
 }
 
@@ -233,6 +235,7 @@ fn set_up_users(name: Str) -> Customer {
       "/_calls/gifts/*",
       "/_calls/counts/*",
       "/_calls/expected/*",
+      "/_calls/freezer/*",
       "/_calls/deliveries/*",
       "/_calls/timeline/*",
       "/_calls/meals/* except /_calls/meals/one",
@@ -280,4 +283,10 @@ fn stock_the_kitchen(admin: TestClient, user: TestClient, name: Str) {
   _ = admin.send(Server.counts.one(counted.lot.counted?.count_id else never))
   admin.send(Server.counts.write_off(Seen.of(counted.lot), 1))
   admin.send(Server.gifts.write_off(Seen.of(gift.lot), 1))
+  admin.send(Server.freezer.freeze(first_lot(admin, dal, false), 2, march(31)))
+}
+
+fn first_lot(keeper: TestClient, ingredient_id: Str, is_frozen: Bool) -> Seen<gifts.Lot> {
+  lots = keeper.send(Server.gifts.list(false)).filter(it => it.ingredient.id == ingredient_id)
+  Seen.of(lots.first_where(it => (it.lot.frozen is not none) == is_frozen)?.lot else never)
 }

@@ -115,8 +115,13 @@ fn SavedCount.new(db: State, id: Str, count: Count) -> SavedCount {
   SavedCount { id, ingredient, record: Record(count) }
 }
 
-fn find(db: State, id: Str) -> Count {
+pub fn find(db: State, id: Str) -> Count {
   db.counts.get(id) else fail calls.not_found("That count has been deleted.")
+}
+
+pub fn find_line(count: Count, line_id: Int) -> Size {
+  count.lines.find_where(line => line.id == line_id)
+    else fail calls.not_found("That line has been taken off its count.")
 }
 
 export query one(user: User, db: State, id: Text) -> SavedCount {
@@ -144,8 +149,7 @@ export mutation write_off(edit db: State, edit tx: Tx, seen: Seen<Lot>, amount: 
   access.permit(tx.role, :keep_store)
   Counted { count_id, line_id } = seen.value.counted else fail calls.not_found()
   var count = find(db, count_id)
-  at = count.lines.find_where(line => line.id == line_id)
-    else fail calls.not_found("That line has been taken off its count.")
+  at = find_line(count, line_id)
   present = db.clock(tx.now)
   left = plan.left_of_lines(db, count_id, count, present)[at]
   seen.check_unchanged(Lot.of_line(count_id, count, at, left))
@@ -157,7 +161,7 @@ export mutation write_off(edit db: State, edit tx: Tx, seen: Seen<Lot>, amount: 
   put(edit db, count_id, count, present)
 }
 
-fn put(edit db: State, id: Str, count: Count, present: KitchenTime) {
+pub fn put(edit db: State, id: Str, count: Count, present: KitchenTime) {
   if plan.overdraft_of(db, id, count, present) is some(over) {
     fail gifts.too_little_left(db, count.ingredient_id, over.left, "lines[{over.line}].written_off")
   }

@@ -14,7 +14,7 @@ import ./plan
 import ./pledge_rules { Progress, progress_of, unaccounted }
 import ./roles { Role }
 import ./rows
-import ./state { Count, CountLine, Delivery, Gift, State }
+import ./state { Count, CountLine, Delivery, Freezing, Gift, State }
 import ./stretches { Stretch }
 
 pub data Arrival { amount: Amount, arrived: Date, arrived_at: Minute, use_by: Date }
@@ -22,14 +22,19 @@ pub data Arrival { amount: Amount, arrived: Date, arrived_at: Minute, use_by: Da
 // Names one line of a count.
 pub data Counted { count_id: Text, line_id: Int }
 
+// How much was frozen, and the id of the lot that it was taken from.
+pub data FrozenPart { source_id: Text, amount: Amount }
+
 // A gift as it stands now, or else `counted` food, which arrived at the time of its count. `left`
-// is what should still be on the shelf.
+// is what should still be on the shelf. Each `frozen` part of either is a lot of its own, whose
+// `arrival` differs only in its use-by date.
 pub data Lot {
   key id: Text,
   arrival: Arrival,
   written_off: Portion,
   left: Quantity,
   counted: Counted? = none,
+  frozen: FrozenPart? = none,
 }
 
 // `reserved` is the part of what's left that coming meals will use.
@@ -60,6 +65,29 @@ pub fn Lot.of_line(count_id: Str, count: Count, at: Size, left: Quantity) -> Lot
     written_off,
     left,
     counted: Counted { count_id, line_id: id },
+  }
+}
+
+// The lot for a supply that's in the store.
+pub fn Lot.of_part(db: State, id: Str, line: Size?, freezing: Size?, left: Quantity) -> Lot {
+  found = match line {
+    some(at) => db.counts.read(id, count => {
+      Lot.of_line(id, count, at, left).part(count.lines[at].freezings, freezing)
+    })
+    none => db.gifts.read(id, gift => Lot(id, gift, left).part(gift.freezings, freezing))
+  }
+
+  found else panic("its row has just been read")
+}
+
+fn Lot.part(take self, freezings: [Freezing], freezing: Size?) -> Lot {
+  Freezing { id, amount, use_by, written_off, .. } = freezings[freezing else return self]
+  Lot {
+    ..self,
+    id,
+    arrival: Arrival { ..@arrival, use_by },
+    written_off,
+    frozen: FrozenPart { source_id: @id, amount },
   }
 }
 
@@ -107,17 +135,14 @@ fn lots_of(db: State, ingredient: Ingredient, present: KitchenTime) -> List<List
   var lots = List<ListedLot>()
   for at, supply in current.supplies {
     invariant every earlier in current.supplies[..at] {
-      earlier.is_pledge or earlier.line is not none or any it in lots { it.lot.id == earlier.id }
+      earlier.is_pledge
+        or earlier.line is not none
+        or earlier.freezing is not none
+        or any it in lots { it.lot.id == earlier.id }
     }
 
     if supply.is_pledge { continue }
-    (id, left) = (supply.id, fates[at].left())
-    lot = match supply.line {
-      some(line) => db.counts.read(id, count => Lot.of_line(id, count, line, left))
-        else panic("it's in the plan")
-      none => Lot(id, find(db, id), left)
-    }
-
+    lot = Lot.of_part(db, supply.id, supply.line, supply.freezing, fates[at].left())
     lots.push(ListedLot { lot, ingredient, reserved: fates[at].reserved })
   }
 
@@ -151,7 +176,7 @@ fn replaced_gifts(db: State, ingredient: Ingredient) -> List<ListedLot> {
   replaced.map(((id, gift)) => ListedLot { lot: Lot(id, gift, 0), ingredient, reserved: 0 })
 }
 
-fn find(db: State, id: Str) -> Gift {
+pub fn find(db: State, id: Str) -> Gift {
   db.gifts.get(id) else fail calls.not_found("That gift has been deleted.")
 }
 

@@ -522,6 +522,14 @@ fn left_of_each(records: Records, id: Str, count: Count) -> List<Quantity> {
   left
 }
 
+// What the served meals have left of the supply that has this `id`, `line` and `freezing`. Nothing
+// is left once a count has replaced it.
+pub fn left_of_part(db: State, ingredient_id: Str, id: Str, line: Size?, freezing: Size?, present: KitchenTime) -> Quantity {
+  current = Records(db, ingredient_id, present).plan_until(db, none, [])
+  at = current.supplies.find_where(it => it.id == id and it.line == line and it.freezing == freezing) else return 0
+  current.fates()[at].left()
+}
+
 // A line that has less `left` than is being written off it.
 pub data Overdraft { line: Size, left: Quantity }
 

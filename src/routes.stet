@@ -6,6 +6,7 @@ import ./account_mail
 import ./counts
 import ./deliveries
 import ./expected
+import ./freezer
 import ./gifts
 import ./ingredients
 import ./kitchen
@@ -31,6 +32,7 @@ pub fn add(edit router: backend.Router) {
   counts.add_routes(edit router)
   deliveries.add_routes(edit router)
   expected.add_routes(edit router)
+  freezer.add_routes(edit router)
   gifts.add_routes(edit router)
   ingredients.add_routes(edit router)
   kitchen.add_routes(edit router)

@@ -1,0 +1,159 @@
+import calls { Edit }
+import tasks
+import server/scenarios { TestClient, kill, start, wait }
+import ../share/amounts { Quantity, number_text }
+import ./deliveries
+import ./helpers { TestKitchen, arrival, found, gaps, hour, march, open_kitchen, pledge, sheet }
+import ./main { play }
+import ./people { invited }
+import ./pledges
+import ./schedule
+
+with scenarios
+
+const sunday = march(1).plus_days(-1) else never
+const end_of_may = Date.of(2027, 5, 31) else never
+
+// 20 L of milk came on Sunday, or was counted then, and is to be used by March 3. Tuesday's lunch
+// needs 8 L, and Friday's 10 L.
+fn with_milk(is_counted: Bool = false) -> TestKitchen {
+  kitchen = open_kitchen()
+  if is_counted {
+    entries = [found(kitchen.milk, [(20, march(3))])]
+    kitchen.admin.send(Server.counts.save(counts.Sheet { date: sunday, time: hour(10), entries }))
+  } else {
+    came = gifts.Arrival { amount: 20, arrived: sunday, arrived_at: hour(10), use_by: march(3) }
+    kitchen.admin.send(Server.gifts.record(kitchen.milk, came))
+  }
+
+  _ = kitchen.plan("Tuesday's lunch", 2, [(kitchen.milk, 8)])
+  _ = kitchen.plan("Friday's lunch", 5, [(kitchen.milk, 10)])
+  kitchen
+}
+
+// The rows go by their use-by dates, and take in the finished ones.
+fn row(keeper: TestClient, at: Int) -> Seen<Lot> {
+  Seen.of(keeper.send(Server.gifts.list(true))[at].lot)
+}
+
+fn freeze_first(keeper: TestClient, amount: Amount, use_by: Date = end_of_may) {
+  keeper.send(Server.freezer.freeze(row(keeper, 0), amount, use_by))
+}
+
+// Lists what isn't finished, as in "10 of 12 frozen by 5/31" if 10 L of that is reserved.
+fn shelf(keeper: TestClient) -> List<Text> {
+  keeper.send(Server.gifts.list(false)).map(it => {
+    (use_by, mark): (Date, Str) =
+      (it.lot.arrival.use_by, if it.lot.frozen is none { "" } else { " frozen" })
+    "{number_text(it.reserved)} of {number_text(it.lot.left)}{mark} by {use_by.month}/{use_by.day}"
+  })
+}
+
+// What each meal lacks or lacked, in date order.
+fn lacks(member: TestClient) -> List<Quantity> {
+  listed = [i16(-1), 0].flat_map(number => member.send(Server.schedule.period(number)).meals)
+  listed.map(it => it.lines[0].cover.short)
+}
+
+// ## Freezing
+
+test "freezing what would spoil closes a later gap, and outlasts a restart" {
+  is_counted = each(false, true)
+  play(() => {
+    admin = with_milk(is_counted).admin
+    expect gaps(admin) == ["Milk 10 on 5"] and shelf(admin) == ["8 of 20 by 3/3"]
+    freeze_first(admin, 12)
+    expect gaps(admin).is_empty() and shelf(admin) == ["8 of 8 by 3/3", "10 of 12 frozen by 5/31"]
+    kill()
+    start([])
+    expect gaps(admin).is_empty() and shelf(admin) == ["8 of 8 by 3/3", "10 of 12 frozen by 5/31"]
+  })
+}
+
+test "if all of it is frozen, that feeds the earlier meal too" {
+  is_counted = each(false, true)
+  play(() => {
+    admin = with_milk(is_counted).admin
+    freeze_first(admin, 20)
+    expect gaps(admin).is_empty() and shelf(admin) == ["18 of 20 frozen by 5/31"]
+  })
+}
+
+test "frozen food feeds a meal on its new date, and none after" {
+  is_counted = each(false, true)
+  play(() => {
+    admin = with_milk(is_counted).admin
+    freeze_first(admin, 9, march(4))
+    expect gaps(admin) == ["Milk 10 on 5"]
+    freeze_first(admin, 3, march(5))
+    expect gaps(admin) == ["Milk 7 on 5"]
+    expect shelf(admin) == ["8 of 8 by 3/3", "0 of 9 frozen by 3/4", "3 of 3 frozen by 3/5"]
+  })
+}
+
+test "too much, a date that's no later and a second freezing are refused, and nothing is saved" {
+  is_counted = each(false, true)
+  play(() => {
+    admin = with_milk(is_counted).admin
+    expect freeze_first(admin, 20.01) fails e and e.message == "Only 20 L of this is left."
+    for day in [2, 3] {
+      expect freeze_first(admin, 12, march(day)) fails e
+        and e.message == "The new use-by date has to be later than the old one."
+    }
+
+    expect shelf(admin) == ["8 of 20 by 3/3"]
+    wait(27h)
+    expect freeze_first(admin, 12.01) fails e and e.message == "Only 12 L of this is left."
+    freeze_first(admin, 12, march(9))
+    expect freeze_first(admin, 0.01) fails e and e.message == "Only 0 L of this is left."
+    expect admin.send(Server.freezer.freeze(row(admin, 1), 1, end_of_may)) fails e
+      and e.message == "That's already frozen."
+    expect shelf(admin) == ["10 of 12 frozen by 3/9"] and lacks(admin) == [0, 0]
+  })
+}
+
+test "a freezing that's entered after the old date doesn't feed a meal that went without" {
+  is_counted = each(false, true)
+  play(() => {
+    kitchen = with_milk(is_counted)
+    _ = kitchen.plan("Saturday's lunch", 6, [(kitchen.milk, 5)])
+    wait(24h * 4)
+    kitchen.wait_until(12)
+    freeze_first(kitchen.admin, 12)
+    expect lacks(kitchen.admin) == [0, 10, 0] and shelf(kitchen.admin) == ["5 of 12 frozen by 5/31"]
+  })
+}
+
+test "freezing part of a delivery leaves its pledge as it was" {
+  play(() => {
+    (kitchen, (ann, _)) = (open_kitchen(), invited("ann"))
+    admin = kitchen.admin
+    _ = kitchen.plan("Lunch", 4, [(kitchen.milk, 30)])
+    _ = pledge(ann, kitchen.milk, 25, 2)
+    awaited = Seen.of(admin.send(Server.deliveries.awaited())[0].pledge)
+    admin.send(Server.deliveries.receive(awaited, arrival(20, use_by: 3), true))
+    before = ann.send(Server.pledges.mine())
+    freeze_first(admin, 12)
+    expect ann.send(Server.pledges.mine()) == before and gaps(ann) == ["Milk 13 on 4"]
+  })
+}
+
+test "if a freezing races with another, or with a write-off, just one is saved" {
+  is_spilled = each(false, true)
+  play(() => {
+    (admin, (sam, _)) = (with_milk().admin, invited("sam", :storekeeper))
+    seen = row(sam, 0)
+    simulate(only: [], () => {
+      replies = tasks.map_index(2, i => if i == 0 {
+        admin.post_call(Server.freezer.freeze(seen, 12, end_of_may))
+      } else if is_spilled {
+        sam.post_call(Server.gifts.write_off(seen, 5))
+      } else {
+        sam.post_call(Server.freezer.freeze(seen, 5, end_of_may))
+      })
+
+      expect replies.count(reply => reply.status() == 200) == 1
+      expect row(sam, 0).value.left == if replies[0].status() == 200 { 8 } else { 15 }
+    })
+  })
+}
