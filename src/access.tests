@@ -202,6 +202,8 @@ fn try_calls_with_times(member: TestClient) {
     expect client.send(Server.counts.write_off(Seen.of(lot), 1)) fails _
     expect client.send(Server.counts.remove(Seen.of(count))) fails _
     expect client.send(Server.freezer.freeze(Seen.of(lot), 1, march(31))) fails _
+    expect client.send(Server.freezer.write_off(Seen.of(lot), 1)) fails _
+    expect client.send(Server.freezer.undo(Seen.of(lot))) fails _
   }
 }
 
@@ -282,8 +284,12 @@ fn stock_the_kitchen(admin: TestClient, user: TestClient, name: Str) {
     admin.send(Server.gifts.list(false)).filter(it => it.ingredient.id == dal) else never
   _ = admin.send(Server.counts.one(counted.lot.counted?.count_id else never))
   admin.send(Server.counts.write_off(Seen.of(counted.lot), 1))
+  record = gifts.Record { arrival: gift.lot.arrival, written_off: 0 }
+  _ = admin.send(Server.gifts.correct(gift.lot.id, Edit.of(record, record)))
   admin.send(Server.gifts.write_off(Seen.of(gift.lot), 1))
   admin.send(Server.freezer.freeze(first_lot(admin, dal, false), 2, march(31)))
+  admin.send(Server.freezer.write_off(first_lot(admin, dal, true), 1))
+  admin.send(Server.freezer.undo(first_lot(admin, dal, true)))
 }
 
 fn first_lot(keeper: TestClient, ingredient_id: Str, is_frozen: Bool) -> Seen<gifts.Lot> {

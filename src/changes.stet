@@ -6,7 +6,7 @@ import ../share/amounts { Portion }
 import ../share/clock { KitchenTime }
 import ./plan
 import ./pledge_rules { progress_of, still_to_come }
-import ./state { Gift, Need, Pledge, State }
+import ./state { Gift, Need, Pledge, State, returned_write_off }
 
 // The claim in main.stet keeps any query from calling this.
 fn inside(row: Private<Pledge>) -> read Pledge? {
@@ -104,7 +104,7 @@ pub fn record_only_arrived(before: State, after: State, present: KitchenTime) ->
 pub fn write_off_only_left(before: State, after: State, present: KitchenTime) -> Bool {
   after.gifts.all_changes(before.gifts, (id, was, now) => {
     gift = now else return true
-    earlier: Portion = was?.written_off else 0
+    earlier: Portion = was.map(it => it.written_off + returned_write_off(it.freezings, gift.freezings)) else 0
     gift.written_off <= earlier
       or gift.written_off - earlier
         <= plan.left_of(before, id, Gift { ..gift, written_off: earlier }, present)

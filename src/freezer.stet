@@ -83,3 +83,36 @@ export mutation freeze(edit db: State, edit tx: Tx, seen: Seen<Lot>, amount: Amo
   source.freezings.push(Freezing { id: tx.new_id(), amount, use_by, entered: present })
   source.save(edit db, present)
 }
+
+// Returns the position of the freezing that someone saw, and refuses if it has changed since.
+fn Source.find_unchanged(self, db: State, seen: Seen<Lot>, present: KitchenTime) -> Size {
+  at = @freezings.find_where(it => it.id == seen.value.id)
+    else fail calls.not_found("That freezing has been undone.")
+  seen.check_unchanged(@lot(db, at, present))
+  at
+}
+
+export mutation write_off(edit db: State, edit tx: Tx, seen: Seen<Lot>, amount: Amount) {
+  access.permit(tx.role, :keep_store)
+  var source = Source(db, seen.value)
+  present = db.clock(tx.now)
+  at = source.find_unchanged(db, seen, present)
+  left = seen.value.left
+  if amount > left {
+    fail gifts.too_little_left(db, source.ingredient_id, left, "amount")
+  }
+
+  source.freezings[at].written_off += amount
+  source.save(edit db, present)
+}
+
+// For a freezing that was entered by mistake. What was written off it is still gone.
+export mutation undo(edit db: State, edit tx: Tx, seen: Seen<Lot>) {
+  access.permit(tx.role, :keep_store)
+  var source = Source(db, seen.value)
+  present = db.clock(tx.now)
+  at = source.find_unchanged(db, seen, present)
+  undone = source.freezings.remove(at)
+  source.written_off += undone.written_off
+  source.save(edit db, present)
+}

@@ -8,6 +8,7 @@ import ./main { play }
 import ./people { invited }
 import ./pledges
 import ./schedule
+import ./timeline
 
 with scenarios
 
@@ -155,5 +156,91 @@ test "if a freezing races with another, or with a write-off, just one is saved" 
       expect replies.count(reply => reply.status() == 200) == 1
       expect row(sam, 0).value.left == if replies[0].status() == 200 { 8 } else { 15 }
     })
+  })
+}
+
+// ## Writing off and undoing
+
+test "fresher food is used first, and what's left of the frozen can be written off" {
+  is_counted = each(false, true)
+  play(() => {
+    kitchen = with_milk(is_counted)
+    admin = kitchen.admin
+    freeze_first(admin, 12)
+    kitchen.wait_until(10)
+    kitchen.give(kitchen.milk, 6, use_by: 6, at: 10)
+    expect shelf(admin) == ["8 of 8 by 3/3", "6 of 6 by 3/6", "4 of 12 frozen by 5/31"]
+    stale = row(admin, 2)
+    admin.send(Server.freezer.write_off(stale, 9))
+    expect gaps(admin) == ["Milk 1 on 5"]
+    expect admin.send(Server.freezer.write_off(stale, 1)) fails e and e.code == "changed_elsewhere"
+    expect admin.send(Server.freezer.undo(stale)) fails e and e.code == "changed_elsewhere"
+    expect admin.send(Server.freezer.write_off(row(admin, 2), 3.01)) fails e
+      and e.message == "Only 3 L of this is left."
+    wait(24h * 5)
+    expect admin.send(Server.freezer.write_off(row(admin, 2), 0.01)) fails e
+      and e.message == "Only 0 L of this is left."
+  })
+}
+
+test "undoing a freezing gives the food its old date again" {
+  is_counted = each(false, true)
+  play(() => {
+    admin = with_milk(is_counted).admin
+    before = admin.send(Server.gifts.list(true))
+    freeze_first(admin, 12)
+    frozen = row(admin, 1)
+    admin.send(Server.freezer.undo(frozen))
+    expect gaps(admin) == ["Milk 10 on 5"] and admin.send(Server.gifts.list(true)) == before
+
+    // An old screen doesn't undo another freezing that looks the same.
+    freeze_first(admin, 12)
+    expect admin.send(Server.freezer.undo(frozen)) fails e
+      and e.message == "That freezing has been undone."
+  })
+}
+
+test "undoing brings back nothing that was written off, even once the rest has been served" {
+  is_counted = each(false, true)
+  play(() => {
+    admin = with_milk(is_counted).admin
+    freeze_first(admin, 12)
+    admin.send(Server.freezer.write_off(row(admin, 1), 9))
+    wait(24h * 5)
+    expect lacks(admin) == [0, 7] and shelf(admin).is_empty()
+    admin.send(Server.freezer.undo(row(admin, 1)))
+    expect lacks(admin) == [0, 10] and shelf(admin) == ["0 of 3 by 3/3"]
+    expect row(admin, 0).value.written_off == 9
+  })
+}
+
+// Once it has its old date again, this milk would have been Tuesday's.
+test "a freezing that's all written off can be undone after a meal has had other food" {
+  is_counted = each(false, true)
+  play(() => {
+    kitchen = with_milk(is_counted)
+    admin = kitchen.admin
+    freeze_first(admin, 20)
+    kitchen.give(kitchen.milk, 9, use_by: 6)
+    wait(48h)
+    admin.send(Server.freezer.write_off(row(admin, 2), 20))
+    admin.send(Server.freezer.undo(row(admin, 2)))
+    expect lacks(admin) == [0, 9] and shelf(admin) == ["1 of 1 by 3/6"]
+  })
+}
+
+test "a member sees that there's no gap, but can't freeze, undo or see what's frozen" {
+  play(() => {
+    (kitchen, (ann, _), (sam, _)) = (with_milk(), invited("ann"), invited("sam", :storekeeper))
+    freeze_first(sam, 12)
+    expect ann.send(Server.freezer.freeze(row(sam, 0), 1, end_of_may)) fails e
+      and e.kind is :forbidden
+    expect ann.send(Server.freezer.write_off(row(sam, 1), 1)) fails e and e.kind is :forbidden
+    expect ann.send(Server.freezer.undo(row(sam, 1))) fails e and e.kind is :forbidden
+    expect ann.send(Server.gifts.list(true)) fails e and e.kind is :forbidden
+    expect ann.send(Server.timeline.of_ingredient(kitchen.milk)) fails e and e.kind is :forbidden
+    friday = ann.send(Server.schedule.period(0)).meals[1].meal.id
+    expect ann.send(Server.schedule.sheet(friday)).picks.is_empty()
+    expect gaps(ann).is_empty() and shelf(sam) == ["8 of 8 by 3/3", "10 of 12 frozen by 5/31"]
   })
 }

@@ -12,7 +12,7 @@ import ./counting
 import ./ingredients { Ingredient }
 import ./pledge_rules
 import ./rows
-import ./state { Count, CountLine, Freezing, Gift, Meal, Pledge, ShelfDays, State, frozen_amount }
+import ./state { Count, CountLine, Freezing, Gift, Meal, Pledge, ShelfDays, State, frozen_amount, returned_write_off }
 import ./stretches { Mark, MinuteNumber, Stretch }
 
 pub type Plan {
@@ -539,7 +539,8 @@ pub fn overdraft_of(db: State, id: Str, count: Count, present: KitchenTime) -> O
   if count.lines.all(line => line.written_off == 0) { return none }
   saved = db.counts.get(id)?.lines else []
   lines = count.lines.map(line => {
-    earlier: Portion = saved.first_where(it => it.id == line.id)?.written_off else 0
+    was = saved.first_where(it => it.id == line.id)
+    earlier: Portion = was.map(it => it.written_off + returned_write_off(it.freezings, line.freezings)) else 0
     CountLine { ..line, written_off: min(earlier, line.written_off) }
   })
 

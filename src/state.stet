@@ -101,6 +101,11 @@ pub data Freezing {
 
 pub fn frozen_amount(freezings: [Freezing]) -> Quantity { freezings.sum(it => Quantity(it.amount)) }
 
+// What undoing a freezing hands back to its gift or its line. That isn't a new write-off.
+pub fn returned_write_off(before: [Freezing], after: [Freezing]) -> Portion {
+  max(before.sum(it => Quantity(it.written_off)) - after.sum(it => Quantity(it.written_off)), 0)
+}
+
 // Something that has arrived. It has a `delivery` if it was pledged. Earlier releases saved no
 // `arrived_at`. `use_by` and `written_off` are those of the part that isn't frozen.
 pub data Gift {
