@@ -9,7 +9,7 @@ import ./gifts { Counted, Lot }
 import ./ingredients { Ingredient }
 import ./plan
 import ./roles { Role }
-import ./state { Count, CountLine, State }
+import ./state { Count, CountLine, State, frozen_amount }
 
 // The page gives each new line an `id` that no other line of its count has had.
 pub data Line { key id: Int, amount: Amount, use_by: Date, written_off: Portion = 0 }
@@ -141,8 +141,26 @@ export mutation correct(edit db: State, edit tx: Tx, id: Text, change: Edit<Reco
   check_has_come(date, time, present)
   check_minute_is_free(db, id, saved.ingredient_id, date, time)
   checked = checked_lines(ingredients.find(db, saved.ingredient_id).name, date, lines, "")
-  put(edit db, id, Count { ..saved, date, time, lines: checked }, present)
+  put(edit db, id, Count { ..saved, date, time, lines: with_freezings(checked, saved) }, present)
   corrected
+}
+
+// The form doesn't have the freezings, so each line keeps those that were saved with it.
+fn with_freezings(lines: [CountLine], saved: Count) -> List<CountLine> {
+  var kept = List<CountLine>()
+  for at, line in lines {
+    freezings = saved.lines.first_where(it => it.id == line.id)?.freezings else []
+    if line.amount < line.written_off + frozen_amount(freezings) {
+      fail calls.invalid(
+        "That's less than what's frozen and written off. Undo the freezing first, or remove the line and add it again.",
+        field: "lines[{at}].amount",
+      )
+    }
+
+    kept.push(CountLine { ..line, freezings })
+  }
+
+  kept
 }
 
 export mutation write_off(edit db: State, edit tx: Tx, seen: Seen<Lot>, amount: Amount) {

@@ -3,8 +3,12 @@ import tasks
 import server/scenarios { TestClient, kill, start, wait }
 import ../share/amounts { Quantity, number_text }
 import ./deliveries
-import ./helpers { TestKitchen, arrival, found, gaps, hour, march, open_kitchen, pledge, sheet }
+import ./expected
+import ./helpers {
+  TestKitchen, arrival, found, gaps, hour, lunch, march, open_kitchen, pledge, sheet,
+}
 import ./main { play }
+import ./meals
 import ./people { invited }
 import ./pledges
 import ./schedule
@@ -242,5 +246,103 @@ test "a member sees that there's no gap, but can't freeze, undo or see what's fr
     friday = ann.send(Server.schedule.period(0)).meals[1].meal.id
     expect ann.send(Server.schedule.sheet(friday)).picks.is_empty()
     expect gaps(ann).is_empty() and shelf(sam) == ["8 of 8 by 3/3", "10 of 12 frozen by 5/31"]
+  })
+}
+
+// ## Corrections and counts
+
+// Corrects the gift or the line that's in the first row.
+fn correct_first(keeper: TestClient, amount: Amount, use_by: Date, written_off: Portion = 0) {
+  lot = row(keeper, 0).value
+  if lot.counted is some(line) {
+    was = keeper.send(Server.counts.one(line.count_id)).record
+    lines: List<counts.Line> = [counts.Line { id: line.line_id, amount, use_by, written_off }]
+    _ = keeper.send(Server.counts.correct(line.count_id, Edit.of(was, counts.Record {
+      ..was,
+      lines,
+    })))
+  } else {
+    was = gifts.Record { arrival: lot.arrival, written_off: lot.written_off }
+    now = gifts.Record { arrival: gifts.Arrival { ..lot.arrival, amount, use_by }, written_off }
+    _ = keeper.send(Server.gifts.correct(lot.id, Edit.of(was, now)))
+  }
+}
+
+test "a correction leaves what's frozen as it is, and can't go below it" {
+  is_counted = each(false, true)
+  play(() => {
+    admin = with_milk(is_counted).admin
+    freeze_first(admin, 12)
+    expect correct_first(admin, 11.99, march(3)) fails e and e.message.contains("Undo the freezing")
+    expect correct_first(admin, 20, march(3), 8.01) fails e
+      and e.message.contains("Undo the freezing")
+    correct_first(admin, 15, march(4), 1)
+    expect shelf(admin) == ["2 of 2 by 3/4", "12 of 12 frozen by 5/31"]
+    correct_first(admin, 12, march(4))
+    expect shelf(admin) == ["12 of 12 frozen by 5/31"] and gaps(admin) == ["Milk 6 on 5"]
+  })
+}
+
+test "frozen food keeps its date even if the rest is then given a later one" {
+  is_counted = each(false, true)
+  play(() => {
+    admin = with_milk(is_counted).admin
+    freeze_first(admin, 15, march(4))
+    correct_first(admin, 20, march(9))
+    expect shelf(admin) == ["8 of 15 frozen by 3/4", "5 of 5 by 3/9"] and lacks(admin) == [0, 5]
+  })
+}
+
+test "if a served meal turns out to have used more, the frozen food follows" {
+  play(() => {
+    kitchen = with_milk()
+    admin = kitchen.admin
+    tuesday = copy admin.send(Server.schedule.period(0)).meals[0].meal
+    wait(48h)
+    freeze_first(admin, 12)
+    more = lunch(tuesday.details.title, 2, [(kitchen.milk, 11)])
+    _ = admin.send(Server.meals.update(tuesday.id, Edit.of(tuesday.details, more)))
+    expect shelf(admin) == ["9 of 9 frozen by 5/31"] and lacks(admin) == [0, 1]
+  })
+}
+
+test "deleting a gift or a count takes what was frozen of it too" {
+  is_counted = each(false, true)
+  play(() => {
+    admin = with_milk(is_counted).admin
+    freeze_first(admin, 12)
+    if row(admin, 0).value.counted is some(line) {
+      admin.send(Server.counts.remove(Seen.of(admin.send(Server.counts.one(line.count_id)))))
+    } else {
+      admin.send(Server.gifts.remove(row(admin, 0)))
+    }
+
+    expect admin.send(Server.gifts.list(true)).is_empty() and lacks(admin) == [8, 10]
+  })
+}
+
+test "a count expects frozen food and replaces it, even if it's dated before the freezing" {
+  (is_counted, at) = (each(false, true), hour(each(8, 9, 10)))
+  play(() => {
+    kitchen = with_milk(is_counted)
+    admin = kitchen.admin
+    freeze_first(admin, 12)
+    frozen = row(admin, 1)
+    kitchen.wait_until(10)
+    stock =
+      copy admin.send(Server.expected.shelves(KitchenTime { date: march(1), time: at }))[1].stock
+    expect stock.map(it => (it.amount, it.use_by)) == [(8, march(3)), (12, end_of_may)]
+    entry = found(kitchen.milk, [(8, march(3)), (9, end_of_may)])
+    admin.send(Server.counts.save(sheet(1, at, [entry])))
+    expect shelf(admin) == ["8 of 8 by 3/3", "9 of 9 by 5/31"] and gaps(admin) == ["Milk 1 on 5"]
+    expect admin.send(Server.freezer.write_off(frozen, 1)) fails e and e.code == "changed_elsewhere"
+    if is_counted { return }
+
+    replaced =
+      admin.send(Server.gifts.list(true)).map(it => it.lot).filter(lot => lot.counted is none)
+    expect admin.send(Server.freezer.freeze(Seen.of(replaced[0]), 1, end_of_may)) fails e
+      and e.message == "Only 0 L of this is left."
+    admin.send(Server.freezer.undo(Seen.of(replaced[1])))
+    expect shelf(admin) == ["8 of 8 by 3/3", "9 of 9 by 5/31"]
   })
 }

@@ -14,7 +14,7 @@ import ./plan
 import ./pledge_rules { Progress, progress_of, unaccounted }
 import ./roles { Role }
 import ./rows
-import ./state { Count, CountLine, Delivery, Freezing, Gift, State }
+import ./state { Count, CountLine, Delivery, Freezing, Gift, State, frozen_amount }
 import ./stretches { Stretch }
 
 pub data Arrival { amount: Amount, arrived: Date, arrived_at: Minute, use_by: Date }
@@ -173,7 +173,13 @@ fn replaced_gifts(db: State, ingredient: Ingredient) -> List<ListedLot> {
     }
   }
 
-  replaced.map(((id, gift)) => ListedLot { lot: Lot(id, gift, 0), ingredient, reserved: 0 })
+  // Their freezings are listed too, since one may have to be undone before a correction.
+  frozen = replaced.flat_map(((id, gift)) => {
+    List.filled_by(gift.freezings.size, at => Lot(id, gift, 0).part(gift.freezings, at))
+  })
+
+  lots = replaced.map(((id, gift)) => Lot(id, gift, 0)) + frozen
+  lots.map(lot => ListedLot { lot, ingredient, reserved: 0 })
 }
 
 pub fn find(db: State, id: Str) -> Gift {
@@ -253,6 +259,10 @@ export mutation correct(edit db: State, edit tx: Tx, id: Text, change: Edit<Reco
     (corrected.arrival, corrected.written_off)
   if written_off > amount {
     fail calls.invalid("More can't be written off than arrived.")
+  }
+
+  if written_off + frozen_amount(saved.freezings) > amount {
+    fail calls.invalid("More can't be frozen and written off than arrived. Undo the freezing first.")
   }
 
   if written_off > saved.written_off {
