@@ -2,11 +2,11 @@
 // looks only at the rows that changed.
 import time { Date }
 import server/private_rows { Private }
-import ../share/amounts { Portion }
+import ../share/amounts { Portion, Quantity }
 import ../share/clock { KitchenTime }
 import ./plan
 import ./pledge_rules { progress_of, still_to_come }
-import ./state { Gift, Need, Pledge, State, returned_write_off }
+import ./state { Freezing, Gift, Need, Pledge, State, returned_write_off }
 
 // The claim in main.stet keeps any query from calling this.
 fn inside(row: Private<Pledge>) -> read Pledge? {
@@ -159,6 +159,48 @@ pub fn write_off_only_left_of_lines(before: State, after: State, present: Kitche
 pub fn keep_counts_in_place(before: State, after: State) -> Bool {
   after.counts.all_changes(before.counts, (_, was, now) => {
     was is none or now is none or was?.ingredient_id == now?.ingredient_id
+  })
+}
+
+// ## Frozen food
+
+pub fn freeze_only_left(before: State, after: State, present: KitchenTime) -> Bool {
+  after.gifts.all_changes(before.gifts, (id, was, now) => {
+    gift = now else return true
+    take_only_left(was?.freezings else [], gift.freezings, gift.use_by, part => {
+      plan.left_of_part(before, gift.ingredient_id, id, none, part, present)
+    })
+  })
+}
+
+pub fn freeze_only_left_of_lines(before: State, after: State, present: KitchenTime) -> Bool {
+  after.counts.all_changes(before.counts, (id, was, now) => {
+    count = now else return true
+    saved = was?.lines else []
+    count.lines.all(line => {
+      if line.freezings.is_empty() { return true }
+      for at, old_line in saved {
+        if old_line.id == line.id and take_only_left(old_line.freezings, line.freezings, line.use_by, part => {
+          plan.left_of_part(before, count.ingredient_id, id, at, part, present)
+        }) { return true }
+      }
+
+      false
+    })
+  })
+}
+
+// Whether each freezing is as it was, or has no more written off than was left of it, or is a new
+// one that's within what was left unfrozen. `left` is asked about a freezing by its old position.
+fn take_only_left(was: [Freezing], now: [Freezing], old_use_by: Date, left: fn(Size?) -> Quantity) -> Bool {
+  now.size <= was.size + 1 and now.all(freezing => {
+    if was.has(freezing) { return true }
+    if was.find_where(it => it.id == freezing.id) is some(at) and freezing.written_off > 0 {
+      return (freezing.amount, freezing.use_by) == (was[at].amount, was[at].use_by)
+        and freezing.written_off - was[at].written_off <= left(at)
+    }
+
+    freezing.amount <= left(none) and freezing.use_by > old_use_by
   })
 }
 

@@ -382,6 +382,18 @@ pub State is saved_state.Stored {
     )
     proved require kept_counts
 
+    kept_freezings = tx.keeps_rule(
+      "only what's left of a gift is frozen, until a later date, or then written off",
+      changes.freeze_only_left(before, after, present),
+    )
+    proved require kept_freezings
+
+    kept_line_freezings = tx.keeps_rule(
+      "only what's left of counted food is frozen, until a later date, or then written off",
+      changes.freeze_only_left_of_lines(before, after, present),
+    )
+    proved require kept_line_freezings
+
     kept_givers = tx.keeps_rule(
       "a pledge is made in one's own name, and stays in it",
       changes.keep_givers(before, after, tx.user_id),

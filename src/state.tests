@@ -186,6 +186,65 @@ test "a meal's share can't be written off once its serving time has come" {
     == (serving == 10)
 }
 
+// The served meal takes its 10 kg from these 15 kg.
+fn put_frozen(edit db: State, is_counted: Bool, freezings: [Freezing], written_off: Portion = 0) {
+  if is_counted {
+    line = CountLine { id: 7, amount: 15, use_by: march(12), written_off, freezings }
+    db.counts.put("count", count_on(9, lines: [line]))
+  } else {
+    db.gifts.put("gift", Gift {
+      ..gift_on(9),
+      amount: 15,
+      use_by: march(12),
+      written_off,
+      freezings,
+    })
+  }
+}
+
+fn frozen(amount: Amount, use_by: Int = 13, written_off: Portion = 0) -> Freezing {
+  entered = KitchenTime { date: march(10), time: hour(9) }
+  Freezing { id: "frozen", amount, use_by: march(use_by), entered, written_off }
+}
+
+test "only a storekeeper freezes food, and only what's left, until a later date" {
+  (is_counted, role) = (each(false, true), each(Role.member, Role.storekeeper))
+  var before = with_only(:meal)
+  put_frozen(edit before, is_counted, [])
+  freezings: List<Freezing> =
+    each([frozen(5)], [frozen(5.01)], [frozen(5, 12)], [frozen(3), frozen(3)])
+  expect is_allowed_from(before, "sam", role, db => put_frozen(edit db, is_counted, freezings))
+    == (role is :storekeeper and freezings == [frozen(5)])
+}
+
+test "only what's left of frozen food is written off, and it isn't frozen again" {
+  is_counted = each(false, true)
+  var before = with_only(:meal)
+  put_frozen(edit before, is_counted, [frozen(15)])
+  changed = each(
+    frozen(15, written_off: 5),
+    frozen(15, written_off: 5.01),
+    frozen(15, 31),
+    frozen(15, 31, 1),
+  )
+  expect is_allowed_from(before, "sam", :storekeeper, db => put_frozen(edit db, is_counted, [
+    changed,
+  ])) == (changed.written_off == 5)
+}
+
+test "undoing a freezing hands back its write-off, and no more" {
+  (is_counted, role) = (each(false, true), each(Role.member, Role.storekeeper))
+  var before = with_only(:meal)
+  put_frozen(edit before, is_counted, [frozen(15, written_off: 8)])
+  written_off: Portion = each(8, 8.01)
+  expect is_allowed_from(
+    before,
+    "sam",
+    role,
+    db => put_frozen(edit db, is_counted, [], written_off),
+  ) == (role is :storekeeper and written_off == 8)
+}
+
 fn may_save(user_id: Str, role: Role, id: Str, giver_id: Str, pledge: Pledge) -> Bool {
   is_allowed(user_id, role, db => db.pledges.put(id, Private(giver_id, pledge)))
 }
