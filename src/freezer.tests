@@ -1,12 +1,14 @@
 import calls { Edit }
 import tasks
+import test_tabs { BrowserTab, css }
 import server/scenarios { TestClient, kill, start, wait }
 import ../share/amounts { Quantity, number_text }
 import ./deliveries
 import ./expected
 import ./helpers {
-  TestKitchen, arrival, found, gaps, hour, lunch, march, open_kitchen, pledge, sheet,
+  TestKitchen, arrival, found, gaps, hour, lunch, march, open_kitchen, pledge, sheet, table_rows,
 }
+import ./ingredients
 import ./main { play }
 import ./meals
 import ./people { invited }
@@ -344,5 +346,126 @@ test "a count expects frozen food and replaces it, even if it's dated before the
       and e.message == "Only 0 L of this is left."
     admin.send(Server.freezer.undo(Seen.of(replaced[1])))
     expect shelf(admin) == ["8 of 8 by 3/3", "9 of 9 by 5/31"]
+  })
+}
+
+// ## Through the page
+
+fn open_form(tab: BrowserTab, lot: Str = "Milk, use by 2027-03-03") {
+  tab.click("Actions for {lot}")
+  tab.click("Freeze")
+}
+
+fn send_form(tab: BrowserTab, amount: Str, use_by: Str) {
+  tab.type("Amount", amount)
+  tab.type("New use-by date", use_by)
+  tab.click("Freeze it")
+}
+
+fn warnings(tab: BrowserTab) -> List<Text> { tab.texts(css(".spoiling li")) }
+
+test "a storekeeper freezes what the form offers, and then undoes that" with test_tabs {
+  play(() => {
+    kitchen = with_milk()
+    tab = invited("sam", :storekeeper).0.open_tab("/store")
+    expect warnings(tab) == ["Milk: 12 L, use by Wed, Mar 3"]
+    open_form(tab)
+    expect tab.value("Amount") == "12" and tab.count(css("dialog .warning")) == 0
+    tab.type("New use-by date", "2027-05-31")
+    tab.click("Freeze it")
+    expect warnings(tab).is_empty() and gaps(kitchen.admin).is_empty()
+    expect table_rows(tab) == [
+      "Milk | Wed, Mar 3 | 20 L on Sun, Feb 28 at 10:00 AM | 8 L | 8 L | –",
+      "Milk | Mon, May 31 Frozen | 12 L of 20 L on Sun, Feb 28 at 10:00 AM | 12 L | 10 L | 2 L",
+    ]
+
+    tab.visit("/store/{kitchen.milk}")
+    expect table_rows(tab) == [
+      "Needed | 8 | 10",
+      "8 L in the store use by Wed, Mar 3 | 8",
+      "12 L in the store use by Mon, May 31 | 10 | 2",
+      "Short",
+    ]
+
+    tab.visit("/store")
+    tab.click("Actions for Milk, use by 2027-05-31")
+    tab.click("Undo the freezing")
+    tab.click("Undo it")
+    expect table_rows(tab)
+      == ["Milk | Wed, Mar 3 | 20 L on Sun, Feb 28 at 10:00 AM | 20 L | 8 L | 12 L"]
+    expect gaps(kitchen.admin) == ["Milk 10 on 5"]
+  })
+}
+
+test "on a phone, the rest can still be frozen, and the frozen row is written off" with test_tabs {
+  play(() => {
+    admin = with_milk().admin
+    tab = admin.open_tab("/store")
+    tab.resize(360, 740)
+    open_form(tab)
+    expect not tab.overflows_horizontally(css(".form-dialog"))
+    send_form(tab, "5", "2027-05-31")
+    expect gaps(admin) == ["Milk 5 on 5"] and warnings(tab) == ["Milk: 7 L, use by Wed, Mar 3"]
+    expect tab.is_visible("Frozen") and not tab.overflows_horizontally(css("html"))
+    open_form(tab)
+    expect tab.value("Amount") == "7"
+    send_form(tab, "7", "2027-04-30")
+
+    // Nothing is spare now, so it offers all that's left.
+    open_form(tab)
+    expect tab.value("Amount") == "8"
+    tab.click("Cancel")
+    tab.click("Actions for Milk, use by 2027-05-31")
+    expect not tab.is_visible("Freeze")
+    tab.click("Write off")
+    tab.type("Amount", "3")
+    tab.click("Write it off")
+    expect shelf(admin) == ["8 of 8 by 3/3", "7 of 7 frozen by 4/30", "2 of 2 frozen by 5/31"]
+  })
+}
+
+test "the form says why it's refused, and the store warns of frozen food too" with test_tabs {
+  play(() => {
+    admin = with_milk().admin
+    tab = admin.open_tab("/store")
+    open_form(tab)
+    send_form(tab, "20.01", "2027-05-31")
+    expect tab.is_visible("Only 20 L of this is left.")
+    send_form(tab, "0", "2027-05-31")
+    expect tab.is_visible("Enter an amount above 0, up to 100,000.")
+    send_form(tab, "12", "2027-03-03")
+    expect tab.is_visible("The new use-by date has to be later than the old one.")
+    expect shelf(admin) == ["8 of 20 by 3/3"]
+
+    send_form(tab, "12", "2027-03-04")
+    expect gaps(admin) == ["Milk 10 on 5"] and warnings(tab) == ["Milk: 12 L, use by Thu, Mar 4"]
+  })
+}
+
+test "the form warns of food that's past its date" with test_tabs {
+  play(() => {
+    admin = with_milk().admin
+    wait(72h)
+    tab = admin.open_tab("/store")
+    open_form(tab)
+    expect tab.is_visible("This is past its date. Only go on if it was frozen in time.")
+  })
+}
+
+test "counted tomatoes are frozen for Sunday" with test_tabs {
+  play(() => {
+    kitchen = open_kitchen()
+    admin = kitchen.admin
+    details = ingredients.Details { name: "Tomatoes", unit: :kilograms, keeps_days: 5 }
+    tomatoes = admin.send(Server.ingredients.add(details))
+    admin.send(Server.counts.save(sheet(1, hour(8), [found(tomatoes, [(9, march(2))])])))
+    _ = kitchen.plan("Sunday's lunch", 7, [(tomatoes, 6)])
+    tab = admin.open_tab("/store")
+    open_form(tab, "Tomatoes, use by 2027-03-02")
+    expect tab.value("Amount") == "9"
+    send_form(tab, "6", "2027-04-30")
+    expect gaps(admin).is_empty() and warnings(tab) == ["Tomatoes: 3 kg, use by Tue, Mar 2"]
+    expect table_rows(tab)[1]
+      == "Tomatoes | Fri, Apr 30 Frozen | 6 kg of 9 kg counted on Mon, Mar 1 at 8:00 AM | 6 kg | 6 kg | –"
   })
 }

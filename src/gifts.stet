@@ -262,7 +262,9 @@ export mutation correct(edit db: State, edit tx: Tx, id: Text, change: Edit<Reco
   }
 
   if written_off + frozen_amount(saved.freezings) > amount {
-    fail calls.invalid("More can't be frozen and written off than arrived. Undo the freezing first.")
+    fail calls.invalid(
+      "More can't be frozen and written off than arrived. Undo the freezing first."
+    )
   }
 
   if written_off > saved.written_off {

@@ -1,11 +1,13 @@
 // A kitchen in the middle of a busy week, for checking the layout and for taking screenshots.
-import calls { Edit }
+import calls { Edit, Seen }
 import test_tabs { css }
 import server/scenarios { TestClient, wait }
 import ../share/amounts { Amount }
 import ./account { signed_in }
 import ./counts
 import ./expected
+import ./freezer
+import ./gifts
 import ./helpers { TestKitchen, found, hour, lunch, march, pledge, sheet }
 import ./ingredients
 import ./kitchen { Settings }
@@ -47,6 +49,9 @@ fn busy_week() -> Week {
   wait(48h)
   onions = found(week.id("Onions"), [(4.5, march(6)), (28, march(20))])
   admin.send(Server.counts.save(sheet(3, hour(8), [onions])))
+  lots = admin.send(Server.gifts.list(false))
+  milk = lots.first_where(it => it.ingredient.id == week.id("Milk")) else never
+  admin.send(Server.freezer.freeze(Seen.of(milk.lot), 4, march(31)))
   week
 }
 
@@ -74,12 +79,12 @@ fn Week.plan_meals(self) {
 
 fn Week.take_gifts(self) {
   kitchen = TestKitchen { admin: @admin, atta: @id("Atta"), milk: @id("Milk") }
-  gifts: [(Str, Amount, Int)] = [
+  given: [(Str, Amount, Int)] = [
     ("Atta", 30, 31), ("Atta", 20, 12), ("Chana", 25, 31), ("Onions", 40, 20), ("Milk", 24, 5),
     ("Basmati", 100, 31), ("Potatoes", 30, 16), ("Sugar", 50, 31), ("Ghee", 5, 31),
     ("Tomatoes", 3, 2),
   ]
-  for (name, amount, use_by) in gifts { kitchen.give(@id(name), amount, use_by: use_by) }
+  for (name, amount, use_by) in given { kitchen.give(@id(name), amount, use_by: use_by) }
   other = invited("balwinder").0
   _ = pledge(@member, @id("Milk"), 25, 6)
   _ = pledge(@member, @id("Yogurt"), 6, 2)

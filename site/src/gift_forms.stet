@@ -1,12 +1,14 @@
-// The dialogs in which a storekeeper records a gift, corrects it or writes it off.
+// The dialogs in which a storekeeper records a gift, corrects it, writes it off or freezes it.
 import calls
 import editing { Draft }
 import locale
+import time { Date }
 import widgets/toasts
-import ../../share/amounts { amount_text, field_text }
+import ../../share/amounts { Quantity, amount_text, field_text }
 import ../../share/clock { KitchenTime }
 import ../../src/counts
 import ../../src/deliveries
+import ../../src/freezer
 import ../../src/gifts { Arrival, ListedLot, Record }
 import ../../src/ingredients { Ingredient }
 import ../../src/kitchen
@@ -158,13 +160,15 @@ pub view CorrectGift(listed: ListedLot, on.close) {
 
 pub view WriteOff(listed: ListedLot, on.close) {
   live details = listed.ingredient.details
-  live kind: Str = if listed.lot.counted is none { "gift" } else { "line of the count" }
+  live kind: Str = if listed.lot.frozen is not none { "frozen food" } else if listed.lot.counted is none { "gift" } else { "line of the count" }
   live decision = calls.deciding_on(listed.lot)
 
   <FormDialog title="Write off {@details.name}" on.close={on.close()}>
     <form
       on.submit={
-        if listed.lot.counted is none {
+        if listed.lot.frozen is not none {
+          await Server.freezer.write_off(@decision.seen, form)
+        } else if listed.lot.counted is none {
           await Server.gifts.write_off(@decision.seen, form)
         } else {
           await Server.counts.write_off(@decision.seen, form)
@@ -183,6 +187,40 @@ pub view WriteOff(listed: ListedLot, on.close) {
         value={field_text(listed.lot.left)}
       />
       <Buttons label="Write it off" on.cancel={on.close()}/>
+    </form>
+  </FormDialog>
+}
+
+pub fn spare(listed: ListedLot) -> Quantity { listed.lot.left - listed.reserved }
+
+pub view Freeze(listed: ListedLot, today: Date, on.close) {
+  live details = listed.ingredient.details
+  live use_by = listed.lot.arrival.use_by
+  live decision = calls.deciding_on(listed.lot)
+
+  <FormDialog title="Freeze {@details.name}" on.close={on.close()}>
+    <form
+      on.submit={
+        await Server.freezer.freeze(@decision.seen, form)
+        on.close()
+      }
+    >
+      <p class="muted">
+        "This has {amount_text(listed.lot.left, @details.unit)} left, to be used by {words.day_text(@use_by, today)}, with {amount_text(spare(listed), @details.unit)} spare."
+      </p>
+      if @use_by < today {
+        <p class="alert warning">"This is past its date. Only go on if it was frozen in time."</p>
+      }
+      <div class="trio">
+        <AmountField
+          label="Amount"
+          unit={@details.unit}
+          name="amount"
+          value={field_text(if spare(listed) > 0 { spare(listed) } else { listed.lot.left })}
+        />
+        <Field label="New use-by date" type="date" name="use_by" required/>
+      </div>
+      <Buttons label="Freeze it" on.cancel={on.close()}/>
     </form>
   </FormDialog>
 }

@@ -6,11 +6,12 @@ import time { Date }
 import extra/data_table
 import widgets/dialog
 import widgets/menus
-import ../../share/amounts { Quantity, amount_text }
+import ../../share/amounts { amount_text }
+import ../../src/freezer
 import ../../src/gifts { ListedLot }
 import ../../src/ingredients
 import ../../src/kitchen
-import ./gift_forms { CorrectGift, RecordGift, WriteOff }
+import ./gift_forms { CorrectGift, Freeze, RecordGift, WriteOff, spare }
 import ./parts { Figure }
 import ./shell { Shell }
 import ./words
@@ -33,7 +34,7 @@ fn Row.new(listed: ListedLot) -> Row {
   }
 }
 
-type Opened = recording | correcting(id: Text) | writing_off(id: Text)
+type Opened = recording | correcting(id: Text) | writing_off(id: Text) | freezing(id: Text)
 
 view StoreScreen(edit finished: Bool = false) at "/store" in Shell {
   live about = await Server.kitchen.about()
@@ -99,11 +100,12 @@ view StoreScreen(edit finished: Bool = false) at "/store" in Shell {
     some(:writing_off(id)) => if @lots_by_id.get(id) is some(listed) {
       <WriteOff listed={listed} on.close={@opened = none}/>
     }
+    some(:freezing(id)) => if @lots_by_id.get(id) is some(listed) {
+      <Freeze listed={listed} today={@about.today} on.close={@opened = none}/>
+    }
     none => {}
   }
 }
-
-fn spare(listed: ListedLot) -> Quantity { listed.lot.left - listed.reserved }
 
 view SpoilingSoon(lots: [ListedLot], today: Date) {
   live at_risk = lots.filter(
@@ -129,17 +131,19 @@ view LotCell(listed: ListedLot, field: Str, today: Date) {
   live unit = listed.ingredient.details.unit
   live arrival = listed.lot.arrival
   live how: Str = if listed.lot.counted is none { "on" } else { "counted on" }
+  live part: Text = listed.lot.frozen.map(it => "{amount_text(it.amount, @unit)} of ") else ""
   live is_spoiled = @arrival.use_by < today
 
   match field {
     "name" => <a href="/store/{listed.ingredient.id}">{listed.ingredient.details.name}</a>
     "use_by" => <span>
       {words.day_text(@arrival.use_by, today)}
+      if listed.lot.frozen is not none { " " <span class="badge">"Frozen"</span> }
       if @is_spoiled and listed.lot.left > 0 {
         " " <span class="badge danger">"Past its date"</span>
       }
     </span>
-    "arrived" => "{amount_text(@arrival.amount, @unit)} {@how} {words.time_text(@arrival.arrived, @arrival.arrived_at, today)}"
+    "arrived" => "{@part}{amount_text(@arrival.amount, @unit)} {@how} {words.time_text(@arrival.arrived, @arrival.arrived_at, today)}"
     "left" => "{amount_text(listed.lot.left, @unit)}"
     "reserved" => <Figure quantity={listed.reserved} unit={@unit}/>
     else => <Figure quantity={if @is_spoiled { 0 } else { spare(listed) }} unit={@unit}/>
@@ -153,7 +157,7 @@ view LotMenu(listed: ListedLot, on.open: Opened) {
   action delete() {
     skip if running
 
-    detail = "Only do this if it was recorded by mistake. If it has spoiled, write it off instead."
+    detail = "Only do this if it was recorded by mistake. If it has spoiled, write it off instead. Any of it that's frozen is deleted too."
     if await dialog.confirm(
       "Delete this gift of {@name}?",
       detail: detail,
@@ -161,6 +165,15 @@ view LotMenu(listed: ListedLot, on.open: Opened) {
       is_destructive: true,
     ) {
       await Server.gifts.remove(@decision.seen)
+    }
+  }
+
+  action undo_freezing() {
+    skip if running
+
+    detail = "Only do this if it was entered by mistake. The food gets its old date again, and what's written off it stays written off."
+    if await dialog.confirm("Undo this freezing of {@name}?", detail: detail, accept: "Undo it") {
+      await Server.freezer.undo(@decision.seen)
     }
   }
 
@@ -172,7 +185,12 @@ view LotMenu(listed: ListedLot, on.open: Opened) {
     if listed.lot.left > 0 {
       <menus.MenuItem on.click={on.open(:writing_off(listed.lot.id))}>"Write off"</menus.MenuItem>
     }
-    if listed.lot.counted is some(line) {
+    if listed.lot.left > 0 and listed.lot.frozen is none {
+      <menus.MenuItem on.click={on.open(:freezing(listed.lot.id))}>"Freeze"</menus.MenuItem>
+    }
+    if listed.lot.frozen is not none {
+      <menus.MenuItem on.click={undo_freezing()}>"Undo the freezing"</menus.MenuItem>
+    } else if listed.lot.counted is some(line) {
       <menus.MenuLink href="/store/counts/{line.count_id}">
         "Correct or delete the count"
       </menus.MenuLink>
