@@ -104,7 +104,8 @@ pub fn record_only_arrived(before: State, after: State, present: KitchenTime) ->
 pub fn write_off_only_left(before: State, after: State, present: KitchenTime) -> Bool {
   after.gifts.all_changes(before.gifts, (id, was, now) => {
     gift = now else return true
-    earlier: Portion = was.map(it => it.written_off + returned_write_off(it.freezings, gift.freezings)) else 0
+    earlier: Portion =
+      was.map(it => it.written_off + returned_write_off(it.freezings, gift.freezings)) else 0
     gift.written_off <= earlier
       or gift.written_off - earlier
         <= plan.left_of(before, id, Gift { ..gift, written_off: earlier }, present)
@@ -180,9 +181,12 @@ pub fn freeze_only_left_of_lines(before: State, after: State, present: KitchenTi
     count.lines.all(line => {
       if line.freezings.is_empty() { return true }
       for at, old_line in saved {
-        if old_line.id == line.id and take_only_left(old_line.freezings, line.freezings, line.use_by, part => {
-          plan.left_of_part(before, count.ingredient_id, id, at, part, present)
-        }) { return true }
+        if old_line.id == line.id
+            and take_only_left(old_line.freezings, line.freezings, line.use_by, part => {
+              plan.left_of_part(before, count.ingredient_id, id, at, part, present)
+            }) {
+          return true
+        }
       }
 
       false
@@ -192,7 +196,12 @@ pub fn freeze_only_left_of_lines(before: State, after: State, present: KitchenTi
 
 // Whether each freezing is as it was, or has no more written off than was left of it, or is a new
 // one that's within what was left unfrozen. `left` is asked about a freezing by its old position.
-fn take_only_left(was: [Freezing], now: [Freezing], old_use_by: Date, left: fn(Size?) -> Quantity) -> Bool {
+fn take_only_left(
+  was: [Freezing],
+  now: [Freezing],
+  old_use_by: Date,
+  left: fn(Size?) -> Quantity,
+) -> Bool {
   now.size <= was.size + 1 and now.all(freezing => {
     if was.has(freezing) { return true }
     if was.find_where(it => it.id == freezing.id) is some(at) and freezing.written_off > 0 {

@@ -39,6 +39,16 @@ pub fn Pledge.awaited(self) -> Quantity {
 pub data Line { id: Int, amount: Quantity, use_by: Int, written_off: Quantity = 0 }
 pub data Count { id: Text, food: Food, at: (Int, Int), lines: List<Line> }
 
+// Frozen food. `source_id` is the id of the jug that it was poured from.
+pub data Tub {
+  id: Text,
+  source_id: Text,
+  amount: Quantity,
+  use_by: Int,
+  entered: (Int, Int),
+  written_off: Quantity = 0,
+}
+
 // Each list is in the order that its rows were made.
 pub data Ledger {
   today: Int = 0,
@@ -49,6 +59,7 @@ pub data Ledger {
   gifts: List<Gift> = [],
   pledges: List<Pledge> = [],
   counts: List<Count> = [],
+  tubs: List<Tub> = [],
 }
 
 pub fn Ledger.has_served(self, meal: Meal) -> Bool { (meal.day, meal.hour) <= (@today, @hour) }
@@ -64,6 +75,7 @@ pub data Jug {
   until: Int,
   amount: Quantity,
   is_counted: Bool = false,
+  missed_meals: List<Text> = [],
 }
 
 pub data Pour { jug: Jug, amount: Quantity }
@@ -90,6 +102,7 @@ pub fn Ledger.jugs(self, food: Food) -> List<Jug> {
     if count.food == food { jugs.append(count.lines.map(line => count.jug(line))) }
   }
 
+  jugs = jugs.flat_map(jug => @with_tubs(jug))
   for pledge in @pledges {
     if pledge.food != food or pledge.due < @today or pledge.awaited() == 0 { continue }
     until = pledge.due + @keeps_days[Int(food)]
@@ -105,6 +118,27 @@ pub fn Ledger.jugs(self, food: Food) -> List<Jug> {
   jugs
 }
 
+pub fn Ledger.frozen_from(self, id: Str) -> Quantity {
+  @tubs.filter(tub => tub.source_id == id).sum(tub => tub.amount)
+}
+
+fn Ledger.with_tubs(self, jug: Jug) -> List<Jug> {
+  var jugs: List<Jug> = [Jug { ..jug, amount: jug.amount - @frozen_from(jug.id) }]
+  for tub in @tubs {
+    if tub.source_id != jug.id { continue }
+    missed = @meals.filter(meal => meal.day > jug.until and (meal.day, meal.hour) <= tub.entered)
+    jugs.push(Jug {
+      ..jug,
+      id: tub.id,
+      until: tub.use_by,
+      amount: tub.amount - tub.written_off,
+      missed_meals: missed.map(meal => meal.id),
+    })
+  }
+
+  jugs
+}
+
 pub fn Count.jug(self, line: Line) -> Jug {
   Jug {
     id: "{@id}-{line.id}",
@@ -113,6 +147,18 @@ pub fn Count.jug(self, line: Line) -> Jug {
     until: line.use_by,
     amount: line.amount - line.written_off,
     is_counted: true,
+  }
+}
+
+pub fn Ledger.pour_back(edit self, position: Int) {
+  tub = @tubs.remove(position)
+  for edit gift in @gifts {
+    if gift.id == tub.source_id { gift.written_off += tub.written_off }
+  }
+
+  for edit count in @counts {
+    at = count.lines.find_where(line => count.jug(line).id == tub.source_id) else continue
+    count.lines[at].written_off += tub.written_off
   }
 }
 
@@ -157,6 +203,7 @@ pub fn Ledger.sittings(self, food: Food) -> List<Sitting> {
         jug => jug.amount > 0
           and @is_on_shelf(food, jug, (meal.day, meal.hour))
           and meal.day <= jug.until
+          and not jug.missed_meals.has(meal.id)
       )
       at_hand = usable.filter(jug => not (jug.is_pledge and @has_served(meal)))
       jug = at_hand.min_by(it => (it.until, it.is_pledge, it.from)) else break

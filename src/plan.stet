@@ -12,7 +12,10 @@ import ./counting
 import ./ingredients { Ingredient }
 import ./pledge_rules
 import ./rows
-import ./state { Count, CountLine, Freezing, Gift, Meal, Pledge, ShelfDays, State, frozen_amount, returned_write_off }
+import ./state {
+  Count, CountLine, Freezing, Gift, Meal, Pledge, ShelfDays, State, frozen_amount,
+  returned_write_off,
+}
 import ./stretches { Mark, MinuteNumber, Stretch }
 
 pub type Plan {
@@ -524,9 +527,18 @@ fn left_of_each(records: Records, id: Str, count: Count) -> List<Quantity> {
 
 // What the served meals have left of the supply that has this `id`, `line` and `freezing`. Nothing
 // is left once a count has replaced it.
-pub fn left_of_part(db: State, ingredient_id: Str, id: Str, line: Size?, freezing: Size?, present: KitchenTime) -> Quantity {
+pub fn left_of_part(
+  db: State,
+  ingredient_id: Str,
+  id: Str,
+  line: Size?,
+  freezing: Size?,
+  present: KitchenTime,
+) -> Quantity {
   current = Records(db, ingredient_id, present).plan_until(db, none, [])
-  at = current.supplies.find_where(it => it.id == id and it.line == line and it.freezing == freezing) else return 0
+  at = current.supplies.find_where(
+    it => it.id == id and it.line == line and it.freezing == freezing
+  ) else return 0
   current.fates()[at].left()
 }
 
@@ -540,7 +552,8 @@ pub fn overdraft_of(db: State, id: Str, count: Count, present: KitchenTime) -> O
   saved = db.counts.get(id)?.lines else []
   lines = count.lines.map(line => {
     was = saved.first_where(it => it.id == line.id)
-    earlier: Portion = was.map(it => it.written_off + returned_write_off(it.freezings, line.freezings)) else 0
+    earlier: Portion =
+      was.map(it => it.written_off + returned_write_off(it.freezings, line.freezings)) else 0
     CountLine { ..line, written_off: min(earlier, line.written_off) }
   })
 

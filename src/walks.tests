@@ -8,11 +8,12 @@ import ../share/clock { KitchenTime }
 import ./account { joined, signed_in }
 import ./counts
 import ./expected
+import ./freezer
 import ./gifts { Arrival }
 import ./helpers { TestKitchen, alone, hour, march, open_kitchen }
 import ./ingredients
 import ./kitchen { Settings }
-import ./ledger { Count, Food, Gift, Ledger, Line, Meal, Pledge, Sitting }
+import ./ledger { Count, Food, Gift, Ledger, Line, Meal, Pledge, Sitting, Tub }
 import ./main { play }
 import ./meals
 import ./people { id_of }
@@ -63,6 +64,9 @@ type Step =
   | recount(Pick, Tally?, written_off: [Measure?; 2])
   | write_off_line(Pick, Measure)
   | delete_count(Pick)
+  | freeze(Pick, Measure?, longer: Ahead)
+  | write_off_frozen(Pick, Measure)
+  | undo_freezing(Pick)
   | promise(is_anns: Bool, Food, Offer)
   | change_pledge(Pick, Offer)
   | cancel(Pick, by_giver: Bool)
@@ -127,6 +131,10 @@ fn Walk.step(edit self, step: Step) {
     :write_off_line(pick, measure) =>
       @write_off_line(picked(pick, @ledger.counts.size) else return, measure.amount)
     :delete_count(pick) => @delete_count(picked(pick, @ledger.counts.size) else return)
+    :freeze(pick, measure, longer) => @freeze(pick, measure, longer)
+    :write_off_frozen(pick, measure) =>
+      @write_off_frozen(picked(pick, @ledger.tubs.size) else return, measure.amount)
+    :undo_freezing(pick) => @undo_freezing(picked(pick, @ledger.tubs.size) else return)
     :promise(is_anns, food, offer) => @offer(if is_anns { 0 } else { 1 }, food, offer, none)
     :change_pledge(pick, offer) => {
       pledge = @awaited(pick) else return
@@ -144,6 +152,8 @@ fn Walk.step(edit self, step: Step) {
     :next_day => @pass(24)
   }
 
+  source_ids = @sources().map(it => it.0.id)
+  @ledger.tubs.retain(tub => source_ids.has(tub.source_id))
   @ledger.give_up_on_the_disabled()
   reached = max(@ledger.today * 24 + @ledger.hour, @local_hours())
   @ledger.today = reached / 24
@@ -301,7 +311,8 @@ fn Walk.correct(edit self, at: Int, parcel: Parcel?, written_off: Quantity) {
   gift = Gift { ..refilled, written_off }
   call = Server.gifts.correct(was.id, Edit.of(record_of(was), record_of(gift)))
   is_saved = is_accepted(() => { _ = @kitchen.admin.send(call) })
-  expect is_saved == (is_left and written_off <= gift.amount and @ledger.has_come(gift))
+  is_enough = written_off + @ledger.frozen_from(gift.id) <= gift.amount
+  expect is_saved == (is_left and is_enough and @ledger.has_come(gift))
   if is_saved { @ledger.correct_gift(at, gift) }
 }
 
@@ -356,7 +367,10 @@ fn Walk.tallied(self, id: Str, food: Food, tally: Tally) -> Count {
 
 fn Walk.may_save(self, count: Count) -> Bool {
   count.at <= (@ledger.today, @ledger.hour)
-    and count.lines.all(line => line.use_by >= count.at.0 and line.written_off <= line.amount)
+    and count.lines.all(
+      line => line.use_by >= count.at.0
+        and line.written_off + @ledger.frozen_from(count.jug(line).id) <= line.amount
+    )
     and not @ledger.counts.any(
       it => it.id != count.id and (it.food, it.at) == (count.food, count.at)
     )
@@ -416,6 +430,68 @@ fn Walk.delete_count(edit self, at: Int) {
   saved = @kitchen.admin.send(Server.counts.one(count.id))
   expect saved.record == count_record(count)
   @kitchen.admin.send(Server.counts.remove(Seen.of(saved)))
+}
+
+// ## A storekeeper's freezer
+
+// Every gift and every line, whether or not a count has replaced it.
+fn Walk.sources(self) -> List<(gifts.Lot, Food)> {
+  @ledger.gifts.map(gift => (@lot_of(gift), gift.food)) + @ledger.counts.flat_map(
+    it => List.filled_by(it.lines.size, at => (@line_lot(it, at), it.food))
+  )
+}
+
+fn Walk.frozen_lot(self, tub: Tub) -> gifts.Lot {
+  (source, food) = copy @sources().first_where(it => it.0.id == tub.source_id) else never
+  gifts.Lot {
+    id: tub.id,
+    arrival: Arrival { ..source.arrival, use_by: date(tub.use_by) },
+    written_off: Portion.of(tub.written_off) else never,
+    left: @ledger.left_in(food, tub.id),
+    counted: source.counted,
+    frozen: gifts.FrozenPart { source_id: source.id, amount: as_amount(tub.amount) },
+  }
+}
+
+// With no `measure`, it freezes all that's left.
+fn Walk.freeze(edit self, pick: Pick, measure: Measure?, longer: Ahead) {
+  (sources, admin) = (@sources(), copy @kitchen.admin)
+  (lot, food) = sources[picked(pick, sources.size) else return]
+  amount = measure?.amount else (Amount.of(lot.left) else return)
+  use_by = day_of(lot.arrival.use_by) + longer * 2
+  is_saved =
+    is_accepted(() => admin.send(Server.freezer.freeze(Seen.of(lot), amount, date(use_by))))
+  expect is_saved == (amount <= lot.left and longer > 0)
+  if not is_saved { return }
+
+  frozen = admin.send(Server.gifts.list(true)).filter(it => it.lot.frozen is not none)
+  id = copy frozen.map(it => it.lot.id).max() else never
+  served = @served_covers(food)
+  @ledger.tubs.push(Tub {
+    id,
+    source_id: lot.id,
+    amount,
+    use_by,
+    entered: (@ledger.today, @ledger.hour),
+  })
+
+  expect @served_covers(food) == served and @ledger.left_in(food, id) == amount
+}
+
+fn Walk.served_covers(self, food: Food) -> List<Cover> {
+  @ledger.sittings(food).filter(it => @ledger.has_served(it.meal)).map(it => cover_of([it]))
+}
+
+fn Walk.write_off_frozen(edit self, at: Int, amount: Amount) {
+  lot = @frozen_lot(@ledger.tubs[at])
+  is_saved = is_accepted(() => @kitchen.admin.send(Server.freezer.write_off(Seen.of(lot), amount)))
+  expect is_saved == (amount <= lot.left)
+  if is_saved { @ledger.tubs[at].written_off += amount }
+}
+
+fn Walk.undo_freezing(edit self, at: Int) {
+  @kitchen.admin.send(Server.freezer.undo(Seen.of(@frozen_lot(@ledger.tubs[at]))))
+  @ledger.pour_back(at)
 }
 
 // ## A giver's steps
@@ -531,6 +607,11 @@ fn Walk.expect_store(self) {
   for food in Food.all {
     latest = @ledger.counts.filter(it => it.food == food).max_by(it => it.at) else continue
     for at in 0..latest.lines.size { lots.push((@line_lot(latest, at), food)) }
+  }
+
+  for tub in @ledger.tubs {
+    (_, food) = copy lots.first_where(it => it.0.id == tub.source_id) else continue
+    lots.push((@frozen_lot(tub), food))
   }
 
   lots.sort_by(it => it.0.id[..])
@@ -674,6 +755,21 @@ const two_counts: List<Step> = [
 test "they agree in a kitchen that counts its shelves" (steps: [Step; 16]) with scenarios {
   set_time_limit(5m)
   take_walk(two_counts + steps)
+}
+
+// Part of a line is frozen, and part of a gift, and then the rest of that once it's past its date.
+const freezings: List<Step> = [
+  :give(:atta, Parcel { measure: :churn, ago: 0, at: 11, keeps: 0 }),
+  :freeze(4, :pail, 2),
+  :freeze(1, :can, 1),
+  :write_off_frozen(0, :cup),
+  :next_day,
+  :freeze(4, none, 2),
+]
+
+test "they agree in a kitchen that freezes food" (steps: [Step; 16]) with scenarios {
+  set_time_limit(5m)
+  take_walk(two_counts + freezings + steps)
 }
 
 test "they still agree after a month in which nothing is done" with scenarios {

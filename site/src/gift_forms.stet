@@ -160,7 +160,14 @@ pub view CorrectGift(listed: ListedLot, on.close) {
 
 pub view WriteOff(listed: ListedLot, on.close) {
   live details = listed.ingredient.details
-  live kind: Str = if listed.lot.frozen is not none { "frozen food" } else if listed.lot.counted is none { "gift" } else { "line of the count" }
+  live kind: Str = if listed.lot.frozen is not none {
+    "frozen food"
+  } else if listed.lot.counted is none {
+    "gift"
+  } else {
+    "line of the count"
+  }
+
   live decision = calls.deciding_on(listed.lot)
 
   <FormDialog title="Write off {@details.name}" on.close={on.close()}>

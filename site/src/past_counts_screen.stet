@@ -109,7 +109,8 @@ view CorrectCountForm(saved: SavedCount) {
     skip if running
 
     question = "Delete this count of {@details.name}?"
-    detail = "The store will be as if it had never been made, and its write-offs and freezings go too."
+    detail =
+      "The store will be as if it had never been made, and its write-offs and freezings go too."
     if await dialog.confirm(question, detail: detail, accept: "Yes, delete", is_destructive: true) {
       await Server.counts.remove(@decision.seen)
       leave()
