@@ -2,7 +2,8 @@
 """Fills the built server with as many meals as five years of langar twice a day, a gift for each,
 and 3,000 pledges. Every plan is worked out from all the records, so this checks that the screens'
 queries stay quick, and that the totals are still right. It then sends the longest text that a
-request can hold, disables the pledges' giver, and adds five years of the largest weekly counts."""
+request can hold, disables the pledges' giver, and adds five years of the largest weekly counts.
+Last, it freezes every line of a count, and the largest gift in a thousand parts."""
 import contextlib
 import datetime
 import http.client
@@ -13,6 +14,7 @@ import time
 
 SITTINGS_A_DAY, DAYS, GIFTS, PLEDGES = 10, 365, 3650, 3000
 WEEKS_COUNTED, COUNT_LINES = 260, 200
+FREEZINGS = 1000
 SLOWEST_SECONDS = 2
 
 port = int(os.environ["PORT"])
@@ -113,6 +115,37 @@ def check_counts(ids, today):
     timed("counts/remove", seen=count | {"record": saved})
 
 
+def check_freezing(today):
+    """Freezes food for as long as a date can say, and then writes some off and undoes that."""
+    id = call("ingredients/list")[1]["id"]
+    arrival = {"amount": 100_000, "arrived": str(today), "arrived_at": "00:00", "use_by": str(today)}
+    call("gifts/record", ingredient_id=id, arrival=arrival)
+
+    # Today's count would include that gift, so last week's takes its place.
+    latest = call("expected/past_counts", ingredient_id=id)[0]
+    call("counts/remove", seen=call("counts/one", id=latest["id"]))
+
+    def lots():
+        listed = timed("gifts/list", with_finished=False)
+        return [it["lot"] for it in listed if it["ingredient"]["id"] == id]
+
+    gift, *others = lots()
+    for lot in others:
+        if lot.get("counted"):
+            call("freezer/freeze", seen=lot, amount=1, use_by="9999-12-31")
+    part = 100_000 // FREEZINGS
+    for left in range(100_000, 0, -part):
+        (call if left > part else timed)(
+            "freezer/freeze", seen=gift | {"left": left}, amount=part, use_by="9999-12-31"
+        )
+    frozen = [lot for lot in lots() if lot.get("frozen")]
+    assert len(frozen) == COUNT_LINES + FREEZINGS
+    assert not any(timed("timeline/of_ingredient", id=id)["short"])
+    timed("freezer/write_off", seen=frozen[-1], amount=part)
+    timed("freezer/undo", seen=frozen[-1] | {"written_off": part, "left": 0})
+    timed("freezer/undo", seen=frozen[0])
+
+
 def send_long_texts():
     """Anyone can join, so no text that a member or a visitor sends may hold a core, or panic."""
     ingredient_id = call("ingredients/list")[0]["id"]
@@ -185,3 +218,4 @@ with serving("admin@example.com"):
     assert total_short() == not_given and call("deliveries/awaited") == []
     today = datetime.date.fromisoformat(call("kitchen/about")["today"])
     check_counts(count_every_week(today), today)
+    check_freezing(today)
