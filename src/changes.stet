@@ -6,7 +6,7 @@ import ../share/amounts { Portion, Quantity }
 import ../share/clock { KitchenTime }
 import ./plan
 import ./pledge_rules { progress_of, still_to_come }
-import ./state { Freezing, Gift, Need, Pledge, State, returned_write_off }
+import ./state { CountLine, Freezing, Gift, Need, Pledge, State, returned_write_off }
 
 // The claim in main.stet keeps any query from calling this.
 fn inside(row: Private<Pledge>) -> read Pledge? {
@@ -179,19 +179,18 @@ pub fn freeze_only_left_of_lines(before: State, after: State, present: KitchenTi
     count = now else return true
     saved = was?.lines else []
     count.lines.all(line => {
-      if line.freezings.is_empty() { return true }
-      for at, old_line in saved {
-        if old_line.id == line.id
-            and take_only_left(old_line.freezings, line.freezings, line.use_by, part => {
-              plan.left_of_part(before, count.ingredient_id, id, at, part, present)
-            }) {
-          return true
-        }
-      }
-
-      false
+      if keeps_freezings(saved, line) { return true }
+      at = saved.find_where(it => it.id == line.id) else return false
+      take_only_left(saved[at].freezings, line.freezings, line.use_by, part => {
+        plan.left_of_part(before, count.ingredient_id, id, at, part, present)
+      })
     })
   })
+}
+
+// Whether a line has no freezings, or just those that it was saved with.
+fn keeps_freezings(saved: [CountLine], line: CountLine) -> Bool {
+  line.freezings.is_empty() or saved.any(it => it.id == line.id and it.freezings == line.freezings)
 }
 
 // Whether each freezing is as it was, or has no more written off than was left of it, or is a new

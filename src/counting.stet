@@ -5,7 +5,47 @@ import server/private_rows
 import ../share/clock { KitchenTime }
 import ./allocation { Demand, Supply }
 import ./rows
-import ./state { Count, Pledge, State }
+import ./state { Count, Freezing, Meal, Pledge, State }
+
+// ## The parts of a gift or a line
+
+// Each freezing is a part, named by its position, and none stands for what isn't frozen.
+spec fn has_part(supplies: [Supply], id: Str, line: Int?, part: Int?) -> Bool {
+  any supply in supplies {
+    supply.id == id and not supply.is_pledge and supply.line == line and supply.freezing == part
+  }
+}
+
+pub spec fn has_each_part(supplies: [Supply], id: Str, line: Int?, freezings: [Freezing]) -> Bool {
+  has_part(supplies, id, line, none)
+    and every at in 0..freezings.size { has_part(supplies, id, line, at) }
+}
+
+// Whether a supply is the part that it says it is, of food that comes to `units` hundredths.
+pub spec fn is_part(supply: Supply, units: Int, last_day: Int, freezings: [Freezing]) -> Bool {
+  if supply.freezing is some(at) {
+    (some(freezing), some(lapse)) = (freezings.get(at), supply.lapse) else return false
+    return supply.amount.units == freezing.amount.units - freezing.written_off.units
+      and supply.last_day == freezing.use_by.day_number()
+      and lapse.after_day == last_day
+      and lapse.until_day == freezing.entered.date.day_number()
+      and lapse.until_time == freezing.entered.time
+  }
+
+  supply.amount.units == units - freezings.sum(it => it.amount.units)
+    and supply.last_day == last_day
+    and supply.lapse is none
+}
+
+// Frozen food keeps until its new date, though not for a meal that came after its old date and by
+// the time that it was frozen.
+spec fn keeps_for(meal: Meal, use_by: Date, freezings: [Freezing], part: Size?) -> Bool {
+  at = part else return meal.date <= use_by
+  freezing = freezings.get(at) else return false
+  meal.date <= freezing.use_by
+    and (meal.date <= use_by
+      or (freezing.entered.date, freezing.entered.time) < (meal.date, meal.served_at))
+}
 
 // ## Gifts
 
@@ -14,18 +54,20 @@ pub spec fn is_gift(db: State, ingredient_id: Str, supply: Supply) -> Bool {
   not supply.is_pledge
     and supply.line is none
     and gift.ingredient_id == ingredient_id
-    and supply.amount.units == gift.amount.units - gift.written_off.units
     and supply.first_day == gift.arrived.day_number()
     and supply.first_time == gift.arrived_at
-    and supply.last_day == gift.use_by.day_number()
+    and is_part(
+      supply,
+      gift.amount.units - gift.written_off.units,
+      gift.use_by.day_number(),
+      gift.freezings,
+    )
 }
 
 pub spec fn has_every_gift(db: State, ingredient_id: Str, supplies: [Supply]) -> Bool {
   every id: Text {
     if db.gifts.row(id) is some(gift) and gift.ingredient_id == ingredient_id {
-      any supply in supplies {
-        supply.id == id and not supply.is_pledge and supply.line is none
-      }
+      has_each_part(supplies, id, none, gift.freezings)
     }
   }
 }
@@ -182,6 +224,7 @@ pub spec fn repeats_no_supply(supplies: [Supply]) -> Bool {
       supplies[i].id != supplies[j].id
         or supplies[i].is_pledge != supplies[j].is_pledge
         or supplies[i].line != supplies[j].line
+        or supplies[i].freezing != supplies[j].freezing
     }
   }
 }
@@ -212,12 +255,13 @@ pub spec fn is_in_time(db: State, present: KitchenTime, supply: Supply, meal_id:
     count = db.counts.row(supply.id) else return false
     return counted_at(count) < served
       and at < count.lines.size
-      and meal.date <= count.lines[at].use_by
+      and keeps_for(meal, count.lines[at].use_by, count.lines[at].freezings, supply.freezing)
       and is_uncounted(db, count.ingredient_id, counted_at(count) + 1, served)
   }
 
   gift = db.gifts.row(supply.id) else return false
   (gift.arrived < meal.date or (gift.arrived == meal.date and gift.arrived_at <= meal.served_at))
+    and keeps_for(meal, gift.use_by, gift.freezings, supply.freezing)
     and is_uncounted(db, gift.ingredient_id, minute_of(gift.arrived, gift.arrived_at), served)
 }
 
@@ -275,13 +319,21 @@ pub spec fn opens_stretch(db: State, ingredient_id: Str, end: Int?, id: Str) -> 
 }
 
 pub spec fn is_line(db: State, supply: Supply) -> Bool {
-  (some(count), some(at)) = (db.counts.row(supply.id), supply.line) else return false
+  db.counts.row(supply.id) is some(count) and is_line_of(count, supply)
+}
+
+pub spec fn is_line_of(count: Count, supply: Supply) -> Bool {
+  at = supply.line else return false
+  line = count.lines.get(at) else return false
   not supply.is_pledge
-    and at < count.lines.size
-    and supply.amount.units == count.lines[at].amount.units - count.lines[at].written_off.units
     and supply.first_day == count.date.day_number()
     and supply.first_time == count.time
-    and supply.last_day == count.lines[at].use_by.day_number()
+    and is_part(
+      supply,
+      line.amount.units - line.written_off.units,
+      line.use_by.day_number(),
+      line.freezings,
+    )
 }
 
 // Whether these have each line of the last count before `end`, and nothing of any other count. The
@@ -297,7 +349,7 @@ pub spec fn has_the_count(db: State, ingredient_id: Str, end: Int?, supplies: [S
     and every id: Text {
       if db.counts.row(id) is some(count) and alone_opens_stretch(db, ingredient_id, end, id) {
         every at in 0..count.lines.size {
-          any supply in supplies { supply.id == id and supply.line == at }
+          has_each_part(supplies, id, at, count.lines[at].freezings)
         }
       }
     }
@@ -323,10 +375,8 @@ pub spec fn has_the_gifts(db: State, ingredient_id: Str, end: Int?, supplies: [S
     }
   }
     and every id: Text {
-      if is_gift_in_stretch(db, ingredient_id, end, id) {
-        any supply in supplies {
-          supply.id == id and not supply.is_pledge and supply.line is none
-        }
+      if db.gifts.row(id) is some(gift) and is_gift_in_stretch(db, ingredient_id, end, id) {
+        has_each_part(supplies, id, none, gift.freezings)
       }
     }
 }

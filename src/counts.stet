@@ -34,6 +34,12 @@ export mutation save(edit db: State, edit tx: Tx, sheet: Sheet) {
       if (old db).counts.row(id) is some(count) { db.counts.row(id) == some(count) }
     }
 
+    invariant every id: Text {
+      if (old db).counts.row(id) is none and db.counts.row(id) is some(count) {
+        every line in count.lines { line.freezings.is_empty() }
+      }
+    }
+
     id = tx.new_id()
     check_minute_is_free(db, id, ingredient_id, date, time)
     checked = checked_lines(ingredients.find(db, ingredient_id).name, date, lines, "entries[{at}].")
@@ -67,6 +73,10 @@ fn check_minute_is_free(db: State, id: Str, ingredient_id: Text, date: Date, tim
 
 // `place` leads to the lines in the form, so that a refusal is shown at its field.
 fn checked_lines(name: Str, date: Date, lines: [Line], place: Str) -> List<CountLine> {
+  claim if succeeds {
+    every line in result { line.freezings.is_empty() }
+  }
+
   if lines.size > max_count_lines {
     fail calls.invalid("A count of {name} can have up to {max_count_lines} lines.")
   }
@@ -147,6 +157,14 @@ export mutation correct(edit db: State, edit tx: Tx, id: Text, change: Edit<Reco
 
 // The form doesn't have the freezings, so each line keeps those that were saved with it.
 fn with_freezings(lines: [CountLine], saved: Count) -> List<CountLine> {
+  claim if succeeds {
+    every line in result {
+      line.freezings.is_empty() or any was in saved.lines {
+        was.id == line.id and identical(was.freezings, line.freezings)
+      }
+    }
+  }
+
   var kept = List<CountLine>()
   for at, line in lines {
     freezings = saved.lines.first_where(it => it.id == line.id)?.freezings else []

@@ -8,6 +8,7 @@ import ./access
 import ./counts
 import ./gifts { Lot }
 import ./plan
+import ./roles { Role }
 import ./state { CountLine, Freezing, Gift, State }
 
 // The gift or the line that a lot is part of. `id` and `line` name it as a Supply's do.
@@ -66,6 +67,9 @@ fn Source.save(self, edit db: State, present: KitchenTime) {
 
 // Since it's limited to what's left, this never changes what the served meals have had.
 export mutation freeze(edit db: State, edit tx: Tx, seen: Seen<Lot>, amount: Amount, use_by: Date) {
+  claim if succeeds { tx.role >= Role.storekeeper.rank() }
+  claim identical(db, State { ..old db, gifts: db.gifts, counts: db.counts })
+
   access.permit(tx.role, :keep_store)
   if seen.value.frozen is not none { fail calls.invalid("That's already frozen.") }
   var source = Source(db, seen.value)
@@ -93,6 +97,9 @@ fn Source.find_unchanged(self, db: State, seen: Seen<Lot>, present: KitchenTime)
 }
 
 export mutation write_off(edit db: State, edit tx: Tx, seen: Seen<Lot>, amount: Amount) {
+  claim if succeeds { tx.role >= Role.storekeeper.rank() }
+  claim identical(db, State { ..old db, gifts: db.gifts, counts: db.counts })
+
   access.permit(tx.role, :keep_store)
   var source = Source(db, seen.value)
   present = db.clock(tx.now)
@@ -102,12 +109,18 @@ export mutation write_off(edit db: State, edit tx: Tx, seen: Seen<Lot>, amount: 
     fail gifts.too_little_left(db, source.ingredient_id, left, "amount")
   }
 
+  spec saved = source.freezings
   source.freezings[at].written_off += amount
+  prove saved.find_where(it => it.id == source.freezings[at].id) == at
+  prove every other, freezing in source.freezings { other == at or saved.has(freezing) }
   source.save(edit db, present)
 }
 
 // For a freezing that was entered by mistake. What was written off it is still gone.
 export mutation undo(edit db: State, edit tx: Tx, seen: Seen<Lot>) {
+  claim if succeeds { tx.role >= Role.storekeeper.rank() }
+  claim identical(db, State { ..old db, gifts: db.gifts, counts: db.counts })
+
   access.permit(tx.role, :keep_store)
   var source = Source(db, seen.value)
   present = db.clock(tx.now)

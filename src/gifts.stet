@@ -338,6 +338,10 @@ fn reopen(edit db: State, tx: Tx, pledge_id: Str) {
   received = rows.deliveries_of(db, pledge_id)
   for at, (id, gift) in received {
     invariant every other_id: Text {
+      identical(db.gifts.row(other_id)?.freezings, (old db).gifts.row(other_id)?.freezings)
+    }
+
+    invariant every other_id: Text {
       if db.gifts.row(other_id)?.delivery is some(other)
           and other.pledge_id == pledge_id
           and other.is_last {

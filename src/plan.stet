@@ -226,7 +226,21 @@ fn gift_supplies(db: State, ingredient_id: Str) -> List<Supply> {
     rows.all_gifts_of(db, ingredient_id).flat_map(((id, gift)) => gift_parts(id, gift)),
   )
 
-  rows.gifts_of(db, ingredient_id).flat_map(((id, gift)) => gift_parts(id, gift))
+  gifts = rows.gifts_of(db, ingredient_id)
+  var supplies = List<Supply>()
+  for at, (id, gift) in gifts {
+    invariant every supply in supplies { at > 0 and supply.id <= gifts[at - 1].0 }
+    invariant every supply in supplies { counting.is_gift(db, ingredient_id, supply) }
+    invariant every done in gifts[..at] {
+      counting.has_each_part(supplies, done.0, none, done.1.freezings)
+    }
+
+    invariant counting.repeats_no_supply(supplies)
+
+    supplies.append(gift_parts(id, gift))
+  }
+
+  supplies
 }
 
 fn gift_parts(id: Str, gift: Gift) -> List<Supply> {
@@ -235,6 +249,20 @@ fn gift_parts(id: Str, gift: Gift) -> List<Supply> {
 
 // Splits a gift or a line into what isn't frozen, and then each of its freezings.
 fn parts_of(whole: Supply, freezings: [Freezing]) -> List<Supply> {
+  proved require whole.freezing is none and whole.lapse is none and not whole.is_pledge
+  claim every part in result {
+    counting.is_part(part, whole.amount.units, whole.last_day, freezings)
+      and (part.id, part.line, part.is_pledge) == (whole.id, whole.line, whole.is_pledge)
+      and (part.first_day, part.first_time) == (whole.first_day, whole.first_time)
+  }
+
+  claim counting.has_each_part(result, whole.id, whole.line, freezings)
+  claim counting.repeats_no_supply(result)
+
+  // Freezing makes no food, and loses none but what's written off.
+  claim result.sum(part => part.amount.units)
+    == whole.amount.units - freezings.sum(it => it.written_off.units)
+
   var parts: List<Supply> = [Supply { ..whole, amount: whole.amount - frozen_amount(freezings) }]
   for at, Freezing { amount, use_by, entered, written_off, .. } in freezings {
     parts.push(Supply {
@@ -275,8 +303,20 @@ fn opening_supplies(db: State, stretch: Stretch) -> List<Supply> {
 }
 
 fn line_supplies(id: Str, count: Count) -> List<Supply> {
+  claim every supply in result { supply.id == id and counting.is_line_of(count, supply) }
+  claim every at, line in count.lines { counting.has_each_part(result, id, at, line.freezings) }
+  claim counting.repeats_no_supply(result)
+
   var supplies = List<Supply>()
   for at, line in count.lines {
+    invariant every supply in supplies { supply.line is some(done) and done < at }
+    invariant every supply in supplies { supply.id == id and counting.is_line_of(count, supply) }
+    invariant every done in 0..at {
+      counting.has_each_part(supplies, id, done, count.lines[done].freezings)
+    }
+
+    invariant counting.repeats_no_supply(supplies)
+
     supplies.append(parts_of(line_supply(id, count, at), line.freezings))
   }
 

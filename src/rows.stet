@@ -24,6 +24,14 @@ pub fn deliveries_of(db: State, pledge_id: Str) -> List<(Text, Gift)> {
   claim identical(result, all_deliveries_of(db, pledge_id))
 
   found = db.gifts.all_with_key(it => it.pledge, pledge_id).to_list()
+  prove every (id, gift) in all_deliveries_of(db, pledge_id) {
+    db.gifts.row(id) is some(saved) and identical(saved, gift)
+  }
+
+  prove every (id, _) in all_deliveries_of(db, pledge_id) {
+    any other in found { other.0 == id }
+  }
+
   proof same_rows(found, all_deliveries_of(db, pledge_id))
   found
 }
