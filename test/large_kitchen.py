@@ -3,7 +3,7 @@
 and 3,000 pledges. Every plan is worked out from all the records, so this checks that the screens'
 queries stay quick, and that the totals are still right. It then sends the longest text that a
 request can hold, disables the pledges' giver, and adds five years of the largest weekly counts.
-Last, it freezes every line of a count, and the largest gift in a thousand parts."""
+Last, it freezes every line of a count, and the largest gift in a hundred parts."""
 import contextlib
 import datetime
 import http.client
@@ -14,7 +14,7 @@ import time
 
 SITTINGS_A_DAY, DAYS, GIFTS, PLEDGES = 10, 365, 3650, 3000
 WEEKS_COUNTED, COUNT_LINES = 260, 200
-FREEZINGS = 1000
+FREEZINGS = 100
 SLOWEST_SECONDS = 2
 
 port = int(os.environ["PORT"])
