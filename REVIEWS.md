@@ -36,3 +36,35 @@ The claims allow a pledge to be counted twice. In a scratch copy, `as_supplies` 
 - On the page: a lost reply, a reload with a form open, a form whose row someone else changed, amounts such as "1,5", "1,500" and "੧੨", and the store and the Freeze form on a phone.
 
 Not tried: data from an earlier release, real mail, or a kitchen larger than the one in test/large_kitchen.py.
+
+## 2027-01-09, a second look at the same code (52bc6a1)
+
+This looked where the review above didn't: upgrades, mail, accounts, the sheet for a count, and a larger kitchen. It found one small bug. The one above is the worse of the two, and isn't fixed yet.
+
+The examples start at 09:00 on Monday 1 March, with an empty store. Tuesday's lunch needs 8 L of milk, and Friday's 10 L.
+
+### Bug: a far date on the count sheet makes the page panic
+- **Input.** On "Count the shelves", press "Count" for atta and enter 14. Then set "Counted on" to 31 December 9999, as someone might who meant it as the use-by date of food that keeps. That's an unlikely slip.
+- **Right answer.** The sheet stays, and saving it is refused with "That's still to come", by rule 10 in NOTES.md. That's what happens with 1 January 9999.
+- **What it did.** The page panicked as soon as the date was entered, with "the server's dates are nowhere near the year 9999". It also panics if the date is entered first, and "Count" is pressed next.
+
+### For the owner to decide
+Each of these was seen. The first two count food twice with no warning on any screen.
+1. **A gift that arrives during a count is counted twice.** Open the sheet at 09:00. At 09:10, 10 L comes and is recorded, which leaves Friday 8 L short. At 09:20 the storekeeper finds those 10 L, and saves the sheet with the time that it offered. The store then has 20 L, and Friday's gap is gone. The sheet says only "Nothing is expected", and README.md doesn't give this limit.
+2. **So is pledged food that's counted before it's received.** A pledge of 10 L is on the shelf and is counted at 09:00, which hides Friday's gap of 8 L. Receiving it at 09:10, with the time that's offered, leaves 20 L in the store. README.md gives this limit, but the sheet doesn't say that a pledge is awaited, as the form for a gift does.
+3. **A sheet that's left open keeps its old time, even if it's blank.** With 18 L in the store, open it on Monday, and count 10 L on Tuesday afternoon. The count is saved as Monday's, so Tuesday's lunch is taken off again. The store then has 2 L, and members are asked for 8 L that isn't needed.
+4. **While the clock waits for a new time zone, gifts after a count are lost from the store.** Plan a meal, change the zone from UTC to Vancouver, and count the milk as none left. The clock stands still for eight hours, so 10 L that comes five hours later can only be given the count's own minute, and adds nothing. The form says to change the time, but a later one is still to come.
+5. **The amount on an open Freeze form can change, and is saved without a question.** With 20 L to be used by 3 March, it offers 12 L. A coordinator then plans 12 L for Wednesday, the field turns to 20, and "Freeze it" freezes all 20 L. Putting that right means undoing the freezing.
+6. **A false pledge can't be traced if two people have the same name.** Deliveries shows just the name, and People shows no pledges. Disabling the wrong one cancels their pledges for good.
+7. **Gaps on the same day aren't in the order of their meals.** Atta for dinner at 19:00 is listed above milk for lunch at 12:00, and both say only "today". README.md says that the earliest gap is on top.
+8. **A giver isn't told that their pledge is no longer needed.** After 50 L came in, a pledge of 8 L still said only "Due today".
+9. **A meal's page doesn't tell the cooks that its food is frozen.** It says "10 L with use-by Wed, Mar 31", so nothing prompts them to thaw it.
+
+### What else was tried, and held
+- Data from five earlier releases, back to the first: 20 kitchens, each with about 180 random changes. After the upgrade, the needs, meals, store, pledges and people were the same, and further changes outlasted a restart. A pledge of someone whom an earlier release disabled still hid a gap, until README.md's remedy cleared it.
+- Mail through a local SMTP relay, with refused, deferred and stalled addresses among good ones, and a restart while the relay was down. A link worked once, and neither joining nor an invitation took over an account.
+- Two admins demoting each other at once, 30 times. One was always left.
+- 40 ingredients, 7,320 meals, 60,000 gifts and five years of daily counts. The slowest call that was timed took about a second.
+- On the page: a shared browser after a sign-out, a storekeeper who is demoted or disabled with names on the screen, a part delivery on a bad network, double clicks, ingredients named in Gurmukhi, and browsers set to five other languages.
+
+Not tried: mail over TLS, or backups, since `stet deploy docker` needs a tool that wasn't installed.
