@@ -251,6 +251,37 @@ test "a member sees that there's no gap, but can't freeze, undo or see what's fr
   })
 }
 
+// ## Freezing late
+
+// As `with_milk`, and Sunday's lunch needs 10 L too.
+fn with_three_lunches(is_counted: Bool = false) -> TestKitchen {
+  kitchen = with_milk(is_counted)
+  _ = kitchen.plan("Sunday's lunch", 7, [(kitchen.milk, 10)])
+  kitchen
+}
+
+test "once a meal has been served after its date, food is counted and not frozen" {
+  (is_counted, was_frozen_on) = (each(false, true), each(none, some(1), some(4)))
+  play(() => {
+    kitchen = with_three_lunches(is_counted)
+    admin = kitchen.admin
+    for day in 1..6 {
+      if was_frozen_on == day { freeze_first(admin, 12) }
+      wait(24h)
+    }
+
+    if was_frozen_on is not none {
+      expect gaps(admin) == ["Milk 8 on 7"] and shelf(admin) == ["2 of 2 frozen by 5/31"]
+      admin.send(Server.freezer.undo(row(admin, 1)))
+    }
+
+    expect freeze_first(admin, 12) fails e and e.message.ends_with("Count the shelves instead.")
+    expect gaps(admin) == ["Milk 10 on 7"] and shelf(admin) == ["0 of 12 by 3/3"]
+    admin.send(Server.counts.save(sheet(6, hour(9), [found(kitchen.milk, [(2, end_of_may)])])))
+    expect gaps(admin) == ["Milk 8 on 7"]
+  })
+}
+
 // ## Corrections and counts
 
 // Corrects the gift or the line that's in the first row.
