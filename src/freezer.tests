@@ -1,6 +1,7 @@
 import calls { Edit }
 import tasks
 import test_tabs { BrowserTab, css }
+import server/saved_state
 import server/scenarios { TestClient, kill, start, wait }
 import ../share/amounts { Quantity, number_text }
 import ./deliveries
@@ -378,6 +379,88 @@ test "a count expects frozen food and replaces it, even if it's dated before the
     admin.send(Server.freezer.undo(Seen.of(replaced[1])))
     expect shelf(admin) == ["8 of 8 by 3/3", "9 of 9 by 5/31"]
   })
+}
+
+// ## Nothing is counted twice
+
+type Liters = Int where 1 <= it <= 20
+type Day = Int where 1 <= it <= 12
+
+// What's done to the records, rightly or not. With no `liters`, it freezes all that's left.
+type Entry = freeze(liters: Liters?, until: Day) | undo | redate_the_gift(Day) | next_day
+
+fn in_liters(liters: Liters?) -> Amount? { Amount.of(Quantity(try liters)) }
+
+// The gift's unfrozen part comes first, and then each freezing.
+fn lots_in(db: State, now: Moment) -> List<Lot> {
+  source = Source(db, Lot { id: "gift", arrival: arrival(20), written_off: 0, left: 0 }) catch _ {
+    never
+  }
+
+  [source.lot(db, none, db.clock(now))]
+    + List.filled_by(source.freezings.size, at => source.lot(db, at, db.clock(now)))
+}
+
+fn enter(edit db: State, edit tx: Tx, entry: Entry) {
+  lots = lots_in(db, tx.now)
+  (rest, last) = (lots[0], lots[lots.size - 1])
+  match entry {
+    :freeze(liters, until) => {
+      amount = in_liters(liters) else (Amount.of(rest.left) else return)
+      freeze(edit db, edit tx, Seen.of(rest), amount, march(until))
+    }
+    :undo => if lots.size > 1 { undo(edit db, edit tx, Seen.of(last)) }
+    :redate_the_gift(day) => {
+      was = gifts.Record { arrival: rest.arrival, written_off: rest.written_off }
+      now = gifts.Record { ..was, arrival: arrival(20, use_by: day) }
+      _ = gifts.correct(edit db, edit tx, "gift", Edit.of(was, now))
+    }
+    :next_day => {}
+  }
+}
+
+// 20 L came on March 1, to be used by March 3, and a lunch needs 2 L on each of ten days.
+fn with_daily_lunches() -> State {
+  var db = State {}
+  db.ingredients.insert("milk", state.Ingredient { name: "Milk", unit: :liters, keeps_days: 3 })
+  db.gifts.insert("gift", Gift {
+    ingredient_id: "milk",
+    amount: 20,
+    arrived: march(1),
+    use_by: march(3),
+  })
+
+  needs: List<state.Need> = [state.Need { ingredient_id: "milk", amount: 2 }]
+  for day in 1..=10 {
+    db.meals.insert("{day}", state.Meal {
+      title: "Lunch",
+      date: march(day),
+      served_at: hour(12),
+      guests: none,
+      needs,
+      series: "",
+    })
+  }
+
+  db
+}
+
+// This knows none of the rules for freezing, but only that each lunch really had its 2 L, whatever
+// the records say. It calls the mutations with no server, so as to try many more orders.
+test "however freezings are entered, the store never offers milk that a meal has had" (
+  entries: [Entry; 24],
+) {
+  var db = with_daily_lunches(), day = 2
+  for entry in entries {
+    if entry is :next_day { day += 1 }
+    var tx = saved_state.fake_tx("sam", march(day).at(hour(9)), Role.storekeeper.rank())
+    enter(edit db, edit tx, entry) catch calls.CallError(refusal) {
+      expect refusal.kind is :invalid
+    }
+
+    usable = lots_in(db, tx.now).filter(lot => lot.arrival.use_by >= march(day))
+    expect usable.sum(lot => lot.left) <= Quantity(20 - 2 * min(day - 1, 10))
+  }
 }
 
 // ## Through the page
