@@ -1,7 +1,7 @@
 # Notes
 
 ## Open questions
-- May food be frozen once it's past its use-by date? The ticket only asks for a later date, and a freezing may be entered late, so it's allowed, with a warning in the form.
+- Should frozen food feed a meal that's only put in the records after the freezing, but was served before it and after the food's own date? It doesn't, since saved freezings keep their answers. That meal shows as short, and if it did have the frozen food, the store is too high until the shelves are counted.
 
 ## Rules that must always hold
 Each role may do all that the one before it may.
@@ -73,6 +73,7 @@ Each role may do all that the one before it may.
 
 ### Freezing
 - Part or all of what's left of a gift or a line can be frozen, until a date that's later than its own. The form offers what's spare, or all that's left if nothing is.
+- Food that's past its date can still be frozen, with a warning, until a meal that needs the ingredient has been served after that date. Then it's refused, and has to be counted instead.
 - Each freezing has a row of its own in the store, marked "Frozen". It can be written off or undone, but not frozen again. The rest keeps its date, and more of that can be frozen.
 - Meals take frozen food as they do any other, and it arrived when its gift or its line did. Of two freezings of the same food with the same date, the earlier is used first.
 - Freezing changes no pledge, and nothing that a served meal had. So frozen food never feeds a meal that was served after its old date, and by the time that the freezing was entered.

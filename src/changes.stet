@@ -168,9 +168,8 @@ pub fn keep_counts_in_place(before: State, after: State) -> Bool {
 pub fn freeze_only_left(before: State, after: State, present: KitchenTime) -> Bool {
   after.gifts.all_changes(before.gifts, (id, was, now) => {
     gift = now else return true
-    take_only_left(was?.freezings else [], gift.freezings, gift.use_by, part => {
-      plan.left_of_part(before, gift.ingredient_id, id, none, part, present)
-    })
+    food = Food { ingredient_id: gift.ingredient_id, id, line: none, use_by: gift.use_by }
+    food.gives_only_left(before, was?.freezings else [], gift.freezings, present)
   })
 }
 
@@ -181,9 +180,8 @@ pub fn freeze_only_left_of_lines(before: State, after: State, present: KitchenTi
     count.lines.all(line => {
       if keeps_freezings(saved, line) { return true }
       at = saved.find_where(it => it.id == line.id) else return false
-      take_only_left(saved[at].freezings, line.freezings, line.use_by, part => {
-        plan.left_of_part(before, count.ingredient_id, id, at, part, present)
-      })
+      food = Food { ingredient_id: count.ingredient_id, id, line: at, use_by: line.use_by }
+      food.gives_only_left(before, saved[at].freezings, line.freezings, present)
     })
   })
 }
@@ -193,23 +191,34 @@ fn keeps_freezings(saved: [CountLine], line: CountLine) -> Bool {
   line.freezings.is_empty() or saved.any(it => it.id == line.id and it.freezings == line.freezings)
 }
 
+// A gift or a line, named as a Supply is, with its own date.
+data Food { ingredient_id: Text, id: Text, line: Size?, use_by: Date }
+
 // Whether each freezing is as it was, or has no more written off than was left of it, or is a new
-// one that's within what was left unfrozen. `left` is asked about a freezing by its old position.
-fn take_only_left(
+// one with a later date.
+fn Food.gives_only_left(
+  self,
+  db: State,
   was: [Freezing],
   now: [Freezing],
-  old_use_by: Date,
-  left: fn(Size?) -> Quantity,
+  present: KitchenTime,
 ) -> Bool {
   now.size <= was.size + 1 and now.all(freezing => {
     if was.has(freezing) { return true }
     if was.find_where(it => it.id == freezing.id) is some(at) and freezing.written_off > 0 {
       return (freezing.amount, freezing.use_by) == (was[at].amount, was[at].use_by)
-        and freezing.written_off - was[at].written_off <= left(at)
+        and freezing.written_off - was[at].written_off
+          <= plan.left_of_part(db, @ingredient_id, @id, @line, at, present)
     }
 
-    freezing.amount <= left(none) and freezing.use_by > old_use_by
+    freezing.use_by > @use_by and @can_give(db, freezing.amount, freezing.entered, present)
   })
+}
+
+// Whether that much is left unfrozen, with no meal that a freezing entered then would pass over.
+fn Food.can_give(self, db: State, amount: Quantity, entered: KitchenTime, present: KitchenTime) -> Bool {
+  amount <= plan.left_of_part(db, @ingredient_id, @id, @line, none, present)
+    and not plan.has_meal_between(db, @ingredient_id, @use_by, entered)
 }
 
 // ## Pledges

@@ -236,6 +236,16 @@ pub spec fn is_served(db: State, meal_id: Str, present: KitchenTime) -> Bool {
   meal.date < present.date or (meal.date == present.date and meal.served_at <= present.time)
 }
 
+// Whether a meal that needs the ingredient was served on a day after `day`, and by `until`.
+pub spec fn is_used_between(db: State, ingredient_id: Str, day: Date, until: KitchenTime) -> Bool {
+  any id: Text {
+    db.meals.row(id) is some(meal)
+      and meal.needs.any(need => need.ingredient_id == ingredient_id)
+      and day < meal.date
+      and is_served(db, id, until)
+  }
+}
+
 pub spec fn is_meal(db: State, ingredient_id: Str, present: KitchenTime, demand: Demand) -> Bool {
   meal = db.meals.row(demand.meal_id) else return false
   demand.day == meal.date.day_number()

@@ -76,6 +76,14 @@ export mutation freeze(edit db: State, edit tx: Tx, seen: Seen<Lot>, amount: Amo
   present = db.clock(tx.now)
   lot = source.lot(db, none, present)
   seen.check_unchanged(lot)
+
+  // Such a meal may have had this food from the freezer, and the records can't say how much.
+  if plan.has_meal_between(db, source.ingredient_id, lot.arrival.use_by, present) {
+    fail calls.invalid(
+      "A meal that needs this has been served since its use-by date, and may have had some. Count the shelves instead."
+    )
+  }
+
   if amount > lot.left {
     fail gifts.too_little_left(db, source.ingredient_id, lot.left, "amount")
   }

@@ -120,18 +120,6 @@ test "too much, a date that's no later and a second freezing are refused, and no
   })
 }
 
-test "a freezing that's entered after the old date doesn't feed a meal that went without" {
-  is_counted = each(false, true)
-  play(() => {
-    kitchen = with_milk(is_counted)
-    _ = kitchen.plan("Saturday's lunch", 6, [(kitchen.milk, 5)])
-    wait(24h * 4)
-    kitchen.wait_until(12)
-    freeze_first(kitchen.admin, 12)
-    expect lacks(kitchen.admin) == [0, 10, 0] and shelf(kitchen.admin) == ["5 of 12 frozen by 5/31"]
-  })
-}
-
 test "freezing part of a delivery leaves its pledge as it was" {
   play(() => {
     (kitchen, (ann, _)) = (open_kitchen(), invited("ann"))
@@ -280,6 +268,34 @@ test "once a meal has been served after its date, food is counted and not frozen
     expect gaps(admin) == ["Milk 10 on 7"] and shelf(admin) == ["0 of 12 by 3/3"]
     admin.send(Server.counts.save(sheet(6, hour(9), [found(kitchen.milk, [(2, end_of_may)])])))
     expect gaps(admin) == ["Milk 8 on 7"]
+  })
+}
+
+test "food that's past its date can be frozen until the minute of the next meal that needs it" {
+  (is_counted, is_served) = (each(false, true), each(false, true))
+  play(() => {
+    kitchen = with_three_lunches(is_counted)
+    admin = kitchen.admin
+    _ = kitchen.plan("Thursday's lunch", 4, [(kitchen.atta, 5)])
+    wait(24h * 4)
+    if is_served {
+      kitchen.wait_until(12)
+      expect freeze_first(admin, 12) fails e and e.message.ends_with("Count the shelves instead.")
+    } else {
+      kitchen.wait_until(11, 59)
+      freeze_first(admin, 12)
+      expect gaps(admin) == ["Milk 8 on 7"]
+    }
+  })
+}
+
+test "a meal on the use-by date itself doesn't stop a freezing" {
+  play(() => {
+    kitchen = with_milk()
+    _ = kitchen.plan("Wednesday's lunch", 3, [(kitchen.milk, 2)])
+    wait(72h)
+    freeze_first(kitchen.admin, 10)
+    expect lacks(kitchen.admin) == [0, 0, 0]
   })
 }
 
@@ -556,13 +572,23 @@ test "the form says why it's refused, and the store warns of frozen food too" wi
   })
 }
 
-test "the form warns of food that's past its date" with test_tabs {
+test "the form warns of food that's past its date, and then says to count it" with test_tabs {
   play(() => {
-    admin = with_milk().admin
+    admin = with_three_lunches().admin
     wait(72h)
     tab = admin.open_tab("/store")
     open_form(tab)
     expect tab.is_visible("This is past its date. Only go on if it was frozen in time.")
+    send_form(tab, "12", "2027-05-31")
+    expect gaps(admin) == ["Milk 8 on 7"]
+
+    wait(48h)
+    admin.send(Server.freezer.undo(row(admin, 1)))
+    tab.reload()
+    open_form(tab)
+    send_form(tab, "12", "2027-05-31")
+    expect tab.has_text(css("dialog .form-error"), "Count the shelves instead.")
+    expect gaps(admin) == ["Milk 10 on 7"]
   })
 }
 

@@ -122,6 +122,11 @@ pub fn Ledger.frozen_from(self, id: Str) -> Quantity {
   @tubs.filter(tub => tub.source_id == id).sum(tub => tub.amount)
 }
 
+// Whether this food was needed after its date, and by that time.
+pub fn Ledger.was_needed(self, food: Food, use_by: Int, until: (Int, Int)) -> Bool {
+  @sittings(food).any(it => it.meal.day > use_by and (it.meal.day, it.meal.hour) <= until)
+}
+
 fn Ledger.with_tubs(self, jug: Jug) -> List<Jug> {
   var jugs: List<Jug> = [Jug { ..jug, amount: jug.amount - @frozen_from(jug.id) }]
   for tub in @tubs {

@@ -582,6 +582,13 @@ pub fn left_of_part(
   current.fates()[at].left()
 }
 
+// Whether a meal that needs the ingredient was served after the day `use_by`, and by `until`.
+pub fn has_meal_between(db: State, ingredient_id: Str, use_by: Date, until: KitchenTime) -> Bool {
+  claim result == counting.is_used_between(db, ingredient_id, use_by, until)
+
+  demands_for(db, ingredient_id, until).any(it => it.is_served and it.day > use_by.day_number())
+}
+
 // A line that has less `left` than is being written off it.
 pub data Overdraft { line: Size, left: Quantity }
 

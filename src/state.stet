@@ -383,13 +383,13 @@ pub State is saved_state.Stored {
     proved require kept_counts
 
     kept_freezings = tx.keeps_rule(
-      "only what's left of a gift is frozen, until a later date, or then written off",
+      "only what's left of a gift is frozen, in time and until a later date, or then written off",
       changes.freeze_only_left(before, after, present),
     )
     proved require kept_freezings
 
     kept_line_freezings = tx.keeps_rule(
-      "only what's left of counted food is frozen, until a later date, or then written off",
+      "only what's left of a line is frozen, in time and until a later date, or then written off",
       changes.freeze_only_left_of_lines(before, after, present),
     )
     proved require kept_line_freezings

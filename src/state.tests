@@ -187,15 +187,21 @@ test "a meal's share can't be written off once its serving time has come" {
 }
 
 // The served meal takes its 10 kg from these 15 kg.
-fn put_frozen(edit db: State, is_counted: Bool, freezings: [Freezing], written_off: Portion = 0) {
+fn put_frozen(
+  edit db: State,
+  is_counted: Bool,
+  freezings: [Freezing],
+  written_off: Portion = 0,
+  use_by: Int = 12,
+) {
   if is_counted {
-    line = CountLine { id: 7, amount: 15, use_by: march(12), written_off, freezings }
+    line = CountLine { id: 7, amount: 15, use_by: march(use_by), written_off, freezings }
     db.counts.put("count", count_on(9, lines: [line]))
   } else {
     db.gifts.put("gift", Gift {
       ..gift_on(9),
       amount: 15,
-      use_by: march(12),
+      use_by: march(use_by),
       written_off,
       freezings,
     })
@@ -215,6 +221,16 @@ test "only a storekeeper freezes food, and only what's left, until a later date"
     each([frozen(5)], [frozen(5.01)], [frozen(5, 12)], [frozen(3), frozen(3)])
   expect is_allowed_from(before, "sam", role, db => put_frozen(edit db, is_counted, freezings))
     == (role is :storekeeper and freezings == [frozen(5)])
+}
+
+test "no food is frozen once a meal has been served after its date" {
+  (is_counted, serving) = (each(false, true), each(hour(9), hour(9, 1)))
+  var before = with_only(:meal)
+  before.meals.insert("today's", Meal { ..meal_on(10), served_at: serving })
+  put_frozen(edit before, is_counted, [], use_by: 9)
+  expect is_allowed_from(before, "sam", :storekeeper, db => {
+    put_frozen(edit db, is_counted, [frozen(5)], use_by: 9)
+  }) == (serving > hour(9))
 }
 
 test "only what's left of frozen food is written off, and it isn't frozen again" {

@@ -461,7 +461,8 @@ fn Walk.freeze(edit self, pick: Pick, measure: Measure?, longer: Ahead) {
   use_by = day_of(lot.arrival.use_by) + longer * 2
   is_saved =
     is_accepted(() => admin.send(Server.freezer.freeze(Seen.of(lot), amount, date(use_by))))
-  expect is_saved == (amount <= lot.left and longer > 0)
+  is_late = @ledger.was_needed(food, day_of(lot.arrival.use_by), (@ledger.today, @ledger.hour))
+  expect is_saved == (amount <= lot.left and longer > 0 and not is_late)
   if not is_saved { return }
 
   frozen = admin.send(Server.gifts.list(true)).filter(it => it.lot.frozen is not none)
@@ -757,13 +758,16 @@ test "they agree in a kitchen that counts its shelves" (steps: [Step; 16]) with 
   take_walk(two_counts + steps)
 }
 
-// Part of a line is frozen, and part of a gift, and then the rest of that once it's past its date.
+// Part of a line is frozen, and part of a gift, and more of that once it's past its date. Then a
+// meal turns out to have been served by that time, so it's too late for the rest.
 const freezings: List<Step> = [
   :give(:atta, Parcel { measure: :churn, ago: 0, at: 11, keeps: 0 }),
   :freeze(4, :pail, 2),
   :freeze(1, :can, 1),
   :write_off_frozen(0, :cup),
-  :next_day,
+  :wait_for(11),
+  :freeze(4, :pot, 2),
+  :plan(Menu { ahead: 0, serving: 11, atta: :churn, milk: none }),
   :freeze(4, none, 2),
 ]
 
