@@ -10,7 +10,7 @@ Each role may do all that the one before it may.
 |-|-|-|
 | A visitor | The sign-in form | Joins, as a member |
 | A member | What's needed, the meals, and their own pledges | Makes, changes and cancels their own pledges |
-| A storekeeper | The store, its counts, what's frozen, and the awaited pledges with their givers' names | Records what arrives, counts the shelves, corrects both and writes food off. Freezes food, and undoes that. Cancels a pledge that won't come |
+| A storekeeper | The store, its counts, what's frozen, and the awaited pledges with their givers' names | Records what arrives, counts the shelves, corrects both and writes food off. Freezes food, and corrects or undoes that. Cancels a pledge that won't come |
 | A coordinator | Everyone's accounts | Plans meals, and keeps the ingredients and the kitchen's settings. Invites people, and disables those of a lower role |
 | An admin | | Gives out roles |
 
@@ -29,8 +29,8 @@ Each role may do all that the one before it may.
 13. After a count, meals have only what it found, what came later and what's pledged. No change to anything before it alters that.
 14. Counted food never feeds a meal that's served before its count, or after its use-by date.
 15. Only storekeepers and those above them see or change counts. Members see only their effect on meals and needs.
-16. Frozen food feeds no meal after its new date, which is its use-by date in rules 1 and 14. It's still part of its gift or its line of a count, so rules 2 and 13 cover it too.
-17. Only storekeepers and those above them freeze food, undo it, or see what's frozen.
+16. Frozen food feeds no meal after its new date, which is its use-by date in rules 1 and 14. It's still part of its gift or its line of a count, so rules 2 and 13 cover it too, however a freezing is entered or put right.
+17. Only storekeepers and those above them freeze food, correct or undo that, or see what's frozen.
 
 ## Other rules
 - The kitchen's time zone is UTC until a coordinator sets it. README.md says what its clock does when local time changes.
@@ -74,10 +74,12 @@ Each role may do all that the one before it may.
 ### Freezing
 - Part or all of what's left of a gift or a line can be frozen, until a date that's later than its own. The form offers what's spare, or all that's left if nothing is.
 - Food that's past its date can still be frozen, with a warning, until a meal that needs the ingredient has been served after that date. Then it's refused, and has to be counted instead.
-- Each freezing has a row of its own in the store, marked "Frozen". It can be written off or undone, but not frozen again. The rest keeps its date, and more of that can be frozen.
+- Each freezing has a row of its own in the store, marked "Frozen". It can be written off, corrected or undone, but not frozen again. The rest keeps its date, and more of that can be frozen.
 - Meals take frozen food as they do any other, and it arrived when its gift or its line did. Of two freezings of the same food with the same date, the earlier is used first.
 - Freezing changes no pledge, and nothing that a served meal had. So frozen food never feeds a meal that was served after its old date, and by the time that the freezing was entered.
+- A freezing's amount, date and write-off are corrected from its row, finished or not, by the rules for correcting a gift. The result is as if it had first been entered that way. Its amount can rise only by what's left unfrozen, and its corrected date has to be later than the food's own, even if that has been moved past it.
+- A freezing's amount can't rise if it passes over a served meal, since that food could be counted twice. An earlier release let such freezings in, and correcting a meal or the food's own date can still make one.
 - Undoing a freezing asks first, and leaves everything as if the food had never been frozen, even if a served meal is then short. What was written off it stays written off, now from its gift or its line, where a mistaken write-off can be corrected.
-- Correcting a gift or a line leaves its freezings' amounts and dates as they are. Its amount can't go below what's frozen and written off, so the freezing has to be undone first. Deleting a gift or a count, or removing a line, takes its freezings with it.
+- Correcting a gift or a line leaves its freezings' amounts and dates as they are. Its amount can't go below what's frozen and written off, so the freezing has to be corrected or undone first. Deleting a gift or a count, or removing a line, takes its freezings with it.
 - A count replaces frozen food along with the gift or the line that it's part of, even if it's dated before the freezing. The sheet expects that food under its new date, and what's counted has no mark.
 - Once they're replaced, a gift's freezings are listed with the finished gifts. An earlier count's aren't listed, so to be rid of one, remove its line and add it again.

@@ -177,6 +177,7 @@ fn try_calls_with_times(member: TestClient) {
   record = gifts.Record { arrival: arrival(1), written_off: 0 }
   lot = gifts.Lot { id: "any", arrival: arrival(1), written_off: 0, left: 1 }
   open = pledges.OpenPledge { id: "any", terms: terms_of(:overdue) }
+  frozen = freezer.Record { amount: 2, use_by: march(31), written_off: 0 }
   counted = counts.Record { date: march(1), time: hour(9), lines: [] }
   details = ingredients.Details { name: "Any", unit: :cans, keeps_days: 1 }
   count = counts.SavedCount {
@@ -203,6 +204,7 @@ fn try_calls_with_times(member: TestClient) {
     expect client.send(Server.counts.remove(Seen.of(count))) fails _
     expect client.send(Server.freezer.freeze(Seen.of(lot), 1, march(31))) fails _
     expect client.send(Server.freezer.write_off(Seen.of(lot), 1)) fails _
+    expect client.send(Server.freezer.correct(lot, Edit.of(frozen, frozen))) fails _
     expect client.send(Server.freezer.undo(Seen.of(lot))) fails _
   }
 }
@@ -288,6 +290,8 @@ fn stock_the_kitchen(admin: TestClient, user: TestClient, name: Str) {
   _ = admin.send(Server.gifts.correct(gift.lot.id, Edit.of(record, record)))
   admin.send(Server.gifts.write_off(Seen.of(gift.lot), 1))
   admin.send(Server.freezer.freeze(first_lot(admin, dal, false), 2, march(31)))
+  frozen = freezer.Record { amount: 2, use_by: march(31), written_off: 0 }
+  _ = admin.send(Server.freezer.correct(first_lot(admin, dal, true).value, Edit.of(frozen, frozen)))
   admin.send(Server.freezer.write_off(first_lot(admin, dal, true), 1))
   admin.send(Server.freezer.undo(first_lot(admin, dal, true)))
 }

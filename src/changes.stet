@@ -194,8 +194,7 @@ fn keeps_freezings(saved: [CountLine], line: CountLine) -> Bool {
 // A gift or a line, named as a Supply is, with its own date.
 data Food { ingredient_id: Text, id: Text, line: Size?, use_by: Date }
 
-// Whether each freezing is as it was, or has no more written off than was left of it, or is a new
-// one with a later date.
+// Whether each freezing is as it was, or is a new one or a correction that takes only what's left.
 fn Food.gives_only_left(
   self,
   db: State,
@@ -205,18 +204,41 @@ fn Food.gives_only_left(
 ) -> Bool {
   now.size <= was.size + 1 and now.all(freezing => {
     if was.has(freezing) { return true }
-    if was.find_where(it => it.id == freezing.id) is some(at) and freezing.written_off > 0 {
-      return (freezing.amount, freezing.use_by) == (was[at].amount, was[at].use_by)
-        and freezing.written_off - was[at].written_off
-          <= plan.left_of_part(db, @ingredient_id, @id, @line, at, present)
+    match was.find_where(it => it.id == freezing.id) {
+      some(at) => @allows_correction(db, at, was[at], freezing, present)
+      none => freezing.written_off == 0
+        and freezing.use_by > @use_by
+        and @can_give(db, freezing.amount, freezing.entered, present)
     }
-
-    freezing.use_by > @use_by and @can_give(db, freezing.amount, freezing.entered, present)
   })
 }
 
+// If its amount or its date changes too, what's left to write off goes by the new ones.
+fn Food.allows_correction(
+  self,
+  db: State,
+  at: Size,
+  was: Freezing,
+  now: Freezing,
+  present: KitchenTime,
+) -> Bool {
+  more: Quantity = now.amount - was.amount
+  now.entered == was.entered
+    and (now.use_by == was.use_by or now.use_by > @use_by)
+    and (more <= 0 or @can_give(db, more, now.entered, present))
+    and (now.written_off <= was.written_off
+      or now.written_off - was.written_off
+        <= plan.left_of_freezing(db, @ingredient_id, @id, @line, at, more, now.use_by, present))
+}
+
 // Whether that much is left unfrozen, with no meal that a freezing entered then would pass over.
-fn Food.can_give(self, db: State, amount: Quantity, entered: KitchenTime, present: KitchenTime) -> Bool {
+fn Food.can_give(
+  self,
+  db: State,
+  amount: Quantity,
+  entered: KitchenTime,
+  present: KitchenTime,
+) -> Bool {
   amount <= plan.left_of_part(db, @ingredient_id, @id, @line, none, present)
     and not plan.has_meal_between(db, @ingredient_id, @use_by, entered)
 }

@@ -170,7 +170,7 @@ fn with_freezings(lines: [CountLine], saved: Count) -> List<CountLine> {
     freezings = saved.lines.first_where(it => it.id == line.id)?.freezings else []
     if line.amount < line.written_off + frozen_amount(freezings) {
       fail calls.invalid(
-        "That's less than what's frozen and written off. Undo the freezing first, or remove the line and add it again.",
+        "That's less than what's frozen and written off. Undo the freezing or correct it first, or remove the line and add it again.",
         field: "lines[{at}].amount",
       )
     }

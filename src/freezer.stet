@@ -1,12 +1,13 @@
 // Freezing part of a gift, or of a count's line. All of this is for storekeepers.
-import calls { Seen }
+import calls { Edit, Seen }
 import time { Date }
 import server/backend { Tx }
-import ../share/amounts { Amount, Portion }
+import ../share/amounts { Amount, Portion, Quantity, amount_text }
 import ../share/clock { KitchenTime }
 import ./access
 import ./counts
 import ./gifts { Lot }
+import ./ingredients
 import ./plan
 import ./roles { Role }
 import ./state { CountLine, Freezing, Gift, State }
@@ -65,6 +66,16 @@ fn Source.save(self, edit db: State, present: KitchenTime) {
   }
 }
 
+// A meal that was served after the food's own date may have had it from the freezer. A freezing
+// that's entered later than that passes over the meal, and so would count its share again.
+fn Source.check_is_in_time(self, db: State, use_by: Date, entered: KitchenTime) {
+  if plan.has_meal_between(db, @ingredient_id, use_by, entered) {
+    fail calls.invalid(
+      "A meal that needs this has been served since its use-by date, and may have had some. Count the shelves instead."
+    )
+  }
+}
+
 // Since it's limited to what's left, this never changes what the served meals have had.
 export mutation freeze(edit db: State, edit tx: Tx, seen: Seen<Lot>, amount: Amount, use_by: Date) {
   claim if succeeds { tx.role >= Role.storekeeper.rank() }
@@ -76,14 +87,7 @@ export mutation freeze(edit db: State, edit tx: Tx, seen: Seen<Lot>, amount: Amo
   present = db.clock(tx.now)
   lot = source.lot(db, none, present)
   seen.check_unchanged(lot)
-
-  // Such a meal may have had this food from the freezer, and the records can't say how much.
-  if plan.has_meal_between(db, source.ingredient_id, lot.arrival.use_by, present) {
-    fail calls.invalid(
-      "A meal that needs this has been served since its use-by date, and may have had some. Count the shelves instead."
-    )
-  }
-
+  source.check_is_in_time(db, lot.arrival.use_by, present)
   if amount > lot.left {
     fail gifts.too_little_left(db, source.ingredient_id, lot.left, "amount")
   }
@@ -96,12 +100,36 @@ export mutation freeze(edit db: State, edit tx: Tx, seen: Seen<Lot>, amount: Amo
   source.save(edit db, present)
 }
 
+fn Source.find(self, id: Str) -> Size {
+  @freezings.find_where(it => it.id == id)
+    else fail calls.not_found("That freezing has been undone.")
+}
+
 // Returns the position of the freezing that someone saw, and refuses if it has changed since.
 fn Source.find_unchanged(self, db: State, seen: Seen<Lot>, present: KitchenTime) -> Size {
-  at = @freezings.find_where(it => it.id == seen.value.id)
-    else fail calls.not_found("That freezing has been undone.")
+  at = @find(seen.value.id)
   seen.check_unchanged(@lot(db, at, present))
   at
+}
+
+// `written_off` is here so that a mistaken write-off can be put right too.
+pub data Record { amount: Amount, use_by: Date, written_off: Portion }
+
+// Only what's left can be written off, and that goes by the new amount and date. `field` is the one
+// that's at fault if there's too little.
+fn Source.amend(edit self, db: State, at: Size, record: Record, present: KitchenTime, field: Str) {
+  (was, Record { amount, use_by, written_off }) = (copy @freezings[at], record)
+  if written_off > was.written_off {
+    more: Quantity = amount - was.amount
+    left = plan.left_of_freezing(db, @ingredient_id, @id, @line, at, more, use_by, present)
+    if written_off - was.written_off > left {
+      fail gifts.too_little_left(db, @ingredient_id, left, field)
+    }
+  }
+
+  spec saved = @freezings
+  @freezings[at] = Freezing { ..was, amount, use_by, written_off }
+  prove every other, freezing in @freezings { other == at or saved.has(freezing) }
 }
 
 export mutation write_off(edit db: State, edit tx: Tx, seen: Seen<Lot>, amount: Amount) {
@@ -112,16 +140,46 @@ export mutation write_off(edit db: State, edit tx: Tx, seen: Seen<Lot>, amount: 
   var source = Source(db, seen.value)
   present = db.clock(tx.now)
   at = source.find_unchanged(db, seen, present)
-  left = seen.value.left
-  if amount > left {
-    fail gifts.too_little_left(db, source.ingredient_id, left, "amount")
+  was = copy source.freezings[at]
+  spilled = Record { amount: was.amount, use_by: was.use_by, written_off: was.written_off + amount }
+  source.amend(db, at, spilled, present, "amount")
+  source.save(edit db, present)
+}
+
+// The freezing keeps the time that it was entered, so the meals since then have had it as it's
+// corrected. `lot` only says which one it is.
+export mutation correct(edit db: State, edit tx: Tx, lot: Lot, change: Edit<Record>) -> Record {
+  claim if succeeds { tx.role >= Role.storekeeper.rank() }
+  claim identical(db, State { ..old db, gifts: db.gifts, counts: db.counts })
+
+  access.permit(tx.role, :keep_store)
+  var source = Source(db, lot)
+  (at, present) = (source.find(lot.id), db.clock(tx.now))
+  Freezing { amount, use_by, entered, written_off, .. } = copy source.freezings[at]
+  corrected = change.over(Record { amount, use_by, written_off })
+  rest = source.lot(db, none, present)
+  if corrected.use_by <= rest.arrival.use_by {
+    fail calls.invalid(
+      "That has to be later than the food's own use-by date, which is {rest.arrival.use_by}.",
+      field: "use_by",
+    )
   }
 
-  spec saved = source.freezings
-  source.freezings[at].written_off += amount
-  prove saved.find_where(it => it.id == source.freezings[at].id) == at
-  prove every other, freezing in source.freezings { other == at or saved.has(freezing) }
+  if corrected.written_off > corrected.amount {
+    fail calls.invalid("More can't be written off than was frozen.")
+  }
+
+  if corrected.amount > amount {
+    source.check_is_in_time(db, rest.arrival.use_by, entered)
+    if corrected.amount - amount > rest.left {
+      left = amount_text(rest.left, ingredients.find(db, source.ingredient_id).unit)
+      fail calls.invalid("Only {left} more is left unfrozen.", field: "amount")
+    }
+  }
+
+  source.amend(db, at, corrected, present, "written_off")
   source.save(edit db, present)
+  corrected
 }
 
 // For a freezing that was entered by mistake. What was written off it is still gone.

@@ -224,13 +224,16 @@ test "a freezing that's all written off can be undone after a meal has had other
   })
 }
 
-test "a member sees that there's no gap, but can't freeze, undo or see what's frozen" {
+test "a member sees that there's no gap, but can't freeze, correct, undo or see what's frozen" {
   play(() => {
     (kitchen, (ann, _), (sam, _)) = (with_milk(), invited("ann"), invited("sam", :storekeeper))
     freeze_first(sam, 12)
     expect ann.send(Server.freezer.freeze(row(sam, 0), 1, end_of_may)) fails e
       and e.kind is :forbidden
     expect ann.send(Server.freezer.write_off(row(sam, 1), 1)) fails e and e.kind is :forbidden
+    (lot, was) = (last_frozen(sam), record_of(last_frozen(sam)))
+    expect ann.send(Server.freezer.correct(lot, Edit.of(was, Record { ..was, amount: 13 }))) fails e
+      and e.kind is :forbidden
     expect ann.send(Server.freezer.undo(row(sam, 1))) fails e and e.kind is :forbidden
     expect ann.send(Server.gifts.list(true)) fails e and e.kind is :forbidden
     expect ann.send(Server.timeline.of_ingredient(kitchen.milk)) fails e and e.kind is :forbidden
@@ -296,6 +299,149 @@ test "a meal on the use-by date itself doesn't stop a freezing" {
     wait(72h)
     freeze_first(kitchen.admin, 10)
     expect lacks(kitchen.admin) == [0, 0, 0]
+  })
+}
+
+// ## Correcting a freezing
+
+const end_of_april = Date.of(2027, 4, 30) else never
+
+fn record_of(lot: Lot) -> Record {
+  Record {
+    amount: lot.frozen?.amount else never,
+    use_by: lot.arrival.use_by,
+    written_off: lot.written_off,
+  }
+}
+
+fn last_frozen(keeper: TestClient) -> Lot {
+  keeper.send(Server.gifts.list(true)).last_where(it => it.lot.frozen is not none)?.lot else never
+}
+
+fn amend(keeper: TestClient, amount: Amount, use_by: Date = end_of_may, written_off: Portion = 0) {
+  lot = last_frozen(keeper)
+  change = Edit.of(record_of(lot), Record { amount, use_by, written_off })
+  _ = keeper.send(Server.freezer.correct(lot, change))
+}
+
+test "a freezing's date and write-off are corrected, and what was eaten stays eaten" {
+  is_counted = each(false, true)
+  play(() => {
+    (admin, (sam, _)) = (with_three_lunches(is_counted).admin, invited("sam", :storekeeper))
+    freeze_first(admin, 12)
+    wait(24h * 5)
+    amend(sam, 12, end_of_april)
+    kill()
+    start([])
+    expect shelf(admin) == ["2 of 2 frozen by 4/30"] and lacks(admin) == [0, 0, 8]
+    expect amend(sam, 12, march(3)) fails e
+      and e.message == "That has to be later than the food's own use-by date, which is 2027-03-03."
+
+    admin.send(Server.freezer.write_off(row(admin, 1), 2))
+    expect shelf(admin).is_empty() and lacks(admin) == [0, 0, 10]
+    expect amend(sam, 12, end_of_april, 2.01) fails e
+      and (e.message, e.field) == ("Only 0 L of this is left.", "written_off")
+    expect amend(sam, 1.99, end_of_april, 2) fails e
+      and e.message == "More can't be written off than was frozen."
+    amend(sam, 12, end_of_april, 0)
+    expect shelf(admin) == ["2 of 2 frozen by 4/30"] and lacks(admin) == [0, 0, 8]
+  })
+}
+
+test "a freezing's amount rises by what's left unfrozen, and may fall even if a meal is then short" {
+  is_counted = each(false, true)
+  play(() => {
+    admin = with_three_lunches(is_counted).admin
+    freeze_first(admin, 5)
+    wait(24h * 5)
+    expect amend(admin, 12.01) fails e and e.message == "Only 7 L more is left unfrozen."
+    amend(admin, 12)
+    expect shelf(admin) == ["2 of 2 frozen by 5/31"] and lacks(admin) == [0, 0, 8]
+    amend(admin, 4)
+    expect shelf(admin) == ["0 of 8 by 3/3"] and lacks(admin) == [0, 6, 10]
+  })
+}
+
+test "correcting a freezing's date leaves a served meal with the fresh food that it had" {
+  is_counted = each(false, true)
+  play(() => {
+    kitchen = with_three_lunches(is_counted)
+    admin = kitchen.admin
+    freeze_first(admin, 20)
+    kitchen.give(kitchen.milk, 9, use_by: 6)
+    wait(28h)
+    amend(admin, 20, end_of_april)
+    expect shelf(admin) == ["1 of 1 by 3/6", "19 of 20 frozen by 4/30"] and gaps(admin).is_empty()
+  })
+}
+
+test "what's left to write off goes by the corrected amount and date" {
+  is_counted = each(false, true)
+  play(() => {
+    admin = with_three_lunches(is_counted).admin
+    freeze_first(admin, 5, march(4))
+    wait(24h * 5)
+    expect amend(admin, 5, end_of_may, 0.01) fails e and e.message == "Only 0 L of this is left."
+    expect amend(admin, 12, end_of_may, 2.01) fails e and e.message == "Only 2 L of this is left."
+    amend(admin, 12, end_of_may, 2)
+    expect lacks(admin) == [0, 0, 10]
+    amend(admin, 12, march(4), 12)
+    expect lacks(admin) == [0, 10, 10] and shelf(admin).is_empty()
+  })
+}
+
+// It's the same with one that an earlier release let in after the meal.
+test "a freezing that passes over a served meal is corrected, but can't be made larger" {
+  is_counted = each(false, true)
+  play(() => {
+    admin = with_three_lunches(is_counted).admin
+    correct_first(admin, 20, march(6))
+    wait(24h * 5)
+    freeze_first(admin, 2)
+    correct_first(admin, 20, march(3))
+    expect amend(admin, 12) fails e and e.message.ends_with("Count the shelves instead.")
+    amend(admin, 2, end_of_april)
+    expect shelf(admin) == ["0 of 10 by 3/3", "2 of 2 frozen by 4/30"]
+      and lacks(admin) == [0, 10, 8]
+  })
+}
+
+test "correcting a freezing that a count has replaced changes nothing after the count" {
+  play(() => {
+    kitchen = with_three_lunches()
+    admin = kitchen.admin
+    freeze_first(admin, 5)
+    wait(24h * 5)
+    admin.send(Server.counts.save(sheet(6, hour(9), [found(kitchen.milk, [(2, end_of_may)])])))
+    expect amend(admin, 5.01) fails e and e.message == "Only 0 L more is left unfrozen."
+    expect amend(admin, 5, written_off: 1) fails e and e.message == "Only 0 L of this is left."
+    amend(admin, 4, end_of_april)
+    expect shelf(admin) == ["2 of 2 by 5/31"] and lacks(admin) == [0, 6, 8]
+  })
+}
+
+test "if a correction races with a write-off or another freezing, just one is saved" {
+  is_spilled = each(false, true)
+  play(() => {
+    (admin, (sam, _)) = (with_milk().admin, invited("sam", :storekeeper))
+    freeze_first(admin, 5)
+    (rest, frozen) = (row(sam, 0), row(sam, 1))
+    was = record_of(frozen.value)
+    simulate(only: [], () => {
+      replies = tasks.map_index(2, i => if i == 0 {
+        admin.post_call(Server.freezer.correct(frozen.value, Edit.of(was, Record {
+          ..was,
+          amount: 20,
+        })))
+      } else if is_spilled {
+        sam.post_call(Server.freezer.write_off(frozen, 5))
+      } else {
+        sam.post_call(Server.freezer.freeze(rest, 5, end_of_may))
+      })
+
+      expect replies.count(reply => reply.status() == 200) == 1
+      expect row(sam, 1).value.frozen?.amount == if replies[0].status() == 200 { 20 } else { 5 }
+    })
   })
 }
 
@@ -403,7 +549,12 @@ type Liters = Int where 1 <= it <= 20
 type Day = Int where 1 <= it <= 12
 
 // What's done to the records, rightly or not. With no `liters`, it freezes all that's left.
-type Entry = freeze(liters: Liters?, until: Day) | undo | redate_the_gift(Day) | next_day
+type Entry =
+  | freeze(liters: Liters?, until: Day)
+  | correct(liters: Liters?, until: Day, written_off: Liters?)
+  | undo
+  | redate_the_gift(Day)
+  | next_day
 
 fn in_liters(liters: Liters?) -> Amount? { Amount.of(Quantity(try liters)) }
 
@@ -424,6 +575,16 @@ fn enter(edit db: State, edit tx: Tx, entry: Entry) {
     :freeze(liters, until) => {
       amount = in_liters(liters) else (Amount.of(rest.left) else return)
       freeze(edit db, edit tx, Seen.of(rest), amount, march(until))
+    }
+    :correct(liters, until, written_off) => {
+      frozen = last.frozen else return
+      now = Record {
+        amount: in_liters(liters) else (Amount.of(frozen.amount + rest.left) else never),
+        use_by: march(until),
+        written_off: in_liters(written_off) else 0,
+      }
+
+      _ = correct(edit db, edit tx, last, Edit.of(record_of(last), now))
     }
     :undo => if lots.size > 1 { undo(edit db, edit tx, Seen.of(last)) }
     :redate_the_gift(day) => {
@@ -463,7 +624,7 @@ fn with_daily_lunches() -> State {
 
 // This knows none of the rules for freezing, but only that each lunch really had its 2 L, whatever
 // the records say. It calls the mutations with no server, so as to try many more orders.
-test "however freezings are entered, the store never offers milk that a meal has had" (
+test "however freezings are entered or put right, no milk that was eaten is offered" (
   entries: [Entry; 24],
 ) {
   var db = with_daily_lunches(), day = 2

@@ -173,7 +173,7 @@ fn replaced_gifts(db: State, ingredient: Ingredient) -> List<ListedLot> {
     }
   }
 
-  // Their freezings are listed too, since one may have to be undone before a correction.
+  // Their freezings are listed too, since one may have to be put right before a correction.
   frozen = replaced.flat_map(((id, gift)) => {
     List.filled_by(gift.freezings.size, at => Lot(id, gift, 0).part(gift.freezings, at))
   })
@@ -263,7 +263,7 @@ export mutation correct(edit db: State, edit tx: Tx, id: Text, change: Edit<Reco
 
   if written_off + frozen_amount(saved.freezings) > amount {
     fail calls.invalid(
-      "More can't be frozen and written off than arrived. Undo the freezing first."
+      "More can't be frozen and written off than arrived. Undo the freezing or correct it first."
     )
   }
 

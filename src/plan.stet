@@ -575,11 +575,41 @@ pub fn left_of_part(
   freezing: Size?,
   present: KitchenTime,
 ) -> Quantity {
+  Records(db, ingredient_id, present).plan_until(db, none, []).left_of(id, line, freezing)
+}
+
+fn Plan.left_of(self, id: Str, line: Size?, freezing: Size?) -> Quantity {
+  at = @supplies.find_where(it => it.id == id and it.line == line and it.freezing == freezing)
+    else return 0
+  @fates()[at].left()
+}
+
+// What they would have left of a freezing that had this date, and `more` of the unfrozen part. That
+// is negative if it's to have less.
+pub fn left_of_freezing(
+  db: State,
+  ingredient_id: Str,
+  id: Str,
+  line: Size?,
+  freezing: Size,
+  more: Quantity,
+  use_by: Date,
+  present: KitchenTime,
+) -> Quantity {
   current = Records(db, ingredient_id, present).plan_until(db, none, [])
-  at = current.supplies.find_where(
-    it => it.id == id and it.line == line and it.freezing == freezing
-  ) else return 0
-  current.fates()[at].left()
+
+  // If the new date ties with another's, they're used in the order that they were recorded.
+  var supplies = current.supplies.sorted_by(it => (it.id[..], it.line else 0, it.freezing else 0))
+  for edit supply in supplies {
+    if supply.id != id or supply.line != line { continue }
+    if supply.freezing is none { supply.amount -= more }
+    if supply.freezing == freezing {
+      supply.amount += more
+      supply.last_day = use_by.day_number()
+    }
+  }
+
+  Plan(supplies, current.demands).left_of(id, line, freezing)
 }
 
 // Whether a meal that needs the ingredient was served after the day `use_by`, and by `until`.

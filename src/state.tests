@@ -227,25 +227,39 @@ test "no food is frozen once a meal has been served after its date" {
   (is_counted, serving) = (each(false, true), each(hour(9), hour(9, 1)))
   var before = with_only(:meal)
   before.meals.insert("today's", Meal { ..meal_on(10), served_at: serving })
-  put_frozen(edit before, is_counted, [], use_by: 9)
+  saved: List<Freezing> = each([], [frozen(2)])
+  put_frozen(edit before, is_counted, saved, use_by: 9)
   expect is_allowed_from(before, "sam", :storekeeper, db => {
     put_frozen(edit db, is_counted, [frozen(5)], use_by: 9)
   }) == (serving > hour(9))
 }
 
-test "only what's left of frozen food is written off, and it isn't frozen again" {
+// With 12 kg frozen, the served meal has had the other 3 kg and 7 kg of those.
+test "only what's left of frozen food is written off, going by its new amount" {
   is_counted = each(false, true)
   var before = with_only(:meal)
-  put_frozen(edit before, is_counted, [frozen(15)])
-  changed = each(
-    frozen(15, written_off: 5),
-    frozen(15, written_off: 5.01),
-    frozen(15, 31),
-    frozen(15, 31, 1),
-  )
+  put_frozen(edit before, is_counted, [frozen(each(12, 15))])
+  changed = frozen(12, each(13, 31), each(5, 5.01))
   expect is_allowed_from(before, "sam", :storekeeper, db => put_frozen(edit db, is_counted, [
     changed,
   ])) == (changed.written_off == 5)
+}
+
+test "a corrected freezing keeps its time and a later date, and takes only what's left unfrozen" {
+  (is_counted, role) = (each(false, true), each(Role.member, Role.storekeeper))
+  var before = with_only(:meal)
+  put_frozen(edit before, is_counted, [frozen(2)])
+  earlier = KitchenTime { date: march(9), time: hour(9) }
+  (changed, is_right) = each(
+    (frozen(5, 31), true),
+    (frozen(1), true),
+    (frozen(5.01), false),
+    (frozen(2, 12), false),
+    (Freezing { ..frozen(2), entered: earlier }, false),
+  )
+
+  expect is_allowed_from(before, "sam", role, db => put_frozen(edit db, is_counted, [changed]))
+    == (role is :storekeeper and is_right)
 }
 
 test "undoing a freezing hands back its write-off, and no more" {

@@ -66,6 +66,7 @@ type Step =
   | delete_count(Pick)
   | freeze(Pick, Measure?, longer: Ahead)
   | write_off_frozen(Pick, Measure)
+  | correct_freezing(Pick, Measure?, longer: Ahead?, written_off: Measure?)
   | undo_freezing(Pick)
   | promise(is_anns: Bool, Food, Offer)
   | change_pledge(Pick, Offer)
@@ -134,6 +135,12 @@ fn Walk.step(edit self, step: Step) {
     :freeze(pick, measure, longer) => @freeze(pick, measure, longer)
     :write_off_frozen(pick, measure) =>
       @write_off_frozen(picked(pick, @ledger.tubs.size) else return, measure.amount)
+    :correct_freezing(pick, measure, longer, lost) => @correct_freezing(
+      picked(pick, @ledger.tubs.size) else return,
+      measure,
+      longer,
+      lost?.amount else 0,
+    )
     :undo_freezing(pick) => @undo_freezing(picked(pick, @ledger.tubs.size) else return)
     :promise(is_anns, food, offer) => @offer(if is_anns { 0 } else { 1 }, food, offer, none)
     :change_pledge(pick, offer) => {
@@ -490,6 +497,40 @@ fn Walk.write_off_frozen(edit self, at: Int, amount: Amount) {
   if is_saved { @ledger.tubs[at].written_off += amount }
 }
 
+fn tub_record(tub: Tub) -> freezer.Record {
+  freezer.Record {
+    amount: as_amount(tub.amount),
+    use_by: date(tub.use_by),
+    written_off: Portion.of(tub.written_off) else never,
+  }
+}
+
+// It keeps its amount if there's no `measure`, and its date if there's no `longer`.
+fn Walk.correct_freezing(
+  edit self,
+  at: Int,
+  measure: Measure?,
+  longer: Ahead?,
+  written_off: Quantity,
+) {
+  was = copy @ledger.tubs[at]
+  (source, food) = copy @sources().first_where(it => it.0.id == was.source_id) else never
+  own_day = day_of(source.arrival.use_by)
+  var trial = copy @ledger
+  trial.tubs[at].amount = measure?.amount else was.amount
+  trial.tubs[at].use_by = longer.map(it => own_day + it * 2) else was.use_by
+  tub = Tub { ..trial.tubs[at], written_off }
+  more = tub.amount - was.amount
+  may_grow =
+    more <= 0 or (more <= source.left and not @ledger.was_needed(food, own_day, was.entered))
+  is_left =
+    written_off <= was.written_off or written_off - was.written_off <= trial.left_in(food, was.id)
+  call = Server.freezer.correct(@frozen_lot(was), Edit.of(tub_record(was), tub_record(tub)))
+  is_saved = is_accepted(() => { _ = @kitchen.admin.send(call) })
+  expect is_saved == (may_grow and is_left and tub.use_by > own_day and written_off <= tub.amount)
+  if is_saved { @ledger.tubs[at] = tub }
+}
+
 fn Walk.undo_freezing(edit self, at: Int) {
   @kitchen.admin.send(Server.freezer.undo(Seen.of(@frozen_lot(@ledger.tubs[at]))))
   @ledger.pour_back(at)
@@ -773,6 +814,16 @@ const freezings: List<Step> = [
 
 test "they agree in a kitchen that freezes food" (steps: [Step; 16]) with scenarios {
   set_time_limit(5m)
+  take_walk(two_counts + freezings + steps)
+}
+
+// Random steps seldom correct a freezing in a way that's accepted.
+test "they agree on each correction of a freezing" (
+  corrections: [(Pick, Measure?, Ahead?, Measure?); 12],
+) with scenarios {
+  set_time_limit(5m)
+  var steps = corrections.map(it => Step.correct_freezing(it.0, it.1, it.2, it.3))
+  steps.insert(6, :next_day)
   take_walk(two_counts + freezings + steps)
 }
 
