@@ -753,6 +753,40 @@ test "the form warns of food that's past its date, and then says to count it" wi
   })
 }
 
+test "a freezing is corrected from its row, on a phone and once it's finished too" with test_tabs {
+  is_counted = each(false, true)
+  play(() => {
+    admin = with_three_lunches(is_counted).admin
+    freeze_first(admin, 12)
+    wait(24h * 5)
+    tab = invited("sam", :storekeeper).0.open_tab("/store")
+    tab.resize(360, 740)
+    tab.click("Actions for Milk, use by 2027-05-31")
+    tab.click("Correct the freezing")
+    expect ["Amount frozen", "Written off", "Use by"].map(it => tab.value(it))
+      == ["12", "0", "2027-05-31"]
+    expect not tab.overflows_horizontally(css(".form-dialog"))
+    tab.type("Use by", "2027-03-03")
+    tab.click("Save")
+    expect tab.texts(css(".field-error"))
+      == ["That has to be later than the food's own use-by date, which is 2027-03-03."]
+    tab.type("Use by", "2027-04-30")
+    tab.click("Save")
+    expect shelf(admin) == ["2 of 2 frozen by 4/30"] and lacks(admin) == [0, 0, 8]
+
+    admin.send(Server.freezer.write_off(row(admin, 1), 2))
+    tab.visit("/store?finished=true")
+    tab.click("Actions for Milk, use by 2027-04-30")
+    tab.click("Correct the freezing")
+    tab.type("Written off", "2.01")
+    tab.click("Save")
+    expect tab.texts(css(".field-error")) == ["Only 0 L of this is left."]
+    tab.type("Written off", "0")
+    tab.click("Save")
+    expect shelf(admin) == ["2 of 2 frozen by 4/30"] and gaps(admin) == ["Milk 8 on 7"]
+  })
+}
+
 test "counted tomatoes are frozen for Sunday" with test_tabs {
   play(() => {
     kitchen = open_kitchen()

@@ -1,10 +1,11 @@
-// The dialogs in which a storekeeper records a gift, corrects it, writes it off or freezes it.
+// The dialogs in which a storekeeper records a gift, writes it off, freezes it or corrects a
+// record.
 import calls
 import editing { Draft }
 import locale
 import time { Date }
 import widgets/toasts
-import ../../share/amounts { Quantity, amount_text, field_text }
+import ../../share/amounts { Amount, Quantity, amount_text, field_text }
 import ../../share/clock { KitchenTime }
 import ../../src/counts
 import ../../src/deliveries
@@ -228,6 +229,39 @@ pub view Freeze(listed: ListedLot, today: Date, on.close) {
         <Field label="New use-by date" type="date" name="use_by" required/>
       </div>
       <Buttons label="Freeze it" on.cancel={on.close()}/>
+    </form>
+  </FormDialog>
+}
+
+// `amount` is how much of the lot's gift or line was frozen.
+pub view CorrectFreezing(listed: ListedLot, amount: Amount, on.close) {
+  live details = listed.ingredient.details
+  var draft = Draft.of(freezer.Record {
+    amount,
+    use_by: listed.lot.arrival.use_by,
+    written_off: listed.lot.written_off,
+  })
+    .preset((edit new) => {
+      trim_zeros(edit new.amount)
+      trim_portion_zeros(edit new.written_off)
+    })
+
+  <FormDialog title="Correct the freezing of {@details.name}" on.close={on.close()}>
+    <form
+      edits={edit @draft}
+      key={listed.lot.id}
+      on.submit={
+        await Server.freezer.correct(listed.lot, form)
+        on.close()
+      }
+    >
+      <p class="muted">"Give all that was frozen, including what meals have had since."</p>
+      <div class="pair">
+        <AmountField label="Amount frozen" unit={@details.unit} value={edit @draft.amount}/>
+        <AmountField label="Written off" unit={@details.unit} value={edit @draft.written_off}/>
+      </div>
+      <Field label="Use by" type="date" value={edit @draft.use_by} required/>
+      <Buttons label="Save" on.cancel={on.close()}/>
     </form>
   </FormDialog>
 }

@@ -11,7 +11,7 @@ import ../../src/freezer
 import ../../src/gifts { ListedLot }
 import ../../src/ingredients
 import ../../src/kitchen
-import ./gift_forms { CorrectGift, Freeze, RecordGift, WriteOff, spare }
+import ./gift_forms { CorrectFreezing, CorrectGift, Freeze, RecordGift, WriteOff, spare }
 import ./parts { Figure }
 import ./shell { Shell }
 import ./words
@@ -95,7 +95,11 @@ view StoreScreen(edit finished: Bool = false) at "/store" in Shell {
   match @opened {
     some(:recording) => <RecordGift all={@all} on.close={@opened = none}/>
     some(:correcting(id)) => if @lots_by_id.get(id) is some(listed) {
-      <CorrectGift listed={listed} on.close={@opened = none}/>
+      if listed.lot.frozen is some(part) {
+        <CorrectFreezing listed={listed} amount={part.amount} on.close={@opened = none}/>
+      } else {
+        <CorrectGift listed={listed} on.close={@opened = none}/>
+      }
     }
     some(:writing_off(id)) => if @lots_by_id.get(id) is some(listed) {
       <WriteOff listed={listed} on.close={@opened = none}/>
@@ -171,7 +175,7 @@ view LotMenu(listed: ListedLot, on.open: Opened) {
   action undo_freezing() {
     skip if running
 
-    detail = "Only do this if it was entered by mistake. The food gets its old date again, and what's written off it stays written off."
+    detail = "Only do this if it was entered by mistake. If its amount or date is wrong, correct it instead. The food gets its old date again, and what's written off it stays written off."
     if await dialog.confirm("Undo this freezing of {@name}?", detail: detail, accept: "Undo it") {
       await Server.freezer.undo(@decision.seen)
     }
@@ -189,6 +193,9 @@ view LotMenu(listed: ListedLot, on.open: Opened) {
       <menus.MenuItem on.click={on.open(:freezing(listed.lot.id))}>"Freeze"</menus.MenuItem>
     }
     if listed.lot.frozen is not none {
+      <menus.MenuItem on.click={on.open(:correcting(listed.lot.id))}>
+        "Correct the freezing"
+      </menus.MenuItem>
       <menus.MenuItem on.click={undo_freezing()}>"Undo the freezing"</menus.MenuItem>
     } else if listed.lot.counted is some(line) {
       <menus.MenuLink href="/store/counts/{line.count_id}">
