@@ -15,6 +15,7 @@ import ./main { play }
 import ./meals
 import ./people { invited }
 import ./schedule
+import ./freezer
 
 with scenarios
 
@@ -583,6 +584,67 @@ test "a sheet that's half done outlasts a reload, with its time" with test_tabs 
     expect past(kitchen) == [(0, 14)]
   })
 }
+
+// ## A sheet that has gone stale
+
+// Tuesday's lunch needs 8 L of milk, and Friday's 10 L.
+fn with_two_lunches() -> TestKitchen {
+  kitchen = open_kitchen()
+  _ = kitchen.plan("Tuesday's lunch", 2, [(kitchen.milk, 8)])
+  _ = kitchen.plan("Friday's lunch", 5, [(kitchen.milk, 10)])
+  kitchen
+}
+
+fn count_10_liters(tab: BrowserTab) {
+  tab.click("Count Milk")
+  tab.type(line_field("Milk", 1, "Amount"), "10")
+  tab.type(line_field("Milk", 1, "Use by"), "2027-03-06")
+}
+
+test "a gift that came while the sheet was open isn't counted twice unasked" with test_tabs {
+  play(() => {
+    kitchen = with_two_lunches()
+    admin = kitchen.admin
+    tab = invited("sam", :storekeeper).0.open_tab("/store/count")
+    kitchen.wait_until(9, 10)
+    admin.send(Server.gifts.record(kitchen.milk, came(10, march(1), hour(9, 10), march(6))))
+    kitchen.wait_until(9, 20)
+    count_10_liters(tab)
+    tab.click("Save the count")
+    expect shelf(admin) == [(10, 10)] and gaps(admin) == ["Milk 8 on 5"]
+  })
+}
+
+test "a meal that was served while the sheet was open isn't taken off twice unasked"
+    with test_tabs {
+  play(() => {
+    kitchen = with_two_lunches()
+    admin = kitchen.admin
+    kitchen.give(kitchen.milk, 18, use_by: 6, at: 9)
+    tab = admin.open_tab("/store/count")
+    wait(30h)
+    count_10_liters(tab)
+    tab.click("Save the count")
+    expect shelf(admin) == [(10, 10)] and gaps(admin).is_empty()
+  })
+}
+
+test "food that was frozen while the sheet was open isn't dropped unasked" with test_tabs {
+  play(() => {
+    kitchen = with_two_lunches()
+    admin = kitchen.admin
+    kitchen.give(kitchen.milk, 20, use_by: 3, at: 9)
+    tab = invited("sam", :storekeeper).0.open_tab("/store/count")
+    tab.click("As expected: Milk")
+    kitchen.wait_until(9, 5)
+    admin.send(Server.freezer.freeze(Seen.of(last_gift(admin)), 12, end_of_may))
+    kitchen.wait_until(9, 10)
+    tab.click("Save the count")
+    expect shelf(admin) == [(8, 8), (12, 10)] and gaps(admin).is_empty()
+  })
+}
+
+// ## Past counts
 
 test "past counts are listed latest first, and one is corrected and then deleted" with test_tabs {
   set_time_limit(2m)
