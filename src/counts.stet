@@ -5,6 +5,7 @@ import server/backend { Tx, User }
 import ../share/amounts { Amount, Portion, max_count_lines }
 import ../share/clock { KitchenTime, Minute }
 import ./access
+import ./counting
 import ./gifts { Counted, Lot }
 import ./ingredients { Ingredient }
 import ./plan
@@ -24,6 +25,18 @@ pub data Sheet { date: Date, time: Minute, entries: List<Entry> }
 
 export mutation save(edit db: State, edit tx: Tx, sheet: Sheet) {
   claim identical(db, State { ..old db, counts: db.counts })
+
+  // A sheet is never saved unasked if it could matter when the shelves were looked at.
+  claim if succeeds {
+    every entry in sheet.entries {
+      counting.is_still_since(
+        old db,
+        entry.ingredient_id,
+        counting.minute_of(sheet.date, sheet.time),
+        (old db).clock(tx.now),
+      )
+    }
+  }
 
   access.permit(tx.role, :keep_store)
   Sheet { date, time, entries } = sheet

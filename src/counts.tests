@@ -1,6 +1,7 @@
 import calls { Edit, Seen }
 import tasks
 import test_tabs { BrowserTab, css }
+import server/saved_state
 import server/scenarios { TestClient, kill, start, wait }
 import ../share/amounts { Quantity }
 import ./account { joined }
@@ -642,6 +643,57 @@ test "food that was frozen while the sheet was open isn't dropped unasked" with 
     tab.click("Save the count")
     expect shelf(admin) == [(8, 8), (12, 10)] and gaps(admin).is_empty()
   })
+}
+
+// What's done to the milk while a sheet is open.
+type Meanwhile = give | serve | freeze | wait_a_minute
+
+fn storekeepers_tx(minutes: Int) -> Tx {
+  saved_state.fake_tx("sam", march(1).at(hour(9, minutes)), Role.storekeeper.rank())
+}
+
+// This knows nothing of what a sheet asks about, but only that the shelf was looked at last of all.
+// It calls the mutations with no server, so as to try many more orders.
+test "a sheet that's saved at once leaves just what was found, and drops no later freezing" (
+  is_counted: Bool,
+  happenings: [Meanwhile; 4],
+) {
+  var db = State {}, tx = storekeepers_tx(0), minutes = 0, is_frozen_since = false
+  db.ingredients.insert("milk", state.Ingredient { name: "Milk", unit: :liters, keeps_days: 3 })
+  if is_counted {
+    save(edit db, edit tx, sheet(1, hour(8), [found("milk", [(20, march(3))])]))
+  } else {
+    gifts.record(edit db, edit tx, "milk", came(20, sunday, use_by: march(3)))
+  }
+
+  for happening in happenings {
+    match happening {
+      :give => gifts.record(edit db, edit tx, "milk", came(1, march(1), hour(9, minutes)))
+      :serve => {
+        details = meals.Details { ..lunch("Tea", 1, [("milk", 1)]), served_at: hour(9, minutes) }
+        _ = meals.add(edit db, edit tx, details, :once, none)
+      }
+      :freeze => {
+        current = plan.for_ingredient(db, "milk", db.clock(tx.now))
+        first = current.supplies[0]
+        lot = Lot.of_part(db, first.id, first.line, none, current.fates()[0].left())
+        freezer.freeze(edit db, edit tx, Seen.of(lot), 1, end_of_may)
+        if minutes > 0 { is_frozen_since = true }
+      }
+      :wait_a_minute => {
+        minutes += 1
+        tx = storekeepers_tx(minutes)
+      }
+    }
+  }
+
+  save(edit db, edit tx, sheet(1, hour(9), [found("milk", [(10, march(3))])])) catch _ {
+    expect minutes > 0
+    return
+  }
+
+  expect plan.for_ingredient(db, "milk", db.clock(tx.now)).fates().map(it => it.left()) == [10]
+  expect not is_frozen_since
 }
 
 // ## Past counts
