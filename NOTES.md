@@ -28,7 +28,7 @@ Each role may do all that the one before it may.
 12. Once someone is disabled, nothing that was awaited from them counts toward any meal. The exception is someone who was disabled by an earlier release: their pledges stay as they are.
 13. After a count, meals have only what it found, what came later and what's pledged. No change to anything before it alters that.
 14. Counted food never feeds a meal that's served before its count, or after its use-by date.
-15. Only storekeepers and those above them see or change counts. Members see only their effect on meals and needs.
+15. Only storekeepers and those above them see or change counts, or see the gifts and freezings that a sheet asks about. Members see only their effect on meals and needs.
 16. Frozen food feeds no meal after its new date, which is its use-by date in rules 1 and 14. It's still part of its gift or its line of a count, so rules 2 and 13 cover it too, however a freezing is entered or put right.
 17. Only storekeepers and those above them freeze food, correct or undo that, or see what's frozen.
 
@@ -62,6 +62,8 @@ Each role may do all that the one before it may.
 - An ingredient's count is "none left", or up to 200 lines, each an amount and a use-by date. A date before the day of the count is refused, since spoiled food isn't counted.
 - A count's time is to the minute, and the sheet offers the time at which it was opened. An ingredient can't have two counts at the same minute.
 - A count replaces all of the ingredient that was in the store at its time, spoiled or not, and changes no pledge. Within a minute, gifts come first, then meals, then the count.
+- Saving a sheet asks first if, after the sheet's minute, a gift of an ingredient that it counts has arrived, a meal that needs one has been served, or some of one has been frozen. It names those, and says that the lines must include the frozen food. The storekeeper saves with the sheet's time, saves with the present time, or goes back. Either time is checked as usual. Correcting a count asks nothing.
+- The present time is the minute in which that's chosen. If the list has changed by the time of either choice, nothing is saved, and the sheet asks again.
 - The sheet shows what's expected at its time, by use-by date, without spoiled food or pledges. "As expected" fills in those lines, which then stay as they are if the time is changed. More than 100,000 with one date takes several lines.
 - The sheet names that day's later meals that need the ingredient, served by now or not, and says to include what has been taken out for them.
 - Nothing is left of the gifts and counts before a count, so no more can be written off them. They can still be corrected or deleted.

@@ -198,6 +198,7 @@ fn try_calls_with_times(member: TestClient) {
     expect client.send(Server.gifts.remove(Seen.of(lot))) fails _
     expect client.send(Server.deliveries.receive(Seen.of(open), lot.arrival, false)) fails _
     expect client.send(Server.counts.save(sheet(1, hour(9), [found("any", [])]))) fails _
+    expect client.send(Server.counts.question(sheet(1, hour(9), [found("any", [])]))) fails _
     expect client.send(Server.expected.shelves(noon)) fails _
     expect client.send(Server.counts.correct(count.id, Edit.of(counted, counted))) fails _
     expect client.send(Server.counts.write_off(Seen.of(lot), 1)) fails _
@@ -274,6 +275,9 @@ fn stock_the_kitchen(admin: TestClient, user: TestClient, name: Str) {
   _ = admin.send(Server.meals.update(meal, Edit.of(details, details)))
   admin.send(Server.counts.save(sheet(1, hour(8), [found(dal, [(10, march(31))])])))
   admin.send(Server.gifts.record(dal, arrival(10, use_by: 30, at: 9)))
+  earlier = sheet(1, hour(7), [found(dal, [])])
+  stamp = admin.send(Server.counts.question(earlier))?.stamp else never
+  admin.send(Server.counts.save(earlier, counts.Answer { stamp, timing: :as_on_sheet }))
   terms = pledges.Terms { amount: 5, due: march(10) }
   (first, second) = (pledge(user, dal, 5, 10), pledge(user, dal, 5, 10))
   _ = user.send(Server.pledges.preview(dal, terms, first))

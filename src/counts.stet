@@ -1,16 +1,18 @@
 // Counts of the shelves, each of which says what was really there. All of this is for storekeepers.
 import calls { Edit, Seen }
 import time { Date }
-import server/backend { Tx, User }
+import server/backend { Now, Tx, User }
 import ../share/amounts { Amount, Portion, max_count_lines }
 import ../share/clock { KitchenTime, Minute }
 import ./access
 import ./counting
 import ./gifts { Counted, Lot }
 import ./ingredients { Ingredient }
+import ./meanwhile { Question }
 import ./plan
 import ./roles { Role }
 import ./state { Count, CountLine, State, frozen_amount }
+import ./stretches { minute_number }
 
 // The page gives each new line an `id` that no other line of its count has had.
 pub data Line { key id: Int, amount: Amount, use_by: Date, written_off: Portion = 0 }
@@ -23,11 +25,29 @@ pub data Sheet { date: Date, time: Minute, entries: List<Entry> }
 
 // ## Making a count
 
-export mutation save(edit db: State, edit tx: Tx, sheet: Sheet) {
+pub type Timing = as_on_sheet | present
+
+// Which time to save a sheet with, given the question that has this `stamp`.
+pub data Answer { stamp: Text, timing: Timing }
+
+fn Sheet.question(self, db: State, present: KitchenTime) -> Question? {
+  ingredient_ids = @entries.map(entry => entry.ingredient_id)
+  meanwhile.question_for(db, ingredient_ids, minute_number(@date.day_number(), @time), present)
+}
+
+// What has to be answered before this sheet is saved, if anything.
+export query question(user: User, db: State, now: Now, sheet: Sheet) -> Question? {
+  claim if succeeds { user.role >= Role.storekeeper.rank() }
+
+  access.permit(user.role, :keep_store)
+  sheet.question(db, db.clock(now))
+}
+
+export mutation save(edit db: State, edit tx: Tx, sheet: Sheet, answer: Answer? = none) {
   claim identical(db, State { ..old db, counts: db.counts })
 
   // A sheet is never saved unasked if it could matter when the shelves were looked at.
-  claim if succeeds {
+  claim if succeeds and answer is none {
     every entry in sheet.entries {
       counting.is_still_since(
         old db,
@@ -39,9 +59,22 @@ export mutation save(edit db: State, edit tx: Tx, sheet: Sheet) {
   }
 
   access.permit(tx.role, :keep_store)
-  Sheet { date, time, entries } = sheet
+  (entries, present) = (sheet.entries, db.clock(tx.now))
   if entries.is_empty() { fail calls.invalid("Count at least one ingredient.") }
-  check_has_come(date, time, db.clock(tx.now))
+
+  // If more has happened since the question was asked, it's asked again.
+  if sheet.question(db, present) is some(asked) and answer?.stamp != asked.stamp {
+    fail calls.invalid("Food has arrived, been served or been frozen since this sheet's time.")
+      .with_code("stale_sheet")
+  }
+
+  (date, time): (Date, Minute) = if answer?.timing == :present {
+    (present.date, present.minute())
+  } else {
+    (sheet.date, sheet.time)
+  }
+
+  check_has_come(date, time, present)
   for at, Entry { ingredient_id, lines } in entries {
     invariant every id: Text {
       if (old db).counts.row(id) is some(count) { db.counts.row(id) == some(count) }

@@ -3,13 +3,14 @@ import tasks
 import test_tabs { BrowserTab, css }
 import server/saved_state
 import server/scenarios { TestClient, kill, start, wait }
-import ../share/amounts { Quantity }
+import ../share/amounts { Quantity, number_text }
 import ./account { joined }
 import ./deliveries
 import ./expected
 import ./gifts { Arrival }
 import ./helpers {
-  TestKitchen, alone, found, gaps, hour, lunch, march, open_kitchen, pledge, sheet, table_rows,
+  TestKitchen, alone, found, gaps, hour, lunch, march, open_kitchen, pledge, save_as_dated, sheet,
+  table_rows,
 }
 import ./kitchen { Settings }
 import ./main { play }
@@ -40,7 +41,7 @@ fn stock_atta(kitchen: TestKitchen, amount: Amount, days: [Int]) -> List<Text> {
 }
 
 fn count(kitchen: TestKitchen, day: Int, at: Minute, entry: Entry) {
-  kitchen.admin.send(Server.counts.save(sheet(day, at, [entry])))
+  save_as_dated(kitchen.admin, sheet(day, at, [entry]))
 }
 
 fn count_atta(kitchen: TestKitchen, day: Int, at: Int, amount: Amount) {
@@ -645,11 +646,115 @@ test "food that was frozen while the sheet was open isn't dropped unasked" with 
   })
 }
 
+// Lists what a sheet asks about, as in "gift of 10 at 9:10".
+fn asked_about(keeper: TestClient, counted: Sheet) -> List<Text> {
+  events = keeper.send(Server.counts.question(counted))?.events else []
+  events.map(event => {
+    what: Text = match event.what {
+      :gift(food) => "gift of {number_text(food.amount)}"
+      :meal(title) => title
+      :freezing(food) => "freezing of {number_text(food.amount)}"
+    }
+
+    "{what} at {event.at.time.hour}:{event.at.time.minute.zero_pad(2)}"
+  })
+}
+
+fn answer_to(keeper: TestClient, counted: Sheet, timing: Timing) -> Answer {
+  Answer { stamp: keeper.send(Server.counts.question(counted))?.stamp else never, timing }
+}
+
+test "a sheet asks about what came after its minute, of what it counts, and each meal once" {
+  play(() => {
+    (kitchen, ann) = (open_kitchen(), joined("ann"))
+    admin = kitchen.admin
+    count(kitchen, 1, hour(7), found(kitchen.atta, [(30, march(9))]))
+    for day in [1, 2] {
+      _ = kitchen.plan("Lunch", day, [(kitchen.atta, 5), (kitchen.milk, 1)])
+    }
+
+    admin.send(Server.freezer.freeze(Seen.of(counted_lots(admin)[0]), 4, end_of_may))
+    kitchen.wait_until(12)
+    kitchen.give(kitchen.milk, 6, at: 10)
+    admin.send(Server.freezer.freeze(Seen.of(last_gift(admin)), 2, end_of_may))
+    (atta, milk) = (found(kitchen.atta, []), found(kitchen.milk, []))
+    both = sheet(1, hour(8, 59), [milk, atta])
+    expect asked_about(admin, both)
+      == ["freezing of 4 at 9:00", "gift of 6 at 10:00", "Lunch at 12:00", "freezing of 2 at 12:00"]
+    expect asked_about(admin, sheet(1, hour(9), [atta])) == ["Lunch at 12:00"]
+    expect asked_about(admin, sheet(1, hour(10), [milk]))
+      == ["Lunch at 12:00", "freezing of 2 at 12:00"]
+    expect asked_about(admin, sheet(1, hour(12), [milk, atta])).is_empty()
+
+    expect ann.send(Server.counts.question(both)) fails e and e.kind is :forbidden
+    expect ann.send(Server.counts.save(both, answer_to(admin, both, :present))) fails e
+      and e.kind is :forbidden
+  })
+}
+
+test "an answer only covers what was asked about" {
+  timing = each(Timing.all)
+  play(() => {
+    kitchen = open_kitchen()
+    admin = kitchen.admin
+    kitchen.give(kitchen.milk, 6, at: 9)
+    counted = sheet(1, hour(8), [found(kitchen.milk, [(10, march(6))])])
+    expect admin.send(Server.counts.save(counted)) fails e and e.code == "stale_sheet"
+    answer = answer_to(admin, counted, timing)
+    kitchen.give(kitchen.milk, 2, at: 9)
+    expect admin.send(Server.counts.save(counted, answer)) fails e and e.code == "stale_sheet"
+    expect shelf(admin) == [(6, 0), (2, 0)]
+
+    kitchen.give(kitchen.atta, 5, use_by: 2, at: 9)
+    admin.send(Server.counts.save(counted, answer_to(admin, counted, timing)))
+    expect shelf(admin).map(it => it.0) == if timing is :present { [5, 10] } else { [5, 10, 6, 2] }
+  })
+}
+
+test "either time is checked as usual" {
+  play(() => {
+    kitchen = open_kitchen()
+    admin = kitchen.admin
+    wait(24h)
+    kitchen.give(kitchen.milk, 6, arrived: 2)
+    mondays = sheet(1, hour(9), [found(kitchen.milk, [(10, march(1))])])
+    expect admin.send(Server.counts.save(mondays, answer_to(admin, mondays, :present))) fails e
+      and e.field == "entries[0].lines[0].use_by"
+    none_left = sheet(1, hour(9), [found(kitchen.milk, [])])
+    for timing in Timing.all {
+      answer = answer_to(admin, none_left, timing)
+      admin.send(Server.counts.save(none_left, answer))
+      expect admin.send(Server.counts.save(none_left, answer)) fails e
+        and e.message.starts_with("Milk already has a count at that minute.")
+    }
+  })
+}
+
+test "if a sheet races with a freezing, it asks about it or the freezing is refused" {
+  play(() => {
+    (kitchen, (sam, _)) = (open_kitchen(), invited("sam", :storekeeper))
+    admin = kitchen.admin
+    kitchen.give(kitchen.milk, 20, use_by: 3)
+    (seen, counted) =
+      (Seen.of(last_gift(admin)), sheet(1, hour(8), [found(kitchen.milk, [(20, march(3))])]))
+    simulate(only: [], () => {
+      replies = tasks.map_index(2, i => if i == 0 {
+        admin.post_call(Server.freezer.freeze(seen, 12, end_of_may))
+      } else {
+        sam.post_call(Server.counts.save(counted))
+      })
+
+      expect replies.count(reply => reply.status() == 200) == 1
+      expect shelf(sam) == if replies[0].status() == 200 { [(8, 0), (12, 0)] } else { [(20, 0)] }
+    })
+  })
+}
+
 // What's done to the milk while a sheet is open.
 type Meanwhile = give | serve | freeze | wait_a_minute
 
-fn storekeepers_tx(minutes: Int) -> Tx {
-  saved_state.fake_tx("sam", march(1).at(hour(9, minutes)), Role.storekeeper.rank())
+fn coordinators_tx(minutes: Int) -> Tx {
+  saved_state.fake_tx("sam", march(1).at(hour(9, minutes)), Role.coordinator.rank())
 }
 
 // This knows nothing of what a sheet asks about, but only that the shelf was looked at last of all.
@@ -658,7 +763,7 @@ test "a sheet that's saved at once leaves just what was found, and drops no late
   is_counted: Bool,
   happenings: [Meanwhile; 4],
 ) {
-  var db = State {}, tx = storekeepers_tx(0), minutes = 0, is_frozen_since = false
+  var db = State {}, tx = coordinators_tx(0), minutes = 0, is_frozen_since = false
   db.ingredients.insert("milk", state.Ingredient { name: "Milk", unit: :liters, keeps_days: 3 })
   if is_counted {
     save(edit db, edit tx, sheet(1, hour(8), [found("milk", [(20, march(3))])]))
@@ -682,7 +787,7 @@ test "a sheet that's saved at once leaves just what was found, and drops no late
       }
       :wait_a_minute => {
         minutes += 1
-        tx = storekeepers_tx(minutes)
+        tx = coordinators_tx(minutes)
       }
     }
   }

@@ -7,7 +7,8 @@ import ../share/amounts { Quantity, number_text }
 import ./deliveries
 import ./expected
 import ./helpers {
-  TestKitchen, arrival, found, gaps, hour, lunch, march, open_kitchen, pledge, sheet, table_rows,
+  TestKitchen, arrival, found, gaps, hour, lunch, march, open_kitchen, pledge, save_as_dated, sheet,
+  table_rows,
 }
 import ./ingredients
 import ./main { play }
@@ -529,7 +530,7 @@ test "a count expects frozen food and replaces it, even if it's dated before the
       copy admin.send(Server.expected.shelves(KitchenTime { date: march(1), time: at }))[1].stock
     expect stock.map(it => (it.amount, it.use_by)) == [(8, march(3)), (12, end_of_may)]
     entry = found(kitchen.milk, [(8, march(3)), (9, end_of_may)])
-    admin.send(Server.counts.save(sheet(1, at, [entry])))
+    save_as_dated(admin, sheet(1, at, [entry]))
     expect shelf(admin) == ["8 of 8 by 3/3", "9 of 9 by 5/31"] and gaps(admin) == ["Milk 1 on 5"]
     expect admin.send(Server.freezer.write_off(frozen, 1)) fails e and e.code == "changed_elsewhere"
     if is_counted { return }

@@ -6,7 +6,7 @@ import server/scenarios { TestClient, wait }
 import ../share/amounts { Amount, Quantity, number_text }
 import ../share/clock { Minute }
 import ./account { signed_in }
-import ./counts { Entry, Line, Sheet }
+import ./counts { Answer, Entry, Line, Sheet }
 import ./gifts { Arrival }
 import ./ingredients
 import ./kitchen
@@ -93,6 +93,15 @@ pub fn found(ingredient_id: Str, lines: [(Amount, Date)]) -> Entry {
 
 pub fn sheet(day: Int, at: Minute, entries: List<Entry>) -> Sheet {
   Sheet { date: march(day), time: at, entries }
+}
+
+// Saves a sheet with its own time, whatever has happened since.
+pub fn save_as_dated(keeper: TestClient, counted: Sheet) {
+  asked = keeper.send(Server.counts.question(counted))
+  keeper.send(Server.counts.save(counted, asked.map(it => Answer {
+    stamp: it.stamp,
+    timing: :as_on_sheet,
+  })))
 }
 
 // Returns the pledge's id.

@@ -197,6 +197,14 @@ pub fn Ledger.expected(self, food: Food, at: (Int, Int)) -> List<(Int, Quantity)
   by_day.map((day, amount) => (day, amount)).filter(it => it.1 > 0).sorted_by(it => it.0)
 }
 
+// The ids of what a count at this time would be asked about.
+pub fn Ledger.since(self, food: Food, at: (Int, Int)) -> List<Text> {
+  (jugs, meals) = (@jugs(food), @sittings(food).map(it => it.meal))
+  @gifts.filter(it => it.food == food and (it.arrived, it.hour) > at).map(it => it.id)
+    + meals.filter(it => @has_served(it) and (it.day, it.hour) > at).map(it => it.id)
+    + @tubs.filter(tub => tub.entered > at and jugs.any(it => it.id == tub.id)).map(it => it.id)
+}
+
 // Cooks every meal that there has been or will be, in turn.
 pub fn Ledger.sittings(self, food: Food) -> List<Sitting> {
   var jugs = @jugs(food), sittings = List<Sitting>()

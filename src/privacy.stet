@@ -207,6 +207,18 @@ pub fn in_count(edit db: State, user: User, id: Text, secret: Secret) -> ProofOn
   hides(edit db, user, secret, it => counts.one(user, it, id))
 }
 
+pub fn in_question(
+  edit db: State,
+  user: User,
+  now: Now,
+  sheet: counts.Sheet,
+  secret: Secret,
+) -> ProofOnly<Bool> {
+  claim result
+
+  hides(edit db, user, secret, it => counts.question(user, it, now, sheet))
+}
+
 pub fn in_shelves(
   edit db: State,
   user: User,

@@ -60,7 +60,7 @@ type Step =
   | correct(Pick, Parcel?, written_off: Measure?)
   | write_off(Pick, Measure)
   | delete_gift(Pick)
-  | count(Food, Tally)
+  | count(Food, Tally, counts.Timing?)
   | recount(Pick, Tally?, written_off: [Measure?; 2])
   | write_off_line(Pick, Measure)
   | delete_count(Pick)
@@ -126,7 +126,7 @@ fn Walk.step(edit self, step: Step) {
       @correct(picked(pick, gift_count) else return, parcel, lost?.amount else 0)
     :write_off(pick, measure) => @write_off(picked(pick, gift_count) else return, measure.amount)
     :delete_gift(pick) => @delete_gift(picked(pick, gift_count) else return)
-    :count(food, tally) => @count(food, tally)
+    :count(food, tally, timing) => @count(food, tally, timing)
     :recount(pick, tally, lost) =>
       @recount(picked(pick, @ledger.counts.size) else return, tally, lost)
     :write_off_line(pick, measure) =>
@@ -383,8 +383,10 @@ fn Walk.may_save(self, count: Count) -> Bool {
     )
 }
 
-fn Walk.count(edit self, food: Food, tally: Tally) {
-  (count, admin) = (@tallied("", food, tally), copy @kitchen.admin)
+// With no `timing`, the storekeeper goes back if they're asked.
+fn Walk.count(edit self, food: Food, tally: Tally, timing: counts.Timing?) {
+  var count = @tallied("", food, tally)
+  admin = copy @kitchen.admin
   counts.Record { date: day, time, lines } = count_record(count)
   sheet = counts.Sheet {
     date: day,
@@ -392,8 +394,16 @@ fn Walk.count(edit self, food: Food, tally: Tally) {
     entries: [counts.Entry { ingredient_id: @id_of(food), lines }],
   }
 
-  is_saved = is_accepted(() => admin.send(Server.counts.save(sheet)))
-  expect is_saved == @may_save(count)
+  (asked, since) = (admin.send(Server.counts.question(sheet)), @ledger.since(food, count.at))
+  expect (asked?.events else []).map(it => it.id).sorted() == since.sorted()
+  var answer: counts.Answer? = none
+  if asked is some(question) and timing is some(chosen) {
+    answer = counts.Answer { stamp: question.stamp, timing: chosen }
+    if chosen is :present { count.at = (@ledger.today, @ledger.hour) }
+  }
+
+  is_saved = is_accepted(() => admin.send(Server.counts.save(sheet, answer)))
+  expect is_saved == (@may_save(count) and (since.is_empty() or timing is not none))
   if not is_saved { return }
   newest = admin.send(Server.expected.past_counts(@id_of(food))).map(it => it.id).max() else never
   @ledger.counts.push(Count { ..count, id: newest })
@@ -780,16 +790,24 @@ test "the server agrees with a plain ledger after every step" (steps: [Step; 30]
 
 // Random steps seldom save a count and then come back to it. One of these is at a meal's time.
 const two_counts: List<Step> = [
-  :count(:milk, Tally {
-    ago: 1,
-    at: 12,
-    finds: [Find { measure: :can, keeps: 1 }, Find { measure: :pail, keeps: 3 }],
-  }),
-  :count(:milk, Tally {
-    ago: 0,
-    at: 10,
-    finds: [Find { measure: :churn, keeps: 2 }, Find { measure: :pot, keeps: 0 }],
-  }),
+  :count(
+    :milk,
+    Tally {
+      ago: 1,
+      at: 12,
+      finds: [Find { measure: :can, keeps: 1 }, Find { measure: :pail, keeps: 3 }],
+    },
+    :as_on_sheet,
+  ),
+  :count(
+    :milk,
+    Tally {
+      ago: 0,
+      at: 10,
+      finds: [Find { measure: :churn, keeps: 2 }, Find { measure: :pot, keeps: 0 }],
+    },
+    :as_on_sheet,
+  ),
   :write_off_line(0, :cup),
   :wait_for(13),
 ]

@@ -1,0 +1,113 @@
+// What has happened to a sheet's ingredients since its minute. The app can't know whether the
+// shelves were looked at before those things or after, so it asks.
+import codec
+import sha256
+import time { Date, TimeOfDay }
+import ../share/amounts { Amount }
+import ../share/clock { KitchenTime }
+import ./counting
+import ./ingredients { Ingredient }
+import ./rows
+import ./state { Freezing, Meal, State }
+import ./stretches { MinuteNumber, minute_number }
+
+pub data Food { ingredient: Ingredient, amount: Amount, use_by: Date }
+pub type Happening = gift(Food) | meal(title: Text) | freezing(Food)
+pub data Event { key id: Text, at: KitchenTime, what: Happening }
+
+// An answer repeats the `stamp`, which stands for just these events, however many there are.
+pub data Question { events: List<Event>, stamp: Text }
+
+// Returns none if there's nothing to ask. The events are in the order that they happened.
+pub fn question_for(
+  db: State,
+  ingredient_ids: [Text],
+  minute: MinuteNumber,
+  present: KitchenTime,
+) -> Question? {
+  claim if succeeds {
+    (result is none)
+      == every id in ingredient_ids { counting.is_still_since(db, id, minute, present) }
+  }
+
+  var events = List<Event>()
+  for id in Set.of(ingredient_ids) {
+    ingredient = Ingredient(id, ingredients.find(db, id))
+    events.append(of_gifts(db, ingredient, minute))
+    events.append(of_lines(db, ingredient, minute))
+    events.append(of_meals(db, id, minute, present))
+  }
+
+  if events.is_empty() { return none }
+
+  // A meal may need several of the ingredients.
+  listed = Map.of(events, it => (it.id, it)).values().sorted_by(it => (it.at, it.id[..]))
+  Question { stamp: codec.hex(sha256.sha256(listed.map(it => it.id).join(" "))), events: listed }
+}
+
+fn is_after(date: Date, time: TimeOfDay, minute: MinuteNumber) -> Bool {
+  minute_number(date.day_number(), time) > minute
+}
+
+fn of_freezings(
+  ingredient: Ingredient,
+  freezings: [Freezing],
+  minute: MinuteNumber,
+) -> List<Event> {
+  freezings.filter(it => is_after(it.entered.date, it.entered.time, minute)).map(it => Event {
+    id: it.id,
+    at: it.entered,
+    what: :freezing(Food { ingredient, amount: it.amount, use_by: it.use_by }),
+  })
+}
+
+// The gifts that have arrived, and what has been frozen of any gift.
+fn of_gifts(db: State, ingredient: Ingredient, minute: MinuteNumber) -> List<Event> {
+  claim result.is_empty() == counting.has_no_gift_since(db, ingredient.id, minute)
+
+  var events = List<Event>()
+  for (id, gift) in rows.gifts_of(db, ingredient.id) {
+    if is_after(gift.arrived, gift.arrived_at, minute) {
+      events.push(Event {
+        id,
+        at: KitchenTime { date: gift.arrived, time: gift.arrived_at },
+        what: :gift(Food { ingredient, amount: gift.amount, use_by: gift.use_by }),
+      })
+    }
+
+    events.append(of_freezings(ingredient, gift.freezings, minute))
+  }
+
+  events
+}
+
+// What has been frozen of any count's lines.
+fn of_lines(db: State, ingredient: Ingredient, minute: MinuteNumber) -> List<Event> {
+  claim result.is_empty() == counting.has_no_line_frozen_since(db, ingredient.id, minute)
+
+  rows.counts_of(db, ingredient.id).flat_map(id => {
+    db.counts.read(
+      id,
+      count => count.lines.flat_map(it => of_freezings(ingredient, it.freezings, minute)),
+    ) else panic("the index lists it")
+  })
+}
+
+fn of_meals(
+  db: State,
+  ingredient_id: Str,
+  minute: MinuteNumber,
+  present: KitchenTime,
+) -> List<Event> {
+  claim result.is_empty() == counting.has_no_meal_since(db, ingredient_id, minute, present)
+
+  rows.meals_with(db, ingredient_id).filter_map(id => {
+    db.meals.read(id, meal => of_meal(id, meal, minute, present)) else panic("the index lists it")
+  })
+}
+
+fn of_meal(id: Str, meal: Meal, minute: MinuteNumber, present: KitchenTime) -> Event? {
+  at = KitchenTime { date: meal.date, time: meal.served_at }
+  if at > present or not is_after(at.date, at.time, minute) { return none }
+  Event { id, at, what: :meal(meal.title) }
+}
