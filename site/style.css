@@ -126,6 +126,9 @@
 .count-line { display: grid; grid-template-columns: minmax(0, 1fr) minmax(8.75rem, 1fr) auto; gap: 0.5rem; align-items: start }
 .count-line > button { grid-area: 1 / 3; margin-top: 1.75rem }
 .count-line + .count-line { padding-top: 0.75rem; border-top: 1px solid var(--border) }
+.count-question { width: 40rem }
+.count-question ul { max-height: 35dvh; overflow-y: auto }
+.count-question footer { flex-wrap: wrap }
 
 .spoiling, .missed { display: block }
 .spoiling ul, .missed ul { margin: 0.25rem 0 0 }

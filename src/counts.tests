@@ -603,17 +603,83 @@ fn count_10_liters(tab: BrowserTab) {
   tab.type(line_field("Milk", 1, "Use by"), "2027-03-06")
 }
 
+fn listed_in_question(tab: BrowserTab) -> List<Text> { tab.texts(css(".count-question li")) }
+
+const freezing_warning = "The count replaces these freezings, so its lines must include that food."
+
+// The sheet is opened at 09:00, and the 10 L that came at 09:10 is counted at 09:20.
+fn count_after_a_gift(kitchen: TestKitchen) -> BrowserTab {
+  tab = invited("sam", :storekeeper).0.open_tab("/store/count")
+  kitchen.wait_until(9, 10)
+  kitchen.admin.send(Server.gifts.record(kitchen.milk, came(10, march(1), hour(9, 10), march(6))))
+  kitchen.wait_until(9, 20)
+  count_10_liters(tab)
+  tab.click("Save the count")
+  tab
+}
+
+fn count_times(kitchen: TestKitchen, ingredient_id: Str) -> List<(Int, Minute)> {
+  made = kitchen.admin.send(Server.expected.past_counts(ingredient_id))
+  made.map(it => (Int(it.at.date.day), it.at.minute()))
+}
+
 test "a gift that came while the sheet was open isn't counted twice unasked" with test_tabs {
+  looked_later = each(true, false)
   play(() => {
     kitchen = with_two_lunches()
-    admin = kitchen.admin
-    tab = invited("sam", :storekeeper).0.open_tab("/store/count")
-    kitchen.wait_until(9, 10)
-    admin.send(Server.gifts.record(kitchen.milk, came(10, march(1), hour(9, 10), march(6))))
-    kitchen.wait_until(9, 20)
-    count_10_liters(tab)
-    tab.click("Save the count")
+    (admin, tab) = (kitchen.admin, count_after_a_gift(kitchen))
+    expect listed_in_question(tab) == ["10 L of Milk arrived on Mon, Mar 1 at 9:10 AM"]
+    expect not tab.is_visible(freezing_warning)
     expect shelf(admin) == [(10, 10)] and gaps(admin) == ["Milk 8 on 5"]
+    if looked_later {
+      tab.click("Save with the present time")
+      expect shelf(admin) == [(10, 10)] and gaps(admin) == ["Milk 8 on 5"]
+      expect count_times(kitchen, kitchen.milk) == [(1, hour(9, 20))]
+    } else {
+      tab.click("Save with the sheet's time")
+      expect shelf(admin) == [(10, 10), (10, 8)] and gaps(admin).is_empty()
+      expect count_times(kitchen, kitchen.milk) == [(1, hour(9))]
+    }
+
+    tab.click("Count the shelves")
+    expect not tab.is_visible("Skip Milk") and not tab.is_visible("Continue here")
+  })
+}
+
+test "going back keeps the lines, and a sheet of other food is saved at once" with test_tabs {
+  play(() => {
+    kitchen = with_two_lunches()
+    tab = count_after_a_gift(kitchen)
+    if each(true, false) { tab.click("Go back") } else { tab.press("escape") }
+    expect tab.count(css(".count-question")) == 0 and tab.value("Counted at") == "09:00"
+    tab.reload()
+    tab.click("Continue here")
+    expect ["Amount", "Use by"].map(it => tab.value(line_field("Milk", 1, it)))
+      == ["10", "2027-03-06"]
+    tab.click("Skip Milk")
+    tab.click("None left: Atta")
+    tab.click("Save the count")
+    expect count_times(kitchen, kitchen.atta) == [(1, hour(9))]
+    expect count_times(kitchen, kitchen.milk).is_empty()
+  })
+}
+
+test "the sheet asks again if more has happened, or once a refusal is put right" with test_tabs {
+  play(() => {
+    kitchen = with_two_lunches()
+    tab = count_after_a_gift(kitchen)
+    tab.click("Go back")
+    tab.type(line_field("Milk", 1, "Use by"), "2027-03-01")
+    tab.click("Save the count")
+    wait(30h)
+    tab.click("Save with the present time")
+    expect listed_in_question(tab).size == 2
+    tab.click("Save with the present time")
+    expect tab.texts(css("[aria-label=Milk] .field-error"))
+      == ["That's before the day of the count. Leave out Milk that has spoiled."]
+    tab.type(line_field("Milk", 1, "Use by"), "2027-03-09")
+    tab.click("Save the count")
+    expect listed_in_question(tab).size == 2 and count_times(kitchen, kitchen.milk).is_empty()
   })
 }
 
@@ -627,7 +693,11 @@ test "a meal that was served while the sheet was open isn't taken off twice unas
     wait(30h)
     count_10_liters(tab)
     tab.click("Save the count")
+    expect listed_in_question(tab) == ["Tuesday's lunch was served on Tue, Mar 2 at 12:00 PM"]
     expect shelf(admin) == [(10, 10)] and gaps(admin).is_empty()
+    tab.click("Save with the present time")
+    expect shelf(admin) == [(10, 10)] and gaps(admin).is_empty()
+    expect count_times(kitchen, kitchen.milk) == [(2, hour(15))]
   })
 }
 
@@ -637,11 +707,17 @@ test "food that was frozen while the sheet was open isn't dropped unasked" with 
     admin = kitchen.admin
     kitchen.give(kitchen.milk, 20, use_by: 3, at: 9)
     tab = invited("sam", :storekeeper).0.open_tab("/store/count")
+    tab.resize(360, 740)
     tab.click("As expected: Milk")
     kitchen.wait_until(9, 5)
     admin.send(Server.freezer.freeze(Seen.of(last_gift(admin)), 12, end_of_may))
     kitchen.wait_until(9, 10)
     tab.click("Save the count")
+    expect listed_in_question(tab)
+      == ["12 L of Milk was frozen on Mon, Mar 1 at 9:05 AM, to be used by Mon, May 31"]
+    expect tab.is_visible(freezing_warning)
+      and not tab.overflows_horizontally(css(".count-question"))
+    tab.click("Go back")
     expect shelf(admin) == [(8, 8), (12, 10)] and gaps(admin).is_empty()
   })
 }

@@ -9,9 +9,11 @@ import widgets/toasts
 import ../../share/amounts { Amount, amount_text }
 import ../../share/clock { KitchenTime }
 import ../../src/account
-import ../../src/counts { Entry, Sheet }
+import ../../src/counts { Answer, Entry, Sheet }
 import ../../src/expected { Shelf, Stock }
+import ../../src/meanwhile { Question }
 import ./count_fields { CountLines, add_line }
+import ./count_question { CountQuestion }
 import ./gift_forms { AtPresent }
 import ./layout { Field }
 import ./shell { Shell }
@@ -45,6 +47,9 @@ view SheetForm(present: KitchenTime) {
     new.time.set(present.minute())
   })
 
+  var question: Question? = none
+  var answer: Answer? = none
+
   live at = KitchenTime {
     date: @draft.date.value() else present.date,
     time: @draft.time.value() else present.minute(),
@@ -66,7 +71,15 @@ view SheetForm(present: KitchenTime) {
     edits={edit @draft}
     key={1}
     on.submit={
-      await Server.counts.save(form)
+      // An answer is for one try, so a sheet that's refused and then changed asks again.
+      given = @answer.take()
+      @question = none
+      await Server.counts.save(form, answer: given) catch refusal {
+        if refusal.code != "stale_sheet" { fail refusal }
+        @question = await Server.counts.question(form) else fail refusal
+        return
+      }
+
       toasts.show("The count is saved.", kind: :success)
       router.push("/store")
     }
@@ -98,6 +111,15 @@ view SheetForm(present: KitchenTime) {
       </button>
       <button class="primary">"Save the count"</button>
     </footer>
+    if @question is some(asked) {
+      <CountQuestion
+        events={asked.events}
+        sheet_time={@at}
+        today={present.date}
+        on.back={@question = none}
+        on.choose={@answer = Answer { stamp: asked.stamp, timing: value }}
+      />
+    }
   </form>
 }
 
