@@ -1,8 +1,9 @@
 import test_tabs { css }
 import server/scenarios { becomes_true, wait }
 import ./account { joined, signed_in }
-import ./helpers { TestKitchen, open_kitchen }
+import ./helpers { TestKitchen, hour, lunch, open_kitchen }
 import ./main { play }
+import ./meals
 
 with scenarios, test_tabs
 
@@ -41,6 +42,21 @@ test "the earliest gap comes first, after surpluses have been carried forward" {
     tab.click("Then 58 kg for 2 later meals")
     expect tab.texts(css("details li"))
       == ["Mon, Mar 8: Monday Pledge 18 kg", "Mon, Mar 15: Gurpurab Pledge 40 kg"]
+  })
+}
+
+test "on one day, the gap at the earlier meal comes first, and a tie goes by name" {
+  (atta_at, milk_at) = (each(12, 19), each(12, 19))
+  play(() => {
+    kitchen = open_kitchen()
+    milk = meals.Details { ..lunch("Kheer", 1, [(kitchen.milk, 8)]), served_at: hour(milk_at) }
+    atta = meals.Details { ..lunch("Roti", 1, [(kitchen.atta, 5)]), served_at: hour(atta_at) }
+    for details in [milk, atta] {
+      _ = kitchen.admin.send(Server.meals.add(details, :once, none))
+    }
+
+    expect joined("ann").open_tab("/").texts(css(".need h2"))
+      == if milk_at < atta_at { ["Milk 8 L", "Atta 5 kg"] } else { ["Atta 5 kg", "Milk 8 L"] }
   })
 }
 
