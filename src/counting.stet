@@ -236,6 +236,12 @@ pub spec fn is_served(db: State, meal_id: Str, present: KitchenTime) -> Bool {
   meal.date < present.date or (meal.date == present.date and meal.served_at <= present.time)
 }
 
+// Whether the first meal's day and time are no later than the second's.
+pub spec fn is_no_later(db: State, first_id: Str, second_id: Str) -> Bool {
+  (some(first), some(second)) = (db.meals.row(first_id), db.meals.row(second_id)) else return false
+  first.date < second.date or (first.date == second.date and first.served_at <= second.served_at)
+}
+
 // Whether a meal that needs the ingredient was served on a day after `day`, and by `until`.
 pub spec fn is_used_between(db: State, ingredient_id: Str, day: Date, until: KitchenTime) -> Bool {
   any id: Text {

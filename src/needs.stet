@@ -21,7 +21,19 @@ pub data Need { ingredient: Ingredient, total: Cover, gaps: List<MealAmount>, la
 // Each ingredient is in one of the two lists.
 pub data Board { short: List<Need>, enough: List<Need>, meal_count: Int }
 
+// No ingredient is above one that runs short at an earlier meal than it does.
+spec fn is_earliest_first(db: State, short: [Need]) -> Bool {
+  every below in 0..short.size {
+    every above in 0..below {
+      short[above].gaps.first() is some(first)
+        and every gap in short[below].gaps { counting.is_no_later(db, first.meal_id, gap.meal_id) }
+    }
+  }
+}
+
 export query board(_user: User, db: State, now: Now, horizon: Horizon) -> Board {
+  claim if succeeds { is_earliest_first(db, result.short) }
+
   present = db.clock(now)
   listed = ingredients.all(db)
   board_of(db, listed, plan.for_each(db, listed, present), present, horizon)

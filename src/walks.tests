@@ -638,7 +638,11 @@ fn Walk.expect_needs(self) {
       == [(cover_of(coming), gaps)]
   }
 
-  first_gaps = board.short.map(need => need.gaps[0].date)
+  first_gaps = board.short.map(need => {
+    meal = @ledger.meals.first_where(it => it.id == need.gaps[0].meal_id) else never
+    (meal.day, meal.hour, copy need.ingredient.details.name)
+  })
+
   expect first_gaps == first_gaps.sorted() and board.short.size + board.enough.size == 2
   expect board.meal_count == @ledger.meals.count(meal => not @ledger.has_served(meal))
 }
