@@ -31,12 +31,14 @@ Each role may do all that the one before it may.
 15. Only storekeepers and those above them see or change counts, or see the gifts and freezings that a sheet asks about. Members see only their effect on meals and needs.
 16. Frozen food feeds no meal after its new date, which is its use-by date in rules 1 and 14. It's still part of its gift or its line of a count, so rules 2 and 13 cover it too, however a freezing is entered or put right.
 17. Only storekeepers and those above them freeze food, correct or undo that, or see what's frozen.
+18. On the list of needs, no ingredient is above one that runs short at an earlier meal.
 
 ## Other rules
 - The kitchen's time zone is UTC until a coordinator sets it. README.md says what its clock does when local time changes.
 - A meal is served once its serving time comes. Its gaps and totals then leave the list of needs, and its share is no longer left in the store or open to a write-off. Its own page still shows what it lacked. If it used more or less, or was served at another time, a coordinator corrects that, and the store follows.
 - Today's meals can be planned, moved and deleted until midnight, even once they're served, since one may have been called off.
 - Meals on the same day are supplied in the order of their serving times, and then in the order that they were planned.
+- The short ingredients are listed by the day and then the serving time of their first gap. Ties go by name.
 - Of two supplies that spoil on the same day, one that's in the store is used before one that's pledged. Otherwise it's the one that arrives first, and then the one that was recorded first. Counted food arrived at the time of its count, in the order of its lines.
 - Until it arrives, a pledge counts from its date, which has no time, for as many days as the coordinator says that the ingredient usually keeps. Then its real use-by date takes over.
 - Someone may pledge more than is needed, but only after they've been told how much is extra, and have said that they'll bring it anyway. They're asked again if they then change the amount or the day.

@@ -1,6 +1,6 @@
 // What the kitchen still needs, earliest first. Everyone sees the same list, and nothing in it says
 // who has given or pledged.
-import time { Date }
+import time { Date, TimeOfDay }
 import server/backend { Now, User }
 import ../share/amounts { Quantity }
 import ../share/clock { KitchenTime }
@@ -12,11 +12,30 @@ import ./plan { Cover, Plan }
 import ./state { State }
 
 // An amount of one ingredient, for one meal.
-pub data MealAmount { key meal_id: Text, title: Text, date: Date, amount: Quantity }
+pub data MealAmount {
+  key meal_id: Text,
+  title: Text,
+  date: Date,
+  served_at: TimeOfDay,
+  amount: Quantity,
+}
 
 // `total` and `gaps` are for the coming meals up to the horizon. `later_gap` is the day of the
 // first gap after that.
 pub data Need { ingredient: Ingredient, total: Cover, gaps: List<MealAmount>, later_gap: Date? }
+
+fn Need.first_gap_at(self) -> (Date, TimeOfDay) { (@gaps[0].date, @gaps[0].served_at) }
+
+// Whether each gap has its meal's day and time, and they're in that order.
+spec fn are_in_meal_order(db: State, gaps: [MealAmount]) -> Bool {
+  every i, gap in gaps {
+    db.meals.row(gap.meal_id) is some(meal)
+      and (gap.date, gap.served_at) == (meal.date, meal.served_at)
+      and every j in 0..i {
+        (gaps[j].date, gaps[j].served_at) <= (gap.date, gap.served_at)
+      }
+  }
+}
 
 // Each ingredient is in one of the two lists.
 pub data Board { short: List<Need>, enough: List<Need>, meal_count: Int }
@@ -50,17 +69,28 @@ fn board_of(
     every demand in current.demands { counting.is_meal(db, listed[at].id, present, demand) }
   }
 
+  claim if succeeds { is_earliest_first(db, result.short) }
+
   last_day =
     present.date.plus_days(horizon.days - 1) else panic("that's nowhere near the year 9999")
   var every_need = List<Need>()
   for at, current in plans {
+    invariant every need in every_need { are_in_meal_order(db, need.gaps) }
+
     every_need.push(need_of(db, listed[at], current, present, last_day))
   }
 
+  short = every_need.filter(need => not need.gaps.is_empty()).sorted_by(need => need.first_gap_at())
+  prove every need in short {
+    not need.gaps.is_empty() and are_in_meal_order(db, need.gaps)
+  }
+
+  prove every below in 0..short.size {
+    every above in 0..below { short[above].first_gap_at() <= short[below].first_gap_at() }
+  }
+
   Board {
-    short: every_need
-      .filter(need => not need.gaps.is_empty())
-      .sorted_by(need => need.gaps.first()?.date else present.date),
+    short,
     enough: every_need.filter(need => need.gaps.is_empty()),
     meal_count: count_coming(db, present, last_day),
   }
@@ -103,6 +133,8 @@ fn need_of(
     every i in 1..result.gaps.size { result.gaps[i - 1].date <= result.gaps[i].date }
   }
 
+  claim if succeeds { are_in_meal_order(db, result.gaps) }
+
   // No coming meal's gap is left out.
   claim if succeeds {
     every d, demand in current.demands {
@@ -119,8 +151,12 @@ fn need_of(
   var need = Need { ingredient, total: Cover { needed: 0, short: 0 }, gaps: [], later_gap: none }
   for d, cover in current.covers() {
     invariant every gap in need.gaps {
-      d > 0 and gap.date.day_number() <= current.demands[d - 1].day
+      d > 0
+        and (gap.date.day_number(), gap.served_at)
+          <= (current.demands[d - 1].day, current.demands[d - 1].served_at)
     }
+
+    invariant are_in_meal_order(db, need.gaps)
 
     demand = current.demands[d]
     if demand.is_served { continue }
@@ -139,5 +175,5 @@ fn need_of(
 
 pub fn MealAmount.new(db: State, meal_id: Str, amount: Quantity) -> MealAmount {
   meal = meals.find(db, meal_id)
-  MealAmount { meal_id, title: meal.title, date: meal.date, amount }
+  MealAmount { meal_id, title: meal.title, date: meal.date, served_at: meal.served_at, amount }
 }
