@@ -587,6 +587,23 @@ test "a sheet that's half done outlasts a reload, with its time" with test_tabs 
   })
 }
 
+test "a far date leaves the sheet as it is, and is refused as still to come" with test_tabs {
+  far = each("9999-01-01", "9999-12-31")
+  play(() => {
+    kitchen = open_kitchen()
+    tab = kitchen.admin.open_tab("/store/count")
+    tab.click("Count Atta")
+    tab.type(line_field("Atta", 1, "Amount"), "14")
+    tab.type("Counted on", far)
+    tab.click("Save the count")
+    expect tab.has_text(css("form"), "That's still to come.")
+    tab.click("Count Milk")
+    tab.click("Add a line of Atta")
+    expect tab.value(line_field("Atta", 1, "Amount")) == "14" and tab.count(css(".count-line")) == 3
+    expect past(kitchen).is_empty()
+  })
+}
+
 // ## A sheet that has gone stale
 
 // Tuesday's lunch needs 8 L of milk, and Friday's 10 L.
