@@ -26,6 +26,8 @@ pub fn how_soon(day: Date, today: Date) -> Text {
 }
 
 pub fn days_after(day: Date, count: Int) -> Date {
+  claim never panics
+
   day.plus_days(count) else panic("the server's dates are nowhere near the year 9999")
 }
 
