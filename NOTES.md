@@ -54,6 +54,7 @@ Each role may do all that the one before it may.
 - Only what's left of a gift can be written off, and that goes for a correction too. If the amount, the dates or the time are corrected with it, what's left goes by the new ones. A wrong amount, date or time can be corrected even if a served meal is then short.
 - A gift is finished once nothing is left of it, or two weeks after its use-by date. The store then lists it only with "Show finished gifts too", which shows every gift, latest first.
 - Meals and pledges are at most a year ahead. An amount has up to two decimal places, and is at most 100,000.
+- No date in any form crashes the page. A date that a form suggests is never later than 31 December 9999.
 - Forms show an amount as it would be typed: 45, and not 45.00.
 - Each repeat of a meal is changed by itself, but a meal can be deleted together with its later repeats.
 - A member's name is whatever they gave when they joined, so two can have the same one.

@@ -25,10 +25,14 @@ pub fn how_soon(day: Date, today: Date) -> Text {
   }
 }
 
+const first_day = Date.of(0, 1, 1) else never
+const last_day = Date.of(9999, 12, 31) else never
+
+// `day` may have been typed, so this goes no further than the calendar does.
 pub fn days_after(day: Date, count: Int) -> Date {
   claim never panics
 
-  day.plus_days(count) else panic("the server's dates are nowhere near the year 9999")
+  day.plus_days(count) else if count < 0 { first_day } else { last_day }
 }
 
 // As in "12:30 PM, for about 400 people".
