@@ -229,6 +229,28 @@ pub spec fn repeats_no_supply(supplies: [Supply]) -> Bool {
   }
 }
 
+// Whether no pledge is there twice, however the copies are marked.
+pub spec fn repeats_no_pledge(supplies: [Supply]) -> Bool {
+  every i in 0..supplies.size {
+    every j in 0..i {
+      not (supplies[i].is_pledge and supplies[j].is_pledge) or supplies[i].id != supplies[j].id
+    }
+  }
+}
+
+pub proof fn counts_each_pledge_once(
+  db: State,
+  ingredient_id: Str,
+  today: Date,
+  supplies: [Supply],
+) {
+  require repeats_no_supply(supplies) and every supply in supplies {
+    not supply.is_pledge or is_pledge(db, ingredient_id, today, supply)
+  }
+
+  claim repeats_no_pledge(supplies)
+}
+
 // ## Meals
 
 pub spec fn is_served(db: State, meal_id: Str, present: KitchenTime) -> Bool {
