@@ -88,6 +88,8 @@ pub fn for_ingredient(db: State, ingredient_id: Str, present: KitchenTime) -> Pl
     counting.has_every_pledge(db, ingredient_id, present.date, result.supplies)
   }
 
+  claim if succeeds { counting.repeats_no_pledge(result.supplies) }
+
   claim succeeds == (db.ingredients.row(ingredient_id) is not none)
 
   pledged = pledge_supplies(db, ingredient_id, present.date)
