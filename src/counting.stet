@@ -197,6 +197,8 @@ pub spec fn is_pledge(db: State, ingredient_id: Str, today: Date, supply: Supply
   ingredient = db.ingredients.row(ingredient_id) else return false
   supply.is_pledge
     and supply.line is none
+    and supply.freezing is none
+    and supply.lapse is none
     and is_awaited(db, ingredient_id, today, supply.id)
     and supply.amount.units == rest_of(db, supply.id, pledge)
     and supply.first_day == pledge.due.day_number()
