@@ -202,15 +202,21 @@ fn Food.gives_only_left(
   now: [Freezing],
   present: KitchenTime,
 ) -> Bool {
-  now.size <= was.size + 1 and now.all(freezing => {
+  if now.size > was.size {
+    return now.size == was.size + 1 and now.all(it => was.has(it) or @allows_new(db, it, present))
+  }
+
+  now.all(freezing => {
     if was.has(freezing) { return true }
-    match was.find_where(it => it.id == freezing.id) {
-      some(at) => @allows_correction(db, at, was[at], freezing, present)
-      none => freezing.written_off == 0
-        and freezing.use_by > @use_by
-        and @can_give(db, freezing.amount, freezing.entered, present)
-    }
+    at = was.find_where(it => it.id == freezing.id) else return false
+    @allows_correction(db, at, was[at], freezing, present)
   })
+}
+
+fn Food.allows_new(self, db: State, freezing: Freezing, present: KitchenTime) -> Bool {
+  freezing.written_off == 0
+    and freezing.use_by > @use_by
+    and @can_give(db, freezing.amount, freezing.entered, present)
 }
 
 // If its amount or its date changes too, what's left to write off goes by the new ones.

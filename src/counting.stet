@@ -337,7 +337,7 @@ pub spec fn is_uncounted(db: State, ingredient_id: Str, first: Int, end: Int?) -
   }
 }
 
-spec fn were_frozen_by(freezings: [Freezing], minute: Int) -> Bool {
+pub spec fn were_frozen_by(freezings: [Freezing], minute: Int) -> Bool {
   every it in freezings { minute_of(it.entered.date, it.entered.time) <= minute }
 }
 

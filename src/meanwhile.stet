@@ -8,7 +8,7 @@ import ../share/clock { KitchenTime }
 import ./counting
 import ./ingredients { Ingredient }
 import ./rows
-import ./state { Freezing, Meal, State }
+import ./state { Count, Freezing, Meal, State }
 import ./stretches { MinuteNumber, minute_number }
 
 pub data Food { ingredient: Ingredient, amount: Amount, use_by: Date }
@@ -31,7 +31,12 @@ pub fn question_for(
   }
 
   var events = List<Event>()
-  for id in Set.of(ingredient_ids) {
+  distinct_ids = Set.of(ingredient_ids)
+  for id in distinct_ids {
+    invariant events.is_empty() == every done in ingredient_ids {
+      _rest.has(done) or counting.is_still_since(db, done, minute, present)
+    }
+
     ingredient = Ingredient(id, ingredients.find(db, id))
     events.append(of_gifts(db, ingredient, minute))
     events.append(of_lines(db, ingredient, minute))
@@ -54,6 +59,8 @@ fn of_freezings(
   freezings: [Freezing],
   minute: MinuteNumber,
 ) -> List<Event> {
+  claim result.is_empty() == counting.were_frozen_by(freezings, minute)
+
   freezings.filter(it => is_after(it.entered.date, it.entered.time, minute)).map(it => Event {
     id: it.id,
     at: it.entered,
@@ -65,8 +72,14 @@ fn of_freezings(
 fn of_gifts(db: State, ingredient: Ingredient, minute: MinuteNumber) -> List<Event> {
   claim result.is_empty() == counting.has_no_gift_since(db, ingredient.id, minute)
 
+  gifts = rows.gifts_of(db, ingredient.id)
   var events = List<Event>()
-  for (id, gift) in rows.gifts_of(db, ingredient.id) {
+  for at, (id, gift) in gifts {
+    invariant events.is_empty() == every (_, done) in gifts[..at] {
+      counting.minute_of(done.arrived, done.arrived_at) <= minute
+        and counting.were_frozen_by(done.freezings, minute)
+    }
+
     if is_after(gift.arrived, gift.arrived_at, minute) {
       events.push(Event {
         id,
@@ -85,12 +98,33 @@ fn of_gifts(db: State, ingredient: Ingredient, minute: MinuteNumber) -> List<Eve
 fn of_lines(db: State, ingredient: Ingredient, minute: MinuteNumber) -> List<Event> {
   claim result.is_empty() == counting.has_no_line_frozen_since(db, ingredient.id, minute)
 
-  rows.counts_of(db, ingredient.id).flat_map(id => {
-    db.counts.read(
-      id,
-      count => count.lines.flat_map(it => of_freezings(ingredient, it.freezings, minute)),
-    ) else panic("the index lists it")
-  })
+  ids = rows.counts_of(db, ingredient.id)
+  var events = List<Event>()
+  for at, id in ids {
+    invariant events.is_empty() == every done in ids[..at] {
+      db.counts.row(done) is some(count)
+        and every line in count.lines { counting.were_frozen_by(line.freezings, minute) }
+    }
+
+    events.append(
+      db.counts.read(id, count => of_count(ingredient, count, minute))
+        else panic("the index lists it")
+    )
+  }
+
+  events
+}
+
+fn of_count(ingredient: Ingredient, count: Count, minute: MinuteNumber) -> List<Event> {
+  claim result.is_empty()
+    == every line in count.lines { counting.were_frozen_by(line.freezings, minute) }
+
+  var events = List<Event>()
+  for line in count.lines {
+    events.append(of_freezings(ingredient, line.freezings, minute))
+  }
+
+  events
 }
 
 fn of_meals(
@@ -101,9 +135,21 @@ fn of_meals(
 ) -> List<Event> {
   claim result.is_empty() == counting.has_no_meal_since(db, ingredient_id, minute, present)
 
-  rows.meals_with(db, ingredient_id).filter_map(id => {
-    db.meals.read(id, meal => of_meal(id, meal, minute, present)) else panic("the index lists it")
-  })
+  ids = rows.meals_with(db, ingredient_id)
+  var events = List<Event>()
+  for at, id in ids {
+    invariant events.is_empty() == every done in ids[..at] {
+      db.meals.row(done) is some(meal)
+        and (counting.minute_of(meal.date, meal.served_at) <= minute
+          or not counting.is_served(db, done, present))
+    }
+
+    found =
+      db.meals.read(id, meal => of_meal(id, meal, minute, present)) else panic("the index lists it")
+    events.push(found else continue)
+  }
+
+  events
 }
 
 fn of_meal(id: Str, meal: Meal, minute: MinuteNumber, present: KitchenTime) -> Event? {
