@@ -85,11 +85,15 @@ def count_every_week(today):
         for line in range(COUNT_LINES)
     ]
     entries = [{"ingredient_id": id, "lines": lines} for id in ids]
+
+    # Each sheet but today's is from before all of the gifts, so they're all asked the same question.
+    oldest = {"date": "0000-01-01", "time": "00:00", "entries": entries}
+    question = timed("counts/question", sheet=oldest)
+    assert len(question["events"]) == GIFTS
+    answer = {"stamp": question["stamp"], "timing": "as_on_sheet"}
     for weeks_ago in reversed(range(WEEKS_COUNTED)):
-        date = str(today - datetime.timedelta(weeks=weeks_ago))
-        (call if weeks_ago else timed)(
-            "counts/save", sheet={"date": date, "time": "00:00", "entries": entries}
-        )
+        sheet = {"date": str(today - datetime.timedelta(weeks=weeks_ago)), "time": "00:00", "entries": entries}
+        (call if weeks_ago > 1 else timed)("counts/save", sheet=sheet, answer=answer)
     return ids
 
 
@@ -116,7 +120,7 @@ def check_counts(ids, today):
 
 
 def check_freezing(today):
-    """Freezes food for as long as a date can say, and then writes some off and undoes that."""
+    """Freezes food for as long as a date can say, and then corrects some, writes it off and undoes that."""
     id = call("ingredients/list")[1]["id"]
     arrival = {"amount": 100_000, "arrived": str(today), "arrived_at": "00:00", "use_by": str(today)}
     call("gifts/record", ingredient_id=id, arrival=arrival)
@@ -141,6 +145,14 @@ def check_freezing(today):
     frozen = [lot for lot in lots() if lot.get("frozen")]
     assert len(frozen) == COUNT_LINES + FREEZINGS
     assert not any(timed("timeline/of_ingredient", id=id)["short"])
+    sheet = {"date": "0000-01-01", "time": "00:00", "entries": [{"ingredient_id": id, "lines": []}]}
+    events = timed("counts/question", sheet=sheet)["events"]
+    assert sum("freezing" in event["what"] for event in events) == len(frozen)
+    for lot in frozen[0], frozen[-1]:
+        was = {"amount": lot["frozen"]["amount"], "use_by": "9999-12-31", "written_off": 0}
+        now = {"amount": 0.5, "use_by": "9999-12-30", "written_off": 0.25}
+        timed("freezer/correct", lot=lot, change={"was": was, "now": now})
+        timed("freezer/correct", lot=lot, change={"was": now, "now": was})
     timed("freezer/write_off", seen=frozen[-1], amount=part)
     timed("freezer/undo", seen=frozen[-1] | {"written_off": part, "left": 0})
     timed("freezer/undo", seen=frozen[0])
