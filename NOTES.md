@@ -83,7 +83,7 @@ Each role may do all that the one before it may.
 - Meals take frozen food as they do any other, and it arrived when its gift or its line did. Of two freezings of the same food with the same date, the earlier is used first.
 - Freezing changes no pledge, and nothing that a served meal had. So frozen food never feeds a meal that was served after its old date, and by the time that the freezing was entered.
 - A freezing's amount, date and write-off are corrected from its row, finished or not, by the rules for correcting a gift. The result is as if it had first been entered that way. Its amount can rise only by what's left unfrozen, and its corrected date has to be later than the food's own, even if that has been moved past it.
-- A freezing's amount can't rise if it passes over a served meal, since that food could be counted twice. An earlier release let such freezings in, and correcting a meal or the food's own date can still make one.
+- A freezing's amount can't rise if a meal that needs the ingredient was served after the food's own date and by the time that the freezing was entered, since what that meal ate could be counted again. An earlier release let such freezings in, and correcting a meal or the food's own date can still make one.
 - Undoing a freezing asks first, and leaves everything as if the food had never been frozen, even if a served meal is then short. What was written off it stays written off, now from its gift or its line, where a mistaken write-off can be corrected.
 - Correcting a gift or a line leaves its freezings' amounts and dates as they are. Its amount can't go below what's frozen and written off, so the freezing has to be corrected or undone first. Deleting a gift or a count, or removing a line, takes its freezings with it.
 - A count replaces frozen food along with the gift or the line that it's part of, even if it's dated before the freezing. The sheet expects that food under its new date, and what's counted has no mark.

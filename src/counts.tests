@@ -663,6 +663,17 @@ test "a gift that came while the sheet was open isn't counted twice unasked" wit
   })
 }
 
+test "a sheet that's answered is saved once, even if the reply is lost" with test_tabs {
+  play(() => {
+    kitchen = with_two_lunches()
+    tab = count_after_a_gift(kitchen)
+    tab.set_network(:lost_reply(1))
+    tab.click("Save with the present time")
+    wait(2m)
+    expect count_times(kitchen, kitchen.milk) == [(1, hour(9, 20))] and tab.address() == "/store"
+  })
+}
+
 test "going back keeps the lines, and a sheet of other food is saved at once" with test_tabs {
   play(() => {
     kitchen = with_two_lunches()
