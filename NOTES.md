@@ -1,7 +1,7 @@
 # Notes
 
 ## Open questions
-- Should frozen food feed a meal that's only put in the records after the freezing, but was served before it and after the food's own date? It doesn't, since saved freezings keep their answers. That meal shows as short, and if it did have the frozen food, the store is too high until the shelves are counted.
+- Should frozen food feed a meal that only later turns out to have been served after the food's own date and before the freezing was entered? That happens if the meal is recorded late, or if the food's own date is corrected to before it. It doesn't feed it, since saved freezings keep their answers, and a gift can be corrected even if a served meal is then short. That meal shows as short, and if it did have the frozen food, the store is too high until the shelves are counted.
 
 ## Rules that must always hold
 Each role may do all that the one before it may.

@@ -623,22 +623,48 @@ fn with_daily_lunches() -> State {
   db
 }
 
-// This knows none of the rules for freezing, but only that each lunch really had its 2 L, whatever
-// the records say. It calls the mutations with no server, so as to try many more orders.
+fn frozen_left(db: State, now: Moment) -> Quantity { lots_in(db, now)[1..].sum(lot => lot.left) }
+
+// This knows none of the rules for freezing, but only that each lunch really had its 2 L.
+// Correcting a gift may leave a served meal short, so only that step may give frozen milk back. It
+// calls the mutations with no server, so as to try many more orders.
 test "however freezings are entered or put right, no milk that was eaten is offered" (
   entries: [Entry; 24],
 ) {
-  var db = with_daily_lunches(), day = 2
-  for entry in entries {
+  var db = with_daily_lunches(), day = 2, given_back = Quantity(0)
+  for at, entry in entries {
     if entry is :next_day { day += 1 }
-    var tx = saved_state.fake_tx("sam", march(day).at(hour(9)), Role.storekeeper.rank())
+
+    // Each step has a moment of its own, since a new id is made from that.
+    var tx = saved_state.fake_tx("sam", march(day).at(hour(9, at)), Role.storekeeper.rank())
+    before = frozen_left(db, tx.now)
     enter(edit db, edit tx, entry) catch calls.CallError(refusal) {
       expect refusal.kind is :invalid
     }
 
+    if entry is :redate_the_gift(_) { given_back += max(frozen_left(db, tx.now) - before, 0) }
     usable = lots_in(db, tx.now).filter(lot => lot.arrival.use_by >= march(day))
-    expect usable.sum(lot => lot.left) <= Quantity(20 - 2 * min(day - 1, 10))
+    expect usable.sum(lot => lot.left) - given_back <= Quantity(20 - 2 * min(day - 1, 10))
   }
+}
+
+// Once the gift's date is March 1, Tuesday's lunch can't have had milk that was frozen on
+// Wednesday.
+test "correcting a gift's date can leave a meal short of the frozen milk that it had" {
+  var db = with_daily_lunches()
+  entries: List<Entry> = [
+    :freeze(none, 4), :redate_the_gift(5), :freeze(none, 6), :redate_the_gift(1),
+  ]
+  var left = List<Quantity>()
+  for at, entry in entries {
+    var tx = saved_state.fake_tx("sam", march(3).at(hour(9, at)), Role.storekeeper.rank())
+    enter(edit db, edit tx, entry)
+    left.push(frozen_left(db, tx.now))
+  }
+
+  present = KitchenTime { date: march(3), time: hour(10) }
+  expect left == [16, 12, 16, 18]
+    and plan.for_ingredient(db, "milk", present).allocation.short[..2] == [0, 2]
 }
 
 // ## Through the page
