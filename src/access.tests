@@ -5,7 +5,10 @@ import server/two_worlds
 import ../share/amounts { Amount }
 import ../share/clock { KitchenTime }
 import ./account { joined, signed_in }
-import ./helpers { alone, arrival, found, gaps, hour, lunch, march, open_kitchen, pledge, sheet }
+import ./helpers {
+  alone, arrival, found, gaps, hour, is_frozen, lunch, march, open_kitchen, pledge, row, row_where,
+  sheet,
+}
 import ./ingredients
 import ./main { play }
 import ./people { invited }
@@ -119,8 +122,8 @@ fn handle_each_story(keeper: TestClient) {
       :partly_received => keeper.send(Server.deliveries.receive(seen, arrival(4), true))
       :received_short => keeper.send(Server.deliveries.receive(seen, arrival(5), false))
       :reopened => {
-        keeper.send(Server.deliveries.receive(seen, arrival(6, use_by: 2), false))
-        keeper.send(Server.gifts.remove(Seen.of(keeper.send(Server.gifts.list(true))[0].lot)))
+        keeper.send(Server.deliveries.receive(seen, arrival(6, use_by: march(2)), false))
+        keeper.send(Server.gifts.remove(row(keeper, 0)))
       }
       else => {}
     }
@@ -274,7 +277,7 @@ fn stock_the_kitchen(admin: TestClient, user: TestClient, name: Str) {
   meal = admin.send(Server.meals.add(details, :once, none))
   _ = admin.send(Server.meals.update(meal, Edit.of(details, details)))
   admin.send(Server.counts.save(sheet(1, hour(8), [found(dal, [(10, march(31))])])))
-  admin.send(Server.gifts.record(dal, arrival(10, use_by: 30, at: 9)))
+  admin.send(Server.gifts.record(dal, arrival(10, use_by: march(30), at: hour(9))))
   earlier = sheet(1, hour(7), [found(dal, [])])
   stamp = admin.send(Server.counts.question(earlier))?.stamp else never
   admin.send(Server.counts.save(earlier, counts.Answer { stamp, timing: :as_on_sheet }))
@@ -293,14 +296,10 @@ fn stock_the_kitchen(admin: TestClient, user: TestClient, name: Str) {
   record = gifts.Record { arrival: gift.lot.arrival, written_off: 0 }
   _ = admin.send(Server.gifts.correct(gift.lot.id, Edit.of(record, record)))
   admin.send(Server.gifts.write_off(Seen.of(gift.lot), 1))
-  admin.send(Server.freezer.freeze(first_lot(admin, dal, false), 2, march(31)))
+  admin.send(Server.freezer.freeze(row_where(admin, lot => lot.id == gift.lot.id), 2, march(31)))
   frozen = freezer.Record { amount: 2, use_by: march(31), written_off: 0 }
-  _ = admin.send(Server.freezer.correct(first_lot(admin, dal, true).value, Edit.of(frozen, frozen)))
-  admin.send(Server.freezer.write_off(first_lot(admin, dal, true), 1))
-  admin.send(Server.freezer.undo(first_lot(admin, dal, true)))
-}
-
-fn first_lot(keeper: TestClient, ingredient_id: Str, is_frozen: Bool) -> Seen<gifts.Lot> {
-  lots = keeper.send(Server.gifts.list(false)).filter(it => it.ingredient.id == ingredient_id)
-  Seen.of(lots.first_where(it => (it.lot.frozen is not none) == is_frozen)?.lot else never)
+  seen = row_where(admin, is_frozen)
+  _ = admin.send(Server.freezer.correct(seen.value, Edit.of(frozen, frozen)))
+  admin.send(Server.freezer.write_off(seen, 1))
+  admin.send(Server.freezer.undo(row_where(admin, is_frozen)))
 }

@@ -7,10 +7,11 @@ import ../share/amounts { Quantity, number_text }
 import ./account { joined }
 import ./deliveries
 import ./expected
-import ./gifts { Arrival }
+import ./gifts
 import ./helpers {
-  TestKitchen, alone, found, gaps, hour, lunch, march, open_kitchen, pledge, save_as_dated, sheet,
-  table_rows,
+  TestKitchen, alone, arrival, correct_count, correct_gift, end_of_may, found, gaps, hour, is_gift,
+  is_line, last_sunday, lunch, march, open_kitchen, pledge, row, row_where, save_as_dated, sheet,
+  shelf, table_rows, with_milk_lunches,
 }
 import ./kitchen { Settings }
 import ./main { play }
@@ -21,22 +22,12 @@ import ./freezer
 
 with scenarios
 
-const sunday = march(1).plus_days(-1) else never
-const end_of_may = Date.of(2027, 5, 31) else never
-
-fn came(
-  amount: Amount,
-  arrived: Date,
-  at: Minute = hour(10),
-  use_by: Date = end_of_may,
-) -> Arrival {
-  Arrival { amount, arrived, arrived_at: at, use_by }
-}
-
 // Records a gift of atta on Sunday, and plans a lunch that needs 10 kg on each of the days. Returns
 // the lunches' ids.
 fn stock_atta(kitchen: TestKitchen, amount: Amount, days: [Int]) -> List<Text> {
-  kitchen.admin.send(Server.gifts.record(kitchen.atta, came(amount, sunday)))
+  kitchen.admin.send(
+    Server.gifts.record(kitchen.atta, arrival(amount, last_sunday, end_of_may, hour(10)))
+  )
   days.map(day => kitchen.plan("Lunch", day, [(kitchen.atta, 10)]))
 }
 
@@ -46,17 +37,6 @@ fn count(kitchen: TestKitchen, day: Int, at: Minute, entry: Entry) {
 
 fn count_atta(kitchen: TestKitchen, day: Int, at: Int, amount: Amount) {
   count(kitchen, day, hour(at), found(kitchen.atta, [(amount, end_of_may)]))
-}
-
-// For each lot that isn't finished, what's left and how much of that is reserved.
-fn shelf(keeper: TestClient) -> List<(Quantity, Quantity)> {
-  keeper.send(Server.gifts.list(false)).map(it => (it.lot.left, it.reserved))
-}
-
-// The lot of the gift that was recorded last.
-fn last_gift(keeper: TestClient) -> gifts.Lot {
-  lots = keeper.send(Server.gifts.list(true)).map(it => it.lot)
-  lots.filter(lot => lot.counted is none).max_by(lot => lot.id[..]) else never
 }
 
 fn lacked(member: TestClient, meal_id: Str) -> Quantity {
@@ -73,16 +53,13 @@ test "a count that finds less replaces the store" {
     count_atta(kitchen, 1, 15, 14)
     expect gaps(admin) == ["Atta 6 on 3"] and shelf(admin) == [(14, 14)]
     expect lacked(admin, lunches[0]) == 0
-    gift = last_gift(admin)
-    expect admin.send(Server.gifts.write_off(Seen.of(gift), 0.01)) fails e
+    gift = row_where(admin, is_gift)
+    expect admin.send(Server.gifts.write_off(gift, 0.01)) fails e
       and e.message == "Only 0 kg of this is left."
-    was = gifts.Record { arrival: gift.arrival, written_off: 0 }
-    expect admin.send(Server.gifts.correct(gift.id, Edit.of(was, gifts.Record {
-      ..was,
-      written_off: 1,
-    }))) fails e and e.message == "Only 0 kg of this is left."
+    expect correct_gift(admin, gift, it => { it.written_off = 1 }) fails e
+      and e.message == "Only 0 kg of this is left."
 
-    admin.send(Server.gifts.remove(Seen.of(gift)))
+    admin.send(Server.gifts.remove(gift))
     expect gaps(admin) == ["Atta 6 on 3"] and lacked(admin, lunches[0]) == 10
   })
 }
@@ -96,20 +73,19 @@ test "a count that finds more feeds no earlier meal, and includes gifts up to it
     expect gaps(admin) == ["Atta 2 on 4"] and lacked(admin, monday) == 6
 
     kitchen.wait_until(16)
-    admin.send(Server.gifts.record(kitchen.atta, came(5, march(1), hour(15))))
+    admin.send(Server.gifts.record(kitchen.atta, arrival(5, use_by: end_of_may, at: hour(15))))
     expect gaps(admin) == ["Atta 2 on 4"]
-    move_last_gift(admin, hour(15, 1))
+    correct_gift(admin, row_where(admin, lot => lot.arrival.amount == 5), it => {
+      it.arrival.arrived_at = hour(15, 1)
+    })
+
     expect gaps(admin).is_empty() and shelf(admin) == [(8, 8), (5, 2)]
-    move_last_gift(admin, hour(11))
+    correct_gift(admin, row_where(admin, lot => lot.arrival.amount == 5), it => {
+      it.arrival.arrived_at = hour(11)
+    })
+
     expect gaps(admin) == ["Atta 2 on 4"] and lacked(admin, monday) == 1
   })
-}
-
-fn move_last_gift(keeper: TestClient, arrived_at: Minute) {
-  lot = last_gift(keeper)
-  was = gifts.Record { arrival: lot.arrival, written_off: lot.written_off }
-  moved = gifts.Record { ..was, arrival: Arrival { ..lot.arrival, arrived_at } }
-  _ = keeper.send(Server.gifts.correct(lot.id, Edit.of(was, moved)))
 }
 
 test "a count changes no pledge, and a delivery that it included still settles one" {
@@ -124,7 +100,7 @@ test "a count changes no pledge, and a delivery that it included still settles o
 
     kitchen.wait_until(11)
     seen = Seen.of(admin.send(Server.deliveries.awaited())[0].pledge)
-    admin.send(Server.deliveries.receive(seen, came(10, march(1), hour(9)), false))
+    admin.send(Server.deliveries.receive(seen, arrival(10, use_by: end_of_may, at: hour(9)), false))
     expect gaps(ann) == ["Atta 13 on 4"] and shelf(admin) == [(12, 12)]
     expect admin.send(Server.deliveries.awaited()).map(it => it.pledge.terms.amount) == [5]
   })
@@ -133,10 +109,11 @@ test "a count changes no pledge, and a delivery that it included still settles o
 test "a sheet is saved whole or not at all, and not for a time that's to come or taken" {
   play(() => {
     (kitchen, ann, (sam, _)) = (open_kitchen(), joined("ann"), invited("sam", :storekeeper))
-    sam.send(Server.gifts.record(kitchen.milk, came(10, sunday, use_by: march(3))))
+    sam.send(Server.gifts.record(kitchen.milk, arrival(10, last_sunday, march(3), hour(10))))
     _ = kitchen.plan("Lunch", 1, [(kitchen.atta, 10)])
     kitchen.wait_until(10)
-    (atta, spoiled) = (found(kitchen.atta, [(5, end_of_may)]), found(kitchen.milk, [(2, sunday)]))
+    (atta, spoiled) =
+      (found(kitchen.atta, [(5, end_of_may)]), found(kitchen.milk, [(2, last_sunday)]))
     expect sam.send(Server.counts.save(sheet(1, hour(10), [atta, spoiled]))) fails e
       and e.field == "entries[1].lines[0].use_by"
     expect sam.send(Server.counts.save(sheet(1, hour(10, 1), [atta]))) fails e and e.field == "time"
@@ -216,25 +193,15 @@ test "even a count of none keeps its ingredient and its unit, and the clock from
 
 // ## Putting one right
 
-// The lots of the latest count, in the order of their use-by dates.
-fn counted_lots(keeper: TestClient) -> List<Lot> {
-  keeper.send(Server.gifts.list(true)).map(it => it.lot).filter(lot => lot.counted is not none)
-}
-
 fn latest_count(keeper: TestClient) -> SavedCount {
-  keeper.send(Server.counts.one(counted_lots(keeper)[0].counted?.count_id else never))
-}
-
-fn amend(keeper: TestClient, id: Str, change: fn(edit Record)) {
-  was = keeper.send(Server.counts.one(id)).record
-  var now = copy was
-  change(edit now)
-  _ = keeper.send(Server.counts.correct(id, Edit.of(was, now)))
+  keeper.send(Server.counts.one(row_where(keeper, is_line).value.counted?.count_id else never))
 }
 
 // 20 L came on Sunday. At 09:00 on Monday there's 6 L for March 3, and 7 L for March 30.
 fn count_two_lines_of_milk(kitchen: TestKitchen) {
-  kitchen.admin.send(Server.gifts.record(kitchen.milk, came(20, sunday, use_by: march(30))))
+  kitchen.admin.send(
+    Server.gifts.record(kitchen.milk, arrival(20, last_sunday, march(30), hour(10)))
+  )
   _ = kitchen.plan("Tuesday", 2, [(kitchen.milk, 4)])
   _ = kitchen.plan("Friday", 5, [(kitchen.milk, 10)])
   count(kitchen, 1, hour(9), found(kitchen.milk, [(6, march(3)), (7, march(30))]))
@@ -246,12 +213,12 @@ test "counted food is used soonest to spoil first, and only what's left is writt
     admin = kitchen.admin
     count_two_lines_of_milk(kitchen)
     expect gaps(admin) == ["Milk 3 on 5"] and shelf(admin) == [(6, 4), (7, 7)]
-    first = Seen.of(counted_lots(admin)[0])
+    first = row_where(admin, is_line)
     admin.send(Server.counts.write_off(first, 3))
     expect admin.send(Server.counts.write_off(first, 3)) fails e and e.code == "changed_elsewhere"
-    expect admin.send(Server.counts.write_off(Seen.of(counted_lots(admin)[1]), 8)) fails e
+    expect admin.send(Server.counts.write_off(row(admin, 1), 8)) fails e
       and e.message == "Only 7 L of this is left."
-    expect amend(admin, latest_count(admin).id, it => { it.lines[0].amount = 2 }) fails e
+    expect correct_count(admin, latest_count(admin).id, it => { it.lines[0].amount = 2 }) fails e
       and e.message == "A line can't be less than what's written off it."
     expect gaps(admin) == ["Milk 4 on 5"]
   })
@@ -262,13 +229,13 @@ test "a write-off can be moved to another line, but not onto what a served meal 
     kitchen = open_kitchen()
     admin = kitchen.admin
     count_two_lines_of_milk(kitchen)
-    admin.send(Server.counts.write_off(Seen.of(counted_lots(admin)[0]), 6))
+    admin.send(Server.counts.write_off(row_where(admin, is_line), 6))
     wait(48h)
     id = latest_count(admin).id
     expect shelf(admin) == [(3, 3)]
-    expect amend(admin, id, it => { it.lines[1].written_off = 4 }) fails e
+    expect correct_count(admin, id, it => { it.lines[1].written_off = 4 }) fails e
       and (e.message, e.field) == ("Only 3 L of this is left.", "lines[1].written_off")
-    amend(admin, id, it => {
+    correct_count(admin, id, it => {
       it.lines[0].written_off = 0
       it.lines[1].written_off = 7
     })
@@ -277,9 +244,9 @@ test "a write-off can be moved to another line, but not onto what a served meal 
 
     // Once there's a later count, a write-off can only be taken back.
     count(kitchen, 3, hour(9), found(kitchen.milk, []))
-    expect amend(admin, id, it => { it.lines[0].written_off = 1 }) fails e
+    expect correct_count(admin, id, it => { it.lines[0].written_off = 1 }) fails e
       and e.message.starts_with("Only 0 L")
-    amend(admin, id, it => { it.lines[1].written_off = 0 })
+    correct_count(admin, id, it => { it.lines[1].written_off = 0 })
     expect shelf(admin).is_empty()
   })
 }
@@ -293,11 +260,12 @@ test "a correction follows a new count's rules, and a stale screen deletes nothi
     wait(72h)
     seen = Seen.of(latest_count(admin))
     id = seen.value.id
-    expect amend(admin, id, it => { it.time = hour(8) }) fails e
+    expect correct_count(admin, id, it => { it.time = hour(8) }) fails e
       and e.message.contains("already has a count")
-    expect amend(admin, id, it => { it.date = march(4) }) fails e and e.field == "lines[0].use_by"
-    expect amend(admin, id, it => { it.date = march(5) }) fails e and e.field == "date"
-    amend(admin, id, it => { it.time = hour(7) })
+    expect correct_count(admin, id, it => { it.date = march(4) }) fails e
+      and e.field == "lines[0].use_by"
+    expect correct_count(admin, id, it => { it.date = march(5) }) fails e and e.field == "date"
+    correct_count(admin, id, it => { it.time = hour(7) })
     expect shelf(admin).is_empty()
     expect admin.send(Server.counts.remove(seen)) fails e and e.code == "changed_elsewhere"
   })
@@ -308,10 +276,10 @@ test "a write-off stays with its gift when a count is dated before it" {
     kitchen = open_kitchen()
     admin = kitchen.admin
     _ = stock_atta(kitchen, 30, [])
-    admin.send(Server.gifts.write_off(Seen.of(last_gift(admin)), 5))
+    admin.send(Server.gifts.write_off(row_where(admin, is_gift), 5))
     count_atta(kitchen, 1, 8, 30)
-    expect shelf(admin) == [(30, 0)] and last_gift(admin).written_off == 5
-    admin.send(Server.counts.write_off(Seen.of(counted_lots(admin)[0]), 1))
+    expect shelf(admin) == [(30, 0)] and row_where(admin, is_gift).value.written_off == 5
+    admin.send(Server.counts.write_off(row_where(admin, is_line), 1))
     admin.send(Server.counts.remove(Seen.of(latest_count(admin))))
     expect shelf(admin) == [(25, 0)]
   })
@@ -321,16 +289,16 @@ test "a member can't read, correct, write off or delete a count" {
   play(() => {
     (kitchen, ann) = (open_kitchen(), joined("ann"))
     count_two_lines_of_milk(kitchen)
-    (saved, lot) = (latest_count(kitchen.admin), copy counted_lots(kitchen.admin)[0])
+    (saved, line) = (latest_count(kitchen.admin), row_where(kitchen.admin, is_line))
     expect ann.send(Server.counts.one(saved.id)) fails e and e.kind is :forbidden
     expect ann.send(Server.expected.past_counts(kitchen.milk)) fails e and e.kind is :forbidden
     expect shelves_at(ann, 1, hour(9)) fails e and e.kind is :forbidden
-    early = KitchenTime { date: sunday, time: hour(9) }
+    early = KitchenTime { date: last_sunday, time: hour(9) }
     expect ann.send(Server.gifts.including_count(kitchen.milk, early)) fails e
       and e.kind is :forbidden
     expect ann.send(Server.counts.correct(saved.id, Edit.of(saved.record, saved.record))) fails e
       and e.kind is :forbidden
-    expect ann.send(Server.counts.write_off(Seen.of(lot), 1)) fails e and e.kind is :forbidden
+    expect ann.send(Server.counts.write_off(line, 1)) fails e and e.kind is :forbidden
     expect ann.send(Server.counts.remove(Seen.of(saved))) fails e and e.kind is :forbidden
   })
 }
@@ -382,7 +350,7 @@ test "correcting an earlier count changes only what came before the next, even a
     expect atta_expected(kitchen, 2, 15) == [8]
     count(kitchen, 2, hour(15), found(kitchen.atta, []))
     expect past(kitchen) == [(8, 0), (20, 18)] and gaps(admin) == ["Atta 10 on 3"]
-    amend(admin, mondays, it => { it.lines[0].amount = 6 })
+    correct_count(admin, mondays, it => { it.lines[0].amount = 6 })
     if each(false, true) {
       kill()
       start([])
@@ -513,7 +481,7 @@ test "the sheet names the day's later meals, and says why it's refused" with tes
   play(() => {
     kitchen = open_kitchen()
     admin = kitchen.admin
-    admin.send(Server.gifts.record(kitchen.milk, came(10, sunday, use_by: march(3))))
+    admin.send(Server.gifts.record(kitchen.milk, arrival(10, last_sunday, march(3), hour(10))))
     _ = kitchen.plan("Monday's lunch", 1, [(kitchen.atta, 10)])
     kitchen.wait_until(10)
     tab = admin.open_tab("/store/count")
@@ -606,14 +574,6 @@ test "a far date leaves the sheet as it is, and is refused as still to come" wit
 
 // ## A sheet that has gone stale
 
-// Tuesday's lunch needs 8 L of milk, and Friday's 10 L.
-fn with_two_lunches() -> TestKitchen {
-  kitchen = open_kitchen()
-  _ = kitchen.plan("Tuesday's lunch", 2, [(kitchen.milk, 8)])
-  _ = kitchen.plan("Friday's lunch", 5, [(kitchen.milk, 10)])
-  kitchen
-}
-
 fn count_10_liters(tab: BrowserTab) {
   tab.click("Count Milk")
   tab.type(line_field("Milk", 1, "Amount"), "10")
@@ -628,7 +588,9 @@ const freezing_warning = "The count replaces these freezings, so its lines must 
 fn count_after_a_gift(kitchen: TestKitchen) -> BrowserTab {
   tab = invited("sam", :storekeeper).0.open_tab("/store/count")
   kitchen.wait_until(9, 10)
-  kitchen.admin.send(Server.gifts.record(kitchen.milk, came(10, march(1), hour(9, 10), march(6))))
+  kitchen.admin.send(
+    Server.gifts.record(kitchen.milk, arrival(10, use_by: march(6), at: hour(9, 10)))
+  )
   kitchen.wait_until(9, 20)
   count_10_liters(tab)
   tab.click("Save the count")
@@ -643,7 +605,7 @@ fn count_times(kitchen: TestKitchen, ingredient_id: Str) -> List<(Int, Minute)> 
 test "a gift that came while the sheet was open isn't counted twice unasked" with test_tabs {
   looked_later = each(true, false)
   play(() => {
-    kitchen = with_two_lunches()
+    kitchen = with_milk_lunches()
     (admin, tab) = (kitchen.admin, count_after_a_gift(kitchen))
     expect listed_in_question(tab) == ["10 L of Milk arrived on Mon, Mar 1 at 9:10 AM"]
     expect not tab.is_visible(freezing_warning)
@@ -665,7 +627,7 @@ test "a gift that came while the sheet was open isn't counted twice unasked" wit
 
 test "a sheet that's answered is saved once, even if the reply is lost" with test_tabs {
   play(() => {
-    kitchen = with_two_lunches()
+    kitchen = with_milk_lunches()
     tab = count_after_a_gift(kitchen)
     tab.set_network(:lost_reply(1))
     tab.click("Save with the present time")
@@ -676,7 +638,7 @@ test "a sheet that's answered is saved once, even if the reply is lost" with tes
 
 test "going back keeps the lines, and a sheet of other food is saved at once" with test_tabs {
   play(() => {
-    kitchen = with_two_lunches()
+    kitchen = with_milk_lunches()
     tab = count_after_a_gift(kitchen)
     if each(true, false) { tab.click("Go back") } else { tab.press("escape") }
     expect tab.count(css(".count-question")) == 0 and tab.value("Counted at") == "09:00"
@@ -694,7 +656,7 @@ test "going back keeps the lines, and a sheet of other food is saved at once" wi
 
 test "the sheet asks again if more has happened, or once a refusal is put right" with test_tabs {
   play(() => {
-    kitchen = with_two_lunches()
+    kitchen = with_milk_lunches()
     tab = count_after_a_gift(kitchen)
     tab.click("Go back")
     tab.type(line_field("Milk", 1, "Use by"), "2027-03-01")
@@ -714,7 +676,7 @@ test "the sheet asks again if more has happened, or once a refusal is put right"
 test "a meal that was served while the sheet was open isn't taken off twice unasked"
     with test_tabs {
   play(() => {
-    kitchen = with_two_lunches()
+    kitchen = with_milk_lunches()
     admin = kitchen.admin
     kitchen.give(kitchen.milk, 18, use_by: 6, at: 9)
     tab = admin.open_tab("/store/count")
@@ -731,14 +693,14 @@ test "a meal that was served while the sheet was open isn't taken off twice unas
 
 test "food that was frozen while the sheet was open isn't dropped unasked" with test_tabs {
   play(() => {
-    kitchen = with_two_lunches()
+    kitchen = with_milk_lunches()
     admin = kitchen.admin
     kitchen.give(kitchen.milk, 20, use_by: 3, at: 9)
     tab = invited("sam", :storekeeper).0.open_tab("/store/count")
     tab.resize(360, 740)
     tab.click("As expected: Milk")
     kitchen.wait_until(9, 5)
-    admin.send(Server.freezer.freeze(Seen.of(last_gift(admin)), 12, end_of_may))
+    admin.send(Server.freezer.freeze(row_where(admin, is_gift), 12, end_of_may))
     kitchen.wait_until(9, 10)
     tab.click("Save the count")
     expect listed_in_question(tab)
@@ -777,10 +739,10 @@ test "a sheet asks about what came after its minute, of what it counts, and each
       _ = kitchen.plan("Lunch", day, [(kitchen.atta, 5), (kitchen.milk, 1)])
     }
 
-    admin.send(Server.freezer.freeze(Seen.of(counted_lots(admin)[0]), 4, end_of_may))
+    admin.send(Server.freezer.freeze(row_where(admin, is_line), 4, end_of_may))
     kitchen.wait_until(12)
     kitchen.give(kitchen.milk, 6, at: 10)
-    admin.send(Server.freezer.freeze(Seen.of(last_gift(admin)), 2, end_of_may))
+    admin.send(Server.freezer.freeze(row_where(admin, is_gift), 2, end_of_may))
     (atta, milk) = (found(kitchen.atta, []), found(kitchen.milk, []))
     both = sheet(1, hour(8, 59), [milk, atta])
     expect asked_about(admin, both)
@@ -840,7 +802,7 @@ test "if a sheet races with a freezing, it asks about it or the freezing is refu
     admin = kitchen.admin
     kitchen.give(kitchen.milk, 20, use_by: 3)
     (seen, counted) =
-      (Seen.of(last_gift(admin)), sheet(1, hour(8), [found(kitchen.milk, [(20, march(3))])]))
+      (row_where(admin, is_gift), sheet(1, hour(8), [found(kitchen.milk, [(20, march(3))])]))
     simulate(only: [], () => {
       replies = tasks.map_index(2, i => if i == 0 {
         admin.post_call(Server.freezer.freeze(seen, 12, end_of_may))
@@ -872,12 +834,13 @@ test "a sheet that's saved at once leaves just what was found, and drops no late
   if is_counted {
     save(edit db, edit tx, sheet(1, hour(8), [found("milk", [(20, march(3))])]))
   } else {
-    gifts.record(edit db, edit tx, "milk", came(20, sunday, use_by: march(3)))
+    gifts.record(edit db, edit tx, "milk", arrival(20, last_sunday, march(3), hour(10)))
   }
 
   for happening in happenings {
     match happening {
-      :give => gifts.record(edit db, edit tx, "milk", came(1, march(1), hour(9, minutes)))
+      :give =>
+        gifts.record(edit db, edit tx, "milk", arrival(1, use_by: end_of_may, at: hour(9, minutes)))
       :serve => {
         details = meals.Details { ..lunch("Tea", 1, [("milk", 1)]), served_at: hour(9, minutes) }
         _ = meals.add(edit db, edit tx, details, :once, none)

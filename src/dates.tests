@@ -1,6 +1,5 @@
 // Types the ends of the calendar, a blank and a date beyond them, into each date field of each
 // form.
-import calls { Seen }
 import test_tabs { BrowserTab, css }
 import time { Date }
 import server/scenarios { TestClient }
@@ -8,7 +7,7 @@ import ./counts
 import ./expected
 import ./freezer
 import ./gifts
-import ./helpers { found, hour, march, open_kitchen, pledge, save_as_dated, sheet }
+import ./helpers { arrival, found, hour, march, open_kitchen, pledge, row, save_as_dated, sheet }
 import ./main { play }
 
 with scenarios, test_tabs
@@ -59,9 +58,7 @@ fn fill_the_kitchen() -> (TestClient, Ids) {
   meal = kitchen.plan("Lunch", 2, [(milk, 30)])
   admin.send(Server.counts.save(sheet(1, hour(8), [found(milk, [(4, march(9))])])))
   kitchen.give(milk, 10, use_by: 3, at: 9)
-  admin.send(
-    Server.freezer.freeze(Seen.of(admin.send(Server.gifts.list(false))[0].lot), 5, march(31))
-  )
+  admin.send(Server.freezer.freeze(row(admin, 0), 5, march(31)))
   _ = pledge(admin, milk, 2, 2)
   count = copy admin.send(Server.expected.past_counts(milk))[0].id
   (admin, Ids { milk, meal, count })
@@ -95,8 +92,7 @@ test "nor does one that has been saved crash a screen" {
   play(() => {
     (admin, ids) = fill_the_kitchen()
     for (arrived, use_by) in [(first_day, first_day), (first_day, last_day), (march(1), last_day)] {
-      came = gifts.Arrival { amount: 50, arrived, arrived_at: hour(9), use_by }
-      admin.send(Server.gifts.record(ids.milk, came))
+      admin.send(Server.gifts.record(ids.milk, arrival(50, arrived, use_by, hour(9))))
     }
 
     entries = [found(ids.milk, [(1, first_day), (1, last_day)])]

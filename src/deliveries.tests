@@ -3,7 +3,9 @@ import test_tabs { css }
 import server/scenarios { TestClient, becomes_true, kill, start, wait }
 import ../share/amounts { Amount, Quantity }
 import ./account { joined }
-import ./helpers { TestKitchen, arrival, gaps, march, open_kitchen, pledge }
+import ./helpers {
+  TestKitchen, arrival, correct_gift, gaps, march, open_kitchen, pledge, row, row_where,
+}
 import ./main { play }
 import ./people { invited }
 
@@ -57,9 +59,7 @@ test "an overdue pledge can still be received, and then its real use-by date cou
     (kitchen, ann, sam) = with_a_pledge()
     _ = kitchen.plan("Thursday", 4, [(kitchen.atta, 3)])
     wait(48h)
-    sam.send(
-      Server.deliveries.receive(first_awaited(sam), arrival(10, arrived: 3, use_by: 6), false)
-    )
+    sam.send(Server.deliveries.receive(first_awaited(sam), arrival(10, march(3), march(6)), false))
     expect gaps(ann) == ["Atta 30 on 7"]
   })
 }
@@ -68,7 +68,7 @@ test "correcting a receipt doesn't make its pledge count again" {
   play(() => {
     (_, ann, sam) = with_a_pledge()
     sam.send(Server.deliveries.receive(first_awaited(sam), arrival(10), false))
-    correct_receipt(sam, 10, 9)
+    correct_gift(sam, row(sam, 0), it => { it.arrival.amount = 9 })
     expect gaps(ann) == ["Atta 21 on 7"]
   })
 }
@@ -78,24 +78,13 @@ test "deleting a mistaken receipt puts the pledge back as it was" {
     (_, ann, sam) = with_a_pledge()
     seen = first_awaited(sam)
     sam.send(Server.deliveries.receive(seen, arrival(25), false))
-    sam.send(Server.gifts.remove(Seen.of(sam.send(Server.gifts.list(false))[0].lot)))
+    sam.send(Server.gifts.remove(row(sam, 0)))
     expect first_awaited(sam).value == seen.value and gaps(ann) == ["Atta 20 on 7"]
   })
 }
 
-fn receipt_of(keeper: TestClient, amount: Amount) -> gifts.Lot {
-  lots = keeper.send(Server.gifts.list(true)).map(it => it.lot)
-  lots.first_where(it => it.arrival.amount == amount) else panic("there's no such gift")
-}
-
 fn delete_receipt(keeper: TestClient, amount: Amount) {
-  keeper.send(Server.gifts.remove(Seen.of(receipt_of(keeper, amount))))
-}
-
-fn correct_receipt(keeper: TestClient, from: Amount, to: Amount) {
-  was = gifts.Record { arrival: arrival(from), written_off: 0 }
-  change = calls.Edit.of(was, gifts.Record { ..was, arrival: arrival(to) })
-  _ = keeper.send(Server.gifts.correct(receipt_of(keeper, from).id, change))
+  keeper.send(Server.gifts.remove(row_where(keeper, lot => lot.arrival.amount == amount)))
 }
 
 fn awaited_amounts(keeper: TestClient) -> List<Amount> {
@@ -147,7 +136,7 @@ test "correcting the last receipt doesn't bring back what it said wasn't coming"
     sam.send(Server.deliveries.receive(first_awaited(sam), arrival(4), true))
     sam.send(Server.deliveries.receive(first_awaited(sam), arrival(5), false))
     delete_receipt(sam, 4)
-    correct_receipt(sam, 5, 0.5)
+    correct_gift(sam, row(sam, 0), it => { it.arrival.amount = 0.5 })
     expect awaited_amounts(sam) == [4] and gaps(ann) == ["Atta 25.5 on 7"]
   })
 }
@@ -168,7 +157,8 @@ test "what's awaited goes by the true records, in whatever order they were put r
         delete_receipt(sam, 4)
       } else {
         corrected = each(last_amounts)
-        correct_receipt(sam, last, corrected)
+        receipt = row_where(sam, lot => lot.arrival.amount == last)
+        correct_gift(sam, receipt, it => { it.arrival.amount = corrected })
         last = corrected
       }
 
@@ -211,7 +201,7 @@ test "if one receipt is deleted while the last is recorded, the pledge is counte
   play(() => {
     (kitchen, ann, sam) = with_a_pledge()
     sam.send(Server.deliveries.receive(first_awaited(sam), arrival(4), true))
-    deleting = Server.gifts.remove(Seen.of(sam.send(Server.gifts.list(true))[0].lot))
+    deleting = Server.gifts.remove(row(sam, 0))
     receiving = Server.deliveries.receive(first_awaited(sam), arrival(6), false)
     simulate(only: [], () => {
       replies = tasks.map_index(2, i => if i == 0 {

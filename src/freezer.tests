@@ -7,8 +7,9 @@ import ../share/amounts { Quantity, number_text }
 import ./deliveries
 import ./expected
 import ./helpers {
-  TestKitchen, arrival, found, gaps, hour, lunch, march, open_kitchen, pledge, save_as_dated, sheet,
-  table_rows,
+  TestKitchen, arrival, correct_count, correct_gift, end_of_april, end_of_may, found, gaps, hour,
+  is_frozen, lunch, march, open_kitchen, pledge, row, row_where, save_as_dated, sheet, table_rows,
+  with_milk,
 }
 import ./ingredients
 import ./main { play }
@@ -20,37 +21,13 @@ import ./timeline
 
 with scenarios
 
-const sunday = march(1).plus_days(-1) else never
-const end_of_may = Date.of(2027, 5, 31) else never
-
-// 20 L of milk came on Sunday, or was counted then, and is to be used by March 3. Tuesday's lunch
-// needs 8 L, and Friday's 10 L.
-fn with_milk(is_counted: Bool = false) -> TestKitchen {
-  kitchen = open_kitchen()
-  if is_counted {
-    entries = [found(kitchen.milk, [(20, march(3))])]
-    kitchen.admin.send(Server.counts.save(counts.Sheet { date: sunday, time: hour(10), entries }))
-  } else {
-    came = gifts.Arrival { amount: 20, arrived: sunday, arrived_at: hour(10), use_by: march(3) }
-    kitchen.admin.send(Server.gifts.record(kitchen.milk, came))
-  }
-
-  _ = kitchen.plan("Tuesday's lunch", 2, [(kitchen.milk, 8)])
-  _ = kitchen.plan("Friday's lunch", 5, [(kitchen.milk, 10)])
-  kitchen
-}
-
-// The rows go by their use-by dates, and take in the finished ones.
-fn row(keeper: TestClient, at: Int) -> Seen<Lot> {
-  Seen.of(keeper.send(Server.gifts.list(true))[at].lot)
-}
-
 fn freeze_first(keeper: TestClient, amount: Amount, use_by: Date = end_of_may) {
   keeper.send(Server.freezer.freeze(row(keeper, 0), amount, use_by))
 }
 
-// Lists what isn't finished, as in "10 of 12 frozen by 5/31" if 10 L of that is reserved.
-fn shelf(keeper: TestClient) -> List<Text> {
+// Describes each row that isn't finished, as in "10 of 12 frozen by 5/31" if 10 L of that is
+// reserved.
+fn labels(keeper: TestClient) -> List<Text> {
   keeper.send(Server.gifts.list(false)).map(it => {
     (use_by, mark): (Date, Str) =
       (it.lot.arrival.use_by, if it.lot.frozen is none { "" } else { " frozen" })
@@ -70,12 +47,12 @@ test "freezing what would spoil closes a later gap, and outlasts a restart" {
   is_counted = each(false, true)
   play(() => {
     admin = with_milk(is_counted).admin
-    expect gaps(admin) == ["Milk 10 on 5"] and shelf(admin) == ["8 of 20 by 3/3"]
+    expect gaps(admin) == ["Milk 10 on 5"] and labels(admin) == ["8 of 20 by 3/3"]
     freeze_first(admin, 12)
-    expect gaps(admin).is_empty() and shelf(admin) == ["8 of 8 by 3/3", "10 of 12 frozen by 5/31"]
+    expect gaps(admin).is_empty() and labels(admin) == ["8 of 8 by 3/3", "10 of 12 frozen by 5/31"]
     kill()
     start([])
-    expect gaps(admin).is_empty() and shelf(admin) == ["8 of 8 by 3/3", "10 of 12 frozen by 5/31"]
+    expect gaps(admin).is_empty() and labels(admin) == ["8 of 8 by 3/3", "10 of 12 frozen by 5/31"]
   })
 }
 
@@ -84,7 +61,7 @@ test "if all of it is frozen, that feeds the earlier meal too" {
   play(() => {
     admin = with_milk(is_counted).admin
     freeze_first(admin, 20)
-    expect gaps(admin).is_empty() and shelf(admin) == ["18 of 20 frozen by 5/31"]
+    expect gaps(admin).is_empty() and labels(admin) == ["18 of 20 frozen by 5/31"]
   })
 }
 
@@ -96,7 +73,7 @@ test "frozen food feeds a meal on its new date, and none after" {
     expect gaps(admin) == ["Milk 10 on 5"]
     freeze_first(admin, 3, march(5))
     expect gaps(admin) == ["Milk 7 on 5"]
-    expect shelf(admin) == ["8 of 8 by 3/3", "0 of 9 frozen by 3/4", "3 of 3 frozen by 3/5"]
+    expect labels(admin) == ["8 of 8 by 3/3", "0 of 9 frozen by 3/4", "3 of 3 frozen by 3/5"]
   })
 }
 
@@ -110,14 +87,14 @@ test "too much, a date that's no later and a second freezing are refused, and no
         and e.message == "The new use-by date has to be later than the old one."
     }
 
-    expect shelf(admin) == ["8 of 20 by 3/3"]
+    expect labels(admin) == ["8 of 20 by 3/3"]
     wait(27h)
     expect freeze_first(admin, 12.01) fails e and e.message == "Only 12 L of this is left."
     freeze_first(admin, 12, march(9))
     expect freeze_first(admin, 0.01) fails e and e.message == "Only 0 L of this is left."
     expect admin.send(Server.freezer.freeze(row(admin, 1), 1, end_of_may)) fails e
       and e.message == "That's already frozen."
-    expect shelf(admin) == ["10 of 12 frozen by 3/9"] and lacks(admin) == [0, 0]
+    expect labels(admin) == ["10 of 12 frozen by 3/9"] and lacks(admin) == [0, 0]
   })
 }
 
@@ -128,7 +105,7 @@ test "freezing part of a delivery leaves its pledge as it was" {
     _ = kitchen.plan("Lunch", 4, [(kitchen.milk, 30)])
     _ = pledge(ann, kitchen.milk, 25, 2)
     awaited = Seen.of(admin.send(Server.deliveries.awaited())[0].pledge)
-    admin.send(Server.deliveries.receive(awaited, arrival(20, use_by: 3), true))
+    admin.send(Server.deliveries.receive(awaited, arrival(20, use_by: march(3)), true))
     before = ann.send(Server.pledges.mine())
     freeze_first(admin, 12)
     expect ann.send(Server.pledges.mine()) == before and gaps(ann) == ["Milk 13 on 4"]
@@ -165,7 +142,7 @@ test "fresher food is used first, and what's left of the frozen can be written o
     freeze_first(admin, 12)
     kitchen.wait_until(10)
     kitchen.give(kitchen.milk, 6, use_by: 6, at: 10)
-    expect shelf(admin) == ["8 of 8 by 3/3", "6 of 6 by 3/6", "4 of 12 frozen by 5/31"]
+    expect labels(admin) == ["8 of 8 by 3/3", "6 of 6 by 3/6", "4 of 12 frozen by 5/31"]
     stale = row(admin, 2)
     admin.send(Server.freezer.write_off(stale, 9))
     expect gaps(admin) == ["Milk 1 on 5"]
@@ -203,9 +180,9 @@ test "undoing brings back nothing that was written off, even once the rest has b
     freeze_first(admin, 12)
     admin.send(Server.freezer.write_off(row(admin, 1), 9))
     wait(24h * 5)
-    expect lacks(admin) == [0, 7] and shelf(admin).is_empty()
+    expect lacks(admin) == [0, 7] and labels(admin).is_empty()
     admin.send(Server.freezer.undo(row(admin, 1)))
-    expect lacks(admin) == [0, 10] and shelf(admin) == ["0 of 3 by 3/3"]
+    expect lacks(admin) == [0, 10] and labels(admin) == ["0 of 3 by 3/3"]
     expect row(admin, 0).value.written_off == 9
   })
 }
@@ -221,7 +198,7 @@ test "a freezing that's all written off can be undone after a meal has had other
     wait(48h)
     admin.send(Server.freezer.write_off(row(admin, 2), 20))
     admin.send(Server.freezer.undo(row(admin, 2)))
-    expect lacks(admin) == [0, 9] and shelf(admin) == ["1 of 1 by 3/6"]
+    expect lacks(admin) == [0, 9] and labels(admin) == ["1 of 1 by 3/6"]
   })
 }
 
@@ -232,7 +209,7 @@ test "a member sees that there's no gap, but can't freeze, correct, undo or see 
     expect ann.send(Server.freezer.freeze(row(sam, 0), 1, end_of_may)) fails e
       and e.kind is :forbidden
     expect ann.send(Server.freezer.write_off(row(sam, 1), 1)) fails e and e.kind is :forbidden
-    (lot, was) = (last_frozen(sam), record_of(last_frozen(sam)))
+    (lot, was) = (row(sam, 1).value, record_of(row(sam, 1).value))
     expect ann.send(Server.freezer.correct(lot, Edit.of(was, Record { ..was, amount: 13 }))) fails e
       and e.kind is :forbidden
     expect ann.send(Server.freezer.undo(row(sam, 1))) fails e and e.kind is :forbidden
@@ -240,7 +217,7 @@ test "a member sees that there's no gap, but can't freeze, correct, undo or see 
     expect ann.send(Server.timeline.of_ingredient(kitchen.milk)) fails e and e.kind is :forbidden
     friday = ann.send(Server.schedule.period(0)).meals[1].meal.id
     expect ann.send(Server.schedule.sheet(friday)).picks.is_empty()
-    expect gaps(ann).is_empty() and shelf(sam) == ["8 of 8 by 3/3", "10 of 12 frozen by 5/31"]
+    expect gaps(ann).is_empty() and labels(sam) == ["8 of 8 by 3/3", "10 of 12 frozen by 5/31"]
   })
 }
 
@@ -264,12 +241,12 @@ test "once a meal has been served after its date, food is counted and not frozen
     }
 
     if was_frozen_on is not none {
-      expect gaps(admin) == ["Milk 8 on 7"] and shelf(admin) == ["2 of 2 frozen by 5/31"]
+      expect gaps(admin) == ["Milk 8 on 7"] and labels(admin) == ["2 of 2 frozen by 5/31"]
       admin.send(Server.freezer.undo(row(admin, 1)))
     }
 
     expect freeze_first(admin, 12) fails e and e.message.ends_with("Count the shelves instead.")
-    expect gaps(admin) == ["Milk 10 on 7"] and shelf(admin) == ["0 of 12 by 3/3"]
+    expect gaps(admin) == ["Milk 10 on 7"] and labels(admin) == ["0 of 12 by 3/3"]
     admin.send(Server.counts.save(sheet(6, hour(9), [found(kitchen.milk, [(2, end_of_may)])])))
     expect gaps(admin) == ["Milk 8 on 7"]
   })
@@ -305,8 +282,6 @@ test "a meal on the use-by date itself doesn't stop a freezing" {
 
 // ## Correcting a freezing
 
-const end_of_april = Date.of(2027, 4, 30) else never
-
 fn record_of(lot: Lot) -> Record {
   Record {
     amount: lot.frozen?.amount else never,
@@ -315,12 +290,13 @@ fn record_of(lot: Lot) -> Record {
   }
 }
 
-fn last_frozen(keeper: TestClient) -> Lot {
-  keeper.send(Server.gifts.list(true)).last_where(it => it.lot.frozen is not none)?.lot else never
-}
-
-fn amend(keeper: TestClient, amount: Amount, use_by: Date = end_of_may, written_off: Portion = 0) {
-  lot = last_frozen(keeper)
+fn correct_freezing(
+  keeper: TestClient,
+  amount: Amount,
+  use_by: Date = end_of_may,
+  written_off: Portion = 0,
+) {
+  lot = row_where(keeper, is_frozen).value
   change = Edit.of(record_of(lot), Record { amount, use_by, written_off })
   _ = keeper.send(Server.freezer.correct(lot, change))
 }
@@ -331,21 +307,21 @@ test "a freezing's date and write-off are corrected, and what was eaten stays ea
     (admin, (sam, _)) = (with_three_lunches(is_counted).admin, invited("sam", :storekeeper))
     freeze_first(admin, 12)
     wait(24h * 5)
-    amend(sam, 12, end_of_april)
+    correct_freezing(sam, 12, end_of_april)
     kill()
     start([])
-    expect shelf(admin) == ["2 of 2 frozen by 4/30"] and lacks(admin) == [0, 0, 8]
-    expect amend(sam, 12, march(3)) fails e
+    expect labels(admin) == ["2 of 2 frozen by 4/30"] and lacks(admin) == [0, 0, 8]
+    expect correct_freezing(sam, 12, march(3)) fails e
       and e.message == "That has to be later than the food's own use-by date, which is 2027-03-03."
 
     admin.send(Server.freezer.write_off(row(admin, 1), 2))
-    expect shelf(admin).is_empty() and lacks(admin) == [0, 0, 10]
-    expect amend(sam, 12, end_of_april, 2.01) fails e
+    expect labels(admin).is_empty() and lacks(admin) == [0, 0, 10]
+    expect correct_freezing(sam, 12, end_of_april, 2.01) fails e
       and (e.message, e.field) == ("Only 0 L of this is left.", "written_off")
-    expect amend(sam, 1.99, end_of_april, 2) fails e
+    expect correct_freezing(sam, 1.99, end_of_april, 2) fails e
       and e.message == "More can't be written off than was frozen."
-    amend(sam, 12, end_of_april, 0)
-    expect shelf(admin) == ["2 of 2 frozen by 4/30"] and lacks(admin) == [0, 0, 8]
+    correct_freezing(sam, 12, end_of_april, 0)
+    expect labels(admin) == ["2 of 2 frozen by 4/30"] and lacks(admin) == [0, 0, 8]
   })
 }
 
@@ -355,11 +331,11 @@ test "a freezing's amount rises by what's left unfrozen, and may fall even if a 
     admin = with_three_lunches(is_counted).admin
     freeze_first(admin, 5)
     wait(24h * 5)
-    expect amend(admin, 12.01) fails e and e.message == "Only 7 L more is left unfrozen."
-    amend(admin, 12)
-    expect shelf(admin) == ["2 of 2 frozen by 5/31"] and lacks(admin) == [0, 0, 8]
-    amend(admin, 4)
-    expect shelf(admin) == ["0 of 8 by 3/3"] and lacks(admin) == [0, 6, 10]
+    expect correct_freezing(admin, 12.01) fails e and e.message == "Only 7 L more is left unfrozen."
+    correct_freezing(admin, 12)
+    expect labels(admin) == ["2 of 2 frozen by 5/31"] and lacks(admin) == [0, 0, 8]
+    correct_freezing(admin, 4)
+    expect labels(admin) == ["0 of 8 by 3/3"] and lacks(admin) == [0, 6, 10]
   })
 }
 
@@ -371,8 +347,8 @@ test "correcting a freezing's date leaves a served meal with the fresh food that
     freeze_first(admin, 20)
     kitchen.give(kitchen.milk, 9, use_by: 6)
     wait(28h)
-    amend(admin, 20, end_of_april)
-    expect shelf(admin) == ["1 of 1 by 3/6", "19 of 20 frozen by 4/30"] and gaps(admin).is_empty()
+    correct_freezing(admin, 20, end_of_april)
+    expect labels(admin) == ["1 of 1 by 3/6", "19 of 20 frozen by 4/30"] and gaps(admin).is_empty()
   })
 }
 
@@ -382,12 +358,14 @@ test "what's left to write off goes by the corrected amount and date" {
     admin = with_three_lunches(is_counted).admin
     freeze_first(admin, 5, march(4))
     wait(24h * 5)
-    expect amend(admin, 5, end_of_may, 0.01) fails e and e.message == "Only 0 L of this is left."
-    expect amend(admin, 12, end_of_may, 2.01) fails e and e.message == "Only 2 L of this is left."
-    amend(admin, 12, end_of_may, 2)
+    expect correct_freezing(admin, 5, end_of_may, 0.01) fails e
+      and e.message == "Only 0 L of this is left."
+    expect correct_freezing(admin, 12, end_of_may, 2.01) fails e
+      and e.message == "Only 2 L of this is left."
+    correct_freezing(admin, 12, end_of_may, 2)
     expect lacks(admin) == [0, 0, 10]
-    amend(admin, 12, march(4), 12)
-    expect lacks(admin) == [0, 10, 10] and shelf(admin).is_empty()
+    correct_freezing(admin, 12, march(4), 12)
+    expect lacks(admin) == [0, 10, 10] and labels(admin).is_empty()
   })
 }
 
@@ -396,13 +374,13 @@ test "a freezing that passes over a served meal is corrected, but can't be made 
   is_counted = each(false, true)
   play(() => {
     admin = with_three_lunches(is_counted).admin
-    correct_first(admin, 20, march(6))
+    correct_source(admin, 20, march(6))
     wait(24h * 5)
     freeze_first(admin, 2)
-    correct_first(admin, 20, march(3))
-    expect amend(admin, 12) fails e and e.message.ends_with("Count the shelves instead.")
-    amend(admin, 2, end_of_april)
-    expect shelf(admin) == ["0 of 10 by 3/3", "2 of 2 frozen by 4/30"]
+    correct_source(admin, 20, march(3))
+    expect correct_freezing(admin, 12) fails e and e.message.ends_with("Count the shelves instead.")
+    correct_freezing(admin, 2, end_of_april)
+    expect labels(admin) == ["0 of 10 by 3/3", "2 of 2 frozen by 4/30"]
       and lacks(admin) == [0, 10, 8]
   })
 }
@@ -414,10 +392,11 @@ test "correcting a freezing that a count has replaced changes nothing after the 
     freeze_first(admin, 5)
     wait(24h * 5)
     admin.send(Server.counts.save(sheet(6, hour(9), [found(kitchen.milk, [(2, end_of_may)])])))
-    expect amend(admin, 5.01) fails e and e.message == "Only 0 L more is left unfrozen."
-    expect amend(admin, 5, written_off: 1) fails e and e.message == "Only 0 L of this is left."
-    amend(admin, 4, end_of_april)
-    expect shelf(admin) == ["2 of 2 by 5/31"] and lacks(admin) == [0, 6, 8]
+    expect correct_freezing(admin, 5.01) fails e and e.message == "Only 0 L more is left unfrozen."
+    expect correct_freezing(admin, 5, written_off: 1) fails e
+      and e.message == "Only 0 L of this is left."
+    correct_freezing(admin, 4, end_of_april)
+    expect labels(admin) == ["2 of 2 by 5/31"] and lacks(admin) == [0, 6, 8]
   })
 }
 
@@ -448,20 +427,17 @@ test "if a correction races with a write-off or another freezing, just one is sa
 
 // ## Corrections and counts
 
-// Corrects the gift or the line that's in the first row.
-fn correct_first(keeper: TestClient, amount: Amount, use_by: Date, written_off: Portion = 0) {
-  lot = row(keeper, 0).value
-  if lot.counted is some(line) {
-    was = keeper.send(Server.counts.one(line.count_id)).record
-    lines: List<counts.Line> = [counts.Line { id: line.line_id, amount, use_by, written_off }]
-    _ = keeper.send(Server.counts.correct(line.count_id, Edit.of(was, counts.Record {
-      ..was,
-      lines,
-    })))
+// Corrects the gift or the line that's in the first row, whichever it is.
+fn correct_source(keeper: TestClient, amount: Amount, use_by: Date, written_off: Portion = 0) {
+  seen = row(keeper, 0)
+  if seen.value.counted is some(line) {
+    correct_count(keeper, line.count_id, it => {
+      it.lines = [counts.Line { id: line.line_id, amount, use_by, written_off }]
+    })
   } else {
-    was = gifts.Record { arrival: lot.arrival, written_off: lot.written_off }
-    now = gifts.Record { arrival: gifts.Arrival { ..lot.arrival, amount, use_by }, written_off }
-    _ = keeper.send(Server.gifts.correct(lot.id, Edit.of(was, now)))
+    correct_gift(keeper, seen, it => {
+      it = gifts.Record { arrival: gifts.Arrival { ..it.arrival, amount, use_by }, written_off }
+    })
   }
 }
 
@@ -470,13 +446,14 @@ test "a correction leaves what's frozen as it is, and can't go below it" {
   play(() => {
     admin = with_milk(is_counted).admin
     freeze_first(admin, 12)
-    expect correct_first(admin, 11.99, march(3)) fails e and e.message.contains("Undo the freezing")
-    expect correct_first(admin, 20, march(3), 8.01) fails e
+    expect correct_source(admin, 11.99, march(3)) fails e
       and e.message.contains("Undo the freezing")
-    correct_first(admin, 15, march(4), 1)
-    expect shelf(admin) == ["2 of 2 by 3/4", "12 of 12 frozen by 5/31"]
-    correct_first(admin, 12, march(4))
-    expect shelf(admin) == ["12 of 12 frozen by 5/31"] and gaps(admin) == ["Milk 6 on 5"]
+    expect correct_source(admin, 20, march(3), 8.01) fails e
+      and e.message.contains("Undo the freezing")
+    correct_source(admin, 15, march(4), 1)
+    expect labels(admin) == ["2 of 2 by 3/4", "12 of 12 frozen by 5/31"]
+    correct_source(admin, 12, march(4))
+    expect labels(admin) == ["12 of 12 frozen by 5/31"] and gaps(admin) == ["Milk 6 on 5"]
   })
 }
 
@@ -485,8 +462,8 @@ test "frozen food keeps its date even if the rest is then given a later one" {
   play(() => {
     admin = with_milk(is_counted).admin
     freeze_first(admin, 15, march(4))
-    correct_first(admin, 20, march(9))
-    expect shelf(admin) == ["8 of 15 frozen by 3/4", "5 of 5 by 3/9"] and lacks(admin) == [0, 5]
+    correct_source(admin, 20, march(9))
+    expect labels(admin) == ["8 of 15 frozen by 3/4", "5 of 5 by 3/9"] and lacks(admin) == [0, 5]
   })
 }
 
@@ -499,7 +476,7 @@ test "if a served meal turns out to have used more, the frozen food follows" {
     freeze_first(admin, 12)
     more = lunch(tuesday.details.title, 2, [(kitchen.milk, 11)])
     _ = admin.send(Server.meals.update(tuesday.id, Edit.of(tuesday.details, more)))
-    expect shelf(admin) == ["9 of 9 frozen by 5/31"] and lacks(admin) == [0, 1]
+    expect labels(admin) == ["9 of 9 frozen by 5/31"] and lacks(admin) == [0, 1]
   })
 }
 
@@ -531,7 +508,7 @@ test "a count expects frozen food and replaces it, even if it's dated before the
     expect stock.map(it => (it.amount, it.use_by)) == [(8, march(3)), (12, end_of_may)]
     entry = found(kitchen.milk, [(8, march(3)), (9, end_of_may)])
     save_as_dated(admin, sheet(1, at, [entry]))
-    expect shelf(admin) == ["8 of 8 by 3/3", "9 of 9 by 5/31"] and gaps(admin) == ["Milk 1 on 5"]
+    expect labels(admin) == ["8 of 8 by 3/3", "9 of 9 by 5/31"] and gaps(admin) == ["Milk 1 on 5"]
     expect admin.send(Server.freezer.write_off(frozen, 1)) fails e and e.code == "changed_elsewhere"
     if is_counted { return }
 
@@ -540,7 +517,7 @@ test "a count expects frozen food and replaces it, even if it's dated before the
     expect admin.send(Server.freezer.freeze(Seen.of(replaced[0]), 1, end_of_may)) fails e
       and e.message == "Only 0 L of this is left."
     admin.send(Server.freezer.undo(Seen.of(replaced[1])))
-    expect shelf(admin) == ["8 of 8 by 3/3", "9 of 9 by 5/31"]
+    expect labels(admin) == ["8 of 8 by 3/3", "9 of 9 by 5/31"]
   })
 }
 
@@ -590,7 +567,7 @@ fn enter(edit db: State, edit tx: Tx, entry: Entry) {
     :undo => if lots.size > 1 { undo(edit db, edit tx, Seen.of(last)) }
     :redate_the_gift(day) => {
       was = gifts.Record { arrival: rest.arrival, written_off: rest.written_off }
-      now = gifts.Record { ..was, arrival: arrival(20, use_by: day) }
+      now = gifts.Record { ..was, arrival: arrival(20, use_by: march(day)) }
       _ = gifts.correct(edit db, edit tx, "gift", Edit.of(was, now))
     }
     :next_day => {}
@@ -738,7 +715,7 @@ test "on a phone, the rest can still be frozen, and the frozen row is written of
     tab.click("Write off")
     tab.type("Amount", "3")
     tab.click("Write it off")
-    expect shelf(admin) == ["8 of 8 by 3/3", "7 of 7 frozen by 4/30", "2 of 2 frozen by 5/31"]
+    expect labels(admin) == ["8 of 8 by 3/3", "7 of 7 frozen by 4/30", "2 of 2 frozen by 5/31"]
   })
 }
 
@@ -753,7 +730,7 @@ test "the form says why it's refused, and the store warns of frozen food too" wi
     expect tab.is_visible("Enter an amount above 0, up to 100,000.")
     send_form(tab, "12", "2027-03-03")
     expect tab.is_visible("The new use-by date has to be later than the old one.")
-    expect shelf(admin) == ["8 of 20 by 3/3"]
+    expect labels(admin) == ["8 of 20 by 3/3"]
 
     send_form(tab, "12", "2027-03-04")
     expect gaps(admin) == ["Milk 10 on 5"] and warnings(tab) == ["Milk: 12 L, use by Thu, Mar 4"]
@@ -799,7 +776,7 @@ test "a freezing is corrected from its row, on a phone and once it's finished to
       == ["That has to be later than the food's own use-by date, which is 2027-03-03."]
     tab.type("Use by", "2027-04-30")
     tab.click("Save")
-    expect shelf(admin) == ["2 of 2 frozen by 4/30"] and lacks(admin) == [0, 0, 8]
+    expect labels(admin) == ["2 of 2 frozen by 4/30"] and lacks(admin) == [0, 0, 8]
 
     admin.send(Server.freezer.write_off(row(admin, 1), 2))
     tab.visit("/store?finished=true")
@@ -810,7 +787,7 @@ test "a freezing is corrected from its row, on a phone and once it's finished to
     expect tab.texts(css(".field-error")) == ["Only 0 L of this is left."]
     tab.type("Written off", "0")
     tab.click("Save")
-    expect shelf(admin) == ["2 of 2 frozen by 4/30"] and gaps(admin) == ["Milk 8 on 7"]
+    expect labels(admin) == ["2 of 2 frozen by 4/30"] and gaps(admin) == ["Milk 8 on 7"]
   })
 }
 

@@ -1,32 +1,17 @@
 import tasks
 import test_tabs { BrowserTab, css }
-import server/scenarios { TestClient, wait }
+import server/scenarios { wait }
 import ./account { joined }
-import ./helpers { alone, arrival, gaps, hour, lunch, march, open_kitchen, table_rows }
+import ./helpers {
+  alone, arrival, correct_gift, gaps, hour, last_sunday, lunch, march, open_kitchen, row, shelf,
+  table_rows,
+}
 import ./main { play }
 import ./meals
 import ./people { invited }
 import ./state { Title }
 
 with scenarios
-
-const sunday = march(1).plus_days(-1) else never
-
-fn first_lot(keeper: TestClient) -> Lot { copy keeper.send(Server.gifts.list(true))[0].lot }
-
-fn correct_first(keeper: TestClient, corrected: Arrival, written_off: Portion) {
-  lot = first_lot(keeper)
-  was = Record { arrival: lot.arrival, written_off: lot.written_off }
-  _ = keeper.send(Server.gifts.correct(lot.id, Edit.of(was, Record {
-    arrival: corrected,
-    written_off,
-  })))
-}
-
-// For each lot, what's left and how much of that is reserved.
-fn shelf(keeper: TestClient) -> List<(Quantity, Quantity)> {
-  keeper.send(Server.gifts.list(true)).map(it => (it.lot.left, it.reserved))
-}
 
 test "a meal's share has left the store by the next day, and isn't counted again" {
   play(() => {
@@ -35,9 +20,9 @@ test "a meal's share has left the store by the next day, and isn't counted again
     kitchen.give(kitchen.atta, 4, use_by: 9)
     _ = kitchen.plan("Monday", 1, [(kitchen.atta, 10)])
     _ = kitchen.plan("Friday", 5, [(kitchen.atta, 9)])
-    expect shelf(kitchen.admin) == [(4, 4), (20, 15)]
+    expect shelf(kitchen.admin, with_finished: true) == [(4, 4), (20, 15)]
     wait(24h)
-    expect shelf(kitchen.admin) == [(0, 0), (14, 9)]
+    expect shelf(kitchen.admin, with_finished: true) == [(0, 0), (14, 9)]
   })
 }
 
@@ -45,17 +30,17 @@ test "a meal's share leaves the store at its serving time, and returns if it was
   play(() => {
     kitchen = open_kitchen()
     admin = kitchen.admin
-    admin.send(Server.gifts.record(kitchen.atta, Arrival { ..arrival(25), arrived: sunday }))
+    admin.send(Server.gifts.record(kitchen.atta, arrival(25, last_sunday)))
     meal = admin.send(Server.meals.one(kitchen.plan("Monday", 1, [(kitchen.atta, 10)])))
     kitchen.wait_until(11, 59)
-    expect shelf(admin) == [(25, 10)]
+    expect shelf(admin, with_finished: true) == [(25, 10)]
     kitchen.wait_until(12)
-    expect shelf(admin) == [(15, 0)]
-    expect admin.send(Server.gifts.write_off(Seen.of(first_lot(admin)), 16)) fails e
+    expect shelf(admin, with_finished: true) == [(15, 0)]
+    expect admin.send(Server.gifts.write_off(row(admin, 0), 16)) fails e
       and e.message == "Only 15 kg of this is left."
     kitchen.wait_until(18)
     admin.send(Server.meals.remove(alone(meal), false))
-    expect shelf(admin) == [(25, 0)]
+    expect shelf(admin, with_finished: true) == [(25, 0)]
   })
 }
 
@@ -66,7 +51,7 @@ test "a gift that's recorded late feeds the meal that it came in time for" {
     wait(48h)
     kitchen.give(kitchen.atta, 12, arrived: 1, use_by: 30)
     kitchen.give(kitchen.atta, 5, arrived: 2, use_by: 20)
-    expect shelf(kitchen.admin) == [(5, 0), (2, 0)]
+    expect shelf(kitchen.admin, with_finished: true) == [(5, 0), (2, 0)]
   })
 }
 
@@ -78,7 +63,7 @@ test "a spoiled lot is listed for two more weeks, and then only with the finishe
     expect kitchen.admin.send(Server.gifts.list(false)).map(it => it.lot.left) == [5]
     wait(24h)
     expect kitchen.admin.send(Server.gifts.list(false)).is_empty()
-    expect shelf(kitchen.admin) == [(5, 0)]
+    expect shelf(kitchen.admin, with_finished: true) == [(5, 0)]
   })
 }
 
@@ -110,19 +95,16 @@ test "only what's left can be written off, and two people can't write off the sa
     kitchen.give(kitchen.atta, 20, use_by: 30)
     _ = kitchen.plan("Monday", 1, [(kitchen.atta, 15)])
     wait(24h)
-    seen = Seen.of(first_lot(sam))
+    seen = row(sam, 0)
     expect sam.send(Server.gifts.write_off(seen, 6)) fails e
       and e.message == "Only 5 kg of this is left."
     sam.send(Server.gifts.write_off(seen, 2))
     expect admin.send(Server.gifts.write_off(seen, 2)) fails e and e.code == "changed_elsewhere"
     expect admin.send(Server.gifts.remove(seen)) fails e and e.code == "changed_elsewhere"
-    expect shelf(sam) == [(3, 0)]
+    expect shelf(sam, with_finished: true) == [(3, 0)]
 
-    was = Record { arrival: seen.value.arrival, written_off: 2 }
-    expect sam.send(Server.gifts.correct(seen.value.id, Edit.of(was, Record {
-      ..was,
-      written_off: 21,
-    }))) fails e and e.message == "More can't be written off than arrived."
+    expect correct_gift(sam, row(sam, 0), it => { it.written_off = 21 }) fails e
+      and e.message == "More can't be written off than arrived."
   })
 }
 
@@ -133,22 +115,31 @@ test "a correction can't write off more than is left either" {
     _ = kitchen.plan("Monday", 1, [(kitchen.atta, 10)])
     wait(24h)
     admin = kitchen.admin
-    expect admin.send(Server.gifts.write_off(Seen.of(first_lot(admin)), 3)) fails e
+    expect admin.send(Server.gifts.write_off(row(admin, 0), 3)) fails e
       and e.message == "Only 0 kg of this is left."
-    expect correct_first(admin, arrival(10), 3) fails e
+    expect correct_gift(admin, row(admin, 0), it => { it.written_off = 3 }) fails e
       and e.message == "Only 0 kg of this is left."
 
     // What's left goes by the amount and the dates that are saved with the write-off.
-    expect correct_first(admin, arrival(12), 2.01) fails e
-      and e.message == "Only 2 kg of this is left."
-    correct_first(admin, arrival(12), 2)
-    correct_first(admin, arrival(12, arrived: 2), 12)
+    expect correct_gift(admin, row(admin, 0), it => {
+      it = Record { arrival: arrival(12), written_off: 2.01 }
+    }) fails e and e.message == "Only 2 kg of this is left."
+
+    for corrected in [
+      Record { arrival: arrival(12), written_off: 2 },
+      Record { arrival: arrival(12, arrived: march(2)), written_off: 12 },
+    ] {
+      correct_gift(admin, row(admin, 0), it => { it = corrected })
+    }
 
     // Nothing stops a write-off from being taken back, or a wrong amount from being lowered.
-    correct_first(admin, arrival(12), 1)
-    expect shelf(admin) == [(1, 0)]
-    correct_first(admin, arrival(7), 1)
-    expect shelf(admin) == [(0, 0)]
+    correct_gift(admin, row(admin, 0), it => {
+      it = Record { arrival: arrival(12), written_off: 1 }
+    })
+
+    expect shelf(admin, with_finished: true) == [(1, 0)]
+    correct_gift(admin, row(admin, 0), it => { it.arrival.amount = 7 })
+    expect shelf(admin, with_finished: true) == [(0, 0)]
   })
 }
 
@@ -159,9 +150,10 @@ test "of two gifts with the same dates, only the one that's still there can be w
     _ = kitchen.plan("Monday", 1, [(kitchen.atta, 10)])
     wait(24h)
     admin = kitchen.admin
-    expect correct_first(admin, arrival(10), 1) fails e and e.message.starts_with("Only 0 kg")
-    admin.send(Server.gifts.write_off(Seen.of(admin.send(Server.gifts.list(true))[1].lot), 10))
-    expect shelf(admin) == [(0, 0), (0, 0)]
+    expect correct_gift(admin, row(admin, 0), it => { it.written_off = 1 }) fails e
+      and e.message.starts_with("Only 0 kg")
+    admin.send(Server.gifts.write_off(row(admin, 1), 10))
+    expect shelf(admin, with_finished: true) == [(0, 0), (0, 0)]
   })
 }
 
@@ -172,7 +164,7 @@ test "if a write-off and a correction race for what's left, just one is saved" {
     kitchen.give(kitchen.atta, 10)
     _ = kitchen.plan("Monday", 1, [(kitchen.atta, 7)])
     wait(24h)
-    lot = first_lot(sam)
+    lot = row(sam, 0).value
     was = Record { arrival: lot.arrival, written_off: 0 }
     correcting = Server.gifts.correct(lot.id, Edit.of(was, Record { ..was, written_off: 2 }))
     writing_off = Server.gifts.write_off(Seen.of(lot), 3)
@@ -184,7 +176,7 @@ test "if a write-off and a correction race for what's left, just one is saved" {
       })
 
       expect replies.count(reply => reply.status() == 200) == 1
-      expect first_lot(sam).written_off == if replies[0].status() == 200 { 2 } else { 3 }
+      expect row(sam, 0).value.written_off == if replies[0].status() == 200 { 2 } else { 3 }
     })
   })
 }
@@ -193,7 +185,7 @@ test "a member can't see or change the store" {
   play(() => {
     (kitchen, ann) = (open_kitchen(), joined("ann"))
     kitchen.give(kitchen.atta, 20, use_by: 30)
-    lot = first_lot(kitchen.admin)
+    lot = row(kitchen.admin, 0).value
     was = Record { arrival: lot.arrival, written_off: 0 }
     expect ann.send(Server.gifts.list(true)) fails e
       and e.message == "Only a storekeeper can do that."
@@ -225,7 +217,7 @@ test "an evening gift goes to tomorrow's lunch, and not to today's" with test_ta
     begin_recording(tab, "Atta", "10")
     expect tab.texts(css(".missed li")) == ["Monday's lunch, at 12:00 PM"]
     tab.click("Add to the store")
-    expect gaps(sam).is_empty() and shelf(sam) == [(10, 10)]
+    expect gaps(sam).is_empty() and shelf(sam, with_finished: true) == [(10, 10)]
     expect table_rows(sam.open_tab("/meals/{monday}")) == ["Atta | 10 kg | – | – | 10 kg"]
   })
 }
@@ -242,12 +234,12 @@ test "a gift's time is shown and can be corrected, but not to one that's still t
       == ["Atta | Wed, Mar 31 | 10 kg on Mon, Mar 1 at 7:00 PM | 10 kg | 10 kg | –"]
     tab.click("Show finished gifts too")
     correct_time(tab, "12:00")
-    expect gaps(admin) == ["Atta 10 on 2"] and shelf(admin) == [(0, 0)]
+    expect gaps(admin) == ["Atta 10 on 2"] and shelf(admin, with_finished: true) == [(0, 0)]
     correct_time(tab, "12:01")
-    expect gaps(admin).is_empty() and shelf(admin) == [(10, 10)]
+    expect gaps(admin).is_empty() and shelf(admin, with_finished: true) == [(10, 10)]
     correct_time(tab, "19:30")
     expect tab.is_visible("That's still to come. Record a gift once it has arrived.")
-    expect first_lot(admin).arrival.arrived_at == hour(12, 1)
+    expect row(admin, 0).value.arrival.arrived_at == hour(12, 1)
   })
 }
 
@@ -313,7 +305,7 @@ test "a gift that was saved with no time covers that day's lunch, even once it's
     expect (tab.value("Amount that arrived"), tab.value("Written off")) == ("10", "0")
     tab.type("Amount that arrived", "12")
     tab.click("Save")
-    expect table_rows(sheet) == covered and shelf(kitchen.admin) == [(2, 0)]
+    expect table_rows(sheet) == covered and shelf(kitchen.admin, with_finished: true) == [(2, 0)]
   })
 }
 
@@ -321,7 +313,7 @@ test "evening milk doesn't give back the long-life milk that lunch used" with te
   play(() => {
     kitchen = open_kitchen()
     (admin, milk) = (kitchen.admin, kitchen.milk)
-    admin.send(Server.gifts.record(milk, Arrival { ..arrival(10, use_by: 30), arrived: sunday }))
+    admin.send(Server.gifts.record(milk, arrival(10, last_sunday, march(30))))
     for day in [1, 9] { _ = kitchen.plan("Lunch", day, [(milk, 10)]) }
     dinner = meals.Details { ..lunch("Dinner", 1, [(milk, 4)]), served_at: hour(20) }
     _ = admin.send(Server.meals.add(dinner, :once, none))
@@ -330,7 +322,8 @@ test "evening milk doesn't give back the long-life milk that lunch used" with te
     begin_recording(tab, "Milk", "10")
     tab.type("Use by", "2027-03-03")
     tab.click("Add to the store")
-    expect gaps(admin) == ["Milk 10 on 9"] and shelf(admin) == [(10, 4), (0, 0)]
+    expect gaps(admin) == ["Milk 10 on 9"]
+      and shelf(admin, with_finished: true) == [(10, 4), (0, 0)]
   })
 }
 
@@ -371,7 +364,8 @@ test "a correction that writes off too much is refused in words" with test_tabs 
     tab.click("Correct the record")
     tab.type("Written off", "3")
     tab.click("Save")
-    expect tab.is_visible("Only 2 L of this is left.") and shelf(kitchen.admin) == [(2, 0)]
+    expect tab.is_visible("Only 2 L of this is left.")
+      and shelf(kitchen.admin, with_finished: true) == [(2, 0)]
   })
 }
 

@@ -136,7 +136,7 @@ fn send(kitchen: TestKitchen, step: Step, pantry: Pantry) {
     :give(liters, keeps) => kitchen.give(milk, amount(liters), today, today + keeps, pantry.hour)
     :promise(liters, ahead) => _ = pledge(admin, milk, amount(liters), today + ahead, 6)
     :receive(liters, keeps, more_is_coming) => if awaited.first() is some(first) {
-      came = arrival(amount(liters), today, today + keeps, pantry.hour)
+      came = arrival(amount(liters), march(today), march(today + keeps), hour(pantry.hour))
       admin.send(Server.deliveries.receive(first, came, more_is_coming))
     }
     :withdraw => if awaited.first() is some(first) { admin.send(Server.pledges.withdraw(first)) }
