@@ -280,6 +280,21 @@ test "a meal on the use-by date itself doesn't stop a freezing" {
   })
 }
 
+test "a meal that's recorded late, as served before a late freezing, has none of it"
+    with test_tabs {
+  is_counted = each(false, true)
+  play(() => {
+    kitchen = with_milk(is_counted)
+    admin = kitchen.admin
+    wait(72h)
+    freeze_first(admin, 12)
+    breakfast = meals.Details { ..lunch("Breakfast", 4, [(kitchen.milk, 3)]), served_at: hour(7) }
+    id = admin.send(Server.meals.add(breakfast, :once, none))
+    expect table_rows(admin.open_tab("/meals/{id}")) == ["Milk | 3 L | – | – | 3 L"]
+    expect labels(admin) == ["10 of 12 frozen by 5/31"] and gaps(admin).is_empty()
+  })
+}
+
 // ## Correcting a freezing
 
 fn record_of(lot: Lot) -> Record {
@@ -366,6 +381,25 @@ test "what's left to write off goes by the corrected amount and date" {
     expect lacks(admin) == [0, 0, 10]
     correct_freezing(admin, 12, march(4), 12)
     expect lacks(admin) == [0, 10, 10] and labels(admin).is_empty()
+  })
+}
+
+test "of two freezings that come to have the same date, the first is used first" {
+  is_counted = each(false, true)
+  play(() => {
+    admin = with_milk(is_counted).admin
+    freeze_first(admin, 5, end_of_may)
+    freeze_first(admin, 7, end_of_april)
+    wait(24h * 5)
+    expect labels(admin) == ["0 of 2 frozen by 5/31"]
+    first = row(admin, 2).value
+    sooner = Record { amount: 5, use_by: end_of_april, written_off: 0 }
+    spilled = Edit.of(record_of(first), Record { ..sooner, written_off: 1 })
+    expect admin.send(Server.freezer.correct(first, spilled)) fails e
+      and e.message == "Only 0 L of this is left."
+    _ = admin.send(Server.freezer.correct(first, Edit.of(record_of(first), sooner)))
+    expect labels(admin) == ["0 of 2 frozen by 4/30"]
+    expect row_where(admin, lot => lot.left > 0).value.frozen?.amount == 7
   })
 }
 

@@ -1,7 +1,7 @@
 import test_tabs { css }
 import server/scenarios { wait }
 import ./account { joined }
-import ./helpers { alone, gaps, lunch, march, open_kitchen, table_rows }
+import ./helpers { alone, gaps, lunch, march, open_kitchen, table_rows, with_milk_lunches }
 import ./main { play }
 import ./people { invited }
 
@@ -180,6 +180,20 @@ test "a meal's forms show amounts as they'd be typed" with test_tabs {
     tab.type("People expected", "400")
     tab.click("Scale the amounts from 200 people to 400")
     expect (tab.value("Atta"), tab.value("Milk")) == ("80", "5")
+  })
+}
+
+test "scaling rounds an amount up, and leaves one blank if it would be too large" with test_tabs {
+  (guests, atta, milk): (Int, Str, Str) = each((100, "3.34", "20000"), (600, "20", ""))
+  play(() => {
+    kitchen = with_milk_lunches()
+    needs: [(Text, Amount)] = [(kitchen.atta, 10), (kitchen.milk, 60_000)]
+    details = Details { ..lunch("Gurpurab", 7, needs), guests: 300 }
+    id = kitchen.admin.send(Server.meals.add(details, :once, none))
+    tab = kitchen.admin.open_tab("/meals/{id}/edit")
+    tab.type("People expected", "{guests}")
+    tab.click("Scale the amounts from 300 people to {guests}")
+    expect tab.value("Atta") == atta and tab.value("Milk") == milk
   })
 }
 

@@ -14,8 +14,8 @@ import ./expected
 import ./freezer
 import ./gifts
 import ./helpers {
-  TestKitchen, arrival, end_of_may, found, gaps, hour, is_gift, is_line, last_sunday, lunch, march,
-  open_kitchen, row_where, sheet, shelf, with_milk_lunches,
+  TestKitchen, arrival, end_of_may, found, gaps, hour, is_frozen, is_gift, is_line, last_sunday,
+  lunch, march, open_kitchen, row_where, sheet, shelf, with_milk, with_milk_lunches,
 }
 import ./main { play }
 import ./meals
@@ -162,6 +162,26 @@ test "food that was frozen while the sheet was open isn't dropped unasked" with 
       and not tab.overflows_horizontally(css(".count-question"))
     tab.click("Go back")
     expect shelf(admin) == [(8, 8), (12, 10)] and gaps(admin).is_empty()
+  })
+}
+
+test "an answer is taken if there's no longer anything to ask about" with test_tabs {
+  play(() => {
+    kitchen = with_milk()
+    admin = kitchen.admin
+    tab = invited("sam", :storekeeper).0.open_tab("/store/count")
+    tab.click("As expected: Milk")
+    kitchen.wait_until(9, 5)
+    admin.send(Server.freezer.freeze(row_where(admin, is_gift), 12, end_of_may))
+    kitchen.wait_until(9, 10)
+    tab.click("Save the count")
+    expect listed_in_question(tab)
+      == ["12 L of Milk was frozen on Mon, Mar 1 at 9:05 AM, to be used by Mon, May 31"]
+    admin.send(Server.freezer.undo(row_where(admin, is_frozen)))
+    kitchen.wait_until(9, 15)
+    tab.click("Save with the present time")
+    expect shelf(admin) == [(20, 8)] and gaps(admin) == ["Milk 10 on 5"]
+    expect count_times(kitchen, kitchen.milk) == [(1, hour(9, 15))]
   })
 }
 

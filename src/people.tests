@@ -2,10 +2,10 @@ import calls { Seen }
 import tasks
 import test_tabs { css, open_tab }
 import server/scenarios { TestClient, anonymous, checkpoint, wait }
-import ./account { joined, mailed_code, signed_in }
+import ./account { join_by_form, joined, mailed_code, signed_in }
 import ./deliveries
 import ./gifts
-import ./helpers { arrival, gaps, march, open_kitchen, pledge }
+import ./helpers { arrival, gaps, march, open_kitchen, pledge, table_rows }
 import ./main { play }
 import ./people
 import ./pledges { Terms }
@@ -46,6 +46,22 @@ test "an admin invites a coordinator, demotes them, and disables them" with scen
     office.click("Disable")
     office.click("Disable them")
     expect ann.send(Server.people.list()) fails e and e.kind is :signed_out
+  })
+}
+
+test "a withdrawn invitation sets no password, and leaves no role for whoever then joins"
+    with scenarios, test_tabs {
+  play(() => {
+    (admin, since) = (signed_in("admin"), checkpoint())
+    admin.send(Server.people.invite("Sam", "sam@example.com", :storekeeper))
+    (code, office) = (mailed_code("sam", since), admin.open_tab("/people"))
+    office.click("Change sam@example.com")
+    office.click("Withdraw the invitation")
+    expect table_rows(office) == ["Admin | admin@example.com | admin | active"]
+    expect anonymous().send(Server.reset.set_password(code, "a-password")) fails _
+
+    join_by_form(open_tab("/", browser: "Sam's phone"), "sam")
+    expect signed_in("sam").send(Server.account.me()).role == :member
   })
 }
 

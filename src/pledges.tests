@@ -2,7 +2,8 @@ import tasks
 import test_tabs { BrowserTab, css }
 import server/scenarios { TestClient, anonymous, becomes_true, wait }
 import ./account { joined }
-import ./helpers { gaps, march, open_kitchen, pledge }
+import ./deliveries
+import ./helpers { arrival, gaps, march, open_kitchen, pledge, with_milk_lunches }
 import ./main { play }
 
 with scenarios
@@ -81,6 +82,30 @@ test "a pledge of more than is needed takes the giver's agreement to that much e
     // The extra is carried forward to a meal that's planned later.
     _ = kitchen.plan("Monday", 8, [(kitchen.atta, 4)])
     expect gaps(ann) == ["Atta 1 on 8"]
+  })
+}
+
+test "a pledge is at most a year ahead" {
+  play(() => {
+    (kitchen, ann) = (with_milk_lunches(), joined("ann"))
+    (furthest, too_far) = (Date.of(2028, 3, 1) else never, Date.of(2028, 3, 2) else never)
+    _ = ann.send(Server.pledges.make(kitchen.atta, 1, Terms { amount: 1, due: furthest }))
+    expect ann.send(Server.pledges.make(kitchen.atta, 1, Terms { amount: 1, due: too_far })) fails e
+      and e.message == "Choose a day within the next year."
+    expect ann.send(Server.pledges.mine()).map(it => it.due) == [furthest]
+  })
+}
+
+test "what has come of a pledge counts toward the largest amount" {
+  play(() => {
+    (kitchen, ann) = (with_milk_lunches(), joined("ann"))
+    id = pledge(ann, kitchen.milk, 10, 2)
+    kitchen.admin.send(Server.deliveries.receive(Seen.of(open_pledge(ann)), arrival(4), true))
+    too_much = Edit.of(terms(6, 2), terms(99_996.01, 2))
+    expect ann.send(Server.pledges.change(id, 100_000, too_much)) fails e
+      and e.message == "That's too much for one pledge."
+    _ = ann.send(Server.pledges.change(id, 100_000, Edit.of(terms(6, 2), terms(99_996, 2))))
+    expect open_pledge(ann).terms == terms(99_996, 2)
   })
 }
 
@@ -174,6 +199,21 @@ test "a member sees what a pledge would fill, and then finds it among their own"
     expect tab.count(css(".badge", text: "Covered, with pledges")) == 5
     tab.click("My pledges")
     expect tab.texts(css(".pledge h2, .pledge p")) == ["Atta, 21 kg", "Due in 5 days."]
+  })
+}
+
+test "the form offers the day before the meal, unless the food doesn't keep" with test_tabs {
+  play(() => {
+    kitchen = with_milk_lunches()
+    details = ingredients.Details { name: "Spinach", unit: :bunches, keeps_days: 0 }
+    spinach = kitchen.admin.send(Server.ingredients.add(details))
+    _ = kitchen.plan("Saag", 5, [(spinach, 6), (kitchen.atta, 4)])
+    tab = joined("ann").open_tab("/")
+    for (name, amount, day) in [("Spinach", "6", "2027-03-05"), ("Atta", "4", "2027-03-04")] {
+      tab.click("Pledge {name}")
+      expect tab.value("I'll bring") == amount and tab.value("On") == day
+      tab.click("Cancel")
+    }
   })
 }
 
