@@ -4,7 +4,7 @@ import calls
 import time { Date }
 import server/backend { Tx }
 import server/private_rows { Private }
-import ./counting
+import ./definitions
 import ./roles { Role }
 import ./rows
 import ./state { Pledge, State }
@@ -64,12 +64,12 @@ pub fn pledge_to_handle(db: State, user_id: Str, rank: Int, id: Str) -> (Text, P
 // The plan needs everyone's pledges, but not their givers. These are the ones for an ingredient
 // that are due from `first_day` on, and haven't been canceled.
 pub fn anonymous_pledges(db: State, ingredient_id: Str, first_day: Date) -> List<(Text, Pledge)> {
-  claim identical(result, counting.open_pledges(db, ingredient_id, first_day))
+  claim identical(result, definitions.open_pledges(db, ingredient_id, first_day))
 
   opened = rows.pledges_of(db, ingredient_id).map(((id, row)) => {
     (id, copy row.read(private_rows.read_as(row.owner)) else never)
   })
 
-  proof counting.narrows_to_open(db, ingredient_id, first_day, opened)
+  proof definitions.narrows_to_open(db, ingredient_id, first_day, opened)
   opened.filter(((_, pledge)) => pledge.standing is :open and pledge.due >= first_day)
 }

@@ -18,8 +18,10 @@ pub data Supply {
   lapse: Lapse? = none,
 }
 
-// Food may be frozen when it's already past its date. The meals in between went without it, so it's
-// no use after `after_day`, up to and including `until_time` on `until_day`.
+// The time from the end of frozen food's old date, `after_day`, up to and including when the
+// freezing was entered. The food is no use to a meal in between. A freezing is refused if there is
+// one, but a meal can be recorded or moved there later, or the old date can be moved back. Earlier
+// releases let such freezings in too.
 pub data Lapse { after_day: DayNumber, until_day: DayNumber, until_time: TimeOfDay }
 
 pub data Demand {

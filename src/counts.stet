@@ -5,7 +5,7 @@ import server/backend { Now, Tx, User }
 import ../share/amounts { Amount, Portion, max_count_lines }
 import ../share/clock { KitchenTime, Minute }
 import ./access
-import ./counting
+import ./definitions
 import ./gifts { Counted, Lot }
 import ./ingredients { Ingredient }
 import ./meanwhile { Question }
@@ -49,10 +49,10 @@ export mutation save(edit db: State, edit tx: Tx, sheet: Sheet, answer: Answer? 
   // A sheet is never saved unasked if it could matter when the shelves were looked at.
   claim if succeeds and answer is none {
     every entry in sheet.entries {
-      counting.is_still_since(
+      definitions.is_still_since(
         old db,
         entry.ingredient_id,
-        counting.minute_of(sheet.date, sheet.time),
+        definitions.minute_of(sheet.date, sheet.time),
         (old db).clock(tx.now),
       )
     }

@@ -4,7 +4,7 @@ import calls { Seen }
 import server/backend { Tx, User }
 import server/private_rows { Private }
 import ./access
-import ./counting
+import ./definitions
 import ./gifts { Arrival }
 import ./ingredients { Ingredient }
 import ./pledges { OpenPledge }
@@ -86,7 +86,7 @@ export mutation drop(edit db: State, edit tx: Tx, seen: Seen<OpenPledge>) {
 // Cancels all that's awaited from one giver, overdue or not.
 pub fn drop_all_from(edit db: State, tx: Tx, giver_id: Str) {
   claim identical(db, State { ..old db, pledges: db.pledges })
-  claim every id: Text { counting.is_kept_or_dropped(old db, db, id) }
+  claim every id: Text { definitions.is_kept_or_dropped(old db, db, id) }
   claim every id: Text {
     (old db).pledges.row(id)?.owner == giver_id
       or identical(db.pledges.row(id), (old db).pledges.row(id))
@@ -94,13 +94,13 @@ pub fn drop_all_from(edit db: State, tx: Tx, giver_id: Str) {
 
   claim if succeeds {
     every id: Text {
-      db.pledges.row(id)?.owner != giver_id or not counting.is_outstanding(db, id)
+      db.pledges.row(id)?.owner != giver_id or not definitions.is_outstanding(db, id)
     }
   }
 
   own = rows.pledges_by(db, giver_id)
   for at, (id, _) in own {
-    invariant every done in own[..at] { not counting.is_outstanding(db, done.0) }
+    invariant every done in own[..at] { not definitions.is_outstanding(db, done.0) }
 
     drop_if_awaited(edit db, tx, id)
   }
@@ -121,8 +121,8 @@ pub fn pledge_to_keep_closed(db: State, tx: Tx, gift: Gift) -> Text? {
 pub fn drop_if_awaited(edit db: State, tx: Tx, id: Str) {
   claim identical(db, State { ..old db, pledges: db.pledges })
   claim db.pledges.differs_only_at(old db.pledges, id)
-  claim counting.is_kept_or_dropped(old db, db, id)
-  claim if succeeds { not counting.is_outstanding(db, id) }
+  claim definitions.is_kept_or_dropped(old db, db, id)
+  claim if succeeds { not definitions.is_outstanding(db, id) }
 
   (giver_id, saved) = access.pledge_to_handle(db, tx.user_id, tx.role, id)
   if pledges.as_open(db, id, saved) is none { return }

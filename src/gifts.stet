@@ -6,7 +6,7 @@ import server/backend { Now, Tx, User }
 import ../share/amounts { Amount, Portion, Quantity, amount_text }
 import ../share/clock { KitchenTime, Minute }
 import ./access
-import ./counting
+import ./definitions
 import ./deliveries
 import ./ingredients { Ingredient }
 import ./meals
@@ -154,7 +154,7 @@ fn replaced_gifts(db: State, ingredient: Ingredient) -> List<ListedLot> {
   claim every id: Text {
     if db.gifts.row(id) is some(gift)
         and gift.ingredient_id == ingredient.id
-        and not counting.is_gift_in_stretch(db, ingredient.id, none, id) {
+        and not definitions.is_gift_in_stretch(db, ingredient.id, none, id) {
       any it in result { it.lot.id == id }
     }
   }

@@ -5,14 +5,14 @@ import sha256
 import time { Date, TimeOfDay }
 import ../share/amounts { Amount }
 import ../share/clock { KitchenTime }
-import ./counting
+import ./definitions
 import ./ingredients { Ingredient }
 import ./rows
 import ./state { Count, Freezing, Meal, State }
 import ./stretches { MinuteNumber, minute_number }
 
-pub data Food { ingredient: Ingredient, amount: Amount, use_by: Date }
-pub type Happening = gift(Food) | meal(title: Text) | freezing(Food)
+pub data FoodAmount { ingredient: Ingredient, amount: Amount, use_by: Date }
+pub type Happening = gift(FoodAmount) | meal(title: Text) | freezing(FoodAmount)
 pub data Event { key id: Text, at: KitchenTime, what: Happening }
 
 // An answer repeats the `stamp`, which stands for just these events, however many there are.
@@ -27,14 +27,14 @@ pub fn question_for(
 ) -> Question? {
   claim if succeeds {
     (result is none)
-      == every id in ingredient_ids { counting.is_still_since(db, id, minute, present) }
+      == every id in ingredient_ids { definitions.is_still_since(db, id, minute, present) }
   }
 
   var events = List<Event>()
   distinct_ids = Set.of(ingredient_ids)
   for id in distinct_ids {
     invariant events.is_empty() == every done in ingredient_ids {
-      _rest.has(done) or counting.is_still_since(db, done, minute, present)
+      _rest.has(done) or definitions.is_still_since(db, done, minute, present)
     }
 
     ingredient = Ingredient(id, ingredients.find(db, id))
@@ -59,32 +59,32 @@ fn of_freezings(
   freezings: [Freezing],
   minute: MinuteNumber,
 ) -> List<Event> {
-  claim result.is_empty() == counting.were_frozen_by(freezings, minute)
+  claim result.is_empty() == definitions.were_frozen_by(freezings, minute)
 
   freezings.filter(it => is_after(it.entered.date, it.entered.time, minute)).map(it => Event {
     id: it.id,
     at: it.entered,
-    what: :freezing(Food { ingredient, amount: it.amount, use_by: it.use_by }),
+    what: :freezing(FoodAmount { ingredient, amount: it.amount, use_by: it.use_by }),
   })
 }
 
 // The gifts that have arrived, and what has been frozen of any gift.
 fn of_gifts(db: State, ingredient: Ingredient, minute: MinuteNumber) -> List<Event> {
-  claim result.is_empty() == counting.has_no_gift_since(db, ingredient.id, minute)
+  claim result.is_empty() == definitions.has_no_gift_since(db, ingredient.id, minute)
 
   gifts = rows.gifts_of(db, ingredient.id)
   var events = List<Event>()
   for at, (id, gift) in gifts {
     invariant events.is_empty() == every (_, done) in gifts[..at] {
-      counting.minute_of(done.arrived, done.arrived_at) <= minute
-        and counting.were_frozen_by(done.freezings, minute)
+      definitions.minute_of(done.arrived, done.arrived_at) <= minute
+        and definitions.were_frozen_by(done.freezings, minute)
     }
 
     if is_after(gift.arrived, gift.arrived_at, minute) {
       events.push(Event {
         id,
         at: KitchenTime { date: gift.arrived, time: gift.arrived_at },
-        what: :gift(Food { ingredient, amount: gift.amount, use_by: gift.use_by }),
+        what: :gift(FoodAmount { ingredient, amount: gift.amount, use_by: gift.use_by }),
       })
     }
 
@@ -96,14 +96,14 @@ fn of_gifts(db: State, ingredient: Ingredient, minute: MinuteNumber) -> List<Eve
 
 // What has been frozen of any count's lines.
 fn of_lines(db: State, ingredient: Ingredient, minute: MinuteNumber) -> List<Event> {
-  claim result.is_empty() == counting.has_no_line_frozen_since(db, ingredient.id, minute)
+  claim result.is_empty() == definitions.has_no_line_frozen_since(db, ingredient.id, minute)
 
   ids = rows.counts_of(db, ingredient.id)
   var events = List<Event>()
   for at, id in ids {
     invariant events.is_empty() == every done in ids[..at] {
       db.counts.row(done) is some(count)
-        and every line in count.lines { counting.were_frozen_by(line.freezings, minute) }
+        and every line in count.lines { definitions.were_frozen_by(line.freezings, minute) }
     }
 
     events.append(
@@ -117,7 +117,7 @@ fn of_lines(db: State, ingredient: Ingredient, minute: MinuteNumber) -> List<Eve
 
 fn of_count(ingredient: Ingredient, count: Count, minute: MinuteNumber) -> List<Event> {
   claim result.is_empty()
-    == every line in count.lines { counting.were_frozen_by(line.freezings, minute) }
+    == every line in count.lines { definitions.were_frozen_by(line.freezings, minute) }
 
   var events = List<Event>()
   for line in count.lines {
@@ -133,15 +133,15 @@ fn of_meals(
   minute: MinuteNumber,
   present: KitchenTime,
 ) -> List<Event> {
-  claim result.is_empty() == counting.has_no_meal_since(db, ingredient_id, minute, present)
+  claim result.is_empty() == definitions.has_no_meal_since(db, ingredient_id, minute, present)
 
   ids = rows.meals_with(db, ingredient_id)
   var events = List<Event>()
   for at, id in ids {
     invariant events.is_empty() == every done in ids[..at] {
       db.meals.row(done) is some(meal)
-        and (counting.minute_of(meal.date, meal.served_at) <= minute
-          or not counting.is_served(db, done, present))
+        and (definitions.minute_of(meal.date, meal.served_at) <= minute
+          or not definitions.is_served(db, done, present))
     }
 
     found =

@@ -5,7 +5,7 @@ import server/backend { Now, User }
 import ../share/amounts { Quantity }
 import ../share/clock { KitchenTime }
 import ../share/horizons { Horizon }
-import ./counting
+import ./definitions
 import ./ingredients { Ingredient }
 import ./meals
 import ./plan { Cover, Plan }
@@ -44,8 +44,9 @@ pub data Board { short: List<Need>, enough: List<Need>, meal_count: Int }
 spec fn is_earliest_first(db: State, short: [Need]) -> Bool {
   every below in 0..short.size {
     every above in 0..below {
-      short[above].gaps.first() is some(first)
-        and every gap in short[below].gaps { counting.is_no_later(db, first.meal_id, gap.meal_id) }
+      short[above].gaps.first() is some(first) and every gap in short[below].gaps {
+        definitions.is_no_later(db, first.meal_id, gap.meal_id)
+      }
     }
   }
 }
@@ -66,7 +67,7 @@ fn board_of(
   horizon: Horizon,
 ) -> Board {
   proved require plans.size == listed.size and every at, current in plans {
-    every demand in current.demands { counting.is_meal(db, listed[at].id, present, demand) }
+    every demand in current.demands { definitions.is_meal(db, listed[at].id, present, demand) }
   }
 
   claim if succeeds { is_earliest_first(db, result.short) }
@@ -109,7 +110,7 @@ fn need_of(
   last_day: Date,
 ) -> Need {
   proved require every demand in current.demands {
-    counting.is_meal(db, ingredient.id, present, demand)
+    definitions.is_meal(db, ingredient.id, present, demand)
   }
 
   claim if succeeds {
@@ -126,7 +127,7 @@ fn need_of(
   }
 
   claim if succeeds {
-    every gap in result.gaps { not counting.is_served(db, gap.meal_id, present) }
+    every gap in result.gaps { not definitions.is_served(db, gap.meal_id, present) }
   }
 
   claim if succeeds {

@@ -11,7 +11,7 @@ import server/private_rows { Private }
 import ./access
 import ./account { UserName }
 import ./account_mail
-import ./counting
+import ./definitions
 import ./deliveries
 import ./roles
 import ./roles { Role }
@@ -95,7 +95,7 @@ export mutation set_disabled(
 ) {
   claim if succeeds and is_disabled and not access.is_disabled(old tx, id) {
     every pledge_id: Text {
-      db.pledges.row(pledge_id)?.owner != id or not counting.is_outstanding(db, pledge_id)
+      db.pledges.row(pledge_id)?.owner != id or not definitions.is_outstanding(db, pledge_id)
     }
   }
 

@@ -8,7 +8,7 @@ import ../share/amounts { Portion, Quantity }
 import ../share/clock { KitchenTime }
 import ./access
 import ./allocation { Allocation, Demand, Lapse, Share, Supply }
-import ./counting
+import ./definitions
 import ./ingredients { Ingredient }
 import ./pledge_rules
 import ./rows
@@ -48,20 +48,20 @@ spec fn Plan.is_of_stretch(
   present: KitchenTime,
 ) -> Bool {
   // Each line of the count that opens it is there once, and each gift that came since.
-  counting.has_the_count(db, ingredient_id, end, @supplies)
-    and counting.has_the_gifts(db, ingredient_id, end, @supplies)
-    and counting.repeats_no_supply(@supplies)
+  definitions.has_the_count(db, ingredient_id, end, @supplies)
+    and definitions.has_the_gifts(db, ingredient_id, end, @supplies)
+    and definitions.repeats_no_supply(@supplies)
     // So is each meal since, whether or not it has been served.
-    and counting.has_the_meals(db, ingredient_id, end, @demands)
-    and every demand in @demands { counting.is_meal(db, ingredient_id, present, demand) }
-    and counting.repeats_no_meal(@demands)
+    and definitions.has_the_meals(db, ingredient_id, end, @demands)
+    and every demand in @demands { definitions.is_meal(db, ingredient_id, present, demand) }
+    and definitions.repeats_no_meal(@demands)
 }
 
 // No meal has food that came or was counted after it, or that a count has replaced, and no served
 // meal has a pledge.
 spec fn Plan.feeds_in_time(self, db: State, present: KitchenTime) -> Bool {
   every share in @allocation.shares {
-    counting.is_in_time(db, present, @supplies[share.supply], @demands[share.demand].meal_id)
+    definitions.is_in_time(db, present, @supplies[share.supply], @demands[share.demand].meal_id)
   }
 }
 
@@ -80,15 +80,15 @@ pub fn for_ingredient(db: State, ingredient_id: Str, present: KitchenTime) -> Pl
   // Each awaited pledge of this ingredient is there too, whatever has been counted, and no other.
   claim if succeeds {
     every supply in result.supplies {
-      not supply.is_pledge or counting.is_pledge(db, ingredient_id, present.date, supply)
+      not supply.is_pledge or definitions.is_pledge(db, ingredient_id, present.date, supply)
     }
   }
 
   claim if succeeds {
-    counting.has_every_pledge(db, ingredient_id, present.date, result.supplies)
+    definitions.has_every_pledge(db, ingredient_id, present.date, result.supplies)
   }
 
-  claim if succeeds { counting.repeats_no_pledge(result.supplies) }
+  claim if succeeds { definitions.repeats_no_pledge(result.supplies) }
 
   claim succeeds == (db.ingredients.row(ingredient_id) is not none)
 
@@ -133,12 +133,12 @@ data Records {
 spec fn Records.are_all_of(self, db: State) -> Bool {
   (ingredient_id, present) = (@ingredient_id, @present)
   stretches.are_marks_of(db, ingredient_id, @marks)
-    and every gift in @gifts { counting.is_gift(db, ingredient_id, gift) }
-    and counting.has_every_gift(db, ingredient_id, @gifts)
-    and counting.repeats_no_supply(@gifts)
-    and every demand in @demands { counting.is_meal(db, ingredient_id, present, demand) }
-    and counting.has_every_meal(db, ingredient_id, @demands)
-    and counting.repeats_no_meal(@demands)
+    and every gift in @gifts { definitions.is_gift(db, ingredient_id, gift) }
+    and definitions.has_every_gift(db, ingredient_id, @gifts)
+    and definitions.repeats_no_supply(@gifts)
+    and every demand in @demands { definitions.is_meal(db, ingredient_id, present, demand) }
+    and definitions.has_every_meal(db, ingredient_id, @demands)
+    and definitions.repeats_no_meal(@demands)
 }
 
 fn Records.new(db: State, ingredient_id: Str, present: KitchenTime) -> Records {
@@ -157,7 +157,7 @@ fn Records.new(db: State, ingredient_id: Str, present: KitchenTime) -> Records {
 
 fn Records.plan_until(self, db: State, end: MinuteNumber?, pledged: [Supply]) -> Plan {
   proved require @are_all_of(db)
-  proved require counting.repeats_no_supply(pledged)
+  proved require definitions.repeats_no_supply(pledged)
     and every supply in pledged { supply.is_pledge and supply.line is none }
   claim result.is_of_stretch(db, @ingredient_id, end, @present)
   claim every supply in result.supplies { not supply.is_pledge or pledged.has(supply) }
@@ -166,13 +166,13 @@ fn Records.plan_until(self, db: State, end: MinuteNumber?, pledged: [Supply]) ->
   stretch = Stretch(@marks, end)
   proof stretches.is_as_counted(db, @ingredient_id, @marks, stretch)
   counted = opening_supplies(db, stretch)
-  prove counting.has_the_count(db, @ingredient_id, end, counted)
+  prove definitions.has_the_count(db, @ingredient_id, end, counted)
   shared = plan_of(stretch, @gifts, @demands, counted + pledged)
-  prove counting.has_the_count(db, @ingredient_id, end, shared.supplies)
-  prove counting.has_the_gifts(db, @ingredient_id, end, shared.supplies)
-  prove counting.has_the_meals(db, @ingredient_id, end, shared.demands)
-  prove counting.repeats_no_supply(shared.supplies)
-  prove counting.repeats_no_meal(shared.demands)
+  prove definitions.has_the_count(db, @ingredient_id, end, shared.supplies)
+  prove definitions.has_the_gifts(db, @ingredient_id, end, shared.supplies)
+  prove definitions.has_the_meals(db, @ingredient_id, end, shared.demands)
+  prove definitions.repeats_no_supply(shared.supplies)
+  prove definitions.repeats_no_meal(shared.demands)
   shared
 }
 
@@ -196,11 +196,11 @@ fn plan_of(stretch: Stretch, gifts: [Supply], demands: [Demand], besides_gifts: 
     result.demands.has(demand) or not stretch.holds(demand.day, demand.served_at)
   }
 
-  claim if counting.repeats_no_supply(gifts + besides_gifts) {
-    counting.repeats_no_supply(result.supplies)
+  claim if definitions.repeats_no_supply(gifts + besides_gifts) {
+    definitions.repeats_no_supply(result.supplies)
   }
 
-  claim if counting.repeats_no_meal(demands) { counting.repeats_no_meal(result.demands) }
+  claim if definitions.repeats_no_meal(demands) { definitions.repeats_no_meal(result.demands) }
 
   Plan(
     gifts.filter(gift => stretch.holds(gift.first_day, gift.first_time)) + besides_gifts,
@@ -220,8 +220,9 @@ pub fn Plan.new(take supplies: List<Supply>, take demands: List<Demand>) -> Plan
 }
 
 fn gift_supplies(db: State, ingredient_id: Str) -> List<Supply> {
-  claim every supply in result { counting.is_gift(db, ingredient_id, supply) }
-  claim counting.has_every_gift(db, ingredient_id, result) and counting.repeats_no_supply(result)
+  claim every supply in result { definitions.is_gift(db, ingredient_id, supply) }
+  claim definitions.has_every_gift(db, ingredient_id, result)
+    and definitions.repeats_no_supply(result)
 
   claim identical(
     result,
@@ -232,12 +233,12 @@ fn gift_supplies(db: State, ingredient_id: Str) -> List<Supply> {
   var supplies = List<Supply>()
   for at, (id, gift) in gifts {
     invariant every supply in supplies { at > 0 and supply.id <= gifts[at - 1].0 }
-    invariant every supply in supplies { counting.is_gift(db, ingredient_id, supply) }
+    invariant every supply in supplies { definitions.is_gift(db, ingredient_id, supply) }
     invariant every done in gifts[..at] {
-      counting.has_each_part(supplies, done.0, none, done.1.freezings)
+      definitions.has_each_part(supplies, done.0, none, done.1.freezings)
     }
 
-    invariant counting.repeats_no_supply(supplies)
+    invariant definitions.repeats_no_supply(supplies)
 
     supplies.append(gift_parts(id, gift))
   }
@@ -253,13 +254,13 @@ fn gift_parts(id: Str, gift: Gift) -> List<Supply> {
 fn parts_of(whole: Supply, freezings: [Freezing]) -> List<Supply> {
   proved require whole.freezing is none and whole.lapse is none and not whole.is_pledge
   claim every part in result {
-    counting.is_part(part, whole.amount.units, whole.last_day, freezings)
+    definitions.is_part(part, whole.amount.units, whole.last_day, freezings)
       and (part.id, part.line, part.is_pledge) == (whole.id, whole.line, whole.is_pledge)
       and (part.first_day, part.first_time) == (whole.first_day, whole.first_time)
   }
 
-  claim counting.has_each_part(result, whole.id, whole.line, freezings)
-  claim counting.repeats_no_supply(result)
+  claim definitions.has_each_part(result, whole.id, whole.line, freezings)
+  claim definitions.repeats_no_supply(result)
 
   // Freezing makes no food, and loses none but what's written off.
   claim result.sum(part => part.amount.units)
@@ -305,19 +306,19 @@ fn opening_supplies(db: State, stretch: Stretch) -> List<Supply> {
 }
 
 fn line_supplies(id: Str, count: Count) -> List<Supply> {
-  claim every supply in result { supply.id == id and counting.is_line_of(count, supply) }
-  claim every at, line in count.lines { counting.has_each_part(result, id, at, line.freezings) }
-  claim counting.repeats_no_supply(result)
+  claim every supply in result { supply.id == id and definitions.is_line_of(count, supply) }
+  claim every at, line in count.lines { definitions.has_each_part(result, id, at, line.freezings) }
+  claim definitions.repeats_no_supply(result)
 
   var supplies = List<Supply>()
   for at, line in count.lines {
     invariant every supply in supplies { supply.line is some(done) and done < at }
-    invariant every supply in supplies { supply.id == id and counting.is_line_of(count, supply) }
+    invariant every supply in supplies { supply.id == id and definitions.is_line_of(count, supply) }
     invariant every done in 0..at {
-      counting.has_each_part(supplies, id, done, count.lines[done].freezings)
+      definitions.has_each_part(supplies, id, done, count.lines[done].freezings)
     }
 
-    invariant counting.repeats_no_supply(supplies)
+    invariant definitions.repeats_no_supply(supplies)
 
     supplies.append(parts_of(line_supply(id, count, at), line.freezings))
   }
@@ -339,11 +340,14 @@ fn line_supply(id: Str, count: Count, at: Size) -> Supply {
 
 fn pledge_supplies(db: State, ingredient_id: Str, today: Date) -> List<Supply> {
   claim if succeeds {
-    every supply in result { counting.is_pledge(db, ingredient_id, today, supply) }
+    every supply in result { definitions.is_pledge(db, ingredient_id, today, supply) }
   }
 
-  claim if succeeds { counting.has_every_pledge(db, ingredient_id, today, result) }
-  claim if succeeds { counting.repeats_no_supply(result) }
+  claim if succeeds {
+    definitions.has_every_pledge(db, ingredient_id, today, result)
+  }
+
+  claim if succeeds { definitions.repeats_no_supply(result) }
   claim succeeds == (db.ingredients.row(ingredient_id) is not none)
 
   keeps_days = ingredients.find(db, ingredient_id).keeps_days
@@ -360,10 +364,10 @@ fn as_supplies(
     every j in 0..i { pledges[j].0 < pledges[i].0 }
   }
 
-  claim counting.repeats_no_supply(result)
+  claim definitions.repeats_no_supply(result)
   claim every (id, pledge) in pledges {
-    if counting.saved_pledge(db, id) == pledge
-        and counting.is_awaited(db, pledge.ingredient_id, today, id) {
+    if definitions.saved_pledge(db, id) == pledge
+        and definitions.is_awaited(db, pledge.ingredient_id, today, id) {
       any supply in result { supply.id == id and supply.is_pledge }
     }
   }
@@ -380,8 +384,9 @@ fn as_supplies(
 }
 
 fn demands_for(db: State, ingredient_id: Str, present: KitchenTime) -> List<Demand> {
-  claim every demand in result { counting.is_meal(db, ingredient_id, present, demand) }
-  claim counting.has_every_meal(db, ingredient_id, result) and counting.repeats_no_meal(result)
+  claim every demand in result { definitions.is_meal(db, ingredient_id, present, demand) }
+  claim definitions.has_every_meal(db, ingredient_id, result)
+    and definitions.repeats_no_meal(result)
 
   claim identical(
     result,
@@ -616,7 +621,7 @@ pub fn left_of_freezing(
 
 // Whether a meal that needs the ingredient was served after the day `use_by`, and by `until`.
 pub fn has_meal_between(db: State, ingredient_id: Str, use_by: Date, until: KitchenTime) -> Bool {
-  claim result == counting.is_used_between(db, ingredient_id, use_by, until)
+  claim result == definitions.is_used_between(db, ingredient_id, use_by, until)
 
   demands_for(db, ingredient_id, until).any(it => it.is_served and it.day > use_by.day_number())
 }

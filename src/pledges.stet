@@ -6,7 +6,7 @@ import server/private_rows { Private }
 import ../share/amounts { Amount, Quantity, Unit, amount_text }
 import ../share/clock { KitchenTime }
 import ./access
-import ./counting
+import ./definitions
 import ./dates
 import ./ingredients { Ingredient }
 import ./needs { MealAmount }
@@ -172,9 +172,9 @@ export mutation change(
   db.pledges.put(id, row)
 
   // This is for the store's rules.
-  prove counting.saved_pledge(old db, id) is some(was)
+  prove definitions.saved_pledge(old db, id) is some(was)
     and was.standing is :open
-    and counting.saved_pledge(db, id) == Pledge { ..was, amount, due: terms.due }
+    and definitions.saved_pledge(db, id) == Pledge { ..was, amount, due: terms.due }
   terms
 }
 

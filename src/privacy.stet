@@ -8,7 +8,7 @@ import server/private_rows { Private }
 import ../share/clock { KitchenTime }
 import ../share/horizons { Horizon }
 import ./account
-import ./counting
+import ./definitions
 import ./counts
 import ./deliveries
 import ./expected
@@ -58,7 +58,7 @@ inline fn hides<T: Owned, E: Owned>(
       before = outcome(() => ask(db))
       spec earlier = db
       db.pledges.put(pledge_id, Private(giver_id, pledge))
-      proof counting.ignores_givers(earlier, db)
+      proof definitions.ignores_givers(earlier, db)
       prove identical(rows.all_pledges_by(db, user.id), rows.all_pledges_by(earlier, user.id))
       after = outcome(() => ask(db))
       proof_only(identical(before, after))

@@ -11,7 +11,7 @@ import server/store
 import ../share/amounts { Amount, Portion, Quantity, Unit, max_count_lines }
 import ../share/clock { KitchenTime, Minute, midnight }
 import ./changes
-import ./counting
+import ./definitions
 import ./roles { Role }
 
 // A form shows the message that follows each `where`.
@@ -68,7 +68,8 @@ pub MealIndexes is store.Indexes<Text, Meal> {
   }
 }
 
-// A pledge is `withdrawn` by its giver, or `dropped` by a storekeeper.
+// A pledge is `withdrawn` by its giver. It's `dropped` by a storekeeper, or because its giver has
+// been disabled.
 pub type Standing = open | withdrawn | dropped
 
 // Its giver is the owner of the private row that holds it.
@@ -256,7 +257,7 @@ pub fn State.is_in_use(self, ingredient_id: Str) -> Bool {
   // The mutations and the rules both ask this, so its claim goes by the rows themselves.
   claim result or every id: Text {
     not (@meals.row(id)?.needs.any(need => need.ingredient_id == ingredient_id) else false)
-      and counting.saved_pledge(self, id)?.ingredient_id != ingredient_id
+      and definitions.saved_pledge(self, id)?.ingredient_id != ingredient_id
       and @gifts.row(id)?.ingredient_id != ingredient_id
       and @counts.row(id)?.ingredient_id != ingredient_id
   }

@@ -2,7 +2,7 @@
 // including the minute of the next, since within a minute the count comes last. No food passes from
 // one stretch to another, so each has a plan of its own.
 import time { Date, DayNumber, TimeOfDay }
-import ./counting
+import ./definitions
 import ./rows
 import ./state { Count, State }
 
@@ -24,7 +24,7 @@ pub spec fn are_marks_of(db: State, ingredient_id: Str, marks: [Mark]) -> Bool {
   every mark in marks {
     db.counts.row(mark.id) is some(count)
       and count.ingredient_id == ingredient_id
-      and mark.minute == counting.counted_at(count)
+      and mark.minute == definitions.counted_at(count)
   }
     and every id: Text {
       if db.counts.row(id) is some(count) and count.ingredient_id == ingredient_id {
@@ -80,15 +80,19 @@ pub proof fn is_as_counted(db: State, ingredient_id: Str, marks: [Mark], stretch
   require are_marks_of(db, ingredient_id, marks) and stretch.opens_last(marks)
   claim every date: Date {
     every time: TimeOfDay {
-      stretch.holds(date.day_number(), time)
-        == counting.is_in_stretch(db, ingredient_id, stretch.end, counting.minute_of(date, time))
+      stretch.holds(date.day_number(), time) == definitions.is_in_stretch(
+        db,
+        ingredient_id,
+        stretch.end,
+        definitions.minute_of(date, time),
+      )
     }
   }
 
   claim match stretch.opening {
-    some(opening) => counting.opens_stretch(db, ingredient_id, stretch.end, opening.id)
+    some(opening) => definitions.opens_stretch(db, ingredient_id, stretch.end, opening.id)
     none => every id: Text {
-      not counting.opens_stretch(db, ingredient_id, stretch.end, id)
+      not definitions.opens_stretch(db, ingredient_id, stretch.end, id)
     }
   }
 }

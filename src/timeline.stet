@@ -14,8 +14,9 @@ const day_count = 14
 // An amount for each of the days, and then one for all the days after them.
 pub type Amounts = List<Quantity>
 
-// One gift, pledge or line of a count. What's `left` of it now is what's `used` and what's `spare`.
-// Only counted food has `counted_at`, which is on the day that it `arrives`.
+// One gift, pledge, line of a count or freezing. What's `left` of it now is what's `used` and
+// what's `spare`. Only counted food, frozen or not, has `counted_at`, which is on the day that it
+// `arrives`.
 pub data Track {
   is_pledge: Bool,
   arrives: Date,

@@ -4,7 +4,7 @@ import widgets/dialog
 import ../../share/amounts { amount_text }
 import ../../share/clock { KitchenTime }
 import ../../src/counts { Timing }
-import ../../src/meanwhile { Event, Food }
+import ../../src/meanwhile { Event, FoodAmount }
 import ./words
 
 const title = "When did you look at the shelves?"
@@ -51,6 +51,6 @@ fn event_text(event: Event, today: Date) -> Text {
   }
 }
 
-fn food_text(food: Food) -> Text {
+fn food_text(food: FoodAmount) -> Text {
   "{amount_text(food.amount, food.ingredient.details.unit)} of {food.ingredient.details.name}"
 }

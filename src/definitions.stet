@@ -1,5 +1,6 @@
-// What it means for a plan to count each saved record exactly once. Only claims use this file, and
-// it calls none of the code that it describes.
+// The terms that the claims are written in: what it means for a plan to count each record exactly
+// once, for a pledge to be awaited or dropped, and for a sheet to have gone stale. Only claims use
+// this file, and it calls none of the code that it describes.
 import time { Date, TimeOfDay }
 import server/private_rows
 import ../share/clock { KitchenTime }
@@ -337,53 +338,6 @@ pub spec fn is_uncounted(db: State, ingredient_id: Str, first: Int, end: Int?) -
   }
 }
 
-pub spec fn were_frozen_by(freezings: [Freezing], minute: Int) -> Bool {
-  every it in freezings { minute_of(it.entered.date, it.entered.time) <= minute }
-}
-
-// Whether none of an ingredient has arrived, been frozen or been needed by a served meal since this
-// minute. A count then means the same, whenever after that the shelf was looked at.
-pub spec fn is_still_since(
-  db: State,
-  ingredient_id: Str,
-  minute: Int,
-  present: KitchenTime,
-) -> Bool {
-  has_no_gift_since(db, ingredient_id, minute)
-    and has_no_line_frozen_since(db, ingredient_id, minute)
-    and has_no_meal_since(db, ingredient_id, minute, present)
-}
-
-pub spec fn has_no_gift_since(db: State, ingredient_id: Str, minute: Int) -> Bool {
-  every id: Text {
-    if db.gifts.row(id) is some(gift) and gift.ingredient_id == ingredient_id {
-      minute_of(gift.arrived, gift.arrived_at) <= minute and were_frozen_by(gift.freezings, minute)
-    }
-  }
-}
-
-pub spec fn has_no_line_frozen_since(db: State, ingredient_id: Str, minute: Int) -> Bool {
-  every id: Text {
-    if db.counts.row(id) is some(count) and count.ingredient_id == ingredient_id {
-      every line in count.lines { were_frozen_by(line.freezings, minute) }
-    }
-  }
-}
-
-pub spec fn has_no_meal_since(
-  db: State,
-  ingredient_id: Str,
-  minute: Int,
-  present: KitchenTime,
-) -> Bool {
-  every id: Text {
-    if db.meals.row(id) is some(meal)
-        and meal.needs.any(need => need.ingredient_id == ingredient_id) {
-      minute_of(meal.date, meal.served_at) <= minute or not is_served(db, id, present)
-    }
-  }
-}
-
 // Whether a gift or a meal at this minute comes after the last count before `end`, and by `end`.
 pub spec fn is_in_stretch(db: State, ingredient_id: Str, end: Int?, minute: Int) -> Bool {
   minute <= (end else minute) and is_uncounted(db, ingredient_id, minute, end)
@@ -482,4 +436,53 @@ pub spec fn has_the_meals(db: State, ingredient_id: Str, end: Int?, demands: [De
         any demand in demands { demand.meal_id == id }
       }
     }
+}
+
+// ## A sheet that has gone stale
+
+pub spec fn were_frozen_by(freezings: [Freezing], minute: Int) -> Bool {
+  every it in freezings { minute_of(it.entered.date, it.entered.time) <= minute }
+}
+
+// Whether none of an ingredient has arrived, been frozen or been needed by a served meal since this
+// minute. A count then means the same, whenever after that the shelf was looked at.
+pub spec fn is_still_since(
+  db: State,
+  ingredient_id: Str,
+  minute: Int,
+  present: KitchenTime,
+) -> Bool {
+  has_no_gift_since(db, ingredient_id, minute)
+    and has_no_line_frozen_since(db, ingredient_id, minute)
+    and has_no_meal_since(db, ingredient_id, minute, present)
+}
+
+pub spec fn has_no_gift_since(db: State, ingredient_id: Str, minute: Int) -> Bool {
+  every id: Text {
+    if db.gifts.row(id) is some(gift) and gift.ingredient_id == ingredient_id {
+      minute_of(gift.arrived, gift.arrived_at) <= minute and were_frozen_by(gift.freezings, minute)
+    }
+  }
+}
+
+pub spec fn has_no_line_frozen_since(db: State, ingredient_id: Str, minute: Int) -> Bool {
+  every id: Text {
+    if db.counts.row(id) is some(count) and count.ingredient_id == ingredient_id {
+      every line in count.lines { were_frozen_by(line.freezings, minute) }
+    }
+  }
+}
+
+pub spec fn has_no_meal_since(
+  db: State,
+  ingredient_id: Str,
+  minute: Int,
+  present: KitchenTime,
+) -> Bool {
+  every id: Text {
+    if db.meals.row(id) is some(meal)
+        and meal.needs.any(need => need.ingredient_id == ingredient_id) {
+      minute_of(meal.date, meal.served_at) <= minute or not is_served(db, id, present)
+    }
+  }
 }
