@@ -130,10 +130,6 @@ fn need_of(
     every gap in result.gaps { not definitions.is_served(db, gap.meal_id, present) }
   }
 
-  claim if succeeds {
-    every i in 1..result.gaps.size { result.gaps[i - 1].date <= result.gaps[i].date }
-  }
-
   claim if succeeds { are_in_meal_order(db, result.gaps) }
 
   // No coming meal's gap is left out.

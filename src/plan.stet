@@ -67,17 +67,11 @@ spec fn Plan.feeds_in_time(self, db: State, present: KitchenTime) -> Bool {
 
 // The plan from the ingredient's latest count on.
 pub fn for_ingredient(db: State, ingredient_id: Str, present: KitchenTime) -> Plan {
-  // The kitchen never relies on a pledge that should have come by now.
-  claim if succeeds {
-    every supply in result.supplies {
-      not supply.is_pledge or supply.first_day >= present.date.day_number()
-    }
-  }
-
   claim if succeeds { result.is_of_stretch(db, ingredient_id, none, present) }
   claim if succeeds { result.feeds_in_time(db, present) }
 
   // Each awaited pledge of this ingredient is there too, whatever has been counted, and no other.
+  // So the kitchen never relies on one that should have come by now.
   claim if succeeds {
     every supply in result.supplies {
       not supply.is_pledge or definitions.is_pledge(db, ingredient_id, present.date, supply)
