@@ -12,9 +12,9 @@ import ../../src/account
 import ../../src/counts { Answer, Entry, Sheet }
 import ../../src/expected { Shelf, Stock }
 import ../../src/meanwhile { Question }
+import ./at_present { AtPresent }
 import ./count_fields { CountLines, add_line }
 import ./count_question { CountQuestion }
-import ./gift_forms { AtPresent }
 import ./layout { Field }
 import ./shell { Shell }
 import ./words

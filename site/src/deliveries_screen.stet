@@ -11,7 +11,8 @@ import ../../src/deliveries { Awaited }
 import ../../src/gifts { Arrival }
 import ../../src/ingredients
 import ../../src/kitchen
-import ./gift_forms { ArrivalFields, AtPresent, RecordGift, suggest_dates }
+import ./at_present { AtPresent }
+import ./gift_forms { ArrivalFields, RecordGift, suggest_dates }
 import ./parts { Buttons, DateTile, FormDialog }
 import ./shell { Shell }
 import ./words

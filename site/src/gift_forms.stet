@@ -1,11 +1,8 @@
-// The dialogs in which a storekeeper records a gift, writes it off, freezes it or corrects a
-// record.
+// The dialogs in which a storekeeper records a gift, or corrects its record.
 import calls
 import editing { Draft }
 import locale
-import time { Date }
 import widgets/toasts
-import ../../share/amounts { Amount, Quantity, amount_text, field_text }
 import ../../share/clock { KitchenTime }
 import ../../src/counts
 import ../../src/deliveries
@@ -13,6 +10,7 @@ import ../../src/freezer
 import ../../src/gifts { Arrival, ListedLot, Record }
 import ../../src/ingredients { Ingredient }
 import ../../src/kitchen
+import ./at_present { AtPresent }
 import ./layout { Field }
 import ./parts {
   AmountField, Buttons, FormDialog, IngredientDialog, trim_portion_zeros, trim_zeros,
@@ -29,21 +27,6 @@ pub view RecordGift(all: [Ingredient], on.close) {
       </AtPresent>
     }
   </IngredientDialog>
-}
-
-// Asks the server for the time as a form appears, since the screen may have been open for hours.
-pub view AtPresent(on.give_up, body: view(KitchenTime)) {
-  var asked: KitchenTime? = none
-
-  task ask {
-    @asked = await Server.kitchen.present() catch refusal {
-      toasts.show(refusal.message, kind: :error)
-      await on.give_up()
-      return
-    }
-  }
-
-  if @asked is some(present) { body(present) }
 }
 
 view NewGiftForm(ingredient: Ingredient, present: KitchenTime, on.close) {
@@ -154,113 +137,6 @@ pub view CorrectGift(listed: ListedLot, on.close) {
           and @draft.arrival.arrived_at.value() is some(time) {
         <AlreadyCounted ingredient_id={listed.ingredient.id} arrived={KitchenTime { date, time }}/>
       }
-      <Buttons label="Save" on.cancel={on.close()}/>
-    </form>
-  </FormDialog>
-}
-
-pub view WriteOff(listed: ListedLot, on.close) {
-  live details = listed.ingredient.details
-  live kind: Str = if listed.lot.frozen is not none {
-    "frozen food"
-  } else if listed.lot.counted is none {
-    "gift"
-  } else {
-    "line of the count"
-  }
-
-  live decision = calls.deciding_on(listed.lot)
-
-  <FormDialog title="Write off {@details.name}" on.close={on.close()}>
-    <form
-      on.submit={
-        if listed.lot.frozen is not none {
-          await Server.freezer.write_off(@decision.seen, form)
-        } else if listed.lot.counted is none {
-          await Server.gifts.write_off(@decision.seen, form)
-        } else {
-          await Server.counts.write_off(@decision.seen, form)
-        }
-
-        on.close()
-      }
-    >
-      <p class="muted">
-        "For food that has spoiled, been spilled or been passed on. This {@kind} has {amount_text(listed.lot.left, @details.unit)} left."
-      </p>
-      <AmountField
-        label="Amount"
-        unit={@details.unit}
-        name="amount"
-        value={field_text(listed.lot.left)}
-      />
-      <Buttons label="Write it off" on.cancel={on.close()}/>
-    </form>
-  </FormDialog>
-}
-
-pub fn spare(listed: ListedLot) -> Quantity { listed.lot.left - listed.reserved }
-
-pub view Freeze(listed: ListedLot, today: Date, on.close) {
-  live details = listed.ingredient.details
-  live use_by = listed.lot.arrival.use_by
-  live decision = calls.deciding_on(listed.lot)
-
-  <FormDialog title="Freeze {@details.name}" on.close={on.close()}>
-    <form
-      on.submit={
-        await Server.freezer.freeze(@decision.seen, form)
-        on.close()
-      }
-    >
-      <p class="muted">
-        "This has {amount_text(listed.lot.left, @details.unit)} left, to be used by {words.day_text(@use_by, today)}, with {amount_text(spare(listed), @details.unit)} spare."
-      </p>
-      if @use_by < today {
-        <p class="alert warning">"This is past its date. Only go on if it was frozen in time."</p>
-      }
-      <div class="trio">
-        <AmountField
-          label="Amount"
-          unit={@details.unit}
-          name="amount"
-          value={field_text(if spare(listed) > 0 { spare(listed) } else { listed.lot.left })}
-        />
-        <Field label="New use-by date" type="date" name="use_by" required/>
-      </div>
-      <Buttons label="Freeze it" on.cancel={on.close()}/>
-    </form>
-  </FormDialog>
-}
-
-// `amount` is how much of the lot's gift or line was frozen.
-pub view CorrectFreezing(listed: ListedLot, amount: Amount, on.close) {
-  live details = listed.ingredient.details
-  var draft = Draft.of(freezer.Record {
-    amount,
-    use_by: listed.lot.arrival.use_by,
-    written_off: listed.lot.written_off,
-  })
-    .preset((edit new) => {
-      trim_zeros(edit new.amount)
-      trim_portion_zeros(edit new.written_off)
-    })
-
-  <FormDialog title="Correct the freezing of {@details.name}" on.close={on.close()}>
-    <form
-      edits={edit @draft}
-      key={listed.lot.id}
-      on.submit={
-        await Server.freezer.correct(listed.lot, form)
-        on.close()
-      }
-    >
-      <p class="muted">"Give all that was frozen, including what meals have had since."</p>
-      <div class="pair">
-        <AmountField label="Amount frozen" unit={@details.unit} value={edit @draft.amount}/>
-        <AmountField label="Written off" unit={@details.unit} value={edit @draft.written_off}/>
-      </div>
-      <Field label="Use by" type="date" value={edit @draft.use_by} required/>
       <Buttons label="Save" on.cancel={on.close()}/>
     </form>
   </FormDialog>

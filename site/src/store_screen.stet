@@ -11,10 +11,13 @@ import ../../src/freezer
 import ../../src/gifts { ListedLot }
 import ../../src/ingredients
 import ../../src/kitchen
-import ./gift_forms { CorrectFreezing, CorrectGift, Freeze, RecordGift, WriteOff, spare }
+import ./freezer_forms { CorrectFreezing, Freeze }
+import ./gift_forms { CorrectGift, RecordGift }
+import ./lot_facts { spare }
 import ./parts { Figure }
 import ./shell { Shell }
 import ./words
+import ./write_off_form { WriteOff }
 
 // Spare food is pointed out once it has no longer than this, so that a meal can be planned for it.
 const warning_days = 7
