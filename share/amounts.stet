@@ -5,8 +5,10 @@ pub type Quantity = Decimal(2)
 
 pub type Portion = Quantity where it >= 0, "Enter 0 or more."
 
+pub const max_amount: Quantity = 100_000
+
 // What someone may enter for one meal, pledge, gift or line of a count.
-pub type Amount = Quantity where 0 < it <= 100_000, "Enter an amount above 0, up to 100,000."
+pub type Amount = Quantity where 0 < it <= max_amount, "Enter an amount above 0, up to 100,000."
 
 // The most lines that one ingredient's count may have.
 pub const max_count_lines = 200

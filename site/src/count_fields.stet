@@ -3,10 +3,18 @@ import editing { Draft }
 import icons { Icon }
 import time { Date }
 import ../../share/amounts { Quantity, field_text, max_count_lines }
+import ../../share/clock { Minute }
 import ../../src/counts { Line }
 import ../../src/ingredients { Ingredient }
 import ./layout { Field }
 import ./parts { AmountField, trim_portion_zeros }
+
+pub view CountTime(edit date: Draft<Date>, edit time: Draft<Minute>) {
+  <div class="pair">
+    <Field label="Counted on" type="date" value={edit @date} required/>
+    <Field label="Counted at" type="time" value={edit @time} required/>
+  </div>
+}
 
 // With no `amount`, that's left for the person to enter.
 pub fn add_line(edit lines: Draft<List<Line>>, use_by: Date, amount: Quantity? = none) {

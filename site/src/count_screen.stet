@@ -6,20 +6,17 @@ import locale
 import router
 import time { Date }
 import widgets/toasts
-import ../../share/amounts { Amount, amount_text }
+import ../../share/amounts { amount_text, max_amount }
 import ../../share/clock { KitchenTime }
 import ../../src/account
 import ../../src/counts { Answer, Entry, Sheet }
 import ../../src/expected { Shelf, Stock }
 import ../../src/meanwhile { Question }
 import ./at_present { AtPresent }
-import ./count_fields { CountLines, add_line }
+import ./count_fields { CountLines, CountTime, add_line }
 import ./count_question { CountQuestion }
-import ./layout { Field }
 import ./shell { Shell }
 import ./words
-
-const max_amount: Amount = 100_000
 
 view CountScreen() at "/store/count" in Shell {
   live me = await Server.account.me()
@@ -85,10 +82,7 @@ view SheetForm(present: KitchenTime) {
     }
   >
     <drafts.Autosave name="count"/>
-    <div class="pair">
-      <Field label="Counted on" type="date" value={edit @draft.date} required/>
-      <Field label="Counted at" type="time" value={edit @draft.time} required/>
-    </div>
+    <CountTime date={edit @draft.date} time={edit @draft.time}/>
     <ul class="tiles">
       for shelf in @shelves.value else [] key shelf.ingredient.id {
         <ShelfTile

@@ -1,15 +1,11 @@
 // The dialogs in which a storekeeper records a gift, or corrects its record.
-import calls
 import editing { Draft }
 import locale
 import widgets/toasts
 import ../../share/clock { KitchenTime }
-import ../../src/counts
 import ../../src/deliveries
-import ../../src/freezer
 import ../../src/gifts { Arrival, ListedLot, Record }
 import ../../src/ingredients { Ingredient }
-import ../../src/kitchen
 import ./at_present { AtPresent }
 import ./layout { Field }
 import ./parts {
@@ -69,16 +65,25 @@ pub fn suggest_dates(edit draft: Draft<Arrival>, ingredient: Ingredient, present
 
 pub view ArrivalFields(edit draft: Draft<Arrival>, ingredient: Ingredient) {
   <AmountField label="Amount" unit={ingredient.details.unit} value={edit @draft.amount}/>
+  <DateFields draft={edit @draft}/>
+  <p class="muted">"The use-by date starts as a guess, so check it against the packet."</p>
+  if time_of(@draft) is some(arrived) {
+    <MissedMeals ingredient_id={ingredient.id} arrived={arrived}/>
+    <AlreadyCounted ingredient_id={ingredient.id} arrived={arrived}/>
+  }
+}
+
+view DateFields(edit draft: Draft<Arrival>) {
   <div class="trio">
     <Field label="Arrived on" type="date" value={edit @draft.arrived} required/>
     <Field label="Arrived at" type="time" value={edit @draft.arrived_at} required/>
     <Field label="Use by" type="date" value={edit @draft.use_by} required/>
   </div>
-  <p class="muted">"The use-by date starts as a guess, so check it against the packet."</p>
-  if @draft.arrived.value() is some(date) and @draft.arrived_at.value() is some(time) {
-    <MissedMeals ingredient_id={ingredient.id} arrived={KitchenTime { date, time }}/>
-    <AlreadyCounted ingredient_id={ingredient.id} arrived={KitchenTime { date, time }}/>
-  }
+}
+
+// Returns none until both the day and the time of arrival are filled in.
+fn time_of(draft: Draft<Arrival>) -> KitchenTime? {
+  KitchenTime { date: try draft.arrived.value(), time: try draft.arrived_at.value() }
 }
 
 view AlreadyCounted(ingredient_id: Text, arrived: KitchenTime) {
@@ -128,14 +133,9 @@ pub view CorrectGift(listed: ListedLot, on.close) {
         <AmountField label="Amount that arrived" unit={@unit} value={edit @draft.arrival.amount}/>
         <AmountField label="Written off" unit={@unit} value={edit @draft.written_off}/>
       </div>
-      <div class="trio">
-        <Field label="Arrived on" type="date" value={edit @draft.arrival.arrived} required/>
-        <Field label="Arrived at" type="time" value={edit @draft.arrival.arrived_at} required/>
-        <Field label="Use by" type="date" value={edit @draft.arrival.use_by} required/>
-      </div>
-      if @draft.arrival.arrived.value() is some(date)
-          and @draft.arrival.arrived_at.value() is some(time) {
-        <AlreadyCounted ingredient_id={listed.ingredient.id} arrived={KitchenTime { date, time }}/>
+      <DateFields draft={edit @draft.arrival}/>
+      if time_of(@draft.arrival) is some(arrived) {
+        <AlreadyCounted ingredient_id={listed.ingredient.id} arrived={arrived}/>
       }
       <Buttons label="Save" on.cancel={on.close()}/>
     </form>

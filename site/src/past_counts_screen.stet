@@ -11,8 +11,7 @@ import ../../src/counts { SavedCount }
 import ../../src/expected { PastCount }
 import ../../src/ingredients
 import ../../src/kitchen
-import ./count_fields { CountLines }
-import ./layout { Field }
+import ./count_fields { CountLines, CountTime }
 import ./parts { Buttons, trim_portion_zeros, trim_zeros }
 import ./shell { Shell }
 import ./words
@@ -126,10 +125,7 @@ view CorrectCountForm(saved: SavedCount) {
       leave()
     }
   >
-    <div class="pair">
-      <Field label="Counted on" type="date" value={edit @draft.date} required/>
-      <Field label="Counted at" type="time" value={edit @draft.time} required/>
-    </div>
+    <CountTime date={edit @draft.date} time={edit @draft.time}/>
     <CountLines
       lines={edit @draft.lines}
       ingredient={saved.ingredient}
