@@ -825,6 +825,22 @@ test "a freezing is corrected from its row, on a phone and once it's finished to
   })
 }
 
+test "the form for a write-off says what kind of row it's for" with test_tabs {
+  is_counted = each(false, true)
+  play(() => {
+    admin = with_milk(is_counted).admin
+    freeze_first(admin, 12)
+    tab = admin.open_tab("/store")
+    rest: Str = if is_counted { "This line of the count has 8 L" } else { "This gift has 8 L" }
+    for (use_by, text) in [("2027-03-03", rest), ("2027-05-31", "This frozen food has 12 L")] {
+      tab.click("Actions for Milk, use by {use_by}")
+      tab.click("Write off")
+      expect tab.has_text(css("dialog"), text)
+      tab.click("Cancel")
+    }
+  })
+}
+
 test "counted tomatoes are frozen for Sunday" with test_tabs {
   play(() => {
     kitchen = open_kitchen()

@@ -6,14 +6,14 @@ import time { Date }
 import extra/data_table
 import widgets/dialog
 import widgets/menus
-import ../../share/amounts { amount_text }
+import ../../share/amounts { Amount, Unit, amount_text }
 import ../../src/freezer
 import ../../src/gifts { ListedLot }
 import ../../src/ingredients
 import ../../src/kitchen
 import ./freezer_forms { CorrectFreezing, Freeze }
 import ./gift_forms { CorrectGift, RecordGift }
-import ./lot_facts { spare }
+import ./lot_facts { Kind, kind_of, spare }
 import ./parts { Figure }
 import ./shell { Shell }
 import ./words
@@ -98,8 +98,8 @@ view StoreScreen(edit finished: Bool = false) at "/store" in Shell {
   match @opened {
     some(:recording) => <RecordGift all={@all} on.close={@opened = none}/>
     some(:correcting(id)) => if @lots_by_id.get(id) is some(listed) {
-      if listed.lot.frozen is some(part) {
-        <CorrectFreezing listed={listed} amount={part.amount} on.close={@opened = none}/>
+      if kind_of(listed.lot) is :freezing(amount, _) {
+        <CorrectFreezing listed={listed} amount={amount} on.close={@opened = none}/>
       } else {
         <CorrectGift listed={listed} on.close={@opened = none}/>
       }
@@ -134,23 +134,33 @@ view SpoilingSoon(lots: [ListedLot], today: Date) {
   }
 }
 
+// As in "12 L of 20 L counted". `whole` is the amount of the gift or the line.
+fn origin_text(kind: Kind, whole: Amount, unit: Unit) -> Text {
+  whole_text = amount_text(whole, unit)
+  match kind {
+    :gift => whole_text
+    :line(_) => "{whole_text} counted"
+    :freezing(amount, false) => "{amount_text(amount, unit)} of {whole_text}"
+    :freezing(amount, true) => "{amount_text(amount, unit)} of {whole_text} counted"
+  }
+}
+
 view LotCell(listed: ListedLot, field: Str, today: Date) {
   live unit = listed.ingredient.details.unit
   live arrival = listed.lot.arrival
-  live how: Str = if listed.lot.counted is none { "on" } else { "counted on" }
-  live part: Text = listed.lot.frozen.map(it => "{amount_text(it.amount, @unit)} of ") else ""
+  live kind = kind_of(listed.lot)
   live is_spoiled = @arrival.use_by < today
 
   match field {
     "name" => <a href="/store/{listed.ingredient.id}">{listed.ingredient.details.name}</a>
     "use_by" => <span>
       {words.day_text(@arrival.use_by, today)}
-      if listed.lot.frozen is not none { " " <span class="badge">"Frozen"</span> }
+      if @kind is :freezing(_, _) { " " <span class="badge">"Frozen"</span> }
       if @is_spoiled and listed.lot.left > 0 {
         " " <span class="badge danger">"Past its date"</span>
       }
     </span>
-    "arrived" => "{@part}{amount_text(@arrival.amount, @unit)} {@how} {words.time_text(@arrival.arrived, @arrival.arrived_at, today)}"
+    "arrived" => "{origin_text(@kind, @arrival.amount, @unit)} on {words.time_text(@arrival.arrived, @arrival.arrived_at, today)}"
     "left" => "{amount_text(listed.lot.left, @unit)}"
     "reserved" => <Figure quantity={listed.reserved} unit={@unit}/>
     else => <Figure quantity={if @is_spoiled { 0 } else { spare(listed) }} unit={@unit}/>
@@ -159,6 +169,7 @@ view LotCell(listed: ListedLot, field: Str, today: Date) {
 
 view LotMenu(listed: ListedLot, on.open: Opened) {
   live name = listed.ingredient.details.name
+  live kind = kind_of(listed.lot)
   live decision = calls.deciding_on(listed.lot)
 
   action delete() {
@@ -192,23 +203,25 @@ view LotMenu(listed: ListedLot, on.open: Opened) {
     if listed.lot.left > 0 {
       <menus.MenuItem on.click={on.open(:writing_off(listed.lot.id))}>"Write off"</menus.MenuItem>
     }
-    if listed.lot.left > 0 and listed.lot.frozen is none {
+    if listed.lot.left > 0 and @kind is not :freezing(_, _) {
       <menus.MenuItem on.click={on.open(:freezing(listed.lot.id))}>"Freeze"</menus.MenuItem>
     }
-    if listed.lot.frozen is not none {
-      <menus.MenuItem on.click={on.open(:correcting(listed.lot.id))}>
-        "Correct the freezing"
-      </menus.MenuItem>
-      <menus.MenuItem on.click={undo_freezing()}>"Undo the freezing"</menus.MenuItem>
-    } else if listed.lot.counted is some(line) {
-      <menus.MenuLink href="/store/counts/{line.count_id}">
+    match @kind {
+      :gift => {
+        <menus.MenuItem on.click={on.open(:correcting(listed.lot.id))}>
+          "Correct the record"
+        </menus.MenuItem>
+        <menus.MenuItem on.click={delete()}>"Delete the record"</menus.MenuItem>
+      }
+      :line(count_id) => <menus.MenuLink href="/store/counts/{count_id}">
         "Correct or delete the count"
       </menus.MenuLink>
-    } else {
-      <menus.MenuItem on.click={on.open(:correcting(listed.lot.id))}>
-        "Correct the record"
-      </menus.MenuItem>
-      <menus.MenuItem on.click={delete()}>"Delete the record"</menus.MenuItem>
+      :freezing(_, _) => {
+        <menus.MenuItem on.click={on.open(:correcting(listed.lot.id))}>
+          "Correct the freezing"
+        </menus.MenuItem>
+        <menus.MenuItem on.click={undo_freezing()}>"Undo the freezing"</menus.MenuItem>
+      }
     }
   </menus.Menu>
 }

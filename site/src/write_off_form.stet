@@ -4,36 +4,34 @@ import ../../share/amounts { amount_text, field_text }
 import ../../src/counts
 import ../../src/freezer
 import ../../src/gifts { ListedLot }
+import ./lot_facts { Kind, kind_of }
 import ./parts { AmountField, Buttons, FormDialog }
+
+table noun(kind: Kind) -> Str {
+  :gift => "gift"
+  :line(_) => "line of the count"
+  :freezing(_, _) => "frozen food"
+}
 
 pub view WriteOff(listed: ListedLot, on.close) {
   live details = listed.ingredient.details
-  live kind: Str = if listed.lot.frozen is not none {
-    "frozen food"
-  } else if listed.lot.counted is none {
-    "gift"
-  } else {
-    "line of the count"
-  }
-
+  live kind = kind_of(listed.lot)
   live decision = calls.deciding_on(listed.lot)
 
   <FormDialog title="Write off {@details.name}" on.close={on.close()}>
     <form
       on.submit={
-        if listed.lot.frozen is not none {
-          await Server.freezer.write_off(@decision.seen, form)
-        } else if listed.lot.counted is none {
-          await Server.gifts.write_off(@decision.seen, form)
-        } else {
-          await Server.counts.write_off(@decision.seen, form)
+        match @kind {
+          :gift => await Server.gifts.write_off(@decision.seen, form)
+          :line(_) => await Server.counts.write_off(@decision.seen, form)
+          :freezing(_, _) => await Server.freezer.write_off(@decision.seen, form)
         }
 
         on.close()
       }
     >
       <p class="muted">
-        "For food that has spoiled, been spilled or been passed on. This {@kind} has {amount_text(listed.lot.left, @details.unit)} left."
+        "For food that has spoiled, been spilled or been passed on. This {noun(@kind)} has {amount_text(listed.lot.left, @details.unit)} left."
       </p>
       <AmountField
         label="Amount"
