@@ -4,9 +4,10 @@ import time { Date }
 import server/private_rows { Private }
 import ../share/amounts { Portion, Quantity }
 import ../share/clock { KitchenTime }
-import ./plan
+import ./leftovers
 import ./pledge_rules { progress_of, still_to_come }
 import ./state { CountLine, Freezing, Gift, Need, Pledge, State, returned_write_off }
+import ./plan_inputs
 
 // The claim in main.stet keeps any query from calling this.
 fn inside(row: Private<Pledge>) -> read Pledge? {
@@ -108,7 +109,7 @@ pub fn write_off_only_left(before: State, after: State, present: KitchenTime) ->
       was.map(it => it.written_off + returned_write_off(it.freezings, gift.freezings)) else 0
     gift.written_off <= earlier
       or gift.written_off - earlier
-        <= plan.left_of(before, id, Gift { ..gift, written_off: earlier }, present)
+        <= leftovers.left_of(before, id, Gift { ..gift, written_off: earlier }, present)
   })
 }
 
@@ -153,7 +154,7 @@ pub fn count_only_by_now(before: State, after: State, present: KitchenTime) -> B
 
 pub fn write_off_only_left_of_lines(before: State, after: State, present: KitchenTime) -> Bool {
   after.counts.all_changes(before.counts, (id, _, now) => {
-    plan.overdraft_of(before, id, now else return true, present) is none
+    leftovers.overdraft_of(before, id, now else return true, present) is none
   })
 }
 
@@ -233,8 +234,9 @@ fn Food.allows_correction(
     and (now.use_by == was.use_by or now.use_by > @use_by)
     and (more <= 0 or @can_give(db, more, now.entered, present))
     and (now.written_off <= was.written_off
-      or now.written_off - was.written_off
-        <= plan.left_of_freezing(db, @ingredient_id, @id, @line, at, more, now.use_by, present))
+      or now.written_off - was.written_off <= leftovers.left_of_freezing(
+        db, @ingredient_id, @id, @line, at, more, now.use_by, present,
+      ))
 }
 
 // Whether that much is left unfrozen, with no meal that a freezing entered then would pass over.
@@ -245,8 +247,8 @@ fn Food.can_give(
   entered: KitchenTime,
   present: KitchenTime,
 ) -> Bool {
-  amount <= plan.left_of_part(db, @ingredient_id, @id, @line, none, present)
-    and not plan.has_meal_between(db, @ingredient_id, @use_by, entered)
+  amount <= leftovers.left_of_part(db, @ingredient_id, @id, @line, none, present)
+    and not plan_inputs.has_meal_between(db, @ingredient_id, @use_by, entered)
 }
 
 // ## Pledges

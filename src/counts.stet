@@ -8,8 +8,8 @@ import ./access
 import ./definitions
 import ./gifts { Counted, Lot }
 import ./ingredients { Ingredient }
+import ./leftovers
 import ./meanwhile { Question }
-import ./plan
 import ./roles { Role }
 import ./state { Count, CountLine, State, frozen_amount }
 import ./stretches { minute_number }
@@ -233,7 +233,7 @@ export mutation write_off(edit db: State, edit tx: Tx, seen: Seen<Lot>, amount: 
   var count = find(db, count_id)
   at = find_line(count, line_id)
   present = db.clock(tx.now)
-  left = plan.left_of_lines(db, count_id, count, present)[at]
+  left = leftovers.left_of_lines(db, count_id, count, present)[at]
   seen.check_unchanged(Lot.of_line(count_id, count, at, left))
   if amount > left {
     fail gifts.too_little_left(db, count.ingredient_id, left, "amount")
@@ -244,7 +244,7 @@ export mutation write_off(edit db: State, edit tx: Tx, seen: Seen<Lot>, amount: 
 }
 
 pub fn put(edit db: State, id: Str, count: Count, present: KitchenTime) {
-  if plan.overdraft_of(db, id, count, present) is some(over) {
+  if leftovers.overdraft_of(db, id, count, present) is some(over) {
     fail gifts.too_little_left(db, count.ingredient_id, over.left, "lines[{over.line}].written_off")
   }
 

@@ -8,9 +8,10 @@ import ./access
 import ./counts
 import ./gifts { Lot }
 import ./ingredients
-import ./plan
+import ./leftovers
 import ./roles { Role }
 import ./state { CountLine, Freezing, Gift, State }
+import ./plan_inputs
 
 // The gift or the line that a lot is part of. `id` and `line` name it as a Supply's do.
 data Source {
@@ -42,7 +43,7 @@ fn Source.new(db: State, lot: Lot) -> Source {
 
 // The store's row for one of its freezings, or else for the part that isn't frozen.
 fn Source.lot(self, db: State, freezing: Size?, present: KitchenTime) -> Lot {
-  left = plan.left_of_part(db, @ingredient_id, @id, @line, freezing, present)
+  left = leftovers.left_of_part(db, @ingredient_id, @id, @line, freezing, present)
   Lot.of_part(db, @id, @line, freezing, left)
 }
 
@@ -69,7 +70,7 @@ fn Source.save(self, edit db: State, present: KitchenTime) {
 // A meal that was served after the food's own date may have had it from the freezer. A freezing
 // that's entered later than that passes over the meal, and so would count its share again.
 fn Source.check_is_in_time(self, db: State, use_by: Date, entered: KitchenTime) {
-  if plan.has_meal_between(db, @ingredient_id, use_by, entered) {
+  if plan_inputs.has_meal_between(db, @ingredient_id, use_by, entered) {
     fail calls.invalid(
       "A meal that needs this has been served since its use-by date, and may have had some. Count the shelves instead."
     )
@@ -121,7 +122,7 @@ fn Source.amend(edit self, db: State, at: Size, record: Record, present: Kitchen
   (was, Record { amount, use_by, written_off }) = (copy @freezings[at], record)
   if written_off > was.written_off {
     more: Quantity = amount - was.amount
-    left = plan.left_of_freezing(db, @ingredient_id, @id, @line, at, more, use_by, present)
+    left = leftovers.left_of_freezing(db, @ingredient_id, @id, @line, at, more, use_by, present)
     if written_off - was.written_off > left {
       fail gifts.too_little_left(db, @ingredient_id, left, field)
     }

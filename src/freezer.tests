@@ -15,6 +15,7 @@ import ./ingredients
 import ./main { play }
 import ./meals
 import ./people { invited }
+import ./plan
 import ./pledges
 import ./schedule
 import ./timeline

@@ -9,6 +9,7 @@ import ./access
 import ./definitions
 import ./deliveries
 import ./ingredients { Ingredient }
+import ./leftovers
 import ./meals
 import ./plan
 import ./pledge_rules { Progress, progress_of, unaccounted }
@@ -131,7 +132,7 @@ fn lots_of(db: State, ingredient: Ingredient, present: KitchenTime) -> List<List
   claim if succeeds { lists_every_gift(db, ingredient.id, result) }
 
   current = plan.for_ingredient(db, ingredient.id, present)
-  fates = current.fates()
+  fates = leftovers.fates_of(current)
   var lots = List<ListedLot>()
   for at, supply in current.supplies {
     invariant every earlier in current.supplies[..at] {
@@ -187,7 +188,7 @@ pub fn find(db: State, id: Str) -> Gift {
 }
 
 fn current_lot(db: State, id: Str, gift: Gift, present: KitchenTime) -> Lot {
-  Lot(id, gift, plan.left_of(db, id, gift, present))
+  Lot(id, gift, leftovers.left_of(db, id, gift, present))
 }
 
 pub fn Arrival.check(self, present: KitchenTime) {
@@ -298,7 +299,7 @@ fn check_is_left(
   present: KitchenTime,
   field: Str,
 ) {
-  left = plan.left_of(db, id, gift, present)
+  left = leftovers.left_of(db, id, gift, present)
   if amount > left { fail too_little_left(db, gift.ingredient_id, left, field) }
 }
 

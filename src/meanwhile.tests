@@ -17,6 +17,7 @@ import ./helpers {
   TestKitchen, arrival, end_of_may, found, gaps, hour, is_frozen, is_gift, is_line, last_sunday,
   lunch, march, open_kitchen, row_where, sheet, shelf, with_milk, with_milk_lunches,
 }
+import ./leftovers
 import ./main { play }
 import ./meals
 import ./people { invited }
@@ -323,7 +324,13 @@ test "a sheet that's saved at once leaves just what was found, and drops no late
       :freeze => {
         current = plan.for_ingredient(db, "milk", db.clock(tx.now))
         first = current.supplies[0]
-        lot = gifts.Lot.of_part(db, first.id, first.line, none, current.fates()[0].left())
+        lot = gifts.Lot.of_part(
+          db,
+          first.id,
+          first.line,
+          none,
+          leftovers.fates_of(current)[0].left(),
+        )
         freezer.freeze(edit db, edit tx, Seen.of(lot), 1, end_of_may)
         if minutes > 0 { is_frozen_since = true }
       }
@@ -339,6 +346,7 @@ test "a sheet that's saved at once leaves just what was found, and drops no late
     return
   }
 
-  expect plan.for_ingredient(db, "milk", db.clock(tx.now)).fates().map(it => it.left()) == [10]
+  expect leftovers.fates_of(plan.for_ingredient(db, "milk", db.clock(tx.now))).map(it => it.left())
+    == [10]
   expect not is_frozen_since
 }

@@ -5,10 +5,11 @@ import server/backend { Now, User }
 import ../share/amounts { Quantity }
 import ../share/clock { KitchenTime }
 import ../share/horizons { Horizon }
+import ./covers { Cover, covers_of }
 import ./definitions
 import ./ingredients { Ingredient }
 import ./meals
-import ./plan { Cover, Plan }
+import ./plan { Plan }
 import ./state { State }
 
 // An amount of one ingredient, for one meal.
@@ -146,7 +147,7 @@ fn need_of(
   }
 
   var need = Need { ingredient, total: Cover { needed: 0, short: 0 }, gaps: [], later_gap: none }
-  for d, cover in current.covers() {
+  for d, cover in covers_of(current) {
     invariant every gap in need.gaps {
       d > 0
         and (gap.date.day_number(), gap.served_at)

@@ -2,8 +2,9 @@
 // keeps a running balance, and takes each meal off the shelf as it's served, one liter at a time.
 // So nothing that comes later can feed that meal.
 import calls { Seen }
+import time
 import server/scenarios { wait }
-import ../share/amounts { Amount }
+import ../share/amounts { Amount, Quantity }
 import ./counts
 import ./deliveries
 import ./gifts
@@ -13,6 +14,7 @@ import ./helpers {
 import ./main { play }
 import ./meals
 import ./pledges
+import ./state { Count, CountLine, Freezing, Gift, Meal }
 
 type Liters = Int where 1 <= it <= 6
 type Days = Int where 0 <= it <= 4

@@ -5,9 +5,10 @@ import server/backend { Now, User }
 import ../share/amounts { Quantity }
 import ../share/clock { KitchenTime }
 import ./access
+import ./covers { Cover, covers_of }
 import ./ingredients { Ingredient }
 import ./meals { Meal, Series }
-import ./plan { Cover, Plan }
+import ./plan { Plan }
 import ./roles { Role }
 import ./state { State }
 import ./stretches
@@ -87,7 +88,7 @@ fn cover_each(
 }
 
 fn add_covers(edit by_id: Map<Text, CoveredMeal>, ingredient: Ingredient, shared: Plan) {
-  for d, cover in shared.covers() {
+  for d, cover in covers_of(shared) {
     if edit by_id.get(shared.demands[d].meal_id) is some(covered) {
       covered.lines.push(CoveredLine { ingredient, cover })
     }

@@ -7,6 +7,7 @@ import ../share/amounts { Amount, Portion, Quantity }
 import ../share/clock { KitchenTime }
 import ./account { joined, signed_in }
 import ./counts
+import ./covers { Cover }
 import ./expected
 import ./freezer
 import ./gifts { Arrival }
@@ -17,7 +18,6 @@ import ./ledger { Count, Food, Gift, Ledger, Line, Meal, Pledge, Sitting, Tub }
 import ./main { play }
 import ./meals
 import ./people { id_of }
-import ./plan { Cover }
 import ./pledges { OpenPledge, Terms }
 import ./state { ShelfDays }
 import ./deliveries

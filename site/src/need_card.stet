@@ -1,8 +1,8 @@
 // One ingredient that's short: its first gap, the later ones, and how much is already covered.
 import time { Date }
 import ../../share/amounts { Quantity, Unit, amount_text }
+import ../../src/covers { Cover }
 import ../../src/needs { MealAmount, Need }
-import ../../src/plan { Cover }
 import ./parts { DateTile }
 import ./words
 

@@ -8,8 +8,8 @@ import ./lot_facts { Kind, kind_of }
 import ./parts { AmountField, Buttons, FormDialog }
 
 table noun(kind: Kind) -> Str {
-  :gift => "gift"
-  :line(_) => "line of the count"
+  :gift           => "gift"
+  :line(_)        => "line of the count"
   :freezing(_, _) => "frozen food"
 }
 
