@@ -10,6 +10,7 @@ import ./helpers {
   sheet,
 }
 import ./ingredients
+import ./lots { Lot }
 import ./main { play }
 import ./people { invited }
 import ./state { Title }
@@ -178,7 +179,7 @@ fn try_calls_with_times(member: TestClient) {
   meal = meals.Meal { id: "any", details: lunch("Lunch", 9, []) }
   noon = KitchenTime { date: march(1), time: hour(12) }
   record = gifts.Record { arrival: arrival(1), written_off: 0 }
-  lot = gifts.Lot { id: "any", arrival: arrival(1), written_off: 0, left: 1 }
+  lot = Lot { id: "any", arrival: arrival(1), written_off: 0, left: 1 }
   open = pledges.OpenPledge { id: "any", terms: terms_of(:overdue) }
   frozen = freezer.Record { amount: 2, use_by: march(31), written_off: 0 }
   counted = counts.Record { date: march(1), time: hour(9), lines: [] }

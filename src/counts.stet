@@ -6,9 +6,9 @@ import ../share/amounts { Amount, Portion, max_count_lines }
 import ../share/clock { KitchenTime, Minute }
 import ./access
 import ./definitions
-import ./gifts { Counted, Lot }
 import ./ingredients { Ingredient }
 import ./leftovers
+import ./lots { Counted, Lot }
 import ./meanwhile { Question }
 import ./roles { Role }
 import ./state { Count, CountLine, State, frozen_amount }
@@ -236,7 +236,7 @@ export mutation write_off(edit db: State, edit tx: Tx, seen: Seen<Lot>, amount: 
   left = leftovers.left_of_lines(db, count_id, count, present)[at]
   seen.check_unchanged(Lot.of_line(count_id, count, at, left))
   if amount > left {
-    fail gifts.too_little_left(db, count.ingredient_id, left, "amount")
+    fail lots.too_little_left(db, count.ingredient_id, left, "amount")
   }
 
   count.lines[at].written_off += amount
@@ -245,7 +245,7 @@ export mutation write_off(edit db: State, edit tx: Tx, seen: Seen<Lot>, amount: 
 
 pub fn put(edit db: State, id: Str, count: Count, present: KitchenTime) {
   if leftovers.overdraft_of(db, id, count, present) is some(over) {
-    fail gifts.too_little_left(db, count.ingredient_id, over.left, "lines[{over.line}].written_off")
+    fail lots.too_little_left(db, count.ingredient_id, over.left, "lines[{over.line}].written_off")
   }
 
   db.counts.put(id, count)

@@ -6,9 +6,10 @@ import ../share/amounts { Amount, Portion, Quantity, amount_text }
 import ../share/clock { KitchenTime }
 import ./access
 import ./counts
-import ./gifts { Lot }
+import ./gifts
 import ./ingredients
 import ./leftovers
+import ./lots { Lot }
 import ./roles { Role }
 import ./state { CountLine, Freezing, Gift, State }
 import ./plan_inputs
@@ -90,7 +91,7 @@ export mutation freeze(edit db: State, edit tx: Tx, seen: Seen<Lot>, amount: Amo
   seen.check_unchanged(lot)
   source.check_is_in_time(db, lot.arrival.use_by, present)
   if amount > lot.left {
-    fail gifts.too_little_left(db, source.ingredient_id, lot.left, "amount")
+    fail lots.too_little_left(db, source.ingredient_id, lot.left, "amount")
   }
 
   if use_by <= lot.arrival.use_by {
@@ -124,7 +125,7 @@ fn Source.amend(edit self, db: State, at: Size, record: Record, present: Kitchen
     more: Quantity = amount - was.amount
     left = leftovers.left_of_freezing(db, @ingredient_id, @id, @line, at, more, use_by, present)
     if written_off - was.written_off > left {
-      fail gifts.too_little_left(db, @ingredient_id, left, field)
+      fail lots.too_little_left(db, @ingredient_id, left, field)
     }
   }
 

@@ -1,51 +1,25 @@
-// The store: what has arrived or been counted, and what's left of it. All of this is for
-// storekeepers.
+// Recording gifts and putting their records right, and the call that lists the store. All of this
+// is for storekeepers.
 import calls { Edit, Seen }
 import time { Date, TimeOfDay }
 import server/backend { Now, Tx, User }
-import ../share/amounts { Amount, Portion, Quantity, amount_text }
+import ../share/amounts { Amount, Portion, Quantity }
 import ../share/clock { KitchenTime, Minute }
 import ./access
-import ./definitions
 import ./deliveries
-import ./ingredients { Ingredient }
+import ./ingredients
 import ./leftovers
+import ./lots { ListedLot, Lot }
 import ./meals
-import ./plan
 import ./pledge_rules { Progress, progress_of, unaccounted }
 import ./roles { Role }
 import ./rows
-import ./state { Count, CountLine, Delivery, Freezing, Gift, State, frozen_amount }
-import ./stretches { Stretch }
+import ./state { Delivery, Gift, State, frozen_amount }
+import ./stretches
 
 pub data Arrival { amount: Amount, arrived: Date, arrived_at: Minute, use_by: Date }
 
-// Names one line of a count.
-pub data Counted { count_id: Text, line_id: Int }
-
-// How much was frozen, and the id of the lot that it was taken from.
-pub data FrozenPart { source_id: Text, amount: Amount }
-
-// A gift as it stands now, or else `counted` food, which arrived at the time of its count. `left`
-// is what should still be on the shelf. Each `frozen` part of either is a lot of its own, whose
-// `arrival` differs only in its use-by date.
-pub data Lot {
-  key id: Text,
-  arrival: Arrival,
-  written_off: Portion,
-  left: Quantity,
-  counted: Counted? = none,
-  frozen: FrozenPart? = none,
-}
-
-// `reserved` is the part of what's left that coming meals will use.
-pub data ListedLot { lot: Lot, ingredient: Ingredient, reserved: Quantity }
-
-// A lot is finished once nothing is left of it, or this long after its use-by date, which gives
-// time to throw it out.
-const days_remembered = 14
-
-fn Arrival.new(gift: Gift) -> Arrival {
+pub fn Arrival.new(gift: Gift) -> Arrival {
   Arrival {
     amount: gift.amount,
     arrived: gift.arrived,
@@ -54,133 +28,17 @@ fn Arrival.new(gift: Gift) -> Arrival {
   }
 }
 
-fn Lot.new(id: Str, gift: Gift, left: Quantity) -> Lot {
-  Lot { id, arrival: Arrival(gift), written_off: gift.written_off, left }
-}
-
-pub fn Lot.of_line(count_id: Str, count: Count, at: Size, left: Quantity) -> Lot {
-  CountLine { id, amount, use_by, written_off, freezings: _ } = count.lines[at]
-  Lot {
-    id: "{count_id}-{id}",
-    arrival: Arrival { amount, arrived: count.date, arrived_at: count.time, use_by },
-    written_off,
-    left,
-    counted: Counted { count_id, line_id: id },
-  }
-}
-
-// The lot for a supply that's in the store.
-pub fn Lot.of_part(db: State, id: Str, line: Size?, freezing: Size?, left: Quantity) -> Lot {
-  found = match line {
-    some(at) => db.counts.read(id, count => {
-      Lot.of_line(id, count, at, left).part(count.lines[at].freezings, freezing)
-    })
-    none => db.gifts.read(id, gift => Lot(id, gift, left).part(gift.freezings, freezing))
-  }
-
-  found else panic("its row has just been read")
-}
-
-fn Lot.part(take self, freezings: [Freezing], freezing: Size?) -> Lot {
-  Freezing { id, amount, use_by, written_off, .. } = freezings[freezing else return self]
-  Lot {
-    ..self,
-    id,
-    arrival: Arrival { ..@arrival, use_by },
-    written_off,
-    frozen: FrozenPart { source_id: @id, amount },
-  }
-}
-
-fn Lot.is_finished(self, today: Date) -> Bool {
-  @left == 0 or time.days_between(@arrival.use_by, today) > days_remembered
-}
-
-// Lists the lots that spoil soonest first. Of an ingredient's counts, it has only the latest.
+// Lists the whole store, and not just its gifts.
 export query list(user: User, db: State, now: Now, with_finished: Bool) -> List<ListedLot> {
   // A record can only be corrected or deleted from this list, so none is ever out of reach.
   claim if succeeds and with_finished {
-    every ingredient in ingredients.all(db) { lists_every_gift(db, ingredient.id, result) }
+    every ingredient in ingredients.all(db) { lots.lists_every_gift(db, ingredient.id, result) }
   }
 
   claim if succeeds { user.role >= Role.storekeeper.rank() }
 
   access.permit(user.role, :keep_store)
-  present = db.clock(now)
-  listed = ingredients.all(db)
-  var lots = List<ListedLot>()
-  for at, ingredient in listed {
-    invariant every done in listed[..at] { lists_every_gift(db, done.id, lots) }
-
-    lots.append(lots_of(db, ingredient, present))
-  }
-
-  lots
-    .filter(it => with_finished or not it.lot.is_finished(present.date))
-    .sorted_by(it => it.lot.arrival.use_by)
-}
-
-spec fn lists_every_gift(db: State, ingredient_id: Str, lots: [ListedLot]) -> Bool {
-  every id: Text {
-    if db.gifts.row(id) is some(gift) and gift.ingredient_id == ingredient_id {
-      any it in lots { it.lot.id == id }
-    }
-  }
-}
-
-fn lots_of(db: State, ingredient: Ingredient, present: KitchenTime) -> List<ListedLot> {
-  claim if succeeds { lists_every_gift(db, ingredient.id, result) }
-
-  current = plan.for_ingredient(db, ingredient.id, present)
-  fates = leftovers.fates_of(current)
-  var lots = List<ListedLot>()
-  for at, supply in current.supplies {
-    invariant every earlier in current.supplies[..at] {
-      earlier.is_pledge
-        or earlier.line is not none
-        or earlier.freezing is not none
-        or any it in lots { it.lot.id == earlier.id }
-    }
-
-    if supply.is_pledge { continue }
-    lot = Lot.of_part(db, supply.id, supply.line, supply.freezing, fates[at].left())
-    lots.push(ListedLot { lot, ingredient, reserved: fates[at].reserved })
-  }
-
-  lots + replaced_gifts(db, ingredient)
-}
-
-// The gifts that came by the time of the latest count, of which nothing is left.
-fn replaced_gifts(db: State, ingredient: Ingredient) -> List<ListedLot> {
-  claim every id: Text {
-    if db.gifts.row(id) is some(gift)
-        and gift.ingredient_id == ingredient.id
-        and not definitions.is_gift_in_stretch(db, ingredient.id, none, id) {
-      any it in result { it.lot.id == id }
-    }
-  }
-
-  marks = stretches.marks_of(db, ingredient.id)
-  latest = Stretch(marks, none)
-  proof stretches.is_as_counted(db, ingredient.id, marks, latest)
-  if latest.opening is none { return [] }
-  replaced = rows.gifts_of(db, ingredient.id)
-    .filter(((_, gift)) => not latest.holds(gift.arrived.day_number(), gift.arrived_at))
-  prove every id: Text {
-    if db.gifts.row(id) is some(gift)
-        and gift.ingredient_id == ingredient.id
-        and not latest.holds(gift.arrived.day_number(), gift.arrived_at) {
-      any row in replaced { row.0 == id }
-    }
-  }
-
-  // Their freezings are listed too, since one may have to be put right before a correction.
-  frozen = replaced.flat_map(((id, gift)) => {
-    List.filled_by(gift.freezings.size, at => Lot(id, gift, 0).part(gift.freezings, at))
-  })
-
-  lots = replaced.map(((id, gift)) => Lot(id, gift, 0)) + frozen
-  lots.map(lot => ListedLot { lot, ingredient, reserved: 0 })
+  lots.in_store(db, db.clock(now), with_finished)
 }
 
 pub fn find(db: State, id: Str) -> Gift {
@@ -300,17 +158,9 @@ fn check_is_left(
   field: Str,
 ) {
   left = leftovers.left_of(db, id, gift, present)
-  if amount > left { fail too_little_left(db, gift.ingredient_id, left, field) }
-}
-
-pub fn too_little_left(
-  db: State,
-  ingredient_id: Str,
-  left: Quantity,
-  field: Str,
-) -> calls.CallError {
-  unit = ingredients.find(db, ingredient_id).unit
-  calls.invalid("Only {amount_text(left, unit)} of this is left.", field: field)
+  if amount > left {
+    fail lots.too_little_left(db, gift.ingredient_id, left, field)
+  }
 }
 
 // For a gift that was recorded by mistake.

@@ -7,9 +7,10 @@ import ../share/amounts { Amount, Quantity, number_text }
 import ../share/clock { Minute, midnight }
 import ./account { signed_in }
 import ./counts { Answer, Entry, Line, Sheet }
-import ./gifts { Arrival, Lot }
+import ./gifts { Arrival }
 import ./ingredients
 import ./kitchen
+import ./lots { Lot }
 import ./meals
 import ./needs
 import ./pledges { Terms }

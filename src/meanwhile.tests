@@ -18,6 +18,7 @@ import ./helpers {
   lunch, march, open_kitchen, row_where, sheet, shelf, with_milk, with_milk_lunches,
 }
 import ./leftovers
+import ./lots { Lot }
 import ./main { play }
 import ./meals
 import ./people { invited }
@@ -324,13 +325,7 @@ test "a sheet that's saved at once leaves just what was found, and drops no late
       :freeze => {
         current = plan.for_ingredient(db, "milk", db.clock(tx.now))
         first = current.supplies[0]
-        lot = gifts.Lot.of_part(
-          db,
-          first.id,
-          first.line,
-          none,
-          leftovers.fates_of(current)[0].left(),
-        )
+        lot = Lot.of_part(db, first.id, first.line, none, leftovers.fates_of(current)[0].left())
         freezer.freeze(edit db, edit tx, Seen.of(lot), 1, end_of_may)
         if minutes > 0 { is_frozen_since = true }
       }

@@ -11,6 +11,7 @@ import ./gifts
 import ./helpers {
   TestKitchen, arrival, found, gaps, hour, lunch, march, open_kitchen, pledge, sheet,
 }
+import ./lots { Lot }
 import ./main { play }
 import ./meals
 import ./pledges
@@ -119,7 +120,7 @@ fn Pantry.gaps(self) -> List<Text> {
 
 fn amount(liters: Liters) -> Amount { Amount.of(Quantity(liters)) else never }
 
-fn usable_lots(kitchen: TestKitchen, today: Int) -> List<gifts.Lot> {
+fn usable_lots(kitchen: TestKitchen, today: Int) -> List<Lot> {
   lots = kitchen.admin.send(Server.gifts.list(false)).map(it => it.lot)
   lots.filter(lot => lot.arrival.use_by.day >= today)
 }

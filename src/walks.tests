@@ -15,6 +15,7 @@ import ./helpers { TestKitchen, alone, hour, march, open_kitchen }
 import ./ingredients
 import ./kitchen { Settings }
 import ./ledger { Count, Food, Gift, Ledger, Line, Meal, Pledge, Sitting, Tub }
+import ./lots { Counted, FrozenPart, Lot }
 import ./main { play }
 import ./meals
 import ./people { id_of }
@@ -273,9 +274,9 @@ fn record_of(gift: Gift) -> gifts.Record {
   gifts.Record { arrival: arrival_of(gift), written_off: Portion.of(gift.written_off) else never }
 }
 
-fn Walk.lot_of(self, gift: Gift) -> gifts.Lot {
+fn Walk.lot_of(self, gift: Gift) -> Lot {
   gifts.Record { arrival, written_off } = record_of(gift)
-  gifts.Lot { id: gift.id, arrival, written_off, left: @ledger.left(gift) }
+  Lot { id: gift.id, arrival, written_off, left: @ledger.left(gift) }
 }
 
 fn Walk.filled(self, gift: Gift, parcel: Parcel) -> Gift {
@@ -348,15 +349,15 @@ fn count_record(count: Count) -> counts.Record {
   counts.Record { date: date(count.at.0), time: hour(count.at.1), lines }
 }
 
-fn Walk.line_lot(self, count: Count, at: Int) -> gifts.Lot {
+fn Walk.line_lot(self, count: Count, at: Int) -> Lot {
   (record, id) = (count_record(count), count.jug(count.lines[at]).id)
   counts.Line { id: line_id, amount, use_by, written_off } = record.lines[at]
-  gifts.Lot {
+  Lot {
     id,
     arrival: Arrival { amount, arrived: record.date, arrived_at: record.time, use_by },
     written_off,
     left: @ledger.left_in(count.food, id),
-    counted: gifts.Counted { count_id: count.id, line_id },
+    counted: Counted { count_id: count.id, line_id },
   }
 }
 
@@ -452,21 +453,21 @@ fn Walk.delete_count(edit self, at: Int) {
 // ## A storekeeper's freezer
 
 // Every gift and every line, whether or not a count has replaced it.
-fn Walk.sources(self) -> List<(gifts.Lot, Food)> {
+fn Walk.sources(self) -> List<(Lot, Food)> {
   @ledger.gifts.map(gift => (@lot_of(gift), gift.food)) + @ledger.counts.flat_map(
     it => List.filled_by(it.lines.size, at => (@line_lot(it, at), it.food))
   )
 }
 
-fn Walk.frozen_lot(self, tub: Tub) -> gifts.Lot {
+fn Walk.frozen_lot(self, tub: Tub) -> Lot {
   (source, food) = copy @sources().first_where(it => it.0.id == tub.source_id) else never
-  gifts.Lot {
+  Lot {
     id: tub.id,
     arrival: Arrival { ..source.arrival, use_by: date(tub.use_by) },
     written_off: Portion.of(tub.written_off) else never,
     left: @ledger.left_in(food, tub.id),
     counted: source.counted,
-    frozen: gifts.FrozenPart { source_id: source.id, amount: as_amount(tub.amount) },
+    frozen: FrozenPart { source_id: source.id, amount: as_amount(tub.amount) },
   }
 }
 

@@ -4,7 +4,7 @@ import editing { Draft }
 import time { Date }
 import ../../share/amounts { Amount, amount_text, field_text }
 import ../../src/freezer
-import ../../src/gifts { ListedLot }
+import ../../src/lots { ListedLot }
 import ./layout { Field }
 import ./lot_facts { spare }
 import ./parts { AmountField, Buttons, FormDialog, trim_portion_zeros, trim_zeros }

@@ -4,8 +4,9 @@ import locale
 import widgets/toasts
 import ../../share/clock { KitchenTime }
 import ../../src/deliveries
-import ../../src/gifts { Arrival, ListedLot, Record }
+import ../../src/gifts { Arrival, Record }
 import ../../src/ingredients { Ingredient }
+import ../../src/lots { ListedLot }
 import ./at_present { AtPresent }
 import ./layout { Field }
 import ./parts {

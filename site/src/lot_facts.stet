@@ -1,6 +1,6 @@
 // What the store's screen and its dialogs work out from a row.
 import ../../share/amounts { Amount, Quantity }
-import ../../src/gifts { ListedLot, Lot }
+import ../../src/lots { ListedLot, Lot }
 
 // A freezing's `amount` is how much was frozen, of a line if it `is_counted`, or else of a gift.
 pub type Kind = gift | line(count_id: Text) | freezing(amount: Amount, is_counted: Bool)

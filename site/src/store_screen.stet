@@ -8,9 +8,10 @@ import widgets/dialog
 import widgets/menus
 import ../../share/amounts { Amount, Unit, amount_text }
 import ../../src/freezer
-import ../../src/gifts { ListedLot }
+import ../../src/gifts
 import ../../src/ingredients
 import ../../src/kitchen
+import ../../src/lots { ListedLot }
 import ./freezer_forms { CorrectFreezing, Freeze }
 import ./gift_forms { CorrectGift, RecordGift }
 import ./lot_facts { Kind, kind_of, spare }

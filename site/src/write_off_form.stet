@@ -3,7 +3,8 @@ import calls
 import ../../share/amounts { amount_text, field_text }
 import ../../src/counts
 import ../../src/freezer
-import ../../src/gifts { ListedLot }
+import ../../src/gifts
+import ../../src/lots { ListedLot }
 import ./lot_facts { Kind, kind_of }
 import ./parts { AmountField, Buttons, FormDialog }
 
