@@ -2,6 +2,7 @@
 // store, the clock or who gave what.
 import time { DayNumber, TimeOfDay }
 import ../share/amounts { Portion }
+import ./food { Part, Source }
 
 // Something that meals can use from `first_time` on `first_day`, to the end of `last_day`.
 // Counted food has its count's `id`, and `line` is its position there. Frozen food is named like
@@ -16,6 +17,13 @@ pub data Supply {
   first_time: TimeOfDay,
   last_day: DayNumber,
   lapse: Lapse? = none,
+}
+
+// Returns none for a pledge.
+pub fn Supply.part(self) -> Part? {
+  if @is_pledge { return none }
+  source: Source = if @line is some(at) { :line(@id, at) } else { :gift(@id) }
+  Part { source, freezing: @freezing }
 }
 
 // The time from the end of frozen food's old date, `after_day`, up to and including when the

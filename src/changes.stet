@@ -4,7 +4,8 @@ import time { Date }
 import server/private_rows { Private }
 import ../share/amounts { Portion, Quantity }
 import ../share/clock { KitchenTime }
-import ./leftovers
+import ./food { Part, Row, Source }
+import ./leftovers { left_of }
 import ./pledge_rules { progress_of, still_to_come }
 import ./state { CountLine, Freezing, Gift, Need, Pledge, State, returned_write_off }
 import ./plan_inputs
@@ -107,9 +108,10 @@ pub fn write_off_only_left(before: State, after: State, present: KitchenTime) ->
     gift = now else return true
     earlier: Portion =
       was.map(it => it.written_off + returned_write_off(it.freezings, gift.freezings)) else 0
-    gift.written_off <= earlier
-      or gift.written_off - earlier
-        <= leftovers.left_of(before, id, Gift { ..gift, written_off: earlier }, present)
+    if gift.written_off <= earlier { return true }
+    unspilled = Row.gift(id, Gift { ..gift, written_off: earlier })
+    gift.written_off - earlier
+      <= left_of(before, Part { source: :gift(id) }, present, supposing: unspilled)
   })
 }
 
@@ -169,8 +171,8 @@ pub fn keep_counts_in_place(before: State, after: State) -> Bool {
 pub fn freeze_only_left(before: State, after: State, present: KitchenTime) -> Bool {
   after.gifts.all_changes(before.gifts, (id, was, now) => {
     gift = now else return true
-    food = Food { ingredient_id: gift.ingredient_id, id, line: none, use_by: gift.use_by }
-    food.gives_only_left(before, was?.freezings else [], gift.freezings, present)
+    change = FreezerChange { source: :gift(id), ingredient_id: gift.ingredient_id, own_date: gift.use_by, was: was?.freezings else [], now: gift.freezings }
+    change.takes_only_left(before, present)
   })
 }
 
@@ -181,8 +183,8 @@ pub fn freeze_only_left_of_lines(before: State, after: State, present: KitchenTi
     count.lines.all(line => {
       if keeps_freezings(saved, line) { return true }
       at = saved.find_where(it => it.id == line.id) else return false
-      food = Food { ingredient_id: count.ingredient_id, id, line: at, use_by: line.use_by }
-      food.gives_only_left(before, saved[at].freezings, line.freezings, present)
+      change = FreezerChange { source: :line(id, at), ingredient_id: count.ingredient_id, own_date: line.use_by, was: saved[at].freezings, now: line.freezings }
+      change.takes_only_left(before, present)
     })
   })
 }
@@ -192,63 +194,48 @@ fn keeps_freezings(saved: [CountLine], line: CountLine) -> Bool {
   line.freezings.is_empty() or saved.any(it => it.id == line.id and it.freezings == line.freezings)
 }
 
-// A gift or a line, named as a Supply is, with its own date.
-data Food { ingredient_id: Text, id: Text, line: Size?, use_by: Date }
-
-// Whether each freezing is as it was, or is a new one or a correction that takes only what's left.
-fn Food.gives_only_left(
-  self,
-  db: State,
-  was: [Freezing],
-  now: [Freezing],
-  present: KitchenTime,
-) -> Bool {
-  if now.size > was.size {
-    return now.size == was.size + 1 and now.all(it => was.has(it) or @allows_new(db, it, present))
-  }
-
-  now.all(freezing => {
-    if was.has(freezing) { return true }
-    at = was.find_where(it => it.id == freezing.id) else return false
-    @allows_correction(db, at, was[at], freezing, present)
-  })
+// How one source's freezings have changed. The rules read this from the rows for themselves, so
+// that they don't share a slip in how the freezer does.
+data FreezerChange {
+  source: Source,
+  ingredient_id: Text,
+  own_date: Date,
+  was: List<Freezing>,
+  now: List<Freezing>,
 }
 
-fn Food.allows_new(self, db: State, freezing: Freezing, present: KitchenTime) -> Bool {
+// Whether each freezing is as it was, or is a new one or a correction that takes only what's left.
+fn FreezerChange.takes_only_left(self, db: State, present: KitchenTime) -> Bool {
+  if @now.size > @was.size {
+    return @now.size == @was.size + 1 and @now.all(it => @was.has(it) or @allows_new(db, it, present))
+  }
+
+  @now.all(it => @was.has(it) or @allows_correction(db, it, present))
+}
+
+fn FreezerChange.allows_new(self, db: State, freezing: Freezing, present: KitchenTime) -> Bool {
   freezing.written_off == 0
-    and freezing.use_by > @use_by
-    and @can_give(db, freezing.amount, freezing.entered, present)
+    and freezing.use_by > @own_date
+    and @can_take(db, freezing.amount, freezing.entered, present)
 }
 
 // If its amount or its date changes too, what's left to write off goes by the new ones.
-fn Food.allows_correction(
-  self,
-  db: State,
-  at: Size,
-  was: Freezing,
-  now: Freezing,
-  present: KitchenTime,
-) -> Bool {
+fn FreezerChange.allows_correction(self, db: State, now: Freezing, present: KitchenTime) -> Bool {
+  at = @was.find_where(it => it.id == now.id) else return false
+  (was, part) = (@was[at], Part { source: @source, freezing: at })
   more: Quantity = now.amount - was.amount
   now.entered == was.entered
-    and (now.use_by == was.use_by or now.use_by > @use_by)
-    and (more <= 0 or @can_give(db, more, now.entered, present))
+    and (now.use_by == was.use_by or now.use_by > @own_date)
+    and (more <= 0 or @can_take(db, more, now.entered, present))
     and (now.written_off <= was.written_off
-      or now.written_off - was.written_off <= leftovers.left_of_freezing(
-        db, @ingredient_id, @id, @line, at, more, now.use_by, present,
-      ))
+      or now.written_off - was.written_off
+        <= left_of(db, part, present, supposing: @source.refrozen(db, at, now.amount, now.use_by)))
 }
 
 // Whether that much is left unfrozen, with no meal that a freezing entered then would pass over.
-fn Food.can_give(
-  self,
-  db: State,
-  amount: Quantity,
-  entered: KitchenTime,
-  present: KitchenTime,
-) -> Bool {
-  amount <= leftovers.left_of_part(db, @ingredient_id, @id, @line, none, present)
-    and not plan_inputs.has_meal_between(db, @ingredient_id, @use_by, entered)
+fn FreezerChange.can_take(self, db: State, amount: Quantity, entered: KitchenTime, present: KitchenTime) -> Bool {
+  amount <= left_of(db, Part { source: @source }, present)
+    and not plan_inputs.has_meal_between(db, @ingredient_id, @own_date, entered)
 }
 
 // ## Pledges

@@ -6,6 +6,7 @@ import ../share/amounts { Amount, Portion, max_count_lines }
 import ../share/clock { KitchenTime, Minute }
 import ./access
 import ./definitions
+import ./food { Part }
 import ./ingredients { Ingredient }
 import ./leftovers
 import ./lots { Counted, Lot }
@@ -233,10 +234,10 @@ export mutation write_off(edit db: State, edit tx: Tx, seen: Seen<Lot>, amount: 
   var count = find(db, count_id)
   at = find_line(count, line_id)
   present = db.clock(tx.now)
-  left = leftovers.left_of_lines(db, count_id, count, present)[at]
-  seen.check_unchanged(Lot.of_line(count_id, count, at, left))
-  if amount > left {
-    fail lots.too_little_left(db, count.ingredient_id, left, "amount")
+  lot = lots.current(db, Part { source: :line(count_id, at) }, present)
+  seen.check_unchanged(lot)
+  if amount > lot.left {
+    fail lots.too_little_left(db, count.ingredient_id, lot.left, "amount")
   }
 
   count.lines[at].written_off += amount

@@ -2,76 +2,29 @@
 import calls { Edit, Seen }
 import time { Date }
 import server/backend { Tx }
-import ../share/amounts { Amount, Portion, Quantity, amount_text }
+import ../share/amounts { Amount, Portion, amount_text }
 import ../share/clock { KitchenTime }
 import ./access
 import ./counts
-import ./gifts
+import ./food { Part, Row, Source }
 import ./ingredients
 import ./leftovers
 import ./lots { Lot }
 import ./roles { Role }
-import ./state { CountLine, Freezing, Gift, State }
+import ./state { Freezing, State }
 import ./plan_inputs
 
-// The gift or the line that a lot is part of. `id` and `line` name it as a Supply's do.
-data Source {
-  ingredient_id: Text,
-  id: Text,
-  line: Size?,
-  written_off: Portion,
-  freezings: List<Freezing>,
-}
-
-fn Source.new(db: State, lot: Lot) -> Source {
-  if lot.counted is some(counted) {
-    count = counts.find(db, counted.count_id)
-    line = counts.find_line(count, counted.line_id)
-    CountLine { written_off, freezings, .. } = count.lines[line]
-    return Source {
-      ingredient_id: count.ingredient_id,
-      id: counted.count_id,
-      line,
-      written_off,
-      freezings,
-    }
-  }
-
-  id = lot.frozen?.source_id else lot.id
-  Gift { ingredient_id, written_off, freezings, .. } = gifts.find(db, id)
-  Source { ingredient_id, id, line: none, written_off, freezings }
-}
-
-// The store's row for one of its freezings, or else for the part that isn't frozen.
-fn Source.lot(self, db: State, freezing: Size?, present: KitchenTime) -> Lot {
-  left = leftovers.left_of_part(db, @ingredient_id, @id, @line, freezing, present)
-  Lot.of_part(db, @id, @line, freezing, left)
-}
-
-fn Source.save(self, edit db: State, present: KitchenTime) {
-  match @line {
-    some(at) => {
-      var count = counts.find(db, @id)
-      count.lines[at] = CountLine {
-        ..count.lines[at],
-        written_off: @written_off,
-        freezings: @freezings,
-      }
-
-      counts.put(edit db, @id, count, present)
-    }
-    none => db.gifts.put(@id, Gift {
-      ..gifts.find(db, @id),
-      written_off: @written_off,
-      freezings: @freezings,
-    })
+fn save(edit db: State, row: Row, present: KitchenTime) {
+  match row {
+    :gift(id, gift) => db.gifts.put(id, gift)
+    :count(id, count) => counts.put(edit db, id, count, present)
   }
 }
 
 // A meal that was served after the food's own date may have had it from the freezer. A freezing
 // that's entered later than that passes over the meal, and so would count its share again.
-fn Source.check_is_in_time(self, db: State, use_by: Date, entered: KitchenTime) {
-  if plan_inputs.has_meal_between(db, @ingredient_id, use_by, entered) {
+fn check_is_in_time(db: State, source: Source, use_by: Date, entered: KitchenTime) {
+  if plan_inputs.has_meal_between(db, source.ingredient_id(db), use_by, entered) {
     fail calls.invalid(
       "A meal that needs this has been served since its use-by date, and may have had some. Count the shelves instead."
     )
@@ -85,32 +38,34 @@ export mutation freeze(edit db: State, edit tx: Tx, seen: Seen<Lot>, amount: Amo
 
   access.permit(tx.role, :keep_store)
   if seen.value.frozen is not none { fail calls.invalid("That's already frozen.") }
-  var source = Source(db, seen.value)
+  source = seen.value.find_source(db)
   present = db.clock(tx.now)
-  lot = source.lot(db, none, present)
+  lot = lots.current(db, Part { source }, present)
   seen.check_unchanged(lot)
-  source.check_is_in_time(db, lot.arrival.use_by, present)
+  check_is_in_time(db, source, lot.arrival.use_by, present)
   if amount > lot.left {
-    fail lots.too_little_left(db, source.ingredient_id, lot.left, "amount")
+    fail lots.too_little_left(db, source.ingredient_id(db), lot.left, "amount")
   }
 
   if use_by <= lot.arrival.use_by {
     fail calls.invalid("The new use-by date has to be later than the old one.", field: "use_by")
   }
 
-  source.freezings.push(Freezing { id: tx.new_id(), amount, use_by, entered: present })
-  source.save(edit db, present)
+  var freezings = source.freezings(db)
+  freezings.push(Freezing { id: tx.new_id(), amount, use_by, entered: present })
+  save(edit db, source.with_freezings(db, freezings), present)
 }
 
-fn Source.find(self, id: Str) -> Size {
-  @freezings.find_where(it => it.id == id)
+// Returns the freezing's position.
+fn find(db: State, source: Source, id: Str) -> Size {
+  source.freezings(db).find_where(it => it.id == id)
     else fail calls.not_found("That freezing has been undone.")
 }
 
 // Returns the position of the freezing that someone saw, and refuses if it has changed since.
-fn Source.find_unchanged(self, db: State, seen: Seen<Lot>, present: KitchenTime) -> Size {
-  at = @find(seen.value.id)
-  seen.check_unchanged(@lot(db, at, present))
+fn find_unchanged(db: State, source: Source, seen: Seen<Lot>, present: KitchenTime) -> Size {
+  at = find(db, source, seen.value.id)
+  seen.check_unchanged(lots.current(db, Part { source, freezing: at }, present))
   at
 }
 
@@ -119,19 +74,28 @@ pub data Record { amount: Amount, use_by: Date, written_off: Portion }
 
 // Only what's left can be written off, and that goes by the new amount and date. `field` is the one
 // that's at fault if there's too little.
-fn Source.amend(edit self, db: State, at: Size, record: Record, present: KitchenTime, field: Str) {
-  (was, Record { amount, use_by, written_off }) = (copy @freezings[at], record)
+fn amend(
+  edit db: State,
+  source: Source,
+  at: Size,
+  record: Record,
+  present: KitchenTime,
+  field: Str,
+) {
+  var freezings = source.freezings(db)
+  (was, Record { amount, use_by, written_off }) = (copy freezings[at], record)
   if written_off > was.written_off {
-    more: Quantity = amount - was.amount
-    left = leftovers.left_of_freezing(db, @ingredient_id, @id, @line, at, more, use_by, present)
+    refrozen = source.refrozen(db, at, amount, use_by)
+    left = leftovers.left_of(db, Part { source, freezing: at }, present, supposing: refrozen)
     if written_off - was.written_off > left {
-      fail lots.too_little_left(db, @ingredient_id, left, field)
+      fail lots.too_little_left(db, source.ingredient_id(db), left, field)
     }
   }
 
-  spec saved = @freezings
-  @freezings[at] = Freezing { ..was, amount, use_by, written_off }
-  prove every other, freezing in @freezings { other == at or saved.has(freezing) }
+  spec saved = freezings
+  freezings[at] = Freezing { ..was, amount, use_by, written_off }
+  prove every other, freezing in freezings { other == at or saved.has(freezing) }
+  save(edit db, source.with_freezings(db, freezings), present)
 }
 
 export mutation write_off(edit db: State, edit tx: Tx, seen: Seen<Lot>, amount: Amount) {
@@ -139,13 +103,12 @@ export mutation write_off(edit db: State, edit tx: Tx, seen: Seen<Lot>, amount: 
   claim identical(db, State { ..old db, gifts: db.gifts, counts: db.counts })
 
   access.permit(tx.role, :keep_store)
-  var source = Source(db, seen.value)
+  source = seen.value.find_source(db)
   present = db.clock(tx.now)
-  at = source.find_unchanged(db, seen, present)
-  was = copy source.freezings[at]
+  at = find_unchanged(db, source, seen, present)
+  was = copy source.freezings(db)[at]
   spilled = Record { amount: was.amount, use_by: was.use_by, written_off: was.written_off + amount }
-  source.amend(db, at, spilled, present, "amount")
-  source.save(edit db, present)
+  amend(edit db, source, at, spilled, present, "amount")
 }
 
 // The freezing keeps the time that it was entered, so the meals since then have had it as it's
@@ -155,11 +118,11 @@ export mutation correct(edit db: State, edit tx: Tx, lot: Lot, change: Edit<Reco
   claim identical(db, State { ..old db, gifts: db.gifts, counts: db.counts })
 
   access.permit(tx.role, :keep_store)
-  var source = Source(db, lot)
-  (at, present) = (source.find(lot.id), db.clock(tx.now))
-  Freezing { amount, use_by, entered, written_off, .. } = copy source.freezings[at]
+  source = lot.find_source(db)
+  (at, present) = (find(db, source, lot.id), db.clock(tx.now))
+  Freezing { amount, use_by, entered, written_off, .. } = copy source.freezings(db)[at]
   corrected = change.over(Record { amount, use_by, written_off })
-  rest = source.lot(db, none, present)
+  rest = lots.current(db, Part { source }, present)
   if corrected.use_by <= rest.arrival.use_by {
     fail calls.invalid(
       "That has to be later than the food's own use-by date, which is {rest.arrival.use_by}.",
@@ -172,15 +135,14 @@ export mutation correct(edit db: State, edit tx: Tx, lot: Lot, change: Edit<Reco
   }
 
   if corrected.amount > amount {
-    source.check_is_in_time(db, rest.arrival.use_by, entered)
+    check_is_in_time(db, source, rest.arrival.use_by, entered)
     if corrected.amount - amount > rest.left {
-      left = amount_text(rest.left, ingredients.find(db, source.ingredient_id).unit)
+      left = amount_text(rest.left, ingredients.find(db, source.ingredient_id(db)).unit)
       fail calls.invalid("Only {left} more is left unfrozen.", field: "amount")
     }
   }
 
-  source.amend(db, at, corrected, present, "written_off")
-  source.save(edit db, present)
+  amend(edit db, source, at, corrected, present, "written_off")
   corrected
 }
 
@@ -190,10 +152,10 @@ export mutation undo(edit db: State, edit tx: Tx, seen: Seen<Lot>) {
   claim identical(db, State { ..old db, gifts: db.gifts, counts: db.counts })
 
   access.permit(tx.role, :keep_store)
-  var source = Source(db, seen.value)
+  source = seen.value.find_source(db)
   present = db.clock(tx.now)
-  at = source.find_unchanged(db, seen, present)
-  undone = source.freezings.remove(at)
-  source.written_off += undone.written_off
-  source.save(edit db, present)
+  at = find_unchanged(db, source, seen, present)
+  var freezings = source.freezings(db)
+  undone = freezings.remove(at)
+  save(edit db, source.with_freezings(db, freezings, returned: undone.written_off), present)
 }

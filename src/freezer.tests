@@ -6,6 +6,7 @@ import server/scenarios { TestClient, kill, start, wait }
 import ../share/amounts { Quantity, number_text }
 import ./deliveries
 import ./expected
+import ./gifts
 import ./helpers {
   TestKitchen, arrival, correct_count, correct_gift, end_of_april, end_of_may, found, gaps, hour,
   is_frozen, lunch, march, open_kitchen, pledge, row, row_where, save_as_dated, sheet, table_rows,
@@ -573,12 +574,9 @@ fn in_liters(liters: Liters?) -> Amount? { Amount.of(Quantity(try liters)) }
 
 // The gift's unfrozen part comes first, and then each freezing.
 fn lots_in(db: State, now: Moment) -> List<Lot> {
-  source = Source(db, Lot { id: "gift", arrival: arrival(20), written_off: 0, left: 0 }) catch _ {
-    never
-  }
-
-  [source.lot(db, none, db.clock(now))]
-    + List.filled_by(source.freezings.size, at => source.lot(db, at, db.clock(now)))
+  (source, present) = (Source.gift("gift"), db.clock(now))
+  frozen = List.filled_by(source.freezings(db).size, at => Part { source, freezing: at })
+  ([Part { source }] + frozen).map(part => lots.current(db, part, present))
 }
 
 fn enter(edit db: State, edit tx: Tx, entry: Entry) {
@@ -613,7 +611,7 @@ fn enter(edit db: State, edit tx: Tx, entry: Entry) {
 fn with_daily_lunches() -> State {
   var db = State {}
   db.ingredients.insert("milk", state.Ingredient { name: "Milk", unit: :liters, keeps_days: 3 })
-  db.gifts.insert("gift", Gift {
+  db.gifts.insert("gift", state.Gift {
     ingredient_id: "milk",
     amount: 20,
     arrived: march(1),

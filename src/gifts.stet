@@ -3,10 +3,11 @@
 import calls { Edit, Seen }
 import time { Date, TimeOfDay }
 import server/backend { Now, Tx, User }
-import ../share/amounts { Amount, Portion, Quantity }
+import ../share/amounts { Amount, Portion }
 import ../share/clock { KitchenTime, Minute }
 import ./access
 import ./deliveries
+import ./food { Part }
 import ./ingredients
 import ./leftovers
 import ./lots { ListedLot, Lot }
@@ -43,10 +44,6 @@ export query list(user: User, db: State, now: Now, with_finished: Bool) -> List<
 
 pub fn find(db: State, id: Str) -> Gift {
   db.gifts.get(id) else fail calls.not_found("That gift has been deleted.")
-}
-
-fn current_lot(db: State, id: Str, gift: Gift, present: KitchenTime) -> Lot {
-  Lot(id, gift, leftovers.left_of(db, id, gift, present))
 }
 
 pub fn Arrival.check(self, present: KitchenTime) {
@@ -128,7 +125,11 @@ export mutation correct(edit db: State, edit tx: Tx, id: Text, change: Edit<Reco
 
   if written_off > saved.written_off {
     gift = Gift { ..saved, amount, arrived, arrived_at, use_by }
-    check_is_left(db, id, gift, written_off - saved.written_off, db.clock(tx.now), "written_off")
+    part = Part { source: :gift(id) }
+    left = leftovers.left_of(db, part, db.clock(tx.now), supposing: :gift(id, gift))
+    if written_off - saved.written_off > left {
+      fail lots.too_little_left(db, saved.ingredient_id, left, "written_off")
+    }
   }
 
   closed = deliveries.pledge_to_keep_closed(db, tx, saved)
@@ -143,24 +144,13 @@ export mutation write_off(edit db: State, edit tx: Tx, seen: Seen<Lot>, amount: 
   access.permit(tx.role, :keep_store)
   id = seen.value.id
   saved = find(db, id)
-  present = db.clock(tx.now)
-  seen.check_unchanged(current_lot(db, id, saved, present))
-  check_is_left(db, id, saved, amount, present, "amount")
-  db.gifts.put(id, Gift { ..saved, written_off: saved.written_off + amount })
-}
-
-fn check_is_left(
-  db: State,
-  id: Str,
-  gift: Gift,
-  amount: Quantity,
-  present: KitchenTime,
-  field: Str,
-) {
-  left = leftovers.left_of(db, id, gift, present)
-  if amount > left {
-    fail lots.too_little_left(db, gift.ingredient_id, left, field)
+  lot = lots.current(db, Part { source: :gift(id) }, db.clock(tx.now))
+  seen.check_unchanged(lot)
+  if amount > lot.left {
+    fail lots.too_little_left(db, saved.ingredient_id, lot.left, "amount")
   }
+
+  db.gifts.put(id, Gift { ..saved, written_off: saved.written_off + amount })
 }
 
 // For a gift that was recorded by mistake.
@@ -168,7 +158,7 @@ export mutation remove(edit db: State, edit tx: Tx, seen: Seen<Lot>) {
   access.permit(tx.role, :keep_store)
   id = seen.value.id
   saved = db.gifts.get(id) else return
-  seen.check_unchanged(current_lot(db, id, saved, db.clock(tx.now)))
+  seen.check_unchanged(lots.current(db, Part { source: :gift(id) }, db.clock(tx.now)))
   closed = deliveries.pledge_to_keep_closed(db, tx, saved)
   if saved.delivery is some(delivery) { reopen(edit db, tx, delivery.pledge_id) }
   db.gifts.remove(id)

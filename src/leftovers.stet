@@ -1,12 +1,13 @@
-// What the served meals have left of the food in the store.
-import time { Date }
+// What the served meals have left of the food in the store, which is all that may be written off or
+// frozen. Ask `left_of` about one part, or read a whole plan with `fates_of`.
 import ../share/amounts { Portion, Quantity }
 import ../share/clock { KitchenTime }
 import ./allocation { Demand, Share, Supply }
-import ./plan { Plan, Records, plan_of }
-import ./plan_inputs
+import ./food { Part, Row }
+import ./plan { Plan, plan_of }
+import ./plan_inputs { demand_of, gift_parts }
 import ./rows
-import ./state { Count, CountLine, Gift, State, returned_write_off }
+import ./state { Count, CountLine, State, returned_write_off }
 import ./stretches { Mark, Stretch }
 
 // What the served meals have left of one supply. Coming meals have `reserved` some of it, and the
@@ -50,122 +51,68 @@ pub fn fates_of(shared: Plan) -> List<Fate> {
   fates
 }
 
-// What the served meals would have left of a gift's unfrozen part, if it were saved like this under
-// `id`. Nothing is left once there has been a count.
-pub fn left_of(db: State, id: Str, gift: Gift, present: KitchenTime) -> Quantity {
+// What's left of one part, `supposing` that its gift or its count were saved like that, or else as
+// it stands. Nothing is left once a count has replaced it.
+pub fn left_of(db: State, part: Part, present: KitchenTime, supposing: Row? = none) -> Quantity {
+  row = supposing else (part.source.saved_row(db) else return 0)
+  left_with(db, row, present).get(part) else 0
+}
+
+// What's left of each part that would be in the store, if this row were saved.
+fn left_with(db: State, row: Row, present: KitchenTime) -> Map<Part, Quantity> {
   // It depends on nothing but the rows, so the store's rule gets the answer that a mutation got.
-  claim result == left_among(
-    db,
-    rows.all_counts_of(db, gift.ingredient_id).map(((count_id, count)) => Mark(count_id, count)),
-    rows.all_gifts_of(db, gift.ingredient_id)
-      .flat_map(((other_id, other)) => plan_inputs.gift_parts(other_id, other)),
-    rows.all_meals_with(db, gift.ingredient_id)
-      .map(((meal_id, meal)) => plan_inputs.demand_of(meal_id, meal, gift.ingredient_id, present)),
-    id,
-    gift,
+  claim identical(
+    result,
+    left_among(
+      db,
+      rows.all_counts_of(db, row.ingredient_id()).map(((id, count)) => Mark(id, count)),
+      rows.all_gifts_of(db, row.ingredient_id()).flat_map(((id, gift)) => gift_parts(id, gift)),
+      rows.all_meals_with(db, row.ingredient_id())
+        .map(((id, meal)) => demand_of(id, meal, row.ingredient_id(), present)),
+      row,
+    ),
   )
 
+  ingredient_id = row.ingredient_id()
   left_among(
     db,
-    stretches.marks_of(db, gift.ingredient_id),
-    plan_inputs.gift_supplies(db, gift.ingredient_id),
-    plan_inputs.demands_for(db, gift.ingredient_id, present),
-    id,
-    gift,
+    stretches.marks_of(db, ingredient_id),
+    plan_inputs.gift_supplies(db, ingredient_id),
+    plan_inputs.demands_for(db, ingredient_id, present),
+    row,
   )
 }
 
+// This plans the latest stretch with the row in place of the saved one. It leaves the pledges out,
+// since none feeds a served meal.
 fn left_among(
   db: State,
   marks: [Mark],
   gifts: [Supply],
   demands: [Demand],
-  id: Str,
-  changed: Gift,
-) -> Quantity {
-  others = gifts.filter(supply => supply.id != id)
-
-  // Gifts with the same dates and time are used in the order of their ids. No pledge feeds a served
-  // meal.
-  supplies = (others + plan_inputs.gift_parts(id, changed)).sorted_by(supply => supply.id[..])
-  latest = Stretch(marks, none)
-  current = plan_of(latest, supplies, demands, plan_inputs.opening_supplies(db, latest))
-  at = current.supplies.find_where(supply => supply.id == id and supply.freezing is none)
-    else return 0
-  fates_of(current)[at].left()
-}
-
-// What the served meals would have left of each line's unfrozen part, if the count were saved like
-// this under `id`. Nothing is left once there has been a later count.
-pub fn left_of_lines(db: State, id: Str, count: Count, present: KitchenTime) -> List<Quantity> {
-  claim result.size == count.lines.size
-
-  left_of_each(Records(db, count.ingredient_id, present), id, count)
-}
-
-fn left_of_each(records: Records, id: Str, count: Count) -> List<Quantity> {
-  var left = List.filled(count.lines.size, Quantity(0))
-  opening = Mark(id, count)
-  if records.marks.any(other => other.id != id and other.minute > opening.minute) { return left }
-  current = plan_of(
-    Stretch { opening, end: none },
-    records.gifts,
-    records.demands,
-    plan_inputs.line_supplies(id, count),
-  )
-  for s, fate in fates_of(current) {
-    supply = current.supplies[s]
-    if supply.line is some(at) and supply.freezing is none { left[at] = fate.left() }
-  }
-
-  left
-}
-
-// What the served meals have left of the supply that has this `id`, `line` and `freezing`. Nothing
-// is left once a count has replaced it.
-pub fn left_of_part(
-  db: State,
-  ingredient_id: Str,
-  id: Str,
-  line: Size?,
-  freezing: Size?,
-  present: KitchenTime,
-) -> Quantity {
-  left_in(Records(db, ingredient_id, present).plan_until(db, none, []), id, line, freezing)
-}
-
-fn left_in(shared: Plan, id: Str, line: Size?, freezing: Size?) -> Quantity {
-  at = shared.supplies.find_where(it => it.id == id and it.line == line and it.freezing == freezing)
-    else return 0
-  fates_of(shared)[at].left()
-}
-
-// What they would have left of a freezing that had this date, and `more` of the unfrozen part. That
-// is negative if it's to have less.
-pub fn left_of_freezing(
-  db: State,
-  ingredient_id: Str,
-  id: Str,
-  line: Size?,
-  freezing: Size,
-  more: Quantity,
-  use_by: Date,
-  present: KitchenTime,
-) -> Quantity {
-  current = Records(db, ingredient_id, present).plan_until(db, none, [])
-
-  // If the new date ties with another's, they're used in the order that they were recorded.
-  var supplies = current.supplies.sorted_by(it => (it.id[..], it.line else 0, it.freezing else 0))
-  for edit supply in supplies {
-    if supply.id != id or supply.line != line { continue }
-    if supply.freezing is none { supply.amount -= more }
-    if supply.freezing == freezing {
-      supply.amount += more
-      supply.last_day = use_by.day_number()
+  row: Row,
+) -> Map<Part, Quantity> {
+  current = match row {
+    :gift(id, gift) => {
+      // Gifts are in the order of their ids, which settles a tie.
+      changed =
+        gifts.filter(it => it.id < id) + gift_parts(id, gift) + gifts.filter(it => it.id > id)
+      latest = Stretch(marks, none)
+      plan_of(latest, changed, demands, plan_inputs.opening_supplies(db, latest))
+    }
+    :count(id, count) => {
+      opening = Mark(id, count)
+      if marks.any(other => other.id != id and other.minute > opening.minute) { return Map() }
+      plan_of(Stretch { opening, end: none }, gifts, demands, plan_inputs.line_supplies(id, count))
     }
   }
 
-  left_in(Plan(supplies, current.demands), id, line, freezing)
+  var left = Map<Part, Quantity>()
+  for at, fate in fates_of(current) {
+    if current.supplies[at].part() is some(part) { left[part] = fate.left() }
+  }
+
+  left
 }
 
 // A line that has less `left` than is being written off it.
@@ -183,11 +130,10 @@ pub fn overdraft_of(db: State, id: Str, count: Count, present: KitchenTime) -> O
     CountLine { ..line, written_off: min(earlier, line.written_off) }
   })
 
-  left = left_of_lines(db, id, Count { ..count, lines }, present)
+  left_of_parts = left_with(db, :count(id, Count { ..count, lines }), present)
   for at, line in count.lines {
-    if line.written_off - lines[at].written_off > left[at] {
-      return Overdraft { line: at, left: left[at] }
-    }
+    left = left_of_parts.get(Part { source: :line(id, at) }) else 0
+    if line.written_off - lines[at].written_off > left { return Overdraft { line: at, left } }
   }
 
   none

@@ -3,7 +3,9 @@ import calls
 import time { Date }
 import ../share/amounts { Amount, Portion, Quantity, amount_text }
 import ../share/clock { KitchenTime }
+import ./counts
 import ./definitions
+import ./food { Part, Source }
 import ./gifts { Arrival }
 import ./ingredients { Ingredient }
 import ./leftovers
@@ -37,11 +39,11 @@ pub data ListedLot { lot: Lot, ingredient: Ingredient, reserved: Quantity }
 // time to throw it out.
 const days_remembered = 14
 
-pub fn Lot.new(id: Str, gift: Gift, left: Quantity) -> Lot {
+fn Lot.new(id: Str, gift: Gift, left: Quantity) -> Lot {
   Lot { id, arrival: Arrival(gift), written_off: gift.written_off, left }
 }
 
-pub fn Lot.of_line(count_id: Str, count: Count, at: Size, left: Quantity) -> Lot {
+fn Lot.of_line(count_id: Str, count: Count, at: Size, left: Quantity) -> Lot {
   CountLine { id, amount, use_by, written_off, freezings: _ } = count.lines[at]
   Lot {
     id: "{count_id}-{id}",
@@ -52,19 +54,25 @@ pub fn Lot.of_line(count_id: Str, count: Count, at: Size, left: Quantity) -> Lot
   }
 }
 
-// The lot for a supply that's in the store.
-pub fn Lot.of_part(db: State, id: Str, line: Size?, freezing: Size?, left: Quantity) -> Lot {
-  found = match line {
-    some(at) => db.counts.read(id, count => {
-      Lot.of_line(id, count, at, left).part(count.lines[at].freezings, freezing)
+// The lot for one part, as it stands now.
+pub fn current(db: State, part: Part, present: KitchenTime) -> Lot {
+  Lot.of_part(db, part, leftovers.left_of(db, part, present))
+}
+
+fn Lot.of_part(db: State, part: Part, left: Quantity) -> Lot {
+  found = match part.source {
+    :gift(id) =>
+      db.gifts.read(id, gift => Lot(id, gift, left).narrowed(gift.freezings, part.freezing))
+    :line(id, at) => db.counts.read(id, count => {
+      Lot.of_line(id, count, at, left).narrowed(count.lines[at].freezings, part.freezing)
     })
-    none => db.gifts.read(id, gift => Lot(id, gift, left).part(gift.freezings, freezing))
   }
 
   found else panic("its row has just been read")
 }
 
-fn Lot.part(take self, freezings: [Freezing], freezing: Size?) -> Lot {
+// Narrows the lot of a gift or a line to one of its freezings, if one is named.
+fn Lot.narrowed(take self, freezings: [Freezing], freezing: Size?) -> Lot {
   Freezing { id, amount, use_by, written_off, .. } = freezings[freezing else return self]
   Lot {
     ..self,
@@ -73,6 +81,17 @@ fn Lot.part(take self, freezings: [Freezing], freezing: Size?) -> Lot {
     written_off,
     frozen: FrozenPart { source_id: @id, amount },
   }
+}
+
+// The gift or the line that a lot from the page is part of. It's refused if that has gone.
+pub fn Lot.find_source(self, db: State) -> Source {
+  if @counted is some(Counted { count_id, line_id }) {
+    return :line(count_id, counts.find_line(counts.find(db, count_id), line_id))
+  }
+
+  id = @frozen?.source_id else @id
+  _ = gifts.find(db, id)
+  :gift(id)
 }
 
 fn Lot.is_finished(self, today: Date) -> Bool {
@@ -109,19 +128,18 @@ pub spec fn lists_every_gift(db: State, ingredient_id: Str, lots: [ListedLot]) -
 fn lots_of(db: State, ingredient: Ingredient, present: KitchenTime) -> List<ListedLot> {
   claim if succeeds { lists_every_gift(db, ingredient.id, result) }
 
-  current = plan.for_ingredient(db, ingredient.id, present)
-  fates = leftovers.fates_of(current)
+  latest = plan.for_ingredient(db, ingredient.id, present)
+  fates = leftovers.fates_of(latest)
   var lots = List<ListedLot>()
-  for at, supply in current.supplies {
-    invariant every earlier in current.supplies[..at] {
+  for at, supply in latest.supplies {
+    invariant every earlier in latest.supplies[..at] {
       earlier.is_pledge
         or earlier.line is not none
         or earlier.freezing is not none
         or any it in lots { it.lot.id == earlier.id }
     }
 
-    if supply.is_pledge { continue }
-    lot = Lot.of_part(db, supply.id, supply.line, supply.freezing, fates[at].left())
+    lot = Lot.of_part(db, supply.part() else continue, fates[at].left())
     lots.push(ListedLot { lot, ingredient, reserved: fates[at].reserved })
   }
 
@@ -154,7 +172,7 @@ fn replaced_gifts(db: State, ingredient: Ingredient) -> List<ListedLot> {
 
   // Their freezings are listed too, since one may have to be put right before a correction.
   frozen = replaced.flat_map(((id, gift)) => {
-    List.filled_by(gift.freezings.size, at => Lot(id, gift, 0).part(gift.freezings, at))
+    List.filled_by(gift.freezings.size, at => Lot(id, gift, 0).narrowed(gift.freezings, at))
   })
 
   lots = replaced.map(((id, gift)) => Lot(id, gift, 0)) + frozen

@@ -18,7 +18,7 @@ import ./helpers {
   lunch, march, open_kitchen, row_where, sheet, shelf, with_milk, with_milk_lunches,
 }
 import ./leftovers
-import ./lots { Lot }
+import ./lots
 import ./main { play }
 import ./meals
 import ./people { invited }
@@ -323,9 +323,7 @@ test "a sheet that's saved at once leaves just what was found, and drops no late
         _ = meals.add(edit db, edit tx, details, :once, none)
       }
       :freeze => {
-        current = plan.for_ingredient(db, "milk", db.clock(tx.now))
-        first = current.supplies[0]
-        lot = Lot.of_part(db, first.id, first.line, none, leftovers.fates_of(current)[0].left())
+        lot = lots.in_store(db, db.clock(tx.now), false)[0].lot
         freezer.freeze(edit db, edit tx, Seen.of(lot), 1, end_of_may)
         if minutes > 0 { is_frozen_since = true }
       }
@@ -341,7 +339,7 @@ test "a sheet that's saved at once leaves just what was found, and drops no late
     return
   }
 
-  expect leftovers.fates_of(plan.for_ingredient(db, "milk", db.clock(tx.now))).map(it => it.left())
-    == [10]
+  current = plan.for_ingredient(db, "milk", db.clock(tx.now))
+  expect leftovers.fates_of(current).map(it => it.left()) == [10]
   expect not is_frozen_since
 }

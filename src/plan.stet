@@ -110,7 +110,7 @@ pub fn until_each(
 }
 
 // All of one ingredient's counts, gifts and meals, which are read once for any number of plans.
-pub data Records {
+data Records {
   ingredient_id: Text,
   present: KitchenTime,
   marks: List<Mark>,
@@ -129,7 +129,7 @@ spec fn Records.are_all_of(self, db: State) -> Bool {
     and definitions.repeats_no_meal(@demands)
 }
 
-pub fn Records.new(db: State, ingredient_id: Str, present: KitchenTime) -> Records {
+fn Records.new(db: State, ingredient_id: Str, present: KitchenTime) -> Records {
   claim result.are_all_of(db)
     and result.ingredient_id == ingredient_id
     and result.present == present
@@ -143,7 +143,7 @@ pub fn Records.new(db: State, ingredient_id: Str, present: KitchenTime) -> Recor
   }
 }
 
-pub fn Records.plan_until(self, db: State, end: MinuteNumber?, pledged: [Supply]) -> Plan {
+fn Records.plan_until(self, db: State, end: MinuteNumber?, pledged: [Supply]) -> Plan {
   proved require @are_all_of(db)
   proved require definitions.repeats_no_supply(pledged)
     and every supply in pledged { supply.is_pledge and supply.line is none }
