@@ -2,16 +2,14 @@
 // store, the clock or who gave what.
 import time { DayNumber, TimeOfDay }
 import ../share/amounts { Portion }
-import ./food { Part, Source }
+import ./food { Part }
+
+// A supply is a pledge that's awaited, or some food that's in the store.
+pub type Origin = pledge(id: Text) | store(Part)
 
 // Something that meals can use from `first_time` on `first_day`, to the end of `last_day`.
-// Counted food has its count's `id`, and `line` is its position there. Frozen food is named like
-// the gift or the line that it's part of, and `freezing` is its position in that.
 pub data Supply {
-  id: Text,
-  line: Size? = none,
-  freezing: Size? = none,
-  is_pledge: Bool,
+  origin: Origin,
   amount: Portion,
   first_day: DayNumber,
   first_time: TimeOfDay,
@@ -19,12 +17,7 @@ pub data Supply {
   lapse: Lapse? = none,
 }
 
-// Returns none for a pledge.
-pub fn Supply.part(self) -> Part? {
-  if @is_pledge { return none }
-  source: Source = if @line is some(at) { :line(@id, at) } else { :gift(@id) }
-  Part { source, freezing: @freezing }
-}
+pub fn Supply.is_pledge(self) -> Bool { @origin is :pledge(_) }
 
 // The time from the end of frozen food's old date, `after_day`, up to and including when the
 // freezing was entered. The food is no use to a meal in between. A freezing is refused if there is
@@ -49,7 +42,7 @@ pub data Allocation { shares: List<Share>, spare: List<Portion>, short: List<Por
 spec fn can_feed(supply: Supply, demand: Demand) -> Bool {
   supply.first_day <= demand.day <= supply.last_day
     and (supply.first_day < demand.day or supply.first_time <= demand.served_at)
-    and not (supply.is_pledge and demand.is_served)
+    and not (supply.origin is :pledge(_) and demand.is_served)
     and (supply.lapse is not some(lapse)
       or demand.day <= lapse.after_day
       or lapse.until_day < demand.day
@@ -124,7 +117,7 @@ pub spec fn Allocation.is_right_for(self, supplies: [Supply], demands: [Demand])
 
 // A pledge is for a day and not a time, so it could still come before any meal that isn't served.
 fn Supply.is_too_late_for(self, demand: Demand) -> Bool {
-  (@first_day, @first_time) > (demand.day, demand.served_at) or (@is_pledge and demand.is_served)
+  (@first_day, @first_time) > (demand.day, demand.served_at) or (@is_pledge() and demand.is_served)
 }
 
 fn Supply.has_lapsed_for(self, demand: Demand) -> Bool {

@@ -2,7 +2,8 @@ import ../share/amounts { Quantity }
 import ./helpers { hour }
 
 fn gift(amount: Portion, first_day: DayNumber, last_day: DayNumber) -> Supply {
-  Supply { id: "", is_pledge: false, amount, first_day, first_time: hour(0), last_day }
+  origin = Origin.store(Part { source: :gift("") })
+  Supply { origin, amount, first_day, first_time: hour(0), last_day }
 }
 
 fn meal(amount: Portion, day: DayNumber) -> Demand {

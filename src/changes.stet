@@ -171,7 +171,14 @@ pub fn keep_counts_in_place(before: State, after: State) -> Bool {
 pub fn freeze_only_left(before: State, after: State, present: KitchenTime) -> Bool {
   after.gifts.all_changes(before.gifts, (id, was, now) => {
     gift = now else return true
-    change = FreezerChange { source: :gift(id), ingredient_id: gift.ingredient_id, own_date: gift.use_by, was: was?.freezings else [], now: gift.freezings }
+    change = FreezerChange {
+      source: :gift(id),
+      ingredient_id: gift.ingredient_id,
+      own_date: gift.use_by,
+      was: was?.freezings else [],
+      now: gift.freezings,
+    }
+
     change.takes_only_left(before, present)
   })
 }
@@ -183,7 +190,14 @@ pub fn freeze_only_left_of_lines(before: State, after: State, present: KitchenTi
     count.lines.all(line => {
       if keeps_freezings(saved, line) { return true }
       at = saved.find_where(it => it.id == line.id) else return false
-      change = FreezerChange { source: :line(id, at), ingredient_id: count.ingredient_id, own_date: line.use_by, was: saved[at].freezings, now: line.freezings }
+      change = FreezerChange {
+        source: :line(id, at),
+        ingredient_id: count.ingredient_id,
+        own_date: line.use_by,
+        was: saved[at].freezings,
+        now: line.freezings,
+      }
+
       change.takes_only_left(before, present)
     })
   })
@@ -207,7 +221,8 @@ data FreezerChange {
 // Whether each freezing is as it was, or is a new one or a correction that takes only what's left.
 fn FreezerChange.takes_only_left(self, db: State, present: KitchenTime) -> Bool {
   if @now.size > @was.size {
-    return @now.size == @was.size + 1 and @now.all(it => @was.has(it) or @allows_new(db, it, present))
+    return @now.size == @was.size + 1
+      and @now.all(it => @was.has(it) or @allows_new(db, it, present))
   }
 
   @now.all(it => @was.has(it) or @allows_correction(db, it, present))
@@ -233,7 +248,13 @@ fn FreezerChange.allows_correction(self, db: State, now: Freezing, present: Kitc
 }
 
 // Whether that much is left unfrozen, with no meal that a freezing entered then would pass over.
-fn FreezerChange.can_take(self, db: State, amount: Quantity, entered: KitchenTime, present: KitchenTime) -> Bool {
+fn FreezerChange.can_take(
+  self,
+  db: State,
+  amount: Quantity,
+  entered: KitchenTime,
+  present: KitchenTime,
+) -> Bool {
   amount <= left_of(db, Part { source: @source }, present)
     and not plan_inputs.has_meal_between(db, @ingredient_id, @own_date, entered)
 }

@@ -15,13 +15,12 @@ pub fn Cover.add(edit self, other: Cover) {
 
 // What one meal is given of the pledges, or of the gifts.
 spec fn given_from(supplies: [Supply], shares: [Share], demand: Int, is_pledge: Bool) -> Int {
-  shares.sum(
-    share => if share.demand == demand and supplies.get(share.supply)?.is_pledge == is_pledge {
-      share.amount.units
-    } else {
-      0
-    }
-  )
+  shares.sum(share => {
+    is_it = share.demand == demand
+      and supplies.get(share.supply) is some(supply)
+      and (supply.origin is :pledge(_)) == is_pledge
+    if is_it { share.amount.units } else { 0 }
+  })
 }
 
 // Returns a Cover for each demand.
@@ -43,7 +42,7 @@ pub fn covers_of(shared: Plan) -> List<Cover> {
 
   for share in shared.allocation.shares {
     edit cover = covers[share.demand]
-    if shared.supplies[share.supply].is_pledge {
+    if shared.supplies[share.supply].is_pledge() {
       cover.pledged += share.amount
     } else {
       cover.in_store += share.amount

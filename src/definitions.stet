@@ -5,26 +5,41 @@ import time { Date, TimeOfDay }
 import server/private_rows
 import ../share/clock { KitchenTime }
 import ./allocation { Demand, Supply }
+import ./food { Part, Source }
 import ./rows
 import ./state { Count, Freezing, Meal, Pledge, State }
 
+// ## What a supply is
+
+pub spec fn is_pledged(supply: Supply) -> Bool { supply.origin is :pledge(_) }
+
+// The id of the gift that it's part of, if any.
+pub spec fn gift_of(supply: Supply) -> Text? {
+  if supply.origin is :store(part) and part.source is :gift(id) { id } else { none }
+}
+
+// The id of the count whose line it's part of, if any.
+pub spec fn count_of(supply: Supply) -> Text? {
+  if supply.origin is :store(part) and part.source is :line(id, _) { id } else { none }
+}
+
 // ## The parts of a gift or a line
 
-// Each freezing is a part, named by its position, and none stands for what isn't frozen.
-spec fn has_part(supplies: [Supply], id: Str, line: Int?, part: Int?) -> Bool {
+spec fn has_part(supplies: [Supply], source: Source, freezing: Int?) -> Bool {
   any supply in supplies {
-    supply.id == id and not supply.is_pledge and supply.line == line and supply.freezing == part
+    supply.origin is :store(part) and part.source == source and part.freezing == freezing
   }
 }
 
-pub spec fn has_each_part(supplies: [Supply], id: Str, line: Int?, freezings: [Freezing]) -> Bool {
-  has_part(supplies, id, line, none)
-    and every at in 0..freezings.size { has_part(supplies, id, line, at) }
+pub spec fn has_each_part(supplies: [Supply], source: Source, freezings: [Freezing]) -> Bool {
+  has_part(supplies, source, none)
+    and every at in 0..freezings.size { has_part(supplies, source, at) }
 }
 
 // Whether a supply is the part that it says it is, of food that comes to `units` hundredths.
 pub spec fn is_part(supply: Supply, units: Int, last_day: Int, freezings: [Freezing]) -> Bool {
-  if supply.freezing is some(at) {
+  :store(part) = supply.origin else return false
+  if part.freezing is some(at) {
     (some(freezing), some(lapse)) = (freezings.get(at), supply.lapse) else return false
     return supply.amount.units == freezing.amount.units - freezing.written_off.units
       and supply.last_day == freezing.use_by.day_number()
@@ -51,10 +66,9 @@ spec fn keeps_for(meal: Meal, use_by: Date, freezings: [Freezing], part: Size?) 
 // ## Gifts
 
 pub spec fn is_gift(db: State, ingredient_id: Str, supply: Supply) -> Bool {
-  gift = db.gifts.row(supply.id) else return false
-  not supply.is_pledge
-    and supply.line is none
-    and gift.ingredient_id == ingredient_id
+  id = gift_of(supply) else return false
+  gift = db.gifts.row(id) else return false
+  gift.ingredient_id == ingredient_id
     and supply.first_day == gift.arrived.day_number()
     and supply.first_time == gift.arrived_at
     and is_part(
@@ -68,7 +82,7 @@ pub spec fn is_gift(db: State, ingredient_id: Str, supply: Supply) -> Bool {
 pub spec fn has_every_gift(db: State, ingredient_id: Str, supplies: [Supply]) -> Bool {
   every id: Text {
     if db.gifts.row(id) is some(gift) and gift.ingredient_id == ingredient_id {
-      has_each_part(supplies, id, none, gift.freezings)
+      has_each_part(supplies, :gift(id), gift.freezings)
     }
   }
 }
@@ -194,14 +208,12 @@ pub spec fn is_kept_or_dropped(before: State, after: State, id: Str) -> Bool {
 }
 
 pub spec fn is_pledge(db: State, ingredient_id: Str, today: Date, supply: Supply) -> Bool {
-  pledge = saved_pledge(db, supply.id) else return false
+  :pledge(id) = supply.origin else return false
+  pledge = saved_pledge(db, id) else return false
   ingredient = db.ingredients.row(ingredient_id) else return false
-  supply.is_pledge
-    and supply.line is none
-    and supply.freezing is none
-    and supply.lapse is none
-    and is_awaited(db, ingredient_id, today, supply.id)
-    and supply.amount.units == rest_of(db, supply.id, pledge)
+  supply.lapse is none
+    and is_awaited(db, ingredient_id, today, id)
+    and supply.amount.units == rest_of(db, id, pledge)
     and supply.first_day == pledge.due.day_number()
     and supply.first_time.ms_since_midnight() == 0
     // the end of 9999
@@ -216,41 +228,30 @@ pub spec fn has_every_pledge(
 ) -> Bool {
   every id: Text {
     if is_awaited(db, ingredient_id, today, id) {
-      any supply in supplies { supply.id == id and supply.is_pledge }
+      any supply in supplies { supply.origin == :pledge(id) }
     }
   }
 }
 
 pub spec fn repeats_no_supply(supplies: [Supply]) -> Bool {
   every i in 0..supplies.size {
-    every j in 0..i {
-      supplies[i].id != supplies[j].id
-        or supplies[i].is_pledge != supplies[j].is_pledge
-        or supplies[i].line != supplies[j].line
-        or supplies[i].freezing != supplies[j].freezing
-    }
+    every j in 0..i { supplies[i].origin != supplies[j].origin }
   }
 }
 
-// Whether no pledge is there twice, however the copies are marked.
+// Whether no pledge is there twice. This goes by its id alone, so that it would still catch a
+// second copy if supplies came to be told apart by something more.
 pub spec fn repeats_no_pledge(supplies: [Supply]) -> Bool {
   every i in 0..supplies.size {
     every j in 0..i {
-      not (supplies[i].is_pledge and supplies[j].is_pledge) or supplies[i].id != supplies[j].id
+      (supplies[i].origin, supplies[j].origin) is not (:pledge(first), :pledge(second))
+        or first != second
     }
   }
 }
 
-pub proof fn counts_each_pledge_once(
-  db: State,
-  ingredient_id: Str,
-  today: Date,
-  supplies: [Supply],
-) {
-  require repeats_no_supply(supplies) and every supply in supplies {
-    not supply.is_pledge or is_pledge(db, ingredient_id, today, supply)
-  }
-
+pub proof fn counts_each_pledge_once(supplies: [Supply]) {
+  require repeats_no_supply(supplies)
   claim repeats_no_pledge(supplies)
 }
 
@@ -289,21 +290,25 @@ pub spec fn is_meal(db: State, ingredient_id: Str, present: KitchenTime, demand:
 
 // Whether a meal could really have had this, going by the saved rows alone.
 pub spec fn is_in_time(db: State, present: KitchenTime, supply: Supply, meal_id: Str) -> Bool {
-  if supply.is_pledge { return not is_served(db, meal_id, present) }
+  :store(part) = supply.origin else return not is_served(db, meal_id, present)
   meal = db.meals.row(meal_id) else return false
   served = minute_of(meal.date, meal.served_at)
-  if supply.line is some(at) {
-    count = db.counts.row(supply.id) else return false
-    return counted_at(count) < served
-      and at < count.lines.size
-      and keeps_for(meal, count.lines[at].use_by, count.lines[at].freezings, supply.freezing)
-      and is_uncounted(db, count.ingredient_id, counted_at(count) + 1, served)
+  match part.source {
+    :line(id, at) => {
+      count = db.counts.row(id) else return false
+      counted_at(count) < served
+        and at < count.lines.size
+        and keeps_for(meal, count.lines[at].use_by, count.lines[at].freezings, part.freezing)
+        and is_uncounted(db, count.ingredient_id, counted_at(count) + 1, served)
+    }
+    :gift(id) => {
+      gift = db.gifts.row(id) else return false
+      (gift.arrived < meal.date
+          or (gift.arrived == meal.date and gift.arrived_at <= meal.served_at))
+        and keeps_for(meal, gift.use_by, gift.freezings, part.freezing)
+        and is_uncounted(db, gift.ingredient_id, minute_of(gift.arrived, gift.arrived_at), served)
+    }
   }
-
-  gift = db.gifts.row(supply.id) else return false
-  (gift.arrived < meal.date or (gift.arrived == meal.date and gift.arrived_at <= meal.served_at))
-    and keeps_for(meal, gift.use_by, gift.freezings, supply.freezing)
-    and is_uncounted(db, gift.ingredient_id, minute_of(gift.arrived, gift.arrived_at), served)
 }
 
 pub spec fn has_every_meal(db: State, ingredient_id: Str, demands: [Demand]) -> Bool {
@@ -360,14 +365,14 @@ pub spec fn opens_stretch(db: State, ingredient_id: Str, end: Int?, id: Str) -> 
 }
 
 pub spec fn is_line(db: State, supply: Supply) -> Bool {
-  db.counts.row(supply.id) is some(count) and is_line_of(count, supply)
+  count_of(supply) is some(id) and db.counts.row(id) is some(count) and is_line_of(count, supply)
 }
 
 pub spec fn is_line_of(count: Count, supply: Supply) -> Bool {
-  at = supply.line else return false
+  :store(part) = supply.origin else return false
+  :line(_, at) = part.source else return false
   line = count.lines.get(at) else return false
-  not supply.is_pledge
-    and supply.first_day == count.date.day_number()
+  supply.first_day == count.date.day_number()
     and supply.first_time == count.time
     and is_part(
       supply,
@@ -381,16 +386,16 @@ pub spec fn is_line_of(count: Count, supply: Supply) -> Bool {
 // store refuses a second count at the same minute, but a proof has to allow for one.
 pub spec fn has_the_count(db: State, ingredient_id: Str, end: Int?, supplies: [Supply]) -> Bool {
   every supply in supplies {
-    if supply.line is not none {
+    if count_of(supply) is some(id) {
       is_line(db, supply)
-        and opens_stretch(db, ingredient_id, end, supply.id)
-        and every other in supplies { other.line is none or other.id == supply.id }
+        and opens_stretch(db, ingredient_id, end, id)
+        and every other in supplies { count_of(other) is none or count_of(other) == id }
     }
   }
     and every id: Text {
       if db.counts.row(id) is some(count) and alone_opens_stretch(db, ingredient_id, end, id) {
         every at in 0..count.lines.size {
-          has_each_part(supplies, id, at, count.lines[at].freezings)
+          has_each_part(supplies, :line(id, at), count.lines[at].freezings)
         }
       }
     }
@@ -411,13 +416,13 @@ pub spec fn is_gift_in_stretch(db: State, ingredient_id: Str, end: Int?, id: Str
 // Whether these have each gift of the stretch, and no other.
 pub spec fn has_the_gifts(db: State, ingredient_id: Str, end: Int?, supplies: [Supply]) -> Bool {
   every supply in supplies {
-    if not supply.is_pledge and supply.line is none {
-      is_gift(db, ingredient_id, supply) and is_gift_in_stretch(db, ingredient_id, end, supply.id)
+    if gift_of(supply) is some(id) {
+      is_gift(db, ingredient_id, supply) and is_gift_in_stretch(db, ingredient_id, end, id)
     }
   }
     and every id: Text {
       if db.gifts.row(id) is some(gift) and is_gift_in_stretch(db, ingredient_id, end, id) {
-        has_each_part(supplies, id, none, gift.freezings)
+        has_each_part(supplies, :gift(id), gift.freezings)
       }
     }
 }

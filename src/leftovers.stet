@@ -7,7 +7,7 @@ import ./food { Part, Row }
 import ./plan { Plan, plan_of }
 import ./plan_inputs { demand_of, gift_parts }
 import ./rows
-import ./state { Count, CountLine, State, returned_write_off }
+import ./state { Count, CountLine, Gift, State, returned_write_off }
 import ./stretches { Mark, Stretch }
 
 // What the served meals have left of one supply. Coming meals have `reserved` some of it, and the
@@ -94,9 +94,7 @@ fn left_among(
 ) -> Map<Part, Quantity> {
   current = match row {
     :gift(id, gift) => {
-      // Gifts are in the order of their ids, which settles a tie.
-      changed =
-        gifts.filter(it => it.id < id) + gift_parts(id, gift) + gifts.filter(it => it.id > id)
+      changed = with_gift(gifts, id, gift)
       latest = Stretch(marks, none)
       plan_of(latest, changed, demands, plan_inputs.opening_supplies(db, latest))
     }
@@ -109,10 +107,22 @@ fn left_among(
 
   var left = Map<Part, Quantity>()
   for at, fate in fates_of(current) {
-    if current.supplies[at].part() is some(part) { left[part] = fate.left() }
+    if current.supplies[at].origin is :store(part) { left[part] = fate.left() }
   }
 
   left
+}
+
+// Gifts are in the order of their ids, which settles a tie. So this one goes in at its own place.
+fn with_gift(gifts: [Supply], id: Str, gift: Gift) -> List<Supply> {
+  (first, end) =
+    (gifts.partition_point(it => gift_id(it) < id), gifts.partition_point(it => gift_id(it) <= id))
+  gifts[..first] + gift_parts(id, gift) + gifts[end..]
+}
+
+fn gift_id(supply: Supply) -> Str {
+  :store(Part { source: :gift(id), .. }) = supply.origin else panic("these are all gifts")
+  id
 }
 
 // A line that has less `left` than is being written off it.

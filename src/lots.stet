@@ -133,13 +133,13 @@ fn lots_of(db: State, ingredient: Ingredient, present: KitchenTime) -> List<List
   var lots = List<ListedLot>()
   for at, supply in latest.supplies {
     invariant every earlier in latest.supplies[..at] {
-      earlier.is_pledge
-        or earlier.line is not none
-        or earlier.freezing is not none
-        or any it in lots { it.lot.id == earlier.id }
+      if earlier.origin is :store(part) and part.source is :gift(id) and part.freezing is none {
+        any it in lots { it.lot.id == id }
+      }
     }
 
-    lot = Lot.of_part(db, supply.part() else continue, fates[at].left())
+    :store(part) = supply.origin else continue
+    lot = Lot.of_part(db, part, fates[at].left())
     lots.push(ListedLot { lot, ingredient, reserved: fates[at].reserved })
   }
 

@@ -6,7 +6,7 @@
 // result.
 import ../share/clock { KitchenTime }
 import ./allocation { Allocation, Demand, Supply }
-import ./definitions
+import ./definitions { is_pledged }
 import ./ingredients { Ingredient }
 import ./plan_inputs
 import ./state { State }
@@ -22,8 +22,8 @@ pub type Plan {
   // What spoils soonest comes first, and on the same day, what's in the store.
   claim every i in 0..@supplies.size {
     every j in 0..i {
-      (@supplies[j].last_day, @supplies[j].is_pledge)
-        <= (@supplies[i].last_day, @supplies[i].is_pledge)
+      (@supplies[j].last_day, is_pledged(@supplies[j]))
+        <= (@supplies[i].last_day, is_pledged(@supplies[i]))
     }
   }
 
@@ -68,7 +68,7 @@ pub fn for_ingredient(db: State, ingredient_id: Str, present: KitchenTime) -> Pl
   // So the kitchen never relies on one that should have come by now.
   claim if succeeds {
     every supply in result.supplies {
-      not supply.is_pledge or definitions.is_pledge(db, ingredient_id, present.date, supply)
+      not is_pledged(supply) or definitions.is_pledge(db, ingredient_id, present.date, supply)
     }
   }
 
@@ -101,7 +101,7 @@ pub fn until_each(
   claim every at, past in result {
     past.is_of_stretch(db, ingredient_id, ends[at], present)
       and past.feeds_in_time(db, present)
-      and every supply in past.supplies { not supply.is_pledge }
+      and every supply in past.supplies { not is_pledged(supply) }
   }
 
   if ends.is_empty() { return [] }
@@ -146,9 +146,9 @@ fn Records.new(db: State, ingredient_id: Str, present: KitchenTime) -> Records {
 fn Records.plan_until(self, db: State, end: MinuteNumber?, pledged: [Supply]) -> Plan {
   proved require @are_all_of(db)
   proved require definitions.repeats_no_supply(pledged)
-    and every supply in pledged { supply.is_pledge and supply.line is none }
+    and every supply in pledged { is_pledged(supply) }
   claim result.is_of_stretch(db, @ingredient_id, end, @present)
-  claim every supply in result.supplies { not supply.is_pledge or pledged.has(supply) }
+  claim every supply in result.supplies { not is_pledged(supply) or pledged.has(supply) }
   claim every supply in pledged { result.supplies.has(supply) }
 
   stretch = Stretch(@marks, end)
@@ -206,7 +206,7 @@ pub fn Plan.new(take supplies: List<Supply>, take demands: List<Demand>) -> Plan
     and is_permutation(result.demands, old demands)
 
   supplies.sort_by(
-    supply => (supply.last_day, supply.is_pledge, supply.first_day, supply.first_time)
+    supply => (supply.last_day, supply.is_pledge(), supply.first_day, supply.first_time)
   )
   demands.sort_by(demand => (demand.day, demand.served_at))
   Plan { allocation: allocation.allocate(supplies, demands), supplies, demands }

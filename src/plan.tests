@@ -7,6 +7,7 @@ import server/scenarios { wait }
 import ../share/amounts { Amount, Quantity }
 import ./counts
 import ./deliveries
+import ./food { Part }
 import ./gifts
 import ./helpers {
   TestKitchen, arrival, found, gaps, hour, lunch, march, open_kitchen, pledge, sheet,
@@ -214,7 +215,8 @@ test "a count ends one stretch and opens the next, and comes last within its min
   db = counted_once(each(hour(12), hour(12).plus(59s)))
   present = KitchenTime { date: march(2), time: hour(15) }
   current = for_ingredient(db, "milk", present)
-  expect current.supplies.map(it => it.id) == ["count"] and current.allocation.short == [3]
+  expect current.supplies.map(it => it.origin) == [:store(Part { source: :line("count", 0) })]
+  expect current.allocation.short == [3]
   ends = stretches.marks_of(db, "milk").map(mark => mark.minute)
   past = copy until_each(db, "milk", ends, present)[0]
   expect past.demands.map(it => it.meal_id) == ["1", "2"] and past.allocation.spare == [10, 5]

@@ -4,6 +4,7 @@ import ../share/clock { KitchenTime }
 import ./access
 import ./allocation { Demand, Lapse, Supply }
 import ./definitions
+import ./food { Part, Source }
 import ./ingredients
 import ./pledge_rules
 import ./rows
@@ -23,10 +24,13 @@ pub fn gift_supplies(db: State, ingredient_id: Str) -> List<Supply> {
   gifts = rows.gifts_of(db, ingredient_id)
   var supplies = List<Supply>()
   for at, (id, gift) in gifts {
-    invariant every supply in supplies { at > 0 and supply.id <= gifts[at - 1].0 }
+    invariant every supply in supplies {
+      at > 0 and definitions.gift_of(supply) is some(done) and done <= gifts[at - 1].0
+    }
+
     invariant every supply in supplies { definitions.is_gift(db, ingredient_id, supply) }
     invariant every done in gifts[..at] {
-      definitions.has_each_part(supplies, done.0, none, done.1.freezings)
+      definitions.has_each_part(supplies, :gift(done.0), done.1.freezings)
     }
 
     invariant definitions.repeats_no_supply(supplies)
@@ -38,19 +42,20 @@ pub fn gift_supplies(db: State, ingredient_id: Str) -> List<Supply> {
 }
 
 pub fn gift_parts(id: Str, gift: Gift) -> List<Supply> {
-  parts_of(gift_supply(id, gift), gift.freezings)
+  parts_of(:gift(id), gift_supply(id, gift), gift.freezings)
 }
 
 // Splits a gift or a line into what isn't frozen, and then each of its freezings.
-fn parts_of(whole: Supply, freezings: [Freezing]) -> List<Supply> {
-  proved require whole.freezing is none and whole.lapse is none and not whole.is_pledge
+fn parts_of(source: Source, whole: Supply, freezings: [Freezing]) -> List<Supply> {
+  proved require whole.origin == :store(Part { source }) and whole.lapse is none
   claim every part in result {
     definitions.is_part(part, whole.amount.units, whole.last_day, freezings)
-      and (part.id, part.line, part.is_pledge) == (whole.id, whole.line, whole.is_pledge)
+      and part.origin is :store(stored)
+      and stored.source == source
       and (part.first_day, part.first_time) == (whole.first_day, whole.first_time)
   }
 
-  claim definitions.has_each_part(result, whole.id, whole.line, freezings)
+  claim definitions.has_each_part(result, source, freezings)
   claim definitions.repeats_no_supply(result)
 
   // Freezing makes no food, and loses none but what's written off.
@@ -61,7 +66,7 @@ fn parts_of(whole: Supply, freezings: [Freezing]) -> List<Supply> {
   for at, Freezing { amount, use_by, entered, written_off, .. } in freezings {
     parts.push(Supply {
       ..whole,
-      freezing: at,
+      origin: :store(Part { source, freezing: at }),
       amount: amount - written_off,
       last_day: use_by.day_number(),
       lapse: Lapse {
@@ -79,11 +84,10 @@ fn gift_supply(id: Str, gift: Gift) -> Supply {
   claim result.first_day == gift.arrived.day_number()
     and result.first_time == gift.arrived_at
     and result.last_day == gift.use_by.day_number()
-  claim result.amount + gift.written_off == gift.amount and not result.is_pledge
+  claim result.amount + gift.written_off == gift.amount and not definitions.is_pledged(result)
 
   Supply {
-    id,
-    is_pledge: false,
+    origin: :store(Part { source: :gift(id) }),
     amount: gift.amount - gift.written_off,
     first_day: gift.arrived.day_number(),
     first_time: gift.arrived_at,
@@ -97,21 +101,33 @@ pub fn opening_supplies(db: State, stretch: Stretch) -> List<Supply> {
 }
 
 pub fn line_supplies(id: Str, count: Count) -> List<Supply> {
-  claim every supply in result { supply.id == id and definitions.is_line_of(count, supply) }
-  claim every at, line in count.lines { definitions.has_each_part(result, id, at, line.freezings) }
+  claim every supply in result {
+    definitions.count_of(supply) == id and definitions.is_line_of(count, supply)
+  }
+
+  claim every at, line in count.lines {
+    definitions.has_each_part(result, :line(id, at), line.freezings)
+  }
+
   claim definitions.repeats_no_supply(result)
 
   var supplies = List<Supply>()
   for at, line in count.lines {
-    invariant every supply in supplies { supply.line is some(done) and done < at }
-    invariant every supply in supplies { supply.id == id and definitions.is_line_of(count, supply) }
+    invariant every supply in supplies {
+      supply.origin is :store(part) and part.source is :line(_, done) and done < at
+    }
+
+    invariant every supply in supplies {
+      definitions.count_of(supply) == id and definitions.is_line_of(count, supply)
+    }
+
     invariant every done in 0..at {
-      definitions.has_each_part(supplies, id, done, count.lines[done].freezings)
+      definitions.has_each_part(supplies, :line(id, done), count.lines[done].freezings)
     }
 
     invariant definitions.repeats_no_supply(supplies)
 
-    supplies.append(parts_of(line_supply(id, count, at), line.freezings))
+    supplies.append(parts_of(:line(id, at), line_supply(id, count, at), line.freezings))
   }
 
   supplies
@@ -119,9 +135,7 @@ pub fn line_supplies(id: Str, count: Count) -> List<Supply> {
 
 fn line_supply(id: Str, count: Count, at: Size) -> Supply {
   Supply {
-    id,
-    line: at,
-    is_pledge: false,
+    origin: :store(Part { source: :line(id, at) }),
     amount: count.lines[at].amount - count.lines[at].written_off,
     first_day: count.date.day_number(),
     first_time: count.time,
@@ -159,13 +173,15 @@ fn as_supplies(
   claim every (id, pledge) in pledges {
     if definitions.saved_pledge(db, id) == pledge
         and definitions.is_awaited(db, pledge.ingredient_id, today, id) {
-      any supply in result { supply.id == id and supply.is_pledge }
+      any supply in result { supply.origin == :pledge(id) }
     }
   }
 
   var supplies = List<Supply>()
   for at, (id, pledge) in pledges {
-    invariant every supply in supplies { at > 0 and supply.id <= pledges[at - 1].0 }
+    invariant every supply in supplies {
+      at > 0 and supply.origin is :pledge(done) and done <= pledges[at - 1].0
+    }
 
     progress = pledge_rules.progress_of(db, id)
     supplies.push(pledge_rules.as_supply(id, pledge, progress, keeps_days, today) else continue)

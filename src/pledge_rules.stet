@@ -61,8 +61,7 @@ pub fn as_supply(
   }
 
   claim if result is some(supply) {
-    supply.id == id
-      and supply.is_pledge
+    supply.origin == :pledge(id)
       and supply.first_day == pledge.due.day_number()
       and supply.first_time == midnight
       and supply.last_day == min(supply.first_day + keeps_days, last_known_day)
@@ -72,8 +71,7 @@ pub fn as_supply(
   if amount == 0 or pledge.due < today { return none }
   first_day = pledge.due.day_number()
   Supply {
-    id,
-    is_pledge: true,
+    origin: :pledge(id),
     amount,
     first_day,
     first_time: midnight,

@@ -103,7 +103,8 @@ fn effect_on(
   today: Date,
 ) -> Effect {
   state.Ingredient { keeps_days, unit, .. } = ingredients.find(db, ingredient_id)
-  others = current.supplies.filter(supply => some(supply.id) != replacing)
+  others =
+    current.supplies.filter(supply => supply.origin is not :pledge(id) or some(id) != replacing)
   proposed = Pledge { ingredient_id, amount: terms.amount, due: terms.due }
   var effect = Effect { helps: [], extra: terms.amount, unit }
   supply = pledge_rules.as_supply("", proposed, Progress {}, keeps_days, today) else return effect

@@ -150,7 +150,7 @@ fn picks_for(db: State, meal: Meal, ingredient_id: Str, present: KitchenTime) ->
       Pick {
         ingredient_id,
         amount: share.amount,
-        is_pledge: supply.is_pledge,
+        is_pledge: supply.is_pledge(),
         arrives: Date.from_day_number(supply.first_day),
         use_by: Date.from_day_number(supply.last_day),
       }

@@ -3,7 +3,7 @@ import time { Date, TimeOfDay }
 import server/backend { Now, User }
 import ../share/amounts { Quantity }
 import ./access
-import ./allocation { Demand }
+import ./allocation { Demand, Supply }
 import ./ingredients { Ingredient }
 import ./plan { Plan }
 import ./roles { Role }
@@ -67,9 +67,9 @@ fn tracks_of(current: Plan, today: Date) -> List<Track> {
   }
 
   tracks = List.filled_by(current.supplies.size, at => Track {
-    is_pledge: current.supplies[at].is_pledge,
+    is_pledge: current.supplies[at].is_pledge(),
     arrives: Date.from_day_number(current.supplies[at].first_day),
-    counted_at: current.supplies[at].line.map(_ => current.supplies[at].first_time),
+    counted_at: counted_at(current.supplies[at]),
     use_by: Date.from_day_number(current.supplies[at].last_day),
     left: used[at].sum() + current.allocation.spare[at],
     used: used[at],
@@ -77,6 +77,14 @@ fn tracks_of(current: Plan, today: Date) -> List<Track> {
   })
 
   tracks.filter(track => track.left > 0 and track.use_by >= today)
+}
+
+fn counted_at(supply: Supply) -> TimeOfDay? {
+  if supply.origin is :store(part) and part.source is :line(_, _) {
+    supply.first_time
+  } else {
+    none
+  }
 }
 
 fn zeros() -> Amounts { List.filled(day_count + 1, Quantity(0)) }
