@@ -1,4 +1,4 @@
-// How the server says which food in the store it means.
+// How the server says which food in the store it means, and reads that from the saved rows.
 import time { Date }
 import ../share/amounts { Amount, Portion }
 import ./state { Count, CountLine, Freezing, Gift, State }
@@ -35,6 +35,14 @@ pub fn Source.ingredient_id(self, db: State) -> Text {
   @saved_row(db)?.ingredient_id() else panic("the caller found it")
 }
 
+// The use-by date of the part that isn't frozen.
+pub fn Source.own_date(self, db: State) -> Date {
+  match self {
+    :gift(id) => saved_gift(db, id).use_by
+    :line(id, at) => saved_count(db, id).lines[at].use_by
+  }
+}
+
 pub fn Source.freezings(self, db: State) -> List<Freezing> {
   match self {
     :gift(id) => saved_gift(db, id).freezings
@@ -51,8 +59,12 @@ pub fn Source.with_freezings(self, db: State, freezings: [Freezing], returned: P
     }
     :line(id, at) => {
       var count = saved_count(db, id)
+      spec saved = count.lines
       line = copy count.lines[at]
       count.lines[at] = CountLine { ..line, freezings, written_off: line.written_off + returned }
+
+      // This is for the store's rules.
+      prove every other, kept in count.lines { other == at or identical(kept, saved[other]) }
       :count(id, count)
     }
   }

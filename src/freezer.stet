@@ -2,17 +2,18 @@
 import calls { Edit, Seen }
 import time { Date }
 import server/backend { Tx }
-import ../share/amounts { Amount, Portion, amount_text }
+import ../share/amounts { Amount, Portion, Quantity, amount_text }
 import ../share/clock { KitchenTime }
 import ./access
 import ./counts
+import ./definitions
 import ./food { Part, Row, Source }
 import ./ingredients
 import ./leftovers
 import ./lots { Lot }
+import ./plan_inputs
 import ./roles { Role }
 import ./state { Freezing, State }
-import ./plan_inputs
 
 fn save(edit db: State, row: Row, present: KitchenTime) {
   match row {
@@ -23,8 +24,8 @@ fn save(edit db: State, row: Row, present: KitchenTime) {
 
 // A meal that was served after the food's own date may have had it from the freezer. A freezing
 // that's entered later than that passes over the meal, and so would count its share again.
-fn check_is_in_time(db: State, source: Source, use_by: Date, entered: KitchenTime) {
-  if plan_inputs.has_meal_between(db, source.ingredient_id(db), use_by, entered) {
+fn check_is_in_time(db: State, source: Source, entered: KitchenTime) {
+  if plan_inputs.has_meal_between(db, source.ingredient_id(db), source.own_date(db), entered) {
     fail calls.invalid(
       "A meal that needs this has been served since its use-by date, and may have had some. Count the shelves instead."
     )
@@ -42,7 +43,7 @@ export mutation freeze(edit db: State, edit tx: Tx, seen: Seen<Lot>, amount: Amo
   present = db.clock(tx.now)
   lot = lots.current(db, Part { source }, present)
   seen.check_unchanged(lot)
-  check_is_in_time(db, source, lot.arrival.use_by, present)
+  check_is_in_time(db, source, present)
   if amount > lot.left {
     fail lots.too_little_left(db, source.ingredient_id(db), lot.left, "amount")
   }
@@ -72,30 +73,54 @@ fn find_unchanged(db: State, source: Source, seen: Seen<Lot>, present: KitchenTi
 // `written_off` is here so that a mistaken write-off can be put right too.
 pub data Record { amount: Amount, use_by: Date, written_off: Portion }
 
-// Only what's left can be written off, and that goes by the new amount and date. `field` is the one
-// that's at fault if there's too little.
-fn amend(
-  edit db: State,
+// Returns the source's freezings, with one changed to this record. Only what's left can be written
+// off, and that goes by the new amount and date. `field` is the one that's at fault if there's too
+// little.
+fn amended(
+  db: State,
   source: Source,
   at: Size,
   record: Record,
   present: KitchenTime,
   field: Str,
-) {
+) -> List<Freezing> {
+  spec saved = source.freezings(db)
+  claim if succeeds {
+    result.size == saved.size
+      and at < saved.size
+      and every other, freezing in result { other == at or saved.has(freezing) }
+  }
+
+  claim if succeeds {
+    result[at] == Freezing {
+      ..saved[at],
+      amount: record.amount,
+      use_by: record.use_by,
+      written_off: record.written_off,
+    }
+  }
+
+  claim if succeeds and record.written_off > saved[at].written_off {
+    record.written_off - saved[at].written_off <= leftovers.left_of(
+      db,
+      Part { source, freezing: at },
+      present,
+      supposing: source.refrozen(db, at, record.amount, record.use_by),
+    )
+  }
+
   var freezings = source.freezings(db)
   (was, Record { amount, use_by, written_off }) = (copy freezings[at], record)
+  part = Part { source, freezing: at }
   if written_off > was.written_off {
-    refrozen = source.refrozen(db, at, amount, use_by)
-    left = leftovers.left_of(db, Part { source, freezing: at }, present, supposing: refrozen)
+    left = leftovers.left_of(db, part, present, supposing: source.refrozen(db, at, amount, use_by))
     if written_off - was.written_off > left {
       fail lots.too_little_left(db, source.ingredient_id(db), left, field)
     }
   }
 
-  spec saved = freezings
   freezings[at] = Freezing { ..was, amount, use_by, written_off }
-  prove every other, freezing in freezings { other == at or saved.has(freezing) }
-  save(edit db, source.with_freezings(db, freezings), present)
+  freezings
 }
 
 export mutation write_off(edit db: State, edit tx: Tx, seen: Seen<Lot>, amount: Amount) {
@@ -108,7 +133,35 @@ export mutation write_off(edit db: State, edit tx: Tx, seen: Seen<Lot>, amount: 
   at = find_unchanged(db, source, seen, present)
   was = copy source.freezings(db)[at]
   spilled = Record { amount: was.amount, use_by: was.use_by, written_off: was.written_off + amount }
-  amend(edit db, source, at, spilled, present, "amount")
+  freezings = amended(db, source, at, spilled, present, "amount")
+  save(edit db, source.with_freezings(db, freezings), present)
+}
+
+// A freezing is made larger only by food that could have been frozen when it was `entered`, and
+// that's still left.
+fn check_can_grow(
+  db: State,
+  source: Source,
+  more: Quantity,
+  entered: KitchenTime,
+  present: KitchenTime,
+) {
+  claim if succeeds {
+    more <= leftovers.left_of(db, Part { source }, present)
+      and not definitions.is_used_between(
+        db,
+        source.ingredient_id(db),
+        source.own_date(db),
+        entered,
+      )
+  }
+
+  check_is_in_time(db, source, entered)
+  left = leftovers.left_of(db, Part { source }, present)
+  if more > left {
+    unit = ingredients.find(db, source.ingredient_id(db)).unit
+    fail calls.invalid("Only {amount_text(left, unit)} more is left unfrozen.", field: "amount")
+  }
 }
 
 // The freezing keeps the time that it was entered, so the meals since then have had it as it's
@@ -122,10 +175,10 @@ export mutation correct(edit db: State, edit tx: Tx, lot: Lot, change: Edit<Reco
   (at, present) = (find(db, source, lot.id), db.clock(tx.now))
   Freezing { amount, use_by, entered, written_off, .. } = copy source.freezings(db)[at]
   corrected = change.over(Record { amount, use_by, written_off })
-  rest = lots.current(db, Part { source }, present)
-  if corrected.use_by <= rest.arrival.use_by {
+  own_date = source.own_date(db)
+  if corrected.use_by <= own_date {
     fail calls.invalid(
-      "That has to be later than the food's own use-by date, which is {rest.arrival.use_by}.",
+      "That has to be later than the food's own use-by date, which is {own_date}.",
       field: "use_by",
     )
   }
@@ -135,14 +188,11 @@ export mutation correct(edit db: State, edit tx: Tx, lot: Lot, change: Edit<Reco
   }
 
   if corrected.amount > amount {
-    check_is_in_time(db, source, rest.arrival.use_by, entered)
-    if corrected.amount - amount > rest.left {
-      left = amount_text(rest.left, ingredients.find(db, source.ingredient_id(db)).unit)
-      fail calls.invalid("Only {left} more is left unfrozen.", field: "amount")
-    }
+    check_can_grow(db, source, corrected.amount - amount, entered, present)
   }
 
-  amend(edit db, source, at, corrected, present, "written_off")
+  freezings = amended(db, source, at, corrected, present, "written_off")
+  save(edit db, source.with_freezings(db, freezings), present)
   corrected
 }
 
@@ -156,6 +206,10 @@ export mutation undo(edit db: State, edit tx: Tx, seen: Seen<Lot>) {
   present = db.clock(tx.now)
   at = find_unchanged(db, source, seen, present)
   var freezings = source.freezings(db)
+  spec saved = freezings
   undone = freezings.remove(at)
+
+  // This is for the store's rules.
+  prove every freezing in freezings { saved.has(freezing) }
   save(edit db, source.with_freezings(db, freezings, returned: undone.written_off), present)
 }
