@@ -1,5 +1,5 @@
-// Shares out one ingredient's supplies among the meals that need it. This file knows nothing of the
-// store, the clock or who gave what.
+// Shares out one ingredient's supplies among the meals that need it. This file reads no saved row,
+// and knows nothing of the clock or who gave what.
 import time { DayNumber, TimeOfDay }
 import ../share/amounts { Portion }
 import ./food { Part }

@@ -1,6 +1,7 @@
 // Reads from a plan how much of each meal's need is met.
 import ../share/amounts { Quantity }
 import ./allocation { Share, Supply }
+import ./definitions { is_pledged }
 import ./plan { Plan }
 
 // How much of one meal's need is met, and from where. The last three add up to the first.
@@ -13,13 +14,11 @@ pub fn Cover.add(edit self, other: Cover) {
   @short += other.short
 }
 
-// What one meal is given of the pledges, or of the gifts.
+// What one meal is given of the pledges, or of what's in the store.
 spec fn given_from(supplies: [Supply], shares: [Share], demand: Int, is_pledge: Bool) -> Int {
   shares.sum(share => {
-    is_it = share.demand == demand
-      and supplies.get(share.supply) is some(supply)
-      and (supply.origin is :pledge(_)) == is_pledge
-    if is_it { share.amount.units } else { 0 }
+    is_of_kind = supplies.get(share.supply) is some(supply) and is_pledged(supply) == is_pledge
+    if share.demand == demand and is_of_kind { share.amount.units } else { 0 }
   })
 }
 

@@ -1,5 +1,6 @@
 // What the served meals have left of the food in the store, which is all that may be written off or
-// frozen. Ask `left_of` about one part, or read a whole plan with `fates_of`.
+// frozen. `fates_of` reads that from a plan. To ask about one part, call `left_of`, which makes the
+// plan and then does the same.
 import ../share/amounts { Portion, Quantity }
 import ../share/clock { KitchenTime }
 import ./allocation { Demand, Share, Supply }

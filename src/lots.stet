@@ -23,6 +23,9 @@ pub data FrozenPart { source_id: Text, amount: Amount }
 // A gift as it stands now, or else `counted` food, which arrived at the time of its count. `left`
 // is what should still be on the shelf. Each `frozen` part of either is a lot of its own, whose
 // `arrival` differs only in its use-by date.
+//
+// This is the form that the page is sent. `find_source` says which food it is on the server, and
+// `lot_facts.kind_of` on the page.
 pub data Lot {
   key id: Text,
   arrival: Arrival,
