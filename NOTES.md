@@ -3,7 +3,7 @@
 ## Rules that must always hold
 1. **Food feeds meals only while it's there and good.** A gift counts from its time of arrival, and counted food from just after its count, up to the end of the use-by date. Frozen food is still part of its gift or its line, but goes by its new date. After its old date, it feeds only meals that are served later than the freezing was entered.
 2. **No quantity is counted twice,** however a record is entered or put right. What one meal is given, no other meal is, even after the first has been served. What has arrived of a pledge no longer counts as pledged.
-3. **A pledge counts only while it's awaited.** It stops once its day is over, it's canceled or its giver is disabled. It never counts toward a served meal, in a preview either.
+3. **A pledge counts only while it's awaited.** It stops once its day is over, it's canceled or its giver is disabled, unless an earlier release did that. It never counts toward a served meal, in a preview either.
 4. **Every gap is real.** Earlier meals are supplied first, each takes what will spoil soonest, and what's left is carried forward. So a meal is only short if all that it could use has gone to it or to an earlier meal.
 5. **The earliest gap is on top.** On the list of needs, no ingredient is above one that runs short at an earlier meal.
 6. **A count replaces the store,** frozen food included. After it, meals have only what it found, what came later and what's pledged. No change to anything before it alters that.
@@ -35,7 +35,7 @@
 - Each repeat of a meal is changed by itself, but a meal can be deleted together with its later repeats.
 - Scaling a meal to another number of people rounds each amount up to a hundredth, and leaves one blank if it would be too large.
 - Meals at the same time are supplied in the order that they were planned. Ingredients whose first gaps are at the same time are listed by name.
-- Of two supplies that spoil on the same day, one that's in the store is used before one that's pledged. Otherwise it's the one that arrives first, and then the one that was recorded first. Counted food arrived at the time of its count, in the order of its lines. Frozen food arrived when its gift or its line did.
+- Of two supplies that spoil on the same day, one that's in the store is used before one that's pledged. Otherwise it's the one that arrives first, and then the one that was recorded first. Counted food arrived at the time of its count, in the order of its lines. Frozen food arrived when its gift or its line did, and its freezings go in the order that they were entered.
 
 ### Pledges and people
 - Until it arrives, a pledge counts from its date, which has no time, for as many days as the coordinator says that the ingredient usually keeps. Then its real use-by date takes over.
