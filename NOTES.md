@@ -32,6 +32,7 @@
 ### Meals and needs
 - A meal is served once its serving time comes. Its gaps and totals then leave the list of needs, and its share is no longer left in the store. Its own page still shows what it lacked. If it used more or less, or was served at another time, a coordinator corrects that, and the store follows.
 - Today's meals can be planned, moved and deleted until midnight, even once they're served, since one may have been called off.
+- A meal lists each ingredient once.
 - Each repeat of a meal is changed by itself, but a meal can be deleted together with its later repeats.
 - Scaling a meal to another number of people rounds each amount up to a hundredth, and leaves one blank if it would be too large.
 - Meals at the same time are supplied in the order that they were planned. Ingredients whose first gaps are at the same time are listed by name.
